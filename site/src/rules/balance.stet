@@ -1,0 +1,121 @@
+// How a load is shared among the cables that hold it.
+import ./geometry { Point, is_kept }
+import ./load { Load }
+import ./stretch { Shares }
+
+// Whether these pulls, in grams, hold the load still.
+pub spec fn holds_still(pulls: [Int], points: [Point], load: Load) -> Bool {
+  pulls.size == points.size
+    and pulls.sum() == load.grams
+    and (every pull in pulls { pull >= 0 })
+    and cancels(pulls, points.map(it => Int(it.x)), load.moment_x)
+    and cancels(pulls, points.map(it => Int(it.y)), load.moment_y)
+}
+
+// Whether the pulls cancel a turning moment, to within a gram on each cable.
+spec fn cancels(pulls: [Int], arms: [Int], moment: Int) -> Bool {
+  pulls.size == arms.size
+    and magnitude(range_list(0, arms.size).sum(i => pulls[i] * arms[i]) - moment)
+      <= arms.sum(it => magnitude(it))
+}
+
+spec fn magnitude(number: Int) -> Int {
+  if number < 0 { -number } else { number }
+}
+
+// Returns the pull on the cable at each of `points`, in grams, or none if the frame tips.
+pub fn pulls_under(load: Load, points: [Point]) -> List<Int>? {
+  claim if result is some(pulls) { holds_still(pulls, points, load) }
+
+  if pulls_if_taut(points, points, load) is some(pulls) { return pulls }
+
+  // The frame lifts along one side, so a straight line parts the slack cables from the taut ones.
+  for kept in points {
+    for dropped in points {
+      if kept == dropped { continue }
+      taut = points.filter(it => is_kept(kept, dropped, it))
+      if pulls_if_taut(points, taut, load) is some(pulls) { return pulls }
+    }
+  }
+
+  none
+}
+
+// Returns none if `taut` is a wrong guess at which cables carry the load.
+fn pulls_if_taut(points: [Point], taut: [Point], load: Load) -> List<Int>? {
+  claim if result is some(pulls) { holds_still(pulls, points, load) }
+
+  Shares { parts, scale } = stretch.shares(points, taut, load)
+  if scale <= 0 or parts.sum() != scale * load.grams { return none }
+
+  (xs, ys) = (points.map(it => Int(it.x)), points.map(it => Int(it.y)))
+  if moment(parts, xs) != scale * load.moment_x { return none }
+  if moment(parts, ys) != scale * load.moment_y { return none }
+
+  pulls = in_grams(parts, scale)
+  proof rounding_still_cancels(pulls, parts, scale, xs, load.moment_x)
+  proof rounding_still_cancels(pulls, parts, scale, ys, load.moment_y)
+  pulls
+}
+
+fn moment(parts: [i128], arms: [Int]) -> i128 {
+  require parts.size == arms.size
+  claim result == range_list(0, arms.size).sum(i => parts[i] * arms[i])
+
+  var total: i128 = 0
+  for i in 0..arms.size { total += parts[i] * arms[i] }
+  total
+}
+
+// What's rounded off each share is carried to the next, so that no gram is lost.
+fn in_grams(parts: [i128], scale: i128) -> List<Int> {
+  proved require scale > 0 and every part in parts { part >= 0 }
+  claim is_rounded_from(result, parts, scale)
+  claim result.sum() == parts.sum() / scale
+  claim every pull in result { pull >= 0 }
+
+  var pulls = List<Int>(), carried: i128 = 0
+  for at, part in parts {
+    invariant 0 <= carried < scale and pulls.sum() * scale + carried == parts[..at].sum()
+    invariant is_rounded_from(pulls, parts[..at], scale)
+
+    pulls.push(Int((part + carried) / scale))
+    carried = (part + carried) % scale
+  }
+
+  pulls
+}
+
+spec fn is_rounded_from(pulls: [Int], parts: [i128], scale: i128) -> Bool {
+  pulls.size == parts.size
+    and every i in 0..pulls.size { -scale < pulls[i] * scale - parts[i] < scale }
+}
+
+proof fn rounding_still_cancels(
+  pulls: [Int],
+  parts: [i128],
+  scale: i128,
+  arms: [Int],
+  moment: Int,
+) {
+  require scale > 0 and parts.size == arms.size and is_rounded_from(pulls, parts, scale)
+  require range_list(0, arms.size).sum(i => parts[i] * arms[i]) == scale * moment
+  claim cancels(pulls, arms, moment)
+
+  rounding_error(pulls, parts, scale, arms, arms.size)
+}
+
+// Rounding moves the moment of the first `count` cables by at most a gram on each one's arm.
+proof fn rounding_error(pulls: [Int], parts: [i128], scale: i128, arms: [Int], count: Int) {
+  require scale > 0 and 0 <= count <= arms.size
+  require parts.size == arms.size and is_rounded_from(pulls, parts, scale)
+
+  spec rounded = range_list(0, count).sum(i => pulls[i] * arms[i])
+  spec exact = range_list(0, count).sum(i => parts[i] * arms[i])
+  claim magnitude(rounded * scale - exact) <= arms[..count].sum(it => magnitude(it)) * scale
+
+  if count == 0 { return }
+  last = count - 1
+  rounding_error(pulls, parts, scale, arms, last)
+  prove magnitude((pulls[last] * scale - parts[last]) * arms[last]) <= magnitude(arms[last]) * scale
+}
