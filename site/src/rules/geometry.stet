@@ -28,3 +28,73 @@ pub fn is_kept(kept: Point, dropped: Point, point: Point) -> Bool {
   offset = side(kept, dropped, point)
   offset > 0 or (offset == 0 and ahead(kept, dropped, point) <= 0)
 }
+
+// The point of the plan that's closest to these coordinates.
+pub fn Point.near(x: F64, y: F64) -> Point {
+  Point(x.round().to_int_clamped(-reach, reach), y.round().to_int_clamped(-reach, reach))
+}
+
+pub fn Point.shifted(self, right: Int, down: Int) -> Point {
+  Point.near(F64(@x + right), F64(@y + down))
+}
+
+pub fn Point.distance_to(self, other: Point) -> F64 { F64(ahead(self, other, other)).sqrt() }
+
+pub fn Point.toward(self, other: Point, fraction: F64) -> Point {
+  Point.near(F64(@x) + F64(other.x - @x) * fraction, F64(@y) + F64(other.y - @y) * fraction)
+}
+
+pub data Edge { from: Point, to: Point }
+
+pub fn Edge.length(self) -> F64 { @from.distance_to(@to) }
+
+pub fn Edge.closest_to(self, point: Point) -> Point {
+  if @from == @to { return @from }
+  fraction = F64(ahead(@from, @to, point)) / F64(ahead(@from, @to, @to))
+  @from.toward(@to, fraction.clamp(0.0, 1.0))
+}
+
+// The edges of the closed figure that has these corners.
+pub fn edges_of(corners: [Point]) -> List<Edge> {
+  List.filled_by(corners.size, i => Edge { from: corners[i], to: corners[(i + 1) % corners.size] })
+}
+
+// Returns none if there are no corners.
+pub fn closest_on_border(corners: [Point], point: Point) -> Point? {
+  edges_of(corners).map(edge => edge.closest_to(point)).min_by(it => ahead(point, it, it))
+}
+
+// A point is inside a figure if a ray from it crosses the border an odd number of times.
+pub fn encloses(corners: [Point], point: Point) -> Bool {
+  crossings = edges_of(corners).count(edge => {
+    spans_ray = (edge.from.y > point.y) != (edge.to.y > point.y)
+    spans_ray and (side(edge.from, edge.to, point) > 0) == (edge.to.y > edge.from.y)
+  })
+
+  crossings % 2 == 1
+}
+
+// The smallest upright rectangle around some points.
+pub data Bounds { left: Int, top: Int, width: Int, depth: Int }
+
+pub fn Bounds.around(points: [Point]) -> Bounds {
+  (xs, ys) = (points.map(it => it.x), points.map(it => it.y))
+  (left, top) = (xs.min() else 0, ys.min() else 0)
+  Bounds { left, top, width: (xs.max() else 0) - left, depth: (ys.max() else 0) - top }
+}
+
+// The point that's these fractions of the way across and down.
+pub fn Bounds.at(self, across: F64, down: F64) -> Point {
+  Point.near(F64(@left) + F64(@width) * across, F64(@top) + F64(@depth) * down)
+}
+
+pub fn Bounds.middle(self) -> Point { @at(0.5, 0.5) }
+
+// Where a point goes when these bounds are stretched onto others.
+pub fn Bounds.carry(self, point: Point, onto: Bounds) -> Point {
+  onto.at(fraction_of(point.x - @left, @width), fraction_of(point.y - @top, @depth))
+}
+
+fn fraction_of(part: Int, whole: Int) -> F64 {
+  if whole == 0 { 0.5 } else { F64(part) / F64(whole) }
+}
