@@ -33,10 +33,10 @@ test "cables at one place hold only what's right under them" {
   expect hang(900, Point(31, 40), [here, here]) is none
 }
 
-test "a hundred tonnes on twelve cables at the ends of the plan doesn't overflow" {
+test "400 tonnes on twelve cables at the ends of the plan doesn't overflow" {
   corners = square.map(it => Point(it.x * 10, it.y * 10))
-  pulls = hang(100_000_000, Point(9999, 9998), corners + corners + corners)
-  expect pulls?.sum() == 100_000_000
+  pulls = hang(400_000_000, Point(9999, 9998), corners + corners + corners)
+  expect pulls?.sum() == 400_000_000
 }
 
 // A coarse grid makes cables coincide and line up often.

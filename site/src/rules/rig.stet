@@ -1,0 +1,74 @@
+// A frame on its cables, and what each of them pulls when pieces are tied on.
+import ./balance { holds_still, pulls_under }
+import ./frame { Shape }
+import ./geometry { Point }
+import ./load { Load }
+import ./piece { Foam, Grams, Piece }
+
+pub const max_cables = 12
+
+// A cable runs straight up from the frame to a hook of its own, which may hold `limit`.
+pub data Cable { at: Point, limit: Grams }
+
+pub type Cables = List<Cable> where it.size <= max_cables
+pub data Rig { shape: Shape, frame_grams: Grams, cables: Cables }
+
+// Hooks are lettered by their place in the list.
+pub fn hook_name(index: Int) -> Text { "{Char(u8(Int('A') + index))}" }
+
+pub fn Rig.points(self) -> List<Point> { @cables.map(cable => cable.at) }
+
+// The load of the frame with these pieces on it.
+pub fn Rig.load(self, pieces: [Piece], foam: Foam) -> Load {
+  spec middle = @shape.balance_point()
+  claim result.grams == @frame_grams + pieces.sum(it => Int(it.grams(foam)))
+  claim result.moment_x == @frame_grams * middle.x + pieces.sum(it => it.grams(foam) * it.at.x)
+  claim result.moment_y == @frame_grams * middle.y + pieces.sum(it => it.grams(foam) * it.at.y)
+
+  var load = Load {}.plus(@frame_grams, @shape.balance_point())
+  for piece in pieces { load = load.plus(piece.grams(foam), piece.at) }
+  load
+}
+
+// Returns the pull on each hook, in grams, or none if the frame tips.
+pub fn Rig.pulls(self, pieces: [Piece], foam: Foam) -> List<Int>? {
+  claim if result is some(pulls) { holds_still(pulls, @points(), @load(pieces, foam)) }
+
+  // The loads add up to the total weight, and no cable pushes.
+  claim if result is some(pulls) and foam is :dry {
+    pulls.sum() == @frame_grams + pieces.sum(it => Int(it.dry))
+  }
+
+  claim if result is some(pulls) and foam is :soaked {
+    pulls.sum() == @frame_grams + pieces.sum(it => Int(it.soaked))
+  }
+
+  claim if result is some(pulls) {
+    pulls.size == @cables.size and every pull in pulls { pull >= 0 }
+  }
+
+  pulls_under(@load(pieces, foam), @points())
+}
+
+// The hooks that these pulls would overload.
+pub fn Rig.overloaded(self, pulls: [Int]) -> List<Int> {
+  require pulls.size == @cables.size
+  claim every hook in 0..pulls.size { result.has(hook) == (pulls[hook] > @cables[hook].limit) }
+
+  var hooks = List<Int>()
+  for hook, cable in @cables {
+    if pulls[hook] > cable.limit { hooks.push(hook) }
+  }
+
+  hooks
+}
+
+// How much the piece at `index` changes the pull on each hook. A piece can lighten a hook that's
+// far from it. Returns none if the frame tips, with the piece or without it.
+pub fn Rig.shift(self, pieces: [Piece], index: Size, foam: Foam) -> List<Int>? {
+  require index < pieces.size
+
+  after = try @pulls(pieces, foam)
+  before = try @pulls(pieces[..index] + pieces[index + 1..], foam)
+  List.filled_by(after.size, hook => after[hook] - before[hook])
+}
