@@ -11,3 +11,8 @@ pub fn Load.plus(self, grams: Int, at: Point) -> Load {
     moment_y: @moment_y + grams * at.y,
   }
 }
+
+// The center of gravity, to the nearest millimeter.
+pub fn Load.balance_point(self) -> Point {
+  Point.near(F64(@moment_x) / F64(@grams), F64(@moment_y) / F64(@grams))
+}

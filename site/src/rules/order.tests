@@ -1,0 +1,72 @@
+import ./frame { Shape }
+import ./geometry { Point }
+import ./rig { Cable }
+
+// A pole whose cables are a meter each side of its middle.
+fn pole(frame_grams: Int, limit: Int) -> Rig {
+  cables = [-1000, 1000].map(x => Cable { at: Point(x, 0), limit })
+  Rig { shape: :pole(6000), frame_grams, cables }
+}
+
+fn weight(grams: Int, x: Int) -> Piece {
+  Piece { ..Piece(:roses, Point(x, 0)), dry: grams, soaked: grams }
+}
+
+test "greenery goes on first and lanterns last, when the hooks allow it" {
+  (lantern, roses, fern) =
+    (Piece(:lantern, Point(0, 0)), Piece(:roses, Point(500, 0)), Piece(:fern, Point(-500, 0)))
+  expect propose(pole(4000, 20_000), [lantern, roses, fern]) == :order([fern, roses, lantern])
+  expect propose(pole(4000, 20_000), []) == :order([])
+}
+
+test "a lantern goes on first if it's needed as ballast" {
+  (fern, lantern) = (Piece(:fern, Point(2000, 0)), Piece(:lantern, Point(-1000, 0)))
+  expect propose(pole(2000, 20_000), [fern, lantern]) == :order([lantern, fern])
+
+  // On this pole the soaked fern wouldn't tip the frame, but it would leave a cable slack.
+  expect propose(pole(3000, 20_000), [fern, lantern]) == :order([lantern, fern])
+}
+
+test "identical pieces each get a step" {
+  twin = weight(1000, 0)
+  expect propose(pole(2000, 2000), [twin, twin]) == :order([twin, twin])
+}
+
+test "it says why there's no order" {
+  expect propose(pole(2000, 2000), [weight(2002, 0)]) == :blocked(:finished_frame)
+
+  seesaw = [weight(5000, -3000), weight(5000, 3000)]
+  expect propose(pole(2000, 20_000), seesaw) == :blocked(:every_order_fails)
+  expect search.find_order(pole(2000, 20_000), seesaw, 1) == :gave_up
+
+  var lopsided = pole(2000, 20_000)
+  lopsided.cables[0].at = Point(500, 0)
+  expect propose(lopsided, [weight(8000, 1000)]) == :blocked(:bare_frame)
+}
+
+type Kilograms = Int where 1 <= it <= 4
+type Meters = Int where -2 <= it <= 2
+type Sketch { dry: Kilograms, water: Kilograms, x: Meters, y: Meters }
+type Sketches = List<Sketch> where it.size <= 5
+
+fn Sketch.piece(self) -> Piece {
+  at = Point(@x * 1000, @y * 1000)
+  Piece { ..Piece(:roses, at), dry: @dry * 1000, soaked: (@dry + @water - 1) * 1000 }
+}
+
+// A slow model, which tries every way of taking the pieces off again.
+fn has_safe_order(rig: Rig, pieces: [Piece]) -> Bool {
+  if not holds(rig, pieces) { return false }
+  for last in 0..pieces.size {
+    if has_safe_order(rig, pieces[..last] + pieces[last + 1..]) { return true }
+  }
+
+  pieces.is_empty()
+}
+
+test "an order is found whenever there is one" (sketches: Sketches, strength: Kilograms) {
+  cables = Shape.rectangle(2000, 2000).corners().map(at => Cable { at, limit: strength * 3000 })
+  rig = Rig { shape: Shape.rectangle(4000, 4000), frame_grams: 2000, cables }
+  pieces = sketches.map(it => it.piece())
+  expect (propose(rig, pieces) is :order(_)) == has_safe_order(rig, pieces)
+}
