@@ -1,0 +1,142 @@
+// A florist's whole plan, and the changes that can be made to it. Each of them leaves every cable
+// and piece on the frame.
+import ./frame { Shape }
+import ./geometry { Point }
+import ./piece { Kind, Piece }
+import ./rig { Cable, Rig, max_cables }
+
+pub const max_pieces = 60
+const first_hook_limit = 20_000
+
+pub type Pieces = List<Piece> where it.size <= max_pieces
+pub data Plan { title: Text, notes: Text = "", rig: Rig, pieces: Pieces }
+
+// Something in a plan, by its place in its list.
+pub type Part = corner(Size) | cable(Size) | piece(Size)
+
+// Something that can be put down on the plan. A new corner comes with its place in the list.
+pub type Item = existing(Part) | new_piece(Kind) | new_cable | new_corner(Size)
+
+// Returns none if the plan has no such part.
+pub fn Plan.position(self, part: Part) -> Point? {
+  match part {
+    :corner(index) => @movable_corners().get(index)
+    :cable(index) => @rig.cables.get(index)?.at
+    :piece(index) => @pieces.get(index)?.at
+  }
+}
+
+pub fn Plan.movable_corners(self) -> List<Point> {
+  if @rig.shape is :outline(corners) { corners } else { [] }
+}
+
+// Puts an item as close to a point as it can go. Returns none if that can't be done.
+pub fn Plan.put(edit self, item: Item, point: Point) -> Part? {
+  at = @rig.shape.closest_to(point)
+  match item {
+    :existing(part) => @move(part, point)
+    :new_piece(kind) => @add_piece(Piece(kind, at))
+    :new_cable => @add_cable(at)
+    :new_corner(index) => @add_corner(index, point)
+  }
+}
+
+fn Plan.move(edit self, part: Part, to: Point) -> Part? {
+  from = try @position(part)
+  match part {
+    :cable(index) => @rig.cables[index].at = @rig.shape.closest_to(to)
+    :piece(index) => @pieces[index].at = @rig.shape.closest_to(to)
+    :corner(index) => {
+      var corners = @movable_corners()
+      corners[index] = to
+
+      // Whatever is tied right at the corner goes with it.
+      @set_shape(try Shape.through(corners), point => if point == from { to } else { point })
+    }
+  }
+
+  part
+}
+
+// If the piece's name is taken, it gets a number, so that the load sheet can tell them apart.
+pub fn Plan.add_piece(edit self, piece: Piece) -> Part? {
+  if @pieces.size == max_pieces { return none }
+  @pieces.push(Piece { ..piece, name: @unused_name(piece.name) })
+  :piece(@pieces.size - 1)
+}
+
+fn Plan.unused_name(self, wanted: Str) -> Text {
+  (start, last_word) = wanted.cut_last(' ')
+  stem = if last_word?.to_int() is none { wanted } else { start }
+  var name: Text = wanted, number = 1
+  while @pieces.any(piece => piece.name == name) {
+    number += 1
+    name = "{stem} {number}"
+  }
+
+  name
+}
+
+// Until the florist says otherwise, a new hook is taken to be as weak as the weakest one.
+fn Plan.add_cable(edit self, at: Point) -> Part? {
+  if @rig.cables.size == max_cables { return none }
+  limit = @rig.cables.map(cable => cable.limit).min() else first_hook_limit
+  @rig.cables.push(Cable { at, limit })
+  :cable(@rig.cables.size - 1)
+}
+
+fn Plan.add_corner(edit self, index: Size, at: Point) -> Part? {
+  var corners = @movable_corners()
+  if index > corners.size { return none }
+  corners.insert(index, at)
+  @set_shape(try Shape.through(corners), point => point)
+  :corner(index)
+}
+
+// Returns false if there's no such part, or it's a corner that the frame can't do without.
+pub fn Plan.remove(edit self, part: Part) -> Bool {
+  if @position(part) is none { return false }
+  match part {
+    :cable(index) => _ = @rig.cables.remove(index)
+    :piece(index) => _ = @pieces.remove(index)
+    :corner(index) => {
+      var corners = @movable_corners()
+      _ = corners.remove(index)
+      @set_shape(Shape.through(corners) else return false, point => point)
+    }
+  }
+
+  true
+}
+
+// Changes the frame, and stretches the layout of the cables and pieces to fit it.
+pub fn Plan.stretch_onto(edit self, shape: Shape) {
+  (from, onto) = (@rig.shape.bounds(), shape.bounds())
+  @set_shape(shape, point => from.carry(point, onto))
+}
+
+fn Plan.set_shape(edit self, shape: Shape, carry: fn(Point) -> Point) {
+  for edit cable in @rig.cables { cable.at = shape.closest_to(carry(cable.at)) }
+  for edit piece in @pieces { piece.at = shape.closest_to(carry(piece.at)) }
+  @rig.shape = shape
+}
+
+pub fn Plan.space_cables(edit self) {
+  for index, at in @rig.shape.spaced_points(@rig.cables.size) { @rig.cables[index].at = at }
+}
+
+// Where to put a new cable or piece when it's added without being dragged: as far as can be from
+// the others of its sort.
+pub fn Plan.free_spot(self, item: Item) -> Point {
+  bounds = @rig.shape.bounds()
+  (spots, taken) = if item is :new_cable {
+    (@rig.shape.spaced_points(max_cables), @rig.points())
+  } else {
+    grid = List.filled_by(63, i => bounds.at(F64(i % 9 + 1) / 10.0, F64(i / 9 + 1) / 8.0))
+    ([bounds.middle()] + grid, @pieces.map(piece => piece.at))
+  }
+
+  on_frame = spots.map(spot => @rig.shape.closest_to(spot))
+  on_frame.min_by(spot => -(taken.map(it => it.distance_to(spot)).min() else 0.0))
+    else panic("there's always a spot")
+}
