@@ -26,9 +26,9 @@ type Layout = List<(Kind, Int, Int)>
 
 const cloud: Layout = [
   (:eucalyptus, -95, -55), (:eucalyptus, 90, 60), (:fern, -40, 65), (:fern, 35, -65),
-  (:roses, -45, -5), (:roses, 65, -10), (:hydrangea, 15, 40), (:peonies, -20, -65),
-  (:peonies, -100, 50), (:wisteria, 110, -60), (:lantern, -120, 0), (:lantern, 125, 15),
-  (:globe, 10, -20),
+  (:roses, -25, -15), (:roses, 75, -35), (:hydrangea, 35, 30), (:peonies, -20, -70),
+  (:peonies, -80, 35), (:wisteria, 120, -60), (:lantern, -120, 0), (:lantern, 125, 15),
+  (:globe, 25, -15),
 ]
 
 // This one holds while it's dry, and overloads a hook once it's soaked.

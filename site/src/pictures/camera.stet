@@ -1,0 +1,46 @@
+// Fits a frame into the drawing of the plan.
+import ../rules/frame { Shape }
+import ../rules/geometry { Point }
+
+pub const drawing_width = 800.0
+pub const drawing_height = 560.0
+
+// The margins leave room for the hooks' labels, and for pulling a corner outward.
+const frame_width = 560.0
+const frame_height = 390.0
+
+// A place in a picture, in the units of its viewBox.
+pub data Spot { x: F64, y: F64 }
+
+// `scale` is in the drawing's units to the millimeter.
+pub data Camera { middle: Point, scale: F64 }
+
+pub fn Camera.on(shape: Shape) -> Camera {
+  bounds = shape.bounds()
+  (width, depth) = (F64(max(bounds.width, 800)), F64(max(bounds.depth, 600)))
+  Camera { middle: bounds.middle(), scale: min(frame_width / width, frame_height / depth) }
+}
+
+pub fn Camera.spot(self, point: Point) -> Spot {
+  Spot {
+    x: drawing_width / 2.0 + F64(point.x - @middle.x) * @scale,
+    y: drawing_height / 2.0 + F64(point.y - @middle.y) * @scale,
+  }
+}
+
+pub fn Camera.point(self, spot: Spot) -> Point {
+  Point.near(
+    F64(@middle.x) + (spot.x - drawing_width / 2.0) / @scale,
+    F64(@middle.y) + (spot.y - drawing_height / 2.0) / @scale,
+  )
+}
+
+pub fn Camera.polygon(self, corners: [Point]) -> Text { polygon_text(corners.map(it => @spot(it))) }
+
+// Pieces are drawn about life size, unless that would be too small to pick up, or hide the frame.
+pub fn Camera.piece_scale(self) -> F64 { (@scale * 5.6).clamp(0.5, 1.3) }
+
+// As an SVG polygon's `points` are written.
+pub fn polygon_text(spots: [Spot]) -> Text {
+  spots.map(spot => "{spot.x.to_fixed(1)},{spot.y.to_fixed(1)}").join(" ")
+}

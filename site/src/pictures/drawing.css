@@ -1,0 +1,30 @@
+.wire { fill: none; stroke: var(--wood); stroke-opacity: 0.2 }
+.frame { fill-rule: evenodd; stroke: var(--wood); stroke-width: 8; stroke-linejoin: round }
+
+.support {
+  fill: var(--fine);
+  fill-opacity: 0.07;
+  stroke: var(--fine);
+  stroke-width: 1.5;
+  stroke-dasharray: 6 5;
+}
+.support.tipping { fill: var(--over); stroke: var(--over) }
+
+.pieces { opacity: var(--piece-opacity, 1) }
+
+.dimension path { fill: none; stroke: var(--muted-foreground); stroke-opacity: 0.45 }
+.dimension text { fill: var(--muted-foreground); font-size: calc(13px * var(--label-scale)) }
+
+.marker { scale: var(--label-scale); font-size: 15px; font-weight: 700 }
+.marker circle { fill: var(--strain); stroke: var(--paper); stroke-width: 3 }
+.letter { fill: var(--paper) }
+.tag rect { fill: var(--paper); stroke: var(--strain); stroke-width: 1.5 }
+.tag text { fill: var(--strain) }
+.strain-over .tag rect { fill: var(--strain) }
+.strain-over .tag text { fill: var(--paper) }
+.strain-slack .tag rect { stroke-dasharray: 4 3 }
+
+.balance { color: #2d2a32; transition: translate 0.25s ease-out }
+.balance.tipping { color: #c42b3c }
+.balance circle { fill: white; stroke: currentColor; stroke-width: 2 }
+.balance path { fill: currentColor }

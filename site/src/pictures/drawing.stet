@@ -1,0 +1,97 @@
+// The frame seen from above. This only draws, and goes inside an <svg> of the camera's size.
+import ../rules/piece { Foam }
+import ../rules/plan { Plan }
+import ../rules/reading { HookLoad, Reading }
+import ../rules/rig { hook_name }
+import ../rules/frame { Shape }
+import ../rules/support { area_between }
+import ../rules/units { Units, tenths_text }
+import ./camera { Camera, Spot, drawing_height }
+import ./flowers { Flower }
+
+// The children are drawn over the flowers, and under the hooks.
+pub view Drawing(plan: Plan, camera: Camera, foam: Foam, units: Units, children: view()) {
+  live reading = Reading(plan.rig, plan.pieces, foam, units)
+
+  <Frame shape={plan.rig.shape} camera={camera}/>
+  <Dimensions shape={plan.rig.shape} camera={camera} units={units}/>
+  <polygon
+    class="support"
+    class.tipping={@reading.tips()}
+    points={camera.polygon(area_between(plan.rig.points()))}
+  />
+  <g class="pieces">
+    for i, piece in plan.pieces.sorted_by(it => Int(it.kind.layer)) key i {
+      spot = camera.spot(piece.at)
+      <Flower kind={piece.kind} x={spot.x} y={spot.y} scale={camera.piece_scale()}/>
+    }
+  </g>
+  children()
+  for index, cable in plan.rig.cables key index {
+    <Hook index={index} at={camera.spot(cable.at)} load={@reading.hook(index)} units={units}/>
+  }
+  <BalanceMark
+    at={camera.spot(plan.rig.load(plan.pieces, foam).balance_point())}
+    is_tipping={@reading.tips()}
+  />
+}
+
+view Frame(shape: Shape, camera: Camera) {
+  <pattern id="mesh" width="16" height="16" patternUnits="userSpaceOnUse">
+    <path class="wire" d="M0 0L16 16M16 0L0 16"/>
+  </pattern>
+  <polygon class="frame" fill="url(#mesh)" points={camera.polygon(shape.corners())}/>
+}
+
+view Dimensions(shape: Shape, camera: Camera, units: Units) {
+  bounds = shape.bounds()
+  (start, end) = (camera.spot(bounds.at(0.0, 0.0)), camera.spot(bounds.at(1.0, 1.0)))
+
+  <g transform="translate({(start.x + end.x) / 2.0} {end.y + 72.0})">
+    <Dimension half={(end.x - start.x) / 2.0} label={units.length_text(bounds.width)}/>
+  </g>
+  if bounds.depth > 0 {
+    <g transform="translate({start.x - 72.0} {(start.y + end.y) / 2.0}) rotate(-90)">
+      <Dimension half={(end.y - start.y) / 2.0} label={units.length_text(bounds.depth)}/>
+    </g>
+  }
+}
+
+view Dimension(half: F64, label: Str) {
+  <g class="dimension">
+    <path d="M{-half} -5v10m0-5H{half}m0-5v10"/>
+    <text y="-10">{label}</text>
+  </g>
+}
+
+// A hook's label goes on the side that's away from the middle of the frame.
+view Hook(index: Int, at: Spot, load: HookLoad?, units: Units) {
+  <g class="hook strain-{load?.strain.name else "unknown"}" transform="translate({at.x} {at.y})">
+    <g class="marker">
+      <circle r="14"/>
+      <text class="letter">{hook_name(index)}</text>
+      if load is some(known) {
+        <g
+          class="tag"
+          transform="translate(0 {if at.y > drawing_height / 2.0 { 31 } else { -31 }})"
+        >
+          <rect x="-38" y="-12" width="76" height="24" rx="12"/>
+          <text>
+            if known.strain is :slack {
+              "slack"
+            } else {
+              "{tenths_text(known.tenths)} {units.weight}"
+            }
+          </text>
+        </g>
+      }
+    </g>
+  </g>
+}
+
+pub view BalanceMark(at: Spot, is_tipping: Bool = false) {
+  <g class="balance" class.tipping={is_tipping} style.translate="{at.x}px {at.y}px">
+    <circle r="10"/>
+    <path d="M0 0V-10A10 10 0 0 1 10 0H-10A10 10 0 0 0 0 10Z"/>
+  </g>
+}
