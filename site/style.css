@@ -35,3 +35,30 @@
 .strain-slack, .strain-unknown { --strain: var(--slack) }
 
 svg text { text-anchor: middle; dominant-baseline: central; font-variant-numeric: tabular-nums }
+
+h2 { font-size: 1.1rem }
+
+.app { display: grid; grid-template: auto minmax(0, 1fr) / minmax(0, 1fr); gap: 0.6rem }
+
+.masthead { display: flex; flex-wrap: wrap; align-items: center; justify-content: space-between; gap: 0.4rem 1rem }
+.masthead h1 { display: flex; align-items: center; gap: 0.45rem; font-size: 1.3rem }
+.masthead h1 svg { color: var(--blush) }
+.masthead .row { --gap: 0.35rem }
+
+/* Each screen has its tools on the left, its picture in the middle and its figures on the right. */
+.workspace { display: grid; grid-template-columns: minmax(0, 1fr); gap: 0.75rem }
+.panel { border: 1px solid var(--border); border-radius: 14px; background: var(--paper) }
+.stage { display: flex; flex-direction: column; overflow: hidden }
+.tools, .readout { position: relative; display: grid; align-content: start; gap: 0.85rem; padding: 0.85rem }
+
+@media screen {
+  .app { padding: 0.6rem 0.75rem 0.75rem }
+}
+
+@media screen and (min-width: 70rem) {
+  .app { height: max(100dvh, 38rem) }
+  .workspace { grid-template: "tools stage readout" 100% / var(--tools-width, 14rem) minmax(0, 1fr) clamp(21rem, 24vw, 28rem); height: 100% }
+  .tools { grid-area: tools; overflow-y: auto }
+  .stage { grid-area: stage }
+  .readout { grid-area: readout; grid-auto-rows: max-content; overflow-y: auto }
+}

@@ -1,26 +1,41 @@
 import icons { Icon }
-import ./pictures/camera { Camera, drawing_height, drawing_width }
-import ./pictures/drawing { Drawing }
+import widgets/toasts
+import widgets/tooltips
 import ./pictures/flowers { FlowerLibrary }
 import ./state/studio
-import ./views/switches { FoamSwitch, UnitSwitch }
+import ./views/design { Design }
+import ./views/switches { UnitSwitch }
 
 view Page() {
   <div class="app">
     <FlowerLibrary/>
     <header class="masthead">
-      <h1><Icon name={icons.flower}/>"Hanging Flower Frame Loads"</h1>
-      <div class="row"><FoamSwitch/><UnitSwitch/></div>
+      <h1><Icon name={icons.flower_2}/>"Hanging Flower Frame Loads"</h1>
+      <div class="row"><UndoButtons/><UnitSwitch/></div>
     </header>
-    <main>
-      <svg id="board" viewBox="0 0 {drawing_width} {drawing_height}" role="img" aria-label="Plan">
-        <Drawing
-          plan={studio.plan}
-          camera={Camera.on(studio.plan.rig.shape)}
-          foam={studio.foam}
-          units={studio.units}
-        />
-      </svg>
-    </main>
+    <main><Design/></main>
+    <toasts.ToastList/>
+    <tooltips.Tooltips/>
   </div>
+}
+
+view UndoButtons() {
+  <button
+    class="ghost icon"
+    aria-label="Undo"
+    data-tip="Undo"
+    disabled={not studio.can_undo}
+    on.click={studio.step_back()}
+  >
+    <Icon name={icons.undo_2}/>
+  </button>
+  <button
+    class="ghost icon"
+    aria-label="Redo"
+    data-tip="Redo"
+    disabled={not studio.can_redo}
+    on.click={studio.step_forward()}
+  >
+    <Icon name={icons.redo_2}/>
+  </button>
 }

@@ -10,3 +10,36 @@ test "the page opens on a sample, and shows each hook's load" {
   tab.click("Dry")
   expect tab.texts(css("#board .tag")) == ["8.0 kg", "8.6 kg", "7.8 kg", "7.1 kg"]
 }
+
+test "the gauges show dry and soaked loads that add up to the totals, in either unit" {
+  tab = open_tab("/")
+  expect tab.texts(css(".when-dry .figure")) == ["8.0", "8.6", "7.8", "7.1"]
+  expect tab.texts(css(".when-soaked .figure")) == ["15.0", "16.7", "14.2", "12.6"]
+  expect tab.texts(css(".totals dd")) == ["31.5 kg", "27.0 kg", "58.5 kg"]
+  tab.click("lb")
+  expect tab.texts(css(".when-soaked .figure")) == ["33.1", "36.8", "31.4", "27.7"]
+  expect tab.texts(css(".totals dd")) == ["69.4 lb", "59.6 lb", "129.0 lb"]
+  expect tab.value("Limit of hook A") == "44.09"
+}
+
+test "a lower limit overloads its own hook, and can be undone" {
+  tab = open_tab("/")
+  expect tab.is_visible("The busiest hook is B, at 83% of its limit.")
+  tab.type("Limit of hook C", "12")
+  tab.press("enter")
+  expect tab.is_visible("Hook C is over its limit once the foam is soaked")
+  expect tab.is_visible("C is over by 2.2 kg.")
+  expect tab.texts(css("#board .strain-over .letter")) == ["C"]
+  tab.click("Undo")
+  expect tab.value("Limit of hook C") == "20" and tab.is_disabled("Undo")
+  tab.click("Redo")
+  expect tab.value("Limit of hook C") == "12"
+}
+
+test "a limit that makes no sense is turned down" {
+  tab = open_tab("/")
+  tab.type("Limit of hook A", each("0", "-5", "5001", "1e300"))
+  tab.press("enter")
+  expect tab.is_visible("Limit of hook A has to be from 0.01 to 5000 kg.")
+  expect tab.value("Limit of hook A") == "20" and tab.is_disabled("Undo")
+}

@@ -1,0 +1,100 @@
+// The one thing that the florist most needs to hear about a frame.
+import ./piece { Foam, Piece }
+import ./reading { Reading, Strain }
+import ./rig { Rig, hook_name }
+import ./units { Units }
+
+pub type Tone = success | warning | danger
+pub data Verdict { tone: Tone, headline: Text, detail: Text }
+
+// Some hooks that are under the same strain, and when. `foam` is soaked if they are both ways.
+type Finding { hooks: List<Int>, foam: Foam, when: Text }
+
+pub fn Verdict.new(rig: Rig, pieces: [Piece], units: Units) -> Verdict {
+  (dry, soaked) = (Reading(rig, pieces, :dry, units), Reading(rig, pieces, :soaked, units))
+
+  if rig.cables.is_empty() {
+    return say(:danger, "Nothing holds the frame up", "Add a cable for each ceiling hook.")
+  }
+
+  if dry.tips() or soaked.tips() {
+    headline = "The frame tips {when(dry.tips(), soaked.tips())}"
+    return say(:danger, headline, "Its balance point isn't between the cables.")
+  }
+
+  if find(:over, dry, soaked) is some(over) {
+    reading = if over.foam is :dry { dry } else { soaked }
+    headline = over.sentence("Hook", "is over its limit", "are over their limits")
+    return say(:danger, headline, over.hooks.map(it => excess(rig, reading, it, units)).join(" "))
+  }
+
+  if find(:slack, dry, soaked) is some(slack) {
+    headline = slack.sentence("Cable", "goes slack", "go slack")
+    return say(:warning, headline, "A slack cable holds nothing, so the others carry it all.")
+  }
+
+  detail = busiest(rig, dry, soaked)
+  if find(:near, dry, soaked) is some(near) {
+    return say(
+      :warning,
+      near.sentence("Hook", "is near its limit", "are near their limits"),
+      detail,
+    )
+  }
+
+  say(:success, "Every hook is within its limit, dry and soaked", detail)
+}
+
+fn say(tone: Tone, headline: Str, detail: Str) -> Verdict { Verdict { tone, headline, detail } }
+
+table when(is_so_dry: Bool, is_so_soaked: Bool) -> Str {
+  true  | true  => "both dry and soaked"
+  false | true  => "once the foam is soaked"
+  _     | false => "while the foam is dry"
+}
+
+fn find(strain: Strain, dry: Reading, soaked: Reading) -> Finding? {
+  (if_dry, if_soaked) = (dry.hooks_that_are(strain), soaked.hooks_that_are(strain))
+  if not if_soaked.is_empty() {
+    return Finding { when: when(if_dry == if_soaked, true), hooks: if_soaked, foam: :soaked }
+  }
+
+  if if_dry.is_empty() { return none }
+  Finding { hooks: if_dry, foam: :dry, when: when(true, false) }
+}
+
+fn Finding.sentence(self, noun: Str, for_one: Str, for_several: Str) -> Text {
+  names = in_words(@hooks.map(hook_name))
+  if @hooks.size == 1 { return "{noun} {names} {for_one} {@when}" }
+  "{noun}s {names} {for_several} {@when}"
+}
+
+// Writes a list as "A, B and C".
+pub fn in_words(names: [Text]) -> Text {
+  if names.size < 2 { return names.join("") }
+  "{names[..names.size - 1].join(", ")} and {names[names.size - 1]}"
+}
+
+fn excess(rig: Rig, reading: Reading, hook: Int, units: Units) -> Text {
+  grams = pull_on(reading, hook) - rig.cables[hook].limit
+  amount = if units.tenths(grams) == 0 {
+    "less than 0.1 {units.weight}"
+  } else {
+    units.weight_text(grams)
+  }
+
+  "{hook_name(hook)} is over by {amount}."
+}
+
+fn busiest(rig: Rig, dry: Reading, soaked: Reading) -> Text {
+  shares = List.filled_by(rig.cables.size, hook => {
+    (hook, max(pull_on(dry, hook), pull_on(soaked, hook)) * 100 / rig.cables[hook].limit)
+  })
+
+  (hook, percent) = shares.min_by(share => -share.1) else panic("the frame has cables")
+  "The busiest hook is {hook_name(hook)}, at {percent}% of its limit."
+}
+
+fn pull_on(reading: Reading, hook: Int) -> Int {
+  reading.hook(hook)?.grams else panic("a frame that hangs has a load on each hook")
+}

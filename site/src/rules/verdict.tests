@@ -1,0 +1,29 @@
+import ./geometry { Point }
+import ./rig { Cable }
+
+// A pole of 4 kg, whose cables are a meter each side of its middle.
+fn on_pole(limit_a: Int, limit_b: Int, pieces: [Piece]) -> Verdict {
+  a = Cable { at: Point(-1000, 0), limit: limit_a }
+  b = Cable { at: Point(1000, 0), limit: limit_b }
+  Verdict(Rig { shape: :pole(6000), frame_grams: 4000, cables: [a, b] }, pieces, :metric)
+}
+
+test "a hook can be overloaded only while the foam is dry" {
+  // The fern hangs past B, so its water lifts A from 1.5 kg to 0.5 kg.
+  expect on_pole(1200, 9000, [Piece(:fern, Point(2000, 0))])
+    == say(:danger, "Hook A is over its limit while the foam is dry", "A is over by 0.3 kg.")
+}
+
+test "a hook at its limit is near it, and a gram more is over" {
+  expect on_pole(2000, 2000, []).headline
+    == "Hooks A and B are near their limits both dry and soaked"
+  expect on_pole(2000, 1999, []).detail == "B is over by less than 0.1 kg."
+  expect on_pole(8000, 4000, []).detail == "The busiest hook is B, at 50% of its limit."
+}
+
+test "a piece that moves outward slackens the far cable, and then tips the frame" {
+  expect on_pole(9000, 9000, [Piece(:peonies, Point(2000, 0))]).headline
+    == "Cable A goes slack once the foam is soaked"
+  expect on_pole(9000, 9000, [Piece(:peonies, Point(2001, 0))]).headline
+    == "The frame tips once the foam is soaked"
+}

@@ -1,0 +1,41 @@
+// Fields for weights and lengths, in the florist's units. An entry that's turned down goes back to
+// what it was, and a toast says why.
+import widgets/toasts
+import ../rules/piece { Grams, max_grams }
+import ../state/studio
+
+pub view WeightField(label: Str, grams: Int, on.enter: Grams, hides_label: Bool = false) {
+  fn enter(amount: F64) {
+    units = studio.units
+    if amount >= 0.01 and units.to_grams(amount) is some(typed) and Grams.of(typed) is some(valid) {
+      return on.enter(valid)
+    }
+
+    most = units.from_grams(max_grams).floor()
+    toasts.show("{label} has to be from 0.01 to {most} {units.weight}.", kind: :warning)
+  }
+
+  <AmountField
+    label={label}
+    hides_label={hides_label}
+    unit={studio.units.weight}
+    amount={studio.units.from_grams(grams)}
+    on.enter={enter(value)}
+  />
+}
+
+view AmountField(label: Str, unit: Str, amount: F64, on.enter: F64, hides_label: Bool = false) {
+  <label>
+    <span class.sr-only={hides_label}>{label}</span>
+    <span class="input">
+      <input
+        inputmode="decimal"
+        size="4"
+        aria-label={label}
+        value={amount}
+        on.change={on.enter(value)}
+      />
+      <span class="muted">{unit}</span>
+    </span>
+  </label>
+}

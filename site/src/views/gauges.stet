@@ -1,0 +1,73 @@
+// Each hook's load beside its limit, dry and soaked.
+import ../rules/piece { Foam }
+import ../rules/plan { Plan }
+import ../rules/reading { HookLoad, Reading }
+import ../rules/rig { hook_name }
+import ../rules/units { tenths_text }
+import ../state/studio
+import ./fields { WeightField }
+
+// The limit is marked this far along a bar, which leaves room to show an overload.
+const limit_percent = 80
+
+pub view Gauges(plan: Plan) {
+  live dry = Reading(plan.rig, plan.pieces, :dry, studio.units)
+  live soaked = Reading(plan.rig, plan.pieces, :soaked, studio.units)
+  live shown = if studio.foam is :dry { @dry } else { @soaked }
+
+  <section class="gauges" aria-label="Hook loads">
+    <header><h2>"Hook loads"</h2><small class="muted">"Venue's limit"</small></header>
+    if plan.rig.cables.is_empty() { <p class="muted">"There are no cables yet."</p> }
+    <ul>
+      for index, cable in plan.rig.cables key index {
+        <li>
+          <b class="letter strain-{@shown.hook(index)?.strain.name else "unknown"}">
+            {hook_name(index)}
+          </b>
+          <div>
+            <Bar foam={:dry} load={@dry.hook(index)} limit={cable.limit}/>
+            <Bar foam={:soaked} load={@soaked.hook(index)} limit={cable.limit}/>
+          </div>
+          <WeightField
+            label="Limit of hook {hook_name(index)}"
+            hides_label
+            grams={cable.limit}
+            on.enter={studio.change(it => it.rig.cables[index].limit = value)}
+          />
+        </li>
+      }
+    </ul>
+    <dl class="totals">
+      <Total label="Dry total" tenths={@dry.total_tenths}/>
+      <Total label="Water" tenths={@soaked.total_tenths - @dry.total_tenths}/>
+      <Total label="Soaked total" tenths={@soaked.total_tenths}/>
+    </dl>
+  </section>
+}
+
+view Bar(foam: Foam, load: HookLoad?, limit: Int) {
+  <div
+    class="gauge when-{foam.name} strain-{load?.strain.name else "unknown"}"
+    class.current={foam == studio.foam}
+  >
+    <span>{foam.name}</span>
+    <span class="track">
+      <span
+        class="fill"
+        style.width="{min((load?.grams else 0) * limit_percent / limit, 100)}%"
+      ></span>
+      <span class="mark" style.left="{limit_percent}%"></span>
+    </span>
+    <span class="figure">
+      match load {
+        none => "tips"
+        some(known) if known.strain is :slack => "slack"
+        some(known) => "{tenths_text(known.tenths)}"
+      }
+    </span>
+  </div>
+}
+
+view Total(label: Str, tenths: Int) {
+  <div><dt>{label}</dt><dd>"{tenths_text(tenths)} {studio.units.weight}"</dd></div>
+}
