@@ -36,6 +36,7 @@
 
 svg text { text-anchor: middle; dominant-baseline: central; font-variant-numeric: tabular-nums }
 
+h1, h2, h3 { margin: 0; font-family: var(--font-heading) }
 h2 { font-size: 1.1rem }
 
 .app { display: grid; grid-template: auto minmax(0, 1fr) / minmax(0, 1fr); gap: 0.6rem }

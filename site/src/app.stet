@@ -2,12 +2,13 @@ import icons { Icon }
 import widgets/toasts
 import widgets/tooltips
 import ./pictures/flowers { FlowerLibrary }
+import ./state/hand
 import ./state/studio
 import ./views/design { Design }
 import ./views/switches { UnitSwitch }
 
 view Page() {
-  <div class="app">
+  <div class="app" on.keydown.escape={hand.cancel()}>
     <FlowerLibrary/>
     <header class="masthead">
       <h1><Icon name={icons.flower_2}/>"Hanging Flower Frame Loads"</h1>

@@ -1,27 +1,23 @@
 // The screen where the frame is drawn and dressed.
-import ../pictures/camera { Camera, drawing_height, drawing_width }
-import ../pictures/drawing { Drawing }
 import ../rules/verdict { Verdict }
+import ../state/hand
 import ../state/studio
 import ./banner { Banner }
+import ./board { Board }
 import ./gauges { Gauges }
 import ./switches { FoamSwitch }
+import ./tray { Tray }
 
 pub view Design() {
+  live plan = hand.preview.plan
+  live verdict = Verdict(@plan.rig, @plan.pieces, studio.units)
+
   <div class="workspace">
     <section class="panel stage" aria-label="Plan">
-      <Banner verdict={Verdict(studio.plan.rig, studio.plan.pieces, studio.units)}>
-        <FoamSwitch/>
-      </Banner>
-      <svg id="board" viewBox="0 0 {drawing_width} {drawing_height}" role="img" aria-label="Plan">
-        <Drawing
-          plan={studio.plan}
-          camera={Camera.on(studio.plan.rig.shape)}
-          foam={studio.foam}
-          units={studio.units}
-        />
-      </svg>
+      <Banner verdict={@verdict}><FoamSwitch/></Banner>
+      <Board/>
     </section>
-    <aside class="panel readout"><Gauges plan={studio.plan}/></aside>
+    <aside class="panel tools" aria-label="Things to add"><Tray/></aside>
+    <aside class="panel readout" aria-label="Loads"><Gauges plan={@plan}/></aside>
   </div>
 }

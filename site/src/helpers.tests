@@ -1,0 +1,26 @@
+// Steps that several of the page's tests take.
+import test_tabs { BrowserTab, css }
+
+pub fn enter(tab: BrowserTab, label: Str, text: Str) {
+  tab.type(label, text)
+  tab.press("enter")
+}
+
+pub fn soaked_loads(tab: BrowserTab) -> List<Text> { tab.texts(css(".when-soaked .figure")) }
+
+pub fn dry_loads(tab: BrowserTab) -> List<Text> { tab.texts(css(".when-dry .figure")) }
+
+// Points at a place on a frame of 3 by 2 meters, given in centimeters from its middle. That frame
+// fills 560 of the drawing's 800 units.
+pub fn point_at(tab: BrowserTab, x: F64, y: F64) {
+  scale = 560.0 / 300.0
+  tab.point_at(css("#board"), 400.0 + x * scale, 280.0 + y * scale)
+}
+
+// Picks something up and brings it to a place, without letting go.
+pub fn carry(tab: BrowserTab, label: Str, x: F64, y: F64) {
+  tab.hover(label)
+  tab.pointer_down()
+  point_at(tab, x + 10.0, y)
+  point_at(tab, x, y)
+}

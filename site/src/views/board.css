@@ -1,0 +1,13 @@
+.board { position: relative; aspect-ratio: 10 / 7; user-select: none }
+svg { position: absolute; inset: 0; width: 100%; height: 100% }
+.picture { pointer-events: none }
+.backdrop { fill: transparent }
+
+.handle { fill: transparent; stroke-width: 2.5; outline: none; cursor: grab; touch-action: none }
+.handle.small { scale: var(--label-scale) }
+.handle:hover, .handle:focus-visible { stroke: var(--blush); stroke-dasharray: 3 5 }
+.handle[aria-pressed="true"] { stroke: var(--blush); stroke-dasharray: none }
+
+@media screen and (min-width: 70rem) {
+  .board { flex: 1; aspect-ratio: auto }
+}

@@ -1,0 +1,85 @@
+// The drawing of the plan, with a handle over each thing that can be moved.
+import ../pictures/camera { drawing_height, drawing_width }
+import ../pictures/drawing { Drawing }
+import ../rules/geometry { Point }
+import ../rules/plan { Part, Plan }
+import ../rules/rig { hook_name }
+import ../rules/piece { Layer }
+import ../state/hand
+import ../state/studio
+
+pub view Board() {
+  live plan = hand.preview.plan
+
+  <div class="board">
+    <svg
+      id="board"
+      viewBox="0 0 {drawing_width} {drawing_height}"
+      role="group"
+      aria-label="The frame from above"
+      on.touchmove={if hand.drag.is_pressed { event.prevent_default() }}
+    >
+      <g class="picture">
+        <Drawing plan={@plan} camera={hand.board_camera} foam={studio.foam} units={studio.units}/>
+      </g>
+      <rect
+        class="backdrop"
+        x="-500%"
+        y="-500%"
+        width="1100%"
+        height="1100%"
+        on.click={studio.select(none)}
+      />
+      <Handles plan={@plan}/>
+    </svg>
+  </div>
+}
+
+// They're stacked as the pictures are, so a press takes what's on top.
+view Handles(plan: Plan) {
+  for layer in Layer.all {
+    radius = (if layer is :lights { 27.0 } else { 50.0 }) * hand.board_camera.piece_scale()
+    for index, piece in plan.pieces key index {
+      if piece.kind.layer != layer { continue }
+      <Handle part={:piece(index)} name="{piece.name} on the frame" at={piece.at} radius={radius}/>
+    }
+  }
+  for index, cable in plan.rig.cables key index {
+    <Handle part={:cable(index)} name="Cable {hook_name(index)}" at={cable.at} radius={19.0}/>
+  }
+}
+
+view Handle(part: Part, name: Str, at: Point, radius: F64) {
+  fn nudge(event: KeyEvent) {
+    (right, down) = direction_of(event.key) else return
+    event.prevent_default()
+    step = studio.units.snap * (if event.shift { 5.0 } else { 1.0 })
+    studio.put(:existing(part), Point.near(F64(at.x) + right * step, F64(at.y) + down * step))
+  }
+
+  spot = hand.board_camera.spot(at)
+
+  <g transform="translate({spot.x} {spot.y})">
+    <circle
+      class="handle"
+      class.small={part is not :piece(_)}
+      r={radius}
+      tabindex="0"
+      role="button"
+      aria-label={name}
+      aria-pressed={hand.preview.selected == part}
+      on.pointerdown={hand.press(:existing(part), event)}
+      on.focus={studio.select(part)}
+      on.click={studio.select(part)}
+      on.keydown={nudge(event)}
+    />
+  </g>
+}
+
+table direction_of(key: Str) -> (F64, F64)? {
+  "ArrowLeft"  => (-1.0, 0.0)
+  "ArrowRight" => (1.0, 0.0)
+  "ArrowUp"    => (0.0, -1.0)
+  "ArrowDown"  => (0.0, 1.0)
+  else         => none
+}
