@@ -63,3 +63,24 @@ h2 { font-size: 1.1rem }
   .stage { grid-area: stage }
   .readout { grid-area: readout; grid-auto-rows: max-content; overflow-y: auto }
 }
+
+/* This keeps its height whatever is selected, or the board would move under a pressed pointer. */
+.inspector {
+  --thumbnail: 2rem;
+  display: grid;
+  flex: none;
+  grid-template-columns: minmax(0, 1fr);
+  align-content: start;
+  gap: 0.4rem;
+  min-height: 10.25rem;
+  padding: 0.6rem 0.9rem;
+  border-top: 1px solid var(--border);
+  outline: none;
+}
+
+.inspector header { display: flex; flex-wrap: wrap; align-items: center; gap: 0.3rem; min-height: 2rem }
+.inspector h2 { flex: 1 1 5rem; overflow: hidden; text-overflow: ellipsis; white-space: nowrap }
+.inspector p { margin: 0; color: var(--muted-foreground); font-size: 0.78rem; line-height: 1.3 }
+.inspector .fields { display: flex; flex-wrap: wrap; align-items: end; gap: 0.4rem 0.5rem }
+.inspector label { flex: 1 1 5.2rem; gap: 0.15rem; min-width: 0; max-width: 9rem; margin: 0; font-size: 0.78rem; white-space: nowrap }
+.inspector label.name { flex-grow: 4; max-width: 16rem }

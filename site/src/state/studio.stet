@@ -3,7 +3,7 @@ import extra/undo
 import widgets/toasts
 import ../rules/frame { max_corners }
 import ../rules/geometry { Point }
-import ../rules/piece { Foam }
+import ../rules/piece { Foam, Piece }
 import ../rules/plan { Item, Part, Plan, max_pieces }
 import ../rules/rig { max_cables }
 import ../rules/samples { Sample }
@@ -32,13 +32,21 @@ pub fn step_forward() {
 
 pub fn select(part: Part?) { @selected = part }
 
-pub fn put(item: Item, at: Point) {
-  var placed: Part? = none
-  change(it => placed = it.put(item, at))
-  if placed is none { toasts.show(refusal(item), kind: :warning) } else { @selected = placed }
-}
+pub fn put(item: Item, at: Point) { place(item, it => it.put(item, at)) }
 
 pub fn add(item: Item) { put(item, @plan.free_spot(item)) }
+
+pub fn duplicate(piece: Piece) {
+  item = Item.new_piece(piece.kind)
+  place(item, it => it.add_piece(Piece { ..piece, at: it.free_spot(item) }))
+}
+
+// Selects the item once it's placed, or says why it can't be.
+fn place(item: Item, make_change: fn(edit Plan) -> Part?) {
+  var placed: Part? = none
+  change(it => placed = make_change(edit it))
+  if placed is none { toasts.show(refusal(item), kind: :warning) } else { @selected = placed }
+}
 
 fn refusal(item: Item) -> Text {
   match item {

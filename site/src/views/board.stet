@@ -1,6 +1,7 @@
 // The drawing of the plan, with a handle over each thing that can be moved.
 import ../pictures/camera { drawing_height, drawing_width }
 import ../pictures/drawing { Drawing }
+import ../pictures/shifts { Shifts }
 import ../rules/geometry { Point }
 import ../rules/plan { Part, Plan }
 import ../rules/rig { hook_name }
@@ -20,7 +21,17 @@ pub view Board() {
       on.touchmove={if hand.drag.is_pressed { event.prevent_default() }}
     >
       <g class="picture">
-        <Drawing plan={@plan} camera={hand.board_camera} foam={studio.foam} units={studio.units}/>
+        <Drawing plan={@plan} camera={hand.board_camera} foam={studio.foam} units={studio.units}>
+          if hand.preview.selected is some(:piece(index)) {
+            <Shifts
+              plan={@plan}
+              index={index}
+              camera={hand.board_camera}
+              foam={studio.foam}
+              units={studio.units}
+            />
+          }
+        </Drawing>
       </g>
       <rect
         class="backdrop"

@@ -5,6 +5,7 @@ import ../state/studio
 import ./banner { Banner }
 import ./board { Board }
 import ./gauges { Gauges }
+import ./inspector { Inspector }
 import ./switches { FoamSwitch }
 import ./tray { Tray }
 
@@ -16,6 +17,7 @@ pub view Design() {
     <section class="panel stage" aria-label="Plan">
       <Banner verdict={@verdict}><FoamSwitch/></Banner>
       <Board/>
+      <Inspector/>
     </section>
     <aside class="panel tools" aria-label="Things to add"><Tray/></aside>
     <aside class="panel readout" aria-label="Loads"><Gauges plan={@plan}/></aside>

@@ -1,6 +1,7 @@
 // Fields for weights and lengths, in the florist's units. An entry that's turned down goes back to
 // what it was, and a toast says why.
 import widgets/toasts
+import ../rules/geometry { reach }
 import ../rules/piece { Grams, max_grams }
 import ../state/studio
 
@@ -38,4 +39,25 @@ view AmountField(label: Str, unit: Str, amount: F64, on.enter: F64, hides_label:
       <span class="muted">{unit}</span>
     </span>
   </label>
+}
+
+pub view LengthField(label: Str, millimeters: Int, on.enter: Int) {
+  fn enter(amount: F64) {
+    units = studio.units
+    if units.to_millimeters(amount) is some(typed) and 0 <= typed <= 2 * reach {
+      return on.enter(typed)
+    }
+
+    toasts.show(
+      "{label} can't be negative, or over {units.length_text(2 * reach)}.",
+      kind: :warning,
+    )
+  }
+
+  <AmountField
+    label={label}
+    unit={studio.units.length}
+    amount={studio.units.from_millimeters(millimeters)}
+    on.enter={enter(value)}
+  />
 }

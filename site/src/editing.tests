@@ -1,0 +1,84 @@
+import test_tabs { css, open_tab }
+import ./app
+import ./helpers { dry_loads, enter, soaked_loads }
+
+with test_tabs
+
+test "a selected piece shows its place, and how it shifts each hook" {
+  tab = open_tab("/")
+  tab.click("Wisteria on the frame")
+  expect tab.value("From left") == "270" and tab.value("From top") == "40"
+
+  // It's 0.8 of the way right and 0.6 of the way up, so a corner takes (1 ± 0.8 ± 0.6) / 4 of 2 kg.
+  expect tab.texts(css(".shift")) == ["+0.4", "+1.2", "+0.6", "−0.2"]
+  tab.click("Remove")
+  expect soaked_loads(tab) == ["14.6", "15.5", "13.6", "12.8"]
+  expect tab.count(css(".shift")) == 0 and not tab.is_visible("Remove")
+}
+
+test "a piece never weighs less soaked than dry" {
+  tab = open_tab("/")
+  tab.click("Hydrangea on the frame")
+  enter(tab, "Soaked weight", "1")
+  expect tab.is_visible("A piece can't weigh less soaked than dry.")
+  expect tab.value("Soaked weight") == "6"
+  enter(tab, "Dry weight", "7.5")
+  expect tab.value("Soaked weight") == "7.5"
+  tab.click("Lantern on the frame")
+  enter(tab, "Dry weight", "1.5")
+  expect tab.texts(css(".totals dd")) == ["36.0 kg", "23.0 kg", "59.0 kg"]
+}
+
+test "a weight that's left half entered goes to its own piece" {
+  tab = open_tab("/")
+  tab.click("Hydrangea on the frame")
+  tab.type("Soaked weight", "8")
+  tab.click("Wisteria on the frame")
+  expect tab.value("Soaked weight") == "2"
+  tab.click("Hydrangea on the frame")
+  expect tab.value("Soaked weight") == "8"
+}
+
+test "a duplicate keeps the weights that were entered in pounds" {
+  tab = open_tab("/")
+  tab.click("lb")
+  tab.click("Hydrangea on the frame")
+  enter(tab, "Name", "Blue moon")
+  enter(tab, "Soaked weight", "20")
+  tab.click("Duplicate")
+  tab.click("kg")
+  expect tab.value("Name") == "Blue moon 2" and tab.value("Soaked weight") == "9.07"
+}
+
+test "cables can be removed until the frame tips, and until there are none" {
+  tab = open_tab("/")
+  tab.click("Cable D")
+  tab.click("Remove")
+
+  // Now A alone holds up the left side, with 58.5 / 2 - 497.5 / 300, and C the bottom.
+  expect soaked_loads(tab) == ["27.6", "4.1", "26.8"]
+  for _ in 0..3 {
+    tab.click("Cable A")
+    tab.click("Remove")
+    expect dry_loads(tab).all(it => it == "tips") and tab.count(css("#board .tag")) == 0
+  }
+
+  expect tab.is_visible("Nothing holds the frame up")
+  tab.click("Add Cable")
+  expect tab.is_visible("The frame tips both dry and soaked")
+}
+
+test "a heavy corner slackens the far cable" {
+  tab = open_tab("/")
+  tab.click("Cable A")
+  enter(tab, "Hook's limit", "200")
+  tab.click("Use this limit for all")
+  tab.click("Wisteria on the frame")
+  enter(tab, "From left", "300")
+  enter(tab, "From top", "0")
+  enter(tab, "Soaked weight", "60")
+  expect tab.is_visible("Cable D goes slack once the foam is soaked")
+
+  // Without the wisteria, A holds 56.5 / 2 - 257.5 / 300, and C holds 56.5 / 2 - 367.5 / 200.
+  expect tab.texts(css("#board .tag")) == ["27.4 kg", "62.7 kg", "26.4 kg", "slack"]
+}

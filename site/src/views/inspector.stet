@@ -1,0 +1,119 @@
+// The fields for whatever is selected on the board.
+import icons { Icon }
+import widgets/toasts
+import ../pictures/flowers { Thumbnail }
+import ../rules/geometry { Point }
+import ../rules/piece { Grams, Piece }
+import ../rules/plan { Part }
+import ../rules/rig { Cable, hook_name }
+import ../state/hand
+import ../state/studio
+import ./fields { LengthField, WeightField }
+
+pub view Inspector() {
+  live plan = hand.preview.plan
+
+  <section class="inspector" aria-label="Details" tabindex="-1">
+    match hand.preview.selected {
+      some(:piece(index)) if index < @plan.pieces.size => <PieceFields
+        key={index}
+        index={index}
+        piece={@plan.pieces[index]}
+      />
+      some(:cable(index)) if index < @plan.rig.cables.size => <CableFields
+        key={index}
+        index={index}
+        cable={@plan.rig.cables[index]}
+      />
+      else => <p>"Select a piece to see how it shifts the pull on each hook."</p>
+    }
+  </section>
+}
+
+view PieceFields(index: Size, piece: Piece) {
+  fn rename(typed: Str) {
+    if not typed.is_blank() { studio.change(it => it.pieces[index].name = typed.trim()) }
+  }
+
+  fn weigh_dry(dry: Grams) {
+    // What takes up no water, such as a lantern, goes on weighing the same both ways.
+    takes_water = piece.soaked > piece.dry
+    soaked = if takes_water { max(dry, piece.soaked) } else { dry }
+    if takes_water and dry > piece.soaked {
+      toasts.show("The soaked weight was raised to match. Add the water to it.", kind: :warning)
+    }
+
+    studio.change(it => it.pieces[index] = Piece { ..piece, dry, soaked })
+  }
+
+  fn weigh_soaked(soaked: Grams) {
+    if soaked < piece.dry {
+      return toasts.show("A piece can't weigh less soaked than dry.", kind: :warning)
+    }
+
+    studio.change(it => it.pieces[index] = Piece { ..piece, soaked })
+  }
+
+  <header>
+    <Thumbnail kind={piece.kind}/>
+    <h2>{piece.name}</h2>
+    <button class="ghost small" on.click={studio.duplicate(piece)}>
+      <Icon name={icons.copy_plus}/>"Duplicate"
+    </button>
+    <RemoveButton part={:piece(index)}/>
+  </header>
+  <div class="fields">
+    <label class="name">
+      "Name" <input maxlength="40" value={piece.name} on.change={rename(value)}/>
+    </label>
+    <WeightField label="Dry weight" grams={piece.dry} on.enter={weigh_dry(value)}/>
+    <WeightField label="Soaked weight" grams={piece.soaked} on.enter={weigh_soaked(value)}/>
+    <PlaceFields part={:piece(index)} at={piece.at}/>
+  </div>
+  <p>
+    "The pink figures show how this piece shifts the pull on each hook. Its first weights are only guesses, so weigh your own."
+  </p>
+}
+
+view CableFields(index: Size, cable: Cable) {
+  fn share_limit() {
+    studio.change(it => for edit other in it.rig.cables { other.limit = cable.limit })
+  }
+
+  <header>
+    <h2>"Cable to hook {hook_name(index)}"</h2>
+    <button class="ghost small" on.click={studio.change(it => it.space_cables())}>
+      "Space all cables out"
+    </button>
+    <RemoveButton part={:cable(index)}/>
+  </header>
+  <div class="fields">
+    <WeightField
+      label="Hook's limit"
+      grams={cable.limit}
+      on.enter={studio.change(it => it.rig.cables[index].limit = value)}
+    />
+    <PlaceFields part={:cable(index)} at={cable.at}/>
+    <button on.click={share_limit()}>"Use this limit for all"</button>
+  </div>
+  <p>"The cable runs straight up to its own hook. Ask the venue what that hook may hold."</p>
+}
+
+view RemoveButton(part: Part) {
+  <button class="ghost small" on.click={studio.remove(part)}>
+    <Icon name={icons.trash}/>"Remove"
+  </button>
+}
+
+// Places are measured from the frame's leftmost and topmost points, as someone with a tape would.
+view PlaceFields(part: Part, at: Point) {
+  fn move(right: Int, down: Int) { studio.put(:existing(part), at.shifted(right, down)) }
+
+  bounds = hand.preview.plan.rig.shape.bounds()
+  (x, y) = (at.x - bounds.left, at.y - bounds.top)
+
+  <LengthField label="From left" millimeters={x} on.enter={move(value - x, 0)}/>
+  if bounds.depth > 0 {
+    <LengthField label="From top" millimeters={y} on.enter={move(0, value - y)}/>
+  }
+}
