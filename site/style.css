@@ -51,6 +51,7 @@ h2 { font-size: 1.1rem }
 .panel { border: 1px solid var(--border); border-radius: 14px; background: var(--paper) }
 .stage { display: flex; flex-direction: column; overflow: hidden }
 .tools, .readout { position: relative; display: grid; align-content: start; gap: 0.85rem; padding: 0.85rem }
+.tools[inert] { opacity: 0.5 }
 
 @media screen {
   .app { padding: 0.6rem 0.75rem 0.75rem }

@@ -7,7 +7,9 @@ pub const max_corners = 32
 // A hoop is treated as a figure with this many corners.
 const hoop_corners = 72
 
-pub type Span = Int where 100 <= it <= 2 * reach
+pub const min_span = 100
+
+pub type Span = Int where min_span <= it <= 2 * reach
 pub type Corners = List<Point> where it.size <= max_corners and has_area(it)
 
 // A hoop or an outline has mesh or crossbars inside it, so things can be tied anywhere in it.

@@ -36,7 +36,7 @@ pub live preview = preview_of(studio.plan, studio.selected, @held, @target)
 fn preview_of(take plan: Plan, selected: Part?, item: Item?, at: Point?) -> Preview {
   (some(moved), some(point)) = (item, at) else return Preview { plan, selected }
   placed = plan.put(moved, point)
-  Preview { plan, selected: placed }
+  Preview { plan, selected: if placed is none { selected } else { placed } }
 }
 
 pub fn press(item: Item, event: PointerEvent) {
@@ -50,6 +50,9 @@ pub fn press(item: Item, event: PointerEvent) {
   pressed = point_under(event.client_x, event.client_y) else return
   @grip = (middle.x - pressed.x, middle.y - pressed.y)
 }
+
+// A browser sends a click when a drag ends where it began. A click made by a key has no count.
+pub fn ends_drag(click: PointerEvent) -> Bool { @was_dragged and click.click_count > 0 }
 
 fn lift(item: Item) {
   (@held, @target, @was_dragged) = (item, none, true)

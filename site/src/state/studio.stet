@@ -1,7 +1,7 @@
 // The plan that's open, and how it's being looked at.
 import extra/undo
 import widgets/toasts
-import ../rules/frame { max_corners }
+import ../rules/frame { Shape, max_corners }
 import ../rules/geometry { Point }
 import ../rules/piece { Foam, Piece }
 import ../rules/plan { Item, Part, Plan, max_pieces }
@@ -21,13 +21,21 @@ pub live can_redo = @history.can_redo()
 // Every edit goes through here, and is one step for Undo.
 pub fn change(make_change: fn(edit Plan)) { @history.change(edit @plan, make_change) }
 
-// A part is known by its place in a list, so a selection doesn't outlast a jump to another plan.
-pub fn step_back() {
-  if @history.undo(edit @plan) { @selected = none }
+pub fn step_back() { travel(is_back: true) }
+
+pub fn step_forward() { travel(is_back: false) }
+
+fn travel(is_back: Bool = true) {
+  var next = @plan
+  if is_back { @history.undo(edit next) } else { @history.redo(edit next) }
+
+  // A part is known by its place in a list, which may be another's once a list has changed in size.
+  if part_counts(next) != part_counts(@plan) { @selected = none }
+  @plan = next
 }
 
-pub fn step_forward() {
-  if @history.redo(edit @plan) { @selected = none }
+fn part_counts(of: Plan) -> (Int, Int, Int) {
+  (of.movable_corners().size, of.rig.cables.size, of.pieces.size)
 }
 
 pub fn select(part: Part?) { @selected = part }
@@ -59,7 +67,20 @@ fn refusal(item: Item) -> Text {
 pub fn remove(part: Part) {
   var is_gone = false
   change(it => is_gone = it.remove(part))
-  if is_gone { @selected = none } else { toasts.show(refusal(:existing(part)), kind: :warning) }
+  if not is_gone { return toasts.show(refusal(:existing(part)), kind: :warning) }
+
+  // Corners can only be edited while one of them is selected.
+  @selected = if part is :corner(_) { :corner(0) } else { none }
+}
+
+pub fn use_shape(shape: Shape) {
+  change(it => {
+    it.stretch_onto(shape)
+    it.space_cables()
+  })
+
+  @selected = none
+  toasts.show("The cables were spaced out on the new frame. Check its weight.")
 }
 
 pub fn use_units(chosen: Units) { @units = chosen }

@@ -11,3 +11,9 @@ svg { position: absolute; inset: 0; width: 100%; height: 100% }
 @media screen and (min-width: 70rem) {
   .board { flex: 1; aspect-ratio: auto }
 }
+
+.reshaping .picture { --piece-opacity: 0.25 }
+.handle.corner, .midpoint circle { fill: var(--paper); stroke: var(--blush) }
+.handle.corner[aria-pressed="true"] { fill: var(--blush) }
+.midpoint { cursor: copy; touch-action: none }
+.midpoint path { stroke: var(--blush); stroke-width: 2; pointer-events: none }

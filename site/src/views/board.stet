@@ -2,17 +2,19 @@
 import ../pictures/camera { drawing_height, drawing_width }
 import ../pictures/drawing { Drawing }
 import ../pictures/shifts { Shifts }
-import ../rules/geometry { Point }
-import ../rules/plan { Part, Plan }
+import ../rules/geometry { Point, edges_of }
+import ../rules/plan { Item, Part, Plan }
 import ../rules/rig { hook_name }
 import ../rules/piece { Layer }
 import ../state/hand
+import ../state/sketch
 import ../state/studio
+import ./sketch_pad { SketchPad }
+
+live is_reshaping = hand.preview.selected is some(:corner(_))
 
 pub view Board() {
-  live plan = hand.preview.plan
-
-  <div class="board">
+  <div class="board" class.reshaping={@is_reshaping}>
     <svg
       id="board"
       viewBox="0 0 {drawing_width} {drawing_height}"
@@ -20,30 +22,62 @@ pub view Board() {
       aria-label="The frame from above"
       on.touchmove={if hand.drag.is_pressed { event.prevent_default() }}
     >
-      <g class="picture">
-        <Drawing plan={@plan} camera={hand.board_camera} foam={studio.foam} units={studio.units}>
-          if hand.preview.selected is some(:piece(index)) {
-            <Shifts
-              plan={@plan}
-              index={index}
-              camera={hand.board_camera}
-              foam={studio.foam}
-              units={studio.units}
-            />
-          }
-        </Drawing>
-      </g>
-      <rect
-        class="backdrop"
-        x="-500%"
-        y="-500%"
-        width="1100%"
-        height="1100%"
-        on.click={studio.select(none)}
-      />
-      <Handles plan={@plan}/>
+      if sketch.corners is some(corners) { <SketchPad corners={corners}/> } else { <Dressed/> }
     </svg>
   </div>
+}
+
+view Dressed() {
+  live plan = hand.preview.plan
+
+  <g class="picture">
+    <Drawing plan={@plan} camera={hand.board_camera} foam={studio.foam} units={studio.units}>
+      if hand.preview.selected is some(:piece(index)) {
+        <Shifts
+          plan={@plan}
+          index={index}
+          camera={hand.board_camera}
+          foam={studio.foam}
+          units={studio.units}
+        />
+      }
+    </Drawing>
+  </g>
+  <rect
+    class="backdrop"
+    x="-500%"
+    y="-500%"
+    width="1100%"
+    height="1100%"
+    on.click={studio.select(none)}
+  />
+  if @is_reshaping {
+    <CornerHandles corners={@plan.movable_corners()}/>
+  } else {
+    <Handles plan={@plan}/>
+  }
+}
+
+view CornerHandles(corners: [Point]) {
+  for index, edge in edges_of(corners) key index {
+    (item, middle) = (Item.new_corner(index + 1), edge.from.toward(edge.to, 0.5))
+    spot = hand.board_camera.spot(middle)
+    <g
+      class="midpoint"
+      transform="translate({spot.x} {spot.y})"
+      tabindex="0"
+      role="button"
+      aria-label="Add a corner after corner {index + 1}"
+      on.pointerdown={hand.press(item, event)}
+      on.click={if not hand.ends_drag(event) { studio.put(item, middle) }}
+      on.keydown.enter={studio.put(item, middle)}
+    >
+      <circle r="11"/><path d="M-5 0H5M0-5V5"/>
+    </g>
+  }
+  for index, corner in corners key index {
+    <Handle part={:corner(index)} name="Move corner {index + 1}" at={corner} radius={15.0}/>
+  }
 }
 
 // They're stacked as the pictures are, so a press takes what's on top.
@@ -74,6 +108,7 @@ view Handle(part: Part, name: Str, at: Point, radius: F64) {
     <circle
       class="handle"
       class.small={part is not :piece(_)}
+      class.corner={part is :corner(_)}
       r={radius}
       tabindex="0"
       role="button"

@@ -1,6 +1,7 @@
 // The screen where the frame is drawn and dressed.
 import ../rules/verdict { Verdict }
 import ../state/hand
+import ../state/sketch
 import ../state/studio
 import ./banner { Banner }
 import ./board { Board }
@@ -19,7 +20,7 @@ pub view Design() {
       <Board/>
       <Inspector/>
     </section>
-    <aside class="panel tools" aria-label="Things to add"><Tray/></aside>
+    <aside class="panel tools" aria-label="Things to add" inert={sketch.is_drawing}><Tray/></aside>
     <aside class="panel readout" aria-label="Loads"><Gauges plan={@plan}/></aside>
   </div>
 }

@@ -7,8 +7,11 @@ import ../rules/piece { Grams, Piece }
 import ../rules/plan { Part }
 import ../rules/rig { Cable, hook_name }
 import ../state/hand
+import ../state/sketch
 import ../state/studio
 import ./fields { LengthField, WeightField }
+import ./frame_tools { FrameFields }
+import ./sketch_pad { SketchButtons }
 
 pub view Inspector() {
   live plan = hand.preview.plan
@@ -25,7 +28,13 @@ pub view Inspector() {
         index={index}
         cable={@plan.rig.cables[index]}
       />
-      else => <p>"Select a piece to see how it shifts the pull on each hook."</p>
+      some(:corner(index)) if @plan.position(:corner(index)) is some(at) => <CornerFields
+        key={index}
+        index={index}
+        at={at}
+      />
+      _ if sketch.corners is some(corners) => <SketchButtons corners={corners}/>
+      else => <FrameFields rig={@plan.rig}/>
     }
   </section>
 }
@@ -37,7 +46,7 @@ view PieceFields(index: Size, piece: Piece) {
 
   fn weigh_dry(dry: Grams) {
     // What takes up no water, such as a lantern, goes on weighing the same both ways.
-    takes_water = piece.soaked > piece.dry
+    takes_water = piece.soaked > piece.dry or piece.kind.soaked > piece.kind.dry
     soaked = if takes_water { max(dry, piece.soaked) } else { dry }
     if takes_water and dry > piece.soaked {
       toasts.show("The soaked weight was raised to match. Add the water to it.", kind: :warning)
@@ -97,6 +106,18 @@ view CableFields(index: Size, cable: Cable) {
     <button on.click={share_limit()}>"Use this limit for all"</button>
   </div>
   <p>"The cable runs straight up to its own hook. Ask the venue what that hook may hold."</p>
+}
+
+view CornerFields(index: Size, at: Point) {
+  <header>
+    <h2>"Corner {index + 1}"</h2>
+    <RemoveButton part={:corner(index)}/>
+  </header>
+  <div class="fields">
+    <PlaceFields part={:corner(index)} at={at}/>
+    <button class="primary" on.click={studio.select(none)}>"Done"</button>
+  </div>
+  <p>"Drag a corner to move it, or a plus to add one."</p>
 }
 
 view RemoveButton(part: Part) {

@@ -6,9 +6,14 @@ import ../rules/plan { Item }
 import ../rules/units { tenths_text }
 import ../state/hand
 import ../state/studio
+import ./frame_tools { ShapeButtons }
 
 pub view Tray() {
-  <Tile item={:new_cable} name="Cable" detail="to a ceiling hook"/>
+  <section>
+    <h2>"Frame"</h2>
+    <ShapeButtons/>
+    <Tile item={:new_cable} name="Cable" detail="to a ceiling hook"/>
+  </section>
   for layer in [Layer.flowers, Layer.greenery, Layer.lights] {
     <section>
       <h2>{layer.label}</h2>
@@ -40,7 +45,7 @@ view Tile(item: Item, name: Str, detail: Str) {
     aria-label="Add {name}"
     on.pointerdown={hand.press(item, event)}
     on.touchmove={if hand.drag.is_lifted { event.prevent_default() }}
-    on.click={if event.click_count == 0 or not hand.was_dragged { studio.add(item) }}
+    on.click={if not hand.ends_drag(event) { studio.add(item) }}
   >
     <Picture item={item}/><span>{name}</span><small>{detail}</small>
   </button>

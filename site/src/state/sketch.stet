@@ -1,0 +1,45 @@
+// A frame that's being drawn corner by corner. The plan keeps its old frame until this is finished.
+import widgets/toasts
+import ../rules/frame { Shape, max_corners }
+import ../rules/geometry { Point }
+import ./hand
+import ./studio
+
+// A click this close to a corner, in the drawing's units, counts as being on it.
+const corner_reach = 16.0
+
+pub var corners: List<Point>? = none
+pub live is_drawing = @corners is not none
+pub live shape = Shape.through(@corners else [])
+
+pub fn begin() {
+  studio.select(none)
+  @corners = some([])
+}
+
+pub fn cancel() { @corners = none }
+
+// A click on the first corner closes the frame, and a second click on the last one is ignored.
+pub fn click(point: Point) {
+  drawn = copy @corners else return
+  if is_on(point, drawn.first()) { return finish() }
+  if is_on(point, drawn.last()) { return }
+  if drawn.size == max_corners {
+    return toasts.show("A frame can have up to {max_corners} corners.", kind: :warning)
+  }
+
+  @corners = drawn + [studio.units.snapped(point)]
+}
+
+fn is_on(point: Point, corner: Point?) -> Bool {
+  corner is some(at) and at.distance_to(point) * hand.board_camera.scale < corner_reach
+}
+
+pub fn take_back_corner() {
+  if edit @corners is some(drawn) { _ = drawn.pop() }
+}
+
+pub fn finish() {
+  studio.use_shape(@shape else return)
+  @corners = none
+}
