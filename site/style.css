@@ -58,7 +58,7 @@ h2 { font-size: 1.1rem }
 }
 
 @media screen and (min-width: 70rem) {
-  .app { height: max(100dvh, 38rem) }
+  .app { height: max(100dvh, 44rem) }
   .workspace { grid-template: "tools stage readout" 100% / var(--tools-width, 14rem) minmax(0, 1fr) clamp(21rem, 24vw, 28rem); height: 100% }
   .tools { grid-area: tools; overflow-y: auto }
   .stage { grid-area: stage }
@@ -85,3 +85,5 @@ h2 { font-size: 1.1rem }
 .inspector .fields { display: flex; flex-wrap: wrap; align-items: end; gap: 0.4rem 0.5rem }
 .inspector label { flex: 1 1 5.2rem; gap: 0.15rem; min-width: 0; max-width: 9rem; margin: 0; font-size: 0.78rem; white-space: nowrap }
 .inspector label.name { flex-grow: 4; max-width: 16rem }
+
+.toolbar { display: flex; flex-wrap: wrap; align-items: center; justify-content: space-between; gap: 0.4rem 1rem; padding: 0.45rem 0.9rem }

@@ -78,7 +78,20 @@ test "a heavy corner slackens the far cable" {
   enter(tab, "From top", "0")
   enter(tab, "Soaked weight", "60")
   expect tab.is_visible("Cable D goes slack once the foam is soaked")
+  expect tab.texts(css(".room .strain-slack")) == ["D"]
 
   // Without the wisteria, A holds 56.5 / 2 - 257.5 / 300, and C holds 56.5 / 2 - 367.5 / 200.
   expect tab.texts(css("#board .tag")) == ["27.4 kg", "62.7 kg", "26.4 kg", "slack"]
+}
+
+test "the room shows the frame tipping away from the cables that lift" {
+  tab = open_tab("/")
+  expect tab.name_of(css(".room svg")) == "The frame hanging level over the dance floor"
+  for cable in ["Cable B", "Cable C"] {
+    tab.focus(cable)
+    enter(tab, "From left", "100")
+  }
+
+  expect tab.name_of(css(".room svg")) == "The frame tipping over the dance floor"
+  expect tab.texts(css(".room .strain-slack")) == ["A", "D"]
 }

@@ -28,3 +28,7 @@
 .balance.tipping { color: #c42b3c }
 .balance circle { fill: white; stroke: currentColor; stroke-width: 2 }
 .balance path { fill: currentColor }
+
+.legend { display: flex; flex-wrap: wrap; gap: 0.2rem 0.9rem; margin: 0; padding: 0 }
+.legend li { display: flex; align-items: center; gap: 0.3rem; margin: 0; color: var(--muted-foreground); font-size: 0.75rem }
+.legend svg { width: 1rem; height: 1rem }

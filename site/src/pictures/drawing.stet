@@ -89,9 +89,22 @@ view Hook(index: Int, at: Spot, load: HookLoad?, units: Units) {
   </g>
 }
 
-pub view BalanceMark(at: Spot, is_tipping: Bool = false) {
+view BalanceMark(at: Spot, is_tipping: Bool = false) {
   <g class="balance" class.tipping={is_tipping} style.translate="{at.x}px {at.y}px">
     <circle r="10"/>
     <path d="M0 0V-10A10 10 0 0 1 10 0H-10A10 10 0 0 0 0 10Z"/>
   </g>
+}
+
+pub view Legend() {
+  <ul class="legend">
+    <li>
+      <svg viewBox="-12 -12 24 24" aria-hidden="true"><BalanceMark at={Spot { x: 0.0, y: 0.0 }}/></svg>
+      "Balance point"
+    </li>
+    <li>
+      <svg viewBox="-12 -12 24 24" aria-hidden="true"><polygon class="support" points="-11,-11 11,-11 11,11 -11,11"/></svg>
+      "It has to stay between the cables"
+    </li>
+  </ul>
 }

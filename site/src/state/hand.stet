@@ -21,10 +21,7 @@ pub var target: Point? = none
 
 // How far the item's middle is from where it was picked up, so that it doesn't jump.
 var grip = (0, 0)
-
-// A browser sends a click even when a drag ends where it began, and this tells that from a real
-// one.
-pub var was_dragged = false
+var was_dragged = false
 
 // This follows the plan and not the preview, so the picture holds still during a drag.
 pub live board_camera = Camera.on(studio.plan.rig.shape)

@@ -1,4 +1,6 @@
 // The screen where the frame is drawn and dressed.
+import ../pictures/drawing { Legend }
+import ../pictures/room { Room }
 import ../rules/verdict { Verdict }
 import ../state/hand
 import ../state/sketch
@@ -16,11 +18,15 @@ pub view Design() {
 
   <div class="workspace">
     <section class="panel stage" aria-label="Plan">
-      <Banner verdict={@verdict}><FoamSwitch/></Banner>
+      <Banner verdict={@verdict}/>
+      <div class="toolbar"><FoamSwitch/><Legend/></div>
       <Board/>
       <Inspector/>
     </section>
     <aside class="panel tools" aria-label="Things to add" inert={sketch.is_drawing}><Tray/></aside>
-    <aside class="panel readout" aria-label="Loads"><Gauges plan={@plan}/></aside>
+    <aside class="panel readout" aria-label="Loads">
+      <Room plan={@plan} foam={studio.foam}/>
+      <Gauges plan={@plan}/>
+    </aside>
   </div>
 }
