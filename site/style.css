@@ -46,6 +46,8 @@ h2 { font-size: 1.1rem }
 .masthead h1 svg { color: var(--blush) }
 .masthead .row { --gap: 0.35rem }
 
+.screen { height: 100%; margin: 0; padding: 0 }
+
 /* Each screen has its tools on the left, its picture in the middle and its figures on the right. */
 .workspace { display: grid; grid-template-columns: minmax(0, 1fr); gap: 0.75rem }
 .panel { border: 1px solid var(--border); border-radius: 14px; background: var(--paper) }
@@ -81,7 +83,7 @@ h2 { font-size: 1.1rem }
 
 .inspector header { display: flex; flex-wrap: wrap; align-items: center; gap: 0.3rem; min-height: 2rem }
 .inspector h2 { flex: 1 1 5rem; overflow: hidden; text-overflow: ellipsis; white-space: nowrap }
-.inspector p { margin: 0; color: var(--muted-foreground); font-size: 0.78rem; line-height: 1.3 }
+.inspector p { max-width: none; margin: 0; color: var(--muted-foreground); font-size: 0.78rem; line-height: 1.3 }
 .inspector .fields { display: flex; flex-wrap: wrap; align-items: end; gap: 0.4rem 0.5rem }
 .inspector label { flex: 1 1 5.2rem; gap: 0.15rem; min-width: 0; max-width: 9rem; margin: 0; font-size: 0.78rem; white-space: nowrap }
 .inspector label.name { flex-grow: 4; max-width: 16rem }

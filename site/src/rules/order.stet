@@ -3,7 +3,13 @@ import ./piece { Foam, Piece }
 import ./rig { Rig }
 import ./search
 
-pub type Obstacle = finished_frame | bare_frame | every_order_fails | search_gave_up
+pub table Obstacle | explanation: Str {
+  finished_frame | "The finished frame doesn't hang within its limits, so no order could."
+  bare_frame | "The bare frame tips or overloads a hook, before anything is tied on."
+  every_order_fails | "Every order tips the frame or overloads a hook partway. Spread the cables out."
+  search_gave_up | "There are too many orders to try, and those tried failed. Spread the cables out."
+}
+
 pub type Proposal = order(List<Piece>) | blocked(Obstacle)
 
 // The frame doesn't tip with these pieces on it, and no hook is over its limit.

@@ -45,6 +45,7 @@ view Dressed() {
   </g>
   <rect
     class="backdrop"
+    role="presentation"
     x="-500%"
     y="-500%"
     width="1100%"

@@ -27,6 +27,7 @@ pub view SketchPad(corners: [Point]) {
   }
   <rect
     class="pad"
+    role="presentation"
     fill="url(#dots)"
     x="-500%"
     y="-500%"

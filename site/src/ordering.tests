@@ -1,0 +1,65 @@
+import test_tabs { css, open_tab, wait }
+import ./app
+import ./helpers { dry_loads, enter, soaked_loads }
+import ./rules/samples { Sample }
+
+with test_tabs
+
+fn sum_of(figures: [Text]) -> Text {
+  "{figures.sum(it => it.to_float() else panic("not a load")).to_fixed(1)} kg"
+}
+
+test "the order has each piece once, and every step adds up within the limits" {
+  tab = open_tab("/")
+  tab.click("Hanging order")
+  names = tab.texts(css(".tools li span"))
+  expect names[0] == "The bare frame"
+  expect names[1..].sorted() == Sample.cloud.plan().pieces.map(it => it.name).sorted()
+  for step in 1..=13 {
+    tab.click("Next")
+    expect tab.texts(css(".instruction h2")) == ["{step}. Tie on {names[step]}"]
+    (dry, soaked, totals) = (dry_loads(tab), soaked_loads(tab), tab.texts(css(".totals dd")))
+    expect sum_of(dry) == totals[0] and sum_of(soaked) == totals[2]
+    expect (dry + soaked).all(it => it.to_float() is some(load) and 0.0 < load <= 20.0)
+  }
+
+  expect soaked_loads(tab) == ["15.0", "16.7", "14.2", "12.6"] and tab.is_disabled("Next")
+}
+
+test "a step says where its piece goes, and shows the loads so far" {
+  tab = open_tab("/")
+  tab.click("Hanging order")
+  expect soaked_loads(tab) == ["2.0", "2.0", "2.0", "2.0"]
+  tab.click("Next")
+  expect tab.texts(css(".instruction > *"))
+    == ["1. Tie on Fern and moss 2", "185 cm from the left and 35 cm from the top of the plan"]
+
+  // A corner takes 2 kg of the frame, and (1 ± 35 / 150 ± 65 / 100) / 4 of the fern's 3 kg.
+  expect soaked_loads(tab) == ["3.1", "3.4", "2.4", "2.1"]
+}
+
+test "Play goes through the steps, until it's interrupted or reaches the end" {
+  tab = open_tab("/")
+  tab.click("Add Glass globe")
+  tab.click("Hanging order")
+  tab.click("Play")
+  wait(2s)
+  tab.click("Back")
+  wait(5s)
+  expect tab.texts(css("li [aria-pressed=true] b")) == ["1"]
+  tab.click("Play")
+  wait(20s)
+  expect tab.texts(css("li [aria-pressed=true] b")) == ["14"] and tab.is_visible("Play")
+  tab.click("Undo")
+  expect tab.texts(css("li [aria-pressed=true] b")) == ["13"]
+}
+
+test "an order is withdrawn as soon as a limit rules it out" {
+  tab = open_tab("/")
+  tab.click("Hanging order")
+  enter(tab, "Limit of hook B", "16")
+  expect tab.is_visible("No order can be proposed") and tab.is_visible("B is over by 0.7 kg.")
+  expect not tab.is_visible("Next")
+  tab.click("Back to the design")
+  expect tab.is_visible("Add Cable")
+}

@@ -1,0 +1,136 @@
+// The screen that goes through the proposed order, a step at a time.
+import icons { Icon }
+import ../pictures/camera { Camera, drawing_height, drawing_width }
+import ../pictures/drawing { Drawing }
+import ../pictures/flowers { Thumbnail }
+import ../pictures/room { Room }
+import ../rules/order { Obstacle, propose }
+import ../rules/piece { Piece }
+import ../rules/plan { Plan }
+import ../rules/verdict { Verdict }
+import ../state/studio
+import ./banner { Banner }
+import ./gauges { Gauges }
+import ./switches { FoamSwitch }
+
+pub view Walkthrough(on.leave) {
+  live proposal = propose(studio.plan.rig, studio.plan.pieces)
+
+  match @proposal {
+    :order(pieces) => <Steps pieces={pieces}/>
+    :blocked(obstacle) => <Blocked obstacle={obstacle} on.leave={on.leave()}/>
+  }
+}
+
+view Blocked(obstacle: Obstacle, on.leave) {
+  pieces = if obstacle is :bare_frame { [] } else { studio.plan.pieces }
+
+  <section class="panel stage blocked">
+    <Room plan={Plan { ..studio.plan, pieces }} foam={studio.foam}/>
+    if obstacle is :bare_frame | :finished_frame {
+      <Banner verdict={Verdict(studio.plan.rig, pieces, studio.units)}/>
+    }
+    <div>
+      <h2>"No order can be proposed"</h2>
+      <p>{obstacle.explanation}</p>
+      <button class="primary" on.click={on.leave()}>"Back to the design"</button>
+    </div>
+  </section>
+}
+
+view Steps(pieces: [Piece]) {
+  var chosen = 0
+  var is_playing = false
+
+  // Undo can shorten the order while it's open.
+  live step = min(@chosen, pieces.size)
+  live so_far = Plan { ..studio.plan, pieces: pieces[..@step] }
+
+  fn go_to(wanted: Int) { (@chosen, @is_playing) = (wanted, false) }
+
+  task play {
+    run while @is_playing
+
+    if @step == pieces.size { @chosen = 0 }
+    while @step < pieces.size {
+      await sleep(900ms)
+      @chosen = @step + 1
+    }
+
+    @is_playing = false
+  }
+
+  <div class="workspace walkthrough">
+    <section class="panel stage" aria-label="This step">
+      <Banner verdict={Verdict(@so_far.rig, @so_far.pieces, studio.units)}/>
+      <Room plan={@so_far} foam={studio.foam}/>
+      <Instruction plan={@so_far}/>
+      <div class="toolbar">
+        <FoamSwitch/>
+        <div class="row">
+          <button class="ghost" disabled={pieces.is_empty()} on.click={@is_playing = not @is_playing}>
+            if @is_playing { <Icon name={icons.pause}/>"Pause" } else { <Icon name={icons.play}/>"Play" }
+          </button>
+          <button disabled={@step == 0} on.click={go_to(@step - 1)}>"Back"</button>
+          <button class="primary" disabled={@step == pieces.size} on.click={go_to(@step + 1)}>"Next"</button>
+        </div>
+      </div>
+    </section>
+    <aside class="panel tools" aria-label="Steps">
+      <StepList pieces={pieces} step={@step} on.choose={go_to(value)}/>
+    </aside>
+    <aside class="panel readout" aria-label="Loads">
+      <Locator plan={@so_far}/>
+      <Gauges plan={@so_far}/>
+    </aside>
+  </div>
+}
+
+view StepList(pieces: [Piece], step: Int, on.choose: Int) {
+  <h2>"Proposed order"</h2>
+  <p class="muted">"After each step, every hook is within its limit, with the foam all dry or all soaked."</p>
+  <ol>
+    for number in 0..=pieces.size {
+      <li>
+        <button class="plain" aria-pressed={number == step} on.click={on.choose(number)}>
+          <b class.done={number <= step}>{number}</b>
+          if number == 0 { <span>"The bare frame"</span> } else {
+            <span>{pieces[number - 1].name}</span><Thumbnail kind={pieces[number - 1].kind}/>
+          }
+        </button>
+      </li>
+    }
+  </ol>
+}
+
+view Instruction(plan: Plan) {
+  (units, bounds) = (studio.units, plan.rig.shape.bounds())
+
+  <hgroup class="instruction" aria-live="polite">
+    if plan.pieces.last() is some(piece) {
+      <h2>"{plan.pieces.size}. Tie on {piece.name}"</h2>
+      <p>
+        "{units.length_text(piece.at.x - bounds.left)} from the left"
+        if bounds.depth > 0 { " and {units.length_text(piece.at.y - bounds.top)} from the top" }
+        " of the plan"
+      </p>
+    } else {
+      <h2>"Hang the bare frame"</h2>
+      <p>"Attach every cable, and adjust them until the frame is level."</p>
+    }
+  </hgroup>
+}
+
+// A small plan, with a ring around the piece that was tied on last.
+view Locator(plan: Plan) {
+  camera = Camera.on(plan.rig.shape)
+
+  <svg class="locator" viewBox="0 0 {drawing_width} {drawing_height}" role="img" aria-label="The frame from above">
+    <Drawing plan={plan} camera={camera} foam={studio.foam} units={studio.units}>
+      if plan.pieces.last() is some(piece) {
+        spot = camera.spot(piece.at)
+        <circle class="newest" cx={spot.x} cy={spot.y} r={58.0 * camera.piece_scale()}/>
+      }
+    </Drawing>
+  </svg>
+}
