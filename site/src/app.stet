@@ -15,7 +15,13 @@ view Page() {
     <FlowerLibrary/>
     <header class="masthead">
       <h1><Icon name={icons.flower_2}/>"Hanging Flower Frame Loads"</h1>
-      <tabs.Tabs id="screens" aria-label="Screens" items={Screen.all} selected={screens.current} on.select={screens.show(value)}>
+      <tabs.Tabs
+        id="screens"
+        aria-label="Screens"
+        items={Screen.all}
+        selected={screens.current}
+        on.select={screens.show(value)}
+      >
         view label(screen) { {screen.label} }
       </tabs.Tabs>
       <div class="row"><UndoButtons/><UnitSwitch/></div>

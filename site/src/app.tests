@@ -43,3 +43,8 @@ test "a limit that makes no sense is turned down" {
   expect tab.is_visible("Limit of hook A has to be from 0.01 to 5000 kg.")
   expect tab.value("Limit of hook A") == "20" and tab.is_disabled("Undo")
 }
+
+// If C were too long, B alone would hold up the right side, with 58.5 / 2 + 497.5 / 300.
+test "the page warns of what uneven cables could do" {
+  expect open_tab("/").has_text(css(".caution"), "hook B could take up to 30.9 kg")
+}

@@ -99,11 +99,15 @@ view BalanceMark(at: Spot, is_tipping: Bool = false) {
 pub view Legend() {
   <ul class="legend">
     <li>
-      <svg viewBox="-12 -12 24 24" aria-hidden="true"><BalanceMark at={Spot { x: 0.0, y: 0.0 }}/></svg>
+      <svg viewBox="-12 -12 24 24" aria-hidden="true">
+        <BalanceMark at={Spot { x: 0.0, y: 0.0 }}/>
+      </svg>
       "Balance point"
     </li>
     <li>
-      <svg viewBox="-12 -12 24 24" aria-hidden="true"><polygon class="support" points="-11,-11 11,-11 11,11 -11,11"/></svg>
+      <svg viewBox="-12 -12 24 24" aria-hidden="true">
+        <polygon class="support" points="-11,-11 11,-11 11,11 -11,11"/>
+      </svg>
       "It has to stay between the cables"
     </li>
   </ul>

@@ -31,7 +31,8 @@ pub data Perspective { middle: Point, scale: F64, angle: F64, lean: Lean? }
 
 pub fn Perspective.new(rig: Rig, degrees: Int, lean: Lean?) -> Perspective {
   middle = rig.shape.bounds().middle()
-  radius = rig.shape.corners().map(it => it.distance_to(middle)).max() else panic("a frame has corners")
+  radius =
+    rig.shape.corners().map(it => it.distance_to(middle)).max() else panic("a frame has corners")
   Perspective { middle, scale: frame_radius / radius, angle: F64(degrees) * math.pi / 180.0, lean }
 }
 

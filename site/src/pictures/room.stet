@@ -11,28 +11,57 @@ pub view Room(plan: Plan, foam: Foam) {
   var degrees = 20
 
   live reading = Reading(plan.rig, plan.pieces, foam, :metric)
-  live lean = if @reading.tips() { Lean.under(plan.rig.load(plan.pieces, foam), plan.rig) } else { none }
+  live lean = if @reading.tips() {
+    Lean.under(plan.rig.load(plan.pieces, foam), plan.rig)
+  } else {
+    none
+  }
+
   live eye = Perspective(plan.rig, @degrees, @lean)
 
   <figure class="room dark">
-    <svg viewBox="-240 0 480 380" role="img" aria-label="The frame {if @reading.tips() { "tipping" } else { "hanging level" }} over the dance floor">
+    <svg
+      viewBox="-240 0 480 380"
+      role="img"
+      aria-label="The frame {if @reading.tips() { "tipping" } else { "hanging level" }} over the dance floor"
+    >
       <DanceFloor/>
       for index, cable in plan.rig.cables key index {
-        strain = if @eye.fall(cable.at) < -0.5 { some(Strain.slack) } else { @reading.hook(index)?.strain }
-        <Wire name={hook_name(index)} top={@eye.on_ceiling(cable.at)} bottom={@eye.on_frame(cable.at)} strain={strain}/>
+        strain = if @eye.fall(cable.at) < -0.5 {
+          some(Strain.slack)
+        } else {
+          @reading.hook(index)?.strain
+        }
+        <Wire
+          name={hook_name(index)}
+          top={@eye.on_ceiling(cable.at)}
+          bottom={@eye.on_frame(cable.at)}
+          strain={strain}
+        />
       }
-      <polygon class="timber" points={polygon_text(plan.rig.shape.corners().map(it => @eye.on_frame(it)))}/>
+      <polygon
+        class="timber"
+        points={polygon_text(plan.rig.shape.corners().map(it => @eye.on_frame(it)))}
+      />
       for i, piece in plan.pieces.sorted_by(it => @eye.nearness(it.at)) key i {
-        <Hanging piece={piece} at={@eye.on_frame(piece.at)} scale={(@eye.scale * 7.0).clamp(0.35, 0.75)} foam={foam}/>
+        <Hanging
+          piece={piece}
+          at={@eye.on_frame(piece.at)}
+          scale={(@eye.scale * 7.0).clamp(0.35, 0.75)}
+          foam={foam}
+        />
       }
     </svg>
-    <label class="turn">"Turn" <input type="range" min="-180" max="180" value={edit @degrees}/></label>
+    <label class="turn">
+      "Turn" <input type="range" min="-180" max="180" value={edit @degrees}/>
+    </label>
   </figure>
 }
 
 view Wire(name: Str, top: Spot, bottom: Spot, strain: Strain?) {
   length = bottom.y - top.y
   sag = if strain == :slack { 42.0 } else { 0.0 }
+
   <g class="wire strain-{strain?.name else "unknown"}" transform="translate({top.x} {top.y})">
     <path d="M0 0C{sag} {length * 0.5} {-sag} {length * 0.8} 0 {length}"/>
     <circle r="10"/>
@@ -41,14 +70,15 @@ view Wire(name: Str, top: Spot, bottom: Spot, strain: Strain?) {
 }
 
 table drop_below_frame(kind: Kind) -> F64 {
-  :lantern => 88.0
-  :globe => 104.0
+  :lantern  => 88.0
+  :globe    => 104.0
   :wisteria => 44.0
-  else => 4.0
+  else      => 4.0
 }
 
 view Hanging(piece: Piece, at: Spot, scale: F64, foam: Foam) {
   y = drop_below_frame(piece.kind)
+
   <g transform="translate({at.x} {at.y}) scale({scale})">
     if piece.kind.layer is :lights { <path class="cord" d="M0 0V{y - 24.0}"/> }
     if foam is :soaked and piece.soaked > piece.dry and piece.kind.layer is :flowers {

@@ -3,11 +3,11 @@ import ./piece { Foam, Piece }
 import ./rig { Rig }
 import ./search
 
-pub table Obstacle | explanation: Str {
-  finished_frame | "The finished frame doesn't hang within its limits, so no order could."
-  bare_frame | "The bare frame tips or overloads a hook, before anything is tied on."
+pub table Obstacle  | explanation: Str {
+  finished_frame    | "The finished frame doesn't hang within its limits, so no order could."
+  bare_frame        | "The bare frame tips or overloads a hook, before anything is tied on."
   every_order_fails | "Every order tips the frame or overloads a hook partway. Spread the cables out."
-  search_gave_up | "There are too many orders to try, and those tried failed. Spread the cables out."
+  search_gave_up    | "There are too many orders to try, and those tried failed. Spread the cables out."
 }
 
 pub type Proposal = order(List<Piece>) | blocked(Obstacle)
@@ -18,8 +18,8 @@ spec fn is_within_limits(rig: Rig, pieces: [Piece], foam: Foam) -> Bool {
     and every hook in 0..rig.cables.size { pulls[hook] <= rig.cables[hook].limit }
 }
 
-// An order has to hold both dry and soaked, so it doesn't matter whether the florist soaks the foam
-// before or after tying it on.
+// An order has to hold both dry and soaked, so that it serves for a dry rehearsal as well as for
+// the day itself.
 pub fn propose(rig: Rig, pieces: [Piece]) -> Proposal {
   claim if result is :order(steps) { is_permutation(steps, pieces) }
   claim if result is :order(steps) {

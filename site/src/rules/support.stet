@@ -1,11 +1,24 @@
 // The area between the cables. The frame hangs while its balance point is in there, and otherwise
 // tips over the nearest edge. This explains the loads, but doesn't decide them.
-import ./geometry { Point, side }
+import ./frame { Shape }
+import ./geometry { Point, closest_on_border, side }
 
 // The corners that a string pulled tight around the cables would have.
 pub fn area_between(points: [Point]) -> List<Point> {
   sorted = points.sorted_by(point => (point.x, point.y))
   if sorted.size <= 1 { sorted } else { half_of_string(sorted) + half_of_string(sorted.reversed()) }
+}
+
+// Whether a balance point is within 5 cm of the area's edge. A pole can only tip end over end.
+pub fn is_near_edge(balance: Point, points: [Point], shape: Shape) -> Bool {
+  area = area_between(points)
+  brink = if shape is :pole(_) {
+    area.min_by(end => end.distance_to(balance))
+  } else {
+    closest_on_border(area, balance)
+  }
+
+  brink is some(nearest) and nearest.distance_to(balance) < 50.0
 }
 
 fn half_of_string(points: [Point]) -> List<Point> {

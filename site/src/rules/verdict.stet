@@ -2,6 +2,7 @@
 import ./piece { Foam, Piece }
 import ./reading { Reading, Strain }
 import ./rig { Rig, hook_name }
+import ./support { is_near_edge }
 import ./units { Units }
 
 pub type Tone = success | warning | danger
@@ -31,6 +32,16 @@ pub fn Verdict.new(rig: Rig, pieces: [Piece], units: Units) -> Verdict {
   if find(:slack, dry, soaked) is some(slack) {
     headline = slack.sentence("Cable", "goes slack", "go slack")
     return say(:warning, headline, "A slack cable holds nothing, so the others carry it all.")
+  }
+
+  if Foam.all.any(
+    foam => is_near_edge(rig.load(pieces, foam).balance_point(), rig.points(), rig.shape)
+  ) {
+    return say(
+      :warning,
+      "The frame only just balances",
+      "A touch could tip it. Spread the cables out.",
+    )
   }
 
   detail = busiest(rig, dry, soaked)

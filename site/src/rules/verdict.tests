@@ -27,3 +27,10 @@ test "a piece that moves outward slackens the far cable, and then tips the frame
   expect on_pole(9000, 9000, [Piece(:peonies, Point(2001, 0))]).headline
     == "The frame tips once the foam is soaked"
 }
+
+test "a hoop on two cables only just balances, though a pole is steady on them" {
+  cables = [-1000, 1000].map(x => Cable { at: Point(x, 0), limit: 9000 })
+  hoop = Rig { shape: :hoop(2000, 2000), frame_grams: 4000, cables }
+  expect Verdict(hoop, [], :metric).headline == "The frame only just balances"
+  expect on_pole(9000, 9000, []).tone == :success
+}

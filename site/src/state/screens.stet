@@ -2,8 +2,8 @@ import ./hand
 import ./sketch
 
 pub table Screen | label: Str {
-  design | "Design"
-  order | "Hanging order"
+  design         | "Design"
+  order          | "Hanging order"
 }
 
 pub var current = Screen.design

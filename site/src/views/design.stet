@@ -7,6 +7,7 @@ import ../state/sketch
 import ../state/studio
 import ./banner { Banner }
 import ./board { Board }
+import ./caution_list { CautionList }
 import ./gauges { Gauges }
 import ./inspector { Inspector }
 import ./switches { FoamSwitch }
@@ -27,6 +28,7 @@ pub view Design() {
     <aside class="panel readout" aria-label="Loads">
       <Room plan={@plan} foam={studio.foam}/>
       <Gauges plan={@plan}/>
+      <CautionList/>
     </aside>
   </div>
 }

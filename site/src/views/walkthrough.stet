@@ -68,11 +68,21 @@ view Steps(pieces: [Piece]) {
       <div class="toolbar">
         <FoamSwitch/>
         <div class="row">
-          <button class="ghost" disabled={pieces.is_empty()} on.click={@is_playing = not @is_playing}>
-            if @is_playing { <Icon name={icons.pause}/>"Pause" } else { <Icon name={icons.play}/>"Play" }
+          <button
+            class="ghost"
+            disabled={pieces.is_empty()}
+            on.click={@is_playing = not @is_playing}
+          >
+            if @is_playing {
+              <Icon name={icons.pause}/>"Pause"
+            } else {
+              <Icon name={icons.play}/>"Play"
+            }
           </button>
           <button disabled={@step == 0} on.click={go_to(@step - 1)}>"Back"</button>
-          <button class="primary" disabled={@step == pieces.size} on.click={go_to(@step + 1)}>"Next"</button>
+          <button class="primary" disabled={@step == pieces.size} on.click={go_to(@step + 1)}>
+            "Next"
+          </button>
         </div>
       </div>
     </section>
@@ -88,13 +98,17 @@ view Steps(pieces: [Piece]) {
 
 view StepList(pieces: [Piece], step: Int, on.choose: Int) {
   <h2>"Proposed order"</h2>
-  <p class="muted">"After each step, every hook is within its limit, with the foam all dry or all soaked."</p>
+  <p class="muted">
+    "After each step, every hook is within its limit, with the foam all dry or all soaked."
+  </p>
   <ol>
     for number in 0..=pieces.size {
       <li>
         <button class="plain" aria-pressed={number == step} on.click={on.choose(number)}>
           <b class.done={number <= step}>{number}</b>
-          if number == 0 { <span>"The bare frame"</span> } else {
+          if number == 0 {
+            <span>"The bare frame"</span>
+          } else {
             <span>{pieces[number - 1].name}</span><Thumbnail kind={pieces[number - 1].kind}/>
           }
         </button>
@@ -111,7 +125,9 @@ view Instruction(plan: Plan) {
       <h2>"{plan.pieces.size}. Tie on {piece.name}"</h2>
       <p>
         "{units.length_text(piece.at.x - bounds.left)} from the left"
-        if bounds.depth > 0 { " and {units.length_text(piece.at.y - bounds.top)} from the top" }
+        if bounds.depth > 0 {
+          " and {units.length_text(piece.at.y - bounds.top)} from the top"
+        }
         " of the plan"
       </p>
     } else {
@@ -125,7 +141,12 @@ view Instruction(plan: Plan) {
 view Locator(plan: Plan) {
   camera = Camera.on(plan.rig.shape)
 
-  <svg class="locator" viewBox="0 0 {drawing_width} {drawing_height}" role="img" aria-label="The frame from above">
+  <svg
+    class="locator"
+    viewBox="0 0 {drawing_width} {drawing_height}"
+    role="img"
+    aria-label="The frame from above"
+  >
     <Drawing plan={plan} camera={camera} foam={studio.foam} units={studio.units}>
       if plan.pieces.last() is some(piece) {
         spot = camera.spot(piece.at)

@@ -1,0 +1,87 @@
+// The estimates take the cables to be evenly adjusted, and the foam to be all dry or all soaked.
+// This file asks what could happen when they aren't.
+import ./balance { pulls_under }
+import ./geometry { ahead, edges_of, side }
+import ./load { Load }
+import ./piece { Foam, Piece }
+import ./rig { Rig, hook_name }
+import ./support { area_between }
+import ./units { Units }
+import ./verdict { in_words }
+
+// There are none for a frame that tips or is overloaded as it is, since its verdict says more.
+pub fn cautions_for(rig: Rig, pieces: [Piece], units: Units) -> List<Text> {
+  for foam in Foam.all {
+    if not rig.overloaded(rig.pulls(pieces, foam) else return []).is_empty() { return [] }
+  }
+
+  [uneven_foam(rig, pieces), uneven_cables(rig, pieces, units)].filter_map(it => it)
+}
+
+// The most that a hook could take, dry or soaked, if the cables' lengths were a little off. A rigid
+// frame then hangs from three of them or fewer, as a table stands on three of its legs. Returns
+// none if the frame tips.
+pub fn worst_pull(rig: Rig, pieces: [Piece], hook: Size) -> Int? {
+  dry = try worst_pull_under(rig.load(pieces, :dry), rig, hook)
+  max(dry, try worst_pull_under(rig.load(pieces, :soaked), rig, hook))
+}
+
+fn worst_pull_under(load: Load, rig: Rig, hook: Size) -> Int? {
+  var others = rig.points()
+  here = others.remove(hook)
+  var found = pulls_under(load, [here]) else []
+  for index, second in others {
+    for third in others[index..] {
+      if pulls_under(load, [here, second, third]) is some(pulls) { found.push(pulls[0]) }
+    }
+  }
+
+  found.max()
+}
+
+fn uneven_cables(rig: Rig, pieces: [Piece], units: Units) -> Text? {
+  var worst = List<Int>()
+  for hook in 0..rig.cables.size { worst.push(try worst_pull(rig, pieces, hook)) }
+  hook = try rig.overloaded(worst).min_by(it => rig.cables[it].limit - worst[it])
+  "Have the rigger even out the cables. If their lengths are off, hook {hook_name(hook)} could "
+    + "take up to {units.weight_text(worst[hook])}, which is over its limit."
+}
+
+fn uneven_foam(rig: Rig, pieces: [Piece]) -> Text? {
+  advice = "Water the pieces evenly. If some are soaked while others are dry,"
+  var hooks = Set<Int>()
+  for mix in tipping_mixes(rig, pieces) + heavy_mixes(rig, pieces) {
+    pulls = rig.pulls(mix, :soaked) else return "{advice} the frame can tip."
+    for hook in rig.overloaded(pulls) { hooks.add(hook) }
+  }
+
+  if hooks.is_empty() { return none }
+  names = in_words(hooks.keys().sorted().map(hook_name))
+  "{advice} {if hooks.size == 1 { "hook" } else { "hooks" }} {names} can be overloaded."
+}
+
+// For each edge of the area between the cables, only the pieces that hang beyond it take water.
+fn tipping_mixes(rig: Rig, pieces: [Piece]) -> List<List<Piece>> {
+  edges_of(area_between(rig.points())).map(edge => pieces.map(piece => {
+    offset = side(edge.from, edge.to, piece.at)
+    is_beyond = offset < 0 or (offset == 0 and ahead(edge.from, edge.to, piece.at) < 0)
+    if is_beyond { piece } else { left_dry(piece) }
+  }))
+}
+
+// For each hook, the pieces whose water would lighten it are left dry. That's its heaviest mix as
+// long as every cable stays taut.
+fn heavy_mixes(rig: Rig, pieces: [Piece]) -> List<List<Piece>> {
+  soaked = rig.pulls(pieces, :soaked) else return []
+  var mixes: List<List<Piece>> = soaked.map(_ => copy pieces)
+  for index, piece in pieces {
+    one_dry = pieces[..index] + [left_dry(piece)] + pieces[index + 1..]
+    for hook, pull in rig.pulls(one_dry, :soaked) else return [one_dry] {
+      if pull > soaked[hook] { mixes[hook][index] = left_dry(piece) }
+    }
+  }
+
+  mixes
+}
+
+fn left_dry(piece: Piece) -> Piece { Piece { ..piece, soaked: piece.dry } }

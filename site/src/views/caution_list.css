@@ -1,0 +1,13 @@
+.caution {
+  display: flex;
+  gap: 0.5rem;
+  max-width: none;
+  margin: 0;
+  padding: 0.55rem 0.7rem;
+  border-radius: var(--radius);
+  background: color-mix(in srgb, var(--near) 9%, var(--paper));
+  font-size: 0.8125rem;
+  line-height: 1.35;
+}
+
+.caution :global(svg) { flex: none; margin-top: 0.1rem; color: var(--near) }
