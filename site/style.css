@@ -89,3 +89,9 @@ h2 { font-size: 1.1rem }
 .inspector label.name { flex-grow: 4; max-width: 16rem }
 
 .toolbar { display: flex; flex-wrap: wrap; align-items: center; justify-content: space-between; gap: 0.4rem 1rem; padding: 0.45rem 0.9rem }
+
+@media print {
+  body { background: white }
+  .app { display: block }
+  .masthead { display: none }
+}

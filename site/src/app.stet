@@ -7,6 +7,7 @@ import ./state/hand
 import ./state/screens { Screen }
 import ./state/studio
 import ./views/design { Design }
+import ./views/sheet { Sheet }
 import ./views/switches { UnitSwitch }
 import ./views/walkthrough { Walkthrough }
 
@@ -31,6 +32,7 @@ view Page() {
         match screens.current {
           :design => <Design/>
           :order => <Walkthrough on.leave={screens.show(:design)}/>
+          :sheet => <Sheet/>
         }
       </tabs.Panel>
     </main>

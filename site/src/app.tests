@@ -46,5 +46,6 @@ test "a limit that makes no sense is turned down" {
 
 // If C were too long, B alone would hold up the right side, with 58.5 / 2 + 497.5 / 300.
 test "the page warns of what uneven cables could do" {
-  expect open_tab("/").has_text(css(".caution"), "hook B could take up to 30.9 kg")
+  expect open_tab("/")
+    .has_text(css(".caution"), "A, B, C and D could be overloaded, with up to 30.9 kg on B")
 }

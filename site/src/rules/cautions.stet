@@ -42,9 +42,10 @@ fn worst_pull_under(load: Load, rig: Rig, hook: Size) -> Int? {
 fn uneven_cables(rig: Rig, pieces: [Piece], units: Units) -> Text? {
   var worst = List<Int>()
   for hook in 0..rig.cables.size { worst.push(try worst_pull(rig, pieces, hook)) }
-  hook = try rig.overloaded(worst).min_by(it => rig.cables[it].limit - worst[it])
-  "Have the rigger even out the cables. If their lengths are off, hook {hook_name(hook)} could "
-    + "take up to {units.weight_text(worst[hook])}, which is over its limit."
+  hooks = rig.overloaded(worst)
+  heaviest = try hooks.min_by(hook => -worst[hook])
+  "Have the rigger even out the cables. If their lengths are off, {names_of(hooks)} could be "
+    + "overloaded, with up to {units.weight_text(worst[heaviest])} on {hook_name(heaviest)}."
 }
 
 fn uneven_foam(rig: Rig, pieces: [Piece]) -> Text? {
@@ -56,8 +57,11 @@ fn uneven_foam(rig: Rig, pieces: [Piece]) -> Text? {
   }
 
   if hooks.is_empty() { return none }
-  names = in_words(hooks.keys().sorted().map(hook_name))
-  "{advice} {if hooks.size == 1 { "hook" } else { "hooks" }} {names} can be overloaded."
+  "{advice} {names_of(hooks.keys().sorted())} can be overloaded."
+}
+
+fn names_of(hooks: [Int]) -> Text {
+  "{if hooks.size == 1 { "hook" } else { "hooks" }} {in_words(hooks.map(hook_name))}"
 }
 
 // For each edge of the area between the cables, only the pieces that hang beyond it take water.

@@ -8,7 +8,7 @@ test "on four cables, a diagonal pair could be left with everything" {
   expect worst_pull(rig, [], each(0..4)) == 4000
   expect cautions_for(rig, [], :metric) == []
   expect cautions_for(Rig { ..rig, frame_grams: 50_000 }, [], :metric)[0]
-    .contains("A could take up to 25.0 kg")
+    .contains("up to 25.0 kg on A")
 }
 
 test "three cables share a load in only one way" {

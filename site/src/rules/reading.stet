@@ -2,7 +2,7 @@
 // here.
 import ./piece { Foam, Piece }
 import ./rig { Rig }
-import ./units { Units }
+import ./units { Units, tenths_text }
 
 // A hook counts as near its limit from this share of it.
 pub const near_percent = 90
@@ -43,6 +43,12 @@ pub fn Reading.new(rig: Rig, pieces: [Piece], foam: Foam, units: Units) -> Readi
 pub fn Reading.tips(self) -> Bool { @hooks is none }
 
 pub fn Reading.hook(self, index: Int) -> HookLoad? { (try @hooks).get(index) }
+
+// What to write for a hook where there's room for one word.
+pub fn Reading.figure(self, index: Int) -> Text {
+  load = @hook(index) else return "tips"
+  if load.strain is :slack { "slack" } else { tenths_text(load.tenths) }
+}
 
 // The places of the hooks that are under this strain.
 pub fn Reading.hooks_that_are(self, strain: Strain) -> List<Int> {

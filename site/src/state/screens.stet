@@ -4,6 +4,7 @@ import ./sketch
 pub table Screen | label: Str {
   design         | "Design"
   order          | "Hanging order"
+  sheet          | "Load sheet"
 }
 
 pub var current = Screen.design

@@ -1,7 +1,7 @@
 // Each hook's load beside its limit, dry and soaked.
 import ../rules/piece { Foam }
 import ../rules/plan { Plan }
-import ../rules/reading { HookLoad, Reading }
+import ../rules/reading { Reading }
 import ../rules/rig { hook_name }
 import ../rules/units { tenths_text }
 import ../state/studio
@@ -25,8 +25,8 @@ pub view Gauges(plan: Plan) {
             {hook_name(index)}
           </b>
           <div>
-            <Bar foam={:dry} load={@dry.hook(index)} limit={cable.limit}/>
-            <Bar foam={:soaked} load={@soaked.hook(index)} limit={cable.limit}/>
+            <Bar foam={:dry} reading={@dry} hook={index} limit={cable.limit}/>
+            <Bar foam={:soaked} reading={@soaked} hook={index} limit={cable.limit}/>
           </div>
           <WeightField
             label="Limit of hook {hook_name(index)}"
@@ -45,7 +45,9 @@ pub view Gauges(plan: Plan) {
   </section>
 }
 
-view Bar(foam: Foam, load: HookLoad?, limit: Int) {
+view Bar(foam: Foam, reading: Reading, hook: Int, limit: Int) {
+  load = reading.hook(hook)
+
   <div
     class="gauge when-{foam.name} strain-{load?.strain.name else "unknown"}"
     class.current={foam == studio.foam}
@@ -58,13 +60,7 @@ view Bar(foam: Foam, load: HookLoad?, limit: Int) {
       ></span>
       <span class="mark" style.left="{limit_percent}%"></span>
     </span>
-    <span class="figure">
-      match load {
-        none => "tips"
-        some(known) if known.strain is :slack => "slack"
-        some(known) => "{tenths_text(known.tenths)}"
-      }
-    </span>
+    <span class="figure">{reading.figure(hook)}</span>
   </div>
 }
 

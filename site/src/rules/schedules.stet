@@ -1,0 +1,92 @@
+// The tables of the load sheet, as text.
+import ./cautions { worst_pull }
+import ./geometry { Point }
+import ./piece { Piece }
+import ./reading { Reading, Strain }
+import ./rig { Rig, hook_name }
+import ./units { Units, tenths_text }
+
+// The first two columns are words, and the rest are figures.
+pub data Schedule { headings: List<Text>, rows: List<List<Text>> }
+
+pub fn hook_schedule(rig: Rig, pieces: [Piece], units: Units) -> Schedule {
+  (dry, soaked) = (Reading(rig, pieces, :dry, units), Reading(rig, pieces, :soaked, units))
+  var rows = List<List<Text>>()
+  for hook, cable in rig.cables {
+    (left, top) = place_of(cable.at, rig, units)
+    rows.push([
+      hook_name(hook),
+      status_of(hook, dry, soaked),
+      left,
+      top,
+      "{units.from_grams(cable.limit)}",
+      dry.figure(hook),
+      soaked.figure(hook),
+      worst_figure(worst_pull(rig, pieces, hook), hook, [dry, soaked], units),
+    ])
+  }
+
+  rows.push([
+    "Total",
+    "",
+    "",
+    "",
+    "",
+    tenths_text(dry.total_tenths),
+    tenths_text(soaked.total_tenths),
+    "",
+  ])
+  Schedule {
+    headings: ["Hook", "Status", "From left", "From top", "Limit", "Dry", "Soaked", "If uneven"],
+    rows,
+  }
+}
+
+fn status_of(hook: Int, dry: Reading, soaked: Reading) -> Str {
+  (some(first), some(second)) = (dry.hook(hook), soaked.hook(hook)) else return "Frame tips"
+  worst = [Strain.over, Strain.slack, Strain.near].first_where(
+    it => it == first.strain or it == second.strain
+  )
+  (worst else Strain.fine).label
+}
+
+// An estimate may have been rounded up to make the total, and the worst case mustn't read as less.
+fn worst_figure(grams: Int?, hook: Int, readings: [Reading], units: Units) -> Text {
+  var tenths = units.tenths(grams else return "tips")
+  for load in readings.filter_map(it => it.hook(hook)) { tenths = max(tenths, load.tenths) }
+  tenths_text(tenths)
+}
+
+pub fn piece_schedule(rig: Rig, pieces: [Piece], units: Units) -> Schedule {
+  frame = weight_of(rig.frame_grams, units)
+  var rows: List<List<Text>> = [["0", "The bare frame", "", "", frame, frame]]
+  for index, piece in pieces {
+    (left, top) = place_of(piece.at, rig, units)
+    (dry, soaked) = (weight_of(piece.dry, units), weight_of(piece.soaked, units))
+    rows.push(["{index + 1}", piece.name, left, top, dry, soaked])
+  }
+
+  Schedule { headings: ["No.", "Piece", "From left", "From top", "Dry", "Soaked"], rows }
+}
+
+pub fn step_schedule(rig: Rig, order: [Piece], units: Units) -> Schedule {
+  rows = List.filled_by(order.size + 1, step => {
+    tied = order[..step]
+    (dry, soaked) = (Reading(rig, tied, :dry, units), Reading(rig, tied, :soaked, units))
+    words: List<Text> = ["{step}", tied.last()?.name else "The bare frame"]
+    words + List.filled_by(rig.cables.size, hook => "{dry.figure(hook)} / {soaked.figure(hook)}")
+  })
+
+  headings: List<Text> = ["Step", "Piece"]
+  Schedule { headings: headings + List.filled_by(rig.cables.size, hook_name), rows }
+}
+
+fn weight_of(grams: Int, units: Units) -> Text { units.from_grams(grams).to_fixed(2) }
+
+fn place_of(point: Point, rig: Rig, units: Units) -> (Text, Text) {
+  bounds = rig.shape.bounds()
+  (
+    "{units.from_millimeters(point.x - bounds.left)}",
+    "{units.from_millimeters(point.y - bounds.top)}",
+  )
+}

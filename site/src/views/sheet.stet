@@ -1,0 +1,151 @@
+// The load sheet, which is printed for the venue's rigger.
+import icons { Icon }
+import locale
+import ../pictures/camera { Camera, drawing_height, drawing_width }
+import ../pictures/drawing { Drawing }
+import ../rules/order { Proposal, propose }
+import ../rules/plan { Plan }
+import ../rules/schedules { hook_schedule, piece_schedule, step_schedule }
+import ../rules/verdict { Verdict }
+import ../state/studio
+import ./banner { Banner }
+import ./caution_list { CautionList }
+import ./schedule_table { ScheduleTable }
+
+pub view Sheet() {
+  live proposal = propose(studio.plan.rig, studio.plan.pieces)
+
+  // If there's an order, the pieces are numbered by it.
+  live plan = if @proposal is :order(pieces) { Plan { ..studio.plan, pieces } } else { studio.plan }
+
+  <div class="desk">
+    <Particulars/>
+    <article class="sheet light">
+      <Heading/>
+      <Banner verdict={Verdict(@plan.rig, @plan.pieces, studio.units)}/>
+      <NumberedPlan plan={@plan}/>
+      <Hooks plan={@plan}/>
+      <section id="pieces">
+        <h3>"What hangs from the hooks"</h3>
+        <ScheduleTable
+          label="Pieces"
+          schedule={piece_schedule(@plan.rig, @plan.pieces, studio.units)}
+        />
+      </section>
+      <Order proposal={@proposal}/>
+      <Review/>
+    </article>
+  </div>
+}
+
+view Particulars() {
+  <aside class="panel particulars" aria-label="About this sheet">
+    <label>
+      "Event and venue"
+      <input
+        maxlength="80"
+        value={studio.plan.title}
+        on.change={studio.change(it => it.title = value)}
+      />
+    </label>
+    <label>
+      "Notes for the rigger"
+      <textarea
+        rows="4"
+        value={studio.plan.notes}
+        on.change={studio.change(it => it.notes = value)}
+      ></textarea>
+    </label>
+    <button class="primary" on.click={Window.print()}>
+      <Icon name={icons.printer}/>"Print the sheet"
+    </button>
+  </aside>
+}
+
+view Heading() {
+  var today = locale.local_date(Clock.now())
+
+  <hgroup>
+    <p class="kicker">"Load sheet, for the venue's rigger to review"</p>
+    <h2>
+      if studio.plan.title.is_blank() { "Hanging flower frame" } else { {studio.plan.title} }
+    </h2>
+    <p>
+      if @today is some(day) { "Prepared {locale.date(day)}. " }
+      "Weights are in {studio.units.weight}, and places in {studio.units.length} from the frame's left and top."
+    </p>
+    if not studio.plan.notes.is_blank() { <p class="notes">{studio.plan.notes}</p> }
+  </hgroup>
+}
+
+view NumberedPlan(plan: Plan) {
+  camera = Camera.on(plan.rig.shape)
+
+  <figure>
+    <svg
+      viewBox="0 0 {drawing_width} {drawing_height}"
+      role="img"
+      aria-label="The frame from above"
+    >
+      <Drawing plan={plan} camera={camera} foam={:soaked} units={studio.units}>
+        for index, piece in plan.pieces key index {
+          spot = camera.spot(piece.at)
+          <text class="piece-number" x={spot.x} y={spot.y}>{index + 1}</text>
+        }
+      </Drawing>
+    </svg>
+    <figcaption>
+      "Seen from above, with the foam soaked. The quartered circle is the center of gravity."
+    </figcaption>
+  </figure>
+}
+
+view Hooks(plan: Plan) {
+  <section id="hooks">
+    <h3>"Estimated load on each hook"</h3>
+    <ScheduleTable label="Hooks" schedule={hook_schedule(plan.rig, plan.pieces, studio.units)}/>
+    <p>
+      "“If uneven” is the most that a hook could take if the cables' lengths left some of them slack."
+    </p>
+    <CautionList/>
+  </section>
+}
+
+view Order(proposal: Proposal) {
+  <section id="steps">
+    <h3>"Proposed order"</h3>
+    match proposal {
+      :order(pieces) => {
+        <p>"Each hook's load after each step, dry / soaked."</p>
+        <ScheduleTable
+          label="Steps"
+          schedule={step_schedule(studio.plan.rig, pieces, studio.units)}
+        />
+      }
+      :blocked(obstacle) => <p class="no-order">
+        "No order can be proposed. {obstacle.explanation}"
+      </p>
+    }
+  </section>
+}
+
+view Review() {
+  <section>
+    <h3>"What these estimates assume"</h3>
+    <ul>
+      <li>"The frame is rigid and level, and its weight is spread evenly along its border."</li>
+      <li>
+        "Each cable runs straight up to its own hook. They're evenly adjusted, and equally stretchy."
+      </li>
+      <li>
+        "The weights and limits are as the florist entered them. No safety factor has been added."
+      </li>
+      <li>
+        "Nothing is allowed for hoisting, wind or knocks. The frame's and cables' strength isn't checked."
+      </li>
+    </ul>
+    <div class="signatures">
+      <span>"Reviewed by"</span><span>"Signature"</span><span>"Date"</span>
+    </div>
+  </section>
+}
