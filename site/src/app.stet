@@ -7,6 +7,7 @@ import ./state/hand
 import ./state/screens { Screen }
 import ./state/studio
 import ./views/design { Design }
+import ./views/file_buttons { FileButtons }
 import ./views/sheet { Sheet }
 import ./views/switches { UnitSwitch }
 import ./views/walkthrough { Walkthrough }
@@ -25,7 +26,7 @@ view Page() {
       >
         view label(screen) { {screen.label} }
       </tabs.Tabs>
-      <div class="row"><UndoButtons/><UnitSwitch/></div>
+      <div class="row"><FileButtons/><UndoButtons/><UnitSwitch/></div>
     </header>
     <main>
       <tabs.Panel id="screens" class="screen">

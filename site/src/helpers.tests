@@ -1,9 +1,14 @@
 // Steps that several of the page's tests take.
-import test_tabs { BrowserTab, css }
+import test_tabs { BrowserTab, css, role }
 
 pub fn enter(tab: BrowserTab, label: Str, text: Str) {
   tab.type(label, text)
   tab.press("enter")
+}
+
+pub fn start(tab: BrowserTab, sample: Str) {
+  tab.click("New")
+  tab.click(role(:menuitem, sample))
 }
 
 pub fn soaked_loads(tab: BrowserTab) -> List<Text> { tab.texts(css(".when-soaked .figure")) }

@@ -1,4 +1,5 @@
 // The rigid frame that everything hangs from.
+import json { Json }
 import math
 import ./geometry { Bounds, Point, closest_on_border, edges_of, encloses, reach, side }
 
@@ -14,6 +15,7 @@ pub type Corners = List<Point> where it.size <= max_corners and has_area(it)
 
 // A hoop or an outline has mesh or crossbars inside it, so things can be tied anywhere in it.
 pub type Shape = pole(length: Span) | hoop(width: Span, depth: Span) | outline(Corners)
+Shape is Json
 
 fn has_area(corners: [Point]) -> Bool {
   first = corners.first() else return false

@@ -1,5 +1,6 @@
 // Places on the plan, which shows the frame from above. They're whole millimeters, so that "in a
 // line" and "exactly balanced" have exact answers.
+import json { Json }
 
 // The plan reaches ten meters each way from its middle.
 pub const reach = 10_000
@@ -8,6 +9,7 @@ pub type Coordinate = Int where -reach <= it <= reach
 
 // x grows to the right, and y grows down the page.
 pub data Point { x: Coordinate, y: Coordinate }
+Point is Json
 
 pub fn Point.new(x: Coordinate, y: Coordinate) -> Point { Point { x, y } }
 

@@ -1,4 +1,5 @@
 // The things that are tied to the frame.
+import json { Json }
 import ./geometry { Point }
 
 // Five tonnes is far more than any arrangement weighs, or any hook for flowers holds.
@@ -31,6 +32,7 @@ pub table Kind | label: Str      | layer: Layer | dry: Grams | soaked: Grams {
 }
 
 pub data Piece { kind: Kind, name: Text, at: Point, dry: Grams, soaked: Grams } where dry <= soaked
+Piece is Json
 
 pub fn Piece.new(kind: Kind, at: Point) -> Piece {
   Piece { kind, name: kind.label, at, dry: kind.dry, soaked: kind.soaked }

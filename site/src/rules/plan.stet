@@ -1,5 +1,6 @@
 // A florist's whole plan, and the changes that can be made to it. Each of them leaves every cable
 // and piece on the frame.
+import json { Json }
 import ./frame { Shape }
 import ./geometry { Point }
 import ./piece { Kind, Piece }
@@ -10,6 +11,7 @@ const first_hook_limit = 20_000
 
 pub type Pieces = List<Piece> where it.size <= max_pieces
 pub data Plan { title: Text, notes: Text = "", rig: Rig, pieces: Pieces }
+Plan is Json
 
 // Something in a plan, by its place in its list.
 pub type Part = corner(Size) | cable(Size) | piece(Size)

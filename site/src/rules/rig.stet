@@ -1,4 +1,5 @@
 // A frame on its cables, and what each of them pulls when pieces are tied on.
+import json { Json }
 import ./balance { holds_still, pulls_under }
 import ./frame { Shape }
 import ./geometry { Point }
@@ -12,6 +13,7 @@ pub data Cable { at: Point, limit: Grams }
 
 pub type Cables = List<Cable> where it.size <= max_cables
 pub data Rig { shape: Shape, frame_grams: Grams, cables: Cables }
+Rig is Json
 
 // Hooks are lettered by their place in the list.
 pub fn hook_name(index: Int) -> Text { "{Char(u8(Int('A') + index))}" }

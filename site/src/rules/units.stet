@@ -1,4 +1,5 @@
 // A plan is kept in grams and millimeters. This file converts those to and from what people read.
+import json { Json }
 import ./geometry { Point }
 
 // `tenth` is a tenth of the unit of weight, in micrograms. `millimeters` is the unit of length, and
@@ -7,6 +8,8 @@ pub table Units | weight: Str | tenth: Int  | length: Str | millimeters: F64 | s
   metric        | "kg"        | 100_000_000 | "cm"        | 10.0             | 50.0
   imperial      | "lb"        | 45_359_237  | "in"        | 25.4             | 50.8
 }
+
+Units is Json
 
 const micrograms_in_gram = 1_000_000
 

@@ -1,16 +1,27 @@
 // The plan that's open, and how it's being looked at.
+import storage
 import extra/undo
 import widgets/toasts
 import ../rules/frame { Shape, max_corners }
 import ../rules/geometry { Point }
 import ../rules/piece { Foam, Piece }
 import ../rules/plan { Item, Part, Plan, max_pieces }
+import ../rules/plan_file
 import ../rules/rig { max_cables }
 import ../rules/samples { Sample }
 import ../rules/units { Units }
 
-pub var plan = Sample.cloud.plan()
-pub var units = Units.metric
+live saved_plan = storage.slot(
+  "plan",
+  Sample.cloud.plan(),
+  from_text: plan_file.parse,
+  on.outside_change: forget_history(),
+)
+
+live saved_units = storage.slot("units", Units.metric)
+
+pub live plan = @saved_plan.value
+pub live units = @saved_units.value
 pub var foam = Foam.soaked
 pub var selected: Part? = none
 
@@ -19,19 +30,29 @@ pub live can_undo = @history.can_undo()
 pub live can_redo = @history.can_redo()
 
 // Every edit goes through here, and is one step for Undo.
-pub fn change(make_change: fn(edit Plan)) { @history.change(edit @plan, make_change) }
+pub fn change(make_change: fn(edit Plan)) {
+  var next = copy @plan
+  @history.change(edit next, make_change)
+  @saved_plan.set(next)
+}
+
+// After another tab has changed the plan, Undo would erase its work.
+fn forget_history() {
+  @history.clear()
+  @selected = none
+}
 
 pub fn step_back() { travel(is_back: true) }
 
 pub fn step_forward() { travel(is_back: false) }
 
 fn travel(is_back: Bool = true) {
-  var next = @plan
+  var next = copy @plan
   if is_back { @history.undo(edit next) } else { @history.redo(edit next) }
 
   // A part is known by its place in a list, which may be another's once a list has changed in size.
   if part_counts(next) != part_counts(@plan) { @selected = none }
-  @plan = next
+  @saved_plan.set(next)
 }
 
 fn part_counts(of: Plan) -> (Int, Int, Int) {
@@ -83,6 +104,6 @@ pub fn use_shape(shape: Shape) {
   toasts.show("The cables were spaced out on the new frame. Check its weight.")
 }
 
-pub fn use_units(chosen: Units) { @units = chosen }
+pub fn use_units(chosen: Units) { @saved_units.set(chosen) }
 
 pub fn show_foam(chosen: Foam) { @foam = chosen }

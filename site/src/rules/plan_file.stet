@@ -1,0 +1,13 @@
+// A plan as text, for the browser's storage and for files.
+import json
+import ./plan { Plan }
+
+pub fn write(plan: Plan) -> Text { json.encode(plan) }
+
+// Returns none if the text isn't a plan. It may have been edited by hand, so anything that's off
+// the frame is brought back onto it.
+pub fn parse(text: Str) -> Plan? {
+  var plan = try json.try_decode<Plan>(text)
+  plan.stretch_onto(copy plan.rig.shape)
+  plan
+}

@@ -1,0 +1,47 @@
+import test_tabs { css, open_tab }
+import ./app
+import ./helpers { enter, soaked_loads, start }
+
+with test_tabs
+
+test "the plan and the units outlast a reload" {
+  tab = open_tab("/")
+  tab.click("lb")
+  enter(tab, "Frame weight", "30")
+  tab.reload()
+  expect tab.value("Frame weight") == "30"
+}
+
+test "Undo can't erase another tab's work" {
+  (first, second) = (open_tab("/"), open_tab("/"))
+  enter(first, "Frame weight", "9")
+  enter(second, "Width", "400")
+  expect second.value("Frame weight") == "9"
+  expect first.value("Width") == "400" and first.is_disabled("Undo")
+}
+
+test "the page goes on working when the browser's storage is full" {
+  tab = open_tab("/")
+  tab.set_storage_full(true)
+  enter(tab, "Frame weight", "12")
+  expect soaked_loads(tab) == ["16.0", "17.7", "15.2", "13.6"]
+}
+
+test "a saved file opens again, and a wrong one changes nothing" {
+  tab = open_tab("/")
+  tab.click("Save")
+  saved = tab.downloads()[0]
+  expect saved.name == "Dance floor cloud.json"
+  start(tab, "Empty frame")
+
+  tab.add_file("menu.json", "application/json", `{"title":"Dinner"}`)
+  tab.type(css("input[type=file]"), "menu.json")
+  expect tab.is_visible("That file isn't a plan that was saved from this page.")
+  expect soaked_loads(tab) == ["2.0", "2.0", "2.0", "2.0"]
+
+  tab.add_file("cloud.json", "application/json", saved.body)
+  tab.type(css("input[type=file]"), "cloud.json")
+  expect soaked_loads(tab) == ["15.0", "16.7", "14.2", "12.6"]
+  tab.click("Undo")
+  expect soaked_loads(tab) == ["2.0", "2.0", "2.0", "2.0"]
+}
