@@ -3,17 +3,18 @@ import widgets/tabs
 import widgets/toasts
 import widgets/tooltips
 import ./pictures/flowers { FlowerLibrary }
-import ./state/hand
+import ./state/commands
 import ./state/screens { Screen }
 import ./state/studio
 import ./views/design { Design }
 import ./views/file_buttons { FileButtons }
+import ./views/help { Help }
 import ./views/sheet { Sheet }
 import ./views/switches { UnitSwitch }
 import ./views/walkthrough { Walkthrough }
 
 view Page() {
-  <div class="app" on.keydown.escape={hand.cancel()}>
+  <div class="app" on.keydown={commands.hear(event)}>
     <FlowerLibrary/>
     <header class="masthead">
       <h1><Icon name={icons.flower_2}/>"Hanging Flower Frame Loads"</h1>
@@ -26,7 +27,7 @@ view Page() {
       >
         view label(screen) { {screen.label} }
       </tabs.Tabs>
-      <div class="row"><FileButtons/><UndoButtons/><UnitSwitch/></div>
+      <Toolbar/>
     </header>
     <main>
       <tabs.Panel id="screens" class="screen">
@@ -37,28 +38,36 @@ view Page() {
         }
       </tabs.Panel>
     </main>
+    if commands.shows_help { <Help/> }
     <toasts.ToastList/>
     <tooltips.Tooltips/>
   </div>
 }
 
-view UndoButtons() {
+view Toolbar() {
+  <div class="row">
+    <FileButtons/>
+    <CommandButton command={:undo} label="Undo" disabled={not studio.can_undo}>
+      <Icon name={icons.undo_2}/>
+    </CommandButton>
+    <CommandButton command={:redo} label="Redo" disabled={not studio.can_redo}>
+      <Icon name={icons.redo_2}/>
+    </CommandButton>
+    <CommandButton command={:help} label="Help">
+      <Icon name={icons.circle_question_mark}/>
+    </CommandButton>
+    <UnitSwitch/>
+  </div>
+}
+
+view CommandButton(command: commands.Action, label: Str, children: view(), ...button) {
   <button
     class="ghost icon"
-    aria-label="Undo"
-    data-tip="Undo"
-    disabled={not studio.can_undo}
-    on.click={studio.step_back()}
+    aria-label={label}
+    data-tip={label}
+    on.click={commands.run(command)}
+    ...
   >
-    <Icon name={icons.undo_2}/>
-  </button>
-  <button
-    class="ghost icon"
-    aria-label="Redo"
-    data-tip="Redo"
-    disabled={not studio.can_redo}
-    on.click={studio.step_forward()}
-  >
-    <Icon name={icons.redo_2}/>
+    children()
   </button>
 }

@@ -2,7 +2,7 @@
 import ./cautions { worst_pull }
 import ./geometry { Point }
 import ./piece { Piece }
-import ./reading { Reading, Strain }
+import ./reading { HookLoad, Reading, Strain }
 import ./rig { Rig, hook_name }
 import ./units { Units, tenths_text }
 
@@ -22,7 +22,7 @@ pub fn hook_schedule(rig: Rig, pieces: [Piece], units: Units) -> Schedule {
       "{units.from_grams(cable.limit)}",
       dry.figure(hook),
       soaked.figure(hook),
-      worst_figure(worst_pull(rig, pieces, hook), hook, [dry, soaked], units),
+      worst_figure(worst_pull(rig, pieces, hook), [dry.hook(hook), soaked.hook(hook)], units),
     ])
   }
 
@@ -51,9 +51,9 @@ fn status_of(hook: Int, dry: Reading, soaked: Reading) -> Str {
 }
 
 // An estimate may have been rounded up to make the total, and the worst case mustn't read as less.
-fn worst_figure(grams: Int?, hook: Int, readings: [Reading], units: Units) -> Text {
+fn worst_figure(grams: Int?, estimates: [HookLoad?], units: Units) -> Text {
   var tenths = units.tenths(grams else return "tips")
-  for load in readings.filter_map(it => it.hook(hook)) { tenths = max(tenths, load.tenths) }
+  for estimate in estimates { tenths = max(tenths, estimate?.tenths else 0) }
   tenths_text(tenths)
 }
 

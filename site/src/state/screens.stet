@@ -1,5 +1,6 @@
 import ./hand
 import ./sketch
+import ./studio
 
 pub table Screen | label: Str {
   design         | "Design"
@@ -9,9 +10,22 @@ pub table Screen | label: Str {
 
 pub var current = Screen.design
 
-// Whatever was half done on the board is given up.
 pub fn show(screen: Screen) {
+  let_go()
+  @current = screen
+}
+
+// Gives up whatever is held, half drawn or selected on the board.
+pub fn let_go() {
   hand.cancel()
   sketch.cancel()
-  @current = screen
+  studio.select(none)
+}
+
+// The browser's own Print command prints the load sheet too, from any screen.
+task show_sheet_for_printing {
+  loop {
+    await Window.wait_for(["beforeprint"])
+    show(:sheet)
+  }
 }

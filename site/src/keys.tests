@@ -1,0 +1,38 @@
+import test_tabs { css, open_tab, role }
+import ./app
+
+with test_tabs
+
+const total = ".totals > :last-child dd"
+
+test "keys duplicate, remove and bring back the selected piece" {
+  tab = open_tab("/")
+  tab.press_in("Hydrangea on the frame", "d")
+  expect tab.texts(css(total)) == ["64.5 kg"]
+  tab.press("delete")
+  tab.press("delete")
+  expect tab.texts(css(total)) == ["58.5 kg"]
+  tab.press("ctrl+z")
+  expect tab.texts(css(total)) == ["64.5 kg"]
+}
+
+test "Backspace removes nothing from a field, or from another screen" {
+  tab = open_tab("/")
+  tab.focus("Hydrangea on the frame")
+  tab.press_in("Name", "backspace")
+  tab.click("Hanging order")
+  tab.press("backspace")
+  tab.click("Design")
+  expect tab.texts(css(total)) == ["58.5 kg"]
+}
+
+test "Escape gives up a drawing, and closes the help" {
+  tab = open_tab("/")
+  tab.click("Draw")
+  tab.press("escape")
+  expect tab.is_visible("Edit corners")
+  tab.click("Help")
+  expect tab.is_visible(role(:dialog))
+  tab.press("escape")
+  expect not tab.is_visible(role(:dialog))
+}

@@ -1,0 +1,22 @@
+import widgets/dialog
+import widgets/shortcuts
+import ../state/commands
+
+pub view Help() {
+  <dialog.Dialog aria-label="How it works" on.close={commands.close_help()}>
+    <h2>"How it works"</h2>
+    <ol>
+      <li>"Choose or draw a frame, and enter its size and weight."</li>
+      <li>"Put a cable under each ceiling hook, and enter the venue's limit for it."</li>
+      <li>
+        "Drag on flowers, greenery and lanterns, and enter what each weighs dry and soaked. The arrow keys move them too."
+      </li>
+      <li>"Go through the hanging order, and print the load sheet."</li>
+    </ol>
+    <p>
+      "The loads are estimates for a rigid, level frame on vertical cables, with no safety factor. Have the venue's rigger review them before anything goes up."
+    </p>
+    <shortcuts.Sheet commands={commands.listed}/>
+    <footer><button class="primary" on.click={commands.close_help()}>"Close"</button></footer>
+  </dialog.Dialog>
+}
