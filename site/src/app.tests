@@ -1,4 +1,5 @@
 import test_tabs { css, open_tab }
+import ./helpers { enter, soaked_loads, start }
 
 with test_tabs
 
@@ -48,4 +49,16 @@ test "a limit that makes no sense is turned down" {
 test "the page warns of what uneven cables could do" {
   expect open_tab("/")
     .has_text(css(".caution"), "A, B, C and D could be overloaded, with up to 30.9 kg on B")
+}
+
+test "Rebalance moves a piece to relieve a hook, or says that it can't" {
+  tab = open_tab("/")
+  start(tab, "Wisteria chandelier")
+  expect tab.is_visible("Hook B is over its limit once the foam is soaked")
+  tab.click("Rebalance")
+  expect soaked_loads(tab).all(it => it.to_float() is some(load) and load <= 14.0)
+  expect tab.value("Name") == "Rose cloud" and not tab.is_visible("Rebalance")
+  enter(tab, "Limit of hook A", "5")
+  tab.click("Rebalance")
+  expect tab.has_text(css(".toasts"), "No single move was found.")
 }

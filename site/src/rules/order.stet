@@ -68,7 +68,8 @@ fn holds_throughout(rig: Rig, steps: [Piece]) -> Bool {
   true
 }
 
-fn holds(rig: Rig, pieces: [Piece]) -> Bool {
+// Whether the frame hangs within its limits, both dry and soaked.
+pub fn holds(rig: Rig, pieces: [Piece]) -> Bool {
   claim if result {
     is_within_limits(rig, pieces, :dry) and is_within_limits(rig, pieces, :soaked)
   }

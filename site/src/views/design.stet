@@ -1,6 +1,8 @@
 // The screen where the frame is drawn and dressed.
+import widgets/toasts
 import ../pictures/drawing { Legend }
 import ../pictures/room { Room }
+import ../rules/rescue { find_move }
 import ../rules/verdict { Verdict }
 import ../state/hand
 import ../state/sketch
@@ -19,7 +21,11 @@ pub view Design() {
 
   <div class="workspace">
     <section class="panel stage" aria-label="Plan">
-      <Banner verdict={@verdict}/>
+      <Banner verdict={@verdict}>
+        if @verdict.tone is :danger and not @plan.pieces.is_empty() and not sketch.is_drawing {
+          <button class="small" on.click={rebalance()}>"Rebalance"</button>
+        }
+      </Banner>
       <div class="toolbar"><FoamSwitch/><Legend/></div>
       <Board/>
       <Inspector/>
@@ -31,4 +37,15 @@ pub view Design() {
       <CautionList/>
     </aside>
   </div>
+}
+
+fn rebalance() {
+  move = find_move(studio.plan.rig, studio.plan.pieces) else {
+    advice = "No single move was found. Take some weight off, or add or move a cable."
+    return toasts.show(advice, kind: :warning)
+  }
+
+  piece = studio.plan.pieces[move.piece]
+  toasts.show("{piece.name} was moved, and every hook is now within its limit.", kind: :success)
+  studio.put(:existing(:piece(move.piece)), move.to)
 }
