@@ -22,7 +22,7 @@
 }
 
 @media screen {
-  body { background: var(--linen) }
+  html, body { background: var(--linen) }
 }
 
 @media screen and (max-width: 40rem) {
@@ -59,6 +59,19 @@ h2 { font-size: 1.1rem }
   .app { padding: 0.6rem 0.75rem 0.75rem }
 }
 
+@media screen and (max-width: 45rem) {
+  .masthead .row { --gap: 0; flex: 1 1 100%; justify-content: space-between }
+  .masthead .ghost { min-width: 0; width: auto; padding-inline: 0.5rem }
+  .tray { grid-template-columns: 1fr 1fr; column-gap: 0.3rem }
+  .tray > :nth-child(-n + 2) { grid-column: span 2 }
+}
+
+@media screen and (45rem < width < 70rem) {
+  .workspace { grid-template: "tools stage" "readout readout" / var(--tools-width, 14rem) minmax(0, 1fr) }
+  .tools { grid-area: tools; max-height: 44rem; overflow-y: auto }
+  .readout { grid-area: readout; grid-template-columns: 1fr 1fr; align-items: start }
+}
+
 @media screen and (min-width: 70rem) {
   .app { height: max(100dvh, 44rem) }
   .workspace { grid-template: "tools stage readout" 100% / var(--tools-width, 14rem) minmax(0, 1fr) clamp(21rem, 24vw, 28rem); height: 100% }
@@ -91,7 +104,7 @@ h2 { font-size: 1.1rem }
 .toolbar { display: flex; flex-wrap: wrap; align-items: center; justify-content: space-between; gap: 0.4rem 1rem; padding: 0.45rem 0.9rem }
 
 @media print {
-  body { background: white }
+  html, body { background: white }
   .app { display: block }
   .masthead { display: none }
 }

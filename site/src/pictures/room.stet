@@ -8,7 +8,7 @@ import ./flowers { Flower }
 import ./perspective { Lean, Perspective }
 
 pub view Room(plan: Plan, foam: Foam) {
-  var degrees = 20
+  var degrees = 0
 
   live reading = Reading(plan.rig, plan.pieces, foam, :metric)
   live lean = if @reading.tips() {
@@ -17,7 +17,9 @@ pub view Room(plan: Plan, foam: Foam) {
     none
   }
 
-  live eye = Perspective(plan.rig, @degrees, @lean)
+  // Seen from a little to one side, a frame shows its depth, but a pole would seem to lean.
+  live first_degrees = if plan.rig.shape is :pole(_) { 0 } else { 20 }
+  live eye = Perspective(plan.rig, @first_degrees + @degrees, @lean)
 
   <figure class="room dark">
     <svg

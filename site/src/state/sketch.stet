@@ -15,6 +15,7 @@ pub live shape = Shape.through(@corners else [])
 pub fn begin() {
   studio.select(none)
   @corners = some([])
+  Window.scroll_into_view("board")
 }
 
 pub fn cancel() { @corners = none }

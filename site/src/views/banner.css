@@ -14,3 +14,6 @@
 p { display: grid; flex: 1; margin: 0; line-height: 1.35 }
 strong { color: var(--tone) }
 span { font-size: 0.8125rem }
+
+/* A line that wrapped during a drag would move the board under the pointer. */
+.steady p > * { overflow: hidden; text-overflow: ellipsis; white-space: nowrap }

@@ -1,4 +1,4 @@
-.board { position: relative; aspect-ratio: 10 / 7; user-select: none }
+.board { position: relative; flex-grow: 1; aspect-ratio: 10 / 7; user-select: none }
 svg { position: absolute; inset: 0; width: 100%; height: 100% }
 .picture { pointer-events: none }
 .backdrop { fill: transparent }

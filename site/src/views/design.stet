@@ -21,7 +21,7 @@ pub view Design() {
 
   <div class="workspace">
     <section class="panel stage" aria-label="Plan">
-      <Banner verdict={@verdict}>
+      <Banner verdict={@verdict} keeps_height={hand.held is not none}>
         if @verdict.tone is :danger and not @plan.pieces.is_empty() and not sketch.is_drawing {
           <button class="small" on.click={rebalance()}>"Rebalance"</button>
         }

@@ -1,5 +1,5 @@
 section { display: grid; gap: 0.3rem }
-.tiles { display: grid; grid-template-columns: repeat(auto-fill, minmax(4.9rem, 1fr)); gap: 0.3rem }
+.tiles { display: grid; grid-template-columns: repeat(auto-fit, minmax(4.4rem, 1fr)); gap: 0.3rem }
 
 .tile {
   display: grid;
