@@ -94,4 +94,6 @@ test "the room shows the frame tipping away from the cables that lift" {
 
   expect tab.name_of(css(".room svg")) == "The frame tipping over the dance floor"
   expect tab.texts(css(".room .strain-slack")) == ["A", "D"]
+  tab.focus("Wisteria on the frame")
+  expect tab.has_text(css(".inspector"), "Its pull can't be shown")
 }

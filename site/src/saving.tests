@@ -45,3 +45,10 @@ test "a saved file opens again, and a wrong one changes nothing" {
   tab.click("Undo")
   expect soaked_loads(tab) == ["2.0", "2.0", "2.0", "2.0"]
 }
+
+test "the page says so if the stored plan is damaged" {
+  tab = open_tab("/")
+  tab.store(:local, "plan", "not a plan")
+  tab.reload()
+  expect tab.is_visible("Your last plan couldn't be read, so this is the sample.")
+}

@@ -29,6 +29,12 @@ var history = undo.History<Plan>.new(max_steps: 200)
 pub live can_undo = @history.can_undo()
 pub live can_redo = @history.can_redo()
 
+task warn_of_unreadable_plan {
+  run while @saved_plan.is_unreadable
+
+  toasts.show("Your last plan couldn't be read, so this is the sample.", kind: :error, duration: 0s)
+}
+
 // Every edit goes through here, and is one step for Undo.
 pub fn change(make_change: fn(edit Plan)) {
   var next = copy @plan

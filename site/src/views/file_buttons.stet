@@ -30,7 +30,6 @@ pub view FileButtons() {
 
 fn start(plan: Plan) {
   screens.show(:design)
-  studio.select(none)
   studio.change(it => it = plan)
   toasts.show("Undo brings back the plan that you had before.")
 }
@@ -45,7 +44,7 @@ action open(file: File) {
   }
 }
 
-pub fn save() {
+fn save() {
   name = if studio.plan.title.is_blank() { "Flower frame" } else { studio.plan.title.trim() }
   Files.download(File([plan_file.write(studio.plan)], "{name}.json"))
 }

@@ -79,8 +79,19 @@ view PieceFields(index: Size, piece: Piece) {
     <WeightField label="Soaked weight" grams={piece.soaked} on.enter={weigh_soaked(value)}/>
     <PlaceFields part={:piece(index)} at={piece.at}/>
   </div>
+  <ShiftHint index={index}/>
+}
+
+view ShiftHint(index: Size) {
+  plan = hand.preview.plan
+
   <p>
-    "The pink figures show how this piece shifts the pull on each hook. Its first weights are only guesses, so weigh your own."
+    if index < plan.pieces.size and plan.rig.shift(plan.pieces, index, studio.foam) is none {
+      "Its pull can't be shown, since the frame tips with it or without it."
+    } else {
+      "The pink figures show how it shifts each hook's load."
+    }
+    " The tray's weights are guesses, so weigh your own."
   </p>
 }
 

@@ -2,7 +2,8 @@
 
 .sheet { --background: white; --piece-opacity: 0.55; --label-scale: 1; color: var(--foreground); font-size: 0.8125rem; print-color-adjust: exact }
 .sheet > :global(* + *) { margin-top: 1rem }
-section { break-inside: avoid }
+section:not(#pieces, #steps) { break-inside: avoid }
+h3, h3 + p { break-after: avoid }
 .sheet section > :global(* + *) { margin: 0.45rem 0 0 }
 
 hgroup { overflow-wrap: anywhere }
