@@ -62,3 +62,20 @@ test "Rebalance moves a piece to relieve a hook, or says that it can't" {
   tab.click("Rebalance")
   expect tab.has_text(css(".toasts"), "No single move was found.")
 }
+
+// The balance point is 497.5 / 58.5 cm right of the middle, and 487.5 / 58.5 cm above it.
+test "the balance point and the bars are drawn to scale" {
+  tab = open_tab("/")
+  middles = [".hook circle", ".balance circle"].flat_map(it => {
+    tab.bounding_boxes(css("#board {it}"))
+      .map(box => (box.x + box.width / 2.0, box.y + box.height / 2.0))
+  })
+
+  (a, c, balance) = (middles[0], middles[2], middles[4])
+  expect ((balance.0 - a.0) / (c.0 - a.0) * 300.0).to_fixed(1) == "158.5"
+  expect ((balance.1 - a.1) / (c.1 - a.1) * 200.0).to_fixed(1) == "91.7"
+
+  bar = tab.bounding_boxes(css(".when-soaked .fill"))[0]
+  limit = tab.bounding_boxes(css(".when-soaked .mark"))[0]
+  expect (bar.width / (limit.x - bar.x) * 20.0).to_fixed(1) == "15.0"
+}

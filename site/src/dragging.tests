@@ -1,6 +1,6 @@
 import test_tabs { css, open_tab }
 import ./app
-import ./helpers { carry, soaked_loads }
+import ./helpers { carry, enter, point_at, soaked_loads }
 
 with test_tabs
 
@@ -43,4 +43,25 @@ test "a click adds a piece, and the arrow keys move one" {
   expect soaked_loads(tab) == ["16.5", "15.2", "12.7", "14.1"]
   tab.click("Add Hydrangea")
   expect tab.texts(css(".totals dd")) == ["33.5 kg", "31.0 kg", "64.5 kg"]
+}
+
+test "a piece that's picked up by its edge moves as far as the pointer does" {
+  tab = open_tab("/")
+  point_at(tab, 50.0, 30.0)
+  tab.pointer_down()
+  point_at(tab, 30.0, 30.0)
+  point_at(tab, 0.0, 50.0)
+  tab.pointer_up()
+  expect tab.value("Name") == "Hydrangea"
+  expect tab.value("From left") == "135" and tab.value("From top") == "150"
+}
+
+test "an Undo in the middle of a drag ends the drag" {
+  tab = open_tab("/")
+  enter(tab, "Frame weight", "12")
+  carry(tab, "Hydrangea on the frame", -100.0, 0.0)
+  tab.press("ctrl+z")
+  point_at(tab, -120.0, 0.0)
+  tab.pointer_up()
+  expect soaked_loads(tab) == at_first and tab.is_enabled("Redo")
 }
