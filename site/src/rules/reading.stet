@@ -29,6 +29,14 @@ pub fn Reading.new(rig: Rig, pieces: [Piece], foam: Foam, units: Units) -> Readi
     }
   }
 
+  claim (result.hooks is none) == (rig.pulls(pieces, foam) is none)
+  claim if result.hooks is some(hooks) and rig.pulls(pieces, foam) is some(pulls) {
+    every i, hook in hooks {
+      hook.grams == pulls[i]
+        and -units.tenth < hook.grams * 1_000_000 - hook.tenths * units.tenth < units.tenth
+    }
+  }
+
   total_tenths = units.tenths(rig.load(pieces, foam).grams)
   pulls = rig.pulls(pieces, foam) else return Reading { total_tenths, hooks: none }
   shown = units.tenths_adding_up(pulls)
