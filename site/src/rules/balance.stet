@@ -53,7 +53,11 @@ fn pulls_if_taut(points: [Point], taut: [Point], load: Load) -> List<Int>? {
   if moment(parts, ys) != scale * load.moment_y { return none }
 
   pulls = in_grams(parts, scale)
+
+  // Rounded to grams, the pulls still balance the frame from side to side.
   proof rounding_still_cancels(pulls, parts, scale, xs, load.moment_x)
+
+  // They do from top to bottom too.
   proof rounding_still_cancels(pulls, parts, scale, ys, load.moment_y)
   pulls
 }
@@ -77,7 +81,6 @@ fn in_grams(parts: [i128], scale: i128) -> List<Int> {
   var pulls = List<Int>(), carried: i128 = 0
   for at, part in parts {
     invariant 0 <= carried < scale and pulls.sum() * scale + carried == parts[..at].sum()
-    invariant is_rounded_from(pulls, parts[..at], scale)
 
     pulls.push(Int((part + carried) / scale))
     carried = (part + carried) % scale

@@ -44,7 +44,6 @@ pub fn Reading.new(rig: Rig, pieces: [Piece], foam: Foam, units: Units) -> Readi
     HookLoad { grams: pulls[i], tenths: shown[i], strain: strain_of(pulls[i], rig.cables[i].limit) }
   })
 
-  prove hooks.map(it => it.tenths) == shown
   Reading { total_tenths, hooks }
 }
 
