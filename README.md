@@ -31,13 +31,13 @@ On more than three cables, a rigid frame's real loads depend on how the cables a
 
 ## The rules, and what's proved
 
-These are proved for every plan, of any calculation that finishes:
+These are proved for every plan, whenever the calculation gives an answer:
 
 - **The cable loads add up to the total weight,** to the gram, dry and soaked. They also balance the frame, to within a gram on each cable. The solver guesses which cables are taut, and the balance of each guess is checked on every call, in exact arithmetic.
 - **The rounded figures add up too,** in kilograms and in pounds, and each is within 0.1 of its hook's load. So two equal loads can read 0.1 apart.
 - **No cable pushes.** No load or rounded figure is negative.
 - **A hook is marked as over its limit just when its load is.** That goes by the gram, and not by the rounded figure.
-- **A proposed order has each piece exactly once, and keeps every hook within its limit at every step,** without tipping. That holds from the bare frame on, with the foam all dry and with it all soaked. The search isn't proved. Its answer is checked on every call, and what's proved is that no other kind of order gets through.
+- **A proposed order has each piece exactly once, and keeps every hook within its limit at every step,** without tipping. That holds from the bare frame on, with the foam all dry and with it all soaked. The search isn't proved. Its answer is checked on every call, and what's proved is that an order that breaks this rule can't pass that check.
 
 These are only tested:
 

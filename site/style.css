@@ -38,6 +38,7 @@ svg text { text-anchor: middle; dominant-baseline: central; font-variant-numeric
 
 h1, h2, h3 { margin: 0; font-family: var(--font-heading) }
 h2 { font-size: 1.1rem }
+dialog h2 { margin-bottom: 0.7rem; font-size: 1.4rem }
 
 .app { display: grid; grid-template: auto minmax(0, 1fr) / minmax(0, 1fr); gap: 0.6rem }
 
@@ -68,7 +69,7 @@ h2 { font-size: 1.1rem }
 
 @media screen and (45rem < width < 70rem) {
   .workspace { grid-template: "tools stage" "readout readout" / var(--tools-width, 14rem) minmax(0, 1fr) }
-  .tools { grid-area: tools; max-height: 44rem; overflow-y: auto }
+  .tools { grid-area: tools; max-height: 56rem; overflow-y: auto }
   .readout { grid-area: readout; grid-template-columns: 1fr 1fr; align-items: start }
 }
 

@@ -15,5 +15,6 @@ svg { position: absolute; inset: 0; width: 100%; height: 100% }
 .reshaping .picture { --piece-opacity: 0.25 }
 .handle.corner, .midpoint circle { fill: var(--paper); stroke: var(--blush) }
 .handle.corner[aria-pressed="true"] { fill: var(--blush) }
-.midpoint { cursor: copy; touch-action: none }
+.midpoint { outline: none; cursor: copy; touch-action: none }
+.midpoint:focus-visible circle { stroke-width: 4 }
 .midpoint path { stroke: var(--blush); stroke-width: 2; pointer-events: none }
