@@ -41,3 +41,15 @@ test "only the sheet is printed, with the title that was just typed" {
   expect tab.texts(css(".sheet h2")) == ["Ana and Jo, the Orangery"] and tab.is_visible("Signature")
   expect not tab.is_visible("Print the sheet") and not tab.is_visible(role(:tab, "Load sheet"))
 }
+
+// Piece 1 is 35 cm right of the middle and 65 cm above it, at 560 units to 300 cm.
+test "the plan on the sheet has each piece's picture and number where its row says" {
+  tab = open_tab("/")
+  tab.click("Load sheet")
+  number = css(".piece-number", text: "1")
+  (x, y) = (tab.attribute(number, "x") else "", tab.attribute(number, "y") else "")
+  expect x.starts_with("465.3") and y.starts_with("158.6")
+  picture = css("figure use[transform^='translate({x} {y})']")
+  expect tab.attribute(picture, "href") == "#flower-fern"
+  expect tab.count(css("figure use")) == 13 and tab.count(css(".piece-number")) == 13
+}
