@@ -50,6 +50,18 @@ test "a duplicate keeps the weights that were entered in pounds" {
   expect tab.value("Name") == "Blue moon 2" and tab.value("Soaked weight") == "9.07"
 }
 
+test "a piece that's given another's name gets a number, so the order can tell them apart" {
+  tab = open_tab("/")
+  tab.click("Hydrangea on the frame")
+  enter(tab, "Name", "Lantern")
+  expect tab.is_visible("Another piece has that name, so this one is Lantern 3.")
+  enter(tab, "Name", " Lantern ")
+  expect tab.value("Name") == "Lantern 3"
+  tab.click("Hanging order")
+  expect tab.texts(css(".tools li span")).filter(it => it.starts_with("Lantern")).sorted()
+    == ["Lantern", "Lantern 2", "Lantern 3"]
+}
+
 test "cables can be removed until the frame tips, and until there are none" {
   tab = open_tab("/")
   tab.click("Cable D")

@@ -1,6 +1,8 @@
-import test_tabs { css, open_tab }
+import test_tabs { css, open_blank_tab, open_tab }
 import ./app
 import ./helpers { enter, soaked_loads, start }
+import ./rules/plan_file
+import ./rules/samples { Sample }
 
 with test_tabs
 
@@ -44,6 +46,14 @@ test "a saved file opens again, and a wrong one changes nothing" {
   expect soaked_loads(tab) == ["15.0", "16.7", "14.2", "12.6"]
   tab.click("Undo")
   expect soaked_loads(tab) == ["2.0", "2.0", "2.0", "2.0"]
+}
+
+test "a plan that was stored with a name twice still opens" {
+  tab = open_blank_tab()
+  tab.store(:local, "plan", plan_file.write(Sample.branch.plan()).replace("Eucalyptus", "Lantern"))
+  tab.visit("/")
+  expect tab.is_visible("Lantern on the frame") and tab.is_visible("Lantern 2 on the frame")
+  expect not tab.is_visible("Eucalyptus on the frame") and soaked_loads(tab).size == 2
 }
 
 test "the page says so if the stored plan is damaged" {

@@ -3,6 +3,7 @@
 import json { Json }
 import ./frame { Shape }
 import ./geometry { Point }
+import ./names { are_distinct, unused_name }
 import ./piece { Kind, Piece }
 import ./rig { Cable, Rig, max_cables }
 
@@ -34,6 +35,8 @@ pub fn Plan.movable_corners(self) -> List<Point> {
 
 // Puts an item as close to a point as it can go. Returns none if that can't be done.
 pub fn Plan.put(edit self, item: Item, point: Point) -> Part? {
+  claim if are_distinct(old @pieces) { are_distinct(@pieces) }
+
   at = @rig.shape.closest_to(point)
   match item {
     :existing(part) => @move(part, point)
@@ -62,21 +65,19 @@ fn Plan.move(edit self, part: Part, to: Point) -> Part? {
 
 // If the piece's name is taken, it gets a number, so that the load sheet can tell them apart.
 pub fn Plan.add_piece(edit self, piece: Piece) -> Part? {
+  claim if are_distinct(old @pieces) { are_distinct(@pieces) }
+
   if @pieces.size == max_pieces { return none }
-  @pieces.push(Piece { ..piece, name: @unused_name(piece.name) })
+  @pieces.push(Piece { ..piece, name: unused_name(piece.name, @pieces) })
   :piece(@pieces.size - 1)
 }
 
-fn Plan.unused_name(self, wanted: Str) -> Text {
-  (start, last_word) = wanted.cut_last(' ')
-  stem = if last_word?.to_int() is none { wanted } else { start }
-  var name: Text = wanted, number = 1
-  while @pieces.any(piece => piece.name == name) {
-    number += 1
-    name = "{stem} {number}"
-  }
+// If another piece has that name, this one gets a number after it.
+pub fn Plan.rename(edit self, index: Size, wanted: Str) {
+  require index < @pieces.size
+  claim if are_distinct(old @pieces) { are_distinct(@pieces) }
 
-  name
+  @pieces[index].name = unused_name(wanted, @pieces[..index] + @pieces[index + 1..])
 }
 
 // Until the florist says otherwise, a new hook is taken to be as weak as the weakest one.
@@ -97,6 +98,8 @@ fn Plan.add_corner(edit self, index: Size, at: Point) -> Part? {
 
 // Returns false if there's no such part, or it's a corner that the frame can't do without.
 pub fn Plan.remove(edit self, part: Part) -> Bool {
+  claim if are_distinct(old @pieces) { are_distinct(@pieces) }
+
   if @position(part) is none { return false }
   match part {
     :cable(index) => _ = @rig.cables.remove(index)

@@ -9,6 +9,17 @@ test "pieces get names of their own, and land on the frame" {
   expect plan.pieces.map(it => it.name) == ["Rose cloud", "Rose cloud 2", "Rose cloud 3"]
 }
 
+test "a piece can keep its name, but can't take one that reads like another's" {
+  var plan = Sample.cloud.plan()
+  for (wanted, given) in [
+    ("Hydrangea", "Hydrangea"), ("Lantern", "Lantern 3"), ("Lantern 2", "Lantern 3"),
+    ("LANTERN", "LANTERN 3"), ("Glass  globe", "Glass  globe 2"), ("Lantern 7", "Lantern 7"),
+  ] {
+    plan.rename(6, wanted)
+    expect plan.pieces[6].name == given
+  }
+}
+
 test "a corner takes its cable along" {
   var plan = Sample.blank.plan()
   _ = plan.put(:existing(:corner(0)), Point(-2000, -1400))

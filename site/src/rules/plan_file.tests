@@ -10,3 +10,9 @@ test "a file can't bring in a weight that the page would refuse, or a piece in m
   expect parse(text.replace(`"dry":3000`, `"dry":-3000`)) is none
   expect parse(text.replace(`"x":-950`, `"x":-9500`))?.pieces.first()?.at.x == -1500
 }
+
+test "a repeated name gets a number that no other piece has" {
+  text = write(Sample.branch.plan()).replace("Eucalyptus", "Rose cloud")
+  expect parse(text)?.pieces.map(it => it.name)
+    == some(["Rose cloud", "Fern and moss", "Rose cloud 3", "Rose cloud 2", "Lantern"])
+}

@@ -4,6 +4,7 @@ import extra/undo
 import widgets/toasts
 import ../rules/frame { Shape, max_corners }
 import ../rules/geometry { Point }
+import ../rules/names { name_key }
 import ../rules/piece { Foam, Piece }
 import ../rules/plan { Item, Part, Plan, max_pieces }
 import ../rules/plan_file
@@ -24,6 +25,9 @@ pub live plan = @saved_plan.value
 pub live units = @saved_units.value
 pub var foam = Foam.soaked
 pub var selected: Part? = none
+
+// Any view can change the plan, so the page's tests check this after every event.
+tested claim Set.of(@plan.pieces.map(it => name_key(it.name))).size == @plan.pieces.size
 
 var history = undo.History<Plan>.new(max_steps: 200)
 pub live can_undo = @history.can_undo()

@@ -1,5 +1,6 @@
 // The fields for whatever is selected on the board.
 import icons { Icon }
+import unicode
 import widgets/toasts
 import ../pictures/flowers { Thumbnail }
 import ../rules/geometry { Point }
@@ -41,7 +42,13 @@ pub view Inspector() {
 
 view PieceFields(index: Size, piece: Piece) {
   fn rename(typed: Str) {
-    if not typed.is_blank() { studio.change(it => it.pieces[index].name = typed.trim()) }
+    wanted = unicode.trim(typed)
+    if wanted.is_empty() { return }
+    studio.change(it => it.rename(index, wanted))
+    given = studio.plan.pieces[index].name
+    if given != wanted {
+      toasts.show("Another piece has that name, so this one is {given}.")
+    }
   }
 
   fn weigh_dry(dry: Grams) {
