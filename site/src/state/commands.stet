@@ -1,4 +1,4 @@
-// The keyboard's shortcuts.
+// The keyboard's shortcuts, and the browser's Print.
 import widgets/shortcuts { Command }
 import ./hand
 import ./screens
@@ -44,3 +44,16 @@ pub fn run(chosen: Action) {
 }
 
 pub fn close_help() { @shows_help = false }
+
+// The browser's own Print command prints the load sheet too, from any screen.
+task show_sheet_for_printing {
+  loop {
+    await Window.wait_for(["beforeprint"])
+    close_help()
+
+    // A weight or a limit that's still being typed is entered when its field loses the focus.
+    Window.focus_match("[role=tabpanel]", 0)
+    await next_draw()
+    screens.show(:sheet)
+  }
+}

@@ -21,11 +21,3 @@ pub fn let_go() {
   sketch.cancel()
   studio.select(none)
 }
-
-// The browser's own Print command prints the load sheet too, from any screen.
-task show_sheet_for_printing {
-  loop {
-    await Window.wait_for(["beforeprint"])
-    show(:sheet)
-  }
-}
