@@ -1,6 +1,6 @@
 // The order in which to tie the pieces on, one at a time, while the frame hangs.
 import ./piece { Foam, Piece }
-import ./rig { Rig }
+import ./rig { Rig, is_safe, is_safe_throughout, is_within_limits }
 import ./search
 
 pub table Obstacle  | explanation: Str {
@@ -12,21 +12,13 @@ pub table Obstacle  | explanation: Str {
 
 pub type Proposal = order(List<Piece>) | blocked(Obstacle)
 
-// The frame doesn't tip with these pieces on it, and no hook is over its limit.
-spec fn is_within_limits(rig: Rig, pieces: [Piece], foam: Foam) -> Bool {
-  rig.pulls(pieces, foam) is some(pulls)
-    and every hook in 0..rig.cables.size { pulls[hook] <= rig.cables[hook].limit }
-}
-
 // An order has to hold both dry and soaked, so that it serves for a dry rehearsal as well as for
 // the day itself.
 pub fn propose(rig: Rig, pieces: [Piece]) -> Proposal {
   claim if result is :order(steps) { is_permutation(steps, pieces) }
-  claim if result is :order(steps) {
-    every done in 0..=steps.size {
-      is_within_limits(rig, steps[..done], :dry) and is_within_limits(rig, steps[..done], :soaked)
-    }
-  }
+  claim if result is :order(steps) { is_safe_throughout(rig, steps) }
+  claim (result == :blocked(:finished_frame)) == not is_safe(rig, pieces)
+  claim if result is :blocked(:bare_frame) { not is_safe(rig, []) }
 
   if not holds(rig, pieces) { return :blocked(:finished_frame) }
   if not holds(rig, []) { return :blocked(:bare_frame) }
@@ -55,11 +47,7 @@ fn has_same_pieces(steps: [Piece], pieces: [Piece]) -> Bool {
 }
 
 fn holds_throughout(rig: Rig, steps: [Piece]) -> Bool {
-  claim if result {
-    every done in 0..=steps.size {
-      is_within_limits(rig, steps[..done], :dry) and is_within_limits(rig, steps[..done], :soaked)
-    }
-  }
+  claim result == is_safe_throughout(rig, steps)
 
   for done in 0..=steps.size {
     if not holds(rig, steps[..done]) { return false }
@@ -70,15 +58,13 @@ fn holds_throughout(rig: Rig, steps: [Piece]) -> Bool {
 
 // Whether the frame hangs within its limits, both dry and soaked.
 pub fn holds(rig: Rig, pieces: [Piece]) -> Bool {
-  claim if result {
-    is_within_limits(rig, pieces, :dry) and is_within_limits(rig, pieces, :soaked)
-  }
+  claim result == is_safe(rig, pieces)
 
   holds_when(rig, pieces, :dry) and holds_when(rig, pieces, :soaked)
 }
 
 fn holds_when(rig: Rig, pieces: [Piece], foam: Foam) -> Bool {
-  claim if result { is_within_limits(rig, pieces, foam) }
+  claim result == is_within_limits(rig, pieces, foam)
 
   rig.pulls(pieces, foam) is some(pulls) and rig.overloaded(pulls).is_empty()
 }

@@ -29,6 +29,13 @@ pub fn Reading.new(rig: Rig, pieces: [Piece], foam: Foam, units: Units) -> Readi
     }
   }
 
+  claim if result.hooks is some(hooks) {
+    every i, hook in hooks {
+      (hook.strain is :slack) == (hook.grams == 0)
+        and (hook.strain is :fine) == (0 < hook.grams * 10 < rig.cables[i].limit * 9)
+    }
+  }
+
   claim (result.hooks is none) == (rig.pulls(pieces, foam) is none)
   claim if result.hooks is some(hooks) and rig.pulls(pieces, foam) is some(pulls) {
     every i, hook in hooks {
@@ -59,6 +66,12 @@ pub fn Reading.figure(self, index: Int) -> Text {
 
 // The places of the hooks that are under this strain.
 pub fn Reading.hooks_that_are(self, strain: Strain) -> List<Int> {
+  claim if @hooks is some(hooks) {
+    every i, hook in hooks { result.has(i) == (hook.strain == strain) }
+  }
+
+  claim every i in result { @hooks is some(hooks) and 0 <= i < hooks.size }
+
   count = @hooks?.size else 0
   List.filled_by(count, index => index).filter(index => @hook(index)?.strain == strain)
 }

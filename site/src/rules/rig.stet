@@ -18,7 +18,11 @@ Rig is Json
 // Hooks are lettered by their place in the list.
 pub fn hook_name(index: Int) -> Text { "{Char(u8(Int('A') + index))}" }
 
-pub fn Rig.points(self) -> List<Point> { @cables.map(cable => cable.at) }
+pub fn Rig.points(self) -> List<Point> {
+  claim result.size == @cables.size and every hook, cable in @cables { result[hook] == cable.at }
+
+  @cables.map(cable => cable.at)
+}
 
 // The load of the frame with these pieces on it.
 pub fn Rig.load(self, pieces: [Piece], foam: Foam) -> Load {
@@ -52,10 +56,26 @@ pub fn Rig.pulls(self, pieces: [Piece], foam: Foam) -> List<Int>? {
   pulls_under(@load(pieces, foam), @points())
 }
 
+// The frame doesn't tip with these pieces on it, and no hook is over its limit.
+pub spec fn is_within_limits(rig: Rig, pieces: [Piece], foam: Foam) -> Bool {
+  rig.pulls(pieces, foam) is some(pulls)
+    and every hook in 0..rig.cables.size { pulls[hook] <= rig.cables[hook].limit }
+}
+
+pub spec fn is_safe(rig: Rig, pieces: [Piece]) -> Bool {
+  is_within_limits(rig, pieces, :dry) and is_within_limits(rig, pieces, :soaked)
+}
+
+// The bare frame is safe, and so is the frame after each piece is tied on in turn.
+pub spec fn is_safe_throughout(rig: Rig, steps: [Piece]) -> Bool {
+  every done in 0..=steps.size { is_safe(rig, steps[..done]) }
+}
+
 // The hooks that these pulls would overload.
 pub fn Rig.overloaded(self, pulls: [Int]) -> List<Int> {
   require pulls.size == @cables.size
   claim every hook in 0..pulls.size { result.has(hook) == (pulls[hook] > @cables[hook].limit) }
+  claim every hook in result { 0 <= hook < pulls.size }
 
   var hooks = List<Int>()
   for hook, cable in @cables {

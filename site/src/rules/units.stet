@@ -15,6 +15,8 @@ const micrograms_in_gram = 1_000_000
 
 // The nearest whole number of tenths of a kilogram or a pound.
 pub fn Units.tenths(self, grams: Int) -> Int {
+  claim -@tenth <= 2 * (grams * 1_000_000 - result * @tenth) <= @tenth
+
   (grams * micrograms_in_gram + @tenth / 2).floor_div(@tenth)
 }
 

@@ -1,7 +1,7 @@
 // The one thing that the florist most needs to hear about a frame.
 import ./piece { Foam, Piece }
 import ./reading { Reading, Strain }
-import ./rig { Rig, hook_name }
+import ./rig { Rig, hook_name, is_safe }
 import ./support { is_near_edge }
 import ./units { Units }
 
@@ -11,7 +11,29 @@ pub data Verdict { tone: Tone, headline: Text, detail: Text }
 // Some hooks that are under the same strain, and when. `foam` is soaked if they are both ways.
 type Finding { hooks: List<Int>, foam: Foam, when: Text }
 
+const all_clear = "Every hook is within its limit, dry and soaked"
+const barely_balances = "The frame only just balances"
+
+spec fn has_room_to_spare(rig: Rig, pieces: [Piece], foam: Foam) -> Bool {
+  rig.pulls(pieces, foam) is some(pulls)
+    and every hook in 0..rig.cables.size { 0 < pulls[hook] * 10 < rig.cables[hook].limit * 9 }
+}
+
 pub fn Verdict.new(rig: Rig, pieces: [Piece], units: Units) -> Verdict {
+  // It's red just when the frame tips or a hook is over its limit, dry or soaked.
+  claim (result.tone is :danger) == not is_safe(rig, pieces)
+
+  // The all-clear is always green, and nothing else is.
+  claim (result.headline == all_clear) == (result.tone is :success)
+
+  // It isn't given while a cable is slack, or a hook is at 90% of its limit. Otherwise it's only
+  // withheld from a frame that a touch could tip.
+  spec has_room = has_room_to_spare(rig, pieces, :dry) and has_room_to_spare(rig, pieces, :soaked)
+  claim if result.tone is :success { has_room }
+  claim if has_room {
+    result.headline == all_clear or result.headline == barely_balances
+  }
+
   (dry, soaked) = (Reading(rig, pieces, :dry, units), Reading(rig, pieces, :soaked, units))
 
   if rig.cables.is_empty() {
@@ -37,11 +59,7 @@ pub fn Verdict.new(rig: Rig, pieces: [Piece], units: Units) -> Verdict {
   if Foam.all.any(
     foam => is_near_edge(rig.load(pieces, foam).balance_point(), rig.points(), rig.shape)
   ) {
-    return say(
-      :warning,
-      "The frame only just balances",
-      "A touch could tip it. Spread the cables out.",
-    )
+    return say(:warning, barely_balances, "A touch could tip it. Spread the cables out.")
   }
 
   detail = busiest(rig, dry, soaked)
@@ -53,7 +71,7 @@ pub fn Verdict.new(rig: Rig, pieces: [Piece], units: Units) -> Verdict {
     )
   }
 
-  say(:success, "Every hook is within its limit, dry and soaked", detail)
+  say(:success, all_clear, detail)
 }
 
 fn say(tone: Tone, headline: Str, detail: Str) -> Verdict { Verdict { tone, headline, detail } }

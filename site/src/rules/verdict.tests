@@ -34,3 +34,18 @@ test "a hoop on two cables only just balances, though a pole is steady on them" 
   expect Verdict(hoop, [], :metric).headline == "The frame only just balances"
   expect on_pole(9000, 9000, []).tone == :success
 }
+
+test "the all-clear ends at 90% of a limit, dry or soaked" {
+  // The fern hangs past B, so A holds 1.5 kg dry, and B holds 6.5 kg soaked.
+  fern = [Piece(:fern, Point(2000, 0))]
+  expect on_pole(1667, 7223, fern).headline == "Every hook is within its limit, dry and soaked"
+  expect on_pole(1666, 7223, fern).headline == "Hook A is near its limit while the foam is dry"
+  expect on_pole(1667, 7222, fern).headline == "Hook B is near its limit once the foam is soaked"
+}
+
+test "a frame can tip only while the foam is dry" {
+  pieces = [
+    Piece(:lantern, Point(-3000, 0)), Piece(:roses, Point(-1000, 0)), Piece(:fern, Point(-500, 0)),
+  ]
+  expect on_pole(90_000, 90_000, pieces).headline == "The frame tips while the foam is dry"
+}
