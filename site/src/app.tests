@@ -61,6 +61,11 @@ test "Rebalance moves a piece to relieve a hook, or says that it can't" {
   enter(tab, "Limit of hook A", "5")
   tab.click("Rebalance")
   expect tab.has_text(css(".toasts"), "No single move was found.")
+
+  // The move was one step, and the search that failed was none.
+  for _ in 0..2 { tab.click("Undo") }
+  expect tab.is_visible("Hook B is over its limit once the foam is soaked")
+  expect tab.value("Limit of hook A") == "14"
 }
 
 // The balance point is 497.5 / 58.5 cm right of the middle, and 487.5 / 58.5 cm above it.

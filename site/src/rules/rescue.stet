@@ -2,22 +2,55 @@
 import ./geometry { Point }
 import ./order { holds }
 import ./piece { Piece }
-import ./rig { Rig }
+import ./plan { Plan }
+import ./rig { Rig, is_safe }
 
-pub data Move { piece: Size, to: Point }
+data Move { piece: Size, to: Point }
 
 const distances = [100, 200, 300, 450, 600, 900, 1200, 1800, 2700]
 
-// Returns none if none of the moves that it tries is enough.
-pub fn find_move(rig: Rig, pieces: [Piece]) -> Move? {
+// Makes the move, and returns the place of the piece in the list. Returns none if none of the moves
+// that it tries is enough.
+pub fn rebalance(edit plan: Plan) -> Size? {
+  claim if result is none { identical(plan, old plan) } else { is_safe(plan.rig, plan.pieces) }
+
+  // It doesn't get there by raising a limit or taking weight off. One piece moves, and that's all.
+  claim identical(plan, Plan { ..old plan, pieces: plan.pieces })
+  claim if result is some(index) {
+    index < plan.pieces.size
+      and plan.pieces == with_move(old plan.pieces, index, plan.pieces[index].at)
+  }
+
+  move = try find_move(plan.rig, plan.pieces)
+  plan.pieces[move.piece].at = move.to
+  move.piece
+}
+
+spec fn with_move(pieces: [Piece], index: Size, to: Point) -> [Piece] {
+  pieces.with_item_at(index, Piece { ..pieces[index], at: to })
+}
+
+fn find_move(rig: Rig, pieces: [Piece]) -> Move? {
+  claim if result is some(move) {
+    move.piece < pieces.size and is_safe(rig, with_move(pieces, move.piece, move.to))
+  }
+
   if rig.load(pieces, :soaked).grams > rig.cables.sum(it => Int(it.limit)) { return none }
 
   var moved: List<Piece> = copy pieces
   for distance in distances {
+    invariant identical(moved, pieces)
+
     for index in heaviest(pieces) {
+      invariant identical(moved, pieces)
+
       from = pieces[index].at
       for to in around(from, distance).map(it => rig.shape.closest_to(it)) {
+        invariant moved.size == pieces.size
+          and identical(moved, with_move(pieces, index, moved[index].at))
+
         moved[index].at = to
+        prove identical(moved, with_move(pieces, index, to))
         if holds(rig, moved) { return Move { piece: index, to } }
       }
 

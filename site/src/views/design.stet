@@ -2,7 +2,7 @@
 import widgets/toasts
 import ../pictures/drawing { Legend }
 import ../pictures/room { Room }
-import ../rules/rescue { find_move }
+import ../rules/rescue
 import ../rules/verdict { Verdict }
 import ../state/hand
 import ../state/sketch
@@ -40,12 +40,14 @@ pub view Design() {
 }
 
 fn rebalance() {
-  move = find_move(studio.plan.rig, studio.plan.pieces) else {
+  var moved: Size? = none
+  studio.change(it => moved = rescue.rebalance(edit it))
+  index = moved else {
     advice = "No single move was found. Take some weight off, or add or move a cable."
     return toasts.show(advice, kind: :warning)
   }
 
-  piece = studio.plan.pieces[move.piece]
+  piece = studio.plan.pieces[index]
   toasts.show("{piece.name} was moved, and every hook is now within its limit.", kind: :success)
-  studio.put(:existing(:piece(move.piece)), move.to)
+  studio.select(:piece(index))
 }

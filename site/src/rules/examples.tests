@@ -1,0 +1,62 @@
+// Plans for generated tests. Values that Stet generates lean toward the small, and a frame made of
+// those nearly always tips, so these come from a seed.
+import random { Rng }
+import ./frame { Shape }
+import ./geometry { Point }
+import ./piece { Foam, Kind, Piece }
+import ./plan { Plan }
+import ./rig { Cable, Rig }
+
+const shapes: List<Shape> = [
+  :pole(5000),
+  :hoop(3000, 2400),
+  Shape.rectangle(4000, 3000),
+  :outline([Point(-9000, -10_000), Point(10_000, 3000), Point(-4000, 9000)]),
+  :outline([
+    Point(0, 0), Point(1000, 0), Point(1000, 2000), Point(3000, 2000), Point(3000, 3000),
+    Point(0, 3000),
+  ]),
+]
+
+// Half of the plans keep to a coarse grid, on which things coincide and line up.
+fn place_on(shape: Shape, is_coarse: Bool, edit rng: Rng) -> Point {
+  steps = if is_coarse { 4 } else { 10_000 }
+  (across, down) = (F64(rng.below(steps + 1)), F64(rng.below(steps + 1)))
+  shape.closest_to(shape.bounds().at(across / F64(steps), down / F64(steps)))
+}
+
+// Its hooks hold far more than it weighs, but it may tip.
+pub fn any_plan(edit rng: Rng, cable_count: Size, piece_count: Size) -> Plan {
+  (shape, is_coarse) = (shapes[rng.below(shapes.size)], rng.below(2) == 0)
+  var plan = Plan {
+    title: "",
+    rig: Rig { shape, frame_grams: 500 + rng.below(6000), cables: [] },
+    pieces: [],
+  }
+
+  for _ in 0..cable_count {
+    plan.rig.cables.push(Cable { at: place_on(shape, is_coarse, edit rng), limit: 5_000_000 })
+  }
+
+  for _ in 0..piece_count {
+    piece = Piece(Kind.all[rng.below(Kind.all.size)], place_on(shape, is_coarse, edit rng))
+    dry = 200 + rng.below(5000)
+    _ = plan.add_piece(Piece { ..piece, dry, soaked: dry + rng.below(4) * rng.below(3000) })
+  }
+
+  plan
+}
+
+// It doesn't tip when it's finished, and each hook has up to `spare` grams to spare then.
+pub fn tight_plan(edit rng: Rng, cable_count: Size, piece_count: Size, spare: Size) -> Plan {
+  loop {
+    var plan = any_plan(edit rng, cable_count, piece_count)
+    dry = plan.rig.pulls(plan.pieces, :dry) else continue
+    soaked = plan.rig.pulls(plan.pieces, :soaked) else continue
+    for hook in 0..cable_count {
+      plan.rig.cables[hook].limit = max(max(dry[hook], soaked[hook]) + rng.below(spare + 1), 1)
+    }
+
+    return plan
+  }
+}
