@@ -1,7 +1,8 @@
 // How a load is shared among the cables that hold it.
 import ./geometry { Point, is_kept }
+import ./hinge { holds_exactly, tips }
 import ./load { Load }
-import ./stretch { Shares }
+import ./stretch { Shares, are_springy }
 
 // Whether these pulls, in grams, hold the load still.
 pub spec fn holds_still(pulls: [Int], points: [Point], load: Load) -> Bool {
@@ -23,11 +24,27 @@ spec fn magnitude(number: Int) -> Int {
   if number < 0 { -number } else { number }
 }
 
+// Whether these pulls are within a gram of those of equal springs, under a frame that's at rest.
+pub spec fn are_settled(pulls: [Int], points: [Point], load: Load) -> Bool {
+  any shares: Shares {
+    holds_exactly(shares, points, load)
+      and are_springy(shares.parts, points)
+      and is_rounded_from(pulls, shares.parts, shares.scale)
+  }
+}
+
 // Returns the pull on the cable at each of `points`, in grams, or none if the frame tips.
 pub fn pulls_under(load: Load, points: [Point]) -> List<Int>? {
   claim if result is some(pulls) { holds_still(pulls, points, load) }
+  claim if result is some(pulls) { are_settled(pulls, points, load) }
+
+  // It's only said to tip if no pulls at all could hold it.
+  claim if result is none {
+    every shares: Shares { not holds_exactly(shares, points, load) }
+  }
 
   if pulls_if_taut(points, points, load) is some(pulls) { return pulls }
+  if tips(load, points) { return none }
 
   // The frame lifts along one side, so a straight line parts the slack cables from the taut ones.
   for kept in points {
@@ -38,20 +55,23 @@ pub fn pulls_under(load: Load, points: [Point]) -> List<Int>? {
     }
   }
 
-  none
+  panic("the frame doesn't tip, but no guess at its taut cables holds it")
 }
 
 // Returns none if `taut` is a wrong guess at which cables carry the load.
 fn pulls_if_taut(points: [Point], taut: [Point], load: Load) -> List<Int>? {
   claim if result is some(pulls) { holds_still(pulls, points, load) }
+  claim if result is some(pulls) { are_settled(pulls, points, load) }
 
-  Shares { parts, scale } = stretch.shares(points, taut, load)
+  shares = stretch.shares(points, taut, load)
+  Shares { parts, scale } = shares
   if scale <= 0 or parts.sum() != scale * load.grams { return none }
 
   (xs, ys) = (points.map(it => Int(it.x)), points.map(it => Int(it.y)))
   if moment(parts, xs) != scale * load.moment_x { return none }
   if moment(parts, ys) != scale * load.moment_y { return none }
 
+  prove holds_exactly(shares, points, load)
   pulls = in_grams(parts, scale)
 
   // Rounded to grams, the pulls still balance the frame from side to side.

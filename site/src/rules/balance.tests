@@ -1,3 +1,5 @@
+import random
+import ./examples { any_plan }
 import ./geometry { side }
 
 const square: List<Point> = [
@@ -53,14 +55,45 @@ fn is_in_triangle(point: Point, a: Point, b: Point, c: Point) -> Bool {
     and min(a.y, min(b.y, c.y)) <= point.y <= max(a.y, max(b.y, c.y))
 }
 
+fn is_surrounded(point: Point, points: [Point]) -> Bool {
+  points.any(a => points.any(b => points.any(c => is_in_triangle(point, a, b, c))))
+}
+
 test "the frame tips just when no three cables surround the load" (
   cables: Crossings,
   at: Crossing,
 ) {
   points = cables.map(it => it.point())
-  is_surrounded =
-    points.any(a => points.any(b => points.any(c => is_in_triangle(at.point(), a, b, c))))
-  expect (hang(10_000, at.point(), points) is not none) == is_surrounded
+  expect (hang(10_000, at.point(), points) is not none) == is_surrounded(at.point(), points)
+}
+
+// The answers are proved right, but not that there always is one. It's hardest to find where the
+// load is right under a cable or between two, and a millimeter then decides whether the frame tips.
+test "up to twelve cables give an answer on every edge between them, and beside it" (seed: u32) {
+  var rng = random.new(seed)
+  points = any_plan(edit rng, each(1 + Int(seed % 11), 12), 0).rig.points()
+  grams = if seed % 2 == 0 { 1 + rng.below(50) } else { 305_000_000 }
+  for index, from in points {
+    for to in points[index..] {
+      // The balance point needn't be a whole millimeter.
+      share = rng.below(grams + 1)
+      expect pulls_under(Load {}.plus(share, from).plus(grams - share, to), points) is not none
+
+      beside = from.toward(to, 0.5).shifted(rng.below(3) - 1, rng.below(3) - 1)
+      expect (hang(grams, beside, points) is not none) == is_surrounded(beside, points)
+    }
+  }
+}
+
+test "every choice of cables on a grid of nine gives an answer, wherever the load is" {
+  set_time_limit(120s)
+  grid = List.filled_by(9, i => Point(i % 3 * 4, i / 3 * 4))
+  for chosen in 0..512 {
+    points = grid.filter(it => (chosen >> (it.x / 4 + it.y / 4 * 3)) % 2 == 1)
+    for at in List.filled_by(121, i => Point(i % 11 - 1, i / 11 - 1)) {
+      expect (hang(1000, at, points) is not none) == is_surrounded(at, points)
+    }
+  }
 }
 
 // A slow model, which lets a frame on springs sink and lean in small steps until it comes to rest.

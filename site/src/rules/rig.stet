@@ -1,10 +1,12 @@
 // A frame on its cables, and what each of them pulls when pieces are tied on.
 import json { Json }
-import ./balance { holds_still, pulls_under }
+import ./balance { are_settled, holds_still, pulls_under }
 import ./frame { Shape }
 import ./geometry { Point }
+import ./hinge { holds_exactly }
 import ./load { Load }
 import ./piece { Foam, Grams, Piece }
+import ./stretch { Shares }
 
 pub const max_cables = 12
 
@@ -39,6 +41,10 @@ pub fn Rig.load(self, pieces: [Piece], foam: Foam) -> Load {
 // Returns the pull on each hook, in grams, or none if the frame tips.
 pub fn Rig.pulls(self, pieces: [Piece], foam: Foam) -> List<Int>? {
   claim if result is some(pulls) { holds_still(pulls, @points(), @load(pieces, foam)) }
+  claim if result is some(pulls) { are_settled(pulls, @points(), @load(pieces, foam)) }
+  claim if result is none {
+    every shares: Shares { not holds_exactly(shares, @points(), @load(pieces, foam)) }
+  }
 
   // The loads add up to the total weight, and no cable pushes.
   claim if result is some(pulls) and foam is :dry {

@@ -14,11 +14,26 @@ type Spread { count: Int, sum_x: Int, sum_y: Int, xx: i128, xy: i128, yy: i128 }
 // How fast the pull grows across the frame, in grams to the millimeter, times `scale`.
 type Slope { x: i128, y: i128, scale: i128 }
 
+// How far a frame has sunk at the middle of the plan, and how steeply it leans each way.
+spec data Pose { sink: Int, right: Int, down: Int }
+
+// Whether each cable pulls by as much as one pose of the frame stretches it, or else is slack.
+pub spec fn are_springy(parts: [i128], points: [Point]) -> Bool {
+  any pose: Pose { are_stretched_by(pose, parts, points) }
+}
+
+spec fn are_stretched_by(pose: Pose, parts: [i128], points: [Point]) -> Bool {
+  parts.size == points.size and every i, point in points {
+    parts[i] == max(pose.sink + pose.right * point.x + pose.down * point.y, 0)
+  }
+}
+
 // What each cable at `points` would pull, if the frame leaned as it does on just the `taut` ones.
 // A cable that this would shorten goes slack.
 pub fn shares(points: [Point], taut: [Point], load: Load) -> Shares {
   claim result.parts.size == points.size
   claim every part in result.parts { part >= 0 }
+  claim are_springy(result.parts, points)
 
   spread = spread_of(taut)
   slope = slope_under(load, spread)
@@ -29,6 +44,13 @@ pub fn shares(points: [Point], taut: [Point], load: Load) -> Shares {
     max(even_share + slope.x * across + slope.y * down, 0)
   })
 
+  spec pose = Pose {
+    sink: even_share - slope.x * spread.sum_x - slope.y * spread.sum_y,
+    right: slope.x * spread.count,
+    down: slope.y * spread.count,
+  }
+
+  prove are_stretched_by(pose, parts, points)
   Shares { parts, scale: slope.scale * spread.count }
 }
 

@@ -1,5 +1,5 @@
 // The area between the cables. The frame hangs while its balance point is in there, and otherwise
-// tips over the nearest edge. This explains the loads, but doesn't decide them.
+// tips over the nearest edge. This only proposes edges, and hinge.stet decides by them.
 import ./frame { Shape }
 import ./geometry { Point, closest_on_border, side }
 
