@@ -1,16 +1,18 @@
 // The estimates take the cables to be evenly adjusted, and the foam to be all dry or all soaked.
 // This file asks what could happen when they aren't.
-import ./balance { pulls_under }
 import ./geometry { ahead, edges_of, side }
-import ./load { Load }
+import ./hinge { is_most_pull, most_pull, tips }
 import ./piece { Foam, Piece }
-import ./rig { Rig, hook_name }
+import ./rig { Rig, hook_name, is_safe }
 import ./support { area_between }
 import ./units { Units }
 import ./verdict { in_words }
 
 // There are none for a frame that tips or is overloaded as it is, since its verdict says more.
 pub fn cautions_for(rig: Rig, pieces: [Piece], units: Units) -> List<Text> {
+  // Without a warning, no hook could be overloaded by cables of any lengths.
+  claim if result.is_empty() and is_safe(rig, pieces) { forgives_uneven_cables(rig, pieces) }
+
   for foam in Foam.all {
     if not rig.overloaded(rig.pulls(pieces, foam) else return []).is_empty() { return [] }
   }
@@ -18,28 +20,32 @@ pub fn cautions_for(rig: Rig, pieces: [Piece], units: Units) -> List<Text> {
   [uneven_foam(rig, pieces), uneven_cables(rig, pieces, units)].filter_map(it => it)
 }
 
-// The most that a hook could take, dry or soaked, if the cables' lengths were a little off. A rigid
-// frame then hangs from three of them or fewer, as a table stands on three of its legs. Returns
+// The most that a hook could take, dry or soaked, if the cables' lengths were a little off. Returns
 // none if the frame tips.
 pub fn worst_pull(rig: Rig, pieces: [Piece], hook: Size) -> Int? {
-  dry = try worst_pull_under(rig.load(pieces, :dry), rig, hook)
-  max(dry, try worst_pull_under(rig.load(pieces, :soaked), rig, hook))
-}
-
-fn worst_pull_under(load: Load, rig: Rig, hook: Size) -> Int? {
-  var others = rig.points()
-  here = others.remove(hook)
-  var found = pulls_under(load, [here]) else []
-  for index, second in others {
-    for third in others[index..] {
-      if pulls_under(load, [here, second, third]) is some(pulls) { found.push(pulls[0]) }
-    }
+  require hook < rig.cables.size
+  claim if result is some(grams) { bounds_pull(grams, rig, pieces, hook) }
+  claim if result is none {
+    rig.pulls(pieces, :dry) is none or rig.pulls(pieces, :soaked) is none
   }
 
-  found.max()
+  (dry, soaked, points) = (rig.load(pieces, :dry), rig.load(pieces, :soaked), rig.points())
+  if tips(dry, points) or tips(soaked, points) { return none }
+  max(most_pull(dry, points, hook), most_pull(soaked, points, hook))
+}
+
+pub spec fn bounds_pull(grams: Int, rig: Rig, pieces: [Piece], hook: Int) -> Bool {
+  is_most_pull(grams, rig.load(pieces, :dry), rig.points(), hook)
+    and is_most_pull(grams, rig.load(pieces, :soaked), rig.points(), hook)
+}
+
+spec fn forgives_uneven_cables(rig: Rig, pieces: [Piece]) -> Bool {
+  every hook, cable in rig.cables { bounds_pull(cable.limit, rig, pieces, hook) }
 }
 
 fn uneven_cables(rig: Rig, pieces: [Piece], units: Units) -> Text? {
+  claim if result is none and is_safe(rig, pieces) { forgives_uneven_cables(rig, pieces) }
+
   var worst = List<Int>()
   for hook in 0..rig.cables.size { worst.push(try worst_pull(rig, pieces, hook)) }
   hooks = rig.overloaded(worst)

@@ -1,4 +1,8 @@
+import random
+import ./balance { pulls_under }
+import ./examples { any_plan, tight_plan }
 import ./geometry { Point }
+import ./load { Load }
 import ./plan { Plan }
 import ./rig { Cable }
 import ./samples { Sample }
@@ -16,6 +20,41 @@ test "three cables share a load in only one way" {
   hook = each(0..3)
   estimate = (rig.pulls(pieces, :soaked) else panic("it hangs"))[hook]
   expect worst_pull(rig, pieces, hook) is some(worst) and (worst - estimate).abs() <= 1
+}
+
+// A slow model. On uneven cables a rigid frame hangs from three of them or fewer, as a table stands
+// on three of its legs, so this tries every three. Returns none if none of them holds it.
+fn most_on_any_three(load: Load, points: [Point], hook: Size) -> Int? {
+  var others: List<Point> = copy points
+  here = others.remove(hook)
+  var found = pulls_under(load, [here]) else []
+  for index, second in others {
+    for third in others[index..] {
+      if pulls_under(load, [here, second, third]) is some(pulls) { found.push(pulls[0]) }
+    }
+  }
+
+  found.max()
+}
+
+// It's proved that no hook could take more. This shows that one could really take that much.
+test "the worst pull is that of the worst three cables, out of up to twelve" (seed: u32) {
+  var rng = random.new(seed)
+  Plan { rig, pieces, .. } = any_plan(edit rng, each(1 + Int(seed % 11), 12), rng.below(8))
+  for hook in 0..rig.cables.size {
+    most = Foam.all.filter_map(it => most_on_any_three(rig.load(pieces, it), rig.points(), hook))
+    expect worst_pull(rig, pieces, hook) == if most.size == 2 { most.max() } else { none }
+  }
+}
+
+test "of twelve cables around a hoop, one could take half, and one in the middle all" {
+  var rig = Rig { ..Sample.blank.plan().rig, shape: :hoop(2000, 2000) }
+  rig.cables = rig.shape.spaced_points(12).map(at => Cable { at, limit: 4000 })
+  expect worst_pull(rig, [], each(0..12)) == 4000 and cautions_for(rig, [], :metric) == []
+
+  rig.cables[4].at = Point(0, 0)
+  expect cautions_for(rig, [], :metric)[0]
+    .ends_with("hook E could be overloaded, with up to 8.0 kg on E.")
 }
 
 // Roses hang past each cable. If that is by a meter, and just one is soaked, its hook takes 13 kg.

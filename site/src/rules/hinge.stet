@@ -48,6 +48,34 @@ pub fn tips(load: Load, points: [Point]) -> Bool {
   true
 }
 
+// Whatever the cables' lengths, the one at `hook` pulls with less than a gram more than this.
+pub spec fn is_most_pull(grams: Int, load: Load, points: [Point], hook: Int) -> Bool {
+  every shares: Shares {
+    if holds_exactly(shares, points, load) { shares.parts[hook] < (grams + 1) * shares.scale }
+  }
+}
+
+// At worst one cable does all the turning about a line, and the line that asks least of it is what
+// limits it.
+pub fn most_pull(load: Load, points: [Point], hook: Size) -> Int {
+  require hook < points.size
+  claim is_most_pull(result, load, points, hook)
+
+  var most = load.grams
+  prove is_most_pull(most, load, points, hook)
+  for hinge in hinges_around(points) {
+    invariant is_most_pull(most, load, points, hook)
+
+    arm = hinge.arm(points[hook])
+    if arm == 0 { continue }
+    pull = hinge.turning(load).floor_div(arm)
+    proof lever_limits_pull(pull, points, load, hinge, hook)
+    most = min(most, pull)
+  }
+
+  most
+}
+
 // The lines along the edges of the area between the cables. If that area is only a line or a point,
 // those across the edges and along the plan's axes close it off.
 fn hinges_around(points: [Point]) -> List<Hinge> {
@@ -74,14 +102,35 @@ fn Hinge.behind(points: [Point], right: Step, down: Step) -> Hinge {
   Hinge { right, down, offset: -nearest }
 }
 
+spec fn exact_turning(hinge: Hinge, load: Load) -> Int {
+  hinge.right * load.moment_x + hinge.down * load.moment_y + hinge.offset * load.grams
+}
+
+proof fn lever_limits_pull(pull: Int, points: [Point], load: Load, hinge: Hinge, hook: Int) {
+  spec turning = exact_turning(hinge, load)
+
+  require 0 <= hook < points.size and every point in points { hinge.arm(point) >= 0 }
+  require hinge.arm(points[hook]) > 0 and turning < (pull + 1) * hinge.arm(points[hook])
+
+  claim is_most_pull(pull, load, points, hook)
+
+  spec arm = hinge.arm(points[hook])
+  prove every shares: Shares {
+    if holds_exactly(shares, points, load) { shares.parts[hook] < (pull + 1) * shares.scale }
+  } by {
+    lever_law(shares, points, load, hinge, hook)
+    prove shares.scale * turning < shares.scale * ((pull + 1) * arm)
+    prove shares.parts[hook] * arm < ((pull + 1) * shares.scale) * arm
+  }
+}
+
 // No cable turns the frame harder than the load does.
 proof fn lever_law(shares: Shares, points: [Point], load: Load, hinge: Hinge, hook: Int) {
   require holds_exactly(shares, points, load) and 0 <= hook < points.size
   require every point in points { hinge.arm(point) >= 0 }
   claim 0
     <= shares.parts[hook] * hinge.arm(points[hook])
-    <= shares.scale
-      * (hinge.right * load.moment_x + hinge.down * load.moment_y + hinge.offset * load.grams)
+    <= shares.scale * exact_turning(hinge, load)
 
   lever_law_up_to(shares.parts, points, hinge, hook, points.size)
 }
