@@ -51,6 +51,19 @@ test "the page warns of what uneven cables could do" {
     .has_text(css(".caution"), "A, B, C and D could be overloaded, with up to 30.9 kg on B")
 }
 
+// The roses hang 50 cm past cables that are 240 cm apart, so one's 6 kg of water lifts the far hook
+// by 1.25 kg. A holds 14.9 kg once all is soaked, and 16.1 kg if the far roses are still dry.
+test "the page and the sheet warn of what uneven watering could do" {
+  tab = open_tab("/")
+  start(tab, "Head table branch")
+  expect tab.count(css(".caution")) == 0
+  enter(tab, "Limit of hook A", "16")
+  tab.click(each("Design", "Load sheet"))
+  expect tab.texts(css(".caution")) == [
+    "Water the pieces evenly. If some are soaked while others are dry, hook A can be overloaded.",
+  ]
+}
+
 test "Rebalance moves a piece to relieve a hook, or says that it can't" {
   tab = open_tab("/")
   start(tab, "Wisteria chandelier")

@@ -46,6 +46,13 @@ pub fn pulls_under(load: Load, points: [Point]) -> List<Int>? {
   if pulls_if_taut(points, points, load) is some(pulls) { return pulls }
   if tips(load, points) { return none }
 
+  // Letting go of the cables that the last guess left slack usually settles it in a few rounds.
+  var guess: List<Point> = copy points
+  for _ in 0..4 {
+    guess = stretch.left_taut(points, guess, load)
+    if pulls_if_taut(points, guess, load) is some(pulls) { return pulls }
+  }
+
   // The frame lifts along one side, so a straight line parts the slack cables from the taut ones.
   for kept in points {
     for dropped in points {

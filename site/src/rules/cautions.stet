@@ -1,12 +1,11 @@
 // The estimates take the cables to be evenly adjusted, and the foam to be all dry or all soaked.
 // This file asks what could happen when they aren't.
-import ./geometry { ahead, edges_of, side }
 import ./hinge { is_most_pull, most_pull, tips }
 import ./piece { Foam, Piece }
 import ./rig { Rig, hook_name, is_safe }
-import ./support { area_between }
 import ./units { Units }
 import ./verdict { in_words }
+import ./watering
 
 // There are none for a frame that tips or is overloaded as it is, since its verdict says more.
 pub fn cautions_for(rig: Rig, pieces: [Piece], units: Units) -> List<Text> {
@@ -56,42 +55,12 @@ fn uneven_cables(rig: Rig, pieces: [Piece], units: Units) -> Text? {
 
 fn uneven_foam(rig: Rig, pieces: [Piece]) -> Text? {
   advice = "Water the pieces evenly. If some are soaked while others are dry,"
-  var hooks = Set<Int>()
-  for mix in tipping_mixes(rig, pieces) + heavy_mixes(rig, pieces) {
-    pulls = rig.pulls(mix, :soaked) else return "{advice} the frame can tip."
-    for hook in rig.overloaded(pulls) { hooks.add(hook) }
-  }
-
+  heaviest = watering.heaviest_pulls(rig, pieces) else return "{advice} the frame can tip."
+  hooks = rig.overloaded(heaviest)
   if hooks.is_empty() { return none }
-  "{advice} {names_of(hooks.keys().sorted())} can be overloaded."
+  "{advice} {names_of(hooks)} can be overloaded."
 }
 
 fn names_of(hooks: [Int]) -> Text {
   "{if hooks.size == 1 { "hook" } else { "hooks" }} {in_words(hooks.map(hook_name))}"
 }
-
-// For each edge of the area between the cables, only the pieces that hang beyond it take water.
-fn tipping_mixes(rig: Rig, pieces: [Piece]) -> List<List<Piece>> {
-  edges_of(area_between(rig.points())).map(edge => pieces.map(piece => {
-    offset = side(edge.from, edge.to, piece.at)
-    is_beyond = offset < 0 or (offset == 0 and ahead(edge.from, edge.to, piece.at) < 0)
-    if is_beyond { piece } else { left_dry(piece) }
-  }))
-}
-
-// For each hook, the pieces whose water would lighten it are left dry. That's its heaviest mix as
-// long as every cable stays taut.
-fn heavy_mixes(rig: Rig, pieces: [Piece]) -> List<List<Piece>> {
-  soaked = rig.pulls(pieces, :soaked) else return []
-  var mixes: List<List<Piece>> = soaked.map(_ => copy pieces)
-  for index, piece in pieces {
-    one_dry = pieces[..index] + [left_dry(piece)] + pieces[index + 1..]
-    for hook, pull in rig.pulls(one_dry, :soaked) else return [one_dry] {
-      if pull > soaked[hook] { mixes[hook][index] = left_dry(piece) }
-    }
-  }
-
-  mixes
-}
-
-fn left_dry(piece: Piece) -> Piece { Piece { ..piece, soaked: piece.dry } }

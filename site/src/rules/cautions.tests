@@ -1,6 +1,6 @@
 import random
 import ./balance { pulls_under }
-import ./examples { any_plan, tight_plan }
+import ./examples { any_plan }
 import ./geometry { Point }
 import ./load { Load }
 import ./plan { Plan }
@@ -68,4 +68,29 @@ test "watering one end of a seesaw can overload a hook, or tip it" {
   expect seesaw_cautions(1000, 13_000) == []
   expect seesaw_cautions(1000, 12_999)[0].ends_with("hooks A and B can be overloaded.")
   expect seesaw_cautions(2000, 99_000)[0].ends_with("the frame can tip.")
+}
+
+// Roses at B lift D until it's slack, even if one of them is dry. A weight at a corner puts 3/4 on
+// its own hook and takes 1/4 off the far one. So with only the fern soaked, D holds 2 + 7.5 kg,
+// less 0.25 kg for each of the roses.
+test "a hook that's slack once all is soaked can be overloaded by watering beside it" {
+  count = each(2, 12)
+  roses = Piece { ..Piece(:roses, Point(1500, -1000)), dry: 1000, soaked: 50_000 }
+  fern = Piece { ..Piece(:fern, Point(-1500, 1000)), soaked: 10_000 }
+  pieces = List.filled(count, roses) + [fern]
+  var rig = Sample.blank.plan().rig
+  for edit cable in rig.cables { cable.limit = 900_000 }
+
+  rig.cables[3].limit = 9500 - 250 * count
+  expect uneven_foam(rig, pieces) is none
+  rig.cables[3].limit -= 1
+  expect cautions_for(rig, pieces, :metric)[0].ends_with("are dry, hook D can be overloaded.")
+}
+
+test "watering can tip a hoop that hangs from two cables, or from one" {
+  apart = each(500, 0)
+  cables = Set.of([-apart, apart]).keys().map(x => Cable { at: Point(x, 0), limit: 900_000 })
+  pair = [-900, 900].map(y => Piece(:roses, Point(0, y)))
+  rig = Rig { shape: :hoop(2000, 2000), frame_grams: 2000, cables }
+  expect cautions_for(rig, pair.repeat(each(1, 5)), :metric)[0].ends_with("the frame can tip.")
 }

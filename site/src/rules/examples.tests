@@ -49,6 +49,8 @@ pub fn any_plan(edit rng: Rng, cable_count: Size, piece_count: Size) -> Plan {
 
 // It doesn't tip when it's finished, and each hook has up to `spare` grams to spare then.
 pub fn tight_plan(edit rng: Rng, cable_count: Size, piece_count: Size, spare: Size) -> Plan {
+  require cable_count >= 2
+
   loop {
     var plan = any_plan(edit rng, cable_count, piece_count)
     dry = plan.rig.pulls(plan.pieces, :dry) else continue

@@ -54,6 +54,12 @@ pub fn shares(points: [Point], taut: [Point], load: Load) -> Shares {
   Shares { parts, scale: slope.scale * spread.count }
 }
 
+// The cables that would still be stretched, if the frame leaned as it does on just the `taut` ones.
+pub fn left_taut(points: [Point], taut: [Point], load: Load) -> List<Point> {
+  parts = shares(points, taut, load).parts
+  List.filled_by(points.size, i => i).filter(i => parts[i] > 0).map(i => points[i])
+}
+
 fn spread_of(points: [Point]) -> Spread {
   (count, sum_x, sum_y) = (points.size, points.sum(it => it.x), points.sum(it => it.y))
   Spread {
