@@ -1,7 +1,7 @@
 // The order in which to tie the pieces on, one at a time, while the frame hangs.
 import ./piece { Foam, Piece }
 import ./rig { Rig, is_safe, is_safe_throughout, is_within_limits }
-import ./search
+import ./search { has_no_order }
 
 pub table Obstacle  | explanation: Str {
   finished_frame    | "The finished frame doesn't hang within its limits, so no order could."
@@ -20,8 +20,21 @@ pub fn propose(rig: Rig, pieces: [Piece]) -> Proposal {
   claim (result == :blocked(:finished_frame)) == not is_safe(rig, pieces)
   claim if result is :blocked(:bare_frame) { not is_safe(rig, []) }
 
+  // If there's a safe order of up to ten pieces, one is proposed. With more it may give up, but it
+  // never wrongly says that there's none.
+  claim if result is :blocked(obstacle) {
+    has_no_order(rig, pieces) or (obstacle is :search_gave_up and pieces.size > 10)
+  }
+
   if not holds(rig, pieces) { return :blocked(:finished_frame) }
-  if not holds(rig, []) { return :blocked(:bare_frame) }
+  if not holds(rig, []) {
+    prove every steps: List<Piece> { not is_safe_throughout(rig, steps) } by {
+      prove identical(steps[..0], [])
+    }
+
+    return :blocked(:bare_frame)
+  }
+
   match search.find_order(rig, pieces, search.trials_for(rig)) {
     :found(steps) => {
       if not has_same_pieces(steps, pieces) { panic("the search lost or repeated a piece") }

@@ -1,5 +1,8 @@
+import random
+import ./examples { tight_plan }
 import ./frame { Shape }
 import ./geometry { Point }
+import ./plan { Plan }
 import ./rig { Cable }
 
 // A pole whose cables are a meter each side of its middle.
@@ -69,4 +72,32 @@ test "an order is found whenever there is one" (sketches: Sketches, strength: Ki
   rig = Rig { shape: Shape.rectangle(4000, 4000), frame_grams: 2000, cables }
   pieces = sketches.map(it => it.piece())
   expect (propose(rig, pieces) is :order(_)) == has_safe_order(rig, pieces)
+}
+
+// The search's order is checked on every call, so this also shows that it passes that check.
+test "up to twelve cables and ten pieces get an order whenever there is one" (seed: u32) {
+  var rng = random.new(seed)
+  (cable_count, piece_count) = each((2 + Int(seed % 11), Int(seed % 10)), (12, 10))
+  Plan { rig, pieces, .. } = tight_plan(edit rng, cable_count, piece_count, 300)
+
+  // A set of pieces is reached if it holds, and the same set less one piece has been reached.
+  var is_reached: List<Bool> = [holds(rig, [])]
+  for chosen in 1..(1 << piece_count) {
+    places = List.filled_by(piece_count, i => i).filter(i => (chosen >> i) % 2 == 1)
+    has_way_in = places.any(i => is_reached[chosen - (1 << i)])
+    is_reached.push(has_way_in and holds(rig, places.map(i => pieces[i])))
+  }
+
+  expect (propose(rig, pieces) is :order(_)) == is_reached.last()
+}
+
+// Either end of the seesaw tips the frame by itself, and the search only learns that by trying it
+// with every set of the trinkets.
+test "the search is complete with ten pieces on twelve cables, and says when it gives up past that" {
+  cables = Shape.hoop(2000, 2000).spaced_points(12).map(at => Cable { at, limit: 20_000 })
+  rig = Rig { shape: :hoop(6000, 6000), frame_grams: 2000, cables }
+  seesaw = [weight(5000, -3000), weight(5000, 3000)]
+  trinkets = List.filled_by(9, i => weight(10, i))
+  expect propose(rig, seesaw + trinkets[..8]) == :blocked(:every_order_fails)
+  expect propose(rig, seesaw + trinkets) == :blocked(:search_gave_up)
 }

@@ -1,9 +1,11 @@
-// Looks for an order in which to tie the pieces on. It only proposes one, and order.stet decides
-// whether it's safe.
+// Looks for an order in which to tie the pieces on. If it finds one, order.stet decides whether
+// it's safe. If it says that there's none, that's proved here.
 import ./load { Load }
 import ./balance { pulls_under }
-import ./piece { Piece }
-import ./rig { Rig }
+import ./piece { Foam, Piece }
+import ./rig { Rig, is_safe, is_safe_throughout }
+
+part search_proofs
 
 // `gave_up` means that the search ran out of trials, so there may still be an order.
 pub type Outcome = found(List<Piece>) | impossible | gave_up
@@ -16,11 +18,18 @@ type Search {
   pieces: List<Piece>,
   finished: Load,
   allows_slack: Bool,
-  trials_left: Int,
+  trials: Int,
   is_tied: List<Bool>,
   order: List<Piece> = [],
   // What can follow a set of pieces doesn't depend on their order, so each set is tried once.
-  tried: Set<List<Bool>> = Set(),
+  dead_ends: Set<List<Bool>> = Set(),
+}
+
+// Every order of these pieces tips the frame or overloads a hook at some step.
+pub spec fn has_no_order(rig: Rig, pieces: [Piece]) -> Bool {
+  every steps: List<Piece> {
+    not (is_permutation(steps, pieces) and is_safe_throughout(rig, steps))
+  }
 }
 
 // A trial takes longer with more cables. Even with the most, this covers every set of ten pieces.
@@ -28,51 +37,97 @@ pub fn trials_for(rig: Rig) -> Int { max(100_000 / max(rig.cables.size, 3).pow(2
 
 // An order that keeps every cable taut is preferred, since the frame then stays level.
 pub fn find_order(rig: Rig, pieces: [Piece], trials: Int) -> Outcome {
+  claim if result is :impossible { has_no_order(rig, pieces) }
+  claim if result is :gave_up { pieces.size > 10 or trials < 1024 }
+
   level = run(rig, pieces, trials, allows_slack: false)
   if level is :found(_) { level } else { run(rig, pieces, trials, allows_slack: true) }
 }
 
 fn run(rig: Rig, pieces: [Piece], trials: Int, allows_slack: Bool = false) -> Outcome {
+  claim if result is :impossible and allows_slack { has_no_order(rig, pieces) }
+  claim if result is :gave_up { pieces.size > 10 or trials < 1024 }
+
   (bare, finished) = (Stage(rig, []), Stage(rig, pieces))
   var search = Search {
     rig,
     pieces,
     finished: finished.soaked,
     allows_slack,
-    trials_left: trials,
+    trials,
     is_tied: List.filled(pieces.size, false),
   }
 
-  if not search.allows(finished) { return :impossible }
+  if not search.allows(finished) {
+    proof if allows_slack { unsafe_finish_leaves_no_order(rig, pieces, finished) }
+    return :impossible
+  }
+
+  proof nothing_is_tied(pieces, search.is_tied)
   if search.finish_from(bare) { return :found(search.order) }
-  if search.trials_left == 0 { :gave_up } else { :impossible }
+  if search.has_given_up() {
+    proof ten_pieces_have_1024_sets(search.dead_ends.keys(), pieces.size)
+    return :gave_up
+  }
+
+  proof if allows_slack { dead_start_leaves_no_order(rig, pieces, search.is_tied) }
+  :impossible
 }
+
+fn Search.has_given_up(self) -> Bool { @dead_ends.size > @trials }
 
 // Returns whether the rest of the pieces could be tied on. If not, it unties those that it tried.
 fn Search.finish_from(edit self, stage: Stage) -> Bool {
+  proved require @is_at(stage) and @knows_dead_ends()
+  claim identical(self, Search {
+    ..old self,
+    is_tied: @is_tied,
+    order: @order,
+    dead_ends: @dead_ends,
+  })
+
+  claim if not result { @is_tied == old @is_tied and @order.size == old @order.size }
+  claim if not result { @knows_dead_ends() and @is_dead_end(@is_tied) }
+
   if @order.size == @pieces.size { return true }
 
-  for index in @candidates(stage) {
-    if @trials_left == 0 { return false }
-    @is_tied[index] = true
-    @order.push(@pieces[index])
-    if not @tried.has(@is_tied) {
-      @tried.add(@is_tied)
-      @trials_left -= 1
-      next = stage.plus(@pieces[index])
-      if @allows(next) and @finish_from(next) { return true }
+  spec before = copy self
+  candidates = @candidates(stage)
+  for done, index in candidates {
+    invariant identical(self, Search { ..before, order: @order, dead_ends: @dead_ends })
+    invariant @order.size == before.order.size and @knows_dead_ends()
+    invariant every failed in candidates[..done] {
+      @is_dead_end(@is_tied.with_item_at(failed, true))
     }
 
+    if @has_given_up() { return false }
+    @is_tied[index] = true
+    @order.push(@pieces[index])
+    prove @is_tied == before.is_tied.with_item_at(index, true)
+    if not @dead_ends.has(@is_tied) {
+      next = stage.plus(@pieces[index])
+      proof tying_adds_its_weight(@rig, @pieces, before.is_tied, index, stage, next)
+      if @allows(next) and @finish_from(next) { return true }
+      prove @is_dead_end(@is_tied)
+      @dead_ends.add(@is_tied)
+    }
+
+    prove @is_dead_end(before.is_tied.with_item_at(index, true))
     _ = @order.pop()
     @is_tied[index] = false
   }
 
+  proof if @allows_slack and not @has_given_up() { no_step_is_left(@rig, @pieces, @is_tied) }
   false
 }
 
 // The loose pieces, layer by layer. Within a layer, the best is the one that leaves the frame
 // balanced most as it will be in the end, since the hooks are known to hold that.
 fn Search.candidates(self, stage: Stage) -> List<Int> {
+  require @is_tied.size == @pieces.size
+  claim every index in result { 0 <= index < @pieces.size and not @is_tied[index] }
+  claim every index in 0..@pieces.size { @is_tied[index] or result.has(index) }
+
   loose = List.filled_by(@pieces.size, index => index).filter(index => not @is_tied[index])
   loose.sorted_by(index => {
     piece = @pieces[index]
@@ -81,9 +136,17 @@ fn Search.candidates(self, stage: Stage) -> List<Int> {
   })
 }
 
-fn Search.allows(self, stage: Stage) -> Bool { @carries(stage.soaked) and @carries(stage.dry) }
+fn Search.allows(self, stage: Stage) -> Bool {
+  claim if @allows_slack {
+    result == (can_carry(@rig, stage.soaked) and can_carry(@rig, stage.dry))
+  }
+
+  @carries(stage.soaked) and @carries(stage.dry)
+}
 
 fn Search.carries(self, load: Load) -> Bool {
+  claim if @allows_slack { result == can_carry(@rig, load) }
+
   pulls = pulls_under(load, @rig.points()) else return false
   @rig.overloaded(pulls).is_empty() and (@allows_slack or not pulls.has(0))
 }

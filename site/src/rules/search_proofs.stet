@@ -1,0 +1,234 @@
+// Why the search misses no order, and why it can't give up on ten pieces.
+part of search
+
+// The pieces that are tied on.
+spec fn tied(pieces: [Piece], is_tied: [Bool]) -> [Piece] {
+  claim result.size <= pieces.size
+  claim if pieces.size == is_tied.size { (result.size == pieces.size) == not is_tied.has(false) }
+
+  if pieces.is_empty() or pieces.size != is_tied.size { return [] }
+  last = pieces.size - 1
+  tied(pieces[..last], is_tied[..last]) + if is_tied[last] { [pieces[last]] } else { [] }
+}
+
+// The frame is safe as it is, and the loose pieces can be tied on so that it stays safe.
+spec fn can_finish(rig: Rig, pieces: [Piece], is_tied: [Bool]) -> Bool {
+  decreases is_tied.count_of(false)
+
+  is_bearable(rig, tied(pieces, is_tied))
+    and (not is_tied.has(false) or any index in 0..is_tied.size {
+      not is_tied[index] and can_finish(rig, pieces, is_tied.with_item_at(index, true))
+    })
+}
+
+// The same as being safe, but in terms of the pieces' sums, which their order doesn't change.
+spec fn is_bearable(rig: Rig, pieces: [Piece]) -> Bool {
+  every stage: Stage {
+    if is_stage_of(stage, rig, pieces) {
+      can_carry(rig, stage.dry) and can_carry(rig, stage.soaked)
+    }
+  }
+}
+
+spec fn can_carry(rig: Rig, load: Load) -> Bool {
+  pulls_under(load, rig.points()) is some(pulls)
+    and every hook in 0..rig.cables.size { pulls[hook] <= rig.cables[hook].limit }
+}
+
+spec fn is_load_of(load: Load, rig: Rig, pieces: [Piece], foam: Foam) -> Bool {
+  middle = rig.shape.balance_point()
+  load.grams == rig.frame_grams + pieces.sum(it => Int(it.grams(foam)))
+    and load.moment_x == rig.frame_grams * middle.x + pieces.sum(it => it.grams(foam) * it.at.x)
+    and load.moment_y == rig.frame_grams * middle.y + pieces.sum(it => it.grams(foam) * it.at.y)
+}
+
+spec fn is_stage_of(stage: Stage, rig: Rig, pieces: [Piece]) -> Bool {
+  is_load_of(stage.dry, rig, pieces, :dry) and is_load_of(stage.soaked, rig, pieces, :soaked)
+}
+
+spec fn Search.is_at(self, stage: Stage) -> Bool {
+  @is_tied.size == @pieces.size
+    and @order.size == tied(@pieces, @is_tied).size
+    and is_stage_of(stage, @rig, tied(@pieces, @is_tied))
+}
+
+// A search that keeps every cable taut, or has given up, shows nothing about the sets that it
+// drops.
+spec fn Search.is_dead_end(self, is_tied: [Bool]) -> Bool {
+  not @allows_slack or @dead_ends.size > @trials or not can_finish(@rig, @pieces, is_tied)
+}
+
+spec fn Search.knows_dead_ends(self) -> Bool {
+  every is_tied in @dead_ends { is_tied.size == @pieces.size and @is_dead_end(is_tied) }
+}
+
+proof fn nothing_is_tied(pieces: [Piece], is_tied: [Bool]) {
+  require not is_tied.has(true)
+  claim tied(pieces, is_tied).size == 0
+}
+
+proof fn tying_adds_one(pieces: [Piece], is_tied: [Bool], index: Int) {
+  require is_tied.size == pieces.size and 0 <= index < pieces.size and not is_tied[index]
+  claim is_permutation(
+    tied(pieces, is_tied.with_item_at(index, true)),
+    tied(pieces, is_tied) + [pieces[index]],
+  )
+
+  last = pieces.size - 1
+  if index < last {
+    tying_adds_one(pieces[..last], is_tied[..last], index)
+    prove is_tied.with_item_at(index, true)[..last] == is_tied[..last].with_item_at(index, true)
+  } else {
+    prove is_tied.with_item_at(index, true)[..last] == is_tied[..last]
+  }
+}
+
+proof fn order_keeps_load(load: Load, rig: Rig, first: [Piece], second: [Piece], foam: Foam) {
+  require is_permutation(first, second) and is_load_of(load, rig, second, foam)
+  claim is_load_of(load, rig, first, foam)
+}
+
+proof fn tying_adds_its_weight(
+  rig: Rig,
+  pieces: [Piece],
+  is_tied: [Bool],
+  index: Int,
+  stage: Stage,
+  next: Stage,
+) {
+  require is_tied.size == pieces.size and 0 <= index < pieces.size and not is_tied[index]
+  require is_stage_of(next, rig, tied(pieces, is_tied) + [pieces[index]])
+
+  spec after = tied(pieces, is_tied.with_item_at(index, true))
+  claim is_stage_of(next, rig, after) and after.size == tied(pieces, is_tied).size + 1
+
+  tying_adds_one(pieces, is_tied, index)
+  order_keeps_load(next.dry, rig, after, tied(pieces, is_tied) + [pieces[index]], :dry)
+  order_keeps_load(next.soaked, rig, after, tied(pieces, is_tied) + [pieces[index]], :soaked)
+}
+
+proof fn safe_in_any_order(rig: Rig, shuffled: [Piece], pieces: [Piece]) {
+  require pieces.size <= Size.max_items()
+    and is_safe(rig, pieces)
+    and is_permutation(shuffled, pieces)
+  claim is_bearable(rig, shuffled)
+
+  prove every stage: Stage {
+    if is_stage_of(stage, rig, shuffled) {
+      can_carry(rig, stage.dry) and can_carry(rig, stage.soaked)
+    }
+  } by {
+    order_keeps_load(stage.dry, rig, pieces, shuffled, :dry)
+    order_keeps_load(stage.soaked, rig, pieces, shuffled, :soaked)
+    prove stage.dry == rig.load(pieces, :dry) and stage.soaked == rig.load(pieces, :soaked)
+  }
+}
+
+proof fn no_step_is_left(rig: Rig, pieces: [Piece], is_tied: [Bool]) {
+  require is_tied.has(false)
+  require every index in 0..is_tied.size {
+    is_tied[index] or not can_finish(rig, pieces, is_tied.with_item_at(index, true))
+  }
+
+  claim not can_finish(rig, pieces, is_tied)
+}
+
+proof fn unsafe_finish_leaves_no_order(rig: Rig, pieces: [Piece], finished: Stage) {
+  require is_stage_of(finished, rig, pieces)
+  require not (can_carry(rig, finished.soaked) and can_carry(rig, finished.dry))
+  claim has_no_order(rig, pieces)
+
+  prove every steps: List<Piece> {
+    if is_permutation(steps, pieces) and is_safe_throughout(rig, steps) { false }
+  } by {
+    prove is_safe(rig, steps[..steps.size])
+    safe_in_any_order(rig, pieces, steps)
+  }
+}
+
+proof fn dead_start_leaves_no_order(rig: Rig, pieces: [Piece], is_tied: [Bool]) {
+  require is_tied.size == pieces.size and not is_tied.has(true)
+  require not can_finish(rig, pieces, is_tied)
+  claim has_no_order(rig, pieces)
+
+  nothing_is_tied(pieces, is_tied)
+  prove every steps: List<Piece> {
+    if is_permutation(steps, pieces) and is_safe_throughout(rig, steps) { false }
+  } by {
+    safe_order_can_be_followed(rig, pieces, is_tied, steps, 0)
+  }
+}
+
+// From any step of a safe order, its next piece is among the loose ones.
+proof fn safe_order_can_be_followed(
+  rig: Rig,
+  pieces: [Piece],
+  is_tied: [Bool],
+  steps: [Piece],
+  done: Int,
+) {
+  require steps.size <= Size.max_items()
+  require is_permutation(steps, pieces) and is_safe_throughout(rig, steps)
+  require is_tied.size == pieces.size and 0 <= done <= steps.size
+  require is_permutation(tied(pieces, is_tied), steps[..done])
+  claim can_finish(rig, pieces, is_tied)
+  decreases steps.size - done
+
+  safe_in_any_order(rig, tied(pieces, is_tied), steps[..done])
+  if done == steps.size { return }
+
+  spec piece = steps[done]
+  prove steps == steps[..done] + [piece] + steps[done + 1..]
+  prove steps[..done].count_of(piece) < steps.count_of(piece)
+  permutation_count_of(steps, pieces, piece)
+  permutation_count_of(tied(pieces, is_tied), steps[..done], piece)
+  spec index = loose_place(pieces, is_tied, piece)
+  tying_adds_one(pieces, is_tied, index)
+  prove steps[..done + 1] == steps[..done] + [piece]
+  safe_order_can_be_followed(rig, pieces, is_tied.with_item_at(index, true), steps, done + 1)
+}
+
+// Where a loose piece like this one is, if not all of those are tied on.
+spec fn loose_place(pieces: [Piece], is_tied: [Bool], piece: Piece) -> Int {
+  claim if pieces.size == is_tied.size
+      and tied(pieces, is_tied).count_of(piece) < pieces.count_of(piece) {
+    0 <= result < pieces.size and not is_tied[result] and identical(pieces[result], piece)
+  }
+
+  if pieces.is_empty() or pieces.size != is_tied.size { return 0 }
+  last = pieces.size - 1
+  if not is_tied[last] and identical(pieces[last], piece) { return last }
+  loose_place(pieces[..last], is_tied[..last], piece)
+}
+
+// Each set of pieces is a different number in binary.
+spec fn in_binary(bits: [Bool]) -> Int {
+  claim 0 <= result < pow2(bits.size)
+
+  if bits.is_empty() { return 0 }
+  2 * in_binary(bits[..bits.size - 1]) + if bits[bits.size - 1] { 1 } else { 0 }
+}
+
+proof fn binary_tells_sets_apart(first: [Bool], second: [Bool]) {
+  require first.size == second.size and in_binary(first) == in_binary(second)
+  claim first == second
+
+  if first.is_empty() { return }
+  binary_tells_sets_apart(first[..first.size - 1], second[..first.size - 1])
+}
+
+proof fn ten_pieces_have_1024_sets(sets: [List<Bool>], count: Int) {
+  require sets.all_distinct(it => it) and every bits in sets { bits.size == count }
+  claim count > 10 or sets.size <= 1024
+
+  if count > 10 { return }
+  prove every i in 0..sets.size {
+    every j in 0..sets.size {
+      if in_binary(sets[i]) == in_binary(sets[j]) { sets[i] == sets[j] }
+    }
+  } by {
+    binary_tells_sets_apart(sets[i], sets[j])
+  }
+
+  pigeonhole_in_range(sets, it => in_binary(it), 0, 1024)
+}
