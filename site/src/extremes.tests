@@ -1,14 +1,17 @@
 // The largest plan, a phone, and someone who clicks at random.
 import test_tabs { BrowserTab, css, open_blank_tab, open_tab, wait }
 import ./app
-import ./helpers { soaked_loads }
-import ./rules/piece { Kind }
-import ./rules/plan_file
+import ./helpers { open_plan, rows_of, soaked_loads }
+import ./rules/geometry { Point }
+import ./rules/order { propose }
+import ./rules/piece { Kind, Piece }
+import ./rules/plan { Plan }
 import ./rules/samples { Sample }
+import ./rules/schedules { hook_schedule, step_schedule }
 
 with test_tabs
 
-fn open_largest() -> BrowserTab {
+fn largest_plan() -> Plan {
   var plan = Sample.blank.plan()
   plan.stretch_onto(:hoop(8000, 6000))
   for edit cable in plan.rig.cables { cable.limit = 50_000 }
@@ -18,14 +21,12 @@ fn open_largest() -> BrowserTab {
     _ = plan.put(:new_piece(kind), plan.free_spot(:new_piece(kind)))
   }
 
-  tab = open_tab("/")
-  tab.store(:local, "plan", plan_file.write(plan))
-  tab
+  plan
 }
 
 test "the largest plan takes no more, and all of it fits on paper" {
   set_time_limit(120s)
-  tab = open_largest()
+  tab = open_plan(largest_plan())
   tab.click("Add Lantern")
   tab.click("Add Cable")
   expect tab.is_visible("A plan can have up to 60 pieces.")
@@ -36,6 +37,25 @@ test "the largest plan takes no more, and all of it fits on paper" {
   expect tab.count(css("#steps tbody tr")) == 61
   expect not tab.overflows_horizontally(css("#steps"))
   expect not tab.overflows_horizontally(css("#steps .schedule"))
+}
+
+// The rules' own tests run natively. These sums go far past what a JavaScript number holds exactly.
+test "the page gets the rules' own figures for the largest frame and the heaviest pieces" {
+  set_time_limit(120s)
+  var plan = largest_plan()
+  plan.stretch_onto(:hoop(20_000, 19_999))
+  for edit cable in plan.rig.cables { cable.limit = 5_000_000 }
+  for index, piece in copy plan.pieces {
+    at = Point(piece.at.x / 5 + 7000, piece.at.y / 3)
+    plan.pieces[index] = Piece { ..piece, at, dry: 100_001, soaked: 250_003 }
+  }
+
+  :order(steps) = propose(plan.rig, plan.pieces) else panic("it has an order")
+  tab = open_plan(plan)
+  tab.click("Load sheet")
+  expect rows_of(tab, "hooks") == hook_schedule(plan.rig, plan.pieces, :metric).rows
+  expect rows_of(tab, "steps") == step_schedule(plan.rig, steps, :metric).rows
+  expect rows_of(tab, "steps")[60].has("slack / slack")
 }
 
 fn open_on_phone() -> BrowserTab {

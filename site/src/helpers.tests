@@ -1,5 +1,7 @@
 // Steps that several of the page's tests take.
-import test_tabs { BrowserTab, css, role }
+import test_tabs { BrowserTab, css, open_tab, role }
+import ./rules/plan { Plan }
+import ./rules/plan_file
 
 pub fn enter(tab: BrowserTab, label: Str, text: Str) {
   tab.type(label, text)
@@ -9,6 +11,18 @@ pub fn enter(tab: BrowserTab, label: Str, text: Str) {
 pub fn start(tab: BrowserTab, sample: Str) {
   tab.click("New")
   tab.click(role(:menuitem, sample))
+}
+
+pub fn open_plan(plan: Plan) -> BrowserTab {
+  tab = open_tab("/")
+  tab.store(:local, "plan", plan_file.write(plan))
+  tab
+}
+
+// The cells of one of the load sheet's tables, row by row.
+pub fn rows_of(tab: BrowserTab, section: Str) -> List<List<Text>> {
+  columns = tab.count(css("#{section} thead th"))
+  tab.texts(css("#{section} tbody tr > *")).chunks(columns).map(it => it.list())
 }
 
 pub fn soaked_loads(tab: BrowserTab) -> List<Text> { tab.texts(css(".when-soaked .figure")) }

@@ -1,6 +1,9 @@
 import test_tabs { BrowserTab, css, open_tab, role }
 import ./app
-import ./helpers { enter }
+import ./helpers { enter, open_plan, rows_of }
+import ./rules/geometry { Point }
+import ./rules/piece { Piece }
+import ./rules/samples { Sample }
 
 with test_tabs
 
@@ -21,6 +24,66 @@ test "the sheet lists the hooks, the pieces and the loads after each step" {
   expect row(tab, "steps", 14).ends_with("8.0 / 15.0 | 8.6 / 16.7 | 7.8 / 14.2 | 7.1 / 12.6")
   tab.click("lb")
   expect row(tab, "hooks", 2) == "B | Within limit | 118.1 | 0 | 44.09 | 19.0 | 36.8 | 68.1"
+}
+
+fn number(cell: Str) -> F64 { cell.to_float() else panic("not a number") }
+
+// On a frame of 300 by 200 cm, a corner takes a quarter of a weight that's in the middle, and up to
+// a quarter more or less for each way that it's off center.
+test "every step's figures follow from the weights and places in the table of pieces" {
+  tab = open_tab("/")
+  tab.click("Load sheet")
+  (pieces, steps) = (rows_of(tab, "pieces"), rows_of(tab, "steps"))
+  expect tab.texts(css("#steps thead th")) == ["Step", "Piece", "A", "B", "C", "D"]
+  expect steps.size == 14 and steps.map(it => it[..2].list()) == pieces.map(it => it[..2].list())
+  for hook, (right, down) in [(-1.0, -1.0), (1.0, -1.0), (1.0, 1.0), (-1.0, 1.0)] {
+    for side in 0..2 {
+      var load = 0.0
+      for step, piece in pieces {
+        (x, y) = if step == 0 { (150.0, 100.0) } else { (number(piece[2]), number(piece[3])) }
+        share = (1.0 + right * (x / 150.0 - 1.0) + down * (y / 100.0 - 1.0)) / 4.0
+        load += share * number(piece[4 + side])
+        expect (number(steps[step][2 + hook].split_text(" / ").list()[side]) - load).abs() < 0.1
+      }
+    }
+  }
+}
+
+// A weight at a corner puts 3/4 on its own hook and 1/4 on each next to it, and takes 1/4 off the
+// far one. The soaked fern would take 3 kg off D's 2 kg, so D goes slack, and A and C hold the
+// frame.
+test "the table of steps shows a cable that goes slack partway, in either unit" {
+  var plan = Sample.blank.plan()
+  _ = plan.add_piece(Piece { ..Piece(:lantern, Point(-1500, 1000)), dry: 10_000, soaked: 10_000 })
+  _ = plan.add_piece(Piece { ..Piece(:fern, Point(1500, -1000)), dry: 2000, soaked: 12_000 })
+  tab = open_plan(plan)
+  tab.click("Load sheet")
+  expect rows_of(tab, "steps").map(it => it.join(" | ")) == [
+    "0 | The bare frame | 2.0 / 2.0 | 2.0 / 2.0 | 2.0 / 2.0 | 2.0 / 2.0",
+    "1 | Fern and moss | 2.5 / 4.0 | 3.5 / 12.0 | 2.5 / 4.0 | 1.5 / slack",
+    "2 | Lantern | 5.0 / 7.5 | 1.0 / 8.5 | 5.0 / 7.5 | 9.0 / 6.5",
+  ]
+
+  tab.click("lb")
+  expect row(tab, "steps", 2)
+    == "1 | Fern and moss | 5.5 / 8.8 | 7.7 / 26.5 | 5.5 / 8.8 | 3.3 / slack"
+  tab.click("Hanging order")
+  tab.click("Next")
+  expect tab.is_visible("Cable D goes slack once the foam is soaked")
+}
+
+test "the sheet is headed by the all-clear only while every hook is within its limit" {
+  tab = open_tab("/")
+  tab.click("Load sheet")
+  expect tab.texts(css(".tone-success strong"))
+    == ["Every hook is within its limit, dry and soaked"]
+  tab.click("Design")
+  tab.click("Dry")
+  enter(tab, "Limit of hook B", "16.67")
+  tab.click("Load sheet")
+  expect tab.texts(css(".tone-danger strong"))
+    == ["Hook B is over its limit once the foam is soaked"]
+  expect tab.count(css(".tone-success")) == 0
 }
 
 test "the sheet of an overloaded frame says so, and has no order" {

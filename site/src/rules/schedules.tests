@@ -1,0 +1,80 @@
+// Reads the sheet's tables back as a rigger would, from their text.
+import random
+import ./examples { any_plan }
+import ./piece { Foam }
+import ./plan { Plan }
+
+table grams_in_one(units: Units) -> F64 {
+  :metric   => 1000.0
+  :imperial => 453.59237
+}
+
+fn number(cell: Str) -> F64 { cell.to_float() else panic("not a number") }
+
+fn is_near(cell: Str, grams: Int, units: Units, within: F64 = 0.1) -> Bool {
+  (number(cell) - F64(grams) / grams_in_one(units)).abs() <= within + 1e-9
+}
+
+// There's one figure for each hook.
+fn expect_loads(figures: [Str], rig: Rig, tied: [Piece], foam: Foam, units: Units) {
+  expect figures.size == rig.cables.size
+  pulls = rig.pulls(tied, foam) else {
+    expect figures.all(it => it == "tips")
+    return
+  }
+
+  for hook, figure in figures {
+    expect if pulls[hook] == 0 { figure == "slack" } else { is_near(figure, pulls[hook], units) }
+  }
+
+  total = figures.filter(it => it != "slack").sum(number)
+  grams = rig.frame_grams + tied.sum(it => Int(if foam is :dry { it.dry } else { it.soaked }))
+  expect is_near(total.to_fixed(1), grams, units, within: 0.05)
+}
+
+test "each step has its piece, and each hook's load dry and soaked" (seed: u32, units: Units) {
+  var rng = random.new(seed)
+  Plan { rig, pieces, .. } = any_plan(edit rng, 1 + rng.below(12), rng.below(10))
+  Schedule { headings, rows } = step_schedule(rig, pieces, units)
+  expect headings[2..].join("") == "ABCDEFGHIJKL"[..rig.cables.size]
+  expect rows.map(it => it[0]) == List.filled_by(pieces.size + 1, step => "{step}")
+  expect rows[1..].map(it => it[1]) == pieces.map(it => it.name)
+  for step, row in rows {
+    for side, foam in [Foam.dry, :soaked] {
+      figures = row[2..].map(cell => Text(cell.split_text(" / ").list()[side]))
+      expect_loads(figures, rig, pieces[..step], foam, units)
+    }
+  }
+}
+
+test "each hook has its limit, its loads, its status and its worst pull" (seed: u32, units: Units) {
+  var rng = random.new(seed)
+  var plan = any_plan(edit rng, 1 + rng.below(12), rng.below(10))
+  for edit cable in plan.rig.cables { cable.limit = 1 + rng.below(15_000) }
+  Plan { rig, pieces, .. } = plan
+  rows = hook_schedule(rig, pieces, units).rows[..rig.cables.size]
+  expect_loads(rows.map(it => it[5]), rig, pieces, :dry, units)
+  expect_loads(rows.map(it => it[6]), rig, pieces, :soaked, units)
+
+  (some(dry), some(soaked)) = (rig.pulls(pieces, :dry), rig.pulls(pieces, :soaked)) else {
+    expect rows.all(it => it[1] == "Frame tips" and it[7] == "tips")
+    return
+  }
+
+  for hook, row in rows {
+    (limit, most) = (rig.cables[hook].limit, max(dry[hook], soaked[hook]))
+    expect is_near(row[4], limit, units, within: 0.005)
+    expect row[1]
+      == expected_status(most > limit, min(dry[hook], soaked[hook]) == 0, most * 10 >= limit * 9)
+    expect worst_pull(rig, pieces, hook) is some(worst)
+      and is_near(row[7], worst, units, within: 0.11)
+    expect row[5..7].all(it => it == "slack" or number(it) <= number(row[7]))
+  }
+}
+
+table expected_status(is_over: Bool, is_slack: Bool, is_near_limit: Bool) -> Str {
+  true | _    | _    => "Over limit"
+  _    | true | _    => "Slack"
+  _    | _    | true => "Near limit"
+  _    | _    | _    => "Within limit"
+}
