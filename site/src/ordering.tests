@@ -1,6 +1,8 @@
 import test_tabs { css, open_tab, wait }
 import ./app
-import ./helpers { dry_loads, enter, soaked_loads }
+import ./helpers { dry_loads, enter, open_plan, soaked_loads }
+import ./rules/geometry { Point }
+import ./rules/piece { Piece }
 import ./rules/samples { Sample }
 
 with test_tabs
@@ -62,4 +64,24 @@ test "an order is withdrawn as soon as a limit rules it out" {
   expect not tab.is_visible("Next")
   tab.click("Back to the design")
   expect tab.is_visible("Add Cable")
+}
+
+// Either end of the seesaw tips the pole by itself, though it hangs once both are on.
+test "the page and the sheet tell having no order from giving up the search" {
+  (globes, reason) =
+    each((0, "Every order tips the frame"), (14, "There are too many orders to try"))
+  var plan = Sample.branch.plan()
+  plan.pieces = []
+  for x in [-1800, 1800] {
+    _ = plan.add_piece(Piece { ..Piece(:roses, Point(x, 0)), soaked: 50_000 })
+  }
+
+  for _ in 0..globes { _ = plan.put(:new_piece(:globe), Point(0, 0)) }
+  for edit cable in plan.rig.cables { cable.limit = 90_000 }
+
+  tab = open_plan(plan)
+  tab.click("Hanging order")
+  expect tab.has_text(css(".blocked"), reason) and not tab.is_visible("Next")
+  tab.click("Load sheet")
+  expect tab.has_text(css("#steps"), reason) and tab.count(css("#steps table")) == 0
 }

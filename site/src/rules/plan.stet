@@ -3,7 +3,7 @@
 import json { Json }
 import ./frame { Shape }
 import ./geometry { Point }
-import ./names { are_distinct, unused_name }
+import ./names { are_distinct, name_key, unused_name }
 import ./piece { Kind, Piece }
 import ./rig { Cable, Rig, max_cables }
 
@@ -76,6 +76,11 @@ pub fn Plan.add_piece(edit self, piece: Piece) -> Part? {
 pub fn Plan.rename(edit self, index: Size, wanted: Str) {
   require index < @pieces.size
   claim if are_distinct(old @pieces) { are_distinct(@pieces) }
+  claim if every other, piece in old @pieces {
+    other == index or name_key(piece.name) != name_key(wanted)
+  } {
+    @pieces[index].name == wanted
+  }
 
   @pieces[index].name = unused_name(wanted, @pieces[..index] + @pieces[index + 1..])
 }

@@ -1,7 +1,21 @@
+import random
+import ./examples { any_plan }
 import ./samples { Sample }
 
 test "a plan reads back as it was written" (sample: Sample) {
   expect parse(write(sample.plan())) == sample.plan()
+}
+
+// Reading brings things onto the frame. If that nudged them, a reload could change the verdict.
+test "nothing moves when a plan on any frame is read back" (seed: u32) {
+  var rng = random.new(seed)
+  var plan = any_plan(edit rng, rng.below(13), rng.below(20))
+  if plan.rig.shape.resized(100 + rng.below(19_901), 100 + rng.below(19_901)) is some(shape) {
+    plan.stretch_onto(shape)
+  }
+
+  if seed % 2 == 0 { plan.space_cables() }
+  expect parse(write(plan)) == plan
 }
 
 test "a file can't bring in a weight that the page would refuse, or a piece in midair" {
