@@ -62,8 +62,8 @@ pub fn most_pull(load: Load, points: [Point], hook: Size) -> Int {
   claim is_most_pull(result, load, points, hook)
 
   var most = load.grams
-  prove is_most_pull(most, load, points, hook)
   for hinge in hinges_around(points) {
+    // The whole weight is a limit, and each line gives another.
     invariant is_most_pull(most, load, points, hook)
 
     arm = hinge.arm(points[hook])
@@ -120,7 +120,6 @@ proof fn lever_limits_pull(pull: Int, points: [Point], load: Load, hinge: Hinge,
   } by {
     lever_law(shares, points, load, hinge, hook)
     prove shares.scale * turning < shares.scale * ((pull + 1) * arm)
-    prove shares.parts[hook] * arm < ((pull + 1) * shares.scale) * arm
   }
 }
 

@@ -28,10 +28,8 @@ pub fn propose(rig: Rig, pieces: [Piece]) -> Proposal {
 
   if not holds(rig, pieces) { return :blocked(:finished_frame) }
   if not holds(rig, []) {
-    prove every steps: List<Piece> { not is_safe_throughout(rig, steps) } by {
-      prove identical(steps[..0], [])
-    }
-
+    // Every order begins with the bare frame.
+    prove every steps: List<Piece> { not is_safe_throughout(rig, steps) }
     return :blocked(:bare_frame)
   }
 

@@ -42,8 +42,6 @@ fn find_move(rig: Rig, pieces: [Piece]) -> Move? {
     invariant identical(moved, pieces)
 
     for index in heaviest(pieces) {
-      invariant identical(moved, pieces)
-
       from = pieces[index].at
       for to in around(from, distance).map(it => rig.shape.closest_to(it)) {
         invariant moved.size == pieces.size

@@ -96,6 +96,8 @@ fn Search.finish_from(edit self, stage: Stage) -> Bool {
   for done, index in candidates {
     invariant identical(self, Search { ..before, order: @order, dead_ends: @dead_ends })
     invariant @order.size == before.order.size and @knows_dead_ends()
+
+    // Each piece that's been tried next leads to a dead end. If they all do, so does this set.
     invariant every failed in candidates[..done] {
       @is_dead_end(@is_tied.with_item_at(failed, true))
     }
@@ -106,7 +108,7 @@ fn Search.finish_from(edit self, stage: Stage) -> Bool {
     prove @is_tied == before.is_tied.with_item_at(index, true)
     if not @dead_ends.has(@is_tied) {
       next = stage.plus(@pieces[index])
-      proof tying_adds_its_weight(@rig, @pieces, before.is_tied, index, stage, next)
+      proof tying_adds_its_weight(@rig, @pieces, before.is_tied, index, next)
       if @allows(next) and @finish_from(next) { return true }
       prove @is_dead_end(@is_tied)
       @dead_ends.add(@is_tied)

@@ -75,12 +75,7 @@ proof fn tying_adds_one(pieces: [Piece], is_tied: [Bool], index: Int) {
   )
 
   last = pieces.size - 1
-  if index < last {
-    tying_adds_one(pieces[..last], is_tied[..last], index)
-    prove is_tied.with_item_at(index, true)[..last] == is_tied[..last].with_item_at(index, true)
-  } else {
-    prove is_tied.with_item_at(index, true)[..last] == is_tied[..last]
-  }
+  if index < last { tying_adds_one(pieces[..last], is_tied[..last], index) }
 }
 
 proof fn order_keeps_load(load: Load, rig: Rig, first: [Piece], second: [Piece], foam: Foam) {
@@ -93,7 +88,6 @@ proof fn tying_adds_its_weight(
   pieces: [Piece],
   is_tied: [Bool],
   index: Int,
-  stage: Stage,
   next: Stage,
 ) {
   require is_tied.size == pieces.size and 0 <= index < pieces.size and not is_tied[index]
@@ -103,7 +97,11 @@ proof fn tying_adds_its_weight(
   claim is_stage_of(next, rig, after) and after.size == tied(pieces, is_tied).size + 1
 
   tying_adds_one(pieces, is_tied, index)
+
+  // The sums don't depend on where the new piece comes in the list, dry...
   order_keeps_load(next.dry, rig, after, tied(pieces, is_tied) + [pieces[index]], :dry)
+
+  // ...or soaked.
   order_keeps_load(next.soaked, rig, after, tied(pieces, is_tied) + [pieces[index]], :soaked)
 }
 
@@ -141,7 +139,6 @@ proof fn unsafe_finish_leaves_no_order(rig: Rig, pieces: [Piece], finished: Stag
   prove every steps: List<Piece> {
     if is_permutation(steps, pieces) and is_safe_throughout(rig, steps) { false }
   } by {
-    prove is_safe(rig, steps[..steps.size])
     safe_in_any_order(rig, pieces, steps)
   }
 }

@@ -35,6 +35,8 @@ pub fn Units.tenths_adding_up(self, pulls: [Int]) -> List<Int> {
   var shown = List<Int>(), lost = List<Int>()
   for at, pull in pulls {
     invariant shown.size == at and lost.size == at
+
+    // What's shown and what's rounded off make up the pulls so far.
     invariant shown.sum() * @tenth + lost.sum() == pulls[..at].sum() * micrograms_in_gram
     invariant every i in 0..at {
       0 <= lost[i] < @tenth and shown[i] * @tenth + lost[i] == pulls[i] * micrograms_in_gram
