@@ -7,7 +7,7 @@ The loads are estimates for the venue's rigger to review. They aren't an approva
 It's written in Stet, whose pages are experimental, and it has been tried only in Chromium.
 
     stet run --watch    # serves the page
-    stet test           # runs the tests, some of them in Chromium
+    stet test           # runs the tests, some in Chromium. --scripts also prints a real PDF
     stet prove          # proves the claims
     stet release        # writes the site to site/dist
 
@@ -15,9 +15,9 @@ It's written in Stet, whose pages are experimental, and it has been tried only i
 
 1. **Design.** Choose or draw a frame, put a cable under each hook, and enter the venue's limits. Drag on arrangements, greenery and lanterns. Select one to enter its dry and soaked weights, and to see what it adds to each hook. If the frame tips or a hook is overloaded, Rebalance looks for one move that mends it.
 2. **Hanging order.** Step through a proposed order for tying things on, with the loads after each step.
-3. **Load sheet.** Print the plan, the loads and the order for the rigger.
+3. **Load sheet.** Print the plan, the loads and the order for the rigger. The browser's own Print gives the sheet too, from any screen.
 
-The plan is kept in the browser, and Save and Open move it as a file. Weights are in kilograms or pounds, and `?` lists the keys. A plan can have up to 12 cables and 60 pieces, on a frame of up to 20 m. The weights and limits that it starts with are guesses, so enter your own.
+The plan is kept in the browser, and Save and Open move it as a file. Weights are in kilograms or pounds, and `?` lists the keys. A plan can have up to 12 cables and 60 pieces, on a frame of up to 20 m. The weights and limits that it starts with are guesses, so enter your own. A piece whose name is taken gets a number after it, whether it's new, renamed or read from a file. Capitals and extra spaces don't make a name different.
 
 ## How the loads are estimated
 
@@ -27,31 +27,57 @@ The plan is kept in the browser, and Save and Open move it as a file. Weights ar
 - The frame tips if its balance point isn't between the cables. It then has no steady loads, and none are shown.
 - There's no safety factor, nothing for hoisting or wind, and no check of the frame's or the cables' strength.
 
-On more than three cables, a rigid frame's real loads depend on how the cables are adjusted. So the sheet also gives the most that each hook could take if they're uneven, and the page warns when that's over a limit. It also tries the worst-looking mixes of soaked and dry pieces. Both warnings are about the finished frame, and don't rule an order out.
+On more than three cables, a rigid frame's real loads depend on how the cables are adjusted. So the sheet also gives the most that each hook could take if they're uneven, and the page warns when that's over a limit. It also warns if a mix of soaked and dry pieces would tip the frame or overload a hook. Both warnings are about the finished frame, and don't rule an order out. Neither covers uneven cables and uneven watering together, or a piece that's partly soaked.
 
 ## The rules, and what's proved
 
-These are proved for every plan, whenever the calculation gives an answer:
+These are proved for every plan, whenever the calculation gives an answer. They're about the estimates above, in whole grams.
 
-- **The cable loads add up to the total weight,** to the gram, dry and soaked. They also balance the frame, to within a gram on each cable. The solver guesses which cables are taut, and the balance of each guess is checked on every call, in exact arithmetic.
+**The loads**
+
+- **The cable loads add up to the total weight,** to the gram, dry and soaked. Each is within a gram of what equal springs would pull under a frame at rest.
 - **The rounded figures add up too,** in kilograms and in pounds, and each is within 0.1 of its hook's load. So two equal loads can read 0.1 apart.
 - **No cable pushes.** No load or rounded figure is negative.
-- **A hook is marked as over its limit just when its load is.** That goes by the gram, and not by the rounded figure.
-- **A proposed order has each piece exactly once, and keeps every hook within its limit at every step,** without tipping. That holds from the bare frame on, with the foam all dry and with it all soaked. The search isn't proved. Its answer is checked on every call, and what's proved is that an order that breaks this rule can't pass that check.
+- **The frame is said to tip only when no pulls on its cables could hold it.**
+- **A hook is marked as over its limit just when its load is,** and as slack just when it has none. That goes by the gram, and not by the rounded figure.
 
-These are only tested:
+**The verdict**
 
-- That the frame is said to tip only when it would, and that the load is shared as equal springs would share it. Both are compared with slow models on generated frames.
-- That an order is found when there is one, which is compared with trying them all. With more than ten pieces the search can give up, and the page then says so.
-- Where the bare frame balances, the conversion of what's typed, each piece's shift, the warnings and Rebalance.
-- All that the page draws and prints from those figures, and dragging, Undo and saving.
+- **It's red just when the frame tips or a hook is over its limit,** dry or soaked.
+- **The green "Every hook is within its limit, dry and soaked" is true.** Every cable is then taut, and under 90% of its limit. Such a frame gets either that or "The frame only just balances". Which of the two, and the wording of the other verdicts, are only tested.
+- **A move by Rebalance leaves every hook within its limit,** dry and soaked, without tipping. It changes one piece's place, and nothing else. That it finds a move, and that the move stays on the frame, are only tested. It doesn't try every move.
+
+**The order**
+
+- **A proposed order has each piece exactly once, and keeps every hook within its limit at every step,** without tipping. That holds from the bare frame on, with the foam all dry and with it all soaked.
+- **If there's such an order of up to ten pieces, one is proposed,** on any number of cables. With more pieces the search can give up, and says so. It never says that there's no order when there is one.
+
+**The sheet**
+
+- **No cable lengths could give a hook a gram more than its "If uneven" load,** on the finished frame, all dry or all soaked. The sheet then rounds that load to 0.1. If a frame is within its limits and has no warning, no cable lengths could put a hook a gram over its limit. That a hook could really take that much is only tested.
+- **Adding, moving, removing or renaming a piece leaves no two with one name,** and nor does reading a file. That the page changes names in no other way is only tested, after every event of every page test.
+
+### Checked on every call
+
+Two searches aren't proved to succeed. What they find goes through a proved check on every call, and if they ever failed, that part of the page would stop with an error and show no answer.
+
+- The solver guesses which cables are taut, and each guess is checked in exact arithmetic. That some guess passes, on a frame that doesn't tip, is tested on up to twelve cables. That includes loads right on an edge between them, and a millimeter to either side.
+- An order that the search finds is checked step by step. That it passes is tested on up to twelve cables and ten pieces, and on plans of the largest size.
+
+### Only tested
+
+- **The warning about uneven watering,** which is compared with trying every mix, on up to twelve cables. With up to eight pieces that take water, the page tries every mix too. With more it tries up to 256, and can miss an overload where cables go slack. On generated plans of ten pieces, about one hook in a hundred came out too low, by up to 0.3 kg. No tipping was missed.
+- **Where the bare frame balances.** The proofs take that point as given. The same goes for the conversion of what's typed, and for keeping things on the frame.
+- **Each piece's shift.**
+- **All that the page draws and prints from those figures.** The sheet's tables of hooks and steps are read back figure by figure, with slack cables and in both units. The browser's own Print is tested from every screen, and test/print.mjs has Chromium print a real PDF. Its page breaks aren't tested.
+- **Dragging, Undo and saving.**
 
 ## The code
 
 | In site/src | |
 |-|-|
-| rules/ | The calculations and their claims, with no vars or views. Begin with balance.stet, rig.stet and order.stet |
-| state/ | The open plan and its history, the drag, the frame that's being drawn, and the keys |
+| rules/ | The calculations and their claims, with no vars or views. Begin with balance.stet, rig.stet and order.stet. hinge.stet has the law of the lever, and search_proofs.stet why no order is missed |
+| state/ | The open plan and its history, the drag, the frame that's being drawn, the keys and Print |
 | pictures/ | The flowers, the plan from above and the room |
 | views/ | The three screens and their controls |
 | *.tests | The page tests |
