@@ -49,3 +49,15 @@ test "a frame can tip only while the foam is dry" {
   ]
   expect on_pole(90_000, 90_000, pieces).headline == "The frame tips while the foam is dry"
 }
+
+test "a hook that's further over while the foam is dry is said to be over by that much" {
+  // The fern hangs past B, so A holds 1.5 kg dry, and 0.5 kg soaked.
+  expect on_pole(400, 9000, [Piece(:fern, Point(2000, 0))])
+    == say(:danger, "Hook A is over its limit both dry and soaked", "A is over by 1.1 kg.")
+}
+
+test "a hook that's only over while dry is named beside one that's only over once soaked" {
+  verdict = on_pole(1200, 6000, [Piece(:fern, Point(2000, 0))])
+  expect verdict.headline == "Hooks A and B are over their limits either dry or soaked"
+  expect verdict.detail == "A is over by 0.3 kg. B is over by 0.5 kg."
+}
