@@ -1,4 +1,7 @@
+import random
+import ./examples { tight_plan }
 import ./geometry { Point }
+import ./plan { Plan }
 import ./rig { Cable }
 
 // A pole of 4 kg, whose cables are a meter each side of its middle.
@@ -60,4 +63,42 @@ test "a hook that's only over while dry is named beside one that's only over onc
   verdict = on_pole(1200, 6000, [Piece(:fern, Point(2000, 0))])
   expect verdict.headline == "Hooks A and B are over their limits either dry or soaked"
   expect verdict.detail == "A is over by 0.3 kg. B is over by 0.5 kg."
+}
+
+// Which of a headline's words a hook's load would bear out.
+fn bears_out(headline: Str, grams: Int, limit: Int) -> Bool {
+  if headline.contains(" over ") { return grams > limit }
+  if headline.contains(" slack ") { return grams == 0 }
+  headline.contains(" near ") and grams * 10 >= limit * 9
+}
+
+test "a verdict names every hook in its trouble, says when, and gives the worst excess" (
+  seed: u32,
+) {
+  var rng = random.new(seed)
+  var plan = tight_plan(edit rng, 2 + rng.below(11), rng.below(8), 3000)
+  for edit cable in plan.rig.cables {
+    if seed % 2 == 0 and rng.below(3) == 0 { cable.limit = 1 + rng.below(cable.limit) }
+  }
+
+  Plan { rig, pieces, .. } = plan
+  Verdict { headline, detail, .. } = Verdict(rig, pieces, :metric)
+  (some(dry), some(soaked)) =
+    (rig.pulls(pieces, :dry), rig.pulls(pieces, :soaked)) else panic("it hangs")
+
+  for hook, cable in rig.cables {
+    name = hook_name(hook)
+    is_so_dry = bears_out(headline, dry[hook], cable.limit)
+    is_so_soaked = bears_out(headline, soaked[hook], cable.limit)
+    expect headline.replace(",", "").words().list().has(name) == (is_so_dry or is_so_soaked)
+    expect not (headline.ends_with("once the foam is soaked") and is_so_dry)
+    expect not (headline.ends_with("while the foam is dry") and is_so_soaked)
+    expect not (headline.ends_with("both dry and soaked") and is_so_dry != is_so_soaked)
+
+    over_by = max(dry[hook], soaked[hook]) - cable.limit
+    expect detail.contains("{name} is over by") == (over_by > 0)
+    if over_by >= 50 {
+      expect detail.contains("{name} is over by {Units.metric.weight_text(over_by)}.")
+    }
+  }
 }
