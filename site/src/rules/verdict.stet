@@ -8,8 +8,8 @@ import ./units { Units }
 pub type Tone = success | warning | danger
 pub data Verdict { tone: Tone, headline: Text, detail: Text }
 
-// Some hooks that are under the same strain, and when. `foam` is soaked if they are both ways.
-type Finding { hooks: List<Int>, foam: Foam, when: Text }
+// The hooks that are under one strain, dry or soaked, and when.
+type Finding { hooks: List<Int>, when: Text }
 
 const all_clear = "Every hook is within its limit, dry and soaked"
 const barely_balances = "The frame only just balances"
@@ -46,9 +46,9 @@ pub fn Verdict.new(rig: Rig, pieces: [Piece], units: Units) -> Verdict {
   }
 
   if find(:over, dry, soaked) is some(over) {
-    reading = if over.foam is :dry { dry } else { soaked }
     headline = over.sentence("Hook", "is over its limit", "are over their limits")
-    return say(:danger, headline, over.hooks.map(it => excess(rig, reading, it, units)).join(" "))
+    excesses = over.hooks.map(hook => excess(rig, dry, soaked, hook, units))
+    return say(:danger, headline, excesses.join(" "))
   }
 
   if find(:slack, dry, soaked) is some(slack) {
@@ -82,14 +82,30 @@ table when(is_so_dry: Bool, is_so_soaked: Bool) -> Str {
   _     | false => "while the foam is dry"
 }
 
+spec fn has_none(reading: Reading, strain: Strain) -> Bool {
+  if reading.hooks is some(hooks) {
+    every hook in hooks { hook.strain != strain }
+  } else {
+    true
+  }
+}
+
 fn find(strain: Strain, dry: Reading, soaked: Reading) -> Finding? {
+  claim (result is none) == (has_none(dry, strain) and has_none(soaked, strain))
+
   (if_dry, if_soaked) = (dry.hooks_that_are(strain), soaked.hooks_that_are(strain))
-  if not if_soaked.is_empty() {
-    return Finding { when: when(if_dry == if_soaked, true), hooks: if_soaked, foam: :soaked }
+  if if_dry.is_empty() and if_soaked.is_empty() { return none }
+  Finding(if_dry, if_soaked)
+}
+
+fn Finding.new(if_dry: [Int], if_soaked: [Int]) -> Finding {
+  hooks = Set.of(if_dry + if_soaked).keys().sorted()
+  (is_so_dry, is_so_soaked) = (not if_dry.is_empty(), not if_soaked.is_empty())
+  if is_so_dry and is_so_soaked and if_dry != if_soaked {
+    return Finding { hooks, when: "either dry or soaked" }
   }
 
-  if if_dry.is_empty() { return none }
-  Finding { hooks: if_dry, foam: :dry, when: when(true, false) }
+  Finding { hooks, when: when(is_so_dry, is_so_soaked) }
 }
 
 fn Finding.sentence(self, noun: Str, for_one: Str, for_several: Str) -> Text {
@@ -104,8 +120,8 @@ pub fn in_words(names: [Text]) -> Text {
   "{names[..names.size - 1].join(", ")} and {names[names.size - 1]}"
 }
 
-fn excess(rig: Rig, reading: Reading, hook: Int, units: Units) -> Text {
-  grams = pull_on(reading, hook) - rig.cables[hook].limit
+fn excess(rig: Rig, dry: Reading, soaked: Reading, hook: Int, units: Units) -> Text {
+  grams = most_on(hook, dry, soaked) - rig.cables[hook].limit
   amount = if units.tenths(grams) == 0 {
     "less than 0.1 {units.weight}"
   } else {
@@ -117,11 +133,16 @@ fn excess(rig: Rig, reading: Reading, hook: Int, units: Units) -> Text {
 
 fn busiest(rig: Rig, dry: Reading, soaked: Reading) -> Text {
   shares = List.filled_by(rig.cables.size, hook => {
-    (hook, max(pull_on(dry, hook), pull_on(soaked, hook)) * 100 / rig.cables[hook].limit)
+    (hook, most_on(hook, dry, soaked) * 100 / rig.cables[hook].limit)
   })
 
   (hook, percent) = shares.min_by(share => -share.1) else panic("the frame has cables")
   "The busiest hook is {hook_name(hook)}, at {percent}% of its limit."
+}
+
+// Water in a piece that hangs past the cables lifts the far hooks, so a hook can hold more dry.
+fn most_on(hook: Int, dry: Reading, soaked: Reading) -> Int {
+  max(pull_on(dry, hook), pull_on(soaked, hook))
 }
 
 fn pull_on(reading: Reading, hook: Int) -> Int {
