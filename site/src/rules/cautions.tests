@@ -1,6 +1,7 @@
 import random
 import ./balance { pulls_under }
 import ./examples { any_plan }
+import ./frame { Shape }
 import ./geometry { Point }
 import ./load { Load }
 import ./plan { Plan }
@@ -93,4 +94,21 @@ test "watering can tip a hoop that hangs from two cables, or from one" {
   pair = [-900, 900].map(y => Piece(:roses, Point(0, y)))
   rig = Rig { shape: :hoop(2000, 2000), frame_grams: 2000, cables }
   expect cautions_for(rig, pair.repeat(each(1, 5)), :metric)[0].ends_with("the frame can tip.")
+}
+
+// A holds 33.1 kg once all is soaked, and 39.75 kg if only the first five pieces are.
+test "a mix of nine pieces that overloads a hook gets a warning, though the search misses it" {
+  cables = Shape.rectangle(2000, 1000).corners().map(at => Cable { at, limit: 90_000 })
+  var rig = Rig { ..Sample.blank.plan().rig, cables }
+  rig.cables[0].limit = 37_000
+  watered = [
+    Piece(:roses, Point(-1500, 0)), Piece(:roses, Point(-1500, -1000)),
+    Piece(:roses, Point(-500, -1000)), Piece(:hydrangea, Point(-1500, 0)),
+    Piece(:hydrangea, Point(-1000, -1000)),
+  ]
+
+  rest = List.filled(3, Piece(:roses, Point(500, 0))) + [Piece(:roses, Point(1500, 1000))]
+  expect rig.pulls(watered + rest.map(it => Piece { ..it, soaked: it.dry }), :soaked)?.first()
+    == 39_750
+  expect uneven_foam(rig, watered + rest) is some(warning) and warning.contains("hook A")
 }
