@@ -1,6 +1,6 @@
-import random
+import random { Rng }
 import ./balance { pulls_under }
-import ./examples { any_plan }
+import ./examples { any_plan, tight_plan }
 import ./frame { Shape }
 import ./geometry { Point }
 import ./load { Load }
@@ -111,4 +111,39 @@ test "a mix of nine pieces that overloads a hook gets a warning, though the sear
   expect rig.pulls(watered + rest.map(it => Piece { ..it, soaked: it.dry }), :soaked)?.first()
     == 39_750
   expect uneven_foam(rig, watered + rest) is some(warning) and warning.contains("hook A")
+}
+
+// The most that a hook is seen to take, as one piece at a time is given more or less water.
+fn heaviest_by_trial(rig: Rig, pieces: [Piece], hook: Size, edit rng: Rng) -> Int? {
+  var watered: List<Piece> = copy pieces, most = 0
+  for _ in 0..8 * pieces.size {
+    index = rng.below(pieces.size)
+    (piece, before) = (pieces[index], copy watered[index])
+    soaked = piece.dry + (piece.soaked - piece.dry) * rng.below(3) / 2
+    watered[index] = Piece { ..piece, soaked }
+    pull = (try rig.pulls(watered, :soaked))[hook]
+    if pull >= most { most = pull } else { watered[index] = before }
+  }
+
+  most
+}
+
+test "if any amounts of water would overload a hook or tip the frame, there's a warning" (
+  seed: u32,
+) {
+  var rng = random.new(seed)
+  var plan = tight_plan(edit rng, 2 + rng.below(11), 1 + rng.below(each(8, 60)), 0)
+  for edit cable in plan.rig.cables { cable.limit = 5_000_000 }
+  hook = rng.below(plan.rig.cables.size)
+
+  // The warning goes by rounded loads, as this does, so the two can be a gram apart.
+  most = heaviest_by_trial(plan.rig, plan.pieces, hook, edit rng)
+  if most is some(grams) {
+    if grams <= 2 { return }
+    plan.rig.cables[hook].limit = grams - 2
+  }
+
+  warning = uneven_foam(plan.rig, plan.pieces) else ""
+  expect warning.ends_with("the frame can tip.")
+    or (most is not none and warning.contains("hook {hook_name(hook)} "))
 }
