@@ -57,8 +57,17 @@ fn uneven_foam(rig: Rig, pieces: [Piece]) -> Text? {
   advice = "Water the pieces evenly. If some are soaked while others are dry,"
   heaviest = watering.heaviest_pulls(rig, pieces) else return "{advice} the frame can tip."
   hooks = rig.overloaded(heaviest)
-  if hooks.is_empty() { return none }
-  "{advice} {names_of(hooks)} can be overloaded."
+
+  // A hook's heaviest load may come from a mix that wasn't tried, or a piece that's partly soaked.
+  doubtful = rig.overloaded(watering.ceilings(rig, pieces)).filter(it => not hooks.has(it))
+  if hooks.is_empty() and doubtful.is_empty() { return none }
+
+  found = "{advice} {names_of(hooks)} can be overloaded."
+  doubt = "Watering changes which cables are slack, so an overload of {names_of(doubtful)} "
+    + "can't be ruled out."
+
+  if doubtful.is_empty() { return found }
+  if hooks.is_empty() { "Water the pieces evenly. {doubt}" } else { "{found} {doubt}" }
 }
 
 fn names_of(hooks: [Int]) -> Text {

@@ -83,9 +83,15 @@ test "a hook that's slack once all is soaked can be overloaded by watering besid
   for edit cable in rig.cables { cable.limit = 900_000 }
 
   rig.cables[3].limit = 9500 - 250 * count
-  expect uneven_foam(rig, pieces) is none
+  expect uneven_foam(rig, pieces)
+    == "Water the pieces evenly. Watering changes which cables are slack, so an overload of hook D "
+      + "can't be ruled out."
   rig.cables[3].limit -= 1
   expect cautions_for(rig, pieces, :metric)[0].ends_with("are dry, hook D can be overloaded.")
+
+  // About the edge from A to B, only the fern and half of the frame could hang on D.
+  rig.cables[3].limit = 14_000
+  expect uneven_foam(rig, pieces) is none
 }
 
 test "watering can tip a hoop that hangs from two cables, or from one" {

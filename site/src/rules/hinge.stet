@@ -76,6 +76,22 @@ pub fn most_pull(load: Load, points: [Point], hook: Size) -> Int {
   most
 }
 
+// The same limit, if any part of each of `extras` may be added to the load. About each line, the
+// worst is to add just those that are in front of it.
+pub fn most_pull_with_any(load: Load, extras: [Load], points: [Point], hook: Size) -> Int {
+  require hook < points.size
+
+  var most = load.grams + extras.sum(it => it.grams)
+  for hinge in hinges_around(points) {
+    arm = hinge.arm(points[hook])
+    if arm == 0 { continue }
+    turning = hinge.turning(load) + extras.sum(it => max(hinge.turning(it), 0))
+    most = min(most, turning.floor_div(arm))
+  }
+
+  most
+}
+
 // The lines along the edges of the area between the cables. If that area is only a line or a point,
 // those across the edges and along the plan's axes close it off.
 fn hinges_around(points: [Point]) -> List<Hinge> {

@@ -1,6 +1,7 @@
 // What the hooks could take while some pieces are soaked and others are still dry.
 import ./balance { pulls_under }
 import ./geometry { Point, ahead, edges_of, side }
+import ./hinge { most_pull_with_any }
 import ./load { Load }
 import ./piece { Piece }
 import ./rig { Rig }
@@ -36,6 +37,37 @@ pub fn heaviest_pulls(rig: Rig, pieces: [Piece]) -> List<Int>? {
   survey.answer()
 }
 
+// No hook takes more than this, however much water each piece holds, though it may never take this
+// much. It's for a frame that watering can't tip.
+pub fn ceilings(rig: Rig, pieces: [Piece]) -> List<Int> {
+  survey = Survey(rig, pieces)
+  if survey.heaviest_on_same_cables() is some(pulls) { return pulls }
+
+  water = survey.pieces.map(it => Load {}.plus(it.soaked - it.dry, it.at))
+  List.filled_by(
+    rig.cables.size,
+    hook => most_pull_with_any(survey.dry, water, survey.points, hook),
+  )
+}
+
+// While the same cables stay taut, each piece's water adds a fixed share to each hook, so a hook's
+// extremes are known. Returns none if a cable goes slack, or stops being slack, at one of them.
+fn Survey.heaviest_on_same_cables(self) -> List<Int>? {
+  taut = taut_among(@points, try pulls_under(@dry, @points))
+  var heaviest = List<Int>()
+  for hook, mix in heavy_mixes(@points, taut, @pieces) {
+    (heavy, light) = (try @pulls_in(mix), try @pulls_in(mix.map(it => not it)))
+    if taut_among(@points, heavy) != taut or taut_among(@points, light) != taut { return none }
+    heaviest.push(heavy[hook])
+  }
+
+  heaviest
+}
+
+fn taut_among(points: [Point], pulls: [Int]) -> List<Point> {
+  List.filled_by(points.size, i => i).filter(i => pulls[i] > 0).map(i => points[i])
+}
+
 fn Survey.new(rig: Rig, pieces: [Piece]) -> Survey {
   thirsty = pieces.filter(it => it.soaked > it.dry)
   Survey {
@@ -59,7 +91,9 @@ fn Survey.try_every_mix(edit self) {
 fn Survey.try_likely_mixes(edit self) {
   @try_mix(List.filled(@pieces.size, false))
   @try_mix(List.filled(@pieces.size, true))
-  for mix in tipping_mixes(@points, @pieces) + heavy_mixes(@points, @pieces) { @try_mix(mix) }
+  for mix in tipping_mixes(@points, @pieces) + heavy_mixes(@points, @points, @pieces) {
+    @try_mix(mix)
+  }
 
   // Once a cable goes slack, other pieces weigh on each hook. So each hook's heaviest mix is tried
   // with one piece changed, for as long as that finds heavier ones.
@@ -79,12 +113,7 @@ fn Survey.try_likely_mixes(edit self) {
 fn Survey.try_mix(edit self, mix: Mix) {
   if @tips or @tried.has(mix) { return }
   @tried.add(mix)
-  var load = @dry
-  for index, piece in @pieces {
-    if mix[index] { load = load.plus(piece.soaked - piece.dry, piece.at) }
-  }
-
-  pulls = pulls_under(load, @points) else {
+  pulls = @pulls_in(mix) else {
     @tips = true
     return
   }
@@ -92,6 +121,15 @@ fn Survey.try_mix(edit self, mix: Mix) {
   for hook, pull in pulls {
     if pull > @heaviest[hook].0 { @heaviest[hook] = (pull, mix) }
   }
+}
+
+fn Survey.pulls_in(self, mix: Mix) -> List<Int>? {
+  var load = @dry
+  for index, piece in @pieces {
+    if mix[index] { load = load.plus(piece.soaked - piece.dry, piece.at) }
+  }
+
+  pulls_under(load, @points)
 }
 
 // For each edge of the area between the cables, only the pieces that hang beyond it take water.
@@ -103,8 +141,8 @@ fn tipping_mixes(points: [Point], pieces: [Piece]) -> List<Mix> {
 }
 
 // For each hook, only the pieces that stretch its cable take water. That's its heaviest mix as long
-// as every cable stays taut.
-fn heavy_mixes(points: [Point], pieces: [Piece]) -> List<Mix> {
-  shares = pieces.map(piece => stretch.shares(points, points, Load {}.plus(1, piece.at)))
+// as just the `taut` cables carry the frame.
+fn heavy_mixes(points: [Point], taut: [Point], pieces: [Piece]) -> List<Mix> {
+  shares = pieces.map(piece => stretch.shares(points, taut, Load {}.plus(1, piece.at)))
   List.filled_by(points.size, hook => shares.map(it => it.parts[hook] > 0))
 }

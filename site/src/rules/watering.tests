@@ -63,3 +63,15 @@ test "past eight pieces that take water, a hook's most is seldom missed, and not
   // The search can stop at a mix that no one change makes heavier. These are its results today.
   expect shortfalls.count(it => it > 1) <= 6 and shortfalls.all(it => 0 <= it <= 101)
 }
+
+test "the ceilings are each hook's real most, unless watering changes what's slack" (seed: u32) {
+  var rng = random.new(seed)
+  Plan { rig, pieces, .. } = tight_plan(edit rng, 2 + rng.below(11), rng.below(8), 0)
+  outcomes = pulls_of_every_mix(rig, pieces)
+  real = heaviest_of(outcomes, rig) else return
+  slack_sets = Set.of(outcomes.filter_map(it => it).map(pulls => pulls.map(it => it == 0)))
+  for hook, ceiling in ceilings(rig, pieces) {
+    // Each of the two may have been rounded by a gram.
+    expect ceiling >= real[hook] - 1 and (ceiling <= real[hook] + 1 or slack_sets.size > 1)
+  }
+}
