@@ -101,3 +101,14 @@ test "the search is complete with ten pieces on twelve cables, and says when it 
   expect propose(rig, seesaw + trinkets[..8]) == :blocked(:every_order_fails)
   expect propose(rig, seesaw + trinkets) == :blocked(:search_gave_up)
 }
+
+// A rose cloud needs 13 kg of ballast in the middle. It also puts 8.25 kg more on its own hook than
+// it will once the other is on. So the roses have to go on partway through the posies.
+test "forty small pieces don't hide the order for two that hang far out" {
+  cables = [-600, 600].map(x => Cable { at: Point(x, 0), limit: 31_500 })
+  rig = Rig { shape: :pole(3600), frame_grams: 4000, cables }
+  roses = [-1700, 1700].map(x => Piece(:roses, Point(x, 0)))
+  posies = List.filled(40, weight(1000, 0))
+  expect holds_throughout(rig, posies[..20] + roses + posies[20..])
+  expect propose(rig, posies + roses) is :order(_)
+}
