@@ -112,3 +112,34 @@ test "forty small pieces don't hide the order for two that hang far out" {
   expect holds_throughout(rig, posies[..20] + roses + posies[20..])
   expect propose(rig, posies + roses) is :order(_)
 }
+
+// Each plan is built around an order: some ballast, and then the rest from the outside in. Its
+// limits are raised until that holds. No quick search finds every order, so the seed is fixed.
+test "200 large plans that have an order all get one" {
+  set_time_limit(120s)
+  var rng = random.new(1), plans = 0, misses = 0
+  while plans < 200 {
+    var plan = tight_plan(edit rng, 2 + rng.below(11), 11 + rng.below(50), 300)
+    middle = plan.rig.load(plan.pieces, :soaked).balance_point()
+    plan.pieces[plan.pieces.size / 4..].sort_by(it => -it.at.distance_to(middle))
+    if not make_room_for_order(edit plan) { continue }
+    rng.shuffle(edit plan.pieces)
+    plans += 1
+    if propose(plan.rig, plan.pieces) is not :order(_) { misses += 1 }
+  }
+
+  expect misses == 0
+}
+
+// Returns false if the frame would tip while its pieces are tied on as they're listed.
+fn make_room_for_order(edit plan: Plan) -> Bool {
+  for done in 0..plan.pieces.size {
+    for foam in Foam.all {
+      for hook, pull in plan.rig.pulls(plan.pieces[..done], foam) else return false {
+        plan.rig.cables[hook].limit = max(plan.rig.cables[hook].limit, pull)
+      }
+    }
+  }
+
+  true
+}
