@@ -2,6 +2,7 @@
 import ./piece { Foam, Piece }
 import ./rig { Rig, is_safe, is_safe_throughout, is_within_limits }
 import ./search { has_no_order }
+import ./unhanging
 
 pub table Obstacle  | explanation: Str {
   finished_frame    | "The finished frame doesn't hang within its limits, so no order could."
@@ -33,15 +34,15 @@ pub fn propose(rig: Rig, pieces: [Piece]) -> Proposal {
     return :blocked(:bare_frame)
   }
 
-  match search.find_order(rig, pieces, search.trials_for(rig)) {
-    :found(steps) => {
-      if not has_same_pieces(steps, pieces) { panic("the search lost or repeated a piece") }
-      if not holds_throughout(rig, steps) { panic("the search found an unsafe order") }
-      :order(steps)
-    }
-    :impossible => :blocked(:every_order_fails)
-    :gave_up => :blocked(:search_gave_up)
+  found = match search.find_order(rig, pieces, search.trials_for(rig)) {
+    :found(steps) => steps
+    :impossible => return :blocked(:every_order_fails)
+    :gave_up => unhanging.find_order(rig, pieces) else return :blocked(:search_gave_up)
   }
+
+  if not has_same_pieces(found, pieces) { panic("the search lost or repeated a piece") }
+  if not holds_throughout(rig, found) { panic("the search found an unsafe order") }
+  :order(found)
 }
 
 fn has_same_pieces(steps: [Piece], pieces: [Piece]) -> Bool {
