@@ -1,5 +1,5 @@
 // What's still being typed in a field when something else happens.
-import test_tabs { BrowserTab, css, open_blank_tab, open_tab }
+import test_tabs { BrowserTab, css, open_blank_tab, open_tab, wait }
 import ./app
 
 with test_tabs
@@ -35,4 +35,53 @@ test "a weight that's still being typed is kept when a finger drags another piec
   drag_hydrangea_by_finger(tab)
   expect tab.value("Name") == "Hydrangea" and tab.value("From left") == "95"
   expect tab.texts(css(".totals dd")) == ["31.5 kg", "37.0 kg", "68.5 kg"]
+}
+
+type Interruption = reload | drag_on_board | drag_from_tray
+
+// What to tap, and a field that then shows.
+const design_fields: List<(Text, Text)> = [
+  ("Design", "Width"),
+  ("Design", "Depth"),
+  ("Design", "Frame weight"),
+  ("Design", "Limit of hook B"),
+  ("Cable A", "Hook's limit"),
+  ("Cable A", "From left"),
+  ("Wisteria on the frame", "Name"),
+  ("Wisteria on the frame", "Dry weight"),
+  ("Wisteria on the frame", "Soaked weight"),
+  ("Wisteria on the frame", "From top"),
+]
+
+const sheet_fields: List<(Text, Text)> = [
+  ("Load sheet", "Event and venue"),
+  ("Load sheet", "Notes for the rigger"),
+]
+
+test "every field keeps what's typed in it, whatever interrupts" {
+  set_time_limit(240s)
+  interruption = each(Interruption.reload, :drag_on_board, :drag_from_tray)
+  tab = open_on_tablet()
+  for (opener, label) in design_fields + (if interruption is :reload { sheet_fields } else { [] }) {
+    tab.store(:local, "plan", none)
+    tab.tap(opener)
+    tab.type(label, "150")
+    match interruption {
+      :reload => tab.reload()
+      :drag_on_board => drag_hydrangea_by_finger(tab)
+      :drag_from_tray => drag_globe_by_finger(tab)
+    }
+
+    tab.press("escape")
+    tab.tap(opener)
+    expect (label, tab.value(label)) == (label, "150")
+  }
+}
+
+fn drag_globe_by_finger(tab: BrowserTab) {
+  tab.finger_down("Add Glass globe", 20.0, 20.0)
+  wait(1s)
+  tab.finger_move(css("#board"), 400.0, 400.0)
+  tab.finger_move(css("#board"), 380.0, 420.0)
+  tab.finger_up()
 }
