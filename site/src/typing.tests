@@ -73,7 +73,7 @@ test "every field keeps what's typed in it, whatever interrupts" {
     }
 
     tab.press("escape")
-    tab.tap(opener)
+    tab.tap(if label == "Name" { "150 on the frame" } else { opener })
     expect (label, tab.value(label)) == (label, "150")
   }
 }
@@ -84,4 +84,17 @@ fn drag_globe_by_finger(tab: BrowserTab) {
   tab.finger_move(css("#board"), 400.0, 400.0)
   tab.finger_move(css("#board"), 380.0, 420.0)
   tab.finger_up()
+}
+
+test "entering a field doesn't scroll the board from under the finger" {
+  set_time_limit(120s)
+  tab = open_on_tablet()
+  tab.resize(390, 500)
+  tab.tap("Wisteria on the frame")
+  tab.type("Soaked weight", "2.1")
+  tab.hover("Hydrangea on the frame")
+  before = tab.bounding_box(css(".masthead")).y
+  tab.finger_down("Hydrangea on the frame", 15.0, 15.0)
+  expect before < 0.0 and tab.bounding_box(css(".masthead")).y == before
+  expect tab.texts(css(".totals dd"))[2] == "58.6 kg"
 }

@@ -4,6 +4,7 @@ import ./hand
 import ./screens
 import ./sketch
 import ./studio
+import ./typing
 
 pub type Action = undo | redo | remove | duplicate | soak | let_go | help
 
@@ -50,9 +51,7 @@ task show_sheet_for_printing {
   loop {
     await Window.wait_for(["beforeprint"])
     close_help()
-
-    // A weight or a limit that's still being typed is entered when its field loses the focus.
-    Window.focus_match("[role=tabpanel]", 0)
+    typing.finish()
     await next_draw()
     screens.show(:sheet)
   }

@@ -6,6 +6,7 @@ import ../pictures/camera { Camera, Spot, drawing_height, drawing_width }
 import ../rules/geometry { Point }
 import ../rules/plan { Item, Part, Plan }
 import ./studio
+import ./typing
 
 pub live drag = dragging.drag<Item>(
   on.lift: lift(value),
@@ -37,6 +38,9 @@ fn preview_of(take plan: Plan, selected: Part?, item: Item?, at: Point?) -> Prev
 }
 
 pub fn press(item: Item, event: PointerEvent) {
+  // A mouse's press moves the focus, but a finger's doesn't.
+  if event.touch or event.pen { typing.finish() }
+
   // A finger moves what's on the board at once, but has to rest on the tray, which also scrolls.
   is_on_board = item is :existing(_) | :new_corner(_)
   if not @drag.begin(item, event.handle, on_handle: is_on_board) { return }
