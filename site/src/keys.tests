@@ -36,3 +36,11 @@ test "Escape gives up a drawing, and closes the help" {
   tab.press("escape")
   expect not tab.is_visible(role(:dialog))
 }
+
+test "a piece in the middle of the list can be weighed with keys alone" {
+  tab = open_tab("/")
+  tab.press_in("Hydrangea on the frame", "enter")
+  expect tab.is_focused("Name") and tab.value("Name") == "Hydrangea"
+  tab.press("tab")
+  expect tab.is_focused("Dry weight") and tab.value("Dry weight") == "2"
+}
