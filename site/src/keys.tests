@@ -1,5 +1,6 @@
-import test_tabs { css, open_tab, role }
+import test_tabs { BrowserTab, css, open_tab, role }
 import ./app
+import ./rules/samples { Sample }
 
 with test_tabs
 
@@ -43,4 +44,35 @@ test "a piece in the middle of the list can be weighed with keys alone" {
   expect tab.is_focused("Name") and tab.value("Name") == "Hydrangea"
   tab.press("tab")
   expect tab.is_focused("Dry weight") and tab.value("Dry weight") == "2"
+}
+
+test "Enter and Space lead from everything on the board to its own fields" {
+  set_time_limit(120s)
+  key = each("enter", "space")
+  tab = open_tab("/")
+  plan = Sample.cloud.plan()
+  for piece in plan.pieces {
+    expect_fields(tab, "{piece.name} on the frame", key, piece.name)
+  }
+
+  for hook in ["A", "B", "C", "D"] {
+    expect_fields(tab, "Cable {hook}", key, "Cable to hook {hook}")
+  }
+
+  tab.press("escape")
+  tab.press_in("Edit corners", key)
+  for corner in 1..=4 {
+    expect_fields(tab, "Move corner {corner}", key, "Corner {corner}")
+  }
+
+  expect tab.is_disabled("Undo")
+
+  tab.press_in("Add a corner after corner 1", key)
+  expect tab.count(css(".handle")) == 5
+}
+
+fn expect_fields(tab: BrowserTab, handle: Str, key: Str, heading: Str) {
+  tab.press_in(handle, key)
+  expect tab.count(css(".inspector input:focus")) == 1
+  expect tab.texts(css(".inspector h2")) == [heading]
 }
