@@ -72,6 +72,7 @@ view CornerHandles(corners: [Point]) {
       on.pointerdown={hand.press(item, event)}
       on.click={if not hand.ends_drag(event) { studio.put(item, middle) }}
       on.keydown.enter={studio.put(item, middle)}
+      on.keydown.space.prevent={studio.put(item, middle)}
     >
       <circle r="11"/><path d="M-5 0H5M0-5V5"/>
     </g>
@@ -103,6 +104,12 @@ view Handle(part: Part, name: Str, at: Point, radius: F64) {
     studio.put(:existing(part), Point.near(F64(at.x) + right * step, F64(at.y) + down * step))
   }
 
+  // Tab can't get there, since it selects each handle that it passes on the way.
+  fn go_to_fields() {
+    studio.select(part)
+    Window.focus_match(".inspector input", 0)
+  }
+
   spot = hand.board_camera.spot(at)
 
   <g transform="translate({spot.x} {spot.y})">
@@ -119,6 +126,8 @@ view Handle(part: Part, name: Str, at: Point, radius: F64) {
       on.focus={studio.select(part)}
       on.click={studio.select(part)}
       on.keydown={nudge(event)}
+      on.keydown.enter.prevent={go_to_fields()}
+      on.keydown.space.prevent={go_to_fields()}
     />
   </g>
 }

@@ -9,7 +9,7 @@ pub view Help() {
       <li>"Choose or draw a frame, and enter its size and weight."</li>
       <li>"Put a cable under each ceiling hook, and enter the venue's limit for it."</li>
       <li>
-        "Drag on flowers, greenery and lanterns, and enter what each weighs dry and soaked. The arrow keys move them too."
+        "Drag on flowers, greenery and lanterns, and enter what each weighs dry and soaked. The arrow keys move them too, and Enter goes to their weights."
       </li>
       <li>"Go through the hanging order, and print the load sheet."</li>
     </ol>
