@@ -1,6 +1,6 @@
 import test_tabs { css, open_tab, wait }
 import ./app
-import ./helpers { dry_loads, enter, open_plan, soaked_loads }
+import ./helpers { dry_loads, enter, open_plan, soaked_loads, start }
 import ./rules/geometry { Point }
 import ./rules/piece { Piece }
 import ./rules/samples { Sample }
@@ -84,4 +84,20 @@ test "the page and the sheet tell having no order from giving up the search" {
   expect tab.has_text(css(".blocked"), reason) and not tab.is_visible("Next")
   tab.click("Load sheet")
   expect tab.has_text(css("#steps"), reason) and tab.count(css("#steps table")) == 0
+}
+
+test "a piece isn't marked as tied on just because the order has changed" {
+  tab = open_tab("/")
+  start(tab, "Head table branch")
+  tab.click("Hanging order")
+  for _ in 0..3 { tab.click("Next") }
+  expect tab.texts(css(".instruction h2")) == ["3. Tie on Rose cloud"]
+
+  // Hook A can no longer take its roses before the other end has some.
+  enter(tab, "Limit of hook A", "15")
+  expect tab.texts(css(".tools li span"))[3] == "Rose cloud 2"
+  expect tab.texts(css(".done")) == ["0", "1", "2"]
+  expect tab.has_text(css(".walkthrough"), "The order has changed.")
+  tab.click("Next")
+  expect not tab.has_text(css(".walkthrough"), "The order has changed.")
 }
