@@ -1,8 +1,9 @@
-import test_tabs { css, open_tab, wait }
+import test_tabs { BrowserTab, css, open_tab, wait }
 import ./app
 import ./helpers { dry_loads, enter, open_plan, soaked_loads, start }
 import ./rules/geometry { Point }
 import ./rules/piece { Piece }
+import ./rules/plan_file
 import ./rules/samples { Sample }
 
 with test_tabs
@@ -100,4 +101,32 @@ test "a piece isn't marked as tied on just because the order has changed" {
   expect tab.has_text(css(".walkthrough"), "The order has changed.")
   tab.click("Next")
   expect not tab.has_text(css(".walkthrough"), "The order has changed.")
+}
+
+fn names_done(tab: BrowserTab) -> List<Text> {
+  tab.texts(css(".tools li span"))[..tab.count(css(".done"))].list()
+}
+
+test "whatever changes the plan, only what was tied on stays ticked off, and a loss is told" {
+  set_time_limit(120s)
+  tab = open_tab("/")
+  plan = Sample.cloud.plan()
+  for index in 0..plan.pieces.size {
+    tab.store(:local, "plan", plan_file.write(plan))
+    tab.click("Hanging order")
+    tab.click(css(".tools li:nth-child({1 + index * 5 % 14}) button"))
+    before = names_done(tab)
+
+    var changed = copy plan
+    _ = if index % 2 == 0 {
+      changed.put(:existing(:piece(index)), Point(0, 0)) is not none
+    } else {
+      changed.remove(:piece(index))
+    }
+
+    tab.store(:local, "plan", plan_file.write(changed))
+    after = names_done(tab)
+    expect after.all(it => before.has(it))
+    expect tab.has_text(css(".walkthrough"), "The order has changed.") == (after.size < before.size)
+  }
 }
