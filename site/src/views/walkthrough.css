@@ -6,6 +6,7 @@
 .instruction h2 { font-size: 1.5rem }
 
 p { margin: 0 }
+.changed { padding-inline: 0.9rem; color: var(--near); font-weight: 700 }
 .tools { gap: 0.4rem; grid-template-columns: minmax(0, 1fr) }
 .tools p { font-size: 0.8125rem }
 

@@ -39,22 +39,23 @@ view Blocked(obstacle: Obstacle, on.leave) {
 }
 
 view Steps(pieces: [Piece]) {
-  var chosen = 0
+  var tied: List<Piece> = []
   var is_playing = false
 
-  // Undo can shorten the order while it's open.
-  live step = min(@chosen, pieces.size)
+  // A new limit or an Undo can change the order while it's open. The steps that are done then end at
+  // the first piece that hasn't been tied on.
+  live step = pieces.find_where(it => not @tied.has(it)) else pieces.size
   live so_far = Plan { ..studio.plan, pieces: pieces[..@step] }
 
-  fn go_to(wanted: Int) { (@chosen, @is_playing) = (wanted, false) }
+  fn go_to(wanted: Int) { (@tied, @is_playing) = (pieces[..wanted], false) }
 
   task play {
     run while @is_playing
 
-    if @step == pieces.size { @chosen = 0 }
+    if @step == pieces.size { @tied = [] }
     while @step < pieces.size {
       await sleep(900ms)
-      @chosen = @step + 1
+      @tied = pieces[..min(@step + 1, pieces.size)]
     }
 
     @is_playing = false
@@ -65,6 +66,11 @@ view Steps(pieces: [Piece]) {
       <Banner verdict={Verdict(@so_far.rig, @so_far.pieces, studio.units)}/>
       <Room plan={@so_far} foam={studio.foam}/>
       <Instruction plan={@so_far}/>
+      if @step < @tied.size {
+        <p class="changed" role="alert">
+          "The order has changed. Check the steps so far against what's on the frame."
+        </p>
+      }
       <div class="toolbar">
         <FoamSwitch/>
         <div class="row">
