@@ -109,3 +109,12 @@ test "the room shows the frame tipping away from the cables that lift" {
   tab.focus("Wisteria on the frame")
   expect tab.has_text(css(".inspector"), "Its pull can't be shown")
 }
+
+test "silk roses can be given the same weight soaked as dry, in pounds" {
+  tab = open_tab("/")
+  tab.click("lb")
+  tab.focus("Rose cloud on the frame")
+  expect tab.value("Dry weight") == "6.61"
+  enter(tab, "Soaked weight", "6.61")
+  expect tab.value("Soaked weight") == "6.61"
+}
