@@ -1,6 +1,10 @@
 import test_tabs { css, open_tab }
 import ./app
 import ./helpers { dry_loads, enter, soaked_loads }
+import ./rules/geometry { Point }
+import ./rules/piece { Piece }
+import ./rules/plan_file
+import ./rules/samples { Sample }
 
 with test_tabs
 
@@ -117,4 +121,25 @@ test "silk roses can be given the same weight soaked as dry, in pounds" {
   expect tab.value("Dry weight") == "6.61"
   enter(tab, "Soaked weight", "6.61")
   expect tab.value("Soaked weight") == "6.61"
+}
+
+// A weight that was entered in one unit is rounded, up or down, to be read in the other.
+test "two weights that read the same are the same, whichever was typed" {
+  set_time_limit(120s)
+  (copied, typed_in) = each(("Dry weight", "Soaked weight"), ("Soaked weight", "Dry weight"))
+  tab = open_tab("/")
+  for unit in ["kg", "lb"] {
+    tab.click(unit)
+    for dry in [1001, 1004, 1006, 1009] {
+      var plan = Sample.blank.plan()
+      _ = plan.add_piece(Piece { ..Piece(:roses, Point(0, 0)), dry, soaked: dry + 2000 })
+      tab.store(:local, "plan", plan_file.write(plan))
+      tab.focus("Rose cloud on the frame")
+      tab.press("enter")
+      enter(tab, typed_in, tab.value(copied))
+      saved = plan_file.parse(tab.stored(:local, "plan") else "") else panic("it's saved")
+      expect saved.pieces[0].dry == saved.pieces[0].soaked
+      expect tab.texts(css(".toasts")).all(it => it.is_blank())
+    }
+  }
 }
