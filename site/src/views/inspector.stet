@@ -51,7 +51,9 @@ view PieceFields(index: Size, piece: Piece) {
     }
   }
 
-  fn weigh_dry(dry: Grams) {
+  fn weigh_dry(typed: Grams) {
+    dry = as_meant(typed, piece.soaked)
+
     // What takes up no water, such as a lantern, goes on weighing the same both ways.
     takes_water = piece.soaked > piece.dry or piece.kind.soaked > piece.kind.dry
     soaked = if takes_water { max(dry, piece.soaked) } else { dry }
@@ -62,7 +64,8 @@ view PieceFields(index: Size, piece: Piece) {
     studio.change(it => it.pieces[index] = Piece { ..piece, dry, soaked })
   }
 
-  fn weigh_soaked(soaked: Grams) {
+  fn weigh_soaked(typed: Grams) {
+    soaked = as_meant(typed, piece.dry)
     if soaked < piece.dry {
       return toasts.show("A piece can't weigh less soaked than dry.", kind: :warning)
     }
@@ -87,6 +90,11 @@ view PieceFields(index: Size, piece: Piece) {
     <PlaceFields part={:piece(index)} at={piece.at}/>
   </div>
   <ShiftHint index={index}/>
+}
+
+// A weight is rounded in its field, so one that's typed to match it can be a few grams off.
+fn as_meant(typed: Grams, other: Grams) -> Grams {
+  if studio.units.from_grams(typed) == studio.units.from_grams(other) { other } else { typed }
 }
 
 view ShiftHint(index: Size) {
