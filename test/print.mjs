@@ -1,6 +1,7 @@
 #!/usr/bin/env node
 // Has Chromium print the built page to a PDF. A real print doesn't wait for the page to redraw, as
-// the page tests do, so only this shows that the load sheet is there in time.
+// the page tests do, so only this shows that the load sheet is there in time. It also checks how
+// the sheet breaks across pages.
 import assert from "node:assert/strict"
 import { spawn } from "node:child_process"
 import { once } from "node:events"
@@ -74,6 +75,22 @@ async function expectSheet(title) {
   for (const heading of [title, ...sections]) assert.ok(headings.includes(heading), `${headings}`)
 }
 
+// A PDF doesn't say where its rows fell. So this pours the sheet into narrow columns of many
+// heights, which Chromium breaks as it does pages, and gives the rows that were cut in two.
+function rowsCutByBreaks() {
+  const sheet = document.querySelector(".sheet")
+  const cut = new Set()
+  for (let height = 500; height < 600; height += 7) {
+    sheet.style.cssText = `columns: 1; column-fill: auto; width: 320px; height: ${height}px`
+    for (const row of sheet.querySelectorAll("tbody tr")) {
+      if (row.getClientRects().length > 1) cut.add(row.innerText)
+    }
+  }
+
+  sheet.style.cssText = ""
+  return [...cut].join("\n")
+}
+
 try {
   const url = `http://127.0.0.1:${server.address().port}/`
   const { targetId } = await call("Target.createTarget", { url })
@@ -93,6 +110,21 @@ try {
   await click("[aria-label=Help]")
   await click("dialog h2")
   await expectSheet("Ana and Jo")
+
+  // Long names make tall rows, and a limit that's being typed leaves the focus on the whole sheet.
+  const plan = JSON.parse(await evaluate("localStorage.plan"))
+  for (const piece of plan.pieces) piece.name += " over the head table, left"
+  await evaluate(`localStorage.plan = ${JSON.stringify(JSON.stringify(plan))}`)
+  await evaluate(`dispatchEvent(new StorageEvent("storage", { key: "plan" }))`)
+  await click("[role=tab]")
+  await click("[aria-label='Limit of hook B']")
+  await call("Input.insertText", { text: "25" })
+  await expectSheet("Ana and Jo")
+  assert.match(await evaluate("document.querySelector('#steps').innerText"), /over the head table/)
+  await call("Emulation.setEmulatedMedia", { media: "print" })
+  const ring = await evaluate("getComputedStyle(document.activeElement).outlineStyle")
+  const cut = await evaluate(`(${rowsCutByBreaks})()`)
+  assert.deepEqual({ ring, cut }, { ring: "none", cut: "" })
 } finally {
   sessionId = undefined
   await call("Browser.close").catch(() => chromium.kill())
