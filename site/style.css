@@ -108,4 +108,5 @@ dialog h2 { margin-bottom: 0.7rem; font-size: 1.4rem }
   html, body { background: white }
   .app { display: block }
   .masthead { display: none }
+  :focus-visible { outline: none }
 }

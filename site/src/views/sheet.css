@@ -20,6 +20,7 @@ figure svg { width: 100%; overflow: visible }
 .piece-number { fill: #2d2a32; stroke: white; stroke-width: 6; stroke-linejoin: round; paint-order: stroke; font-size: 22px; font-weight: 700 }
 
 .sheet :global(.schedule :is(th, td)) { height: auto; min-width: 0; padding: 0.2rem 0.4rem; font-size: 0.78rem }
+.sheet :global(.schedule tr) { break-inside: avoid }
 #hooks :global(tbody tr:last-child) { font-weight: 700 }
 
 .signatures { display: grid; grid-template-columns: 2fr 2fr 1fr; gap: 1.5rem; padding-top: 2.4rem }
