@@ -11,13 +11,24 @@ It's written in Stet, whose pages are experimental, and it has been tried only i
     stet prove          # proves the claims
     stet release        # writes the site to site/dist
 
+## Open questions for the owner
+
+The spec doesn't settle these. The first three bear on safety, and each example has the green verdict and no warning.
+
+1. **Should the warnings cover each step of the order?** They cover only the finished frame, and the order holds for even cables and foam that's all dry or all soaked. Take a 360 cm pole of 4 kg, with cables at 120 and 240 cm, roses at 180, a hydrangea at 330 and a lantern at 130. It tips at step 2 if the hydrangea is soaked and the roses are dry. On four cables, uneven lengths can likewise put 16.75 kg on a 15 kg hook partway. The sheet could warn of such steps, or the search could refuse them, and so find fewer orders.
+2. **Should an order avoid a step at which the frame only just balances?** On that pole, with lanterns at 330 and 180 cm, the outer one goes on first, though the other order is steady. The screen warns at that step, and the sheet doesn't.
+3. **Should "If uneven" allow for uneven watering too?** The two together can put 16 kg on a 15 kg hook, where neither could alone. It would raise some figures on the sheet, if pieces hang past the cables.
+4. **Should New and Open ask first, or keep the earlier plan?** The browser holds one plan. Undo brings back the one before, but not after a reload. A browser that crashes can also lose the last minute's changes.
+5. **Should a typed place that's off the frame be refused?** It goes to the nearest place on the frame, and only its field shows that. On a 200 cm hoop, typing 0 from the left and then 100 from the top leaves cable A at 18.1 and 100.
+6. **Should Rebalance try every piece?** It tries the six heaviest, to stay quick. On generated plans of 20 pieces with tight limits, it found no move for about one in five where a piece had just been knocked aside.
+
 ## Using it
 
 1. **Design.** Choose or draw a frame, put a cable under each hook, and enter the venue's limits. Drag on arrangements, greenery and lanterns. Select one to enter its dry and soaked weights, and to see what it adds to each hook. If the frame tips or a hook is overloaded, Rebalance looks for one move that mends it.
-2. **Hanging order.** Step through a proposed order for tying things on, with the loads after each step.
+2. **Hanging order.** Step through a proposed order for tying things on, with the loads after each step. If a new limit changes the order, the screen goes back to the last step that's still done, and says so.
 3. **Load sheet.** Print the plan, the loads and the order for the rigger. The browser's own Print gives the sheet too, from any screen.
 
-The plan is kept in the browser, and Save and Open move it as a file. Weights are in kilograms or pounds, and `?` lists the keys. A plan can have up to 12 cables and 60 pieces, on a frame of up to 20 m. The weights and limits that it starts with are guesses, so enter your own. A piece whose name is taken gets a number after it, whether it's new, renamed or read from a file. Capitals and extra spaces don't make a name different.
+The plan is kept in the browser, and Save and Open move it as a file. Weights are in kilograms or pounds, and `?` lists the keys. Enter on a piece, a cable or a corner goes to its fields. What's still being typed is entered when the page is printed, reloaded or closed. A plan can have up to 12 cables and 60 pieces, on a frame of up to 20 m. The weights and limits that it starts with are guesses, so enter your own. A piece whose name is taken gets a number after it, whether it's new, renamed or read from a file. Capitals and extra spaces don't make a name different.
 
 ## How the loads are estimated
 
@@ -27,7 +38,7 @@ The plan is kept in the browser, and Save and Open move it as a file. Weights ar
 - The frame tips if its balance point isn't between the cables. It then has no steady loads, and none are shown.
 - There's no safety factor, nothing for hoisting or wind, and no check of the frame's or the cables' strength.
 
-On more than three cables, a rigid frame's real loads depend on how the cables are adjusted. So the sheet also gives the most that each hook could take if they're uneven, and the page warns when that's over a limit. It also warns if a mix of soaked and dry pieces would tip the frame or overload a hook. Both warnings are about the finished frame, and don't rule an order out. Neither covers uneven cables and uneven watering together, or a piece that's partly soaked.
+On more than three cables, a rigid frame's real loads depend on how the cables are adjusted. So the sheet also gives the most that each hook could take if they're uneven, and the page warns when that's over a limit. It also warns if uneven watering could tip the frame or overload a hook, with each piece anywhere from dry to soaked. Where watering changes which cables are slack, it may only be able to say that an overload "can't be ruled out". That errs on the safe side, sometimes by a lot. Both warnings are about the finished frame, and don't rule an order out. Neither covers uneven cables and uneven watering together.
 
 ## The rules, and what's proved
 
@@ -50,7 +61,7 @@ These are proved for every plan, whenever the calculation gives an answer. They'
 **The order**
 
 - **A proposed order has each piece exactly once, and keeps every hook within its limit at every step,** without tipping. That holds from the bare frame on, with the foam all dry and with it all soaked.
-- **If there's such an order of up to ten pieces, one is proposed,** on any number of cables. With more pieces the search can give up, and says so. It never says that there's no order when there is one.
+- **If there's such an order of up to ten pieces, one is proposed,** on any number of cables. With more pieces the search can give up, even where there is one, and says so. It never says that there's no order when there is one.
 
 **The sheet**
 
@@ -62,22 +73,24 @@ These are proved for every plan, whenever the calculation gives an answer. They'
 Two searches aren't proved to succeed. What they find goes through a proved check on every call, and if they ever failed, that part of the page would stop with an error and show no answer.
 
 - The solver guesses which cables are taut, and each guess is checked in exact arithmetic. That some guess passes, on a frame that doesn't tip, is tested on up to twelve cables. That includes loads right on an edge between them, and a millimeter to either side.
-- An order that the search finds is checked step by step. That it passes is tested on up to twelve cables and ten pieces, and on plans of the largest size.
+- An order that the search finds is checked step by step. That it passes is tested on up to twelve cables and 60 pieces.
 
 ### Only tested
 
-- **The warning about uneven watering,** which is compared with trying every mix, on up to twelve cables. With up to eight pieces that take water, the page tries every mix too. With more it tries up to 256, and can miss an overload where cables go slack. On generated plans of ten pieces, about one hook in a hundred came out too low, by up to 0.3 kg. No tipping was missed.
+- **The warning about uneven watering.** If some amounts of water would tip the frame, or overload a hook by more than a gram, there's a warning. That's tested on up to twelve cables and 60 pieces. Small plans are also compared with trying every mix of soaked and dry.
+- **Which hooks a verdict names, and how far over it says they are.** That's the worse of dry and soaked.
+- **That a plan of more than ten pieces usually gets an order.** If the search gives up, the page tries taking the finished frame apart, and that order may not keep lanterns for last. All of 200 plans that were built around an order get one.
 - **Where the bare frame balances.** The proofs take that point as given. The same goes for the conversion of what's typed, and for keeping things on the frame.
 - **Each piece's shift.**
-- **All that the page draws and prints from those figures.** The sheet's tables of hooks and steps are read back figure by figure, with slack cables and in both units. The browser's own Print is tested from every screen, and test/print.mjs has Chromium print a real PDF. Its page breaks aren't tested.
-- **Dragging, Undo and saving.**
+- **All that the page draws and prints from those figures.** The sheet's tables of hooks and steps are read back figure by figure, with slack cables and in both units. The browser's own Print is tested from every screen, and test/print.mjs has Chromium print a real PDF. That script also checks that no row is cut by a page break.
+- **Dragging, the keys, Undo and saving.**
 
 ## The code
 
 | In site/src | |
 |-|-|
 | rules/ | The calculations and their claims, with no vars or views. Begin with balance.stet, rig.stet and order.stet. hinge.stet has the law of the lever, and search_proofs.stet why no order is missed |
-| state/ | The open plan and its history, the drag, the frame that's being drawn, the keys and Print |
+| state/ | The open plan and its history, the drag, the frame that's being drawn, what's still being typed, the keys and Print |
 | pictures/ | The flowers, the plan from above and the room |
 | views/ | The three screens and their controls |
 | *.tests | The page tests |
