@@ -42,8 +42,8 @@ view Steps(pieces: [Piece]) {
   var tied: List<Piece> = []
   var is_playing = false
 
-  // A new limit or an Undo can change the order while it's open. The steps that are done then end at
-  // the first piece that hasn't been tied on.
+  // A new limit or an Undo can change the order while it's open. The steps that are done then end
+  // at the first piece that hasn't been tied on.
   live step = pieces.find_where(it => not @tied.has(it)) else pieces.size
   live so_far = Plan { ..studio.plan, pieces: pieces[..@step] }
 
