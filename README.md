@@ -11,24 +11,15 @@ It's written in Stet, whose pages are experimental, and it has been tried only i
     stet prove          # proves the claims
     stet release        # writes the site to site/dist
 
-## Open questions for the owner
-
-The spec doesn't settle these. The first three bear on safety, and each example has the green verdict and no warning.
-
-1. **Should the warnings cover each step of the order?** They cover only the finished frame, and the order holds for even cables and foam that's all dry or all soaked. Take a 360 cm pole of 4 kg, with cables at 120 and 240 cm, roses at 180, a hydrangea at 330 and a lantern at 130. It tips at step 2 if the hydrangea is soaked and the roses are dry. On four cables, uneven lengths can likewise put 16.75 kg on a 15 kg hook partway. The sheet could warn of such steps, or the search could refuse them, and so find fewer orders.
-2. **Should an order avoid a step at which the frame only just balances?** On that pole, with lanterns at 330 and 180 cm, the outer one goes on first, though the other order is steady. The screen warns at that step, and the sheet doesn't.
-3. **Should "If uneven" allow for uneven watering too?** The two together can put 16 kg on a 15 kg hook, where neither could alone. It would raise some figures on the sheet, if pieces hang past the cables.
-4. **Should New and Open ask first, or keep the earlier plan?** The browser holds one plan. Undo brings back the one before, but not after a reload. A browser that crashes can also lose the last minute's changes.
-5. **Should a typed place that's off the frame be refused?** It goes to the nearest place on the frame, and only its field shows that. On a 200 cm hoop, typing 0 from the left and then 100 from the top leaves cable A at 18.1 and 100.
-6. **Should Rebalance try every piece?** It tries the six heaviest, to stay quick. On generated plans of 20 pieces with tight limits, it found no move for about one in five where a piece had just been knocked aside.
-
 ## Using it
 
-1. **Design.** Choose or draw a frame, put a cable under each hook, and enter the venue's limits. Drag on arrangements, greenery and lanterns. Select one to enter its dry and soaked weights, and to see what it adds to each hook. If the frame tips or a hook is overloaded, Rebalance looks for one move that mends it.
-2. **Hanging order.** Step through a proposed order for tying things on, with the loads after each step. If a new limit changes the order, the screen goes back to the last step that's still done, and says so.
+1. **Design.** Choose or draw a frame, put a cable under each hook, and enter the venue's limits. Drag on arrangements, greenery and lanterns. Select one to enter its dry and soaked weights, and to see what it adds to each hook. If the frame tips or a hook is overloaded, Rebalance looks for one move that mends it, among the six heaviest pieces. If it finds none and there are more pieces, it says that it tried only those.
+2. **Hanging order.** Step through a proposed order for tying things on, with the loads and the warnings after each step. If a new limit changes the order, the screen goes back to the last step that's still done, and says so.
 3. **Load sheet.** Print the plan, the loads and the order for the rigger. The browser's own Print gives the sheet too, from any screen.
 
-The plan is kept in the browser, and Save and Open move it as a file. Weights are in kilograms or pounds, and `?` lists the keys. Enter on a piece, a cable or a corner goes to its fields. What's still being typed is entered when the page is printed, reloaded or closed. A plan can have up to 12 cables and 60 pieces, on a frame of up to 20 m. The weights and limits that it starts with are guesses, so enter your own. A piece whose name is taken gets a number after it, whether it's new, renamed or read from a file. Capitals and extra spaces don't make a name different.
+The plan is kept in the browser, and Save and Open move it as a file. A browser that crashes can lose the last minute's changes. New and Open ask first if the plan has changes that aren't in a file, even after a reload: save it and go on, replace it, or cancel, as Escape does. They don't ask about an untouched sample, or a plan that's just as it was when it was saved or opened in this browser. A file that isn't a plan is refused before any asking. Undo brings back the earlier plan, until the page is reloaded.
+
+A typed place that's off the frame goes to the nearest place on it, and a message gives both of the new measurements. One that's negative, or over 20 m, is turned down. Weights are in kilograms or pounds, and `?` lists the keys. Enter on a piece, a cable or a corner goes to its fields. What's still being typed is entered when the page is printed, reloaded or closed. A plan can have up to 12 cables and 60 pieces, on a frame of up to 20 m. The weights and limits that it starts with are guesses, so enter your own. A piece whose name is taken gets a number after it, whether it's new, renamed or read from a file. Capitals and extra spaces don't make a name different.
 
 ## How the loads are estimated
 
@@ -38,7 +29,23 @@ The plan is kept in the browser, and Save and Open move it as a file. Weights ar
 - The frame tips if its balance point isn't between the cables. It then has no steady loads, and none are shown.
 - There's no safety factor, nothing for hoisting or wind, and no check of the frame's or the cables' strength.
 
-On more than three cables, a rigid frame's real loads depend on how the cables are adjusted. So the sheet also gives the most that each hook could take if they're uneven, and the page warns when that's over a limit. It also warns if uneven watering could tip the frame or overload a hook, with each piece anywhere from dry to soaked. Where watering changes which cables are slack, it may only be able to say that an overload "can't be ruled out". That errs on the safe side, sometimes by a lot. Both warnings are about the finished frame, and don't rule an order out. Neither covers uneven cables and uneven watering together.
+### “If uneven”
+
+On more than three cables, a rigid frame's real loads depend on how the cables are adjusted. And water in one piece can lift a far hook, so some pieces soaked and others dry can be worse than all soaked. The sheet's "If uneven" covers the two together. It's at least the most that a hook could take with any cable lengths, and each piece anywhere from dry to soaked, while the frame hangs. A figure that's over its hook's limit is marked. That goes by the gram, and not by the rounded figure.
+
+Where every piece lies between the cables, a hook could really take that much. **The figure can be too high when a piece that takes water hangs outside the cables.** It takes each edge of the area between the cables with the watering that's worst for that edge, and no one watering need be the worst for them all. So a hook that could take 14.4 kg may read 16.0, and get a warning that it doesn't need.
+
+### Warnings
+
+Each step, from the bare frame to the last piece, gets a warning for each of these that applies:
+
+1. **It only just balances,** dry or soaked: its balance point is within 5 cm of the edge of the area between the cables. This is said even when a cable is slack too.
+2. **Uneven watering can tip it,** counting the pieces that are tied on so far.
+3. **Uneven cables, uneven watering or both could overload a hook,** going by that step's "If uneven" loads. It names those hooks, and gives the largest of their loads.
+
+The sheet and the Hanging order screen mark those steps, and say what's wrong with each. The finished frame has the second and third warnings on the Design screen and under the sheet's table of hooks, unless its verdict is red, which says more. If the sheet has any warning, it says so beside the verdict, whose color and words don't change. Every mark shows in black and white.
+
+A step is *steady* if it has neither of the first two warnings. An order that's steady at every step between the bare frame and the finished one is preferred. After that comes keeping every cable taut, and then greenery first and lanterns last. With more than ten pieces, the page may settle for an order that isn't steady. A warning never rules an order out.
 
 ## The rules, and what's proved
 
