@@ -60,7 +60,8 @@ test "the page and the sheet warn of what uneven watering could do" {
   enter(tab, "Limit of hook A", "16")
   tab.click(each("Design", "Load sheet"))
   expect tab.texts(css(".caution")) == [
-    "Water the pieces evenly. If some are soaked while others are dry, hook A can be overloaded.",
+    "If the cables or the watering are uneven, hook A could be overloaded, with up to 16.1 kg on "
+      + "A. Have the rigger even out the cables, and water the pieces evenly.",
   ]
 }
 

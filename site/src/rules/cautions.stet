@@ -1,73 +1,64 @@
 // The estimates take the cables to be evenly adjusted, and the foam to be all dry or all soaked.
 // This file asks what could happen when they aren't.
-import ./hinge { is_most_pull, most_pull, tips }
+import ./hinge { tips }
 import ./piece { Foam, Piece }
 import ./rig { Rig, hook_name, is_safe }
 import ./units { Units }
 import ./verdict { in_words }
-import ./watering
+import ./watering { always_hangs, bounds_pull, can_tip, most_pulls }
 
-// There are none for a frame that tips or is overloaded as it is, since its verdict says more.
+// No cable lengths and no watering can tip the frame, or put a hook a gram over its limit.
+spec fn forgives_unevenness(rig: Rig, pieces: [Piece]) -> Bool {
+  always_hangs(rig, pieces)
+    and every hook, cable in rig.cables { bounds_pull(cable.limit, rig, pieces, hook) }
+}
+
+// The warnings about the finished frame. There are none for one that tips or is overloaded as it
+// is, since its verdict says more.
 pub fn cautions_for(rig: Rig, pieces: [Piece], units: Units) -> List<Text> {
-  // Without a warning, no hook could be overloaded by cables of any lengths.
-  claim if result.is_empty() and is_safe(rig, pieces) { forgives_uneven_cables(rig, pieces) }
+  claim if result.is_empty() and is_safe(rig, pieces) { forgives_unevenness(rig, pieces) }
 
   for foam in Foam.all {
     if not rig.overloaded(rig.pulls(pieces, foam) else return []).is_empty() { return [] }
   }
 
-  [uneven_foam(rig, pieces), uneven_cables(rig, pieces, units)].filter_map(it => it)
+  advice = "Have the rigger even out the cables, and water the pieces evenly."
+  [tipping(rig, pieces), overload(rig, pieces, units).map(it => "{it} {advice}")].filter_map(
+    it => it
+  )
 }
 
-// The most that a hook could take, dry or soaked, if the cables' lengths were a little off. Returns
-// none if the frame tips.
-pub fn worst_pull(rig: Rig, pieces: [Piece], hook: Size) -> Int? {
-  require hook < rig.cables.size
-  claim if result is some(grams) { bounds_pull(grams, rig, pieces, hook) }
+// Each hook's "If uneven" load. Returns none if the frame tips, all dry or all soaked.
+pub fn worst_pulls(rig: Rig, pieces: [Piece]) -> List<Int>? {
+  claim if result is some(worst) {
+    worst.size == rig.cables.size
+      and every hook, grams in worst { bounds_pull(grams, rig, pieces, hook) }
+  }
+
   claim if result is none {
     rig.pulls(pieces, :dry) is none or rig.pulls(pieces, :soaked) is none
   }
 
   (dry, soaked, points) = (rig.load(pieces, :dry), rig.load(pieces, :soaked), rig.points())
   if tips(dry, points) or tips(soaked, points) { return none }
-  max(most_pull(dry, points, hook), most_pull(soaked, points, hook))
+  most_pulls(rig, pieces)
 }
 
-pub spec fn bounds_pull(grams: Int, rig: Rig, pieces: [Piece], hook: Int) -> Bool {
-  is_most_pull(grams, rig.load(pieces, :dry), rig.points(), hook)
-    and is_most_pull(grams, rig.load(pieces, :soaked), rig.points(), hook)
+fn tipping(rig: Rig, pieces: [Piece]) -> Text? {
+  if not can_tip(rig, pieces) { return none }
+  "Water the pieces evenly. If some are soaked while others are dry, the frame can tip."
 }
 
-spec fn forgives_uneven_cables(rig: Rig, pieces: [Piece]) -> Bool {
-  every hook, cable in rig.cables { bounds_pull(cable.limit, rig, pieces, hook) }
-}
+fn overload(rig: Rig, pieces: [Piece], units: Units) -> Text? {
+  claim if result is none {
+    every hook, cable in rig.cables { bounds_pull(cable.limit, rig, pieces, hook) }
+  }
 
-fn uneven_cables(rig: Rig, pieces: [Piece], units: Units) -> Text? {
-  claim if result is none and is_safe(rig, pieces) { forgives_uneven_cables(rig, pieces) }
-
-  var worst = List<Int>()
-  for hook in 0..rig.cables.size { worst.push(try worst_pull(rig, pieces, hook)) }
+  worst = most_pulls(rig, pieces)
   hooks = rig.overloaded(worst)
   heaviest = try hooks.min_by(hook => -worst[hook])
-  "Have the rigger even out the cables. If their lengths are off, {names_of(hooks)} could be "
-    + "overloaded, with up to {units.weight_text(worst[heaviest])} on {hook_name(heaviest)}."
-}
-
-fn uneven_foam(rig: Rig, pieces: [Piece]) -> Text? {
-  advice = "Water the pieces evenly. If some are soaked while others are dry,"
-  heaviest = watering.heaviest_pulls(rig, pieces) else return "{advice} the frame can tip."
-  hooks = rig.overloaded(heaviest)
-
-  // A hook's heaviest load may come from a mix that wasn't tried, or a piece that's partly soaked.
-  doubtful = rig.overloaded(watering.ceilings(rig, pieces)).filter(it => not hooks.has(it))
-  if hooks.is_empty() and doubtful.is_empty() { return none }
-
-  found = "{advice} {names_of(hooks)} can be overloaded."
-  doubt = "Watering changes which cables are slack, so an overload of {names_of(doubtful)} "
-    + "can't be ruled out."
-
-  if doubtful.is_empty() { return found }
-  if hooks.is_empty() { "Water the pieces evenly. {doubt}" } else { "{found} {doubt}" }
+  "If the cables or the watering are uneven, {names_of(hooks)} could be overloaded, with up to "
+    + "{units.weight_text(worst[heaviest])} on {hook_name(heaviest)}."
 }
 
 fn names_of(hooks: [Int]) -> Text {

@@ -1,26 +1,28 @@
 import random { Rng }
 import ./balance { pulls_under }
-import ./examples { any_plan, tight_plan }
+import ./examples { any_plan, on_pole, on_rectangle, tight_plan }
 import ./frame { Shape }
-import ./geometry { Point }
+import ./geometry { Point, encloses }
 import ./load { Load }
 import ./plan { Plan }
 import ./rig { Cable }
 import ./samples { Sample }
+import ./support { area_between }
 
 test "on four cables, a diagonal pair could be left with everything" {
   rig = Sample.blank.plan().rig
-  expect worst_pull(rig, [], each(0..4)) == 4000
+  expect worst_pulls(rig, []) == List.filled(4, 4000)
   expect cautions_for(rig, [], :metric) == []
   expect cautions_for(Rig { ..rig, frame_grams: 50_000 }, [], :metric)[0]
     .contains("up to 25.0 kg on A")
 }
 
 test "three cables share a load in only one way" {
-  Plan { rig, pieces, .. } = Sample.chandelier.plan()
+  Plan { rig, pieces: thirsty, .. } = Sample.chandelier.plan()
+  pieces = thirsty.map(it => Piece { ..it, dry: it.soaked })
   hook = each(0..3)
   estimate = (rig.pulls(pieces, :soaked) else panic("it hangs"))[hook]
-  expect worst_pull(rig, pieces, hook) is some(worst) and (worst - estimate).abs() <= 1
+  expect worst_pulls(rig, pieces) is some(worst) and (worst[hook] - estimate).abs() <= 1
 }
 
 // A slow model. On uneven cables a rigid frame hangs from three of them or fewer, as a table stands
@@ -38,24 +40,48 @@ fn most_on_any_three(load: Load, points: [Point], hook: Size) -> Int? {
   found.max()
 }
 
-// It's proved that no hook could take more. This shows that one could really take that much.
+// It's proved that no hook could take more. This shows that one could really take that much, so
+// long as the water is all between the cables.
 test "the worst pull is that of the worst three cables, out of up to twelve" (seed: u32) {
   var rng = random.new(seed)
-  Plan { rig, pieces, .. } = any_plan(edit rng, each(1 + Int(seed % 11), 12), rng.below(8))
+  var plan = any_plan(edit rng, each(1 + Int(seed % 11), 12), rng.below(8))
+  (rig, area) = (plan.rig, area_between(plan.rig.points()))
+  for edit piece in plan.pieces {
+    if not (area.has(piece.at) or encloses(area, piece.at)) { piece.soaked = piece.dry }
+  }
+
+  (pieces, worst) = (plan.pieces, worst_pulls(rig, plan.pieces))
   for hook in 0..rig.cables.size {
     most = Foam.all.filter_map(it => most_on_any_three(rig.load(pieces, it), rig.points(), hook))
-    expect worst_pull(rig, pieces, hook) == if most.size == 2 { most.max() } else { none }
+    expect worst.map(it => it[hook]) == if most.size == 2 { most.max() } else { none }
   }
+}
+
+// About B, the frame, the roses and the lantern turn it by 1055 kg·cm. The dry hydrangea takes off
+// 180, and A is 120 cm away.
+test "a hook's worst pull has the pieces that lift it dry, and the rest soaked" {
+  Plan { rig, pieces, .. } = on_pole([(:roses, 180), (:hydrangea, 330), (:lantern, 130)])
+  expect worst_pulls(rig, pieces) == some([7291, 17_208])
+}
+
+test "uneven cables and uneven watering together can overload a hook, where neither could alone" {
+  Plan { rig, pieces, .. } = on_rectangle(15_000, [(:hydrangea, 300, 200), (:hydrangea, 0, 100)])
+  worst = worst_pulls(rig, pieces) else panic("it hangs")
+  expect worst[2] == 16_000 and worst[3] >= 14_400
+  expect cautions_for(rig, pieces, :metric) == [
+    "If the cables or the watering are uneven, hooks C and D could be overloaded, with up to "
+      + "16.0 kg on C. Have the rigger even out the cables, and water the pieces evenly.",
+  ]
 }
 
 test "of twelve cables around a hoop, one could take half, and one in the middle all" {
   var rig = Rig { ..Sample.blank.plan().rig, shape: :hoop(2000, 2000) }
   rig.cables = rig.shape.spaced_points(12).map(at => Cable { at, limit: 4000 })
-  expect worst_pull(rig, [], each(0..12)) == 4000 and cautions_for(rig, [], :metric) == []
+  expect worst_pulls(rig, []) == List.filled(12, 4000) and cautions_for(rig, [], :metric) == []
 
   rig.cables[4].at = Point(0, 0)
   expect cautions_for(rig, [], :metric)[0]
-    .ends_with("hook E could be overloaded, with up to 8.0 kg on E.")
+    .contains("hook E could be overloaded, with up to 8.0 kg on E.")
 }
 
 // Roses hang past each cable. If that is by a meter, and just one is soaked, its hook takes 13 kg.
@@ -67,7 +93,8 @@ fn seesaw_cautions(overhang: Int, limit: Int) -> List<Text> {
 
 test "watering one end of a seesaw can overload a hook, or tip it" {
   expect seesaw_cautions(1000, 13_000) == []
-  expect seesaw_cautions(1000, 12_999)[0].ends_with("hooks A and B can be overloaded.")
+  expect seesaw_cautions(1000, 12_999)[0]
+    .contains("hooks A and B could be overloaded, with up to 13.0 kg")
   expect seesaw_cautions(2000, 99_000)[0].ends_with("the frame can tip.")
 }
 
@@ -82,16 +109,12 @@ test "a hook that's slack once all is soaked can be overloaded by watering besid
   var rig = Sample.blank.plan().rig
   for edit cable in rig.cables { cable.limit = 900_000 }
 
-  rig.cables[3].limit = 9500 - 250 * count
-  expect uneven_foam(rig, pieces)
-    == "Water the pieces evenly. Watering changes which cables are slack, so an overload of hook D "
-      + "can't be ruled out."
-  rig.cables[3].limit -= 1
-  expect cautions_for(rig, pieces, :metric)[0].ends_with("are dry, hook D can be overloaded.")
-
   // About the edge from A to B, only the fern and half of the frame could hang on D.
+  rig.cables[3].limit = each(9500 - 250 * count - 1, 9500 - 250 * count, 13_999)
+  expect cautions_for(rig, pieces, :metric)[0]
+    .contains("hook D could be overloaded, with up to 14.0 kg on D.")
   rig.cables[3].limit = 14_000
-  expect uneven_foam(rig, pieces) is none
+  expect cautions_for(rig, pieces, :metric) == []
 }
 
 test "watering can tip a hoop that hangs from two cables, or from one" {
@@ -103,7 +126,7 @@ test "watering can tip a hoop that hangs from two cables, or from one" {
 }
 
 // A holds 33.1 kg once all is soaked, and 39.75 kg if only the first five pieces are.
-test "a mix of nine pieces that overloads a hook gets a warning, though the search misses it" {
+test "a mix of nine pieces that overloads a hook gets a warning" {
   cables = Shape.rectangle(2000, 1000).corners().map(at => Cable { at, limit: 90_000 })
   var rig = Rig { ..Sample.blank.plan().rig, cables }
   rig.cables[0].limit = 37_000
@@ -116,7 +139,7 @@ test "a mix of nine pieces that overloads a hook gets a warning, though the sear
   rest = List.filled(3, Piece(:roses, Point(500, 0))) + [Piece(:roses, Point(1500, 1000))]
   expect rig.pulls(watered + rest.map(it => Piece { ..it, soaked: it.dry }), :soaked)?.first()
     == 39_750
-  expect uneven_foam(rig, watered + rest) is some(warning) and warning.contains("hook A")
+  expect cautions_for(rig, watered + rest, :metric).any(it => it.contains("hook A"))
 }
 
 // The most that a hook is seen to take, as one piece at a time is given more or less water.
@@ -142,14 +165,16 @@ test "if any amounts of water would overload a hook or tip the frame, there's a 
   for edit cable in plan.rig.cables { cable.limit = 5_000_000 }
   hook = rng.below(plan.rig.cables.size)
 
-  // The warning goes by rounded loads, as this does, so the two can be a gram apart.
+  // These loads are rounded, and so is the warning's, so the two can be a gram apart.
   most = heaviest_by_trial(plan.rig, plan.pieces, hook, edit rng)
   if most is some(grams) {
     if grams <= 2 { return }
     plan.rig.cables[hook].limit = grams - 2
   }
 
-  warning = uneven_foam(plan.rig, plan.pieces) else ""
-  expect warning.ends_with("the frame can tip.")
-    or (most is not none and warning.contains("hook {hook_name(hook)} "))
+  expect if most is none {
+    tipping(plan.rig, plan.pieces) is not none
+  } else {
+    overload(plan.rig, plan.pieces, :metric) is some(it) and it.contains("hook {hook_name(hook)} ")
+  }
 }

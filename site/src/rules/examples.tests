@@ -1,9 +1,9 @@
-// Plans for generated tests. Values that Stet generates lean toward the small, and a frame made of
-// those nearly always tips, so these come from a seed.
+// Plans for the tests. Values that Stet generates lean toward the small, and a frame made of those
+// nearly always tips, so the generated ones come from a seed.
 import random { Rng }
 import ./frame { Shape }
 import ./geometry { Point }
-import ./piece { Foam, Kind, Piece }
+import ./piece { Foam, Grams, Kind, Piece }
 import ./plan { Plan }
 import ./rig { Cable, Rig }
 
@@ -17,6 +17,31 @@ const shapes: List<Shape> = [
     Point(0, 3000),
   ]),
 ]
+
+// Where a place that's measured in centimeters from a frame's left and top is.
+fn place(shape: Shape, left: Int, top: Int) -> Point {
+  shape.bounds().at(0.0, 0.0).shifted(left * 10, top * 10)
+}
+
+fn dressed(rig: Rig, layout: [(Kind, Int, Int)]) -> Plan {
+  var plan = Plan { title: "", rig, pieces: [] }
+  for (kind, left, top) in layout { _ = plan.put(:new_piece(kind), place(rig.shape, left, top)) }
+  plan
+}
+
+// A pole of 360 cm and 4 kg, with cables at 120 and 240 cm and limits of 30 kg.
+pub fn on_pole(layout: [(Kind, Int)]) -> Plan {
+  shape = Shape.pole(3600)
+  cables = [120, 240].map(left => Cable { at: place(shape, left, 0), limit: 30_000 })
+  dressed(Rig { shape, frame_grams: 4000, cables }, layout.map(((kind, left)) => (kind, left, 0)))
+}
+
+// A rectangle of 300 by 200 cm and 12 kg, whose cables are the corners of a meter in its middle.
+pub fn on_rectangle(limit: Grams, layout: [(Kind, Int, Int)]) -> Plan {
+  shape = Shape.rectangle(3000, 2000)
+  cables = Shape.rectangle(1000, 1000).corners().map(at => Cable { at, limit })
+  dressed(Rig { shape, frame_grams: 12_000, cables }, layout)
+}
 
 // Half of the plans keep to a coarse grid, on which things coincide and line up.
 fn place_on(shape: Shape, is_coarse: Bool, edit rng: Rng) -> Point {

@@ -21,13 +21,13 @@ type Step = Int where -2 * reach <= it <= 2 * reach
 type Offset = Int where -4 * reach * reach <= it <= 4 * reach * reach
 
 // A line, whose front faces in the direction of `right` and `down`.
-type Hinge { right: Step, down: Step, offset: Offset }
+pub type Hinge { right: Step, down: Step, offset: Offset }
 
 // How far a point is in front of the line, times the length of its direction.
-fn Hinge.arm(self, point: Point) -> Int { @right * point.x + @down * point.y + @offset }
+pub fn Hinge.arm(self, point: Point) -> Int { @right * point.x + @down * point.y + @offset }
 
 // The sum of each weight times its arm.
-fn Hinge.turning(self, load: Load) -> Int {
+pub fn Hinge.turning(self, load: Load) -> Int {
   @right * load.moment_x + @down * load.moment_y + @offset * load.grams
 }
 
@@ -55,46 +55,9 @@ pub spec fn is_most_pull(grams: Int, load: Load, points: [Point], hook: Int) -> 
   }
 }
 
-// At worst one cable does all the turning about a line, and the line that asks least of it is what
-// limits it.
-pub fn most_pull(load: Load, points: [Point], hook: Size) -> Int {
-  require hook < points.size
-  claim is_most_pull(result, load, points, hook)
-
-  var most = load.grams
-  for hinge in hinges_around(points) {
-    // The whole weight is a limit, and each line gives another.
-    invariant is_most_pull(most, load, points, hook)
-
-    arm = hinge.arm(points[hook])
-    if arm == 0 { continue }
-    pull = hinge.turning(load).floor_div(arm)
-    proof lever_limits_pull(pull, points, load, hinge, hook)
-    most = min(most, pull)
-  }
-
-  most
-}
-
-// The same limit, if any part of each of `extras` may be added to the load. About each line, the
-// worst is to add just those that are in front of it.
-pub fn most_pull_with_any(load: Load, extras: [Load], points: [Point], hook: Size) -> Int {
-  require hook < points.size
-
-  var most = load.grams + extras.sum(it => it.grams)
-  for hinge in hinges_around(points) {
-    arm = hinge.arm(points[hook])
-    if arm == 0 { continue }
-    turning = hinge.turning(load) + extras.sum(it => max(hinge.turning(it), 0))
-    most = min(most, turning.floor_div(arm))
-  }
-
-  most
-}
-
 // The lines along the edges of the area between the cables. If that area is only a line or a point,
 // those across the edges and along the plan's axes close it off.
-fn hinges_around(points: [Point]) -> List<Hinge> {
+pub fn hinges_around(points: [Point]) -> List<Hinge> {
   require not points.is_empty()
   claim every hinge in result {
     every point in points { hinge.arm(point) >= 0 }
@@ -122,7 +85,7 @@ spec fn exact_turning(hinge: Hinge, load: Load) -> Int {
   hinge.right * load.moment_x + hinge.down * load.moment_y + hinge.offset * load.grams
 }
 
-proof fn lever_limits_pull(pull: Int, points: [Point], load: Load, hinge: Hinge, hook: Int) {
+pub proof fn lever_limits_pull(pull: Int, points: [Point], load: Load, hinge: Hinge, hook: Int) {
   spec turning = exact_turning(hinge, load)
 
   require 0 <= hook < points.size and every point in points { hinge.arm(point) >= 0 }

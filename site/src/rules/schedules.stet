@@ -1,5 +1,5 @@
 // The tables of the load sheet, as text.
-import ./cautions { worst_pull }
+import ./cautions { worst_pulls }
 import ./geometry { Point }
 import ./piece { Piece }
 import ./reading { HookLoad, Reading, Strain }
@@ -11,6 +11,7 @@ pub data Schedule { headings: List<Text>, rows: List<List<Text>> }
 
 pub fn hook_schedule(rig: Rig, pieces: [Piece], units: Units) -> Schedule {
   (dry, soaked) = (Reading(rig, pieces, :dry, units), Reading(rig, pieces, :soaked, units))
+  worst = worst_pulls(rig, pieces)
   var rows = List<List<Text>>()
   for hook, cable in rig.cables {
     (left, top) = place_of(cable.at, rig, units)
@@ -22,7 +23,7 @@ pub fn hook_schedule(rig: Rig, pieces: [Piece], units: Units) -> Schedule {
       "{units.from_grams(cable.limit)}",
       dry.figure(hook),
       soaked.figure(hook),
-      worst_figure(worst_pull(rig, pieces, hook), [dry.hook(hook), soaked.hook(hook)], units),
+      worst_figure(worst.map(it => it[hook]), [dry.hook(hook), soaked.hook(hook)], units),
     ])
   }
 

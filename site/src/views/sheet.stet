@@ -105,7 +105,7 @@ view Hooks(plan: Plan) {
     <h3>"Estimated load on each hook"</h3>
     <ScheduleTable label="Hooks" schedule={hook_schedule(plan.rig, plan.pieces, studio.units)}/>
     <p>
-      "“If uneven” is the most that a hook could take if the cables' lengths left some of them slack, with every piece tied on and the foam all dry or all soaked."
+      "“If uneven” is the most that a hook could take with uneven cables and uneven watering together: with any cable lengths, and every piece tied on and anywhere from dry to soaked. It can be too high if a piece hangs outside the cables."
     </p>
     <CautionList/>
   </section>
