@@ -1,6 +1,7 @@
 import test_tabs { BrowserTab, css, open_tab, role }
 import ./app
 import ./helpers { enter, open_plan, rows_of }
+import ./rules/examples { on_rectangle }
 import ./rules/geometry { Point }
 import ./rules/piece { Piece }
 import ./rules/samples { Sample }
@@ -115,4 +116,19 @@ test "the plan on the sheet has each piece's picture and number where its row sa
   picture = css("figure use[transform^='translate({x} {y})']")
   expect tab.attribute(picture, "href") == "#flower-fern"
   expect tab.count(css("figure use")) == 13 and tab.count(css(".piece-number")) == 13
+}
+
+fn marked_cells(tab: BrowserTab, section: Str) -> List<Text> {
+  tab.texts(css("#{section} tbody tr > :has(.warning-mark)"))
+}
+
+test "a figure for uneven cables and watering is marked once it's over its limit" {
+  tab = open_plan(on_rectangle(15_000, [(:hydrangea, 300, 200), (:hydrangea, 0, 100)]))
+  enter(tab, "Limit of hook D", "16")
+  tab.click("Load sheet")
+  expect rows_of(tab, "hooks")[..4].map(it => it[7]) == ["8.0", "8.0", "16.0", "16.0"]
+  expect marked_cells(tab, "hooks") == ["16.0"]
+  expect tab.count(css("#hooks tr:nth-child(3) .warning-mark")) == 1
+  expect tab.has_text(css("#hooks .caution"), "hook C could be overloaded, with up to 16.0 kg on C")
+  expect tab.has_text(css("#hooks"), "with uneven cables and uneven watering together")
 }

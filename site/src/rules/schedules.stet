@@ -6,8 +6,9 @@ import ./reading { HookLoad, Reading, Strain }
 import ./rig { Rig, hook_name }
 import ./units { Units, tenths_text }
 
-// The first two columns are words, and the rest are figures.
-pub data Schedule { headings: List<Text>, rows: List<List<Text>> }
+// The first two columns are words, and the rest are figures. `marks` has the row and the column of
+// each cell that gets a warning sign.
+pub data Schedule { headings: List<Text>, rows: List<List<Text>>, marks: List<(Int, Int)> = [] }
 
 pub fn hook_schedule(rig: Rig, pieces: [Piece], units: Units) -> Schedule {
   (dry, soaked) = (Reading(rig, pieces, :dry, units), Reading(rig, pieces, :soaked, units))
@@ -37,10 +38,12 @@ pub fn hook_schedule(rig: Rig, pieces: [Piece], units: Units) -> Schedule {
     tenths_text(soaked.total_tenths),
     "",
   ])
-  Schedule {
-    headings: ["Hook", "Status", "From left", "From top", "Limit", "Dry", "Soaked", "If uneven"],
-    rows,
-  }
+
+  headings: List<Text> = [
+    "Hook", "Status", "From left", "From top", "Limit", "Dry", "Soaked", "If uneven",
+  ]
+  over = if worst is some(pulls) { rig.overloaded(pulls) } else { [] }
+  Schedule { headings, rows, marks: over.map(hook => (hook, headings.size - 1)) }
 }
 
 fn status_of(hook: Int, dry: Reading, soaked: Reading) -> Str {

@@ -35,7 +35,7 @@ fn expect_loads(figures: [Str], rig: Rig, tied: [Piece], foam: Foam, units: Unit
 test "each step has its piece, and each hook's load dry and soaked" (seed: u32, units: Units) {
   var rng = random.new(seed)
   Plan { rig, pieces, .. } = any_plan(edit rng, 1 + rng.below(12), rng.below(10))
-  Schedule { headings, rows } = step_schedule(rig, pieces, units)
+  Schedule { headings, rows, .. } = step_schedule(rig, pieces, units)
   expect headings[2..].join("") == "ABCDEFGHIJKL"[..rig.cables.size]
   expect rows.map(it => it[0]) == List.filled_by(pieces.size + 1, step => "{step}")
   expect rows[1..].map(it => it[1]) == pieces.map(it => it.name)
@@ -52,12 +52,13 @@ test "each hook has its limit, its loads, its status and its worst pull" (seed: 
   var plan = any_plan(edit rng, 1 + rng.below(12), rng.below(10))
   for edit cable in plan.rig.cables { cable.limit = 1 + rng.below(15_000) }
   Plan { rig, pieces, .. } = plan
-  rows = hook_schedule(rig, pieces, units).rows[..rig.cables.size]
+  schedule = hook_schedule(rig, pieces, units)
+  rows = schedule.rows[..rig.cables.size]
   expect_loads(rows.map(it => it[5]), rig, pieces, :dry, units)
   expect_loads(rows.map(it => it[6]), rig, pieces, :soaked, units)
 
   (some(dry), some(soaked)) = (rig.pulls(pieces, :dry), rig.pulls(pieces, :soaked)) else {
-    expect rows.all(it => it[1] == "Frame tips" and it[7] == "tips")
+    expect rows.all(it => it[1] == "Frame tips" and it[7] == "tips") and schedule.marks == []
     return
   }
 
@@ -68,6 +69,7 @@ test "each hook has its limit, its loads, its status and its worst pull" (seed: 
       == expected_status(most > limit, min(dry[hook], soaked[hook]) == 0, most * 10 >= limit * 9)
     expect worst_pulls(rig, pieces) is some(worst)
       and is_near(row[7], worst[hook], units, within: 0.11)
+      and schedule.marks.has((hook, 7)) == (worst[hook] > limit)
     expect row[5..7].all(it => it == "slack" or number(it) <= number(row[7]))
   }
 }

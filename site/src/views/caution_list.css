@@ -11,3 +11,6 @@
 }
 
 .caution :global(svg) { flex: none; margin-top: 0.1rem; color: var(--near) }
+
+.warning-mark { display: inline-flex; flex: none; margin-inline: 0.2em; vertical-align: -0.2em }
+.warning-mark :global(svg) { width: 1.15em; height: 1.15em; stroke-width: 2.5 }

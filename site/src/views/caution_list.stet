@@ -10,3 +10,10 @@ pub view CautionList() {
     <p class="caution"><Icon name={icons.info}/>{caution}</p>
   }
 }
+
+// It's a shape drawn in the text's color, so that it shows in black and white.
+pub view Mark() {
+  <span class="warning-mark" role="img" aria-label="Warning">
+    <Icon name={icons.triangle_alert}/>
+  </span>
+}

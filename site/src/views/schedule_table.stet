@@ -1,6 +1,7 @@
 import fields
 import extra/data_table { Query }
 import ../rules/schedules { Schedule }
+import ./caution_list { Mark }
 
 data Line { number: Int }
 pub Line is fields.Fields
@@ -20,6 +21,7 @@ pub view ScheduleTable(label: Str, schedule: Schedule) {
     view cell(line, heading) {
       row = schedule.rows.get(line.number) else return
       column = schedule.headings.find(heading) else return
+      if schedule.marks.has((line.number, column)) { <Mark/> }
       {row[column]}
     }
   </data_table.Table>

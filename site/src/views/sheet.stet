@@ -9,7 +9,7 @@ import ../rules/schedules { hook_schedule, piece_schedule, step_schedule }
 import ../rules/verdict { Verdict }
 import ../state/studio
 import ./banner { Banner }
-import ./caution_list { CautionList }
+import ./caution_list { CautionList, Mark }
 import ./schedule_table { ScheduleTable }
 
 pub view Sheet() {
@@ -105,7 +105,8 @@ view Hooks(plan: Plan) {
     <h3>"Estimated load on each hook"</h3>
     <ScheduleTable label="Hooks" schedule={hook_schedule(plan.rig, plan.pieces, studio.units)}/>
     <p>
-      "“If uneven” is the most that a hook could take with uneven cables and uneven watering together: with any cable lengths, and every piece tied on and anywhere from dry to soaked. It can be too high if a piece hangs outside the cables."
+      "“If uneven” is the most that a hook could take with uneven cables and uneven watering together: with any cable lengths, and every piece tied on and anywhere from dry to soaked. It can be too high if a piece hangs outside the cables. A figure that's over its hook's limit is marked"
+      <Mark/>"."
     </p>
     <CautionList/>
   </section>
