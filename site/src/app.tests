@@ -58,11 +58,12 @@ test "the page and the sheet warn of what uneven watering could do" {
   start(tab, "Head table branch")
   expect tab.count(css(".caution")) == 0
   enter(tab, "Limit of hook A", "16")
-  tab.click(each("Design", "Load sheet"))
-  expect tab.texts(css(".caution")) == [
-    "If the cables or the watering are uneven, hook A could be overloaded, with up to 16.1 kg on "
-      + "A. Have the rigger even out the cables, and water the pieces evenly.",
-  ]
+  warning = "If the cables or the watering are uneven, hook A could be overloaded, with up to "
+    + "16.1 kg on A."
+  caution = "{warning} Have the rigger even out the cables, and water the pieces evenly."
+  expect tab.texts(css(".caution")) == [caution]
+  tab.click("Load sheet")
+  expect tab.texts(css(".caution")) == [caution, "Step 5: {warning}"]
 }
 
 test "Rebalance moves a piece to relieve a hook, or says that it can't" {

@@ -1,7 +1,7 @@
 import test_tabs { BrowserTab, css, open_tab, role }
 import ./app
 import ./helpers { enter, open_plan, rows_of }
-import ./rules/examples { on_rectangle }
+import ./rules/examples { on_pole, on_rectangle }
 import ./rules/geometry { Point }
 import ./rules/piece { Piece }
 import ./rules/samples { Sample }
@@ -131,4 +131,79 @@ test "a figure for uneven cables and watering is marked once it's over its limit
   expect tab.count(css("#hooks tr:nth-child(3) .warning-mark")) == 1
   expect tab.has_text(css("#hooks .caution"), "hook C could be overloaded, with up to 16.0 kg on C")
   expect tab.has_text(css("#hooks"), "with uneven cables and uneven watering together")
+}
+
+fn expect_all_clear(tab: BrowserTab, notices: [Text]) {
+  expect tab.texts(css(".tone-success strong"))
+    == ["Every hook is within its limit, dry and soaked"]
+  expect tab.texts(css(".banner .notice")) == notices
+}
+
+test "a step that only just balances is marked and explained, though a cable is slack too" {
+  var plan = on_pole([(:lantern, 0), (:lantern, 360)])
+  for edit piece in plan.pieces { piece = Piece { ..piece, dry: 2000, soaked: 2000 } }
+  tab = open_plan(plan)
+  tab.click("Load sheet")
+  expect row(tab, "steps", 2) == "1 | Lantern | 6.0 / 6.0 | slack / slack"
+  expect marked_cells(tab, "steps") == ["1"]
+  expect tab.texts(css(".caution"))
+    == ["Step 1: The frame only just balances, so a touch could tip it."]
+  expect_all_clear(tab, ["See the warnings below, about step 1."])
+  tab.set_printing(true)
+  expect tab.is_visible(css("#steps tbody .warning-mark")) and tab.is_visible(css(".notice"))
+}
+
+test "the only order is proposed, though uneven watering can tip one of its steps" {
+  tab = open_plan(on_pole([(:hydrangea, 30), (:peonies, 230), (:roses, 310)]))
+  tab.click("Load sheet")
+  expect rows_of(tab, "steps")[1..].map(it => it[1]) == ["Peony ball", "Hydrangea", "Rose cloud"]
+  expect marked_cells(tab, "steps") == ["2"]
+  expect tab.texts(css(".caution")) == [
+    "Step 2: Water the pieces evenly. If some are soaked while others are dry, the frame can tip.",
+  ]
+}
+
+test "a step can overload a hook on uneven cables, though the finished frame can't" {
+  var plan = on_rectangle(10_000, [(:lantern, 50, 0), (:lantern, 250, 200)])
+  for edit piece in plan.pieces { piece = Piece { ..piece, dry: 3000, soaked: 3000 } }
+  tab = open_plan(plan)
+  tab.click("Load sheet")
+  expect rows_of(tab, "steps")[1][1] == "Lantern" and marked_cells(tab, "steps") == ["1"]
+  expect tab.texts(css(".caution")) == [
+    "Step 1: If the cables or the watering are uneven, hook A could be overloaded, with up to "
+      + "10.5 kg on A.",
+  ]
+
+  expect rows_of(tab, "hooks")[..4].all(it => it[7] == "9.0") and marked_cells(tab, "hooks") == []
+}
+
+// A corner could be left with all that its side holds, across or down, whichever is less.
+test "the sample's steps are warned of just when its table of pieces says that they should be" {
+  tab = open_tab("/")
+  tab.click("Load sheet")
+  var total = 8.0, right = 4.0, bottom = 4.0, expected = List<Text>()
+  for piece in rows_of(tab, "pieces")[1..] {
+    total += number(piece[5])
+    right += number(piece[5]) * number(piece[2]) / 300.0
+    bottom += number(piece[5]) * number(piece[3]) / 200.0
+    most = min(max(right, total - right), max(bottom, total - bottom))
+    if most > 20.0 {
+      expected.push(piece[0])
+      note = tab.texts(css("#steps .caution"))[expected.size - 1]
+      expect note.starts_with("Step {piece[0]}: ") and note.contains("up to {most.to_fixed(1)} kg")
+    }
+  }
+
+  expect marked_cells(tab, "steps") == expected
+}
+
+test "word of the sample's warnings is beside its verdict, until its limits are raised" {
+  tab = open_tab("/")
+  tab.click("Load sheet")
+  expect_all_clear(tab, ["See the warnings below, about the finished frame and steps 8 to 13."])
+  tab.click("Design")
+  for hook in ["A", "B", "C", "D"] { enter(tab, "Limit of hook {hook}", "31") }
+  tab.click("Load sheet")
+  expect_all_clear(tab, [])
+  expect tab.count(css(".caution, tbody .warning-mark")) == 0
 }

@@ -3,6 +3,7 @@
 import ./hinge { tips }
 import ./piece { Foam, Piece }
 import ./rig { Rig, hook_name, is_safe }
+import ./steadiness { only_just_balances }
 import ./units { Units }
 import ./verdict { in_words }
 import ./watering { always_hangs, bounds_pull, can_tip, most_pulls }
@@ -28,6 +29,26 @@ pub fn cautions_for(rig: Rig, pieces: [Piece], units: Units) -> List<Text> {
   )
 }
 
+// The warnings at each step of an order, from the bare frame to the last piece.
+pub fn step_warnings(rig: Rig, order: [Piece], units: Units) -> List<List<Text>> {
+  claim result.size == order.size + 1
+  claim every step, warnings in result {
+    if warnings.is_empty() {
+      forgives_unevenness(rig, order[..step]) and not only_just_balances(rig, order[..step])
+    }
+  }
+
+  List.filled_by(order.size + 1, step => warnings_at(rig, order[..step], units))
+}
+
+fn warnings_at(rig: Rig, tied: [Piece], units: Units) -> List<Text> {
+  claim if result.is_empty() {
+    forgives_unevenness(rig, tied) and not only_just_balances(rig, tied)
+  }
+
+  [balance(rig, tied), tipping(rig, tied), overload(rig, tied, units)].filter_map(it => it)
+}
+
 // Each hook's "If uneven" load. Returns none if the frame tips, all dry or all soaked.
 pub fn worst_pulls(rig: Rig, pieces: [Piece]) -> List<Int>? {
   claim if result is some(worst) {
@@ -42,6 +63,11 @@ pub fn worst_pulls(rig: Rig, pieces: [Piece]) -> List<Int>? {
   (dry, soaked, points) = (rig.load(pieces, :dry), rig.load(pieces, :soaked), rig.points())
   if tips(dry, points) or tips(soaked, points) { return none }
   most_pulls(rig, pieces)
+}
+
+fn balance(rig: Rig, pieces: [Piece]) -> Text? {
+  if not only_just_balances(rig, pieces) { return none }
+  "The frame only just balances, so a touch could tip it."
 }
 
 fn tipping(rig: Rig, pieces: [Piece]) -> Text? {

@@ -178,3 +178,42 @@ test "if any amounts of water would overload a hook or tip the frame, there's a 
     overload(plan.rig, plan.pieces, :metric) is some(it) and it.contains("hook {hook_name(hook)} ")
   }
 }
+
+const touchy = "The frame only just balances, so a touch could tip it."
+const tippy = "Water the pieces evenly. If some are soaked while others are dry, the frame can tip."
+
+fn warnings_in_turn(plan: Plan) -> List<List<Text>> {
+  step_warnings(plan.rig, plan.pieces, :metric)
+}
+
+// With 6 kg in the middle, the pole balances 0.6 of the way to a 15 kg piece.
+test "a step only just balances within 5 cm of a cable, whether that's dry or soaked" {
+  var plan = on_pole([(:roses, 180), (:roses, 180)])
+  plan.pieces[0] = Piece { ..plan.pieces[0], dry: 6000, soaked: 6000 }
+  plan.pieces[1] = Piece { ..plan.pieces[1], at: Point(916, 0), soaked: 15_000 }
+  expect warnings_in_turn(plan) == [[], [], []]
+  plan.pieces[1].at = Point(918, 0)
+  expect warnings_in_turn(plan) == [[], [], [touchy]]
+
+  // The dry roses are too little ballast for the lantern.
+  plan = on_pole([(:roses, 180), (:lantern, 360)])
+  plan.pieces[1] = Piece { ..plan.pieces[1], dry: 3400, soaked: 3400 }
+  expect warnings_in_turn(plan) == [[], [], [touchy]]
+}
+
+test "a step's watering counts only the pieces that are tied on so far" {
+  plan = on_pole([(:peonies, 230), (:hydrangea, 30), (:roses, 310)])
+  expect warnings_in_turn(plan) == [[], [], [tippy], []]
+}
+
+// About A, the frame and the soaked pieces turn it by 2190 kg·cm, and B is 120 cm away.
+test "one step can have all three warnings" {
+  var plan = on_pole([(:peonies, 180), (:hydrangea, 360)])
+  plan.pieces[0] = Piece { ..plan.pieces[0], soaked: 8500 }
+  plan.rig.cables[1].limit = 18_000
+  expect warnings_in_turn(plan)[2] == [
+    touchy,
+    tippy,
+    "If the cables or the watering are uneven, hook B could be overloaded, with up to 18.3 kg on B.",
+  ]
+}

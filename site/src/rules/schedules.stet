@@ -5,6 +5,7 @@ import ./piece { Piece }
 import ./reading { HookLoad, Reading, Strain }
 import ./rig { Rig, hook_name }
 import ./units { Units, tenths_text }
+import ./verdict { in_words }
 
 // The first two columns are words, and the rest are figures. `marks` has the row and the column of
 // each cell that gets a warning sign.
@@ -73,7 +74,12 @@ pub fn piece_schedule(rig: Rig, pieces: [Piece], units: Units) -> Schedule {
   Schedule { headings: ["No.", "Piece", "From left", "From top", "Dry", "Soaked"], rows }
 }
 
-pub fn step_schedule(rig: Rig, order: [Piece], units: Units) -> Schedule {
+pub fn step_schedule(
+  rig: Rig,
+  order: [Piece],
+  units: Units,
+  warnings: [List<Text>] = [],
+) -> Schedule {
   rows = List.filled_by(order.size + 1, step => {
     tied = order[..step]
     (dry, soaked) = (Reading(rig, tied, :dry, units), Reading(rig, tied, :soaked, units))
@@ -82,8 +88,55 @@ pub fn step_schedule(rig: Rig, order: [Piece], units: Units) -> Schedule {
   })
 
   headings: List<Text> = ["Step", "Piece"]
-  Schedule { headings: headings + List.filled_by(rig.cables.size, hook_name), rows }
+  Schedule {
+    headings: headings + List.filled_by(rig.cables.size, hook_name),
+    rows,
+    marks: warned_steps(warnings).map(step => (step, 0)),
+  }
 }
+
+fn warned_steps(warnings: [List<Text>]) -> List<Int> {
+  List.filled_by(warnings.size, step => step).filter(step => not warnings[step].is_empty())
+}
+
+// What's wrong with the marked steps. Those with the same trouble share a sentence.
+pub fn step_notes(warnings: [List<Text>]) -> List<Text> {
+  var steps_with = Map<Text, List<Int>>()
+  for step, troubles in warnings {
+    for trouble in troubles { steps_with.get_or_insert(trouble, []).push(step) }
+  }
+
+  steps_with.map((trouble, steps) => "{steps_in_words("Step", steps)}: {trouble}")
+}
+
+// What's said beside the verdict. Returns none if the sheet has no warnings.
+pub fn warning_notice(cautions: [Text], warnings: [List<Text>]) -> Text? {
+  claim (result is none) == (cautions.is_empty() and every step in warnings { step.is_empty() })
+
+  steps = warned_steps(warnings)
+  var subjects = List<Text>()
+  if not cautions.is_empty() { subjects.push("the finished frame") }
+  if not steps.is_empty() { subjects.push(steps_in_words("step", steps)) }
+  if subjects.is_empty() { return none }
+  "See the warnings below, about {subjects.join(" and ")}."
+}
+
+fn steps_in_words(noun: Str, steps: [Int]) -> Text {
+  var runs = List<List<Int>>()
+  for step in steps {
+    if runs.last()?.last() == step - 1 { runs[runs.size - 1].push(step) } else { runs.push([step]) }
+  }
+
+  names = runs.flat_map(run => match run {
+    [first, _, .., last] => ["{first} to {last}"]
+    else => run.map(step => "{step}")
+  })
+
+  "{noun}{if steps.size == 1 { "" } else { "s" }} {in_words(names)}"
+}
+
+expect steps_in_words("step", [0]) == "step 0"
+expect steps_in_words("Step", [0, 1, 3, 4, 5, 7]) == "Steps 0, 1, 3 to 5 and 7"
 
 fn weight_of(grams: Int, units: Units) -> Text { units.from_grams(grams).to_fixed(2) }
 

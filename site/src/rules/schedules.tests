@@ -80,3 +80,11 @@ table expected_status(is_over: Bool, is_slack: Bool, is_near_limit: Bool) -> Str
   _    | _    | true => "Near limit"
   _    | _    | _    => "Within limit"
 }
+
+test "steps with the same trouble share a note, and the notice names every step that has one" {
+  warnings: List<List<Text>> = [["Low."], [], ["Low.", "Wet."], ["Odd."]]
+  expect step_notes(warnings) == ["Steps 0 and 2: Low.", "Step 2: Wet.", "Step 3: Odd."]
+  expect warning_notice([], warnings) == "See the warnings below, about steps 0, 2 and 3."
+  expect warning_notice(["Wet."], []) == "See the warnings below, about the finished frame."
+  expect warning_notice([], [[], []]) is none
+}

@@ -2,7 +2,7 @@
 import ./piece { Foam, Piece }
 import ./reading { Reading, Strain }
 import ./rig { Rig, hook_name, is_safe }
-import ./support { is_near_edge }
+import ./steadiness { only_just_balances }
 import ./units { Units }
 
 pub type Tone = success | warning | danger
@@ -56,9 +56,7 @@ pub fn Verdict.new(rig: Rig, pieces: [Piece], units: Units) -> Verdict {
     return say(:warning, headline, "A slack cable holds nothing, so the others carry it all.")
   }
 
-  if Foam.all.any(
-    foam => is_near_edge(rig.load(pieces, foam).balance_point(), rig.points(), rig.shape)
-  ) {
+  if only_just_balances(rig, pieces) {
     return say(:warning, barely_balances, "A touch could tip it. Spread the cables out.")
   }
 

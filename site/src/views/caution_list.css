@@ -8,6 +8,7 @@
   background: color-mix(in srgb, var(--near) 9%, var(--paper));
   font-size: 0.8125rem;
   line-height: 1.35;
+  break-inside: avoid;
 }
 
 .caution :global(svg) { flex: none; margin-top: 0.1rem; color: var(--near) }

@@ -2,6 +2,7 @@
 import widgets/toasts
 import ../pictures/drawing { Legend }
 import ../pictures/room { Room }
+import ../rules/cautions { cautions_for }
 import ../rules/rescue
 import ../rules/verdict { Verdict }
 import ../state/hand
@@ -19,6 +20,9 @@ pub view Design() {
   live plan = hand.preview.plan
   live verdict = Verdict(@plan.rig, @plan.pieces, studio.units)
 
+  // These follow the plan and not a drag's preview of it, to keep dragging quick.
+  live cautions = cautions_for(studio.plan.rig, studio.plan.pieces, studio.units)
+
   <div class="workspace">
     <section class="panel stage" aria-label="Plan">
       <Banner verdict={@verdict} keeps_height={hand.held is not none}>
@@ -34,7 +38,7 @@ pub view Design() {
     <aside class="panel readout" aria-label="Loads">
       <Room plan={@plan} foam={studio.foam}/>
       <Gauges plan={@plan}/>
-      <CautionList/>
+      <CautionList cautions={@cautions}/>
     </aside>
   </div>
 }

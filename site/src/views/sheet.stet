@@ -3,9 +3,10 @@ import icons { Icon }
 import locale
 import ../pictures/camera { Camera, drawing_height, drawing_width }
 import ../pictures/drawing { Drawing }
+import ../rules/cautions { cautions_for, step_warnings }
 import ../rules/order { Proposal, propose }
 import ../rules/plan { Plan }
-import ../rules/schedules { hook_schedule, piece_schedule, step_schedule }
+import ../rules/schedules { hook_schedule, piece_schedule, step_notes, step_schedule, warning_notice }
 import ../rules/verdict { Verdict }
 import ../state/studio
 import ./banner { Banner }
@@ -17,14 +18,20 @@ pub view Sheet() {
 
   // If there's an order, the pieces are numbered by it.
   live plan = if @proposal is :order(pieces) { Plan { ..studio.plan, pieces } } else { studio.plan }
+  live cautions = cautions_for(@plan.rig, @plan.pieces, studio.units)
+  live warnings = if @proposal is :order(pieces) { step_warnings(@plan.rig, pieces, studio.units) } else { [] }
 
   <div class="desk">
     <Particulars/>
     <article class="sheet light">
       <Heading/>
-      <Banner verdict={Verdict(@plan.rig, @plan.pieces, studio.units)}/>
+      <Banner verdict={Verdict(@plan.rig, @plan.pieces, studio.units)}>
+        if warning_notice(@cautions, @warnings) is some(notice) {
+          <p class="notice"><Mark/>{notice}</p>
+        }
+      </Banner>
       <NumberedPlan plan={@plan}/>
-      <Hooks plan={@plan}/>
+      <Hooks plan={@plan} cautions={@cautions}/>
       <section id="pieces">
         <h3>"What hangs from the hooks"</h3>
         <ScheduleTable
@@ -32,7 +39,7 @@ pub view Sheet() {
           schedule={piece_schedule(@plan.rig, @plan.pieces, studio.units)}
         />
       </section>
-      <Order proposal={@proposal}/>
+      <Order proposal={@proposal} warnings={@warnings}/>
       <Review/>
     </article>
   </div>
@@ -100,7 +107,7 @@ view NumberedPlan(plan: Plan) {
   </figure>
 }
 
-view Hooks(plan: Plan) {
+view Hooks(plan: Plan, cautions: [Text]) {
   <section id="hooks">
     <h3>"Estimated load on each hook"</h3>
     <ScheduleTable label="Hooks" schedule={hook_schedule(plan.rig, plan.pieces, studio.units)}/>
@@ -108,20 +115,21 @@ view Hooks(plan: Plan) {
       "“If uneven” is the most that a hook could take with uneven cables and uneven watering together: with any cable lengths, and every piece tied on and anywhere from dry to soaked. It can be too high if a piece hangs outside the cables. A figure that's over its hook's limit is marked"
       <Mark/>"."
     </p>
-    <CautionList/>
+    <CautionList cautions={cautions}/>
   </section>
 }
 
-view Order(proposal: Proposal) {
+view Order(proposal: Proposal, warnings: [List<Text>]) {
   <section id="steps">
     <h3>"Proposed order"</h3>
     match proposal {
       :order(pieces) => {
-        <p>"Each hook's load after each step, dry / soaked."</p>
+        <p>"Each hook's load after each step, dry / soaked. A step that has a warning is marked"<Mark/>"."</p>
         <ScheduleTable
           label="Steps"
-          schedule={step_schedule(studio.plan.rig, pieces, studio.units)}
+          schedule={step_schedule(studio.plan.rig, pieces, studio.units, warnings: warnings)}
         />
+        <CautionList cautions={step_notes(warnings)}/>
       }
       :blocked(obstacle) => <p class="no-order">
         "No order can be proposed. {obstacle.explanation}"
