@@ -8,7 +8,5 @@ pub view CautionList(cautions: [Text]) {
 
 // It's a shape drawn in the text's color, so that it shows in black and white.
 pub view Mark() {
-  <span class="warning-mark" role="img" aria-label="Warning">
-    <Icon name={icons.triangle_alert}/>
-  </span>
+  <i class="warning-mark" role="img" aria-label="Warning"><Icon name={icons.triangle_alert}/></i>
 }

@@ -6,6 +6,7 @@
 .instruction h2 { font-size: 1.5rem }
 
 p { margin: 0 }
+.warnings { display: grid; gap: 0.3rem; padding: 0.2rem 0.9rem }
 .changed { padding-inline: 0.9rem; color: var(--near); font-weight: 700 }
 .tools { gap: 0.4rem; grid-template-columns: minmax(0, 1fr) }
 .tools p { font-size: 0.8125rem }
@@ -38,6 +39,7 @@ li b {
   font-size: 0.75rem;
 }
 
+li :global(.warning-mark) { margin-inline: -0.2rem; color: var(--near) }
 li b.done { background: var(--blush); color: var(--paper) }
 
 .locator { --label-scale: 1.7; width: 100%; max-height: 22rem }

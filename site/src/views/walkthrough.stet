@@ -4,12 +4,14 @@ import ../pictures/camera { Camera, drawing_height, drawing_width }
 import ../pictures/drawing { Drawing }
 import ../pictures/flowers { Thumbnail }
 import ../pictures/room { Room }
+import ../rules/cautions { step_warnings }
 import ../rules/order { Obstacle, propose }
 import ../rules/piece { Piece }
 import ../rules/plan { Plan }
 import ../rules/verdict { Verdict }
 import ../state/studio
 import ./banner { Banner }
+import ./caution_list { CautionList, Mark }
 import ./gauges { Gauges }
 import ./switches { FoamSwitch }
 
@@ -46,6 +48,7 @@ view Steps(pieces: [Piece]) {
   // at the first piece that hasn't been tied on.
   live step = pieces.find_where(it => not @tied.has(it)) else pieces.size
   live so_far = Plan { ..studio.plan, pieces: pieces[..@step] }
+  live warnings = step_warnings(studio.plan.rig, pieces, studio.units)
 
   fn go_to(wanted: Int) { (@tied, @is_playing) = (pieces[..wanted], false) }
 
@@ -66,6 +69,7 @@ view Steps(pieces: [Piece]) {
       <Banner verdict={Verdict(@so_far.rig, @so_far.pieces, studio.units)}/>
       <Room plan={@so_far} foam={studio.foam}/>
       <Instruction plan={@so_far}/>
+      <div class="warnings" aria-live="polite"><CautionList cautions={@warnings[@step]}/></div>
       if @step < @tied.size {
         <p class="changed" role="alert">
           "The order has changed. Check the steps so far against what's on the frame."
@@ -93,7 +97,7 @@ view Steps(pieces: [Piece]) {
       </div>
     </section>
     <aside class="panel tools" aria-label="Steps">
-      <StepList pieces={pieces} step={@step} on.choose={go_to(value)}/>
+      <StepList pieces={pieces} warnings={@warnings} step={@step} on.choose={go_to(value)}/>
     </aside>
     <aside class="panel readout" aria-label="Loads">
       <Locator plan={@so_far}/>
@@ -102,16 +106,18 @@ view Steps(pieces: [Piece]) {
   </div>
 }
 
-view StepList(pieces: [Piece], step: Int, on.choose: Int) {
+view StepList(pieces: [Piece], warnings: [List<Text>], step: Int, on.choose: Int) {
   <h2>"Proposed order"</h2>
   <p class="muted">
-    "After each step, every hook is within its limit, with the foam all dry or all soaked."
+    "After each step, every hook is within its limit, with the foam all dry or all soaked. A step that has a warning is marked"
+    <Mark/>"."
   </p>
   <ol>
     for number in 0..=pieces.size {
       <li>
         <button class="plain" aria-pressed={number == step} on.click={on.choose(number)}>
           <b class.done={number <= step}>{number}</b>
+          if not warnings[number].is_empty() { <Mark/> }
           if number == 0 {
             <span>"The bare frame"</span>
           } else {
