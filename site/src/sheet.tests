@@ -139,6 +139,24 @@ fn expect_all_clear(tab: BrowserTab, notices: [Text]) {
   expect tab.texts(css(".banner .notice")) == notices
 }
 
+test "a steady order has no warnings, and nothing is said beside the verdict" {
+  (plan, names, uneven) = each(
+    (
+      on_pole([(:roses, 180), (:hydrangea, 330), (:lantern, 130)]),
+      "Rose cloud, Lantern, Hydrangea",
+      "7.3, 17.2",
+    ),
+    (on_pole([(:lantern, 330), (:lantern, 180)]), "Lantern 2, Lantern", "1.4, 7.6"),
+  )
+
+  tab = open_plan(plan)
+  tab.click("Load sheet")
+  expect rows_of(tab, "steps")[1..].map(it => it[1]).join(", ") == names
+  expect rows_of(tab, "hooks")[..2].map(it => it[7]).join(", ") == uneven
+  expect tab.count(css(".caution, tbody .warning-mark")) == 0
+  expect_all_clear(tab, [])
+}
+
 test "a step that only just balances is marked and explained, though a cable is slack too" {
   var plan = on_pole([(:lantern, 0), (:lantern, 360)])
   for edit piece in plan.pieces { piece = Piece { ..piece, dry: 2000, soaked: 2000 } }

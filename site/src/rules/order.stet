@@ -1,7 +1,8 @@
 // The order in which to tie the pieces on, one at a time, while the frame hangs.
 import ./piece { Foam, Piece }
 import ./rig { Rig, is_safe, is_safe_throughout, is_within_limits }
-import ./search { has_no_order }
+import ./search { has_no_order, has_no_steady_order }
+import ./steadiness { is_steady_partway }
 import ./unhanging
 
 pub table Obstacle  | explanation: Str {
@@ -27,6 +28,11 @@ pub fn propose(rig: Rig, pieces: [Piece]) -> Proposal {
     has_no_order(rig, pieces) or (obstacle is :search_gave_up and pieces.size > 10)
   }
 
+  // If there's a steady one of up to ten pieces, the one that's proposed is steady.
+  claim if result is :order(steps) and pieces.size <= 10 {
+    is_steady_partway(rig, steps) or has_no_steady_order(rig, pieces)
+  }
+
   if not holds(rig, pieces) { return :blocked(:finished_frame) }
   if not holds(rig, []) {
     // Every order begins with the bare frame.
@@ -34,15 +40,28 @@ pub fn propose(rig: Rig, pieces: [Piece]) -> Proposal {
     return :blocked(:bare_frame)
   }
 
-  found = match search.find_order(rig, pieces, search.trials_for(rig)) {
+  first = match search.find_order(rig, pieces, search.trials_for(rig)) {
     :found(steps) => steps
     :impossible => return :blocked(:every_order_fails)
     :gave_up => unhanging.find_order(rig, pieces) else return :blocked(:search_gave_up)
   }
 
+  found = steadiest(rig, pieces, first)
   if not has_same_pieces(found, pieces) { panic("the search lost or repeated a piece") }
   if not holds_throughout(rig, found) { panic("the search found an unsafe order") }
   :order(found)
+}
+
+// Looks for a steady order, unless `first` is one already, and settles for `first` if it finds
+// none.
+fn steadiest(rig: Rig, pieces: [Piece], take first: List<Piece>) -> List<Piece> {
+  claim is_steady_partway(rig, result) or has_no_steady_order(rig, pieces) or pieces.size > 10
+
+  if is_steady_partway(rig, first) { return first }
+  :found(steps) =
+    search.find_order(rig, pieces, search.trials_for(rig), needs_steady: true) else return first
+  if not is_steady_partway(rig, steps) { panic("the search found an unsteady order") }
+  steps
 }
 
 fn has_same_pieces(steps: [Piece], pieces: [Piece]) -> Bool {

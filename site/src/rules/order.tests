@@ -1,9 +1,11 @@
 import random
-import ./examples { tight_plan }
+import ./examples { on_pole, tight_plan }
 import ./frame { Shape }
 import ./geometry { Point }
+import ./piece { Kind }
 import ./plan { Plan }
 import ./rig { Cable }
+import ./steadiness { is_steady }
 
 // A pole whose cables are a meter each side of its middle.
 fn pole(frame_grams: Int, limit: Int) -> Rig {
@@ -28,6 +30,28 @@ test "a lantern goes on first if it's needed as ballast" {
 
   // On this pole the soaked fern wouldn't tip the frame, but it would leave a cable slack.
   expect propose(pole(3000, 20_000), [fern, lantern]) == :order([lantern, fern])
+}
+
+fn proposed(plan: Plan) -> List<Piece> {
+  :order(steps) = propose(plan.rig, plan.pieces) else panic("it has an order")
+  steps
+}
+
+test "a lantern goes on before flowers that uneven watering could tip without it" {
+  plan = on_pole([(:roses, 180), (:hydrangea, 330), (:lantern, 130)])
+  expect proposed(plan).map(it => it.kind) == [:roses, :lantern, :hydrangea]
+}
+
+test "a lantern isn't left to only just balance the frame by itself" {
+  plan = on_pole([(:lantern, 330), (:lantern, 180)])
+  expect proposed(plan) == plan.pieces.reversed()
+}
+
+test "the steps between are kept steady, though the bare frame and the finished one aren't" {
+  var plan = on_pole([(:fern, 180), (:lantern, 240), (:lantern, 120)])
+  plan.rig.cables[0].at = Point(-40, 0)
+  expect not is_steady(plan.rig, []) and not is_steady(plan.rig, plan.pieces)
+  expect proposed(plan) == [plan.pieces[1], plan.pieces[0], plan.pieces[2]]
 }
 
 test "identical pieces each get a step" {
@@ -89,6 +113,36 @@ test "up to twelve cables and ten pieces get an order whenever there is one" (se
   }
 
   expect (propose(rig, pieces) is :order(_)) == is_reached.last()
+}
+
+// A slow model, which goes through the sets of pieces from the smallest up.
+fn has_steady_order(rig: Rig, pieces: [Piece]) -> Bool {
+  (whole, places) = ((1 << pieces.size) - 1, List.filled_by(pieces.size, i => i))
+  var is_reached: List<Bool> = [holds(rig, [])]
+  for chosen in 1..=whole {
+    tied = places.filter(i => (chosen >> i) % 2 == 1)
+    has_way_in = tied.any(i => is_reached[chosen - (1 << i)])
+    so_far = tied.map(i => pieces[i])
+    is_reached.push(
+      has_way_in and holds(rig, so_far) and (chosen == whole or is_steady(rig, so_far))
+    )
+  }
+
+  is_reached[whole]
+}
+
+test "up to ten pieces get a steady order whenever there is one" (seed: u32) {
+  var rng = random.new(seed)
+  (cable_count, piece_count) = each((2 + Int(seed % 11), Int(seed % 10)), (2 + Int(seed % 4), 10))
+  Plan { rig, pieces, .. } = tight_plan(edit rng, cable_count, piece_count, 5000)
+  is_given = propose(rig, pieces) is :order(steps) and is_steady_partway(rig, steps)
+  expect is_given == has_steady_order(rig, pieces)
+}
+
+test "a large plan gets a steady order too, when one is near at hand" {
+  var plan = on_pole([(:hydrangea, 330)] + List.filled(59, (Kind.globe, 180)))
+  plan.pieces[0] = Piece { ..plan.pieces[0], soaked: 2500 }
+  expect proposed(plan).find(plan.pieces[0]) == 1
 }
 
 // Either end of the seesaw tips the frame by itself, and the search only learns that by trying it

@@ -4,6 +4,7 @@ import ./load { Load }
 import ./balance { pulls_under }
 import ./piece { Foam, Piece }
 import ./rig { Rig, is_safe, is_safe_throughout }
+import ./steadiness { is_steady, is_steady_partway }
 
 part search_proofs
 
@@ -18,6 +19,7 @@ type Search {
   pieces: List<Piece>,
   finished: Load,
   allows_slack: Bool,
+  needs_steady: Bool,
   trials: Int,
   is_tied: List<Bool>,
   order: List<Piece> = [],
@@ -32,20 +34,27 @@ pub spec fn has_no_order(rig: Rig, pieces: [Piece]) -> Bool {
   }
 }
 
+// Every order that's within the limits has a step partway that isn't steady.
+pub spec fn has_no_steady_order(rig: Rig, pieces: [Piece]) -> Bool {
+  every steps: List<Piece> {
+    not (is_permutation(steps, pieces) and is_safe_throughout(rig, steps) and is_steady_partway(rig, steps))
+  }
+}
+
 // A trial takes longer with more cables. Even with the most, this covers every set of ten pieces.
 pub fn trials_for(rig: Rig) -> Int { max(100_000 / max(rig.cables.size, 3).pow(2), 1024) }
 
 // An order that keeps every cable taut is preferred, since the frame then stays level.
-pub fn find_order(rig: Rig, pieces: [Piece], trials: Int) -> Outcome {
-  claim if result is :impossible { has_no_order(rig, pieces) }
+pub fn find_order(rig: Rig, pieces: [Piece], trials: Int, needs_steady: Bool = false) -> Outcome {
+  claim if result is :impossible { has_none(rig, pieces, needs_steady) }
   claim if result is :gave_up { pieces.size > 10 or trials < 1024 }
 
-  level = run(rig, pieces, trials, allows_slack: false)
-  if level is :found(_) { level } else { run(rig, pieces, trials, allows_slack: true) }
+  level = run(rig, pieces, trials, needs_steady, allows_slack: false)
+  if level is :found(_) { level } else { run(rig, pieces, trials, needs_steady, allows_slack: true) }
 }
 
-fn run(rig: Rig, pieces: [Piece], trials: Int, allows_slack: Bool = false) -> Outcome {
-  claim if result is :impossible and allows_slack { has_no_order(rig, pieces) }
+fn run(rig: Rig, pieces: [Piece], trials: Int, needs_steady: Bool, allows_slack: Bool = false) -> Outcome {
+  claim if result is :impossible and allows_slack { has_none(rig, pieces, needs_steady) }
   claim if result is :gave_up { pieces.size > 10 or trials < 1024 }
 
   (bare, finished) = (Stage(rig, []), Stage(rig, pieces))
@@ -54,6 +63,7 @@ fn run(rig: Rig, pieces: [Piece], trials: Int, allows_slack: Bool = false) -> Ou
     pieces,
     finished: finished.soaked,
     allows_slack,
+    needs_steady,
     trials,
     is_tied: List.filled(pieces.size, false),
   }
@@ -109,7 +119,7 @@ fn Search.finish_from(edit self, stage: Stage) -> Bool {
     if not @dead_ends.has(@is_tied) {
       next = stage.plus(@pieces[index])
       proof tying_adds_its_weight(@rig, @pieces, before.is_tied, index, next)
-      if @allows(next) and @finish_from(next) { return true }
+      if @is_steady_enough() and @allows(next) and @finish_from(next) { return true }
       prove @is_dead_end(@is_tied)
       @dead_ends.add(@is_tied)
     }
@@ -136,6 +146,10 @@ fn Search.candidates(self, stage: Stage) -> List<Int> {
     drift = stage.plus(piece).soaked.balance_point().distance_to(@finished.balance_point())
     (Int(piece.kind.layer), drift)
   })
+}
+
+fn Search.is_steady_enough(self) -> Bool {
+  not @needs_steady or @order.size == @pieces.size or is_steady(@rig, @order)
 }
 
 fn Search.allows(self, stage: Stage) -> Bool {

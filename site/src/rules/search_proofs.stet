@@ -1,6 +1,10 @@
 // Why the search misses no order, and why it can't give up on ten pieces.
 part of search
 
+spec fn has_none(rig: Rig, pieces: [Piece], needs_steady: Bool) -> Bool {
+  if needs_steady { has_no_steady_order(rig, pieces) } else { has_no_order(rig, pieces) }
+}
+
 // The pieces that are tied on.
 spec fn tied(pieces: [Piece], is_tied: [Bool]) -> [Piece] {
   claim result.size <= pieces.size
