@@ -4,7 +4,7 @@ import ./load { Load }
 import ./balance { pulls_under }
 import ./piece { Foam, Piece }
 import ./rig { Rig, is_safe, is_safe_throughout }
-import ./steadiness { is_steady, is_steady_partway }
+import ./steadiness { is_steady, is_steady_partway, is_steady_under }
 
 part search_proofs
 
@@ -119,7 +119,7 @@ fn Search.finish_from(edit self, stage: Stage) -> Bool {
     if not @dead_ends.has(@is_tied) {
       next = stage.plus(@pieces[index])
       proof tying_adds_its_weight(@rig, @pieces, before.is_tied, index, next)
-      if @is_steady_enough() and @allows(next) and @finish_from(next) { return true }
+      if @is_steady_enough(next) and @allows(next) and @finish_from(next) { return true }
       prove @is_dead_end(@is_tied)
       @dead_ends.add(@is_tied)
     }
@@ -148,8 +148,8 @@ fn Search.candidates(self, stage: Stage) -> List<Int> {
   })
 }
 
-fn Search.is_steady_enough(self) -> Bool {
-  not @needs_steady or @order.size == @pieces.size or is_steady(@rig, @order)
+fn Search.is_steady_enough(self, stage: Stage) -> Bool {
+  not @needs_steady or @order.size == @pieces.size or is_steady_under(@rig, stage.dry, stage.soaked, @order)
 }
 
 fn Search.allows(self, stage: Stage) -> Bool {

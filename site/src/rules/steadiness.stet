@@ -1,17 +1,27 @@
 // Whether a frame that hangs could easily be tipped.
-import ./piece { Foam, Piece }
+import ./load { Load }
+import ./piece { Piece }
 import ./rig { Rig }
 import ./support { is_near_edge }
-import ./watering { can_tip }
+import ./watering { can_tip, can_tip_from }
 
 pub fn only_just_balances(rig: Rig, pieces: [Piece]) -> Bool {
-  Foam.all.any(
-    foam => is_near_edge(rig.load(pieces, foam).balance_point(), rig.points(), rig.shape)
-  )
+  is_on_brink(rig, rig.load(pieces, :dry)) or is_on_brink(rig, rig.load(pieces, :soaked))
+}
+
+fn is_on_brink(rig: Rig, load: Load) -> Bool {
+  is_near_edge(load.balance_point(), rig.points(), rig.shape)
 }
 
 pub fn is_steady(rig: Rig, pieces: [Piece]) -> Bool {
-  not only_just_balances(rig, pieces) and not can_tip(rig, pieces)
+  claim result == not (only_just_balances(rig, pieces) or can_tip(rig, pieces))
+
+  is_steady_under(rig, rig.load(pieces, :dry), rig.load(pieces, :soaked), pieces)
+}
+
+// The same, for a search that has the loads already. Working them out is most of the cost.
+pub fn is_steady_under(rig: Rig, dry: Load, soaked: Load, pieces: [Piece]) -> Bool {
+  not (is_on_brink(rig, dry) or is_on_brink(rig, soaked) or can_tip_from(dry, pieces, rig.points()))
 }
 
 // Every order has the same bare frame and the same finished one, so those two don't count.

@@ -1,5 +1,6 @@
 // What could happen while each piece is anywhere from dry to soaked. About any one line, the worst
 // is to soak just the pieces on one side of it, so there's no need to try every mix.
+import ./geometry { Point }
 import ./hinge { Hinge, hinges_around, is_most_pull }
 import ./load { Load }
 import ./piece { Foam, Piece }
@@ -36,9 +37,12 @@ pub spec fn bounds_pull(grams: Int, rig: Rig, pieces: [Piece], hook: Int) -> Boo
 pub fn can_tip(rig: Rig, pieces: [Piece]) -> Bool {
   claim if not result { always_hangs(rig, pieces) }
 
-  if rig.cables.is_empty() { return true }
-  dry = rig.load(pieces, :dry)
-  hinges_around(rig.points()).any(hinge => least_turning(hinge, dry, pieces) < 0)
+  can_tip_from(rig.load(pieces, :dry), pieces, rig.points())
+}
+
+// The same, given the load of the frame with these pieces on it dry.
+pub fn can_tip_from(dry: Load, pieces: [Piece], points: [Point]) -> Bool {
+  points.is_empty() or hinges_around(points).any(hinge => least_turning(hinge, dry, pieces) < 0)
 }
 
 // A limit on each hook's load. At worst one cable does all the turning about a line, and the line
