@@ -7,6 +7,7 @@ import ../rules/geometry { Point }
 import ../rules/piece { Grams, Piece }
 import ../rules/plan { Part }
 import ../rules/rig { Cable, hook_name }
+import ../rules/units { Units }
 import ../state/hand
 import ../state/sketch
 import ../state/studio
@@ -154,13 +155,30 @@ view RemoveButton(part: Part) {
 
 // Places are measured from the frame's leftmost and topmost points, as someone with a tape would.
 view PlaceFields(part: Part, at: Point) {
-  fn move(right: Int, down: Int) { studio.put(:existing(part), at.shifted(right, down)) }
-
   bounds = hand.preview.plan.rig.shape.bounds()
   (x, y) = (at.x - bounds.left, at.y - bounds.top)
 
-  <LengthField label="From left" millimeters={x} on.enter={move(value - x, 0)}/>
+  <LengthField label="From left" millimeters={x} on.enter={move_to(part, value, y)}/>
   if bounds.depth > 0 {
-    <LengthField label="From top" millimeters={y} on.enter={move(0, value - y)}/>
+    <LengthField label="From top" millimeters={y} on.enter={move_to(part, x, value)}/>
   }
+}
+
+fn move_to(part: Part, left: Int, top: Int) {
+  (units, bounds) = (studio.units, studio.plan.rig.shape.bounds())
+  studio.put(:existing(part), Point.near(F64(bounds.left + left), F64(bounds.top + top)))
+
+  // A corner takes the frame with it, so it's never off the frame.
+  if part is :corner(_) { return }
+
+  // An edge's own place is rounded in its field, and typing that figure isn't a mistake.
+  at = studio.plan.position(part) else return
+  given = place_text(units, at.x - bounds.left, at.y - bounds.top)
+  if given != place_text(units, left, top) {
+    toasts.show("That place is off the frame. The nearest on it was used: {given}.", kind: :warning)
+  }
+}
+
+fn place_text(units: Units, left: Int, top: Int) -> Text {
+  "{units.length_text(left)} from the left and {units.length_text(top)} from the top"
 }
