@@ -1,5 +1,6 @@
 import test_tabs { css, open_tab }
-import ./helpers { enter, soaked_loads, start }
+import ./helpers { enter, open_plan, soaked_loads, start }
+import ./rules/samples { Sample }
 
 with test_tabs
 
@@ -81,6 +82,18 @@ test "Rebalance moves a piece to relieve a hook, or says that it can't" {
   for _ in 0..2 { tab.click("Undo") }
   expect tab.is_visible("Hook B is over its limit once the foam is soaked")
   expect tab.value("Limit of hook A") == "14"
+}
+
+test "Rebalance says that it tried only the six heaviest pieces, if there are more" {
+  (count, scope) = each((6, ""), (7, " Only the six heaviest pieces were tried."))
+  var plan = Sample.cloud.plan()
+  plan.pieces.truncate(count)
+  plan.rig.cables[0].limit = 1000
+  tab = open_plan(plan)
+  tab.click("Rebalance")
+  expect tab.is_visible(
+    "No single move was found.{scope} Take some weight off, or add or move a cable."
+  )
 }
 
 // The balance point is 497.5 / 58.5 cm right of the middle, and 487.5 / 58.5 cm above it.

@@ -7,6 +7,9 @@ import ./rig { Rig, is_safe }
 
 data Move { piece: Size, to: Point }
 
+// The page's message gives this number in words.
+pub const max_tried = 6
+
 const distances = [100, 200, 300, 450, 600, 900, 1200, 1800, 2700]
 
 // Makes the move, and returns the place of the piece in the list. Returns none if none of the moves
@@ -62,7 +65,7 @@ fn find_move(rig: Rig, pieces: [Piece]) -> Move? {
 // These shift the most load for the shortest move, and trying every piece would be slow.
 fn heaviest(pieces: [Piece]) -> List<Int> {
   var places = List.filled_by(pieces.size, index => index).sorted_by(index => -pieces[index].soaked)
-  places.truncate(6)
+  places.truncate(max_tried)
   places
 }
 

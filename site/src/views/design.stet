@@ -47,7 +47,9 @@ fn rebalance() {
   var moved: Size? = none
   studio.change(it => moved = rescue.rebalance(edit it))
   index = moved else {
-    advice = "No single move was found. Take some weight off, or add or move a cable."
+    is_partial = studio.plan.pieces.size > rescue.max_tried
+    scope = if is_partial { " Only the six heaviest pieces were tried." } else { "" }
+    advice = "No single move was found.{scope} Take some weight off, or add or move a cable."
     return toasts.show(advice, kind: :warning)
   }
 
