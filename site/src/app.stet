@@ -4,10 +4,11 @@ import widgets/toasts
 import widgets/tooltips
 import ./pictures/flowers { FlowerLibrary }
 import ./state/commands
+import ./state/files
 import ./state/screens { Screen }
 import ./state/studio
 import ./views/design { Design }
-import ./views/file_buttons { FileButtons }
+import ./views/file_buttons { FileButtons, SaveQuestion }
 import ./views/help { Help }
 import ./views/sheet { Sheet }
 import ./views/switches { UnitSwitch }
@@ -39,6 +40,7 @@ view Page() {
       </tabs.Panel>
     </main>
     if commands.shows_help { <Help/> }
+    if files.waiting is not none { <SaveQuestion/> }
     <toasts.ToastList/>
     <tooltips.Tooltips/>
   </div>

@@ -1,5 +1,6 @@
 // The keyboard's shortcuts, and the browser's Print.
 import widgets/shortcuts { Command }
+import ./files
 import ./hand
 import ./screens
 import ./sketch
@@ -51,6 +52,7 @@ task show_sheet_for_printing {
   loop {
     await Window.wait_for(["beforeprint"])
     close_help()
+    files.cancel()
     typing.finish()
     await next_draw()
     screens.show(:sheet)

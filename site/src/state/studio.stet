@@ -19,6 +19,9 @@ live saved_plan = storage.slot(
   on.outside_change: forget_history(),
 )
 
+// The plan as it was when it was last started, opened or saved to a file.
+live filed_plan = storage.slot("filed_plan", Sample.cloud.plan(), from_text: plan_file.parse)
+
 live saved_units = storage.slot("units", Units.metric)
 
 pub live plan = @saved_plan.value
@@ -29,7 +32,10 @@ pub var selected: Part? = none
 // Any view can change the plan, so the page's tests check this after every event.
 tested claim Set.of(@plan.pieces.map(it => name_key(it.name))).size == @plan.pieces.size
 
-var history = undo.History<Plan>.new(max_steps: 200)
+// Undo can go back past New or Open, to a plan that has a file of its own.
+data Draft { plan: Plan, filed: Plan }
+
+var history = undo.History<Draft>.new(max_steps: 200)
 pub live can_undo = @history.can_undo()
 pub live can_redo = @history.can_redo()
 
@@ -40,10 +46,27 @@ task warn_of_unreadable_plan {
 }
 
 // Every edit goes through here, and is one step for Undo.
-pub fn change(make_change: fn(edit Plan)) {
-  var next = copy @plan
+pub fn change(make_change: fn(edit Plan)) { change_draft(it => make_change(edit it.plan)) }
+
+pub fn replace_plan(fresh: Plan) { change_draft(it => it = Draft { plan: fresh, filed: fresh }) }
+
+fn change_draft(make_change: fn(edit Draft)) {
+  var next = draft()
   @history.change(edit next, make_change)
-  @saved_plan.set(next)
+  keep(next)
+}
+
+fn draft() -> Draft { Draft { plan: @plan, filed: @filed_plan.value } }
+
+fn keep(next: Draft) {
+  @saved_plan.set(next.plan)
+  if next.filed != @filed_plan.value { @filed_plan.set(next.filed) }
+}
+
+pub fn mark_as_saved() { @filed_plan.set(@plan) }
+
+pub fn has_unsaved_changes() -> Bool {
+  @plan != @filed_plan.value and not Sample.all.any(it => it.plan() == @plan)
 }
 
 // After another tab has changed the plan, Undo would erase its work.
@@ -57,12 +80,12 @@ pub fn step_back() { travel(is_back: true) }
 pub fn step_forward() { travel(is_back: false) }
 
 fn travel(is_back: Bool = true) {
-  var next = copy @plan
+  var next = draft()
   if is_back { @history.undo(edit next) } else { @history.redo(edit next) }
 
   // A part is known by its place in a list, which may be another's once a list has changed in size.
-  if part_counts(next) != part_counts(@plan) { @selected = none }
-  @saved_plan.set(next)
+  if part_counts(next.plan) != part_counts(@plan) { @selected = none }
+  keep(next)
 }
 
 fn part_counts(of: Plan) -> (Int, Int, Int) {

@@ -1,50 +1,42 @@
-// Starting a plan, opening one from a file, and saving one to a file.
-import browser
+// New, Open and Save, and the question that the first two may ask.
 import icons { Icon }
 import uploads
+import widgets/dialog
 import widgets/menus
-import widgets/toasts
-import ../rules/plan { Plan }
-import ../rules/plan_file
 import ../rules/samples { Sample }
-import ../state/screens
-import ../state/studio
+import ../state/files
 
 pub view FileButtons() {
   <menus.Menu class="ghost">
     view label() { "New"<Icon name={icons.chevron_down}/> }
     for sample in Sample.all {
-      <menus.MenuItem on.click={start(sample.plan())}>{sample.label}</menus.MenuItem>
+      <menus.MenuItem on.click={files.start(sample.plan())}>{sample.label}</menus.MenuItem>
     }
   </menus.Menu>
   <uploads.FileButton
     class="ghost"
     accept=".json"
     multiple={false}
-    on.files={for file in value { open(file) }}
+    on.files={for file in value { files.open(file) }}
   >
     "Open"
   </uploads.FileButton>
-  <button class="ghost" on.click={save()}>"Save"</button>
+  <button class="ghost" on.click={files.save()}>"Save"</button>
 }
 
-fn start(plan: Plan) {
-  screens.show(:design)
-  studio.change(it => it = plan)
-  toasts.show("Undo brings back the plan that you had before.")
-}
-
-action open(file: File) {
-  queue if running
-
-  if await Files.read_text(file) is some(text) and plan_file.parse(text) is some(plan) {
-    start(plan)
-  } else {
-    toasts.show("That file isn't a plan that was saved from this page.", kind: :error)
+pub view SaveQuestion() {
+  fn save_and_go_on() {
+    files.save()
+    files.go_on()
   }
-}
 
-fn save() {
-  name = if studio.plan.title.is_blank() { "Flower frame" } else { studio.plan.title.trim() }
-  Files.download(File([plan_file.write(studio.plan)], "{name}.json"))
+  <dialog.AlertDialog aria-label="Save this plan first?" on.close={files.cancel()}>
+    <h2>"Save this plan first?"</h2>
+    <p>"It has changes that haven't been saved to a file, and the browser keeps only one plan."</p>
+    <footer>
+      <button on.click={files.cancel()}>"Cancel"</button>
+      <button on.click={files.go_on()}>"Replace it"</button>
+      <button class="primary" autofocus on.click={save_and_go_on()}>"Save it and go on"</button>
+    </footer>
+  </dialog.AlertDialog>
 }
