@@ -1,6 +1,6 @@
 // How a load is shared among the cables that hold it.
 import ./geometry { Point, is_kept }
-import ./hinge { holds_exactly, tips }
+import ./hinge { holds_exactly, is_outside, tips }
 import ./load { Load }
 import ./stretch { Shares, are_springy }
 
@@ -37,6 +37,7 @@ pub spec fn are_settled(pulls: [Int], points: [Point], load: Load) -> Bool {
 pub fn pulls_under(load: Load, points: [Point]) -> List<Int>? {
   claim if result is some(pulls) { holds_still(pulls, points, load) }
   claim if result is some(pulls) { are_settled(pulls, points, load) }
+  claim if result is none { is_outside(load, points) }
 
   // It's only said to tip if no pulls at all could hold it.
   claim if result is none {

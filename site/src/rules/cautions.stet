@@ -1,12 +1,13 @@
 // The estimates take the cables to be evenly adjusted, and the foam to be all dry or all soaked.
 // This file asks what could happen when they aren't.
-import ./hinge { tips }
+import ./hinge { holds_exactly, tips }
 import ./piece { Foam, Piece }
 import ./rig { Rig, hook_name, is_safe }
 import ./steadiness { only_just_balances }
+import ./stretch { Shares }
 import ./units { Units }
 import ./verdict { in_words }
-import ./watering { always_hangs, bounds_pull, can_tip, most_pulls }
+import ./watering { always_hangs, bounds_pull, can_tip, is_watered, is_watering, most_pulls }
 
 // No cable lengths and no watering can tip the frame, or put a hook a gram over its limit.
 spec fn forgives_unevenness(rig: Rig, pieces: [Piece]) -> Bool {
@@ -39,6 +40,29 @@ pub fn step_warnings(rig: Rig, order: [Piece], units: Units) -> List<List<Text>>
   }
 
   List.filled_by(order.size + 1, step => warnings_at(rig, order[..step], units))
+}
+
+// What a crew under the frame relies on. Take a step with no warning, any amounts of water, and any
+// shares of the load that uneven cables could give.
+pub proof fn unwarned_step_does_no_harm(
+  rig: Rig,
+  order: [Piece],
+  units: Units,
+  step: Size,
+  watered: [Piece],
+  foam: Foam,
+  shares: Shares,
+) {
+  require step <= order.size and step_warnings(rig, order, units)[step].is_empty()
+  require is_watering(watered, foam, order[..step])
+
+  spec load = rig.load(watered, foam)
+  claim if rig.pulls(watered, foam) returns pulls { pulls is not none }
+  claim if holds_exactly(shares, rig.points(), load) {
+    every hook, cable in rig.cables { shares.parts[hook] < (cable.limit + 1) * shares.scale }
+  }
+
+  prove is_watered(load, rig, order[..step])
 }
 
 fn warnings_at(rig: Rig, tied: [Piece], units: Units) -> List<Text> {

@@ -21,7 +21,7 @@ type Step = Int where -2 * reach <= it <= 2 * reach
 type Offset = Int where -4 * reach * reach <= it <= 4 * reach * reach
 
 // A line, whose front faces in the direction of `right` and `down`.
-pub type Hinge { right: Step, down: Step, offset: Offset }
+pub data Hinge { right: Step, down: Step, offset: Offset }
 
 // How far a point is in front of the line, times the length of its direction.
 pub fn Hinge.arm(self, point: Point) -> Int { @right * point.x + @down * point.y + @offset }
@@ -32,7 +32,12 @@ pub fn Hinge.turning(self, load: Load) -> Int {
 }
 
 // Whether the balance point is behind a line that no cable is behind.
+pub spec fn is_outside(load: Load, points: [Point]) -> Bool {
+  points.is_empty() or any hinge in hinges_around(points) { exact_turning(hinge, load) < 0 }
+}
+
 pub fn tips(load: Load, points: [Point]) -> Bool {
+  claim if result { is_outside(load, points) }
   claim if result {
     every shares: Shares { not holds_exactly(shares, points, load) }
   }
@@ -81,7 +86,7 @@ fn Hinge.behind(points: [Point], right: Step, down: Step) -> Hinge {
   Hinge { right, down, offset: -nearest }
 }
 
-spec fn exact_turning(hinge: Hinge, load: Load) -> Int {
+pub spec fn exact_turning(hinge: Hinge, load: Load) -> Int {
   hinge.right * load.moment_x + hinge.down * load.moment_y + hinge.offset * load.grams
 }
 

@@ -38,6 +38,14 @@ pub fn Rig.load(self, pieces: [Piece], foam: Foam) -> Load {
   load
 }
 
+// The same, for a claim about loads that may be too large to work out.
+pub spec fn is_load_of(load: Load, rig: Rig, pieces: [Piece], foam: Foam) -> Bool {
+  middle = rig.shape.balance_point()
+  load.grams == rig.frame_grams + pieces.sum(it => Int(it.grams(foam)))
+    and load.moment_x == rig.frame_grams * middle.x + pieces.sum(it => it.grams(foam) * it.at.x)
+    and load.moment_y == rig.frame_grams * middle.y + pieces.sum(it => it.grams(foam) * it.at.y)
+}
+
 // Returns the pull on each hook, in grams, or none if the frame tips.
 pub fn Rig.pulls(self, pieces: [Piece], foam: Foam) -> List<Int>? {
   claim if result is some(pulls) { holds_still(pulls, @points(), @load(pieces, foam)) }

@@ -3,8 +3,9 @@
 import ./load { Load }
 import ./balance { pulls_under }
 import ./piece { Foam, Piece }
-import ./rig { Rig, is_safe, is_safe_throughout }
-import ./steadiness { is_steady, is_steady_partway, is_steady_under }
+import ./rig { Rig, is_load_of, is_safe, is_safe_throughout }
+import ./steadiness { is_steady, is_steady_partway, is_steady_under, is_steady_with }
+import ./watering { order_keeps_tipping }
 
 part search_proofs
 
@@ -37,7 +38,9 @@ pub spec fn has_no_order(rig: Rig, pieces: [Piece]) -> Bool {
 // Every order that's within the limits has a step partway that isn't steady.
 pub spec fn has_no_steady_order(rig: Rig, pieces: [Piece]) -> Bool {
   every steps: List<Piece> {
-    not (is_permutation(steps, pieces) and is_safe_throughout(rig, steps) and is_steady_partway(rig, steps))
+    not (is_permutation(steps, pieces)
+      and is_safe_throughout(rig, steps)
+      and is_steady_partway(rig, steps))
   }
 }
 
@@ -50,10 +53,20 @@ pub fn find_order(rig: Rig, pieces: [Piece], trials: Int, needs_steady: Bool = f
   claim if result is :gave_up { pieces.size > 10 or trials < 1024 }
 
   level = run(rig, pieces, trials, needs_steady, allows_slack: false)
-  if level is :found(_) { level } else { run(rig, pieces, trials, needs_steady, allows_slack: true) }
+  if level is :found(_) {
+    level
+  } else {
+    run(rig, pieces, trials, needs_steady, allows_slack: true)
+  }
 }
 
-fn run(rig: Rig, pieces: [Piece], trials: Int, needs_steady: Bool, allows_slack: Bool = false) -> Outcome {
+fn run(
+  rig: Rig,
+  pieces: [Piece],
+  trials: Int,
+  needs_steady: Bool,
+  allows_slack: Bool = false,
+) -> Outcome {
   claim if result is :impossible and allows_slack { has_none(rig, pieces, needs_steady) }
   claim if result is :gave_up { pieces.size > 10 or trials < 1024 }
 
@@ -80,7 +93,10 @@ fn run(rig: Rig, pieces: [Piece], trials: Int, needs_steady: Bool, allows_slack:
     return :gave_up
   }
 
-  proof if allows_slack { dead_start_leaves_no_order(rig, pieces, search.is_tied) }
+  proof if allows_slack {
+    dead_start_leaves_no_order(rig, pieces, needs_steady, search.is_tied)
+  }
+
   :impossible
 }
 
@@ -96,7 +112,7 @@ fn Search.finish_from(edit self, stage: Stage) -> Bool {
     dead_ends: @dead_ends,
   })
 
-  claim if not result { @is_tied == old @is_tied and @order.size == old @order.size }
+  claim if not result { @is_tied == old @is_tied and identical(@order, old @order) }
   claim if not result { @knows_dead_ends() and @is_dead_end(@is_tied) }
 
   if @order.size == @pieces.size { return true }
@@ -105,7 +121,7 @@ fn Search.finish_from(edit self, stage: Stage) -> Bool {
   candidates = @candidates(stage)
   for done, index in candidates {
     invariant identical(self, Search { ..before, order: @order, dead_ends: @dead_ends })
-    invariant @order.size == before.order.size and @knows_dead_ends()
+    invariant identical(@order, before.order) and @knows_dead_ends()
 
     // Each piece that's been tried next leads to a dead end. If they all do, so does this set.
     invariant every failed in candidates[..done] {
@@ -119,6 +135,7 @@ fn Search.finish_from(edit self, stage: Stage) -> Bool {
     if not @dead_ends.has(@is_tied) {
       next = stage.plus(@pieces[index])
       proof tying_adds_its_weight(@rig, @pieces, before.is_tied, index, next)
+      proof unfit_step_is_a_dead_end(@rig, @pieces, @needs_steady, @is_tied, @order, next)
       if @is_steady_enough(next) and @allows(next) and @finish_from(next) { return true }
       prove @is_dead_end(@is_tied)
       @dead_ends.add(@is_tied)
@@ -129,7 +146,10 @@ fn Search.finish_from(edit self, stage: Stage) -> Bool {
     @is_tied[index] = false
   }
 
-  proof if @allows_slack and not @has_given_up() { no_step_is_left(@rig, @pieces, @is_tied) }
+  proof if @allows_slack and not @has_given_up() {
+    no_step_is_left(@rig, @pieces, @needs_steady, @is_tied)
+  }
+
   false
 }
 
@@ -149,7 +169,14 @@ fn Search.candidates(self, stage: Stage) -> List<Int> {
 }
 
 fn Search.is_steady_enough(self, stage: Stage) -> Bool {
-  not @needs_steady or @order.size == @pieces.size or is_steady_under(@rig, stage.dry, stage.soaked, @order)
+  claim result
+    == (not @needs_steady
+      or @order.size == @pieces.size
+      or is_steady_with(@rig, stage.dry, stage.soaked, @order))
+
+  not @needs_steady
+    or @order.size == @pieces.size
+    or is_steady_under(@rig, stage.dry, stage.soaked, @order)
 }
 
 fn Search.allows(self, stage: Stage) -> Bool {

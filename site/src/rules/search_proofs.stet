@@ -15,13 +15,20 @@ spec fn tied(pieces: [Piece], is_tied: [Bool]) -> [Piece] {
   tied(pieces[..last], is_tied[..last]) + if is_tied[last] { [pieces[last]] } else { [] }
 }
 
-// The frame is safe as it is, and the loose pieces can be tied on so that it stays safe.
-spec fn can_finish(rig: Rig, pieces: [Piece], is_tied: [Bool]) -> Bool {
+// The frame is safe as it is, and the loose pieces can be tied on so that it stays safe, and
+// steady partway if that's needed.
+spec fn can_finish(rig: Rig, pieces: [Piece], needs_steady: Bool, is_tied: [Bool]) -> Bool {
   decreases is_tied.count_of(false)
 
-  is_bearable(rig, tied(pieces, is_tied))
+  spec so_far = tied(pieces, is_tied)
+  is_bearable(rig, so_far)
+    and (not needs_steady
+      or so_far.size == 0
+      or so_far.size == pieces.size
+      or stays_steady(rig, so_far))
     and (not is_tied.has(false) or any index in 0..is_tied.size {
-      not is_tied[index] and can_finish(rig, pieces, is_tied.with_item_at(index, true))
+      not is_tied[index]
+        and can_finish(rig, pieces, needs_steady, is_tied.with_item_at(index, true))
     })
 }
 
@@ -34,16 +41,16 @@ spec fn is_bearable(rig: Rig, pieces: [Piece]) -> Bool {
   }
 }
 
+// The same as being steady, in terms of those sums.
+spec fn stays_steady(rig: Rig, pieces: [Piece]) -> Bool {
+  every stage: Stage {
+    if is_stage_of(stage, rig, pieces) { is_steady_with(rig, stage.dry, stage.soaked, pieces) }
+  }
+}
+
 spec fn can_carry(rig: Rig, load: Load) -> Bool {
   pulls_under(load, rig.points()) is some(pulls)
     and every hook in 0..rig.cables.size { pulls[hook] <= rig.cables[hook].limit }
-}
-
-spec fn is_load_of(load: Load, rig: Rig, pieces: [Piece], foam: Foam) -> Bool {
-  middle = rig.shape.balance_point()
-  load.grams == rig.frame_grams + pieces.sum(it => Int(it.grams(foam)))
-    and load.moment_x == rig.frame_grams * middle.x + pieces.sum(it => it.grams(foam) * it.at.x)
-    and load.moment_y == rig.frame_grams * middle.y + pieces.sum(it => it.grams(foam) * it.at.y)
 }
 
 spec fn is_stage_of(stage: Stage, rig: Rig, pieces: [Piece]) -> Bool {
@@ -53,13 +60,16 @@ spec fn is_stage_of(stage: Stage, rig: Rig, pieces: [Piece]) -> Bool {
 spec fn Search.is_at(self, stage: Stage) -> Bool {
   @is_tied.size == @pieces.size
     and @order.size == tied(@pieces, @is_tied).size
+    and is_permutation(@order, tied(@pieces, @is_tied))
     and is_stage_of(stage, @rig, tied(@pieces, @is_tied))
 }
 
 // A search that keeps every cable taut, or has given up, shows nothing about the sets that it
 // drops.
 spec fn Search.is_dead_end(self, is_tied: [Bool]) -> Bool {
-  not @allows_slack or @dead_ends.size > @trials or not can_finish(@rig, @pieces, is_tied)
+  not @allows_slack
+    or @dead_ends.size > @trials
+    or not can_finish(@rig, @pieces, @needs_steady, is_tied)
 }
 
 spec fn Search.knows_dead_ends(self) -> Bool {
@@ -99,6 +109,7 @@ proof fn tying_adds_its_weight(
 
   spec after = tied(pieces, is_tied.with_item_at(index, true))
   claim is_stage_of(next, rig, after) and after.size == tied(pieces, is_tied).size + 1
+  claim is_permutation(after, tied(pieces, is_tied) + [pieces[index]])
 
   tying_adds_one(pieces, is_tied, index)
 
@@ -126,13 +137,51 @@ proof fn safe_in_any_order(rig: Rig, shuffled: [Piece], pieces: [Piece]) {
   }
 }
 
-proof fn no_step_is_left(rig: Rig, pieces: [Piece], is_tied: [Bool]) {
-  require is_tied.has(false)
-  require every index in 0..is_tied.size {
-    is_tied[index] or not can_finish(rig, pieces, is_tied.with_item_at(index, true))
+proof fn steady_in_any_order(rig: Rig, shuffled: [Piece], pieces: [Piece]) {
+  require pieces.size <= Size.max_items()
+    and is_steady(rig, pieces)
+    and is_permutation(shuffled, pieces)
+  claim stays_steady(rig, shuffled)
+
+  prove every stage: Stage {
+    if is_stage_of(stage, rig, shuffled) { is_steady_with(rig, stage.dry, stage.soaked, shuffled) }
+  } by {
+    order_keeps_load(stage.dry, rig, pieces, shuffled, :dry)
+    order_keeps_load(stage.soaked, rig, pieces, shuffled, :soaked)
+    prove stage.dry == rig.load(pieces, :dry) and stage.soaked == rig.load(pieces, :soaked)
+    order_keeps_tipping(stage.dry, shuffled, pieces, rig.points())
+  }
+}
+
+proof fn unfit_step_is_a_dead_end(
+  rig: Rig,
+  pieces: [Piece],
+  needs_steady: Bool,
+  is_tied: [Bool],
+  order: [Piece],
+  stage: Stage,
+) {
+  require order.size > 0 and is_permutation(order, tied(pieces, is_tied))
+  require is_stage_of(stage, rig, tied(pieces, is_tied))
+
+  claim if can_finish(rig, pieces, needs_steady, is_tied) {
+    can_carry(rig, stage.dry)
+      and can_carry(rig, stage.soaked)
+      and (not needs_steady
+        or order.size == pieces.size
+        or is_steady_with(rig, stage.dry, stage.soaked, order))
   }
 
-  claim not can_finish(rig, pieces, is_tied)
+  order_keeps_tipping(stage.dry, order, tied(pieces, is_tied), rig.points())
+}
+
+proof fn no_step_is_left(rig: Rig, pieces: [Piece], needs_steady: Bool, is_tied: [Bool]) {
+  require is_tied.has(false)
+  require every index in 0..is_tied.size {
+    is_tied[index] or not can_finish(rig, pieces, needs_steady, is_tied.with_item_at(index, true))
+  }
+
+  claim not can_finish(rig, pieces, needs_steady, is_tied)
 }
 
 proof fn unsafe_finish_leaves_no_order(rig: Rig, pieces: [Piece], finished: Stage) {
@@ -147,16 +196,25 @@ proof fn unsafe_finish_leaves_no_order(rig: Rig, pieces: [Piece], finished: Stag
   }
 }
 
-proof fn dead_start_leaves_no_order(rig: Rig, pieces: [Piece], is_tied: [Bool]) {
+proof fn dead_start_leaves_no_order(
+  rig: Rig,
+  pieces: [Piece],
+  needs_steady: Bool,
+  is_tied: [Bool],
+) {
   require is_tied.size == pieces.size and not is_tied.has(true)
-  require not can_finish(rig, pieces, is_tied)
-  claim has_no_order(rig, pieces)
+  require not can_finish(rig, pieces, needs_steady, is_tied)
+  claim has_none(rig, pieces, needs_steady)
 
   nothing_is_tied(pieces, is_tied)
   prove every steps: List<Piece> {
-    if is_permutation(steps, pieces) and is_safe_throughout(rig, steps) { false }
+    if is_permutation(steps, pieces)
+        and is_safe_throughout(rig, steps)
+        and (not needs_steady or is_steady_partway(rig, steps)) {
+      false
+    }
   } by {
-    safe_order_can_be_followed(rig, pieces, is_tied, steps, 0)
+    safe_order_can_be_followed(rig, pieces, needs_steady, is_tied, steps, 0)
   }
 }
 
@@ -164,19 +222,24 @@ proof fn dead_start_leaves_no_order(rig: Rig, pieces: [Piece], is_tied: [Bool]) 
 proof fn safe_order_can_be_followed(
   rig: Rig,
   pieces: [Piece],
+  needs_steady: Bool,
   is_tied: [Bool],
   steps: [Piece],
   done: Int,
 ) {
   require steps.size <= Size.max_items()
   require is_permutation(steps, pieces) and is_safe_throughout(rig, steps)
+  require not needs_steady or is_steady_partway(rig, steps)
   require is_tied.size == pieces.size and 0 <= done <= steps.size
   require is_permutation(tied(pieces, is_tied), steps[..done])
-  claim can_finish(rig, pieces, is_tied)
+  claim can_finish(rig, pieces, needs_steady, is_tied)
   decreases steps.size - done
 
   safe_in_any_order(rig, tied(pieces, is_tied), steps[..done])
   if done == steps.size { return }
+  if needs_steady and done > 0 {
+    steady_in_any_order(rig, tied(pieces, is_tied), steps[..done])
+  }
 
   spec piece = steps[done]
   prove steps == steps[..done] + [piece] + steps[done + 1..]
@@ -186,7 +249,14 @@ proof fn safe_order_can_be_followed(
   spec index = loose_place(pieces, is_tied, piece)
   tying_adds_one(pieces, is_tied, index)
   prove steps[..done + 1] == steps[..done] + [piece]
-  safe_order_can_be_followed(rig, pieces, is_tied.with_item_at(index, true), steps, done + 1)
+  safe_order_can_be_followed(
+    rig,
+    pieces,
+    needs_steady,
+    is_tied.with_item_at(index, true),
+    steps,
+    done + 1,
+  )
 }
 
 // Where a loose piece like this one is, if not all of those are tied on.

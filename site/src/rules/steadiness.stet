@@ -3,7 +3,7 @@ import ./load { Load }
 import ./piece { Piece }
 import ./rig { Rig }
 import ./support { is_near_edge }
-import ./watering { can_tip, can_tip_from }
+import ./watering { can_tip, can_tip_from, crosses_a_line }
 
 pub fn only_just_balances(rig: Rig, pieces: [Piece]) -> Bool {
   is_on_brink(rig, rig.load(pieces, :dry)) or is_on_brink(rig, rig.load(pieces, :soaked))
@@ -21,7 +21,15 @@ pub fn is_steady(rig: Rig, pieces: [Piece]) -> Bool {
 
 // The same, for a search that has the loads already. Working them out is most of the cost.
 pub fn is_steady_under(rig: Rig, dry: Load, soaked: Load, pieces: [Piece]) -> Bool {
+  claim result == is_steady_with(rig, dry, soaked, pieces)
+
   not (is_on_brink(rig, dry) or is_on_brink(rig, soaked) or can_tip_from(dry, pieces, rig.points()))
+}
+
+pub spec fn is_steady_with(rig: Rig, dry: Load, soaked: Load, pieces: [Piece]) -> Bool {
+  not is_on_brink(rig, dry)
+    and not is_on_brink(rig, soaked)
+    and not crosses_a_line(dry, pieces, rig.points())
 }
 
 // Every order has the same bare frame and the same finished one, so those two don't count.

@@ -6,7 +6,9 @@ import ../pictures/drawing { Drawing }
 import ../rules/cautions { cautions_for, step_warnings }
 import ../rules/order { Proposal, propose }
 import ../rules/plan { Plan }
-import ../rules/schedules { hook_schedule, piece_schedule, step_notes, step_schedule, warning_notice }
+import ../rules/schedules {
+  hook_schedule, piece_schedule, step_notes, step_schedule, warning_notice,
+}
 import ../rules/verdict { Verdict }
 import ../state/studio
 import ./banner { Banner }
@@ -19,7 +21,11 @@ pub view Sheet() {
   // If there's an order, the pieces are numbered by it.
   live plan = if @proposal is :order(pieces) { Plan { ..studio.plan, pieces } } else { studio.plan }
   live cautions = cautions_for(@plan.rig, @plan.pieces, studio.units)
-  live warnings = if @proposal is :order(pieces) { step_warnings(@plan.rig, pieces, studio.units) } else { [] }
+  live warnings = if @proposal is :order(pieces) {
+    step_warnings(@plan.rig, pieces, studio.units)
+  } else {
+    []
+  }
 
   <div class="desk">
     <Particulars/>
@@ -124,7 +130,10 @@ view Order(proposal: Proposal, warnings: [List<Text>]) {
     <h3>"Proposed order"</h3>
     match proposal {
       :order(pieces) => {
-        <p>"Each hook's load after each step, dry / soaked. A step that has a warning is marked"<Mark/>"."</p>
+        <p>
+          "Each hook's load after each step, dry / soaked. A step that has a warning is marked"
+          <Mark/>"."
+        </p>
         <ScheduleTable
           label="Steps"
           schedule={step_schedule(studio.plan.rig, pieces, studio.units, warnings: warnings)}
