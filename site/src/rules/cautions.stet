@@ -95,6 +95,9 @@ fn balance(rig: Rig, pieces: [Piece]) -> Text? {
 }
 
 fn tipping(rig: Rig, pieces: [Piece]) -> Text? {
+  claim (result is none) == not can_tip(rig, pieces)
+  claim if result is none { always_hangs(rig, pieces) }
+
   if not can_tip(rig, pieces) { return none }
   "Water the pieces evenly. If some are soaked while others are dry, the frame can tip."
 }

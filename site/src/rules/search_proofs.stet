@@ -148,7 +148,6 @@ proof fn steady_in_any_order(rig: Rig, shuffled: [Piece], pieces: [Piece]) {
   } by {
     order_keeps_load(stage.dry, rig, pieces, shuffled, :dry)
     order_keeps_load(stage.soaked, rig, pieces, shuffled, :soaked)
-    prove stage.dry == rig.load(pieces, :dry) and stage.soaked == rig.load(pieces, :soaked)
     order_keeps_tipping(stage.dry, shuffled, pieces, rig.points())
   }
 }

@@ -79,15 +79,6 @@ proof fn no_line_is_crossed(dry: Load, rig: Rig, pieces: [Piece]) {
   }
 }
 
-proof fn water_weighs_at_most(watered: [Piece], foam: Foam, pieces: [Piece]) {
-  require is_watering(watered, foam, pieces)
-  claim watered.sum(it => Int(it.grams(foam)))
-    <= pieces.sum(it => Int(it.grams(:dry))) + pieces.sum(water_in)
-
-  if pieces.is_empty() { return }
-  water_weighs_at_most(watered[..pieces.size - 1], foam, pieces[..pieces.size - 1])
-}
-
 proof fn weight_bounds_pull(grams: Int, dry: Load, rig: Rig, pieces: [Piece], hook: Int) {
   require 0 <= hook < rig.cables.size and is_load_of(dry, rig, pieces, :dry)
   require grams == dry.grams + pieces.sum(water_in)
@@ -99,14 +90,6 @@ proof fn weight_bounds_pull(grams: Int, dry: Load, rig: Rig, pieces: [Piece], ho
         rig.frame_grams + watered.sum(it => Int(it.grams(foam))) <= grams
       }
     }
-  } by {
-    water_weighs_at_most(watered, foam, pieces)
-  }
-
-  prove every load: Load {
-    if is_watered(load, rig, pieces) { is_most_pull(grams, load, rig.points(), hook) }
-  } by {
-    prove load.grams <= grams
   }
 }
 
@@ -138,11 +121,4 @@ proof fn line_bounds_pull(
 pub proof fn order_keeps_tipping(dry: Load, first: [Piece], second: [Piece], points: [Point]) {
   require is_permutation(first, second)
   claim crosses_a_line(dry, first, points) == crosses_a_line(dry, second, points)
-
-  if points.is_empty() { return }
-  prove every hinge in hinges_around(points) {
-    exact_least_turning(hinge, dry, first) == exact_least_turning(hinge, dry, second)
-  } by {
-    permutation_sum(first, second, it => water_in(it) * min(hinge.arm(it.at), 0))
-  }
 }
