@@ -131,6 +131,7 @@ test "a figure for uneven cables and watering is marked once it's over its limit
   expect tab.count(css("#hooks tr:nth-child(3) .warning-mark")) == 1
   expect tab.has_text(css("#hooks .caution"), "hook C could be overloaded, with up to 16.0 kg on C")
   expect tab.has_text(css("#hooks"), "with uneven cables and uneven watering together")
+  expect tab.has_text(css("#hooks"), "A figure that's over its hook's limit is marked")
 }
 
 fn expect_all_clear(tab: BrowserTab, notices: [Text]) {
@@ -153,7 +154,7 @@ test "a steady order has no warnings, and nothing is said beside the verdict" {
   tab.click("Load sheet")
   expect rows_of(tab, "steps")[1..].map(it => it[1]).join(", ") == names
   expect rows_of(tab, "hooks")[..2].map(it => it[7]).join(", ") == uneven
-  expect tab.count(css(".caution, tbody .warning-mark")) == 0
+  expect tab.count(css(".caution, .warning-mark")) == 0
   expect_all_clear(tab, [])
 }
 
@@ -166,6 +167,7 @@ test "a step that only just balances is marked and explained, though a cable is 
   expect marked_cells(tab, "steps") == ["1"]
   expect tab.texts(css(".caution"))
     == ["Step 1: The frame only just balances, so a touch could tip it."]
+  expect tab.has_text(css("#steps"), "A step that has a warning is marked")
   expect_all_clear(tab, ["See the warnings below, about step 1."])
   tab.set_printing(true)
   expect tab.is_visible(css("#steps tbody .warning-mark")) and tab.is_visible(css(".notice"))
@@ -223,5 +225,5 @@ test "word of the sample's warnings is beside its verdict, until its limits are 
   for hook in ["A", "B", "C", "D"] { enter(tab, "Limit of hook {hook}", "31") }
   tab.click("Load sheet")
   expect_all_clear(tab, [])
-  expect tab.count(css(".caution, tbody .warning-mark")) == 0
+  expect tab.count(css(".caution, .warning-mark")) == 0
 }

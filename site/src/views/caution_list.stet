@@ -10,3 +10,7 @@ pub view CautionList(cautions: [Text]) {
 pub view Mark() {
   <i class="warning-mark" role="img" aria-label="Warning"><Icon name={icons.triangle_alert}/></i>
 }
+
+pub view StepLegend(warnings: [List<Text>]) {
+  if warnings.any(it => not it.is_empty()) { " A step that has a warning is marked"<Mark/>"." }
+}

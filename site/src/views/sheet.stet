@@ -12,7 +12,7 @@ import ../rules/schedules {
 import ../rules/verdict { Verdict }
 import ../state/studio
 import ./banner { Banner }
-import ./caution_list { CautionList, Mark }
+import ./caution_list { CautionList, Mark, StepLegend }
 import ./schedule_table { ScheduleTable }
 
 pub view Sheet() {
@@ -114,12 +114,16 @@ view NumberedPlan(plan: Plan) {
 }
 
 view Hooks(plan: Plan, cautions: [Text]) {
+  schedule = hook_schedule(plan.rig, plan.pieces, studio.units)
+
   <section id="hooks">
     <h3>"Estimated load on each hook"</h3>
-    <ScheduleTable label="Hooks" schedule={hook_schedule(plan.rig, plan.pieces, studio.units)}/>
+    <ScheduleTable label="Hooks" schedule={schedule}/>
     <p>
-      "“If uneven” is the most that a hook could take with uneven cables and uneven watering together: with any cable lengths, and every piece tied on and anywhere from dry to soaked. It can be too high if a piece hangs outside the cables. A figure that's over its hook's limit is marked"
-      <Mark/>"."
+      "“If uneven” is the most that a hook could take with uneven cables and uneven watering together: with any cable lengths, and every piece tied on and anywhere from dry to soaked. It can be too high if a piece hangs outside the cables."
+      if not schedule.marks.is_empty() {
+        " A figure that's over its hook's limit is marked"<Mark/>"."
+      }
     </p>
     <CautionList cautions={cautions}/>
   </section>
@@ -130,10 +134,7 @@ view Order(proposal: Proposal, warnings: [List<Text>]) {
     <h3>"Proposed order"</h3>
     match proposal {
       :order(pieces) => {
-        <p>
-          "Each hook's load after each step, dry / soaked. A step that has a warning is marked"
-          <Mark/>"."
-        </p>
+        <p>"Each hook's load after each step, dry / soaked."<StepLegend warnings={warnings}/></p>
         <ScheduleTable
           label="Steps"
           schedule={step_schedule(studio.plan.rig, pieces, studio.units, warnings: warnings)}

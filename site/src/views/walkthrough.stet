@@ -11,7 +11,7 @@ import ../rules/plan { Plan }
 import ../rules/verdict { Verdict }
 import ../state/studio
 import ./banner { Banner }
-import ./caution_list { CautionList, Mark }
+import ./caution_list { CautionList, Mark, StepLegend }
 import ./gauges { Gauges }
 import ./switches { FoamSwitch }
 
@@ -109,8 +109,8 @@ view Steps(pieces: [Piece]) {
 view StepList(pieces: [Piece], warnings: [List<Text>], step: Int, on.choose: Int) {
   <h2>"Proposed order"</h2>
   <p class="muted">
-    "After each step, every hook is within its limit, with the foam all dry or all soaked. A step that has a warning is marked"
-    <Mark/>"."
+    "After each step, every hook is within its limit, with the foam all dry or all soaked."
+    <StepLegend warnings={warnings}/>
   </p>
   <ol>
     for number in 0..=pieces.size {
