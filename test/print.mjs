@@ -111,6 +111,12 @@ try {
   await click("dialog h2")
   await expectSheet("Ana and Jo")
 
+  // The plan has changed, so New asks first.
+  await click(".masthead [aria-haspopup]")
+  await click("[role=menuitem]")
+  await click("dialog h2")
+  await expectSheet("Ana and Jo")
+
   // Long names make tall rows, and a limit that's being typed leaves the focus on the whole sheet.
   const plan = JSON.parse(await evaluate("localStorage.plan"))
   for (const piece of plan.pieces) piece.name += " over the head table, left"

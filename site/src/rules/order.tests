@@ -197,3 +197,23 @@ fn make_room_for_order(edit plan: Plan) -> Bool {
 
   true
 }
+
+// These are built in the same way, around an order that's steady too.
+test "100 large plans that have a steady order all get one" {
+  set_time_limit(120s)
+  var rng = random.new(2), plans = 0, misses = 0
+  while plans < 100 {
+    var plan = tight_plan(edit rng, 2 + rng.below(11), 11 + rng.below(50), 300)
+    middle = plan.rig.load(plan.pieces, :soaked).balance_point()
+    plan.pieces[plan.pieces.size / 4..].sort_by(it => -it.at.distance_to(middle))
+    if not (is_steady_partway(plan.rig, plan.pieces) and make_room_for_order(edit plan)) {
+      continue
+    }
+
+    rng.shuffle(edit plan.pieces)
+    plans += 1
+    if not is_steady_partway(plan.rig, proposed(plan)) { misses += 1 }
+  }
+
+  expect misses == 0
+}
