@@ -17,7 +17,7 @@ It's written in Stet, whose pages are experimental, and it has been tried only i
 2. **Hanging order.** Step through a proposed order for tying things on, with the loads and the warnings after each step. If a new limit changes the order, the screen goes back to the last step that's still done, and says so.
 3. **Load sheet.** Print the plan, the loads and the order for the rigger. The browser's own Print gives the sheet too, from any screen.
 
-The plan is kept in the browser, and Save and Open move it as a file. A browser that crashes can lose the last minute's changes. New and Open ask first if the plan has changes that aren't in a file, even after a reload: save it and go on, replace it, or cancel, as Escape does. They don't ask about an untouched sample, or a plan that's just as it was when it was saved or opened in this browser. A file that isn't a plan is refused before any asking. Undo brings back the earlier plan, until the page is reloaded.
+The plan is kept in the browser, and Save and Open move it as a file. A browser that crashes can lose the last minute's changes. New and Open ask first if the plan has changes that aren't in a file, even after a reload: save it and go on, replace it, or cancel, as Escape does. They don't ask about an untouched sample, or a plan that's just as it was when it was last saved or opened. The page counts a plan as saved once it hands the file to the browser, and can't tell if that download is canceled. A file that isn't a plan is refused before any asking. Undo brings back the earlier plan, until the page is reloaded.
 
 A typed place that's off the frame goes to the nearest place on it, and a message gives both of the new measurements. One that's negative, or over 20 m, is turned down. Weights are in kilograms or pounds, and `?` lists the keys. Enter on a piece, a cable or a corner goes to its fields. What's still being typed is entered when the page is printed, reloaded or closed. A plan can have up to 12 cables and 60 pieces, on a frame of up to 20 m. The weights and limits that it starts with are guesses, so enter your own. A piece whose name is taken gets a number after it, whether it's new, renamed or read from a file. Capitals and extra spaces don't make a name different.
 
@@ -69,10 +69,13 @@ These are proved for every plan, whenever the calculation gives an answer. They'
 
 - **A proposed order has each piece exactly once, and keeps every hook within its limit at every step,** without tipping. That holds from the bare frame on, with the foam all dry and with it all soaked.
 - **If there's such an order of up to ten pieces, one is proposed,** on any number of cables. With more pieces the search can give up, even where there is one, and says so. It never says that there's no order when there is one.
+- **If an order of up to ten pieces is within the limits and steady at every step between the bare frame and the finished one, the proposed order is too.** Measuring the 5 cm is only tested.
 
 **The sheet**
 
-- **No cable lengths could give a hook a gram more than its "If uneven" load,** on the finished frame, all dry or all soaked. The sheet then rounds that load to 0.1. If a frame is within its limits and has no warning, no cable lengths could put a hook a gram over its limit. That a hook could really take that much is only tested.
+- **At a step with no warning, no cable lengths and no watering can tip the frame, or put a hook a gram over its limit.** The same goes for a finished frame that's within its limits and has no warning. That a warning is only given when it's called for is only tested.
+- **No cable lengths and no watering could give a hook a gram more than its "If uneven" load.** The sheet then rounds that load to 0.1. That a hook could really take that much, where the water is all between the cables, is only tested.
+- **The words for beside the verdict are left out just when there are no warnings,** about a step or the finished frame. Drawing them is only tested.
 - **Adding, moving, removing or renaming a piece leaves no two with one name,** and nor does reading a file. That the page changes names in no other way is only tested, after every event of every page test.
 
 ### Checked on every call
@@ -80,24 +83,24 @@ These are proved for every plan, whenever the calculation gives an answer. They'
 Two searches aren't proved to succeed. What they find goes through a proved check on every call, and if they ever failed, that part of the page would stop with an error and show no answer.
 
 - The solver guesses which cables are taut, and each guess is checked in exact arithmetic. That some guess passes, on a frame that doesn't tip, is tested on up to twelve cables. That includes loads right on an edge between them, and a millimeter to either side.
-- An order that the search finds is checked step by step. That it passes is tested on up to twelve cables and 60 pieces.
+- An order that the search finds is checked step by step, and so is its steadiness if that was sought. That it passes is tested on up to twelve cables and 60 pieces.
 
 ### Only tested
 
-- **The warning about uneven watering.** If some amounts of water would tip the frame, or overload a hook by more than a gram, there's a warning. That's tested on up to twelve cables and 60 pieces. Small plans are also compared with trying every mix of soaked and dry.
+- **What the warnings say, and what's marked.** The warning that watering can tip the frame is compared with trying every mix of soaked and dry, on up to ten pieces and twelve cables. The hooks and loads that are named, and the marks on the sheet and the screen, are read back.
 - **Which hooks a verdict names, and how far over it says they are.** That's the worse of dry and soaked.
-- **That a plan of more than ten pieces usually gets an order.** If the search gives up, the page tries taking the finished frame apart, and that order may not keep lanterns for last. All of 200 plans that were built around an order get one.
+- **That a plan of more than ten pieces usually gets an order.** If the search gives up, the page tries taking the finished frame apart, and that order may not keep lanterns for last. All of 200 plans that were built around an order get one, and all of 100 that were built around a steady order get a steady one.
 - **Where the bare frame balances.** The proofs take that point as given. The same goes for the conversion of what's typed, and for keeping things on the frame.
 - **Each piece's shift.**
 - **All that the page draws and prints from those figures.** The sheet's tables of hooks and steps are read back figure by figure, with slack cables and in both units. The browser's own Print is tested from every screen, and test/print.mjs has Chromium print a real PDF. That script also checks that no row is cut by a page break.
-- **Dragging, the keys, Undo and saving.**
+- **Dragging, the keys, Undo and saving,** asking before New and Open, and the messages about a typed place and Rebalance.
 
 ## The code
 
 | In site/src | |
 |-|-|
-| rules/ | The calculations and their claims, with no vars or views. Begin with balance.stet, rig.stet and order.stet. hinge.stet has the law of the lever, and search_proofs.stet why no order is missed |
-| state/ | The open plan and its history, the drag, the frame that's being drawn, what's still being typed, the keys and Print |
+| rules/ | The calculations and their claims, with no vars or views. Begin with balance.stet, rig.stet and order.stet. hinge.stet has the law of the lever, watering.stet and cautions.stet the warnings, and search_proofs.stet why no order is missed |
+| state/ | The open plan and its history, New, Open and Save, the drag, the frame that's being drawn, what's still being typed, the keys and Print |
 | pictures/ | The flowers, the plan from above and the room |
 | views/ | The three screens and their controls |
 | *.tests | The page tests |
