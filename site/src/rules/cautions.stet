@@ -25,9 +25,10 @@ pub fn cautions_for(rig: Rig, pieces: [Piece], units: Units) -> List<Text> {
   }
 
   advice = "Have the rigger even out the cables, and water the pieces evenly."
-  [tipping(rig, pieces), overload(rig, pieces, units).map(it => "{it} {advice}")].filter_map(
-    it => it
-  )
+  var cautions = List<Text>()
+  if tipping(rig, pieces) is some(warning) { cautions.push(warning) }
+  if overload(rig, pieces, units) is some(warning) { cautions.push("{warning} {advice}") }
+  cautions
 }
 
 // The warnings at each step of an order, from the bare frame to the last piece.
