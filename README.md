@@ -13,7 +13,7 @@ It's written in Stet, whose pages are experimental, and it has been tried only i
 
 ## Using it
 
-1. **Design.** Choose or draw a frame, put a cable under each hook, and enter the venue's limits. Drag on arrangements, greenery and lanterns. Select one to enter its dry and soaked weights, and to see what it adds to each hook. If the frame tips or a hook is overloaded, Rebalance looks for one move that mends it, among the six heaviest pieces. If it finds none and there are more pieces, it says that it tried only those.
+1. **Design.** Choose or draw a frame, attach its cables, put each hook where it is in the room, and enter the venue's limits. Drag on arrangements, greenery and lanterns. Select one to enter its dry and soaked weights, and to see what it adds to each hook. If the frame tips or a hook is overloaded, Rebalance looks for one move that mends it, among the six heaviest pieces. If it finds none and there are more pieces, it says that it tried only those.
 2. **Hanging order.** Step through a proposed order for tying things on, with the loads and the warnings after each step. If a new limit changes the order, the screen goes back to the last step that's still done, and says so.
 3. **Load sheet.** Print the plan, the loads and the order for the rigger. The browser's own Print gives the sheet too, from any screen.
 
@@ -21,12 +21,22 @@ The plan is kept in the browser, and Save and Open move it as a file. A browser 
 
 A typed place that's off the frame goes to the nearest place on it, and a message gives both of the new measurements. One that's negative, or over 20 m, is turned down. Weights are in kilograms or pounds, and `?` lists the keys. Enter on a piece, a cable or a corner goes to its fields. What's still being typed is entered when the page is printed, reloaded or closed. A plan can have up to 12 cables and 60 pieces, on a frame of up to 20 m. The weights and limits that it starts with are guesses, so enter your own. A piece whose name is taken gets a number after it, whether it's new, renamed or read from a file. Capitals and extra spaces don't make a name different.
 
+### Hooks
+
+A plan has one *drop* from the hooks down to the frame. It's 200 cm at first, and can be from 10 cm to 20 m.
+
+A hook follows its cable, straight above it, until it's placed. Select a cable, and then drag the ring beside it, move that with the arrow keys, or choose Place hook and type its distances from the frame's left and top. Each can be from −20 m to 20 m. A placed hook stays put in the room when cables move or the frame changes, until it's sent back above its cable. A frame is resized about its middle, so a hook's distances from its left and top then change.
+
+Putting a hook within 5 cm of another joins it to that one, with the lower of their limits, and a message says so. Each typed distance counts at once, so a hook can be joined on its way to another place. Nothing else joins hooks: not moving a cable, and not sending a hook back. A shared hook counts as placed, has one letter and one limit, and goes when its last cable does. Its cables are numbered, as in A1 and A2, and each can have its own hook back, with the limit that they shared. Hooks are lettered in the order of their first cables, so joining or parting them can change the later letters.
+
 ## How the loads are estimated
 
-- The frame is rigid and level, and its weight is spread evenly along its border.
-- Each cable runs straight up to a hook of its own. Slanted cables, and several that meet at one hook, aren't modeled.
-- The cables are evenly adjusted and equally stretchy. One that would have to push goes slack, and the others share the load.
+- The frame is rigid, and its weight is spread evenly along its border. It's taken to be held level, just where it's drawn.
+- The cables are evenly adjusted and equally stretchy, and each *carries* the weight that it would if it were upright. One that would have to push goes slack, and the others share the weight.
+- A cable's *tension* is that weight times its length over the drop.
+- A hook's *load* is the size of its cables' tensions added as forces, so opposite sideways pulls cancel. The gauges, the verdict, the pieces' shifts, Rebalance, the order, "If uneven" and the warnings all go by that load.
 - The frame tips if its balance point isn't between the cables. It then has no steady loads, and none are shown.
+- Twisting isn't checked. Slanted cables can turn a frame, even when their sideways pulls cancel.
 - There's no safety factor, nothing for hoisting or wind, and no check of the frame's or the cables' strength.
 
 ### “If uneven”
@@ -35,6 +45,8 @@ On more than three cables, a rigid frame's real loads depend on how the cables a
 
 Where every piece lies between the cables, a hook could really take that much. **The figure can be too high when a piece that takes water hangs outside the cables.** It takes each edge of the area between the cables with the watering that's worst for that edge, and no one watering need be the worst for them all. So a hook that could take 14.4 kg may read 16.0, and get a warning that it doesn't need.
 
+**It can be too high for a shared hook too,** since it takes all that the hook could carry to hang on its most slanted cable. It's never above the tension that the whole soaked weight would give that cable.
+
 ### Warnings
 
 Each step, from the bare frame to the last piece, gets a warning for each of these that applies:
@@ -42,10 +54,17 @@ Each step, from the bare frame to the last piece, gets a warning for each of the
 1. **It only just balances,** dry or soaked: its balance point is within 5 cm of the edge of the area between the cables. This is said even when a cable is slack too.
 2. **Uneven watering can tip it,** counting the pieces that are tied on so far.
 3. **Uneven cables, uneven watering or both could overload a hook,** going by that step's "If uneven" loads. It names those hooks, and gives the largest of their loads.
+4. **It will swing and tilt unless it's tied back:** all the sideways pulls together leave more than a twentieth of the weight, dry or soaked. It gives the larger of the dry and soaked leftover pulls, and the nearest of eight directions on the plan.
 
-The sheet and the Hanging order screen mark those steps, and say what's wrong with each. The finished frame has the second and third warnings on the Design screen and under the sheet's table of hooks, unless its verdict is red, which says more. If the sheet has any warning, it says so beside the verdict, whose color and words don't change. Every mark shows in black and white.
+The sheet and the Hanging order screen mark those steps. The screen gives each step's own warnings. The sheet has one sentence for each kind, with its steps, all its hooks, and its worst figure and step.
 
-A step is *steady* if it has neither of the first two warnings. An order that's steady at every step between the bare frame and the finished one is preferred. After that comes keeping every cable taut, and then greenery first and lanterns last. With more than ten pieces, the page may settle for an order that isn't steady. A warning never rules an order out.
+The finished frame has its warnings on the Design screen and under the sheet's table of hooks. It has the second and third unless its verdict is red, which says more. Whatever the verdict, it has the fourth, and one that names each cable that's **more than 45° from upright.** If the sheet has any warning, it says so beside the verdict, whose color and words don't change. Every mark shows in black and white.
+
+A step is *steady* if it has neither of the first two warnings. An order that's steady at every step between the bare frame and the finished one is preferred. After that comes keeping every cable taut, and then greenery first and lanterns last. With more than ten pieces, the page may settle for an order that isn't steady. A warning never rules an order out, and swinging and slant don't change which is proposed.
+
+### The sheet, once a hook is placed
+
+It also gives the drop, each hook's place, and each cable's place, length and angle from upright. Dry and soaked, it gives each cable's tension, and each hook's carried weight and sideways pull. The total is then under the carried weights, since the loads can add up to more. It fits the width of upright A4.
 
 ## The rules, and what's proved
 
