@@ -201,20 +201,27 @@ test "a step can overload a hook on uneven cables, though the finished frame can
 test "the sample's steps are warned of just when its table of pieces says that they should be" {
   tab = open_tab("/")
   tab.click("Load sheet")
-  var total = 8.0, right = 4.0, bottom = 4.0, expected = List<Text>()
+  var total = 8.0, right = 4.0, bottom = 4.0, expected = List<(Text, F64)>()
   for piece in rows_of(tab, "pieces")[1..] {
     total += number(piece[5])
     right += number(piece[5]) * number(piece[2]) / 300.0
     bottom += number(piece[5]) * number(piece[3]) / 200.0
     most = min(max(right, total - right), max(bottom, total - bottom))
-    if most > 20.0 {
-      expected.push(piece[0])
-      note = tab.texts(css("#steps .caution"))[expected.size - 1]
-      expect note.starts_with("Step {piece[0]}: ") and note.contains("up to {most.to_fixed(1)} kg")
-    }
+    if most > 20.0 { expected.push((piece[0], most)) }
   }
 
-  expect marked_cells(tab, "steps") == expected
+  expect marked_cells(tab, "steps") == expected.map(it => it.0)
+  expect tab.texts(css("#steps .caution")) == [
+    "Steps 8 to 13: If the cables or the watering are uneven, hooks A, B, C and D could be "
+      + "overloaded, with up to 30.9 kg on B at step 13.",
+  ]
+
+  // The screen has each step's own figure.
+  tab.click("Hanging order")
+  for (step, most) in expected {
+    tab.click(css(".tools li b", text: step))
+    expect tab.has_text(css(".caution"), "up to {most.to_fixed(1)} kg")
+  }
 }
 
 test "word of the sample's warnings is beside its verdict, until its limits are raised" {

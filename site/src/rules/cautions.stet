@@ -6,7 +6,7 @@ import ./rig { Rig, hook_name, is_safe }
 import ./steadiness { only_just_balances }
 import ./stretch { Shares }
 import ./units { Units }
-import ./verdict { in_words }
+import ./warning { Warning }
 import ./watering { always_hangs, bounds_pull, can_tip, is_watered, is_watering, most_pulls }
 
 // No cable lengths and no watering can tip the frame, or put a hook a gram over its limit.
@@ -26,13 +26,13 @@ pub fn cautions_for(rig: Rig, pieces: [Piece], units: Units) -> List<Text> {
 
   advice = "Have the rigger even out the cables, and water the pieces evenly."
   var cautions = List<Text>()
-  if tipping(rig, pieces) is some(warning) { cautions.push(warning) }
-  if overload(rig, pieces, units) is some(warning) { cautions.push("{warning} {advice}") }
+  if tipping(rig, pieces) is some(warning) { cautions.push(warning.sentence(units)) }
+  if overload(rig, pieces) is some(warning) { cautions.push("{warning.sentence(units)} {advice}") }
   cautions
 }
 
 // The warnings at each step of an order, from the bare frame to the last piece.
-pub fn step_warnings(rig: Rig, order: [Piece], units: Units) -> List<List<Text>> {
+pub fn step_warnings(rig: Rig, order: [Piece]) -> List<List<Warning>> {
   claim result.size == order.size + 1
   claim every step, warnings in result {
     if warnings.is_empty() {
@@ -40,7 +40,7 @@ pub fn step_warnings(rig: Rig, order: [Piece], units: Units) -> List<List<Text>>
     }
   }
 
-  List.filled_by(order.size + 1, step => warnings_at(rig, order[..step], units))
+  List.filled_by(order.size + 1, step => warnings_at(rig, order[..step]))
 }
 
 // What a crew under the frame relies on. Take a step with no warning, any amounts of water, and any
@@ -48,13 +48,12 @@ pub fn step_warnings(rig: Rig, order: [Piece], units: Units) -> List<List<Text>>
 pub proof fn unwarned_step_does_no_harm(
   rig: Rig,
   order: [Piece],
-  units: Units,
   step: Size,
   watered: [Piece],
   foam: Foam,
   shares: Shares,
 ) {
-  require step <= order.size and step_warnings(rig, order, units)[step].is_empty()
+  require step <= order.size and step_warnings(rig, order)[step].is_empty()
   require is_watering(watered, foam, order[..step])
 
   spec load = rig.load(watered, foam)
@@ -66,12 +65,12 @@ pub proof fn unwarned_step_does_no_harm(
   prove is_watered(load, rig, order[..step])
 }
 
-fn warnings_at(rig: Rig, tied: [Piece], units: Units) -> List<Text> {
+fn warnings_at(rig: Rig, tied: [Piece]) -> List<Warning> {
   claim if result.is_empty() {
     forgives_unevenness(rig, tied) and not only_just_balances(rig, tied)
   }
 
-  [balance(rig, tied), tipping(rig, tied), overload(rig, tied, units)].filter_map(it => it)
+  [balance(rig, tied), tipping(rig, tied), overload(rig, tied)].filter_map(it => it)
 }
 
 // Each hook's "If uneven" load. Returns none if the frame tips, all dry or all soaked.
@@ -90,20 +89,20 @@ pub fn worst_pulls(rig: Rig, pieces: [Piece]) -> List<Int>? {
   most_pulls(rig, pieces)
 }
 
-fn balance(rig: Rig, pieces: [Piece]) -> Text? {
+fn balance(rig: Rig, pieces: [Piece]) -> Warning? {
   if not only_just_balances(rig, pieces) { return none }
-  "The frame only just balances, so a touch could tip it."
+  Warning { trouble: :touch }
 }
 
-fn tipping(rig: Rig, pieces: [Piece]) -> Text? {
+fn tipping(rig: Rig, pieces: [Piece]) -> Warning? {
   claim (result is none) == not can_tip(rig, pieces)
   claim if result is none { always_hangs(rig, pieces) }
 
   if not can_tip(rig, pieces) { return none }
-  "Water the pieces evenly. If some are soaked while others are dry, the frame can tip."
+  Warning { trouble: :watering }
 }
 
-fn overload(rig: Rig, pieces: [Piece], units: Units) -> Text? {
+fn overload(rig: Rig, pieces: [Piece]) -> Warning? {
   claim if result is none {
     every hook, cable in rig.cables { bounds_pull(cable.limit, rig, pieces, hook) }
   }
@@ -111,10 +110,10 @@ fn overload(rig: Rig, pieces: [Piece], units: Units) -> Text? {
   worst = most_pulls(rig, pieces)
   hooks = rig.overloaded(worst)
   heaviest = try hooks.min_by(hook => -worst[hook])
-  "If the cables or the watering are uneven, {names_of(hooks)} could be overloaded, with up to "
-    + "{units.weight_text(worst[heaviest])} on {hook_name(heaviest)}."
-}
-
-fn names_of(hooks: [Int]) -> Text {
-  "{if hooks.size == 1 { "hook" } else { "hooks" }} {in_words(hooks.map(hook_name))}"
+  Warning {
+    trouble: :overload,
+    hooks,
+    grams: worst[heaviest],
+    whereabouts: "on {hook_name(heaviest)}",
+  }
 }

@@ -175,7 +175,7 @@ test "if any amounts of water would overload a hook or tip the frame, there's a 
   expect if most is none {
     tipping(plan.rig, plan.pieces) is not none
   } else {
-    overload(plan.rig, plan.pieces, :metric) is some(it) and it.contains("hook {hook_name(hook)} ")
+    overload(plan.rig, plan.pieces) is some(it) and it.hooks == [hook]
   }
 }
 
@@ -183,7 +183,7 @@ const touchy = "The frame only just balances, so a touch could tip it."
 const tippy = "Water the pieces evenly. If some are soaked while others are dry, the frame can tip."
 
 fn warnings_in_turn(plan: Plan) -> List<List<Text>> {
-  step_warnings(plan.rig, plan.pieces, :metric)
+  step_warnings(plan.rig, plan.pieces).map(step => step.map(it => it.sentence(:metric)))
 }
 
 // With 6 kg in the middle, the pole balances 0.6 of the way to a 15 kg piece.

@@ -6,6 +6,7 @@ import ./reading { HookLoad, Reading, Strain }
 import ./rig { Rig, hook_name }
 import ./units { Units, tenths_text }
 import ./verdict { in_words }
+import ./warning { Trouble, Warning }
 
 // The first two columns are words, and the rest are figures. `marks` has the row and the column of
 // each cell that gets a warning sign.
@@ -78,7 +79,7 @@ pub fn step_schedule(
   rig: Rig,
   order: [Piece],
   units: Units,
-  warnings: [List<Text>] = [],
+  warnings: [List<Warning>] = [],
 ) -> Schedule {
   rows = List.filled_by(order.size + 1, step => {
     tied = order[..step]
@@ -95,22 +96,32 @@ pub fn step_schedule(
   }
 }
 
-fn warned_steps(warnings: [List<Text>]) -> List<Int> {
+fn warned_steps(warnings: [List<Warning>]) -> List<Int> {
   List.filled_by(warnings.size, step => step).filter(step => not warnings[step].is_empty())
 }
 
-// What's wrong with the marked steps. Those with the same trouble share a sentence.
-pub fn step_notes(warnings: [List<Text>]) -> List<Text> {
-  var steps_with = Map<Text, List<Int>>()
-  for step, troubles in warnings {
-    for trouble in troubles { steps_with.get_or_insert(trouble, []).push(step) }
+// What's wrong with the marked steps, in one sentence for each kind of trouble.
+pub fn step_notes(warnings: [List<Warning>], units: Units) -> List<Text> {
+  var found = Map<Trouble, List<(Int, Warning)>>()
+  for step, at_step in warnings {
+    for warning in at_step {
+      found.get_or_insert(warning.trouble, []).push((step, warning))
+    }
   }
 
-  steps_with.map((trouble, steps) => "{steps_in_words("Step", steps)}: {trouble}")
+  found.map((_, alike) => step_note(alike, units))
+}
+
+fn step_note(alike: [(Int, Warning)], units: Units) -> Text {
+  (step, worst) = alike.min_by(it => -it.1.grams) else panic("a trouble that was found has a step")
+  hooks = Set.of(alike.flat_map(it => it.1.hooks)).keys().sorted()
+  sentence =
+    Warning { ..worst, hooks }.sentence(units, step: if alike.size > 1 { step } else { none })
+  "{steps_in_words("Step", alike.map(it => it.0))}: {sentence}"
 }
 
 // What's said beside the verdict. Returns none if the sheet has no warnings.
-pub fn warning_notice(cautions: [Text], warnings: [List<Text>]) -> Text? {
+pub fn warning_notice(cautions: [Text], warnings: [List<Warning>]) -> Text? {
   claim (result is none) == (cautions.is_empty() and every step in warnings { step.is_empty() })
 
   steps = warned_steps(warnings)

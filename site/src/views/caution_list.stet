@@ -1,4 +1,5 @@
 import icons { Icon }
+import ../rules/warning { Warning }
 
 pub view CautionList(cautions: [Text]) {
   for caution in cautions {
@@ -11,6 +12,6 @@ pub view Mark() {
   <i class="warning-mark" role="img" aria-label="Warning"><Icon name={icons.triangle_alert}/></i>
 }
 
-pub view StepLegend(warnings: [List<Text>]) {
+pub view StepLegend(warnings: [List<Warning>]) {
   if warnings.any(it => not it.is_empty()) { " A step that has a warning is marked"<Mark/>"." }
 }

@@ -10,6 +10,7 @@ import ../rules/schedules {
   hook_schedule, piece_schedule, step_notes, step_schedule, warning_notice,
 }
 import ../rules/verdict { Verdict }
+import ../rules/warning { Warning }
 import ../state/studio
 import ./banner { Banner }
 import ./caution_list { CautionList, Mark, StepLegend }
@@ -22,7 +23,7 @@ pub view Sheet() {
   live plan = if @proposal is :order(pieces) { Plan { ..studio.plan, pieces } } else { studio.plan }
   live cautions = cautions_for(@plan.rig, @plan.pieces, studio.units)
   live warnings = if @proposal is :order(pieces) {
-    step_warnings(@plan.rig, pieces, studio.units)
+    step_warnings(@plan.rig, pieces)
   } else {
     []
   }
@@ -129,7 +130,7 @@ view Hooks(plan: Plan, cautions: [Text]) {
   </section>
 }
 
-view Order(proposal: Proposal, warnings: [List<Text>]) {
+view Order(proposal: Proposal, warnings: [List<Warning>]) {
   <section id="steps">
     <h3>"Proposed order"</h3>
     match proposal {
@@ -139,7 +140,7 @@ view Order(proposal: Proposal, warnings: [List<Text>]) {
           label="Steps"
           schedule={step_schedule(studio.plan.rig, pieces, studio.units, warnings: warnings)}
         />
-        <CautionList cautions={step_notes(warnings)}/>
+        <CautionList cautions={step_notes(warnings, studio.units)}/>
       }
       :blocked(obstacle) => <p class="no-order">
         "No order can be proposed. {obstacle.explanation}"

@@ -9,6 +9,7 @@ import ../rules/order { Obstacle, propose }
 import ../rules/piece { Piece }
 import ../rules/plan { Plan }
 import ../rules/verdict { Verdict }
+import ../rules/warning { Warning }
 import ../state/studio
 import ./banner { Banner }
 import ./caution_list { CautionList, Mark, StepLegend }
@@ -48,7 +49,7 @@ view Steps(pieces: [Piece]) {
   // at the first piece that hasn't been tied on.
   live step = pieces.find_where(it => not @tied.has(it)) else pieces.size
   live so_far = Plan { ..studio.plan, pieces: pieces[..@step] }
-  live warnings = step_warnings(studio.plan.rig, pieces, studio.units)
+  live warnings = step_warnings(studio.plan.rig, pieces)
 
   fn go_to(wanted: Int) { (@tied, @is_playing) = (pieces[..wanted], false) }
 
@@ -69,7 +70,7 @@ view Steps(pieces: [Piece]) {
       <Banner verdict={Verdict(@so_far.rig, @so_far.pieces, studio.units)}/>
       <Room plan={@so_far} foam={studio.foam}/>
       <Instruction plan={@so_far}/>
-      <div class="warnings" aria-live="polite"><CautionList cautions={@warnings[@step]}/></div>
+      <div class="warnings" aria-live="polite"><CautionList cautions={@warnings[@step].map(it => it.sentence(studio.units))}/></div>
       if @step < @tied.size {
         <p class="changed" role="alert">
           "The order has changed. Check the steps so far against what's on the frame."
@@ -106,7 +107,7 @@ view Steps(pieces: [Piece]) {
   </div>
 }
 
-view StepList(pieces: [Piece], warnings: [List<Text>], step: Int, on.choose: Int) {
+view StepList(pieces: [Piece], warnings: [List<Warning>], step: Int, on.choose: Int) {
   <h2>"Proposed order"</h2>
   <p class="muted">
     "After each step, every hook is within its limit, with the foam all dry or all soaked."
