@@ -1,8 +1,8 @@
 // The frame seen from above. This only draws, and goes inside an <svg> of the camera's size.
+import ../rules/hook { hook_name }
 import ../rules/piece { Foam }
 import ../rules/plan { Plan }
 import ../rules/reading { HookLoad, Reading }
-import ../rules/rig { hook_name }
 import ../rules/frame { Shape }
 import ../rules/support { area_between }
 import ../rules/units { Units, tenths_text }

@@ -1,8 +1,8 @@
 // The frame as it hangs over the dance floor, where a slack cable sags and a tipping frame leans.
+import ../rules/hook { hook_name }
 import ../rules/piece { Foam, Kind, Piece }
 import ../rules/plan { Plan }
 import ../rules/reading { Reading, Strain }
-import ../rules/rig { hook_name }
 import ./camera { Spot, polygon_text }
 import ./flowers { Flower }
 import ./perspective { Lean, Perspective }

@@ -1,8 +1,9 @@
 // The estimates take the cables to be evenly adjusted, and the foam to be all dry or all soaked.
 // This file asks what could happen when they aren't.
 import ./hinge { holds_exactly, tips }
+import ./hook { hook_name }
 import ./piece { Foam, Piece }
-import ./rig { Rig, hook_name, is_safe }
+import ./rig { Rig, is_safe }
 import ./steadiness { only_just_balances }
 import ./stretch { Shares }
 import ./units { Units }

@@ -2,7 +2,7 @@
 // nearly always tips, so the generated ones come from a seed.
 import random { Rng }
 import ./frame { Shape }
-import ./geometry { Point }
+import ./geometry { Place, Point }
 import ./piece { Foam, Grams, Kind, Piece }
 import ./plan { Plan }
 import ./rig { Cable, Rig }
@@ -70,6 +70,20 @@ pub fn any_plan(edit rng: Rng, cable_count: Size, piece_count: Size) -> Plan {
   }
 
   plan
+}
+
+// Places some of the hooks, near or far, and has some of those shared.
+pub fn scatter_hooks(edit plan: Plan, edit rng: Rng) {
+  spread = [300, 3000, 20_000][rng.below(3)]
+  plan.rig.drop = [100, 500 + rng.below(4000), 20_000][rng.below(3)]
+  for index, cable in copy plan.rig.cables {
+    (right, down) = (rng.below(2 * spread + 1) - spread, rng.below(2 * spread + 1) - spread)
+    plan.rig.cables[index].hook = match rng.below(3) {
+      0 => none
+      1 => plan.rig.cables[rng.below(index + 1)].hook
+      else => Place { x: cable.at.x + right, y: cable.at.y + down }
+    }
+  }
 }
 
 // It doesn't tip when it's finished, and each hook has up to `spare` grams to spare then.

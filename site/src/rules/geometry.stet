@@ -13,6 +13,18 @@ Point is Json
 
 pub fn Point.new(x: Coordinate, y: Coordinate) -> Point { Point { x, y } }
 
+// A hook can be put this far from the frame's left, and from its top, either way.
+pub const hook_reach = 20_000
+
+pub const room_reach = reach + hook_reach
+
+pub type RoomCoordinate = Int where -room_reach <= it <= room_reach
+
+// A place in the room, which is measured as the plan is but goes on past its edges.
+pub data Place { x: RoomCoordinate, y: RoomCoordinate }
+
+pub fn Point.place(self) -> Place { Place { x: @x, y: @y } }
+
 // Is positive on one side of the line through `from` and `to`, negative on the other, and 0 on it.
 pub fn side(from: Point, to: Point, point: Point) -> Int {
   (to.x - from.x) * (point.y - from.y) - (to.y - from.y) * (point.x - from.x)

@@ -1,5 +1,5 @@
 import random
-import ./examples { any_plan }
+import ./examples { any_plan, scatter_hooks }
 import ./samples { Sample }
 
 test "a plan reads back as it was written" (sample: Sample) {
@@ -14,6 +14,7 @@ test "nothing moves when a plan on any frame is read back" (seed: u32) {
     plan.stretch_onto(shape)
   }
 
+  if seed % 3 > 0 { scatter_hooks(edit plan, edit rng) }
   if seed % 2 == 0 { plan.space_cables() }
   expect parse(write(plan)) == plan
 }
@@ -29,4 +30,18 @@ test "a repeated name gets a number that no other piece has" {
   text = write(Sample.branch.plan()).replace("Eucalyptus", "Rose cloud")
   expect parse(text)?.pieces.map(it => it.name)
     == some(["Rose cloud", "Fern and moss", "Rose cloud 3", "Rose cloud 2", "Lantern"])
+}
+
+test "a file from before hooks could be placed has them above its cables, and the first drop" {
+  cables = `[{"at":{"x":-600,"y":0},"limit":9000},{"at":{"x":600,"y":0},"limit":8000}]`
+  rig = `{"shape":{"pole":3600},"frame_grams":4000,"cables":` + cables + "}"
+  plan = parse(`{"title":"Old","notes":"","pieces":[],"rig":` + rig + "}") else panic("it's a plan")
+  expect plan.rig.drop == 2000
+  expect plan.rig.hooks().map(it => (it.is_placed, it.at.x, it.limit))
+    == [(false, -600, 9000), (false, 600, 8000)]
+}
+
+test "a file can't bring in a drop that the page would refuse" {
+  text = write(Sample.cloud.plan())
+  expect parse(text.replace(`"drop":2000`, each(`"drop":99`, `"drop":20001`))) is none
 }

@@ -2,23 +2,37 @@
 import json { Json }
 import ./balance { are_settled, holds_still, pulls_under }
 import ./frame { Shape }
-import ./geometry { Point }
+import ./geometry { Place, Point }
 import ./hinge { holds_exactly }
+import ./hook { Hook, hooks_of }
 import ./load { Load }
 import ./piece { Foam, Grams, Piece }
 import ./stretch { Shares }
 
 pub const max_cables = 12
 
-// A cable runs straight up from the frame to a hook of its own, which may hold `limit`.
-pub data Cable { at: Point, limit: Grams }
+pub const min_drop = 100
+pub const max_drop = 20_000
+
+// How far the frame is below the hooks, in millimeters.
+pub type Drop = Int where min_drop <= it <= max_drop
+
+// A cable runs from `at` on the frame to a hook that may hold `limit`. Until that hook is placed,
+// it's straight above.
+pub data Cable { at: Point, limit: Grams, hook: Place? = none }
 
 pub type Cables = List<Cable> where it.size <= max_cables
-pub data Rig { shape: Shape, frame_grams: Grams, cables: Cables }
+pub data Rig { shape: Shape, frame_grams: Grams, cables: Cables, drop: Drop = 2000 }
 Rig is Json
 
-// Hooks are lettered by their place in the list.
-pub fn hook_name(index: Int) -> Text { "{Char(u8(Int('A') + index))}" }
+pub fn Cable.top(self) -> Place { @hook else @at.place() }
+
+// How far a cable goes to the right, and down the plan, on its way up to its hook.
+pub fn Cable.right(self) -> Int { @top().x - @at.x }
+
+pub fn Cable.down(self) -> Int { @top().y - @at.y }
+
+pub fn Rig.hooks(self) -> List<Hook> { hooks_of(@cables) }
 
 pub fn Rig.points(self) -> List<Point> {
   claim result.size == @cables.size and every hook, cable in @cables { result[hook] == cable.at }

@@ -1,9 +1,10 @@
 // The tables of the load sheet, as text.
 import ./cautions { worst_pulls }
 import ./geometry { Point }
+import ./hook { hook_name }
 import ./piece { Piece }
 import ./reading { HookLoad, Reading, Strain }
-import ./rig { Rig, hook_name }
+import ./rig { Rig }
 import ./units { Units, tenths_text }
 import ./verdict { in_words }
 import ./warning { Trouble, Warning }

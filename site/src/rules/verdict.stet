@@ -1,7 +1,8 @@
 // The one thing that the florist most needs to hear about a frame.
+import ./hook { hook_name }
 import ./piece { Foam, Piece }
 import ./reading { Reading, Strain }
-import ./rig { Rig, hook_name, is_safe }
+import ./rig { Rig, is_safe }
 import ./steadiness { only_just_balances }
 import ./units { Units }
 

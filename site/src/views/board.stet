@@ -3,8 +3,8 @@ import ../pictures/camera { drawing_height, drawing_width }
 import ../pictures/drawing { Drawing }
 import ../pictures/shifts { Shifts }
 import ../rules/geometry { Point, edges_of }
+import ../rules/hook { hook_name }
 import ../rules/plan { Item, Part, Plan }
-import ../rules/rig { hook_name }
 import ../rules/piece { Layer }
 import ../state/hand
 import ../state/sketch

@@ -1,8 +1,8 @@
 // Each hook's load beside its limit, dry and soaked.
+import ../rules/hook { hook_name }
 import ../rules/piece { Foam }
 import ../rules/plan { Plan }
 import ../rules/reading { Reading }
-import ../rules/rig { hook_name }
 import ../rules/units { tenths_text }
 import ../state/studio
 import ./fields { WeightField }

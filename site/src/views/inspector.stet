@@ -4,9 +4,10 @@ import unicode
 import widgets/toasts
 import ../pictures/flowers { Thumbnail }
 import ../rules/geometry { Point }
+import ../rules/hook { hook_name }
 import ../rules/piece { Grams, Piece }
 import ../rules/plan { Part }
-import ../rules/rig { Cable, hook_name }
+import ../rules/rig { Cable }
 import ../rules/units { Units }
 import ../state/hand
 import ../state/sketch

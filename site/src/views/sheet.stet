@@ -22,11 +22,7 @@ pub view Sheet() {
   // If there's an order, the pieces are numbered by it.
   live plan = if @proposal is :order(pieces) { Plan { ..studio.plan, pieces } } else { studio.plan }
   live cautions = cautions_for(@plan.rig, @plan.pieces, studio.units)
-  live warnings = if @proposal is :order(pieces) {
-    step_warnings(@plan.rig, pieces)
-  } else {
-    []
-  }
+  live warnings = if @proposal is :order(pieces) { step_warnings(@plan.rig, pieces) } else { [] }
 
   <div class="desk">
     <Particulars/>

@@ -70,7 +70,9 @@ view Steps(pieces: [Piece]) {
       <Banner verdict={Verdict(@so_far.rig, @so_far.pieces, studio.units)}/>
       <Room plan={@so_far} foam={studio.foam}/>
       <Instruction plan={@so_far}/>
-      <div class="warnings" aria-live="polite"><CautionList cautions={@warnings[@step].map(it => it.sentence(studio.units))}/></div>
+      <div class="warnings" aria-live="polite">
+        <CautionList cautions={@warnings[@step].map(it => it.sentence(studio.units))}/>
+      </div>
       if @step < @tied.size {
         <p class="changed" role="alert">
           "The order has changed. Check the steps so far against what's on the frame."

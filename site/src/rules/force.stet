@@ -1,0 +1,56 @@
+// What slanted cables pull with. Each holds up its share of the weight, and since it can only pull
+// along its length, it pulls sideways too.
+import ./hook { is_choice }
+import ./rig { Drop, Rig }
+
+// The pull of some cables on the frame. `weight` is in grams, and `right` and `down`, which are
+// directions on the plan, are in grams times the drop. Their hooks feel just the opposite.
+pub data Force { weight: Int, right: Int, down: Int, drop: Drop }
+
+// Adds up the tensions of the chosen cables, when each cable carries its part of `weights`. This is
+// the square of that force's size, times the square of the drop.
+pub spec fn force_squared(rig: Rig, weights: [Int], chosen: [Int]) -> Int {
+  require weights.size == rig.cables.size and is_choice(chosen, weights.size)
+
+  upright = chosen.sum(i => weights[i]) * rig.drop
+  right = chosen.sum(i => weights[i] * rig.cables[i].right())
+  down = chosen.sum(i => weights[i] * rig.cables[i].down())
+  upright * upright + right * right + down * down
+}
+
+// Whether the square root of `square`, divided by `divisor` and rounded down, is `root`.
+pub spec fn is_root(root: Int, square: Int, divisor: Int) -> Bool {
+  root >= 0
+    and (root * divisor) * (root * divisor) <= square
+    and square < ((root + 1) * divisor) * ((root + 1) * divisor)
+}
+
+pub fn Force.new(rig: Rig, pulls: [Int], chosen: [Int]) -> Force {
+  Force {
+    weight: chosen.sum(i => pulls[i]),
+    right: chosen.sum(i => pulls[i] * rig.cables[i].right()),
+    down: chosen.sum(i => pulls[i] * rig.cables[i].down()),
+    drop: rig.drop,
+  }
+}
+
+// In grams, rounded down.
+pub fn Force.size(self) -> Int {
+  if @right == 0 and @down == 0 { return @weight }
+  root_over(squared(@weight * @drop) + squared(@right) + squared(@down), @drop)
+}
+
+pub fn Force.sideways(self) -> Int { root_over(squared(@right) + squared(@down), @drop) }
+
+pub fn squared(number: Int) -> i128 { i128(number) * number }
+
+// Floats only make the first guess.
+pub fn root_over(square: i128, divisor: Int) -> Int {
+  require square >= 0 and divisor > 0
+  claim is_root(result, square, divisor)
+
+  var root = (F64(square).sqrt() / F64(divisor)).to_int() else panic("a force fits in an Int")
+  while squared(root * divisor) > square { root -= 1 }
+  while squared((root + 1) * divisor) <= square { root += 1 }
+  root
+}
