@@ -22,7 +22,7 @@ pub fn cautions_for(rig: Rig, pieces: [Piece], units: Units) -> List<Text> {
   claim if result.is_empty() and is_safe(rig, pieces) { forgives_unevenness(rig, pieces) }
 
   for foam in Foam.all {
-    if not rig.overloaded(rig.pulls(pieces, foam) else return []).is_empty() { return [] }
+    if not rig.can_bear(rig.pulls(pieces, foam) else return []) { return [] }
   }
 
   advice = "Have the rigger even out the cables, and water the pieces evenly."

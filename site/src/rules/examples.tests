@@ -43,6 +43,44 @@ pub fn on_rectangle(limit: Grams, layout: [(Kind, Int, Int)]) -> Plan {
   dressed(Rig { shape, frame_grams: 12_000, cables }, layout)
 }
 
+// Puts each cable's hook at a place that's measured in centimeters from the frame's left and top.
+pub fn with_hooks(take plan: Plan, places: [(Int, Int)]) -> Plan {
+  bounds = plan.rig.shape.bounds()
+  for index, (left, top) in places {
+    plan.rig.cables[index].hook = Place { x: bounds.left + left * 10, y: bounds.top + top * 10 }
+  }
+
+  plan
+}
+
+pub fn with_limits(take plan: Plan, limit: Grams) -> Plan {
+  for edit cable in plan.rig.cables { cable.limit = limit }
+  plan
+}
+
+// The same pole with cables at 60 and 300 cm, which spread out to its hooks, and roses in the
+// middle.
+pub fn splayed_pole() -> Plan {
+  var plan = on_pole([(:roses, 180)])
+  for index, left in [60, 300] { plan.rig.cables[index].at = place(plan.rig.shape, left, 0) }
+  with_hooks(plan, [(-90, 0), (450, 0)])
+}
+
+// A hoop of 200 cm and 7 kg with roses on it, whose four cables are 100 cm below their hooks.
+pub fn upright_hoop(roses_left: Int) -> Plan {
+  shape = Shape.hoop(2000, 2000)
+  cables = [(100, 0), (200, 100), (100, 200), (0, 100)].map(((left, top)) => Cable {
+    at: place(shape, left, top),
+    limit: 30_000,
+  })
+
+  dressed(Rig { shape, frame_grams: 7000, cables, drop: 1000 }, [(:roses, roses_left, 100)])
+}
+
+pub fn hoop_on_one_hook(roses_left: Int) -> Plan {
+  with_hooks(upright_hoop(roses_left), List.filled(4, (100, 100)))
+}
+
 // Half of the plans keep to a coarse grid, on which things coincide and line up.
 fn place_on(shape: Shape, is_coarse: Bool, edit rng: Rng) -> Point {
   steps = if is_coarse { 4 } else { 10_000 }
@@ -100,4 +138,17 @@ pub fn tight_plan(edit rng: Rng, cable_count: Size, piece_count: Size, spare: Si
 
     return plan
   }
+}
+
+// The same with its hooks scattered. Returns none if one of them would need too high a limit.
+pub fn slanted_plan(edit rng: Rng, cable_count: Size, piece_count: Size, spare: Size) -> Plan? {
+  var plan = tight_plan(edit rng, cable_count, piece_count, 0)
+  scatter_hooks(edit plan, edit rng)
+  (dry, soaked) = (try plan.rig.loads(plan.pieces, :dry), try plan.rig.loads(plan.pieces, :soaked))
+  for index, hook in plan.rig.hooks() {
+    limit = try Grams.of(max(max(dry[index], soaked[index]) + rng.below(spare + 1), 1))
+    for cable in hook.cables { plan.rig.cables[cable].limit = limit }
+  }
+
+  plan
 }

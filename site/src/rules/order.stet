@@ -97,5 +97,5 @@ pub fn holds(rig: Rig, pieces: [Piece]) -> Bool {
 fn holds_when(rig: Rig, pieces: [Piece], foam: Foam) -> Bool {
   claim result == is_within_limits(rig, pieces, foam)
 
-  rig.pulls(pieces, foam) is some(pulls) and rig.overloaded(pulls).is_empty()
+  rig.pulls(pieces, foam) is some(pulls) and rig.can_bear(pulls)
 }

@@ -1,5 +1,5 @@
 import random
-import ./examples { on_pole, tight_plan }
+import ./examples { on_pole, slanted_plan, tight_plan, with_hooks, with_limits }
 import ./frame { Shape }
 import ./geometry { Point }
 import ./piece { Kind }
@@ -137,6 +137,24 @@ test "up to ten pieces get a steady order whenever there is one" (seed: u32) {
   Plan { rig, pieces, .. } = tight_plan(edit rng, cable_count, piece_count, 5000)
   is_given = propose(rig, pieces) is :order(steps) and is_steady_partway(rig, steps)
   expect is_given == has_steady_order(rig, pieces)
+}
+
+// By itself, the soaked fern puts 6.5 kg on B. That cable is then a quarter longer than the drop.
+test "the order goes by the loads of slanted cables" {
+  upright = with_limits(on_pole([(:fern, 300), (:lantern, 60)]), 7500)
+  expect proposed(upright).map(it => it.kind) == [:fern, :lantern]
+
+  slanted = with_hooks(upright, [(-30, 0), (390, 0)])
+  expect proposed(slanted).map(it => it.kind) == [:lantern, :fern]
+  expect slanted.rig.loads(proposed(slanted)[..1], :soaked)?.first() == 7187
+  expect propose(with_limits(slanted, 7000).rig, slanted.pieces) == :blocked(:every_order_fails)
+}
+
+test "on slanted cables and shared hooks, an order is found whenever there is one" (seed: u32) {
+  var rng = random.new(seed)
+  Plan { rig, pieces, .. } =
+    slanted_plan(edit rng, 2 + rng.below(11), rng.below(6), 300) else return
+  expect (propose(rig, pieces) is :order(_)) == has_safe_order(rig, pieces)
 }
 
 test "a large plan gets a steady order too, when one is near at hand" {

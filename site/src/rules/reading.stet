@@ -14,44 +14,67 @@ pub table Strain | label: Str {
   over           | "Over limit"
 }
 
-// `tenths` is the figure to show, in tenths of a kilogram or a pound.
-pub data HookLoad { grams: Int, tenths: Int, strain: Strain }
+// `tenths` is the figure to show for the load, in tenths of a kilogram or a pound, and
+// `carried_tenths` is the one for the weight that the hook holds up.
+pub data HookLoad { grams: Int, tenths: Int, carried_tenths: Int, strain: Strain }
 
 // `hooks` is none if the frame tips, since it then has no steady loads to show.
-pub data Reading { total_tenths: Int, hooks: List<HookLoad>? }
+pub data Reading { total_tenths: Int, hooks: List<HookLoad>?, slack_cables: List<Int> = [] }
 
 pub fn Reading.new(rig: Rig, pieces: [Piece], foam: Foam, units: Units) -> Reading {
   claim result.total_tenths == units.tenths(rig.load(pieces, foam).grams)
-  claim if result.hooks is some(hooks) { hooks.map(it => it.tenths).sum() == result.total_tenths }
   claim if result.hooks is some(hooks) {
-    hooks.size == rig.cables.size and every i, hook in hooks {
-      hook.tenths >= 0 and (hook.strain is :over) == (hook.grams > rig.cables[i].limit)
+    hooks.map(it => it.carried_tenths).sum() == result.total_tenths
+  }
+
+  // With no hook placed, the loads' own figures add up too.
+  claim if result.hooks is some(hooks) and not rig.has_placed_hook() {
+    every hook in hooks { hook.tenths == hook.carried_tenths }
+  }
+
+  claim if result.hooks is some(hooks) {
+    hooks.size == rig.hooks().size and every i, hook in hooks {
+      hook.tenths >= hook.carried_tenths >= 0
+        and (hook.strain is :over) == (hook.grams > rig.hooks()[i].limit)
     }
   }
 
   claim if result.hooks is some(hooks) {
     every i, hook in hooks {
       (hook.strain is :slack) == (hook.grams == 0)
-        and (hook.strain is :fine) == (0 < hook.grams * 10 < rig.cables[i].limit * 9)
+        and (hook.strain is :fine) == (0 < hook.grams * 10 < rig.hooks()[i].limit * 9)
     }
   }
 
   claim (result.hooks is none) == (rig.pulls(pieces, foam) is none)
   claim if result.hooks is some(hooks) and rig.pulls(pieces, foam) is some(pulls) {
     every i, hook in hooks {
-      hook.grams == pulls[i]
+      hook.grams == rig.loads_from(pulls)[i]
         and -units.tenth < hook.grams * 1_000_000 - hook.tenths * units.tenth < units.tenth
     }
   }
 
+  claim if rig.pulls(pieces, foam) is some(pulls) {
+    (every cable, pull in pulls { result.slack_cables.has(cable) == (pull == 0) })
+      and every cable in result.slack_cables { 0 <= cable < pulls.size }
+  }
+
   total_tenths = units.tenths(rig.load(pieces, foam).grams)
   pulls = rig.pulls(pieces, foam) else return Reading { total_tenths, hooks: none }
-  shown = units.tenths_adding_up(pulls)
-  hooks = List.filled_by(pulls.size, i => {
-    HookLoad { grams: pulls[i], tenths: shown[i], strain: strain_of(pulls[i], rig.cables[i].limit) }
+  (in_room, loads) = (rig.hooks(), rig.loads_from(pulls))
+  carried = in_room.map(hook => hook.cables.sum(cable => pulls[cable]))
+  shown = units.tenths_adding_up(carried)
+  hooks = List.filled_by(in_room.size, i => HookLoad {
+    grams: loads[i],
+    // A carried weight may have been rounded either way to make the total. Its load mustn't read as
+    // less, or differ if it's the same.
+    tenths: if loads[i] == carried[i] { shown[i] } else { max(units.tenths(loads[i]), shown[i]) },
+    carried_tenths: shown[i],
+    strain: strain_of(loads[i], in_room[i].limit),
   })
 
-  Reading { total_tenths, hooks }
+  slack_cables = List.filled_by(pulls.size, cable => cable).filter(cable => pulls[cable] == 0)
+  Reading { total_tenths, hooks, slack_cables }
 }
 
 pub fn Reading.tips(self) -> Bool { @hooks is none }

@@ -38,7 +38,7 @@ fn find_move(rig: Rig, pieces: [Piece]) -> Move? {
     move.piece < pieces.size and is_safe(rig, with_move(pieces, move.piece, move.to))
   }
 
-  if rig.load(pieces, :soaked).grams > rig.cables.sum(it => Int(it.limit)) { return none }
+  if rig.load(pieces, :soaked).grams > rig.hooks().sum(it => Int(it.limit)) { return none }
 
   var moved: List<Piece> = copy pieces
   for distance in distances {

@@ -1,5 +1,5 @@
 import random
-import ./examples { tight_plan }
+import ./examples { splayed_pole, tight_plan }
 import ./rig { Cable }
 
 // A pole of 4 kg, with 5 kg a meter past cable B. Cable A would have to push with 0.5 kg.
@@ -28,4 +28,11 @@ test "a piece that was knocked aside can be moved to somewhere on the frame" (se
 
   moved = plan.pieces[rebalance(edit plan) else panic("moving it back would do")]
   expect plan.rig.shape.closest_to(moved.at) == moved.at
+}
+
+// Each 10 cm takes 375 g off A's 6.5 kg, and A's load is a quarter more than it carries.
+test "the move goes by the loads of slanted cables" {
+  var plan = splayed_pole()
+  plan.rig.cables[0].limit = 7500
+  expect rebalance(edit plan) == 0 and plan.pieces[0].at == Point(200, 0)
 }

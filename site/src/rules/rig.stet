@@ -1,6 +1,7 @@
 // A frame on its cables, and what each of them pulls when pieces are tied on.
 import json { Json }
 import ./balance { are_settled, holds_still, pulls_under }
+import ./force { Force, force_squared, is_root }
 import ./frame { Shape }
 import ./geometry { Place, Point }
 import ./hinge { holds_exactly }
@@ -34,6 +35,8 @@ pub fn Cable.down(self) -> Int { @top().y - @at.y }
 
 pub fn Rig.hooks(self) -> List<Hook> { hooks_of(@cables) }
 
+pub fn Rig.has_placed_hook(self) -> Bool { @cables.any(it => it.hook is not none) }
+
 pub fn Rig.points(self) -> List<Point> {
   claim result.size == @cables.size and every hook, cable in @cables { result[hook] == cable.at }
 
@@ -60,7 +63,7 @@ pub spec fn is_load_of(load: Load, rig: Rig, pieces: [Piece], foam: Foam) -> Boo
     and load.moment_y == rig.frame_grams * middle.y + pieces.sum(it => it.grams(foam) * it.at.y)
 }
 
-// Returns the pull on each hook, in grams, or none if the frame tips.
+// Returns the weight that each cable carries, in grams, or none if the frame tips.
 pub fn Rig.pulls(self, pieces: [Piece], foam: Foam) -> List<Int>? {
   claim if result is some(pulls) { holds_still(pulls, @points(), @load(pieces, foam)) }
   claim if result is some(pulls) { are_settled(pulls, @points(), @load(pieces, foam)) }
@@ -68,7 +71,7 @@ pub fn Rig.pulls(self, pieces: [Piece], foam: Foam) -> List<Int>? {
     every shares: Shares { not holds_exactly(shares, @points(), @load(pieces, foam)) }
   }
 
-  // The loads add up to the total weight, and no cable pushes.
+  // Those add up to the total weight, and no cable pushes.
   claim if result is some(pulls) and foam is :dry {
     pulls.sum() == @frame_grams + pieces.sum(it => Int(it.dry))
   }
@@ -84,10 +87,35 @@ pub fn Rig.pulls(self, pieces: [Piece], foam: Foam) -> List<Int>? {
   pulls_under(@load(pieces, foam), @points())
 }
 
+// The load on each hook, in grams, when the cables carry these weights.
+pub fn Rig.loads_from(self, pulls: [Int]) -> List<Int> {
+  require pulls.size == @cables.size
+  claim result.size == @hooks().size
+
+  @hooks().map(hook => Force(self, pulls, hook.cables).size())
+}
+
+// Returns the load on each hook, or none if the frame tips.
+pub fn Rig.loads(self, pieces: [Piece], foam: Foam) -> List<Int>? {
+  @loads_from(try @pulls(pieces, foam))
+}
+
+// No hook is over its limit when the cables carry these weights.
+pub spec fn bears(rig: Rig, pulls: [Int]) -> Bool {
+  pulls.size == rig.cables.size
+    and every index, hook in rig.hooks() { rig.loads_from(pulls)[index] <= hook.limit }
+}
+
+pub fn Rig.can_bear(self, pulls: [Int]) -> Bool {
+  require pulls.size == @cables.size
+  claim result == bears(self, pulls)
+
+  @overloaded(@loads_from(pulls)).is_empty()
+}
+
 // The frame doesn't tip with these pieces on it, and no hook is over its limit.
 pub spec fn is_within_limits(rig: Rig, pieces: [Piece], foam: Foam) -> Bool {
-  rig.pulls(pieces, foam) is some(pulls)
-    and every hook in 0..rig.cables.size { pulls[hook] <= rig.cables[hook].limit }
+  rig.pulls(pieces, foam) is some(pulls) and bears(rig, pulls)
 }
 
 pub spec fn is_safe(rig: Rig, pieces: [Piece]) -> Bool {
@@ -99,26 +127,26 @@ pub spec fn is_safe_throughout(rig: Rig, steps: [Piece]) -> Bool {
   every done in 0..=steps.size { is_safe(rig, steps[..done]) }
 }
 
-// The hooks that these pulls would overload.
-pub fn Rig.overloaded(self, pulls: [Int]) -> List<Int> {
-  require pulls.size == @cables.size
-  claim every hook in 0..pulls.size { result.has(hook) == (pulls[hook] > @cables[hook].limit) }
-  claim every hook in result { 0 <= hook < pulls.size }
+// The hooks that these loads would be too much for.
+pub fn Rig.overloaded(self, loads: [Int]) -> List<Int> {
+  require loads.size == @hooks().size
+  claim every index, hook in @hooks() { result.has(index) == (loads[index] > hook.limit) }
+  claim every index in result { 0 <= index < loads.size }
 
-  var hooks = List<Int>()
-  for hook, cable in @cables {
-    if pulls[hook] > cable.limit { hooks.push(hook) }
+  var over = List<Int>()
+  for index, hook in @hooks() {
+    if loads[index] > hook.limit { over.push(index) }
   }
 
-  hooks
+  over
 }
 
-// How much the piece at `index` changes the pull on each hook. A piece can lighten a hook that's
+// How much the piece at `index` changes the load on each hook. A piece can lighten a hook that's
 // far from it. Returns none if the frame tips, with the piece or without it.
 pub fn Rig.shift(self, pieces: [Piece], index: Size, foam: Foam) -> List<Int>? {
   require index < pieces.size
 
-  after = try @pulls(pieces, foam)
-  before = try @pulls(pieces[..index] + pieces[index + 1..], foam)
+  after = try @loads(pieces, foam)
+  before = try @loads(pieces[..index] + pieces[index + 1..], foam)
   List.filled_by(after.size, hook => after[hook] - before[hook])
 }

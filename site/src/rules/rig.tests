@@ -1,3 +1,6 @@
+import ./examples { hoop_on_one_hook, splayed_pole }
+import ./plan { Plan }
+
 // A pole of 4 kg, whose cables are a meter each side of its middle.
 const pole = Rig {
   shape: :pole(4000),
@@ -17,4 +20,20 @@ test "a piece past the last cable lightens the far hook, and then tips the frame
   roses = [Piece(:roses, Point(2000, 0))]
   expect pole.shift(roses, 0, :dry) == some([-1500, 4500])
   expect pole.shift(roses, 0, :soaked) is none
+}
+
+// Each cable goes 150 cm across for 200 cm up, so it's 250 cm long.
+test "a slanted cable carries the same weight, and loads its hook by its length over the drop" {
+  Plan { rig, pieces, .. } = splayed_pole()
+  expect rig.pulls(pieces, :soaked) == some([6500, 6500])
+  expect rig.loads(pieces, :soaked) == some([8125, 8125])
+  expect rig.shift(pieces, 0, :soaked) == some([5625, 5625])
+  expect Rig { ..rig, drop: 4000 }.loads(pieces, :dry) == some([3738, 3738])
+}
+
+// The roses' 9 kg are 40 cm off center under a drop of 100 cm, which leaves 3.6 kg sideways.
+test "opposite sideways pulls cancel on a shared hook" {
+  (left, load) = each((100, 16_000), (140, 16_400))
+  Plan { rig, pieces, .. } = hoop_on_one_hook(left)
+  expect rig.loads(pieces, :soaked) == some([load])
 }

@@ -3,7 +3,7 @@
 import ./load { Load }
 import ./balance { pulls_under }
 import ./piece { Foam, Piece }
-import ./rig { Rig, is_load_of, is_safe, is_safe_throughout }
+import ./rig { Rig, bears, is_load_of, is_safe, is_safe_throughout }
 import ./steadiness { is_steady, is_steady_partway, is_steady_under, is_steady_with }
 import ./watering { order_keeps_tipping }
 
@@ -191,7 +191,7 @@ fn Search.carries(self, load: Load) -> Bool {
   claim if @allows_slack { result == can_carry(@rig, load) }
 
   pulls = pulls_under(load, @rig.points()) else return false
-  @rig.overloaded(pulls).is_empty() and (@allows_slack or not pulls.has(0))
+  @rig.can_bear(pulls) and (@allows_slack or not pulls.has(0))
 }
 
 fn Stage.new(rig: Rig, pieces: [Piece]) -> Stage {

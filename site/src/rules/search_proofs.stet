@@ -49,8 +49,7 @@ spec fn stays_steady(rig: Rig, pieces: [Piece]) -> Bool {
 }
 
 spec fn can_carry(rig: Rig, load: Load) -> Bool {
-  pulls_under(load, rig.points()) is some(pulls)
-    and every hook in 0..rig.cables.size { pulls[hook] <= rig.cables[hook].limit }
+  pulls_under(load, rig.points()) is some(pulls) and bears(rig, pulls)
 }
 
 spec fn is_stage_of(stage: Stage, rig: Rig, pieces: [Piece]) -> Bool {

@@ -45,5 +45,5 @@ fn take_apart(rig: Rig, take queue: List<Piece>) -> List<Piece>? {
 }
 
 fn carries(rig: Rig, load: Load) -> Bool {
-  pulls_under(load, rig.points()) is some(pulls) and rig.overloaded(pulls).is_empty()
+  pulls_under(load, rig.points()) is some(pulls) and rig.can_bear(pulls)
 }

@@ -1,5 +1,5 @@
 // The one thing that the florist most needs to hear about a frame.
-import ./hook { hook_name }
+import ./hook { cable_name, hook_name }
 import ./piece { Foam, Piece }
 import ./reading { Reading, Strain }
 import ./rig { Rig, is_safe }
@@ -9,15 +9,16 @@ import ./units { Units }
 pub type Tone = success | warning | danger
 pub data Verdict { tone: Tone, headline: Text, detail: Text }
 
-// The hooks that are under one strain, dry or soaked, and when.
-type Finding { hooks: List<Int>, when: Text }
+// The hooks or the cables that are under one strain, dry or soaked, and when.
+type Finding { places: List<Int>, when: Text }
 
 const all_clear = "Every hook is within its limit, dry and soaked"
 const barely_balances = "The frame only just balances"
 
 spec fn has_room_to_spare(rig: Rig, pieces: [Piece], foam: Foam) -> Bool {
   rig.pulls(pieces, foam) is some(pulls)
-    and every hook in 0..rig.cables.size { 0 < pulls[hook] * 10 < rig.cables[hook].limit * 9 }
+    and (every pull in pulls { pull > 0 })
+    and every index, hook in rig.hooks() { rig.loads_from(pulls)[index] * 10 < hook.limit * 9 }
 }
 
 pub fn Verdict.new(rig: Rig, pieces: [Piece], units: Units) -> Verdict {
@@ -47,13 +48,14 @@ pub fn Verdict.new(rig: Rig, pieces: [Piece], units: Units) -> Verdict {
   }
 
   if find(:over, dry, soaked) is some(over) {
-    headline = over.sentence("Hook", "is over its limit", "are over their limits")
-    excesses = over.hooks.map(hook => excess(rig, dry, soaked, hook, units))
+    headline = over.sentence(hook_name, "Hook", "is over its limit", "are over their limits")
+    excesses = over.places.map(hook => excess(rig, dry, soaked, hook, units))
     return say(:danger, headline, excesses.join(" "))
   }
 
-  if find(:slack, dry, soaked) is some(slack) {
-    headline = slack.sentence("Cable", "goes slack", "go slack")
+  if not (dry.slack_cables.is_empty() and soaked.slack_cables.is_empty()) {
+    slack = Finding(dry.slack_cables, soaked.slack_cables)
+    headline = slack.sentence(it => cable_name(it, rig.hooks()), "Cable", "goes slack", "go slack")
     return say(:warning, headline, "A slack cable holds nothing, so the others carry it all.")
   }
 
@@ -65,7 +67,7 @@ pub fn Verdict.new(rig: Rig, pieces: [Piece], units: Units) -> Verdict {
   if find(:near, dry, soaked) is some(near) {
     return say(
       :warning,
-      near.sentence("Hook", "is near its limit", "are near their limits"),
+      near.sentence(hook_name, "Hook", "is near its limit", "are near their limits"),
       detail,
     )
   }
@@ -98,18 +100,24 @@ fn find(strain: Strain, dry: Reading, soaked: Reading) -> Finding? {
 }
 
 fn Finding.new(if_dry: [Int], if_soaked: [Int]) -> Finding {
-  hooks = Set.of(if_dry + if_soaked).keys().sorted()
+  places = Set.of(if_dry + if_soaked).keys().sorted()
   (is_so_dry, is_so_soaked) = (not if_dry.is_empty(), not if_soaked.is_empty())
   if is_so_dry and is_so_soaked and if_dry != if_soaked {
-    return Finding { hooks, when: "either dry or soaked" }
+    return Finding { places, when: "either dry or soaked" }
   }
 
-  Finding { hooks, when: when(is_so_dry, is_so_soaked) }
+  Finding { places, when: when(is_so_dry, is_so_soaked) }
 }
 
-fn Finding.sentence(self, noun: Str, for_one: Str, for_several: Str) -> Text {
-  names = in_words(@hooks.map(hook_name))
-  if @hooks.size == 1 { return "{noun} {names} {for_one} {@when}" }
+fn Finding.sentence(
+  self,
+  name_of: fn(Int) -> Text,
+  noun: Str,
+  for_one: Str,
+  for_several: Str,
+) -> Text {
+  names = in_words(@places.map(name_of))
+  if @places.size == 1 { return "{noun} {names} {for_one} {@when}" }
   "{noun}s {names} {for_several} {@when}"
 }
 
@@ -120,7 +128,7 @@ pub fn in_words(names: [Text]) -> Text {
 }
 
 fn excess(rig: Rig, dry: Reading, soaked: Reading, hook: Int, units: Units) -> Text {
-  grams = most_on(hook, dry, soaked) - rig.cables[hook].limit
+  grams = most_on(hook, dry, soaked) - rig.hooks()[hook].limit
   amount = if units.tenths(grams) == 0 {
     "less than 0.1 {units.weight}"
   } else {
@@ -131,8 +139,9 @@ fn excess(rig: Rig, dry: Reading, soaked: Reading, hook: Int, units: Units) -> T
 }
 
 fn busiest(rig: Rig, dry: Reading, soaked: Reading) -> Text {
-  shares = List.filled_by(rig.cables.size, hook => {
-    (hook, most_on(hook, dry, soaked) * 100 / rig.cables[hook].limit)
+  hooks = rig.hooks()
+  shares = List.filled_by(hooks.size, hook => {
+    (hook, most_on(hook, dry, soaked) * 100 / hooks[hook].limit)
   })
 
   (hook, percent) = shares.min_by(share => -share.1) else panic("the frame has cables")

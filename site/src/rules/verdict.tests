@@ -1,5 +1,5 @@
 import random
-import ./examples { tight_plan }
+import ./examples { hoop_on_one_hook, splayed_pole, tight_plan, with_limits }
 import ./geometry { Point }
 import ./plan { Plan }
 import ./rig { Cable }
@@ -101,4 +101,23 @@ test "a verdict names every hook in its trouble, says when, and gives the worst 
       expect detail.contains("{name} is over by {Units.metric.weight_text(over_by)}.")
     }
   }
+}
+
+fn verdict_on(plan: Plan) -> Verdict { Verdict(plan.rig, plan.pieces, :metric) }
+
+test "the verdict goes by a hook's load, and not by the weight that it carries" {
+  var plan = with_limits(splayed_pole(), 8000)
+  expect verdict_on(plan) == say(
+    :danger,
+    "Hooks A and B are over their limits once the foam is soaked",
+    "A is over by 0.1 kg. B is over by 0.1 kg.",
+  )
+
+  plan.rig.drop = 4000
+  expect verdict_on(plan) == say(:success, all_clear, "The busiest hook is A, at 86% of its limit.")
+}
+
+// The soaked roses take 2.25 kg off the far cable, which had 1.75 kg of the hoop.
+test "a slack cable is named, though the hook that it shares has a load" {
+  expect verdict_on(hoop_on_one_hook(200)).headline == "Cable A4 goes slack once the foam is soaked"
 }
