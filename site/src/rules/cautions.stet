@@ -1,5 +1,6 @@
 // The estimates take the cables to be evenly adjusted, and the foam to be all dry or all soaked.
 // This file asks what could happen when they aren't.
+import ./force { pull_less_than }
 import ./hinge { holds_exactly, tips }
 import ./hook { hook_name }
 import ./piece { Foam, Piece }
@@ -8,12 +9,12 @@ import ./steadiness { only_just_balances }
 import ./stretch { Shares }
 import ./units { Units }
 import ./warning { Warning }
-import ./watering { always_hangs, bounds_pull, can_tip, is_watered, is_watering, most_pulls }
+import ./watering { always_hangs, bounds_load, can_tip, is_watered, is_watering, most_loads }
 
 // No cable lengths and no watering can tip the frame, or put a hook a gram over its limit.
 spec fn forgives_unevenness(rig: Rig, pieces: [Piece]) -> Bool {
   always_hangs(rig, pieces)
-    and every hook, cable in rig.cables { bounds_pull(cable.limit, rig, pieces, hook) }
+    and every hook in rig.hooks() { bounds_load(hook.limit, rig, pieces, hook) }
 }
 
 // The warnings about the finished frame. There are none for one that tips or is overloaded as it
@@ -60,7 +61,7 @@ pub proof fn unwarned_step_does_no_harm(
   spec load = rig.load(watered, foam)
   claim if rig.pulls(watered, foam) returns pulls { pulls is not none }
   claim if holds_exactly(shares, rig.points(), load) {
-    every hook, cable in rig.cables { shares.parts[hook] < (cable.limit + 1) * shares.scale }
+    every hook in rig.hooks() { pull_less_than(hook.limit + 1, rig, shares, hook.cables) }
   }
 
   prove is_watered(load, rig, order[..step])
@@ -75,10 +76,10 @@ fn warnings_at(rig: Rig, tied: [Piece]) -> List<Warning> {
 }
 
 // Each hook's "If uneven" load. Returns none if the frame tips, all dry or all soaked.
-pub fn worst_pulls(rig: Rig, pieces: [Piece]) -> List<Int>? {
+pub fn worst_loads(rig: Rig, pieces: [Piece]) -> List<Int>? {
   claim if result is some(worst) {
-    worst.size == rig.cables.size
-      and every hook, grams in worst { bounds_pull(grams, rig, pieces, hook) }
+    worst.size == rig.hooks().size
+      and every index, hook in rig.hooks() { bounds_load(worst[index], rig, pieces, hook) }
   }
 
   claim if result is none {
@@ -87,7 +88,7 @@ pub fn worst_pulls(rig: Rig, pieces: [Piece]) -> List<Int>? {
 
   (dry, soaked, points) = (rig.load(pieces, :dry), rig.load(pieces, :soaked), rig.points())
   if tips(dry, points) or tips(soaked, points) { return none }
-  most_pulls(rig, pieces)
+  most_loads(rig, pieces)
 }
 
 fn balance(rig: Rig, pieces: [Piece]) -> Warning? {
@@ -105,10 +106,10 @@ fn tipping(rig: Rig, pieces: [Piece]) -> Warning? {
 
 fn overload(rig: Rig, pieces: [Piece]) -> Warning? {
   claim if result is none {
-    every hook, cable in rig.cables { bounds_pull(cable.limit, rig, pieces, hook) }
+    every hook in rig.hooks() { bounds_load(hook.limit, rig, pieces, hook) }
   }
 
-  worst = most_pulls(rig, pieces)
+  worst = most_loads(rig, pieces)
   hooks = rig.overloaded(worst)
   heaviest = try hooks.min_by(hook => -worst[hook])
   Warning {

@@ -1,6 +1,8 @@
 import random { Rng }
 import ./balance { pulls_under }
-import ./examples { any_plan, on_pole, on_rectangle, tight_plan }
+import ./examples {
+  any_plan, hoop_on_one_hook, on_pole, on_rectangle, tight_plan, with_hooks, with_limits,
+}
 import ./frame { Shape }
 import ./geometry { Point, encloses }
 import ./load { Load }
@@ -11,7 +13,7 @@ import ./support { area_between }
 
 test "on four cables, a diagonal pair could be left with everything" {
   rig = Sample.blank.plan().rig
-  expect worst_pulls(rig, []) == List.filled(4, 4000)
+  expect worst_loads(rig, []) == List.filled(4, 4000)
   expect cautions_for(rig, [], :metric) == []
   expect cautions_for(Rig { ..rig, frame_grams: 50_000 }, [], :metric)[0]
     .contains("up to 25.0 kg on A")
@@ -22,7 +24,7 @@ test "three cables share a load in only one way" {
   pieces = thirsty.map(it => Piece { ..it, dry: it.soaked })
   hook = each(0..3)
   estimate = (rig.pulls(pieces, :soaked) else panic("it hangs"))[hook]
-  expect worst_pulls(rig, pieces) is some(worst) and (worst[hook] - estimate).abs() <= 1
+  expect worst_loads(rig, pieces) is some(worst) and (worst[hook] - estimate).abs() <= 1
 }
 
 // A slow model. On uneven cables a rigid frame hangs from three of them or fewer, as a table stands
@@ -50,7 +52,7 @@ test "the worst pull is that of the worst three cables, out of up to twelve" (se
     if not (area.has(piece.at) or encloses(area, piece.at)) { piece.soaked = piece.dry }
   }
 
-  (pieces, worst) = (plan.pieces, worst_pulls(rig, plan.pieces))
+  (pieces, worst) = (plan.pieces, worst_loads(rig, plan.pieces))
   for hook in 0..rig.cables.size {
     most = Foam.all.filter_map(it => most_on_any_three(rig.load(pieces, it), rig.points(), hook))
     expect worst.map(it => it[hook]) == if most.size == 2 { most.max() } else { none }
@@ -61,12 +63,12 @@ test "the worst pull is that of the worst three cables, out of up to twelve" (se
 // 180, and A is 120 cm away.
 test "a hook's worst pull has the pieces that lift it dry, and the rest soaked" {
   Plan { rig, pieces, .. } = on_pole([(:roses, 180), (:hydrangea, 330), (:lantern, 130)])
-  expect worst_pulls(rig, pieces) == some([7291, 17_208])
+  expect worst_loads(rig, pieces) == some([7291, 17_208])
 }
 
 test "uneven cables and uneven watering together can overload a hook, where neither could alone" {
   Plan { rig, pieces, .. } = on_rectangle(15_000, [(:hydrangea, 300, 200), (:hydrangea, 0, 100)])
-  worst = worst_pulls(rig, pieces) else panic("it hangs")
+  worst = worst_loads(rig, pieces) else panic("it hangs")
   expect worst[2] == 16_000 and worst[3] >= 14_400
   expect cautions_for(rig, pieces, :metric) == [
     "If the cables or the watering are uneven, hooks C and D could be overloaded, with up to "
@@ -77,11 +79,34 @@ test "uneven cables and uneven watering together can overload a hook, where neit
 test "of twelve cables around a hoop, one could take half, and one in the middle all" {
   var rig = Rig { ..Sample.blank.plan().rig, shape: :hoop(2000, 2000) }
   rig.cables = rig.shape.spaced_points(12).map(at => Cable { at, limit: 4000 })
-  expect worst_pulls(rig, []) == List.filled(12, 4000) and cautions_for(rig, [], :metric) == []
+  expect worst_loads(rig, []) == List.filled(12, 4000) and cautions_for(rig, [], :metric) == []
 
   rig.cables[4].at = Point(0, 0)
   expect cautions_for(rig, [], :metric)[0]
     .contains("hook E could be overloaded, with up to 8.0 kg on E.")
+}
+
+// Each cable goes 90 cm across and 120 cm along, so it's 250 cm long.
+test "slanted cables raise the worst load, which can then be over a limit" {
+  var upright = with_limits(Sample.blank.plan(), 9000)
+  upright.rig.frame_grams = 16_000
+  expect worst_loads(upright.rig, []) == List.filled(4, 8000)
+  expect cautions_for(upright.rig, [], :metric) == []
+
+  slanted = with_hooks(upright, [(-90, -120), (390, -120), (390, 320), (-90, 320)])
+  expect worst_loads(slanted.rig, []) == List.filled(4, 10_000)
+  expect cautions_for(slanted.rig, [], :metric)[0]
+    .contains("hooks A, B, C and D could be overloaded, with up to 10.0 kg on A.")
+  expect cautions_for(with_limits(slanted, 10_000).rig, [], :metric) == []
+}
+
+test "a shared hook's worst load has all that it could carry on its most slanted cable" {
+  Plan { rig, pieces, .. } = hoop_on_one_hook(100)
+  expect worst_loads(rig, pieces) == some([22_627]) and cautions_for(rig, pieces, :metric) == []
+
+  // Each end of the rectangle holds half of its 8 kg, on cables that are 223.6 cm long.
+  ends = with_hooks(Sample.blank.plan(), [(0, 100), (300, 100), (300, 100), (0, 100)])
+  expect worst_loads(ends.rig, []) == some([4472, 4472])
 }
 
 // Roses hang past each cable. If that is by a meter, and just one is soaked, its hook takes 13 kg.

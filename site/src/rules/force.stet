@@ -2,6 +2,7 @@
 // along its length, it pulls sideways too.
 import ./hook { is_choice }
 import ./rig { Drop, Rig }
+import ./stretch { Shares }
 
 // The pull of some cables on the frame. `weight` is in grams, and `right` and `down`, which are
 // directions on the plan, are in grams times the drop. Their hooks feel just the opposite.
@@ -9,7 +10,7 @@ pub data Force { weight: Int, right: Int, down: Int, drop: Drop }
 
 // Adds up the tensions of the chosen cables, when each cable carries its part of `weights`. This is
 // the square of that force's size, times the square of the drop.
-pub spec fn force_squared(rig: Rig, weights: [Int], chosen: [Int]) -> Int {
+pub spec fn force_squared(rig: Rig, weights: [i128], chosen: [Int]) -> Int {
   require weights.size == rig.cables.size and is_choice(chosen, weights.size)
 
   upright = chosen.sum(i => weights[i]) * rig.drop
@@ -23,6 +24,15 @@ pub spec fn is_root(root: Int, square: Int, divisor: Int) -> Bool {
   root >= 0
     and (root * divisor) * (root * divisor) <= square
     and square < ((root + 1) * divisor) * ((root + 1) * divisor)
+}
+
+// Whether the chosen cables pull with less than `grams` when they take these shares of the weight.
+pub spec fn pull_less_than(grams: Int, rig: Rig, shares: Shares, chosen: [Int]) -> Bool {
+  most = grams * shares.scale * rig.drop
+  grams > 0
+    and shares.parts.size == rig.cables.size
+    and is_choice(chosen, rig.cables.size)
+    and force_squared(rig, shares.parts, chosen) < most * most
 }
 
 pub fn Force.new(rig: Rig, pulls: [Int], chosen: [Int]) -> Force {

@@ -1,6 +1,7 @@
 // The law of the lever. Take a line that has no cable behind it. Whatever their lengths, the cables
 // can only turn the frame one way about that line, and they turn it just as hard as the load does.
 import ./geometry { Point, edges_of, reach }
+import ./hook { is_choice }
 import ./load { Load }
 import ./stretch { Shares }
 import ./support { area_between }
@@ -47,16 +48,18 @@ pub fn tips(load: Load, points: [Point]) -> Bool {
   prove every shares: Shares {
     if holds_exactly(shares, points, load) { false }
   } by {
-    lever_law(shares, points, load, hinge, 0)
+    lever_law(shares, points, load, hinge, [], 0)
   }
 
   true
 }
 
-// Whatever the cables' lengths, the one at `hook` pulls with less than a gram more than this.
-pub spec fn is_most_pull(grams: Int, load: Load, points: [Point], hook: Int) -> Bool {
-  every shares: Shares {
-    if holds_exactly(shares, points, load) { shares.parts[hook] < (grams + 1) * shares.scale }
+// Whatever the cables' lengths, the chosen ones carry less than a milligram more than this.
+pub spec fn is_most_carried(milligrams: Int, load: Load, points: [Point], chosen: [Int]) -> Bool {
+  is_choice(chosen, points.size) and every shares: Shares {
+    if holds_exactly(shares, points, load) {
+      1000 * chosen.sum(i => shares.parts[i]) < (milligrams + 1) * shares.scale
+    }
   }
 }
 
@@ -90,47 +93,74 @@ pub spec fn exact_turning(hinge: Hinge, load: Load) -> Int {
   hinge.right * load.moment_x + hinge.down * load.moment_y + hinge.offset * load.grams
 }
 
-pub proof fn lever_limits_pull(pull: Int, points: [Point], load: Load, hinge: Hinge, hook: Int) {
+pub proof fn lever_limits_weight(
+  milligrams: Int,
+  points: [Point],
+  load: Load,
+  hinge: Hinge,
+  chosen: [Int],
+  arm: Int,
+) {
   spec turning = exact_turning(hinge, load)
 
-  require 0 <= hook < points.size and every point in points { hinge.arm(point) >= 0 }
-  require hinge.arm(points[hook]) > 0 and turning < (pull + 1) * hinge.arm(points[hook])
+  require is_choice(chosen, points.size) and every point in points { hinge.arm(point) >= 0 }
+  require arm > 0 and every cable in chosen { hinge.arm(points[cable]) >= arm }
+  require 1000 * turning < (milligrams + 1) * arm
 
-  claim is_most_pull(pull, load, points, hook)
+  claim is_most_carried(milligrams, load, points, chosen)
 
-  spec arm = hinge.arm(points[hook])
   prove every shares: Shares {
-    if holds_exactly(shares, points, load) { shares.parts[hook] < (pull + 1) * shares.scale }
+    if holds_exactly(shares, points, load) {
+      1000 * chosen.sum(i => shares.parts[i]) < (milligrams + 1) * shares.scale
+    }
   } by {
-    lever_law(shares, points, load, hinge, hook)
-    prove shares.scale * turning < shares.scale * ((pull + 1) * arm)
+    lever_law(shares, points, load, hinge, chosen, arm)
+    prove shares.scale * (1000 * turning) < shares.scale * ((milligrams + 1) * arm)
   }
 }
 
-// No cable turns the frame harder than the load does.
-proof fn lever_law(shares: Shares, points: [Point], load: Load, hinge: Hinge, hook: Int) {
-  require holds_exactly(shares, points, load) and 0 <= hook < points.size
+// No cables turn the frame harder than the load does. Each of the chosen has at least this arm.
+proof fn lever_law(
+  shares: Shares,
+  points: [Point],
+  load: Load,
+  hinge: Hinge,
+  chosen: [Int],
+  arm: Int,
+) {
+  require holds_exactly(shares, points, load) and is_choice(chosen, points.size)
   require every point in points { hinge.arm(point) >= 0 }
-  claim 0
-    <= shares.parts[hook] * hinge.arm(points[hook])
-    <= shares.scale * exact_turning(hinge, load)
+  require every cable in chosen { hinge.arm(points[cable]) >= arm }
+  claim chosen.sum(i => shares.parts[i]) * arm <= shares.scale * exact_turning(hinge, load)
 
-  lever_law_up_to(shares.parts, points, hinge, hook, points.size)
+  lever_law_up_to(shares.parts, points, hinge, chosen, arm, points.size)
 }
 
-proof fn lever_law_up_to(parts: [i128], points: [Point], hinge: Hinge, hook: Int, count: Int) {
-  require parts.size == points.size and 0 <= count <= points.size
+proof fn lever_law_up_to(
+  parts: [i128],
+  points: [Point],
+  hinge: Hinge,
+  chosen: [Int],
+  arm: Int,
+  count: Int,
+) {
+  require parts.size == points.size and 0 <= count <= points.size and is_choice(chosen, count)
   require every part in parts { part >= 0 }
   require every point in points { hinge.arm(point) >= 0 }
+  require every cable in chosen { hinge.arm(points[cable]) >= arm }
 
   spec turning = hinge.right * range_list(0, count).sum(i => parts[i] * points[i].x)
     + hinge.down * range_list(0, count).sum(i => parts[i] * points[i].y)
     + hinge.offset * parts[..count].sum()
-  claim turning >= 0
-  claim if 0 <= hook < count { parts[hook] * hinge.arm(points[hook]) <= turning }
+  claim chosen.sum(i => parts[i]) * arm <= turning
 
   if count == 0 { return }
   last = count - 1
-  lever_law_up_to(parts, points, hinge, hook, last)
-  prove parts[last] * hinge.arm(points[last]) >= 0
+  if chosen.last() == last {
+    lever_law_up_to(parts, points, hinge, chosen[..chosen.size - 1], arm, last)
+    prove parts[last] * hinge.arm(points[last]) >= parts[last] * arm
+  } else {
+    lever_law_up_to(parts, points, hinge, chosen, arm, last)
+    prove parts[last] * hinge.arm(points[last]) >= 0
+  }
 }

@@ -33,6 +33,10 @@ pub fn Cable.right(self) -> Int { @top().x - @at.x }
 
 pub fn Cable.down(self) -> Int { @top().y - @at.y }
 
+pub fn Cable.length_squared(self, drop: Drop) -> Int {
+  @right() * @right() + @down() * @down() + drop * drop
+}
+
 pub fn Rig.hooks(self) -> List<Hook> { hooks_of(@cables) }
 
 pub fn Rig.has_placed_hook(self) -> Bool { @cables.any(it => it.hook is not none) }

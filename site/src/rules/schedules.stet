@@ -1,5 +1,5 @@
 // The tables of the load sheet, as text.
-import ./cautions { worst_pulls }
+import ./cautions { worst_loads }
 import ./geometry { Point }
 import ./hook { hook_name }
 import ./piece { Piece }
@@ -15,7 +15,7 @@ pub data Schedule { headings: List<Text>, rows: List<List<Text>>, marks: List<(I
 
 pub fn hook_schedule(rig: Rig, pieces: [Piece], units: Units) -> Schedule {
   (dry, soaked) = (Reading(rig, pieces, :dry, units), Reading(rig, pieces, :soaked, units))
-  worst = worst_pulls(rig, pieces)
+  worst = worst_loads(rig, pieces)
   var rows = List<List<Text>>()
   for hook, cable in rig.cables {
     (left, top) = place_of(cable.at, rig, units)

@@ -67,7 +67,7 @@ test "each hook has its limit, its loads, its status and its worst pull" (seed: 
     expect is_near(row[4], limit, units, within: 0.005)
     expect row[1]
       == expected_status(most > limit, min(dry[hook], soaked[hook]) == 0, most * 10 >= limit * 9)
-    expect worst_pulls(rig, pieces) is some(worst)
+    expect worst_loads(rig, pieces) is some(worst)
       and is_near(row[7], worst[hook], units, within: 0.11)
       and schedule.marks.has((hook, 7)) == (worst[hook] > limit)
     expect row[5..7].all(it => it == "slack" or number(it) <= number(row[7]))

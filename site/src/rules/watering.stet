@@ -1,10 +1,16 @@
 // What could happen while each piece is anywhere from dry to soaked. About any one line, the worst
 // is to soak just the pieces on one side of it, so there's no need to try every mix.
+import ./force { pull_less_than, root_over, squared }
 import ./geometry { Point }
-import ./hinge { Hinge, exact_turning, hinges_around, is_most_pull, is_outside, lever_limits_pull }
+import ./hinge {
+  Hinge, exact_turning, hinges_around, holds_exactly, is_most_carried, is_outside,
+  lever_limits_weight,
+}
+import ./hook { Hook, is_choice }
 import ./load { Load }
 import ./piece { Foam, Piece }
 import ./rig { Rig, is_load_of }
+import ./stretch { Shares }
 
 part watering_proofs
 
@@ -30,10 +36,15 @@ pub spec fn always_hangs(rig: Rig, pieces: [Piece]) -> Bool {
   }
 }
 
-// With any cable lengths and any watering, the hook takes less than a gram more than this.
-pub spec fn bounds_pull(grams: Int, rig: Rig, pieces: [Piece], hook: Int) -> Bool {
+// With any cable lengths and any watering, the force on the hook is less than a gram more than
+// this.
+pub spec fn bounds_load(grams: Int, rig: Rig, pieces: [Piece], hook: Hook) -> Bool {
   every load: Load {
-    if is_watered(load, rig, pieces) { is_most_pull(grams, load, rig.points(), hook) }
+    every shares: Shares {
+      if is_watered(load, rig, pieces) and holds_exactly(shares, rig.points(), load) {
+        pull_less_than(grams + 1, rig, shares, hook.cables)
+      }
+    }
   }
 }
 
@@ -54,35 +65,48 @@ pub fn can_tip_from(dry: Load, pieces: [Piece], points: [Point]) -> Bool {
   points.is_empty() or hinges_around(points).any(hinge => least_turning(hinge, dry, pieces) < 0)
 }
 
-// A limit on each hook's load. At worst one cable does all the turning about a line, and the line
-// that asks least of it is what limits it. Each line gets its own worst watering, so the limit can
-// be too high if a piece is behind one of them.
-pub fn most_pulls(rig: Rig, pieces: [Piece]) -> List<Int> {
-  claim result.size == rig.cables.size
-  claim every hook, grams in result { bounds_pull(grams, rig, pieces, hook) }
+// A limit on each hook's load. At worst, all that it could carry hangs on its longest cable, which
+// is its most slanted one.
+pub fn most_loads(rig: Rig, pieces: [Piece]) -> List<Int> {
+  claim result.size == rig.hooks().size
+  claim every index, hook in rig.hooks() { bounds_load(result[index], rig, pieces, hook) }
 
-  if rig.cables.is_empty() { return [] }
-  (dry, points) = (rig.load(pieces, :dry), rig.points())
-
-  // The whole weight is a limit, and each line gives another.
+  (dry, hooks) = (rig.load(pieces, :dry), rig.hooks())
   whole = dry.grams + pieces.sum(water_in)
-  prove every hook in 0..points.size { bounds_pull(whole, rig, pieces, hook) } by {
-    weight_bounds_pull(whole, dry, rig, pieces, hook)
+  carried = most_carried(rig, pieces, dry, whole, hooks)
+
+  var most = List<Int>()
+  for index, hook in hooks {
+    longest = hook.cables.map(it => rig.cables[it].length_squared(rig.drop)).max()
+      else panic("a hook has a cable")
+
+    // What it carries is short of the next milligram, so its load is short of what that would give.
+    by_lever = root_over(squared(carried[index] + 1) * longest - 1, 1000 * rig.drop)
+    by_weight = root_over(squared(whole) * longest, rig.drop)
+    most.push(min(by_lever, by_weight))
   }
 
-  var most = List.filled(points.size, whole)
+  most
+}
+
+// A limit on the weight that each hook carries. It's in milligrams, since a slant multiplies what's
+// rounded off. At worst one hook's cables do all the turning about a line, and the line that asks
+// least of them is what limits it. Each line gets its own worst watering, so the limit can be too
+// high if a piece is behind one of them.
+fn most_carried(rig: Rig, pieces: [Piece], dry: Load, whole: Int, hooks: [Hook]) -> List<Int> {
+  if rig.cables.is_empty() { return [] }
+  points = rig.points()
+
+  // The whole weight is a limit, and each line gives another.
+  var most = List.filled(hooks.size, 1000 * whole)
   for hinge in hinges_around(points) {
-    invariant are_bounds(most, rig, pieces)
-
-    turning = most_turning(hinge, dry, pieces)
-    for hook, point in points {
-      invariant are_bounds(most, rig, pieces)
-
-      arm = hinge.arm(point)
+    // A frame that tips however it's watered puts nothing on its cables.
+    turning = max(most_turning(hinge, dry, pieces), 0)
+    for index, hook in hooks {
+      arm = hook.cables.map(it => hinge.arm(points[it])).min() else panic("a hook has a cable")
       if arm == 0 { continue }
-      pull = turning.floor_div(arm)
-      proof line_bounds_pull(pull, hinge, dry, rig, pieces, hook)
-      if pull < most[hook] { most[hook] = pull }
+      milligrams = i128(turning) * 1000 / arm
+      if milligrams < most[index] { most[index] = Int(milligrams) }
     }
   }
 

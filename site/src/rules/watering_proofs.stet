@@ -1,9 +1,13 @@
 // Why no watering turns the frame harder than soaking just the pieces on one side of a line.
 part of watering
 
-spec fn are_bounds(most: [Int], rig: Rig, pieces: [Piece]) -> Bool {
-  most.size == rig.cables.size
-    and every hook, grams in most { bounds_pull(grams, rig, pieces, hook) }
+// With any cable lengths and any watering, the hook carries less than a milligram more than this.
+spec fn bounds_weight(milligrams: Int, rig: Rig, pieces: [Piece], hook: Hook) -> Bool {
+  every load: Load {
+    if is_watered(load, rig, pieces) {
+      is_most_carried(milligrams, load, rig.points(), hook.cables)
+    }
+  }
 }
 
 spec fn exact_most_turning(hinge: Hinge, dry: Load, pieces: [Piece]) -> Int {
@@ -79,41 +83,29 @@ proof fn no_line_is_crossed(dry: Load, rig: Rig, pieces: [Piece]) {
   }
 }
 
-proof fn weight_bounds_pull(grams: Int, dry: Load, rig: Rig, pieces: [Piece], hook: Int) {
-  require 0 <= hook < rig.cables.size and is_load_of(dry, rig, pieces, :dry)
-  require grams == dry.grams + pieces.sum(water_in)
-  claim bounds_pull(grams, rig, pieces, hook)
-
-  prove every watered: List<Piece> {
-    every foam: Foam {
-      if is_watering(watered, foam, pieces) {
-        rig.frame_grams + watered.sum(it => Int(it.grams(foam))) <= grams
-      }
-    }
-  }
-}
-
-proof fn line_bounds_pull(
-  grams: Int,
+proof fn line_bounds_weight(
+  milligrams: Int,
   hinge: Hinge,
   dry: Load,
   rig: Rig,
   pieces: [Piece],
-  hook: Int,
+  hook: Hook,
+  arm: Int,
 ) {
   spec points = rig.points()
 
-  require 0 <= hook < points.size and every point in points { hinge.arm(point) >= 0 }
-  require is_load_of(dry, rig, pieces, :dry) and hinge.arm(points[hook]) > 0
-  require exact_most_turning(hinge, dry, pieces) < (grams + 1) * hinge.arm(points[hook])
+  require is_choice(hook.cables, points.size) and every point in points { hinge.arm(point) >= 0 }
+  require arm > 0 and every cable in hook.cables { hinge.arm(points[cable]) >= arm }
+  require is_load_of(dry, rig, pieces, :dry)
+  require 1000 * exact_most_turning(hinge, dry, pieces) < (milligrams + 1) * arm
 
-  claim bounds_pull(grams, rig, pieces, hook)
+  claim bounds_weight(milligrams, rig, pieces, hook)
 
   prove every load: Load {
-    if is_watered(load, rig, pieces) { is_most_pull(grams, load, points, hook) }
+    if is_watered(load, rig, pieces) { is_most_carried(milligrams, load, points, hook.cables) }
   } by {
     watering_limits_turning(hinge, load, dry, rig, pieces)
-    lever_limits_pull(grams, points, load, hinge, hook)
+    lever_limits_weight(milligrams, points, load, hinge, hook.cables, arm)
   }
 }
 
