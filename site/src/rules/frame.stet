@@ -75,8 +75,9 @@ pub fn Shape.spaced_points(self, count: Size) -> List<Point> {
   })
 }
 
-// Returns none if a frame can't be that size. A pole ignores `depth`.
-pub fn Shape.resized(self, width: Int, depth: Int) -> Shape? {
+// Returns none if a frame can't be that size. A pole ignores `depth`. An outline goes to the middle
+// of the plan, unless it has to stay in its place under the hooks.
+pub fn Shape.resized(self, width: Int, depth: Int, stays_in_place: Bool = false) -> Shape? {
   across = try Span.of(width)
   match self {
     :pole(_) => :pole(across)
@@ -84,8 +85,19 @@ pub fn Shape.resized(self, width: Int, depth: Int) -> Shape? {
     :outline(corners) => {
       down = try Span.of(depth)
       from = @bounds()
-      onto = Bounds { left: -across / 2, top: -down / 2, width: across, depth: down }
+      (left, top) = if stays_in_place {
+        (recentered(from.left, from.width, across), recentered(from.top, from.depth, down))
+      } else {
+        (-across / 2, -down / 2)
+      }
+
+      onto = Bounds { left, top, width: across, depth: down }
       Shape.through(corners.map(corner => from.carry(corner, onto)))
     }
   }
+}
+
+// Where a span starts if it's given a new size about its middle, as far as the plan has room.
+fn recentered(start: Int, size: Int, new_size: Span) -> Int {
+  (start + (size - new_size) / 2).clamp(-reach, reach - new_size)
 }

@@ -25,6 +25,21 @@ pub data Place { x: RoomCoordinate, y: RoomCoordinate }
 
 pub fn Point.place(self) -> Place { Place { x: @x, y: @y } }
 
+// The place in the room that's closest to these coordinates.
+pub fn Place.near(x: F64, y: F64) -> Place {
+  Place {
+    x: x.round().to_int_clamped(-room_reach, room_reach),
+    y: y.round().to_int_clamped(-room_reach, room_reach),
+  }
+}
+
+// The point of the plan that's closest to a place.
+pub fn Place.point(self) -> Point { Point.near(F64(@x), F64(@y)) }
+
+pub fn Place.distance_squared(self, other: Place) -> Int {
+  (other.x - @x) * (other.x - @x) + (other.y - @y) * (other.y - @y)
+}
+
 // Is positive on one side of the line through `from` and `to`, negative on the other, and 0 on it.
 pub fn side(from: Point, to: Point, point: Point) -> Int {
   (to.x - from.x) * (point.y - from.y) - (to.y - from.y) * (point.x - from.x)

@@ -2,30 +2,36 @@
 // and piece on the frame.
 import json { Json }
 import ./frame { Shape }
-import ./geometry { Point }
+import ./geometry { Place, Point, hook_reach }
+import ./hook { hook_of }
 import ./names { are_distinct, name_key, unused_name }
-import ./piece { Kind, Piece }
+import ./piece { Grams, Kind, Piece }
 import ./rig { Cable, Rig, max_cables }
 
 pub const max_pieces = 60
 const first_hook_limit = 20_000
 
+// A hook that's put within this many millimeters of another joins it.
+const joining_distance = 50
+
 pub type Pieces = List<Piece> where it.size <= max_pieces
 pub data Plan { title: Text, notes: Text = "", rig: Rig, pieces: Pieces }
 Plan is Json
 
-// Something in a plan, by its place in its list.
-pub type Part = corner(Size) | cable(Size) | piece(Size)
+// Something in a plan, by its place in its list. A hook goes by one of its cables, whose place
+// doesn't change when hooks are joined or parted.
+pub type Part = corner(Size) | cable(Size) | hook(cable: Size) | piece(Size)
 
 // Something that can be put down on the plan. A new corner comes with its place in the list.
 pub type Item = existing(Part) | new_piece(Kind) | new_cable | new_corner(Size)
 
 // Returns none if the plan has no such part.
-pub fn Plan.position(self, part: Part) -> Point? {
+pub fn Plan.position(self, part: Part) -> Place? {
   match part {
-    :corner(index) => @movable_corners().get(index)
-    :cable(index) => @rig.cables.get(index)?.at
-    :piece(index) => @pieces.get(index)?.at
+    :corner(index) => @movable_corners().get(index).map(it => it.place())
+    :cable(index) => @rig.cables.get(index).map(it => it.at.place())
+    :hook(cable) => @rig.cables.get(cable).map(it => it.top())
+    :piece(index) => @pieces.get(index).map(it => it.at.place())
   }
 }
 
@@ -36,6 +42,7 @@ pub fn Plan.movable_corners(self) -> List<Point> {
 // Puts an item as close to a point as it can go. Returns none if that can't be done.
 pub fn Plan.put(edit self, item: Item, point: Point) -> Part? {
   claim if are_distinct(old @pieces) { are_distinct(@pieces) }
+  claim item is :existing(:hook(_)) or hooks_stay(old @rig, @rig)
 
   at = @rig.shape.closest_to(point)
   match item {
@@ -46,10 +53,79 @@ pub fn Plan.put(edit self, item: Item, point: Point) -> Part? {
   }
 }
 
+// The same for any place in the room. Only a hook can go past the edges of the plan.
+pub fn Plan.put_in_room(edit self, item: Item, place: Place) -> Part? {
+  if item is :existing(:hook(cable)) and cable < @rig.cables.size {
+    @put_hook(cable, place)
+    return :hook(cable)
+  }
+
+  @put(item, place.point())
+}
+
+// Each placed hook is where it was, each other one still follows its cable, and no limit has
+// changed.
+spec fn hooks_stay(before: Rig, after: Rig) -> Bool {
+  before.cables.size <= after.cables.size and every index, cable in before.cables {
+    after.cables[index].hook == cable.hook and after.cables[index].limit == cable.limit
+  }
+}
+
+// Moves the hook that a cable hangs from, and joins it to the nearest other if that's close enough.
+fn Plan.put_hook(edit self, cable: Size, wanted: Place) {
+  require cable < @rig.cables.size
+
+  var others = @rig.hooks()
+  var hook = others.remove(hook_of(cable, others))
+  bounds = @rig.shape.bounds()
+  hook.at = Place.near(
+    within_reach(wanted.x, hook.at.x, bounds.left),
+    within_reach(wanted.y, hook.at.y, bounds.top),
+  )
+
+  // If a placed hook and one that isn't are at one place, joining the second would join all three.
+  others.retain(it => it.at.distance_squared(hook.at) <= joining_distance * joining_distance)
+  if others.min_by(it => (it.at.distance_squared(hook.at), not it.is_placed)) is some(other) {
+    hook.at = other.at
+    hook.limit = min(hook.limit, other.limit)
+    hook.cables.extend(other.cables)
+  }
+
+  for index in hook.cables {
+    @rig.cables[index].hook = hook.at
+    @rig.cables[index].limit = hook.limit
+  }
+}
+
+// A change to the frame can leave a hook farther from its edge than it could be put. It then keeps
+// that distance while it's moved the other way.
+fn within_reach(wanted: Int, now: Int, edge: Int) -> F64 {
+  F64(if wanted == now { now } else { wanted.clamp(edge - hook_reach, edge + hook_reach) })
+}
+
+// Gives a cable a hook of its own, straight above it.
+pub fn Plan.send_hook_back(edit self, cable: Size) {
+  require cable < @rig.cables.size
+
+  @rig.cables[cable].hook = none
+}
+
+// Sets the limit of the hook that a cable hangs from. Each of its cables keeps a copy.
+pub fn Plan.set_limit(edit self, cable: Int, limit: Grams) {
+  for index in @cables_with(cable) { @rig.cables[index].limit = limit }
+}
+
+// All the cables that hang from the same hook as this one.
+fn Plan.cables_with(self, cable: Int) -> List<Int> {
+  hooks = @rig.hooks()
+  hooks[hook_of(cable, hooks)].cables
+}
+
 fn Plan.move(edit self, part: Part, to: Point) -> Part? {
-  from = try @position(part)
+  from = (try @position(part)).point()
   match part {
     :cable(index) => @rig.cables[index].at = @rig.shape.closest_to(to)
+    :hook(cable) => @put_hook(cable, to.place())
     :piece(index) => @pieces[index].at = @rig.shape.closest_to(to)
     :corner(index) => {
       var corners = @movable_corners()
@@ -101,13 +177,15 @@ fn Plan.add_corner(edit self, index: Size, at: Point) -> Part? {
   :corner(index)
 }
 
-// Returns false if there's no such part, or it's a corner that the frame can't do without.
+// Returns false if there's no such part, or it's a corner that the frame can't do without. A
+// hook only goes with its last cable, so this sends it back above each of them.
 pub fn Plan.remove(edit self, part: Part) -> Bool {
   claim if are_distinct(old @pieces) { are_distinct(@pieces) }
 
   if @position(part) is none { return false }
   match part {
     :cable(index) => _ = @rig.cables.remove(index)
+    :hook(cable) => for index in @cables_with(cable) { @send_hook_back(index) }
     :piece(index) => _ = @pieces.remove(index)
     :corner(index) => {
       var corners = @movable_corners()
@@ -121,6 +199,8 @@ pub fn Plan.remove(edit self, part: Part) -> Bool {
 
 // Changes the frame, and stretches the layout of the cables and pieces to fit it.
 pub fn Plan.stretch_onto(edit self, shape: Shape) {
+  claim hooks_stay(old @rig, @rig)
+
   (from, onto) = (@rig.shape.bounds(), shape.bounds())
   @set_shape(shape, point => from.carry(point, onto))
 }
@@ -132,6 +212,8 @@ fn Plan.set_shape(edit self, shape: Shape, carry: fn(Point) -> Point) {
 }
 
 pub fn Plan.space_cables(edit self) {
+  claim hooks_stay(old @rig, @rig)
+
   for index, at in @rig.shape.spaced_points(@rig.cables.size) { @rig.cables[index].at = at }
 }
 

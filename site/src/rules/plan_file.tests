@@ -1,5 +1,5 @@
 import random
-import ./examples { any_plan, scatter_hooks }
+import ./examples { any_plan, hoop_on_one_hook, scatter_hooks }
 import ./samples { Sample }
 
 test "a plan reads back as it was written" (sample: Sample) {
@@ -44,4 +44,11 @@ test "a file from before hooks could be placed has them above its cables, and th
 test "a file can't bring in a drop that the page would refuse" {
   text = write(Sample.cloud.plan())
   expect parse(text.replace(`"drop":2000`, each(`"drop":99`, `"drop":20001`))) is none
+}
+
+test "a shared hook that a file gives two limits keeps the lower, even once that cable has gone" {
+  var edited = hoop_on_one_hook(100)
+  edited.rig.cables[2].limit = 15_000
+  var plan = parse(write(edited)) else panic("it's a plan")
+  expect plan.remove(:cable(2)) and plan.rig.hooks().map(it => it.limit) == [15_000]
 }

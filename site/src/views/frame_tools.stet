@@ -24,7 +24,7 @@ pub view ShapeButtons() {
 
 pub view FrameFields(rig: Rig) {
   fn resize(width: Int, depth: Int) {
-    shape = rig.shape.resized(width, depth) else {
+    shape = rig.shape.resized(width, depth, stays_in_place: rig.has_placed_hook()) else {
       least = studio.units.length_text(min_span)
       return toasts.show("A frame has to be at least {least} across.", kind: :warning)
     }

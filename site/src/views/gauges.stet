@@ -19,20 +19,20 @@ pub view Gauges(plan: Plan) {
     <header><h2>"Hook loads"</h2><small class="muted">"Venue's limit"</small></header>
     if plan.rig.cables.is_empty() { <p class="muted">"There are no cables yet."</p> }
     <ul>
-      for index, cable in plan.rig.cables key index {
+      for index, hook in plan.rig.hooks() key index {
         <li>
           <b class="letter strain-{@shown.hook(index)?.strain.name else "unknown"}">
             {hook_name(index)}
           </b>
           <div>
-            <Bar foam={:dry} reading={@dry} hook={index} limit={cable.limit}/>
-            <Bar foam={:soaked} reading={@soaked} hook={index} limit={cable.limit}/>
+            <Bar foam={:dry} reading={@dry} hook={index} limit={hook.limit}/>
+            <Bar foam={:soaked} reading={@soaked} hook={index} limit={hook.limit}/>
           </div>
           <WeightField
             label="Limit of hook {hook_name(index)}"
             hides_label
-            grams={cable.limit}
-            on.enter={studio.change(it => it.rig.cables[index].limit = value)}
+            grams={hook.limit}
+            on.enter={studio.change(it => it.set_limit(hook.cables[0], value))}
           />
         </li>
       }

@@ -34,7 +34,7 @@ pub view Inspector() {
       some(:corner(index)) if @plan.position(:corner(index)) is some(at) => <CornerFields
         key={index}
         index={index}
-        at={at}
+        at={at.point()}
       />
       _ if sketch.corners is some(corners) => <SketchButtons corners={corners}/>
       else => <FrameFields rig={@plan.rig}/>
@@ -128,7 +128,7 @@ view CableFields(index: Size, cable: Cable) {
     <WeightField
       label="Hook's limit"
       grams={cable.limit}
-      on.enter={studio.change(it => it.rig.cables[index].limit = value)}
+      on.enter={studio.change(it => it.set_limit(index, value))}
     />
     <PlaceFields part={:cable(index)} at={cable.at}/>
     <button on.click={share_limit()}>"Use this limit for all"</button>
