@@ -1,6 +1,6 @@
-// Fits a frame into the drawing of the plan.
-import ../rules/frame { Shape }
-import ../rules/geometry { Point }
+// Fits a frame and its hooks into the drawing of the plan.
+import ../rules/geometry { Bounds, Place, Point }
+import ../rules/rig { Rig }
 
 pub const drawing_width = 800.0
 pub const drawing_height = 560.0
@@ -13,18 +13,20 @@ const frame_height = 390.0
 pub data Spot { x: F64, y: F64 }
 
 // `scale` is in the drawing's units to the millimeter.
-pub data Camera { middle: Point, scale: F64 }
+pub data Camera { middle: Place, scale: F64 }
 
-pub fn Camera.on(shape: Shape) -> Camera {
-  bounds = shape.bounds()
+pub fn Camera.on(rig: Rig) -> Camera {
+  bounds = Bounds.around(rig.extent())
   (width, depth) = (F64(max(bounds.width, 800)), F64(max(bounds.depth, 600)))
   Camera { middle: bounds.middle(), scale: min(frame_width / width, frame_height / depth) }
 }
 
-pub fn Camera.spot(self, point: Point) -> Spot {
+pub fn Camera.spot(self, point: Point) -> Spot { @spot_of(point.place()) }
+
+pub fn Camera.spot_of(self, place: Place) -> Spot {
   Spot {
-    x: drawing_width / 2.0 + F64(point.x - @middle.x) * @scale,
-    y: drawing_height / 2.0 + F64(point.y - @middle.y) * @scale,
+    x: drawing_width / 2.0 + F64(place.x - @middle.x) * @scale,
+    y: drawing_height / 2.0 + F64(place.y - @middle.y) * @scale,
   }
 }
 

@@ -15,6 +15,12 @@
 .dimension path { fill: none; stroke: var(--muted-foreground); stroke-opacity: 0.45 }
 .dimension text { fill: var(--muted-foreground); font-size: calc(13px * var(--label-scale)) }
 
+.slant line { stroke: var(--strain); stroke-width: calc(2.5px * var(--label-scale)) }
+.slant.strain-slack line { stroke-dasharray: 4 6 }
+.end { scale: var(--label-scale); font-size: 12px; font-weight: 700 }
+.end rect { fill: var(--paper); stroke: var(--strain); stroke-width: 2 }
+.end text { fill: var(--strain) }
+
 .marker { scale: var(--label-scale); font-size: 15px; font-weight: 700 }
 .marker circle { fill: var(--strain); stroke: var(--paper); stroke-width: 3 }
 .letter { fill: var(--paper) }

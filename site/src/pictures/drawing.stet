@@ -1,8 +1,8 @@
 // The frame seen from above. This only draws, and goes inside an <svg> of the camera's size.
-import ../rules/hook { hook_name }
+import ../rules/hook { cable_name, hook_name }
 import ../rules/piece { Foam }
 import ../rules/plan { Plan }
-import ../rules/reading { HookLoad, Reading }
+import ../rules/reading { HookLoad, Reading, Strain }
 import ../rules/frame { Shape }
 import ../rules/support { area_between }
 import ../rules/units { Units, tenths_text }
@@ -12,6 +12,7 @@ import ./flowers { Flower }
 // The children are drawn over the flowers, and under the hooks.
 pub view Drawing(plan: Plan, camera: Camera, foam: Foam, units: Units, children: view()) {
   live reading = Reading(plan.rig, plan.pieces, foam, units)
+  live hooks = plan.rig.hooks()
 
   <Frame shape={plan.rig.shape} camera={camera}/>
   <Dimensions shape={plan.rig.shape} camera={camera} units={units}/>
@@ -27,8 +28,25 @@ pub view Drawing(plan: Plan, camera: Camera, foam: Foam, units: Units, children:
     }
   </g>
   children()
-  for index, cable in plan.rig.cables key index {
-    <Hook index={index} at={camera.spot(cable.at)} load={@reading.hook(index)} units={units}/>
+  for index, hook in @hooks key index {
+    if not hook.is_placed { continue }
+    for cable in hook.cables {
+      <Slant
+        name={cable_name(cable, @hooks)}
+        from={camera.spot(plan.rig.cables[cable].at)}
+        to={camera.spot_of(hook.at)}
+        strain={
+          if @reading.slack_cables.has(cable) {
+            some(Strain.slack)
+          } else {
+            @reading.hook(index)?.strain
+          }
+        }
+      />
+    }
+  }
+  for index, hook in @hooks key index {
+    <Hook index={index} at={camera.spot_of(hook.at)} load={@reading.hook(index)} units={units}/>
   }
   <BalanceMark
     at={camera.spot(plan.rig.load(plan.pieces, foam).balance_point())}
@@ -61,6 +79,16 @@ view Dimension(half: F64, label: Str) {
   <g class="dimension">
     <path d="M{-half} -5v10m0-5H{half}m0-5v10"/>
     <text y="-10">{label}</text>
+  </g>
+}
+
+// A cable whose hook is placed. Its name is where it meets the frame.
+view Slant(name: Str, from: Spot, to: Spot, strain: Strain?) {
+  <g class="slant strain-{strain?.name else "unknown"}">
+    <line x1={from.x} y1={from.y} x2={to.x} y2={to.y}/>
+    <g transform="translate({from.x} {from.y})">
+      <g class="end"><rect x="-14" y="-10" width="28" height="20" rx="5"/><text>{name}</text></g>
+    </g>
   </g>
 }
 

@@ -1,6 +1,6 @@
 // Where things appear in the picture of the room. It's an impression, and isn't to scale.
 import math
-import ../rules/geometry { Point, closest_on_border }
+import ../rules/geometry { Bounds, Place, Point, closest_on_border }
 import ../rules/load { Load }
 import ../rules/rig { Rig }
 import ../rules/support { area_between }
@@ -27,27 +27,28 @@ pub fn Lean.under(load: Load, rig: Rig) -> Lean? {
   Lean { pivot, x: angle.cos(), y: angle.sin() }
 }
 
-pub data Perspective { middle: Point, scale: F64, angle: F64, lean: Lean? }
+pub data Perspective { middle: Place, scale: F64, angle: F64, lean: Lean? }
 
 pub fn Perspective.new(rig: Rig, degrees: Int, lean: Lean?) -> Perspective {
-  middle = rig.shape.bounds().middle()
-  radius =
-    rig.shape.corners().map(it => it.distance_to(middle)).max() else panic("a frame has corners")
-  Perspective { middle, scale: frame_radius / radius, angle: F64(degrees) * math.pi / 180.0, lean }
+  places = rig.extent()
+  middle = Bounds.around(places).middle()
+  farthest = places.map(it => it.distance_squared(middle)).max() else panic("a frame has corners")
+  scale = frame_radius / F64(farthest).sqrt()
+  Perspective { middle, scale, angle: F64(degrees) * math.pi / 180.0, lean }
 }
 
 // Things are drawn in order of this, so that near ones cover far ones.
-pub fn Perspective.nearness(self, point: Point) -> F64 {
-  (F64(point.x - @middle.x) * @angle.sin() + F64(point.y - @middle.y) * @angle.cos()) * @scale
+pub fn Perspective.nearness(self, place: Place) -> F64 {
+  (F64(place.x - @middle.x) * @angle.sin() + F64(place.y - @middle.y) * @angle.cos()) * @scale
 }
 
-pub fn Perspective.on_ceiling(self, point: Point) -> Spot {
-  across = F64(point.x - @middle.x) * @angle.cos() - F64(point.y - @middle.y) * @angle.sin()
-  Spot { x: across * @scale, y: ceiling_y + @nearness(point) * foreshortening }
+pub fn Perspective.on_ceiling(self, place: Place) -> Spot {
+  across = F64(place.x - @middle.x) * @angle.cos() - F64(place.y - @middle.y) * @angle.sin()
+  Spot { x: across * @scale, y: ceiling_y + @nearness(place) * foreshortening }
 }
 
 pub fn Perspective.on_frame(self, point: Point) -> Spot {
-  above = @on_ceiling(point)
+  above = @on_ceiling(point.place())
   Spot { x: above.x, y: above.y + frame_y - ceiling_y + @fall(point) }
 }
 

@@ -15,6 +15,7 @@ svg { position: absolute; inset: 0; width: 100%; height: 100% }
 
 .wire path { fill: none; stroke: var(--strain); stroke-width: 1.8 }
 .wire.strain-over path { stroke-width: 4 }
+.wire path.sagging { stroke: var(--slack); stroke-width: 1.8 }
 .wire circle { fill: var(--strain) }
 .wire text { fill: #211c30; font-size: 13px; font-weight: 700 }
 

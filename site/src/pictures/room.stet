@@ -28,24 +28,32 @@ pub view Room(plan: Plan, foam: Foam) {
       aria-label="The frame {if @reading.tips() { "tipping" } else { "hanging level" }} over the dance floor"
     >
       <DanceFloor/>
-      for index, cable in plan.rig.cables key index {
-        strain = if @eye.fall(cable.at) < -0.5 {
-          some(Strain.slack)
-        } else {
-          @reading.hook(index)?.strain
-        }
-        <Wire
+      for index, hook in plan.rig.hooks() key index {
+        wires = hook.cables.map(cable => {
+          at = plan.rig.cables[cable].at
+          Wire {
+            end: @eye.on_frame(at),
+            is_slack: @eye.fall(at) < -0.5 or @reading.slack_cables.has(cable),
+          }
+        })
+        <Wires
           name={hook_name(index)}
-          top={@eye.on_ceiling(cable.at)}
-          bottom={@eye.on_frame(cable.at)}
-          strain={strain}
+          top={@eye.on_ceiling(hook.at)}
+          wires={wires}
+          strain={
+            if wires.all(it => it.is_slack) {
+              some(Strain.slack)
+            } else {
+              @reading.hook(index)?.strain
+            }
+          }
         />
       }
       <polygon
         class="timber"
         points={polygon_text(plan.rig.shape.corners().map(it => @eye.on_frame(it)))}
       />
-      for i, piece in plan.pieces.sorted_by(it => @eye.nearness(it.at)) key i {
+      for i, piece in plan.pieces.sorted_by(it => @eye.nearness(it.at.place())) key i {
         <Hanging
           piece={piece}
           at={@eye.on_frame(piece.at)}
@@ -60,12 +68,19 @@ pub view Room(plan: Plan, foam: Foam) {
   </figure>
 }
 
-view Wire(name: Str, top: Spot, bottom: Spot, strain: Strain?) {
-  length = bottom.y - top.y
-  sag = if strain == :slack { 42.0 } else { 0.0 }
+data Wire { end: Spot, is_slack: Bool }
 
+// A hook, and the cables that hang from it.
+view Wires(name: Str, top: Spot, wires: [Wire], strain: Strain?) {
   <g class="wire strain-{strain?.name else "unknown"}" transform="translate({top.x} {top.y})">
-    <path d="M0 0C{sag} {length * 0.5} {-sag} {length * 0.8} 0 {length}"/>
+    for index, wire in wires key index {
+      (x, y) = (wire.end.x - top.x, wire.end.y - top.y)
+      sag = if wire.is_slack { 42.0 } else { 0.0 }
+      <path
+        class.sagging={wire.is_slack}
+        d="M0 0C{x * 0.5 + sag} {y * 0.5} {x * 0.8 - sag} {y * 0.8} {x} {y}"
+      />
+    }
     <circle r="10"/>
     <text>{name}</text>
   </g>

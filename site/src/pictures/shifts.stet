@@ -1,4 +1,4 @@
-// Shows on the plan how one piece changes the pull on each hook.
+// Shows on the plan how one piece changes the load on each hook.
 import ../rules/piece { Foam }
 import ../rules/plan { Plan }
 import ../rules/units { Units, change_text }
@@ -8,9 +8,17 @@ pub view Shifts(plan: Plan, index: Size, camera: Camera, foam: Foam, units: Unit
   piece = plan.pieces.get(index) else return
   shift = plan.rig.shift(plan.pieces, index, foam) else return
   from = camera.spot(piece.at)
+  hooks = plan.rig.hooks()
 
-  for hook, tenths in units.tenths_adding_up(shift) key hook {
-    to = camera.spot(plan.rig.cables[hook].at)
+  // Only on upright cables do the shifts add up to the piece's weight.
+  figures = if plan.rig.has_placed_hook() {
+    shift.map(it => units.tenths(it))
+  } else {
+    units.tenths_adding_up(shift)
+  }
+
+  for hook, tenths in figures key hook {
+    to = camera.spot_of(hooks[hook].at)
     share = min(F64(shift[hook].abs()) / F64(piece.grams(foam)), 1.0)
     <g class="shift" class.lifting={tenths < 0}>
       <line x1={from.x} y1={from.y} x2={to.x} y2={to.y} stroke-width={1.5 + share * 12.0}/>

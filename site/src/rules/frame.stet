@@ -42,7 +42,7 @@ pub fn Shape.corners(self) -> List<Point> {
   }
 }
 
-pub fn Shape.bounds(self) -> Bounds { Bounds.around(@corners()) }
+pub fn Shape.bounds(self) -> Bounds { Bounds.around(@corners().map(it => it.place())) }
 
 // Where the bare frame balances, if its weight is spread evenly along its border.
 pub fn Shape.balance_point(self) -> Point {

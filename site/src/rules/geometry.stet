@@ -103,11 +103,11 @@ pub fn encloses(corners: [Point], point: Point) -> Bool {
   crossings % 2 == 1
 }
 
-// The smallest upright rectangle around some points.
+// The smallest upright rectangle around some places.
 pub data Bounds { left: Int, top: Int, width: Int, depth: Int }
 
-pub fn Bounds.around(points: [Point]) -> Bounds {
-  (xs, ys) = (points.map(it => it.x), points.map(it => it.y))
+pub fn Bounds.around(places: [Place]) -> Bounds {
+  (xs, ys) = (places.map(it => it.x), places.map(it => it.y))
   (left, top) = (xs.min() else 0, ys.min() else 0)
   Bounds { left, top, width: (xs.max() else 0) - left, depth: (ys.max() else 0) - top }
 }
@@ -117,7 +117,9 @@ pub fn Bounds.at(self, across: F64, down: F64) -> Point {
   Point.near(F64(@left) + F64(@width) * across, F64(@top) + F64(@depth) * down)
 }
 
-pub fn Bounds.middle(self) -> Point { @at(0.5, 0.5) }
+pub fn Bounds.middle(self) -> Place {
+  Place.near(F64(@left) + F64(@width) / 2.0, F64(@top) + F64(@depth) / 2.0)
+}
 
 // Where a point goes when these bounds are stretched onto others.
 pub fn Bounds.carry(self, point: Point, onto: Bounds) -> Point {

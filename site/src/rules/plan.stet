@@ -225,7 +225,7 @@ pub fn Plan.free_spot(self, item: Item) -> Point {
     (@rig.shape.spaced_points(max_cables), @rig.points())
   } else {
     grid = List.filled_by(63, i => bounds.at(F64(i % 9 + 1) / 10.0, F64(i / 9 + 1) / 8.0))
-    ([bounds.middle()] + grid, @pieces.map(piece => piece.at))
+    ([bounds.middle().point()] + grid, @pieces.map(piece => piece.at))
   }
 
   on_frame = spots.map(spot => @rig.shape.closest_to(spot))

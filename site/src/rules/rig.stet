@@ -41,6 +41,11 @@ pub fn Rig.hooks(self) -> List<Hook> { hooks_of(@cables) }
 
 pub fn Rig.has_placed_hook(self) -> Bool { @cables.any(it => it.hook is not none) }
 
+// The frame's corners and the placed hooks, which a picture has to have room for.
+pub fn Rig.extent(self) -> List<Place> {
+  @shape.corners().map(it => it.place()) + @cables.filter_map(it => it.hook)
+}
+
 pub fn Rig.points(self) -> List<Point> {
   claim result.size == @cables.size and every hook, cable in @cables { result[hook] == cable.at }
 

@@ -25,7 +25,7 @@ var grip = (0, 0)
 var was_dragged = false
 
 // This follows the plan and not the preview, so the picture holds still during a drag.
-pub live board_camera = Camera.on(studio.plan.rig.shape)
+pub live board_camera = Camera.on(studio.plan.rig)
 
 pub data Preview { plan: Plan, selected: Part? }
 

@@ -89,7 +89,7 @@ view Heading() {
 }
 
 view NumberedPlan(plan: Plan) {
-  camera = Camera.on(plan.rig.shape)
+  camera = Camera.on(plan.rig)
 
   <figure>
     <svg

@@ -154,7 +154,7 @@ view Instruction(plan: Plan) {
 
 // A small plan, with a ring around the piece that was tied on last.
 view Locator(plan: Plan) {
-  camera = Camera.on(plan.rig.shape)
+  camera = Camera.on(plan.rig)
 
   <svg
     class="locator"

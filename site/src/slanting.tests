@@ -1,0 +1,58 @@
+// What the page shows of slanted cables and shared hooks.
+import test_tabs { css }
+import ./app
+import ./helpers { dry_loads, enter, open_plan, soaked_loads }
+import ./rules/examples { hoop_on_one_hook, splayed_pole, with_hooks, with_limits }
+
+with test_tabs
+
+test "the gauges, the plan and a piece's shifts give the loads of slanted cables" {
+  tab = open_plan(splayed_pole())
+  expect dry_loads(tab) == ["4.4", "4.4"] and soaked_loads(tab) == ["8.1", "8.1"]
+  expect tab.texts(css("#board .tag")) == ["8.1 kg", "8.1 kg"]
+  expect tab.texts(css(".totals dd")) == ["7.0 kg", "6.0 kg", "13.0 kg"]
+  expect tab.count(css(".caution")) == 0
+  tab.focus("Rose cloud on the frame")
+  expect tab.texts(css(".shift")) == ["+5.6", "+5.6"]
+  tab.click("lb")
+  expect soaked_loads(tab) == ["17.9", "17.9"]
+}
+
+// The hooks are 540 cm apart, and fill 560 of the drawing's 800 units.
+test "the plan draws each cable from its place on the frame to its hook" {
+  tab = open_plan(splayed_pole())
+  ends =
+    ["x1", "x2"].map(it => tab.attribute(css("#board .slant line:is([x2^='120'])"), it) else "")
+  expect ends[0].starts_with("275.5") and ends[1] == "120"
+  expect tab.texts(css("#board .slant")) == ["A", "B"]
+}
+
+test "a shared hook has one letter, gauge and limit, and its cables are numbered" {
+  tab = open_plan(hoop_on_one_hook(100))
+  expect dry_loads(tab) == ["10.0"] and soaked_loads(tab) == ["16.0"]
+  expect tab.texts(css("#board .hook .letter")) == ["A"]
+  expect tab.texts(css("#board .slant")) == ["A1", "A2", "A3", "A4"]
+  expect tab.texts(css(".room .wire")) == ["A"] and tab.count(css(".room .wire path")) == 4
+  enter(tab, "Limit of hook A", "15")
+  expect tab.is_visible("Hook A is over its limit once the foam is soaked")
+  enter(tab, "Limit of hook A", "40")
+  expect tab.is_visible("The busiest hook is A, at 40% of its limit.")
+}
+
+test "only the slack one of a shared hook's cables is drawn slack" {
+  tab = open_plan(hoop_on_one_hook(200))
+  expect tab.texts(css("#board .strain-slack")) == ["A4"]
+  expect tab.count(css(".room .sagging")) == 1 and tab.count(css(".room .strain-slack")) == 0
+}
+
+test "the plan and the room have space for the farthest hooks" {
+  tab = open_plan(with_limits(with_hooks(splayed_pole(), [(-2000, 2000), (2000, -2000)]), 900_000))
+  for (picture, hooks) in [("#board", "#board .hook"), (".room svg", ".room .wire circle")] {
+    (outer, boxes) = (tab.bounding_box(css(picture)), tab.bounding_boxes(css(hooks)))
+    expect boxes.size == 2
+    for box in boxes {
+      expect outer.x <= box.x and box.x + box.width <= outer.x + outer.width
+      expect outer.y <= box.y and box.y + box.height <= outer.y + outer.height
+    }
+  }
+}
