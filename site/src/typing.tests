@@ -44,6 +44,7 @@ const design_fields: List<(Text, Text)> = [
   ("Design", "Width"),
   ("Design", "Depth"),
   ("Design", "Frame weight"),
+  ("Design", "Drop"),
   ("Design", "Limit of hook B"),
   ("Cable A", "Hook's limit"),
   ("Cable A", "From left"),

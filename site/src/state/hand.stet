@@ -69,7 +69,7 @@ fn aim() {
 
 fn let_go() {
   item = @held.take() else return
-  studio.put(item, @target else return)
+  studio.put(item, (@target else return).place())
 }
 
 pub fn cancel() {

@@ -3,7 +3,8 @@ import storage
 import extra/undo
 import widgets/toasts
 import ../rules/frame { Shape, max_corners }
-import ../rules/geometry { Point }
+import ../rules/geometry { Place }
+import ../rules/hook { hook_name, hook_of }
 import ../rules/names { name_key }
 import ../rules/piece { Foam, Piece }
 import ../rules/plan { Item, Part, Plan, max_pieces }
@@ -94,9 +95,21 @@ fn part_counts(of: Plan) -> (Int, Int, Int) {
 
 pub fn select(part: Part?) { @selected = part }
 
-pub fn put(item: Item, at: Point) { place(item, it => it.put(item, at)) }
+pub fn put(item: Item, at: Place) {
+  hook_count = @plan.rig.hooks().size
+  place(item, it => it.put_in_room(item, at))
 
-pub fn add(item: Item) { put(item, @plan.free_spot(item)) }
+  hooks = @plan.rig.hooks()
+  if item is :existing(:hook(cable)) and hooks.size < hook_count {
+    index = hook_of(cable, hooks)
+    limit = "{@units.from_grams(hooks[index].limit)} {@units.weight}"
+    toasts.show(
+      "The two hooks were joined as hook {hook_name(index)}, with the lower of their limits: {limit}."
+    )
+  }
+}
+
+pub fn add(item: Item) { put(item, @plan.free_spot(item).place()) }
 
 pub fn duplicate(piece: Piece) {
   item = Item.new_piece(piece.kind)

@@ -2,8 +2,8 @@
 import ../pictures/camera { drawing_height, drawing_width }
 import ../pictures/drawing { Drawing }
 import ../pictures/shifts { Shifts }
-import ../rules/geometry { Point, edges_of }
-import ../rules/hook { hook_name }
+import ../rules/geometry { Place, Point, edges_of }
+import ../rules/hook { cable_name }
 import ../rules/plan { Item, Part, Plan }
 import ../rules/piece { Layer }
 import ../state/hand
@@ -70,9 +70,9 @@ view CornerHandles(corners: [Point]) {
       role="button"
       aria-label="Add a corner after corner {index + 1}"
       on.pointerdown={hand.press(item, event)}
-      on.click={if not hand.ends_drag(event) { studio.put(item, middle) }}
-      on.keydown.enter={studio.put(item, middle)}
-      on.keydown.space.prevent={studio.put(item, middle)}
+      on.click={if not hand.ends_drag(event) { studio.put(item, middle.place()) }}
+      on.keydown.enter={studio.put(item, middle.place())}
+      on.keydown.space.prevent={studio.put(item, middle.place())}
     >
       <circle r="11"/><path d="M-5 0H5M0-5V5"/>
     </g>
@@ -91,8 +91,16 @@ view Handles(plan: Plan) {
       <Handle part={:piece(index)} name="{piece.name} on the frame" at={piece.at} radius={radius}/>
     }
   }
+
+  hooks = plan.rig.hooks()
+
   for index, cable in plan.rig.cables key index {
-    <Handle part={:cable(index)} name="Cable {hook_name(index)}" at={cable.at} radius={19.0}/>
+    <Handle
+      part={:cable(index)}
+      name="Cable {cable_name(index, hooks)}"
+      at={cable.at}
+      radius={19.0}
+    />
   }
 }
 
@@ -101,7 +109,7 @@ view Handle(part: Part, name: Str, at: Point, radius: F64) {
     (right, down) = direction_of(event.key) else return
     event.prevent_default()
     step = studio.units.snap * (if event.shift { 5.0 } else { 1.0 })
-    studio.put(:existing(part), Point.near(F64(at.x) + right * step, F64(at.y) + down * step))
+    studio.put(:existing(part), Place.near(F64(at.x) + right * step, F64(at.y) + down * step))
   }
 
   // Tab can't get there, since it selects each handle that it passes on the way.

@@ -3,6 +3,7 @@
 import widgets/toasts
 import ../rules/geometry { reach }
 import ../rules/piece { Grams, max_grams }
+import ../rules/rig { max_drop, min_drop }
 import ../state/studio
 
 pub view WeightField(label: Str, grams: Int, on.enter: Grams, hides_label: Bool = false) {
@@ -25,12 +26,20 @@ pub view WeightField(label: Str, grams: Int, on.enter: Grams, hides_label: Bool 
   />
 }
 
-view AmountField(label: Str, unit: Str, amount: F64, on.enter: F64, hides_label: Bool = false) {
+view AmountField(
+  label: Str,
+  unit: Str,
+  amount: F64,
+  on.enter: F64,
+  hides_label: Bool = false,
+  is_signed: Bool = false,
+) {
   <label>
     <span class.sr-only={hides_label}>{label}</span>
     <span class="input">
+      // A phone's keypad for decimals may have no minus.
       <input
-        inputmode="decimal"
+        inputmode={if is_signed { "text" } else { "decimal" }}
         size="4"
         aria-label={label}
         value={amount}
@@ -59,5 +68,38 @@ pub view LengthField(label: Str, millimeters: Int, on.enter: Int) {
     unit={studio.units.length}
     amount={studio.units.from_millimeters(millimeters)}
     on.enter={enter(value)}
+  />
+}
+
+// A length from `least` to `most`.
+pub view RangeField(label: Str, millimeters: Int, least: Int, most: Int, on.enter: Int) {
+  fn enter(amount: F64) {
+    units = studio.units
+    if units.to_millimeters(amount) is some(typed) {
+      // An end of the range is rounded in the message, and typing that figure isn't a mistake.
+      valid = typed.clamp(least, most)
+      if units.from_millimeters(valid) == units.from_millimeters(typed) { return on.enter(valid) }
+    }
+
+    range = "from {units.from_millimeters(least)} to {units.length_text(most)}"
+    toasts.show("{label} has to be {range}.", kind: :warning)
+  }
+
+  <AmountField
+    label={label}
+    is_signed={least < 0}
+    unit={studio.units.length}
+    amount={studio.units.from_millimeters(millimeters)}
+    on.enter={enter(value)}
+  />
+}
+
+pub view DropField() {
+  <RangeField
+    label="Drop"
+    millimeters={studio.plan.rig.drop}
+    least={min_drop}
+    most={max_drop}
+    on.enter={studio.change(it => it.rig.drop = value)}
   />
 }

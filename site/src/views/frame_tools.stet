@@ -5,7 +5,7 @@ import ../rules/frame { Shape, min_span }
 import ../rules/rig { Rig }
 import ../state/sketch
 import ../state/studio
-import ./fields { LengthField, WeightField }
+import ./fields { DropField, LengthField, WeightField }
 
 pub view ShapeButtons() {
   <div class="shapes">
@@ -52,8 +52,9 @@ pub view FrameFields(rig: Rig) {
       grams={rig.frame_grams}
       on.enter={studio.change(it => it.rig.frame_grams = value)}
     />
+    <DropField/>
   </div>
   <p>
-    "Weigh the frame with its mesh and cables. Drag pieces onto it, and select one to see how it pulls on each hook."
+    "Weigh the frame with its mesh and cables. The drop is how far it hangs below the hooks. Drag pieces onto it, and select one to see how it pulls on each hook."
   </p>
 }

@@ -3,16 +3,16 @@ import icons { Icon }
 import unicode
 import widgets/toasts
 import ../pictures/flowers { Thumbnail }
-import ../rules/geometry { Point }
-import ../rules/hook { hook_name }
+import ../rules/geometry { Place, Point, hook_reach }
+import ../rules/hook { cable_name, hook_name, hook_of }
 import ../rules/piece { Grams, Piece }
 import ../rules/plan { Part }
-import ../rules/rig { Cable }
+import ../rules/rig { Rig }
 import ../rules/units { Units }
 import ../state/hand
 import ../state/sketch
 import ../state/studio
-import ./fields { LengthField, WeightField }
+import ./fields { DropField, LengthField, RangeField, WeightField }
 import ./frame_tools { FrameFields }
 import ./sketch_pad { SketchButtons }
 
@@ -29,7 +29,12 @@ pub view Inspector() {
       some(:cable(index)) if index < @plan.rig.cables.size => <CableFields
         key={index}
         index={index}
-        cable={@plan.rig.cables[index]}
+        rig={@plan.rig}
+      />
+      some(:hook(cable)) if cable < @plan.rig.cables.size => <HookFields
+        key={cable}
+        cable={cable}
+        rig={@plan.rig}
       />
       some(:corner(index)) if @plan.position(:corner(index)) is some(at) => <CornerFields
         key={index}
@@ -112,28 +117,116 @@ view ShiftHint(index: Size) {
   </p>
 }
 
-view CableFields(index: Size, cable: Cable) {
+view CableFields(index: Size, rig: Rig) {
   fn share_limit() {
-    studio.change(it => for edit other in it.rig.cables { other.limit = cable.limit })
+    limit = rig.cables[index].limit
+    studio.change(it => for edit other in it.rig.cables { other.limit = limit })
   }
 
+  fn go_to_hook() {
+    studio.select(:hook(index))
+    Window.focus_match(".inspector input", 0)
+  }
+
+  (cable, hooks) = (rig.cables.get(index) else return, rig.hooks())
+  hook = hook_of(index, hooks)
+  is_shared = hooks[hook].cables.size > 1
+
   <header>
-    <h2>"Cable to hook {hook_name(index)}"</h2>
+    <h2>
+      "Cable " if is_shared { "{cable_name(index, hooks)} " } "to hook {hook_name(hook)}"
+    </h2>
     <button class="ghost small" on.click={studio.change(it => it.space_cables())}>
       "Space all cables out"
     </button>
     <RemoveButton part={:cable(index)}/>
   </header>
   <div class="fields">
-    <WeightField
-      label="Hook's limit"
-      grams={cable.limit}
-      on.enter={studio.change(it => it.set_limit(index, value))}
-    />
+    <LimitField cable={index} limit={cable.limit}/>
     <PlaceFields part={:cable(index)} at={cable.at}/>
     <button on.click={share_limit()}>"Use this limit for all"</button>
   </div>
-  <p>"The cable runs straight up to its own hook. Ask the venue what that hook may hold."</p>
+  <footer>
+    <button class="small" on.click={go_to_hook()}>"Place hook"</button>
+    if cable.hook is none {
+      <p>"It's straight above, until you place it. Ask the venue what it may hold."</p>
+    } else {
+      <button class="small" on.click={studio.change(it => it.send_hook_back(index))}>
+        if is_shared { "Give it its own hook back" } else { "Send hook back above cable" }
+      </button>
+    }
+  </footer>
+}
+
+view LimitField(cable: Size, limit: Grams) {
+  <WeightField
+    label="Hook's limit"
+    grams={limit}
+    on.enter={studio.change(it => it.set_limit(cable, value))}
+  />
+}
+
+// These are for the hook that a cable hangs from.
+view HookFields(cable: Size, rig: Rig) {
+  fn put(x: Int, y: Int) {
+    studio.put(:existing(:hook(cable)), Place.near(F64(x), F64(y)))
+  }
+
+  if cable >= rig.cables.size { return }
+
+  (hooks, bounds) = (rig.hooks(), rig.shape.bounds())
+  index = hook_of(cable, hooks)
+  hook = hooks[index]
+
+  <header>
+    <h2>"Hook {hook_name(index)}"</h2>
+    // Typing the place that it's already at changes nothing, so that takes a button.
+    <button
+      class="ghost small"
+      on.click={
+        if hook.is_placed {
+          studio.change(it => _ = it.remove(:hook(cable)))
+        } else {
+          put(hook.at.x, hook.at.y)
+        }
+      }
+    >
+      if not hook.is_placed {
+        "Keep hook here"
+      } else if hook.cables.size == 1 {
+        "Send hook back above cable"
+      } else {
+        "Give each cable its own hook back"
+      }
+    </button>
+  </header>
+  <div class="fields">
+    <HookDistance
+      label="From left"
+      millimeters={hook.at.x - bounds.left}
+      on.enter={put(bounds.left + value, hook.at.y)}
+    />
+    <HookDistance
+      label="From top"
+      millimeters={hook.at.y - bounds.top}
+      on.enter={put(hook.at.x, bounds.top + value)}
+    />
+    <DropField/>
+    <LimitField cable={cable} limit={hook.limit}/>
+  </div>
+  <p>
+    "Measure from the frame's left and top, with a minus if it's past them. Put it on another hook to join the two. All hooks have the same drop."
+  </p>
+}
+
+view HookDistance(label: Str, millimeters: Int, on.enter: Int) {
+  <RangeField
+    label={label}
+    millimeters={millimeters}
+    least={-hook_reach}
+    most={hook_reach}
+    on.enter={on.enter(value)}
+  />
 }
 
 view CornerFields(index: Size, at: Point) {
@@ -167,7 +260,7 @@ view PlaceFields(part: Part, at: Point) {
 
 fn move_to(part: Part, left: Int, top: Int) {
   (units, bounds) = (studio.units, studio.plan.rig.shape.bounds())
-  studio.put(:existing(part), Point.near(F64(bounds.left + left), F64(bounds.top + top)))
+  studio.put(:existing(part), Place.near(F64(bounds.left + left), F64(bounds.top + top)))
 
   // A corner takes the frame with it, so it's never off the frame.
   if part is :corner(_) { return }
