@@ -1,8 +1,9 @@
 // Placing hooks, joining them and sending them back.
-import test_tabs { BrowserTab, css }
+import test_tabs { BrowserTab, css, open_blank_tab }
 import ./app
-import ./helpers { dry_loads, enter, open_plan, soaked_loads, start }
+import ./helpers { carry, dry_loads, enter, open_plan, soaked_loads, start }
 import ./rules/examples { hoop_on_one_hook, splayed_pole, upright_hoop, with_limits }
+import ./rules/samples { Sample }
 
 with test_tabs
 
@@ -110,4 +111,75 @@ test "one cable of a shared hook can have its own back, and so can they all" {
   select_hook(tab, "A3")
   tab.click("Give each cable its own hook back")
   expect soaked_loads(tab) == ["4.0", "4.0", "4.0", "4.0"]
+}
+
+// Each cable of the bare frame carries 2 kg, and A's is 250 cm long.
+test "a hook is dragged from beside its cable, shows its load on the way, and is one step to undo" {
+  tab = open_plan(Sample.blank.plan())
+  expect not tab.is_visible("Hook A")
+  tab.click("Cable A")
+  carry(tab, "Hook A", -60.0, 20.0)
+  expect soaked_loads(tab) == ["2.5", "2.0", "2.0", "2.0"] and tab.is_disabled("Undo")
+  tab.pointer_up()
+  expect tab.value("From left") == "90" and tab.value("From top") == "120"
+
+  // It's now clear of the cable, so it has a handle whatever is selected.
+  tab.press("escape")
+  carry(tab, "Hook A", 150.0, 100.0)
+  expect soaked_loads(tab).size == 3 and not tab.has_text(css(".toasts"), "joined")
+  tab.pointer_up()
+  expect tab.has_text(css(".toasts"), "The two hooks were joined as hook A")
+  expect tab.texts(css("#board .slant")) == ["A1", "A2"]
+  for _ in 0..2 { tab.click("Undo") }
+  expect soaked_loads(tab) == ["2.0", "2.0", "2.0", "2.0"] and tab.is_disabled("Undo")
+}
+
+test "keys reach a hook from its cable, move it onto another and on, and send it back" {
+  tab = open_plan(upright_hoop(100))
+  tab.press_in("Cable B", "tab")
+  expect tab.is_focused("Hook B")
+  for key in ["shift+left", "shift+up"] {
+    for _ in 0..4 { tab.press(key) }
+  }
+
+  expect tab.is_focused("Hook A") and soaked_loads(tab).size == 3
+  tab.press("up")
+  expect tab.value("From left") == "100" and tab.value("From top") == "-5"
+  tab.press("delete")
+  expect soaked_loads(tab) == ["4.0", "4.0", "4.0", "4.0"]
+}
+
+// The middle of the frame is at the middle of the drawing, and its corner C at (680, 466.7).
+test "on a phone, a finger drags a hook across another and on to its place" {
+  set_time_limit(120s)
+  tab = open_blank_tab()
+  tab.add_touch_screen()
+  tab.resize(390, 800)
+  tab.visit("/")
+  tab.tap("Cable D")
+  tab.finger_down(css("#board"), 53.0, 467.0)
+  for (x, y) in [(300.0, 467.0), (680.0, 467.0), (400.0, 280.0)] {
+    tab.finger_move(css("#board"), x, y)
+  }
+
+  tab.finger_up()
+  expect tab.texts(css(".inspector h2")) == ["Hook D"] and soaked_loads(tab).size == 4
+  expect tab.value("From left") == "150" and tab.value("From top") == "100"
+  expect tab.attribute("From left", "inputmode") == "text"
+  expect not tab.overflows_horizontally(css("html"))
+}
+
+// Otherwise the board would move under the pointer that pressed a cable or a hook.
+test "the board keeps its size whatever is selected" {
+  tab = open_plan(hoop_on_one_hook(100))
+  tab.resize(each(1120, 1400), 800)
+  before = tab.bounding_box(css("#board"))
+  for handle in ["Cable A1", "Hook A"] {
+    tab.focus(handle)
+    expect tab.bounding_box(css("#board")) == before
+  }
+
+  tab.press("delete")
+  tab.focus("Cable A")
+  expect tab.bounding_box(css("#board")) == before
 }

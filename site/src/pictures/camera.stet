@@ -30,8 +30,8 @@ pub fn Camera.spot_of(self, place: Place) -> Spot {
   }
 }
 
-pub fn Camera.point(self, spot: Spot) -> Point {
-  Point.near(
+pub fn Camera.place(self, spot: Spot) -> Place {
+  Place.near(
     F64(@middle.x) + (spot.x - drawing_width / 2.0) / @scale,
     F64(@middle.y) + (spot.y - drawing_height / 2.0) / @scale,
   )

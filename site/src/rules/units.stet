@@ -1,6 +1,6 @@
 // A plan is kept in grams and millimeters. This file converts those to and from what people read.
 import json { Json }
-import ./geometry { Point }
+import ./geometry { Place }
 
 // `tenth` is a tenth of the unit of weight, in micrograms. `millimeters` is the unit of length, and
 // dragged things snap to every `snap` millimeters.
@@ -104,6 +104,6 @@ pub fn Units.to_millimeters(self, amount: F64) -> Int? { (amount * @millimeters)
 
 pub fn Units.length_text(self, length: Int) -> Text { "{@from_millimeters(length)} {@length}" }
 
-pub fn Units.snapped(self, point: Point) -> Point {
-  Point.near((F64(point.x) / @snap).round() * @snap, (F64(point.y) / @snap).round() * @snap)
+pub fn Units.snapped(self, place: Place) -> Place {
+  Place.near((F64(place.x) / @snap).round() * @snap, (F64(place.y) / @snap).round() * @snap)
 }

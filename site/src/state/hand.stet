@@ -3,7 +3,7 @@
 import page
 import extra/sortable/dragging
 import ../pictures/camera { Camera, Spot, drawing_height, drawing_width }
-import ../rules/geometry { Point }
+import ../rules/geometry { Place }
 import ../rules/plan { Item, Part, Plan }
 import ./studio
 import ./typing
@@ -18,7 +18,7 @@ pub live drag = dragging.drag<Item>(
 pub var held: Item? = none
 
 // Where the held item would land. It's none while a new item is outside the board.
-pub var target: Point? = none
+pub var target: Place? = none
 
 // How far the item's middle is from where it was picked up, so that it doesn't jump.
 var grip = (0, 0)
@@ -31,9 +31,9 @@ pub data Preview { plan: Plan, selected: Part? }
 
 pub live preview = preview_of(studio.plan, studio.selected, @held, @target)
 
-fn preview_of(take plan: Plan, selected: Part?, item: Item?, at: Point?) -> Preview {
-  (some(moved), some(point)) = (item, at) else return Preview { plan, selected }
-  placed = plan.put(moved, point)
+fn preview_of(take plan: Plan, selected: Part?, item: Item?, at: Place?) -> Preview {
+  (some(moved), some(place)) = (item, at) else return Preview { plan, selected }
+  placed = plan.put_in_room(moved, place)
   Preview { plan, selected: if placed is none { selected } else { placed } }
 }
 
@@ -47,8 +47,11 @@ pub fn press(item: Item, event: PointerEvent) {
 
   (@grip, @was_dragged) = ((0, 0), false)
   :existing(part) = item else return
+
+  // A hook's handle may be beside it, so a hook comes right to the pointer.
+  if part is :hook(_) { return }
   middle = studio.plan.position(part) else return
-  pressed = point_under(event.client_x, event.client_y) else return
+  pressed = place_under(event.client_x, event.client_y) else return
   @grip = (middle.x - pressed.x, middle.y - pressed.y)
 }
 
@@ -61,15 +64,15 @@ fn lift(item: Item) {
 }
 
 fn aim() {
-  point = point_under(@drag.pointer.x, @drag.pointer.y)
-  if point is none and @held is some(:existing(_)) { return }
+  place = place_under(@drag.pointer.x, @drag.pointer.y)
+  if place is none and @held is some(:existing(_)) { return }
   (units, (right, down)) = (studio.units, @grip)
-  @target = point.map(it => units.snapped(it.shifted(right, down)))
+  @target = place.map(it => units.snapped(Place.near(F64(it.x + right), F64(it.y + down))))
 }
 
 fn let_go() {
   item = @held.take() else return
-  studio.put(item, (@target else return).place())
+  studio.put(item, @target else return)
 }
 
 pub fn cancel() {
@@ -83,15 +86,15 @@ task cancel_when_plan_changes {
   cancel()
 }
 
-// The point of the plan at a place in the window, or none if that's outside the board.
-pub fn point_under(client_x: F64, client_y: F64) -> Point? {
+// The place in the room that's at a point in the window, or none if that's outside the board.
+pub fn place_under(client_x: F64, client_y: F64) -> Place? {
   box = try page.rect("#board")
   (x, y) = (client_x - box.x, client_y - box.y)
   if not (0.0 <= x < box.width and 0.0 <= y < box.height) { return none }
 
   // The browser centers the drawing in the board, as large as will fit.
   zoom = min(box.width / drawing_width, box.height / drawing_height)
-  @board_camera.point(Spot {
+  @board_camera.place(Spot {
     x: (x - box.width / 2.0) / zoom + drawing_width / 2.0,
     y: (y - box.height / 2.0) / zoom + drawing_height / 2.0,
   })

@@ -1,7 +1,7 @@
 // A frame that's being drawn corner by corner. The plan keeps its old frame until this is finished.
 import widgets/toasts
 import ../rules/frame { Shape, max_corners }
-import ../rules/geometry { Point }
+import ../rules/geometry { Place, Point }
 import ./hand
 import ./studio
 
@@ -21,7 +21,8 @@ pub fn begin() {
 pub fn cancel() { @corners = none }
 
 // A click on the first corner closes the frame, and a second click on the last one is ignored.
-pub fn click(point: Point) {
+pub fn click(place: Place) {
+  point = place.point()
   drawn = copy @corners else return
   if is_on(point, drawn.first()) { return finish() }
   if is_on(point, drawn.last()) { return }
@@ -29,7 +30,7 @@ pub fn click(point: Point) {
     return toasts.show("A frame can have up to {max_corners} corners.", kind: :warning)
   }
 
-  @corners = drawn + [studio.units.snapped(point)]
+  @corners = drawn + [studio.units.snapped(place).point()]
 }
 
 fn is_on(point: Point, corner: Point?) -> Bool {

@@ -8,6 +8,12 @@ svg { position: absolute; inset: 0; width: 100%; height: 100% }
 .handle:hover, .handle:focus-visible { stroke: var(--blush); stroke-dasharray: 3 5 }
 .handle[aria-pressed="true"] { stroke: var(--blush); stroke-dasharray: none }
 
+.aside > * { translate: calc(var(--side, 42px) * var(--label-scale)) 0 }
+.aside.leftward { --side: -42px }
+.ring { scale: var(--label-scale); stroke: var(--blush); stroke-width: 2.5; stroke-linecap: round; pointer-events: none }
+.ring circle { fill: var(--paper); stroke-width: 1.5 }
+.ring path { fill: none }
+
 @media screen and (min-width: 70rem) {
   .board { flex: 1; aspect-ratio: auto }
 }

@@ -3,9 +3,10 @@ import ../pictures/camera { drawing_height, drawing_width }
 import ../pictures/drawing { Drawing }
 import ../pictures/shifts { Shifts }
 import ../rules/geometry { Place, Point, edges_of }
-import ../rules/hook { cable_name }
+import ../rules/hook { Hook, cable_name, hook_name, hook_of }
 import ../rules/plan { Item, Part, Plan }
 import ../rules/piece { Layer }
+import ../rules/rig { Rig }
 import ../state/hand
 import ../state/sketch
 import ../state/studio
@@ -78,7 +79,7 @@ view CornerHandles(corners: [Point]) {
     </g>
   }
   for index, corner in corners key index {
-    <Handle part={:corner(index)} name="Move corner {index + 1}" at={corner} radius={15.0}/>
+    <Handle part={:corner(index)} name="Move corner {index + 1}" at={corner.place()} radius={15.0}/>
   }
 }
 
@@ -88,7 +89,12 @@ view Handles(plan: Plan) {
     radius = (if layer is :lights { 27.0 } else { 50.0 }) * hand.board_camera.piece_scale()
     for index, piece in plan.pieces key index {
       if piece.kind.layer != layer { continue }
-      <Handle part={:piece(index)} name="{piece.name} on the frame" at={piece.at} radius={radius}/>
+      <Handle
+        part={:piece(index)}
+        name="{piece.name} on the frame"
+        at={piece.at.place()}
+        radius={radius}
+      />
     }
   }
 
@@ -98,13 +104,46 @@ view Handles(plan: Plan) {
     <Handle
       part={:cable(index)}
       name="Cable {cable_name(index, hooks)}"
-      at={cable.at}
+      at={cable.at.place()}
       radius={19.0}
     />
+    <HookHandle rig={plan.rig} hooks={hooks} cable={index}/>
   }
 }
 
-view Handle(part: Part, name: Str, at: Point, radius: F64) {
+// A hook's handle comes after that of its first cable. While the hook is selected, it stays with
+// the cable that it was selected by, so that a join doesn't take it from the pointer or the keys.
+view HookHandle(rig: Rig, hooks: [Hook], cable: Size) {
+  index = hook_of(cable, hooks)
+  (hook, selected) = (hooks[index], hand.preview.selected)
+  owner = if selected is some(:hook(chosen)) and hook.cables.has(chosen) {
+    chosen
+  } else {
+    hook.cables[0]
+  }
+
+  if owner != cable { return }
+
+  // Over a cable it would hide that one's handle. So it goes to one side, and only shows when
+  // wanted.
+  is_aside = rig.cables.any(it => {
+    F64(it.at.place().distance_squared(hook.at)).sqrt() * hand.board_camera.scale < 30.0
+  })
+
+  is_wanted = selected is some(:cable(chosen) | :hook(chosen)) and hook.cables.has(chosen)
+
+  if is_aside and not is_wanted { return }
+
+  <Handle
+    part={:hook(cable)}
+    name="Hook {hook_name(index)}"
+    at={hook.at}
+    radius={19.0}
+    is_aside={is_aside}
+  />
+}
+
+view Handle(part: Part, name: Str, at: Place, radius: F64, is_aside: Bool = false) {
   fn nudge(event: KeyEvent) {
     (right, down) = direction_of(event.key) else return
     event.prevent_default()
@@ -118,9 +157,16 @@ view Handle(part: Part, name: Str, at: Point, radius: F64) {
     Window.focus_match(".inspector input", 0)
   }
 
-  spot = hand.board_camera.spot(at)
+  spot = hand.board_camera.spot_of(at)
 
-  <g transform="translate({spot.x} {spot.y})">
+  <g
+    transform="translate({spot.x} {spot.y})"
+    class.aside={is_aside}
+    class.leftward={spot.x < drawing_width / 2.0}
+  >
+    if is_aside {
+      <g class="ring"><circle r="14"/><path d="M0-9V-2A4.5 4.5 0 1 1-4.5 2.5"/></g>
+    }
     <circle
       class="handle"
       class.small={part is not :piece(_)}

@@ -149,7 +149,7 @@ view CableFields(index: Size, rig: Rig) {
   <footer>
     <button class="small" on.click={go_to_hook()}>"Place hook"</button>
     if cable.hook is none {
-      <p>"It's straight above, until you place it. Ask the venue what it may hold."</p>
+      <p>"Or drag the hook from beside the cable. Until then it's straight above."</p>
     } else {
       <button class="small" on.click={studio.change(it => it.send_hook_back(index))}>
         if is_shared { "Give it its own hook back" } else { "Send hook back above cable" }

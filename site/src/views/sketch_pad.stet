@@ -1,14 +1,14 @@
 // What the board and the inspector show while a frame is being drawn.
-import ../rules/geometry { Point }
+import ../rules/geometry { Place, Point }
 import ../state/hand
 import ../state/sketch
 import ../state/studio
 
 pub view SketchPad(corners: [Point]) {
-  var pointer: Point? = none
+  var pointer: Place? = none
 
   camera = hand.board_camera
-  next = @pointer.map(it => studio.units.snapped(it))
+  next = @pointer.map(it => studio.units.snapped(it).point())
 
   <pattern id="dots" width="20" height="20" patternUnits="userSpaceOnUse">
     <circle class="dot" cx="1" cy="1" r="1"/>
@@ -33,9 +33,9 @@ pub view SketchPad(corners: [Point]) {
     y="-500%"
     width="1100%"
     height="1100%"
-    on.pointermove={@pointer = hand.point_under(event.client_x, event.client_y)}
+    on.pointermove={@pointer = hand.place_under(event.client_x, event.client_y)}
     on.pointerleave={@pointer = none}
-    on.click={sketch.click(hand.point_under(event.client_x, event.client_y) else return)}
+    on.click={sketch.click(hand.place_under(event.client_x, event.client_y) else return)}
   />
 }
 
