@@ -2,7 +2,7 @@
 import test_tabs { css }
 import ./app
 import ./helpers { dry_loads, enter, open_plan, soaked_loads }
-import ./rules/examples { hoop_on_one_hook, splayed_pole, with_hooks, with_limits }
+import ./rules/examples { hoop_on_one_hook, on_pole, splayed_pole, with_hooks, with_limits }
 
 with test_tabs
 
@@ -55,4 +55,36 @@ test "the plan and the room have space for the farthest hooks" {
       expect outer.y <= box.y and box.y + box.height <= outer.y + outer.height
     }
   }
+}
+
+fn swing_with(figure: Str) -> Text {
+  "The frame will swing and tilt unless it's tied back, with a leftover pull of up to {figure}."
+}
+
+test "one slanted cable swings the frame under a green verdict, and each step has its own pull" {
+  var plan = splayed_pole()
+  plan.send_hook_back(1)
+  tab = open_plan(plan)
+  finished = swing_with("4.9 kg to the left of the plan")
+  expect tab.count(css(".tone-success")) == 1 and tab.texts(css(".caution")) == [finished]
+  tab.click("Hanging order")
+  expect tab.texts(css(".caution")) == [swing_with("1.5 kg to the left of the plan")]
+  tab.click("Next")
+  expect tab.texts(css(".caution")) == [finished]
+  tab.click("Load sheet")
+  expect tab.texts(css(".caution"))
+    == [finished, "Steps 0 and 1: {swing_with("4.9 kg to the left of the plan at step 1")}"]
+  expect tab.texts(css(".notice"))
+    == ["See the warnings below, about the finished frame and steps 0 and 1."]
+}
+
+test "the lantern goes first on slanted cables, and a lower limit leaves no order" {
+  upright = with_limits(on_pole([(:fern, 300), (:lantern, 60)]), 7500)
+  tab = open_plan(with_hooks(upright, [(-30, 0), (390, 0)]))
+  tab.click("Hanging order")
+  expect tab.texts(css("li:has(.warning-mark) span")) == ["Lantern", "Fern and moss"]
+  tab.click("Next")
+  expect soaked_loads(tab)[0] == "7.2"
+  for hook in ["B", "A"] { enter(tab, "Limit of hook {hook}", "7") }
+  expect tab.has_text(css(".blocked"), "Every order tips the frame or overloads a hook partway.")
 }

@@ -5,6 +5,7 @@ import ./hinge { holds_exactly, tips }
 import ./hook { hook_name }
 import ./piece { Foam, Piece }
 import ./rig { Rig, is_safe }
+import ./slant { steepness, swing, swings }
 import ./steadiness { only_just_balances }
 import ./stretch { Shares }
 import ./units { Units }
@@ -17,9 +18,22 @@ spec fn forgives_unevenness(rig: Rig, pieces: [Piece]) -> Bool {
     and every hook in rig.hooks() { bounds_load(hook.limit, rig, pieces, hook) }
 }
 
-// The warnings about the finished frame. There are none for one that tips or is overloaded as it
-// is, since its verdict says more.
+// The warnings about the finished frame.
 pub fn cautions_for(rig: Rig, pieces: [Piece], units: Units) -> List<Text> {
+  claim if result.is_empty() and is_safe(rig, pieces) { forgives_unevenness(rig, pieces) }
+  claim if result.is_empty() {
+    not swings(rig, pieces, :dry) and not swings(rig, pieces, :soaked)
+  }
+
+  var cautions = unevenness(rig, pieces, units)
+  if swing(rig, pieces) is some(warning) { cautions.push(warning.sentence(units)) }
+  if steepness(rig) is some(warning) { cautions.push(warning) }
+  cautions
+}
+
+// There are no such warnings for a frame that tips or is overloaded as it is, since its verdict
+// says more.
+fn unevenness(rig: Rig, pieces: [Piece], units: Units) -> List<Text> {
   claim if result.is_empty() and is_safe(rig, pieces) { forgives_unevenness(rig, pieces) }
 
   for foam in Foam.all {
@@ -38,7 +52,10 @@ pub fn step_warnings(rig: Rig, order: [Piece]) -> List<List<Warning>> {
   claim result.size == order.size + 1
   claim every step, warnings in result {
     if warnings.is_empty() {
-      forgives_unevenness(rig, order[..step]) and not only_just_balances(rig, order[..step])
+      forgives_unevenness(rig, order[..step])
+        and not only_just_balances(rig, order[..step])
+        and not swings(rig, order[..step], :dry)
+        and not swings(rig, order[..step], :soaked)
     }
   }
 
@@ -69,10 +86,15 @@ pub proof fn unwarned_step_does_no_harm(
 
 fn warnings_at(rig: Rig, tied: [Piece]) -> List<Warning> {
   claim if result.is_empty() {
-    forgives_unevenness(rig, tied) and not only_just_balances(rig, tied)
+    forgives_unevenness(rig, tied)
+      and not only_just_balances(rig, tied)
+      and not swings(rig, tied, :dry)
+      and not swings(rig, tied, :soaked)
   }
 
-  [balance(rig, tied), tipping(rig, tied), overload(rig, tied)].filter_map(it => it)
+  [balance(rig, tied), tipping(rig, tied), overload(rig, tied), swing(rig, tied)].filter_map(
+    it => it
+  )
 }
 
 // Each hook's "If uneven" load. Returns none if the frame tips, all dry or all soaked.
