@@ -2,12 +2,12 @@
 import test_tabs { BrowserTab, css, open_blank_tab, open_tab, wait }
 import ./app
 import ./helpers { open_plan, rows_of, soaked_loads }
-import ./rules/geometry { Point }
+import ./rules/geometry { Place, Point }
 import ./rules/order { propose }
 import ./rules/piece { Kind, Piece }
 import ./rules/plan { Plan }
 import ./rules/samples { Sample }
-import ./rules/schedules { hook_schedule, step_schedule }
+import ./rules/schedules { cable_schedule, force_schedule, hook_schedule, step_schedule }
 
 with test_tabs
 
@@ -56,6 +56,39 @@ test "the page gets the rules' own figures for the largest frame and the heavies
   expect rows_of(tab, "hooks") == hook_schedule(plan.rig, plan.pieces, :metric).rows
   expect rows_of(tab, "steps") == step_schedule(plan.rig, steps, :metric).rows
   expect rows_of(tab, "steps")[60].has("slack / slack")
+}
+
+// Every hook is 20 m out from its cable under the shortest drop, which makes the longest figures.
+test "the most slanted plan gets the rules' own figures, and they fit the width of A4" {
+  set_time_limit(120s)
+  var plan = largest_plan()
+  plan.rig.drop = 100
+  plan.rename(0, "W".repeat(40))
+  for edit cable in plan.rig.cables {
+    cable.hook = Place { x: cable.at.x * 5, y: cable.at.y * 6 }
+    cable.limit = 5_000_000
+  }
+
+  :order(steps) = propose(plan.rig, plan.pieces) else panic("it has an order")
+  tab = open_plan(plan)
+  tab.click("lb")
+  tab.click("Load sheet")
+  expect rows_of(tab, "hooks") == hook_schedule(plan.rig, steps, :imperial).rows
+  expect rows_of(tab, "forces") == force_schedule(plan.rig, steps, :imperial).rows
+  expect rows_of(tab, "cables") == cable_schedule(plan.rig, steps, :imperial).rows
+  expect tab.count(css("#steps .caution")) <= 4
+
+  tab.resize(390, 800)
+  expect not tab.overflows_horizontally(css("html"))
+
+  // That's 21 cm, less margins of 1.2 cm.
+  tab.resize(700, 1000)
+  tab.set_printing(true)
+  expect not tab.overflows_horizontally(css("html"))
+  for section in ["hooks", "forces", "cables", "pieces", "steps"] {
+    table = tab.bounding_box(css("#{section} table"))
+    expect (section, table.x + table.width <= 700.0) == (section, true)
+  }
 }
 
 fn open_on_phone() -> BrowserTab {

@@ -1,8 +1,9 @@
 // What the page shows of slanted cables and shared hooks.
-import test_tabs { css }
+import test_tabs { BrowserTab, css }
 import ./app
-import ./helpers { dry_loads, enter, open_plan, soaked_loads }
+import ./helpers { dry_loads, enter, open_plan, rows_of, soaked_loads }
 import ./rules/examples { hoop_on_one_hook, on_pole, splayed_pole, with_hooks, with_limits }
+import ./rules/samples { Sample }
 
 with test_tabs
 
@@ -87,4 +88,71 @@ test "the lantern goes first on slanted cables, and a lower limit leaves no orde
   expect soaked_loads(tab)[0] == "7.2"
   for hook in ["B", "A"] { enter(tab, "Limit of hook {hook}", "7") }
   expect tab.has_text(css(".blocked"), "Every order tips the frame or overloads a hook partway.")
+}
+
+fn lines_of(tab: BrowserTab, section: Str) -> List<Text> {
+  rows_of(tab, section).map(it => it.join(" | "))
+}
+
+test "the sheet gives the drop, each hook's place and forces, and each cable's length and angle" {
+  tab = open_plan(splayed_pole())
+  tab.click("Load sheet")
+  expect tab.has_text(css(".sheet hgroup"), "The drop from the hooks to the frame is 200 cm.")
+  expect lines_of(tab, "hooks") == [
+    "A | Within limit | -90 | 0 | 30 | 4.4 | 8.1 | 8.1",
+    "B | Within limit | 450 | 0 | 30 | 4.4 | 8.1 | 8.1",
+  ]
+
+  expect lines_of(tab, "forces") == [
+    "A | A | 3.5 | 6.5 | 2.6 | 4.9",
+    "B | B | 3.5 | 6.5 | 2.6 | 4.9",
+    "Total |  | 7.0 | 13.0 |  | ",
+  ]
+
+  expect lines_of(tab, "cables")
+    == ["A | A | 60 | 0 | 250 | 37° | 4.4 | 8.1", "B | B | 300 | 0 | 250 | 37° | 4.4 | 8.1"]
+  expect tab.texts(css("figure .slant")) == ["A", "B"] and tab.count(css(".caution, .notice")) == 0
+  expect tab.has_text(css(".sheet"), "Twisting isn't checked.")
+
+  tab.click("lb")
+  expect tab.has_text(css(".sheet hgroup"), "The drop from the hooks to the frame is 78.7 in.")
+  expect lines_of(tab, "cables")[0] == "A | A | 23.6 | 0 | 98.4 | 37° | 9.6 | 17.9"
+  expect lines_of(tab, "forces")[0] == "A | A | 7.7 | 14.4 | 5.8 | 10.7"
+
+  tab.click("kg")
+  tab.click("Design")
+  enter(tab, "Drop", "400")
+  tab.click("Load sheet")
+  expect lines_of(tab, "cables")[0] == "A | A | 60 | 0 | 427.2 | 21° | 3.7 | 6.9"
+}
+
+test "the sheet has one row for a shared hook, and one for each of its cables" {
+  tab = open_plan(hoop_on_one_hook(100))
+  tab.click("Load sheet")
+  expect lines_of(tab, "hooks") == ["A | Within limit | 100 | 100 | 30 | 10.0 | 16.0 | 22.6"]
+  expect lines_of(tab, "forces")[0] == "A | A1, A2, A3, A4 | 10.0 | 16.0 | 0.0 | 0.0"
+  expect lines_of(tab, "cables")
+    == ["A1 | A | 100 | 0", "A2 | A | 200 | 100", "A3 | A | 100 | 200", "A4 | A | 0 | 100"].map(
+      it => "{it} | 141.4 | 45° | 3.5 | 5.7"
+    )
+  expect lines_of(tab, "steps")
+    == ["0 | The bare frame | 7.0 / 7.0", "1 | Rose cloud | 10.0 / 16.0"]
+  expect tab.count(css(".caution, .warning-mark")) == 0
+}
+
+test "slanted cables can put an uneven load over its limit, under a green verdict" {
+  var upright = with_limits(Sample.blank.plan(), 9000)
+  upright.rig.frame_grams = 16_000
+  tab = open_plan(upright)
+  tab.click("Load sheet")
+  expect rows_of(tab, "hooks")[0][7] == "8.0" and tab.count(css(".warning-mark")) == 0
+  expect tab.count(css("#forces, #cables")) == 0
+
+  slanted = open_plan(with_hooks(upright, [(-90, -120), (390, -120), (390, 320), (-90, 320)]))
+  slanted.click("Load sheet")
+  expect lines_of(slanted, "hooks")[2] == "C | Within limit | 390 | 320 | 9 | 5.0 | 5.0 | 10.0"
+  expect lines_of(slanted, "forces")[2] == "C | C | 4.0 | 4.0 | 3.0 | 3.0"
+  expect slanted.texts(css("#hooks td:has(.warning-mark)")) == List.filled(4, Text("10.0"))
+  expect slanted.has_text(css("#hooks .caution"), "with up to 10.0 kg on A.")
+  expect slanted.count(css(".tone-success")) == 1
 }

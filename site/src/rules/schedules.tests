@@ -1,6 +1,6 @@
 // Reads the sheet's tables back as a rigger would, from their text.
 import random
-import ./examples { any_plan }
+import ./examples { any_plan, scatter_hooks }
 import ./piece { Foam }
 import ./plan { Plan }
 
@@ -71,6 +71,48 @@ test "each hook has its limit, its loads, its status and its worst pull" (seed: 
       and is_near(row[7], worst[hook], units, within: 0.11)
       and schedule.marks.has((hook, 7)) == (worst[hook] > limit)
     expect row[5..7].all(it => it == "slack" or number(it) <= number(row[7]))
+  }
+}
+
+test "the tables of hooks, forces and cables agree with each other" (seed: u32, units: Units) {
+  var rng = random.new(seed)
+  var plan = any_plan(edit rng, 1 + rng.below(12), rng.below(10))
+  scatter_hooks(edit plan, edit rng)
+  Plan { rig, pieces, .. } = plan
+  if not rig.has_placed_hook() { return }
+
+  (loads, forces) =
+    (hook_schedule(rig, pieces, units).rows, force_schedule(rig, pieces, units).rows)
+  cables = cable_schedule(rig, pieces, units).rows
+  expect forces[..loads.size].map(it => it[1]).join(", ") == cables.map(it => it[0]).join(", ")
+  expect cables.size == rig.cables.size
+  for side, foam in [Foam.dry, :soaked] {
+    pulls = rig.pulls(pieces, foam) else {
+      expect forces[..loads.size].all(it => it[2 + side] == "tips" and it[4 + side] == "tips")
+      expect cables.all(it => it[6 + side] == "tips")
+      continue
+    }
+
+    expect forces[..loads.size].sum(it => number(it[2 + side])).to_fixed(1)
+      == forces[loads.size][2 + side]
+    for index, hook in rig.hooks() {
+      (carried, sideways) = (number(forces[index][2 + side]), number(forces[index][4 + side]))
+      load = if loads[index][5 + side] == "slack" { 0.0 } else { number(loads[index][5 + side]) }
+      expect load >= carried
+        and (load - (carried * carried + sideways * sideways).sqrt()).abs() < 0.25
+      for at, row in cables.filter(it => it[1] == hook_name(index)) {
+        cable = hook.cables[at]
+        length =
+          F64(hook.at.distance_squared(rig.cables[cable].at.place()) + rig.drop * rig.drop).sqrt()
+        tension = (F64(pulls[cable]) * length / F64(rig.drop)).to_int() else panic("it's finite")
+        expect (number(row[4]) - length / units.millimeters).abs() <= 0.051
+        expect if tension == 0 {
+          row[6 + side] == "slack"
+        } else {
+          is_near(row[6 + side], tension, units)
+        }
+      }
+    }
   }
 }
 

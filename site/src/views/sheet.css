@@ -24,7 +24,9 @@ figure svg { width: 100%; overflow: visible }
 
 .sheet :global(.schedule :is(th, td)) { height: auto; min-width: 0; padding: 0.2rem 0.4rem; font-size: 0.78rem }
 .sheet :global(.schedule tr) { break-inside: avoid }
-#hooks :global(tbody tr:last-child) { font-weight: 700 }
+:is(#pieces, #steps) :global(.schedule tr > :nth-child(2)) { min-width: 5rem; overflow-wrap: anywhere }
+.crowded :global(.schedule.schedule :is(th, td)) { padding-inline: 0.15rem; font-size: 0.68rem }
+.totaled :global(tbody tr:last-child) { font-weight: 700 }
 
 .signatures { display: grid; grid-template-columns: 2fr 2fr 1fr; gap: 1.5rem; padding-top: 2.4rem }
 .signatures span { border-top: 1px solid; padding-top: 0.2rem }

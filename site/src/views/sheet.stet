@@ -7,7 +7,8 @@ import ../rules/cautions { cautions_for, step_warnings }
 import ../rules/order { Proposal, propose }
 import ../rules/plan { Plan }
 import ../rules/schedules {
-  hook_schedule, piece_schedule, step_notes, step_schedule, warning_notice,
+  cable_schedule, force_schedule, hook_schedule, piece_schedule, step_notes, step_schedule,
+  warning_notice,
 }
 import ../rules/verdict { Verdict }
 import ../rules/warning { Warning }
@@ -35,6 +36,7 @@ pub view Sheet() {
       </Banner>
       <NumberedPlan plan={@plan}/>
       <Hooks plan={@plan} cautions={@cautions}/>
+      if @plan.rig.has_placed_hook() { <Slants plan={@plan}/> }
       <section id="pieces">
         <h3>"What hangs from the hooks"</h3>
         <ScheduleTable
@@ -83,6 +85,9 @@ view Heading() {
     <p>
       if @today is some(day) { "Prepared {locale.date(day)}. " }
       "Weights are in {studio.units.weight}, and places in {studio.units.length} from the frame's left and top."
+      if studio.plan.rig.has_placed_hook() {
+        " The drop from the hooks to the frame is {studio.units.length_text(studio.plan.rig.drop)}."
+      }
     </p>
     if not studio.plan.notes.is_blank() { <p class="notes">{studio.plan.notes}</p> }
   </hgroup>
@@ -106,6 +111,9 @@ view NumberedPlan(plan: Plan) {
     </svg>
     <figcaption>
       "Seen from above, with the foam soaked. The quartered circle is the center of gravity."
+      if plan.rig.has_placed_hook() {
+        " Round marks are hooks, and square ones are where their cables meet the frame."
+      }
     </figcaption>
   </figure>
 }
@@ -113,11 +121,14 @@ view NumberedPlan(plan: Plan) {
 view Hooks(plan: Plan, cautions: [Text]) {
   schedule = hook_schedule(plan.rig, plan.pieces, studio.units)
 
-  <section id="hooks">
+  <section id="hooks" class.totaled={not plan.rig.has_placed_hook()}>
     <h3>"Estimated load on each hook"</h3>
     <ScheduleTable label="Hooks" schedule={schedule}/>
     <p>
       "“If uneven” is the most that a hook could take with uneven cables and uneven watering together: with any cable lengths, and every piece tied on and anywhere from dry to soaked. It can be too high if a piece hangs outside the cables."
+      if plan.rig.hooks().any(it => it.cables.size > 1) {
+        " It can be too high for a shared hook, too."
+      }
       if not schedule.marks.is_empty() {
         " A figure that's over its hook's limit is marked"<Mark/>"."
       }
@@ -126,8 +137,22 @@ view Hooks(plan: Plan, cautions: [Text]) {
   </section>
 }
 
+view Slants(plan: Plan) {
+  <section id="forces" class="totaled">
+    <h3>"Weight and sideways pull on each hook"</h3>
+    <p>
+      "A hook's load is these two added as forces, so the loads can come to more than the total weight."
+    </p>
+    <ScheduleTable label="Forces" schedule={force_schedule(plan.rig, plan.pieces, studio.units)}/>
+  </section>
+  <section id="cables">
+    <h3>"Cables"</h3>
+    <ScheduleTable label="Cables" schedule={cable_schedule(plan.rig, plan.pieces, studio.units)}/>
+  </section>
+}
+
 view Order(proposal: Proposal, warnings: [List<Warning>]) {
-  <section id="steps">
+  <section id="steps" class.crowded={studio.plan.rig.hooks().size > 9}>
     <h3>"Proposed order"</h3>
     match proposal {
       :order(pieces) => {
@@ -149,9 +174,17 @@ view Review() {
   <section>
     <h3>"What these estimates assume"</h3>
     <ul>
-      <li>"The frame is rigid and level, and its weight is spread evenly along its border."</li>
       <li>
-        "Each cable runs straight up to its own hook. They're evenly adjusted, and equally stretchy."
+        "The frame is rigid, and its weight is spread evenly along its border. It's held level, just where it's drawn. Twisting isn't checked."
+      </li>
+      <li>
+        "The cables are evenly adjusted and equally stretchy, and each carries the weight that it would if it were upright. Its tension is that weight times its length over the drop."
+      </li>
+      <li>
+        "A hook's load is its cables' tensions added as forces, so opposite sideways pulls cancel."
+        if not studio.plan.rig.has_placed_hook() {
+          " Here, each cable runs straight up to its own hook."
+        }
       </li>
       <li>
         "The weights and limits are as the florist entered them. No safety factor has been added."
