@@ -40,6 +40,13 @@ test "a shared hook has one letter, gauge and limit, and its cables are numbered
   expect tab.is_visible("The busiest hook is A, at 40% of its limit.")
 }
 
+test "a balance point that's right under a hook goes around it, and doesn't hide its letter" {
+  (roses_left, is_wide) = each((100, true), (140, false))
+  tab = open_plan(hoop_on_one_hook(roses_left))
+  expect tab.count(css("#board .balance")) == 1
+  expect (tab.count(css("#board .balance.wide ~ .hook")) == 1) == is_wide
+}
+
 test "only the slack one of a shared hook's cables is drawn slack" {
   tab = open_plan(hoop_on_one_hook(200))
   expect tab.texts(css("#board .strain-slack")) == ["A4"]

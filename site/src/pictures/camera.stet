@@ -12,6 +12,8 @@ const frame_height = 390.0
 // A place in a picture, in the units of its viewBox.
 pub data Spot { x: F64, y: F64 }
 
+pub fn Spot.distance_to(self, other: Spot) -> F64 { (other.x - @x).hypot(other.y - @y) }
+
 // `scale` is in the drawing's units to the millimeter.
 pub data Camera { middle: Place, scale: F64 }
 

@@ -32,6 +32,8 @@
 
 .balance { color: #2d2a32; transition: translate 0.25s ease-out }
 .balance.tipping { color: #c42b3c }
+.balance.wide { scale: calc(2.2 * var(--label-scale)) }
+.balance.wide circle { stroke-width: 1 }
 .balance circle { fill: white; stroke: currentColor; stroke-width: 2 }
 .balance path { fill: currentColor }
 

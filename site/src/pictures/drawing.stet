@@ -4,6 +4,8 @@ import ../rules/piece { Foam }
 import ../rules/plan { Plan }
 import ../rules/reading { HookLoad, Reading, Strain }
 import ../rules/frame { Shape }
+import ../rules/geometry { Bounds, Place }
+import ../rules/rig { Rig }
 import ../rules/support { area_between }
 import ../rules/units { Units, tenths_text }
 import ./camera { Camera, Spot, drawing_height }
@@ -13,9 +15,14 @@ import ./flowers { Flower }
 pub view Drawing(plan: Plan, camera: Camera, foam: Foam, units: Units, children: view()) {
   live reading = Reading(plan.rig, plan.pieces, foam, units)
   live hooks = plan.rig.hooks()
+  live balance = camera.spot(plan.rig.load(plan.pieces, foam).balance_point())
+
+  // A chandelier balances right under its hook, so there the mark goes around the hook's letter.
+  live is_under_hook =
+    @hooks.any(it => it.is_placed and camera.spot_of(it.at).distance_to(@balance) < 16.0)
 
   <Frame shape={plan.rig.shape} camera={camera}/>
-  <Dimensions shape={plan.rig.shape} camera={camera} units={units}/>
+  <Dimensions rig={plan.rig} camera={camera} units={units}/>
   <polygon
     class="support"
     class.tipping={@reading.tips()}
@@ -27,7 +34,6 @@ pub view Drawing(plan: Plan, camera: Camera, foam: Foam, units: Units, children:
       <Flower kind={piece.kind} x={spot.x} y={spot.y} scale={camera.piece_scale()}/>
     }
   </g>
-  children()
   for index, hook in @hooks key index {
     if not hook.is_placed { continue }
     for cable in hook.cables {
@@ -45,13 +51,16 @@ pub view Drawing(plan: Plan, camera: Camera, foam: Foam, units: Units, children:
       />
     }
   }
+  children()
+  if @is_under_hook {
+    <BalanceMark at={@balance} is_tipping={@reading.tips()} is_wide/>
+  }
   for index, hook in @hooks key index {
     <Hook index={index} at={camera.spot_of(hook.at)} load={@reading.hook(index)} units={units}/>
   }
-  <BalanceMark
-    at={camera.spot(plan.rig.load(plan.pieces, foam).balance_point())}
-    is_tipping={@reading.tips()}
-  />
+  if not @is_under_hook {
+    <BalanceMark at={@balance} is_tipping={@reading.tips()}/>
+  }
 }
 
 view Frame(shape: Shape, camera: Camera) {
@@ -61,15 +70,17 @@ view Frame(shape: Shape, camera: Camera) {
   <polygon class="frame" fill="url(#mesh)" points={camera.polygon(shape.corners())}/>
 }
 
-view Dimensions(shape: Shape, camera: Camera, units: Units) {
-  bounds = shape.bounds()
+// They're drawn outside the hooks, which would hide them.
+view Dimensions(rig: Rig, camera: Camera, units: Units) {
+  (bounds, outer) = (rig.shape.bounds(), Bounds.around(rig.extent()))
+  corner = camera.spot_of(Place.near(F64(outer.left), F64(outer.top + outer.depth)))
   (start, end) = (camera.spot(bounds.at(0.0, 0.0)), camera.spot(bounds.at(1.0, 1.0)))
 
-  <g transform="translate({(start.x + end.x) / 2.0} {end.y + 72.0})">
+  <g transform="translate({(start.x + end.x) / 2.0} {corner.y + 72.0})">
     <Dimension half={(end.x - start.x) / 2.0} label={units.length_text(bounds.width)}/>
   </g>
   if bounds.depth > 0 {
-    <g transform="translate({start.x - 72.0} {(start.y + end.y) / 2.0}) rotate(-90)">
+    <g transform="translate({corner.x - 72.0} {(start.y + end.y) / 2.0}) rotate(-90)">
       <Dimension half={(end.y - start.y) / 2.0} label={units.length_text(bounds.depth)}/>
     </g>
   }
@@ -117,8 +128,13 @@ view Hook(index: Int, at: Spot, load: HookLoad?, units: Units) {
   </g>
 }
 
-view BalanceMark(at: Spot, is_tipping: Bool = false) {
-  <g class="balance" class.tipping={is_tipping} style.translate="{at.x}px {at.y}px">
+view BalanceMark(at: Spot, is_tipping: Bool = false, is_wide: Bool = false) {
+  <g
+    class="balance"
+    class.wide={is_wide}
+    class.tipping={is_tipping}
+    style.translate="{at.x}px {at.y}px"
+  >
     <circle r="10"/>
     <path d="M0 0V-10A10 10 0 0 1 10 0H-10A10 10 0 0 0 0 10Z"/>
   </g>

@@ -126,10 +126,8 @@ view HookHandle(rig: Rig, hooks: [Hook], cable: Size) {
 
   // Over a cable it would hide that one's handle. So it goes to one side, and only shows when
   // wanted.
-  is_aside = rig.cables.any(it => {
-    F64(it.at.place().distance_squared(hook.at)).sqrt() * hand.board_camera.scale < 30.0
-  })
-
+  spot = hand.board_camera.spot_of(hook.at)
+  is_aside = rig.cables.any(it => hand.board_camera.spot(it.at).distance_to(spot) < 30.0)
   is_wanted = selected is some(:cable(chosen) | :hook(chosen)) and hook.cables.has(chosen)
 
   if is_aside and not is_wanted { return }
