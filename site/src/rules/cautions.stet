@@ -10,7 +10,9 @@ import ./steadiness { only_just_balances }
 import ./stretch { Shares }
 import ./units { Units }
 import ./warning { Warning }
-import ./watering { always_hangs, bounds_load, can_tip, is_watered, is_watering, most_loads }
+import ./watering {
+  always_hangs, bounds_load, can_tip, higher_bounds_load, is_watered, is_watering, most_loads,
+}
 
 // No cable lengths and no watering can tip the frame, or put a hook a gram over its limit.
 spec fn forgives_unevenness(rig: Rig, pieces: [Piece]) -> Bool {
@@ -133,6 +135,12 @@ fn overload(rig: Rig, pieces: [Piece]) -> Warning? {
 
   worst = most_loads(rig, pieces)
   hooks = rig.overloaded(worst)
+  prove every index, hook in rig.hooks() {
+    if worst[index] <= hook.limit { bounds_load(hook.limit, rig, pieces, hook) }
+  } by {
+    higher_bounds_load(worst[index], hook.limit, rig, pieces, hook)
+  }
+
   heaviest = try hooks.min_by(hook => -worst[hook])
   Warning {
     trouble: :overload,

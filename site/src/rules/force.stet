@@ -4,6 +4,8 @@ import ./hook { is_choice }
 import ./rig { Drop, Rig }
 import ./stretch { Shares }
 
+part force_proofs
+
 // The pull of some cables on the frame. `weight` is in grams, and `right` and `down`, which are
 // directions on the plan, are in grams times the drop. Their hooks feel just the opposite.
 pub data Force { weight: Int, right: Int, down: Int, drop: Drop }
@@ -36,6 +38,12 @@ pub spec fn pull_less_than(grams: Int, rig: Rig, shares: Shares, chosen: [Int]) 
 }
 
 pub fn Force.new(rig: Rig, pulls: [Int], chosen: [Int]) -> Force {
+  require pulls.size == rig.cables.size
+  claim result.drop == rig.drop
+  claim if is_choice(chosen, pulls.size) {
+    result.square() == force_squared(rig, pulls.map(it => i128(it)), chosen)
+  }
+
   Force {
     weight: chosen.sum(i => pulls[i]),
     right: chosen.sum(i => pulls[i] * rig.cables[i].right()),
@@ -44,8 +52,15 @@ pub fn Force.new(rig: Rig, pulls: [Int], chosen: [Int]) -> Force {
   }
 }
 
+pub spec fn Force.square(self) -> Int {
+  (@weight * @drop) * (@weight * @drop) + @right * @right + @down * @down
+}
+
 // In grams, rounded down.
 pub fn Force.size(self) -> Int {
+  claim if @weight >= 0 { is_root(result, @square(), @drop) }
+  claim result >= @weight
+
   if @right == 0 and @down == 0 { return @weight }
   root_over(squared(@weight * @drop) + squared(@right) + squared(@down), @drop)
 }

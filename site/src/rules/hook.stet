@@ -14,14 +14,67 @@ pub spec fn is_choice(chosen: [Int], count: Int) -> Bool {
   }
 }
 
+// Whether this hook holds just the cables that go to it, of the first `count`, with their lowest
+// limit.
+spec fn is_hook_for(hook: Hook, cables: [Cable], count: Int) -> Bool {
+  count <= cables.size
+    and not hook.cables.is_empty()
+    and is_choice(hook.cables, count)
+    and (hook.is_placed or hook.cables.size == 1)
+    and (every i in hook.cables {
+      cables[i].top() == hook.at
+        and (cables[i].hook is not none) == hook.is_placed
+        and hook.limit <= cables[i].limit
+    })
+    and (any i in hook.cables { hook.limit == cables[i].limit })
+}
+
+spec fn are_apart(hooks: [Hook]) -> Bool {
+  every later in 0..hooks.size {
+    every earlier in 0..later {
+      not (hooks[earlier].is_placed
+        and hooks[later].is_placed
+        and hooks[earlier].at == hooks[later].at)
+    }
+  }
+}
+
+// Whatever weights the first `count` cables carry, these hooks carry all of it, and none twice.
+pub spec fn carry_it_all(hooks: [Hook], weights: [Int], count: Int) -> Bool {
+  0 <= count <= weights.size
+    and (every hook in hooks { is_choice(hook.cables, weights.size) })
+    and hooks.sum(hook => carried_by(hook.cables, weights)) == weights[..count].sum()
+}
+
+pub spec fn carried_by(chosen: [Int], weights: [Int]) -> Int {
+  chosen.sum(i => weights.get(i) else 0)
+}
+
 // They're in the order of their first cables.
 pub fn hooks_of(cables: [Cable]) -> List<Hook> {
-  claim every hook in result {
-    not hook.cables.is_empty() and is_choice(hook.cables, cables.size)
+  claim every hook in result { is_hook_for(hook, cables, cables.size) }
+  claim are_apart(result)
+  claim every weights: List<Int> {
+    if weights.size == cables.size { carry_it_all(result, weights, cables.size) }
+  }
+
+  // Until one is placed, each cable has its own.
+  claim if every cable in cables { cable.hook is none } {
+    result.size == cables.size and every index, hook in result { hook.cables == [index] }
   }
 
   var hooks = List<Hook>()
   for index, cable in cables {
+    invariant every hook in hooks { is_hook_for(hook, cables, index) }
+    invariant are_apart(hooks)
+    invariant every weights: List<Int> {
+      if weights.size == cables.size { carry_it_all(hooks, weights, index) }
+    }
+
+    invariant if every other in cables { other.hook is none } {
+      hooks.size == index and every i, hook in hooks { hook.cables == [i] }
+    }
+
     (at, is_placed) = (cable.top(), cable.hook is not none)
     if is_placed and hooks.find_where(it => it.is_placed and it.at == at) is some(shared) {
       hooks[shared].cables.push(index)

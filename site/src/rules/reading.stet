@@ -1,7 +1,7 @@
 // The figures that the page shows for a frame. Every load on the screen or on paper comes from
 // here.
 import ./piece { Foam, Piece }
-import ./rig { Rig }
+import ./rig { Rig, is_within_limits }
 import ./units { Units, tenths_text }
 
 // A hook counts as near its limit from this share of it.
@@ -46,11 +46,15 @@ pub fn Reading.new(rig: Rig, pieces: [Piece], foam: Foam, units: Units) -> Readi
     }
   }
 
+  claim is_within_limits(rig, pieces, foam)
+    == (result.hooks is some(hooks) and every hook in hooks { hook.strain is not :over })
+
   claim (result.hooks is none) == (rig.pulls(pieces, foam) is none)
   claim if result.hooks is some(hooks) and rig.pulls(pieces, foam) is some(pulls) {
     every i, hook in hooks {
       hook.grams == rig.loads_from(pulls)[i]
-        and -units.tenth < hook.grams * 1_000_000 - hook.tenths * units.tenth < units.tenth
+        and is_shown_as(hook.grams, hook.tenths, units)
+        and is_shown_as(rig.carried_from(pulls)[i], hook.carried_tenths, units)
     }
   }
 
@@ -61,20 +65,49 @@ pub fn Reading.new(rig: Rig, pieces: [Piece], foam: Foam, units: Units) -> Readi
 
   total_tenths = units.tenths(rig.load(pieces, foam).grams)
   pulls = rig.pulls(pieces, foam) else return Reading { total_tenths, hooks: none }
-  (in_room, loads) = (rig.hooks(), rig.loads_from(pulls))
-  carried = in_room.map(hook => hook.cables.sum(cable => pulls[cable]))
+  slack_cables = List.filled_by(pulls.size, cable => cable).filter(cable => pulls[cable] == 0)
+  Reading { total_tenths, hooks: hook_loads(rig, pulls, units), slack_cables }
+}
+
+fn hook_loads(rig: Rig, pulls: [Int], units: Units) -> List<HookLoad> {
+  proved require pulls.size == rig.cables.size and every pull in pulls { pull >= 0 }
+  claim result.size == rig.hooks().size and result.size == rig.loads_from(pulls).size
+  claim result.map(it => it.carried_tenths).sum() == units.tenths(pulls.sum())
+  claim every i, hook in result {
+    hook.grams == rig.loads_from(pulls)[i]
+      and hook.strain == strain_of(hook.grams, rig.hooks()[i].limit)
+      and hook.tenths >= hook.carried_tenths >= 0
+      and (rig.has_placed_hook() or hook.tenths == hook.carried_tenths)
+      and is_shown_as(hook.grams, hook.tenths, units)
+      and is_shown_as(rig.carried_from(pulls)[i], hook.carried_tenths, units)
+  }
+
+  (hooks, loads, carried) = (rig.hooks(), rig.loads_from(pulls), rig.carried_from(pulls))
   shown = units.tenths_adding_up(carried)
-  hooks = List.filled_by(in_room.size, i => HookLoad {
+  found = List.filled_by(hooks.size, i => HookLoad {
     grams: loads[i],
-    // A carried weight may have been rounded either way to make the total. Its load mustn't read as
-    // less, or differ if it's the same.
-    tenths: if loads[i] == carried[i] { shown[i] } else { max(units.tenths(loads[i]), shown[i]) },
+    tenths: load_tenths(loads[i], carried[i], shown[i], units),
     carried_tenths: shown[i],
-    strain: strain_of(loads[i], in_room[i].limit),
+    strain: strain_of(loads[i], hooks[i].limit),
   })
 
-  slack_cables = List.filled_by(pulls.size, cable => cable).filter(cable => pulls[cable] == 0)
-  Reading { total_tenths, hooks, slack_cables }
+  prove found.map(it => it.carried_tenths) == shown
+  found
+}
+
+// Whether a figure is within a tenth of a weight.
+spec fn is_shown_as(grams: Int, tenths: Int, units: Units) -> Bool {
+  -units.tenth < grams * 1_000_000 - tenths * units.tenth < units.tenth
+}
+
+// A carried weight may have been rounded either way to make the total. Its load mustn't read as
+// less, or differ if it's the same.
+fn load_tenths(load: Int, carried: Int, carried_tenths: Int, units: Units) -> Int {
+  claim if load >= carried and is_shown_as(carried, carried_tenths, units) {
+    is_shown_as(load, result, units)
+  }
+
+  if load == carried { carried_tenths } else { max(units.tenths(load), carried_tenths) }
 }
 
 pub fn Reading.tips(self) -> Bool { @hooks is none }

@@ -5,7 +5,7 @@ import ./force { Force, force_squared, is_root }
 import ./frame { Shape }
 import ./geometry { Place, Point }
 import ./hinge { holds_exactly }
-import ./hook { Hook, hooks_of }
+import ./hook { Hook, carried_by, carry_it_all, hooks_of }
 import ./load { Load }
 import ./piece { Foam, Grams, Piece }
 import ./stretch { Shares }
@@ -96,10 +96,41 @@ pub fn Rig.pulls(self, pieces: [Piece], foam: Foam) -> List<Int>? {
   pulls_under(@load(pieces, foam), @points())
 }
 
+// The weight that each hook carries, in grams, when the cables carry these.
+pub fn Rig.carried_from(self, pulls: [Int]) -> List<Int> {
+  require pulls.size == @cables.size
+  claim result.size == @hooks().size and result.sum() == pulls.sum()
+  claim every index, hook in @hooks() { result[index] == hook.cables.sum(it => pulls[it]) }
+  claim if every pull in pulls { pull >= 0 } {
+    every grams in result { grams >= 0 }
+  }
+
+  claim if not @has_placed_hook() { result == pulls }
+
+  hooks = @hooks()
+  prove carry_it_all(hooks, pulls, pulls.size)
+  carried = hooks.map(hook => hook.cables.sum(it => pulls[it]))
+  prove every index, hook in hooks { carried[index] == carried_by(hook.cables, pulls) }
+  carried
+}
+
 // The load on each hook, in grams, when the cables carry these weights.
 pub fn Rig.loads_from(self, pulls: [Int]) -> List<Int> {
   require pulls.size == @cables.size
   claim result.size == @hooks().size
+
+  // A load is within a gram of the force on its hook, and never less than the weight that it
+  // carries.
+  claim if every pull in pulls { pull >= 0 } {
+    every index, hook in @hooks() {
+      is_root(result[index], force_squared(self, pulls.map(it => i128(it)), hook.cables), @drop)
+    }
+  }
+
+  claim every index, hook in @hooks() { result[index] >= hook.cables.sum(it => pulls[it]) }
+
+  // With no hook placed, it's just the weight that its cable carries.
+  claim if not @has_placed_hook() { result == pulls }
 
   @hooks().map(hook => Force(self, pulls, hook.cables).size())
 }
@@ -111,8 +142,11 @@ pub fn Rig.loads(self, pieces: [Piece], foam: Foam) -> List<Int>? {
 
 // No hook is over its limit when the cables carry these weights.
 pub spec fn bears(rig: Rig, pulls: [Int]) -> Bool {
-  pulls.size == rig.cables.size
-    and every index, hook in rig.hooks() { rig.loads_from(pulls)[index] <= hook.limit }
+  opaque
+
+  if pulls.size != rig.cables.size { return false }
+  (loads, hooks) = (rig.loads_from(pulls), rig.hooks())
+  loads.size == hooks.size and every index, hook in hooks { loads[index] <= hook.limit }
 }
 
 pub fn Rig.can_bear(self, pulls: [Int]) -> Bool {

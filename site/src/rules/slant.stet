@@ -9,20 +9,24 @@ import ./warning { Warning }
 // Whether all the sideways pulls together leave more than a twentieth of the weight.
 pub spec fn swings(rig: Rig, pieces: [Piece], foam: Foam) -> Bool {
   pulls = rig.pulls(pieces, foam) else return false
-  right = range_list(0, pulls.size).sum(i => pulls[i] * rig.cables[i].right())
-  down = range_list(0, pulls.size).sum(i => pulls[i] * rig.cables[i].down())
-  upright = pulls.sum() * rig.drop
+  leaves_a_twentieth(rig, pulls, range_list(0, pulls.size))
+}
+
+spec fn leaves_a_twentieth(rig: Rig, pulls: [Int], cables: [Int]) -> Bool {
+  require pulls.size == rig.cables.size and every i in cables { 0 <= i < pulls.size }
+
+  right = cables.sum(i => pulls[i] * rig.cables[i].right())
+  down = cables.sum(i => pulls[i] * rig.cables[i].down())
+  upright = cables.sum(i => pulls[i]) * rig.drop
   400 * (right * right + down * down) > upright * upright
 }
 
 pub fn swing(rig: Rig, pieces: [Piece]) -> Warning? {
   claim (result is none) == not (swings(rig, pieces, :dry) or swings(rig, pieces, :soaked))
 
-  if not rig.has_placed_hook() { return none }
-  (dry, soaked) = (pull_on_frame(rig, pieces, :dry), pull_on_frame(rig, pieces, :soaked))
-  if not (is_lopsided(dry) or is_lopsided(soaked)) { return none }
-  larger = [dry, soaked].filter_map(it => it).max_by(it => it.sideways())
-    else panic("one of them swings it")
+  (dry, soaked) = (Leftover(rig, pieces, :dry), Leftover(rig, pieces, :soaked))
+  if not (dry.is_too_much or soaked.is_too_much) { return none }
+  larger = if dry.force.sideways() > soaked.force.sideways() { dry.force } else { soaked.force }
   Warning {
     trouble: :swing,
     grams: larger.sideways(),
@@ -30,15 +34,32 @@ pub fn swing(rig: Rig, pieces: [Piece]) -> Warning? {
   }
 }
 
-// Returns none if the frame tips.
-fn pull_on_frame(rig: Rig, pieces: [Piece], foam: Foam) -> Force? {
-  pulls = try rig.pulls(pieces, foam)
-  Force(rig, pulls, List.filled_by(pulls.size, cable => cable))
+// All the cables' pulls together, and whether those swing the frame.
+type Leftover { force: Force, is_too_much: Bool }
+
+fn Leftover.new(rig: Rig, pieces: [Piece], foam: Foam) -> Leftover {
+  claim result.is_too_much == swings(rig, pieces, foam)
+
+  // A frame that tips has no steady pulls.
+  pulls = rig.pulls(pieces, foam) else {
+    nothing = Force { weight: 0, right: 0, down: 0, drop: rig.drop }
+    return Leftover { force: nothing, is_too_much: false }
+  }
+
+  Leftover.from(rig, pulls)
 }
 
-fn is_lopsided(pull: Force?) -> Bool {
-  force = pull else return false
-  400 * (squared(force.right) + squared(force.down)) > squared(force.weight * force.drop)
+fn Leftover.from(rig: Rig, pulls: [Int]) -> Leftover {
+  require pulls.size == rig.cables.size
+  claim result.is_too_much == leaves_a_twentieth(rig, pulls, range_list(0, pulls.size))
+
+  cables = List.filled_by(pulls.size, cable => cable)
+  force = Force(rig, pulls, cables)
+  sideways = squared(force.right) + squared(force.down)
+  is_too_much = 400 * sideways > squared(force.weight * force.drop)
+  prove is_too_much == leaves_a_twentieth(rig, pulls, cables)
+  prove identical(cables[..], range_list(0, pulls.size))
+  Leftover { force, is_too_much }
 }
 
 // The nearest of eight. A pull is nearer to a diagonal once it's 22.5° off an axis.

@@ -16,9 +16,11 @@ const all_clear = "Every hook is within its limit, dry and soaked"
 const barely_balances = "The frame only just balances"
 
 spec fn has_room_to_spare(rig: Rig, pieces: [Piece], foam: Foam) -> Bool {
-  rig.pulls(pieces, foam) is some(pulls)
-    and (every pull in pulls { pull > 0 })
-    and every index, hook in rig.hooks() { rig.loads_from(pulls)[index] * 10 < hook.limit * 9 }
+  pulls = rig.pulls(pieces, foam) else return false
+  (loads, hooks) = (rig.loads_from(pulls), rig.hooks())
+  (every pull in pulls { pull > 0 })
+    and loads.size == hooks.size
+    and every index, hook in hooks { loads[index] * 10 < hook.limit * 9 }
 }
 
 pub fn Verdict.new(rig: Rig, pieces: [Piece], units: Units) -> Verdict {

@@ -1,6 +1,8 @@
 // What could happen while each piece is anywhere from dry to soaked. About any one line, the worst
 // is to soak just the pieces on one side of it, so there's no need to try every mix.
-import ./force { pull_less_than, root_over, squared }
+import ./force {
+  higher_limit_holds, is_root, longest_cable_limits_pull, pull_less_than, root_over, squared,
+}
 import ./geometry { Point }
 import ./hinge {
   Hinge, exact_turning, hinges_around, holds_exactly, is_most_carried, is_outside,
@@ -77,12 +79,17 @@ pub fn most_loads(rig: Rig, pieces: [Piece]) -> List<Int> {
 
   var most = List<Int>()
   for index, hook in hooks {
+    invariant most.size == index
+    invariant every i in 0..index { bounds_load(most[i], rig, pieces, hooks[i]) }
+
     longest = hook.cables.map(it => rig.cables[it].length_squared(rig.drop)).max()
       else panic("a hook has a cable")
 
     // What it carries is short of the next milligram, so its load is short of what that would give.
     by_lever = root_over(squared(carried[index] + 1) * longest - 1, 1000 * rig.drop)
     by_weight = root_over(squared(whole) * longest, rig.drop)
+    proof lever_bounds_load(by_lever, carried[index], rig, pieces, hook, longest)
+    proof weight_bounds_load(by_weight, whole, dry, rig, pieces, hook, longest)
     most.push(min(by_lever, by_weight))
   }
 
@@ -94,18 +101,34 @@ pub fn most_loads(rig: Rig, pieces: [Piece]) -> List<Int> {
 // least of them is what limits it. Each line gets its own worst watering, so the limit can be too
 // high if a piece is behind one of them.
 fn most_carried(rig: Rig, pieces: [Piece], dry: Load, whole: Int, hooks: [Hook]) -> List<Int> {
+  proved require is_load_of(dry, rig, pieces, :dry) and whole == dry.grams + pieces.sum(water_in)
+  proved require every hook in hooks {
+    not hook.cables.is_empty() and is_choice(hook.cables, rig.cables.size)
+  }
+
+  claim are_bounds(result, rig, pieces, hooks)
+
   if rig.cables.is_empty() { return [] }
   points = rig.points()
 
   // The whole weight is a limit, and each line gives another.
+  prove every hook in hooks { bounds_weight(1000 * whole, rig, pieces, hook) } by {
+    whole_bounds_weight(whole, dry, rig, pieces, hook)
+  }
+
   var most = List.filled(hooks.size, 1000 * whole)
   for hinge in hinges_around(points) {
+    invariant are_bounds(most, rig, pieces, hooks)
+
     // A frame that tips however it's watered puts nothing on its cables.
     turning = max(most_turning(hinge, dry, pieces), 0)
     for index, hook in hooks {
+      invariant are_bounds(most, rig, pieces, hooks)
+
       arm = hook.cables.map(it => hinge.arm(points[it])).min() else panic("a hook has a cable")
       if arm == 0 { continue }
       milligrams = i128(turning) * 1000 / arm
+      proof line_bounds_weight(milligrams, hinge, dry, rig, pieces, hook, arm)
       if milligrams < most[index] { most[index] = Int(milligrams) }
     }
   }

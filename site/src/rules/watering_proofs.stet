@@ -10,6 +10,12 @@ spec fn bounds_weight(milligrams: Int, rig: Rig, pieces: [Piece], hook: Hook) ->
   }
 }
 
+spec fn are_bounds(most: [Int], rig: Rig, pieces: [Piece], hooks: [Hook]) -> Bool {
+  most.size == hooks.size and every index, hook in hooks {
+    most[index] >= 0 and bounds_weight(most[index], rig, pieces, hook)
+  }
+}
+
 spec fn exact_most_turning(hinge: Hinge, dry: Load, pieces: [Piece]) -> Int {
   exact_turning(hinge, dry) + pieces.sum(it => water_in(it) * max(hinge.arm(it.at), 0))
 }
@@ -80,6 +86,170 @@ proof fn no_line_is_crossed(dry: Load, rig: Rig, pieces: [Piece]) {
     prove every hinge in hinges_around(rig.points()) { exact_turning(hinge, load) >= 0 } by {
       watering_limits_turning(hinge, load, dry, rig, pieces)
     }
+  }
+}
+
+proof fn watering_limits_weight(load: Load, dry: Load, rig: Rig, pieces: [Piece]) {
+  require is_watered(load, rig, pieces) and is_load_of(dry, rig, pieces, :dry)
+  claim load.grams <= dry.grams + pieces.sum(water_in)
+
+  prove every watered: List<Piece> {
+    every foam: Foam {
+      if is_watering(watered, foam, pieces) {
+        rig.frame_grams + watered.sum(it => Int(it.grams(foam))) <= dry.grams + pieces.sum(water_in)
+      }
+    }
+  }
+}
+
+proof fn some_carry_at_most_all(parts: [i128], chosen: [Int], count: Int) {
+  require 0 <= count <= parts.size
+    and is_choice(chosen, count)
+    and every part in parts { part >= 0 }
+  claim 0 <= chosen.sum(i => parts[i]) <= parts[..count].sum()
+
+  if count == 0 { return }
+  if chosen.last() == count - 1 {
+    some_carry_at_most_all(parts, chosen[..chosen.size - 1], count - 1)
+  } else {
+    some_carry_at_most_all(parts, chosen, count - 1)
+  }
+}
+
+proof fn hook_carries_at_most_all(
+  whole: Int,
+  load: Load,
+  shares: Shares,
+  dry: Load,
+  rig: Rig,
+  pieces: [Piece],
+  hook: Hook,
+) {
+  require is_load_of(dry, rig, pieces, :dry) and whole == dry.grams + pieces.sum(water_in)
+  require is_watered(load, rig, pieces) and holds_exactly(shares, rig.points(), load)
+  require is_choice(hook.cables, rig.cables.size)
+  claim 0 <= hook.cables.sum(i => shares.parts[i]) <= whole * shares.scale
+
+  watering_limits_weight(load, dry, rig, pieces)
+  some_carry_at_most_all(shares.parts, hook.cables, shares.parts.size)
+  prove shares.scale * load.grams <= shares.scale * whole
+}
+
+proof fn whole_bounds_weight(whole: Int, dry: Load, rig: Rig, pieces: [Piece], hook: Hook) {
+  require is_load_of(dry, rig, pieces, :dry) and whole == dry.grams + pieces.sum(water_in)
+  require is_choice(hook.cables, rig.cables.size)
+  claim bounds_weight(1000 * whole, rig, pieces, hook)
+
+  prove every load: Load {
+    every shares: Shares {
+      if is_watered(load, rig, pieces) and holds_exactly(shares, rig.points(), load) {
+        1000 * hook.cables.sum(i => shares.parts[i]) < (1000 * whole + 1) * shares.scale
+      }
+    }
+  } by {
+    hook_carries_at_most_all(whole, load, shares, dry, rig, pieces, hook)
+  }
+}
+
+spec fn is_longest(length_squared: Int, rig: Rig, hook: Hook) -> Bool {
+  length_squared > 0
+    and not hook.cables.is_empty()
+    and is_choice(hook.cables, rig.cables.size)
+    and every i in hook.cables { rig.cables[i].length_squared(rig.drop) <= length_squared }
+}
+
+proof fn weight_bounds_load(
+  grams: Int,
+  whole: Int,
+  dry: Load,
+  rig: Rig,
+  pieces: [Piece],
+  hook: Hook,
+  longest: Int,
+) {
+  require is_load_of(dry, rig, pieces, :dry) and whole == dry.grams + pieces.sum(water_in)
+  require is_longest(longest, rig, hook) and is_root(grams, whole * whole * longest, rig.drop)
+  claim bounds_load(grams, rig, pieces, hook)
+
+  prove every load: Load {
+    every shares: Shares {
+      if is_watered(load, rig, pieces) and holds_exactly(shares, rig.points(), load) {
+        pull_less_than(grams + 1, rig, shares, hook.cables)
+      }
+    }
+  } by {
+    hook_carries_at_most_all(whole, load, shares, dry, rig, pieces, hook)
+    lighter_pulls_less(
+      hook.cables.sum(i => shares.parts[i]),
+      whole,
+      shares.scale,
+      longest,
+      (grams + 1) * rig.drop,
+    )
+    longest_cable_limits_pull(grams + 1, rig, shares, hook.cables, longest)
+  }
+}
+
+proof fn lever_bounds_load(
+  grams: Int,
+  milligrams: Int,
+  rig: Rig,
+  pieces: [Piece],
+  hook: Hook,
+  longest: Int,
+) {
+  require bounds_weight(milligrams, rig, pieces, hook) and is_longest(longest, rig, hook)
+  require is_root(grams, (milligrams + 1) * (milligrams + 1) * longest - 1, 1000 * rig.drop)
+  claim bounds_load(grams, rig, pieces, hook)
+
+  prove every load: Load {
+    every shares: Shares {
+      if is_watered(load, rig, pieces) and holds_exactly(shares, rig.points(), load) {
+        pull_less_than(grams + 1, rig, shares, hook.cables)
+      }
+    }
+  } by {
+    some_carry_at_most_all(shares.parts, hook.cables, shares.parts.size)
+    lighter_pulls_less(
+      1000 * hook.cables.sum(i => shares.parts[i]),
+      milligrams + 1,
+      shares.scale,
+      longest,
+      (grams + 1) * (1000 * rig.drop),
+    )
+    longest_cable_limits_pull(grams + 1, rig, shares, hook.cables, longest)
+  }
+}
+
+pub proof fn higher_bounds_load(grams: Int, higher: Int, rig: Rig, pieces: [Piece], hook: Hook) {
+  require bounds_load(grams, rig, pieces, hook) and higher >= grams
+  claim bounds_load(higher, rig, pieces, hook)
+
+  prove every load: Load {
+    every shares: Shares {
+      if is_watered(load, rig, pieces) and holds_exactly(shares, rig.points(), load) {
+        pull_less_than(higher + 1, rig, shares, hook.cables)
+      }
+    }
+  } by {
+    higher_limit_holds(grams + 1, higher + 1, rig, shares, hook.cables)
+  }
+}
+
+// A weight of `part / scale` that's at most `weight` gives a cable no more tension than that does.
+proof fn lighter_pulls_less(part: Int, weight: Int, scale: Int, longest: Int, most: Int) {
+  require scale > 0 and longest > 0 and 0 <= part <= weight * scale
+  require weight * weight * longest <= most * most
+  require part < weight * scale or weight * weight * longest < most * most
+  claim part * part * longest < (most * scale) * (most * scale)
+
+  spec heavier = weight * scale
+  if part < heavier {
+    prove part * part < heavier * heavier
+    prove part * part * longest < heavier * heavier * longest
+    prove (weight * weight * longest) * (scale * scale) <= (most * most) * (scale * scale)
+  } else {
+    prove (weight * weight * longest) * (scale * scale) < (most * most) * (scale * scale)
   }
 }
 
