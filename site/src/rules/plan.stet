@@ -75,6 +75,11 @@ spec fn hooks_stay(before: Rig, after: Rig) -> Bool {
 fn Plan.put_hook(edit self, cable: Size, wanted: Place) {
   require cable < @rig.cables.size
 
+  // No cable ends up on a hook with a higher limit than its own had, and none moves on the frame.
+  claim @rig.cables.size == (old @rig.cables).size and every index, before in old @rig.cables {
+    @rig.cables[index].limit <= before.limit and @rig.cables[index].at == before.at
+  }
+
   var others = @rig.hooks()
   var hook = others.remove(hook_of(cable, others))
   bounds = @rig.shape.bounds()
@@ -91,7 +96,16 @@ fn Plan.put_hook(edit self, cable: Size, wanted: Place) {
     hook.cables.extend(other.cables)
   }
 
+  spec before = copy @rig.cables
+  prove every index in hook.cables {
+    0 <= index < before.size and hook.limit <= before[index].limit
+  }
+
   for index in hook.cables {
+    invariant @rig.cables.size == before.size and every i, was in before {
+      @rig.cables[i].limit <= was.limit and @rig.cables[i].at == was.at
+    }
+
     @rig.cables[index].hook = hook.at
     @rig.cables[index].limit = hook.limit
   }

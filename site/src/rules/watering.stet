@@ -50,6 +50,15 @@ pub spec fn bounds_load(grams: Int, rig: Rig, pieces: [Piece], hook: Hook) -> Bo
   }
 }
 
+// It's no more than the tension that the whole soaked weight would give one of the hook's cables.
+spec fn is_within_whole_weight(grams: Int, rig: Rig, pieces: [Piece], hook: Hook) -> Bool {
+  whole = rig.frame_grams + pieces.sum(it => Int(it.soaked))
+  is_choice(hook.cables, rig.cables.size) and any i in hook.cables {
+    (grams * rig.drop) * (grams * rig.drop)
+      <= whole * whole * rig.cables[i].length_squared(rig.drop)
+  }
+}
+
 // Whether some watering puts the balance point behind a line that no cable is behind.
 pub fn can_tip(rig: Rig, pieces: [Piece]) -> Bool {
   claim if not result { always_hangs(rig, pieces) }
@@ -72,6 +81,9 @@ pub fn can_tip_from(dry: Load, pieces: [Piece], points: [Point]) -> Bool {
 pub fn most_loads(rig: Rig, pieces: [Piece]) -> List<Int> {
   claim result.size == rig.hooks().size
   claim every index, hook in rig.hooks() { bounds_load(result[index], rig, pieces, hook) }
+  claim every index, hook in rig.hooks() {
+    is_within_whole_weight(result[index], rig, pieces, hook)
+  }
 
   (dry, hooks) = (rig.load(pieces, :dry), rig.hooks())
   whole = dry.grams + pieces.sum(water_in)
@@ -80,6 +92,7 @@ pub fn most_loads(rig: Rig, pieces: [Piece]) -> List<Int> {
   var most = List<Int>()
   for index, hook in hooks {
     invariant most.size == index
+    invariant every i in 0..index { is_within_whole_weight(most[i], rig, pieces, hooks[i]) }
     invariant every i in 0..index { bounds_load(most[i], rig, pieces, hooks[i]) }
 
     longest = hook.cables.map(it => rig.cables[it].length_squared(rig.drop)).max()
@@ -90,6 +103,15 @@ pub fn most_loads(rig: Rig, pieces: [Piece]) -> List<Int> {
     by_weight = root_over(squared(whole) * longest, rig.drop)
     proof lever_bounds_load(by_lever, carried[index], rig, pieces, hook, longest)
     proof weight_bounds_load(by_weight, whole, dry, rig, pieces, hook, longest)
+    proof smaller_is_within_whole_weight(
+      min(by_lever, by_weight),
+      by_weight,
+      whole,
+      rig,
+      pieces,
+      hook,
+      longest,
+    )
     most.push(min(by_lever, by_weight))
   }
 

@@ -190,6 +190,26 @@ proof fn weight_bounds_load(
   }
 }
 
+proof fn smaller_is_within_whole_weight(
+  grams: Int,
+  root: Int,
+  whole: Int,
+  rig: Rig,
+  pieces: [Piece],
+  hook: Hook,
+  longest: Int,
+) {
+  require 0 <= grams <= root and is_root(root, whole * whole * longest, rig.drop)
+  require whole == rig.frame_grams + pieces.sum(it => Int(it.dry)) + pieces.sum(water_in)
+  require is_choice(hook.cables, rig.cables.size)
+  require any i in hook.cables { rig.cables[i].length_squared(rig.drop) == longest }
+  claim is_within_whole_weight(grams, rig, pieces, hook)
+
+  prove whole == rig.frame_grams + pieces.sum(it => Int(it.soaked))
+  prove 0 <= grams * rig.drop <= root * rig.drop
+  prove (grams * rig.drop) * (grams * rig.drop) <= (root * rig.drop) * (root * rig.drop)
+}
+
 proof fn lever_bounds_load(
   grams: Int,
   milligrams: Int,
