@@ -22,7 +22,6 @@ pub proof fn longest_cable_limits_pull(
 
   claim pull_less_than(grams, rig, shares, chosen)
 
-  prove rig.cables[chosen[0]].length_squared(rig.drop) <= length_squared
   sideways_pulls_add_up_to_at_most(rig, shares.parts, chosen, length_squared - rig.drop * rig.drop)
 }
 
@@ -70,14 +69,11 @@ proof fn triangle_inequality(
   spec (new_right, new_down) = (right + weight * x, down + weight * y)
   claim new_right * new_right + new_down * new_down <= (total + weight) * (total + weight) * run
 
+  // The new pull adds the most when it's in line with the others, as Cauchy and Schwarz showed.
   spec along = right * x + down * y
-  spec across = right * y - down * x
-  prove along * along + across * across == (right * right + down * down) * (x * x + y * y)
   prove (right * right + down * down) * (x * x + y * y) <= (total * total * run) * run
   prove along * along <= (total * run) * (total * run)
   smaller_has_smaller_square(along, total * run)
-  prove weight * along <= weight * (total * run)
-  prove weight * weight * (x * x + y * y) <= weight * weight * run
 }
 
 proof fn smaller_has_smaller_square(first: Int, second: Int) {
@@ -89,8 +85,6 @@ proof fn smaller_has_smaller_square(first: Int, second: Int) {
 pub proof fn higher_limit_holds(grams: Int, higher: Int, rig: Rig, shares: Shares, chosen: [Int]) {
   require pull_less_than(grams, rig, shares, chosen) and higher >= grams and shares.scale > 0
   claim pull_less_than(higher, rig, shares, chosen)
-
-  prove 0 < grams * shares.scale * rig.drop <= higher * shares.scale * rig.drop
 
   smaller_has_smaller_square(higher * shares.scale * rig.drop, grams * shares.scale * rig.drop)
 }

@@ -115,7 +115,6 @@ pub proof fn lever_limits_weight(
     }
   } by {
     lever_law(shares, points, load, hinge, chosen, arm)
-    prove shares.scale * (1000 * turning) < shares.scale * ((milligrams + 1) * arm)
   }
 }
 

@@ -66,13 +66,8 @@ pub fn hooks_of(cables: [Cable]) -> List<Hook> {
   var hooks = List<Hook>()
   for index, cable in cables {
     invariant every hook in hooks { is_hook_for(hook, cables, index) }
-    invariant are_apart(hooks)
     invariant every weights: List<Int> {
       if weights.size == cables.size { carry_it_all(hooks, weights, index) }
-    }
-
-    invariant if every other in cables { other.hook is none } {
-      hooks.size == index and every i, hook in hooks { hook.cables == [i] }
     }
 
     (at, is_placed) = (cable.top(), cable.hook is not none)

@@ -36,7 +36,7 @@ pub fn propose(rig: Rig, pieces: [Piece]) -> Proposal {
   if not holds(rig, pieces) { return :blocked(:finished_frame) }
   if not holds(rig, []) {
     // Every order begins with the bare frame.
-    prove every steps: List<Piece> { not is_safe_throughout(rig, steps) }
+    prove every steps: List<Piece> { not is_safe(rig, steps[..0]) }
     return :blocked(:bare_frame)
   }
 

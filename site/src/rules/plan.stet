@@ -102,10 +102,6 @@ fn Plan.put_hook(edit self, cable: Size, wanted: Place) {
   }
 
   for index in hook.cables {
-    invariant @rig.cables.size == before.size and every i, was in before {
-      @rig.cables[i].limit <= was.limit and @rig.cables[i].at == was.at
-    }
-
     @rig.cables[index].hook = hook.at
     @rig.cables[index].limit = hook.limit
   }

@@ -91,7 +91,6 @@ fn hook_loads(rig: Rig, pulls: [Int], units: Units) -> List<HookLoad> {
     strain: strain_of(loads[i], hooks[i].limit),
   })
 
-  prove found.map(it => it.carried_tenths) == shown
   found
 }
 

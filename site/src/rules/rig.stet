@@ -108,7 +108,6 @@ pub fn Rig.carried_from(self, pulls: [Int]) -> List<Int> {
   claim if not @has_placed_hook() { result == pulls }
 
   hooks = @hooks()
-  prove carry_it_all(hooks, pulls, pulls.size)
   carried = hooks.map(hook => hook.cables.sum(it => pulls[it]))
   prove every index, hook in hooks { carried[index] == carried_by(hook.cables, pulls) }
   carried

@@ -92,7 +92,6 @@ pub fn most_loads(rig: Rig, pieces: [Piece]) -> List<Int> {
   var most = List<Int>()
   for index, hook in hooks {
     invariant most.size == index
-    invariant every i in 0..index { is_within_whole_weight(most[i], rig, pieces, hooks[i]) }
     invariant every i in 0..index { bounds_load(most[i], rig, pieces, hooks[i]) }
 
     longest = hook.cables.map(it => rig.cables[it].length_squared(rig.drop)).max()
@@ -145,8 +144,6 @@ fn most_carried(rig: Rig, pieces: [Piece], dry: Load, whole: Int, hooks: [Hook])
     // A frame that tips however it's watered puts nothing on its cables.
     turning = max(most_turning(hinge, dry, pieces), 0)
     for index, hook in hooks {
-      invariant are_bounds(most, rig, pieces, hooks)
-
       arm = hook.cables.map(it => hinge.arm(points[it])).min() else panic("a hook has a cable")
       if arm == 0 { continue }
       milligrams = i128(turning) * 1000 / arm

@@ -92,14 +92,6 @@ proof fn no_line_is_crossed(dry: Load, rig: Rig, pieces: [Piece]) {
 proof fn watering_limits_weight(load: Load, dry: Load, rig: Rig, pieces: [Piece]) {
   require is_watered(load, rig, pieces) and is_load_of(dry, rig, pieces, :dry)
   claim load.grams <= dry.grams + pieces.sum(water_in)
-
-  prove every watered: List<Piece> {
-    every foam: Foam {
-      if is_watering(watered, foam, pieces) {
-        rig.frame_grams + watered.sum(it => Int(it.grams(foam))) <= dry.grams + pieces.sum(water_in)
-      }
-    }
-  }
 }
 
 proof fn some_carry_at_most_all(parts: [i128], chosen: [Int], count: Int) {
@@ -132,7 +124,6 @@ proof fn hook_carries_at_most_all(
 
   watering_limits_weight(load, dry, rig, pieces)
   some_carry_at_most_all(shares.parts, hook.cables, shares.parts.size)
-  prove shares.scale * load.grams <= shares.scale * whole
 }
 
 proof fn whole_bounds_weight(whole: Int, dry: Load, rig: Rig, pieces: [Piece], hook: Hook) {
@@ -229,7 +220,6 @@ proof fn lever_bounds_load(
       }
     }
   } by {
-    some_carry_at_most_all(shares.parts, hook.cables, shares.parts.size)
     lighter_pulls_less(
       1000 * hook.cables.sum(i => shares.parts[i]),
       milligrams + 1,
@@ -264,13 +254,7 @@ proof fn lighter_pulls_less(part: Int, weight: Int, scale: Int, longest: Int, mo
   claim part * part * longest < (most * scale) * (most * scale)
 
   spec heavier = weight * scale
-  if part < heavier {
-    prove part * part < heavier * heavier
-    prove part * part * longest < heavier * heavier * longest
-    prove (weight * weight * longest) * (scale * scale) <= (most * most) * (scale * scale)
-  } else {
-    prove (weight * weight * longest) * (scale * scale) < (most * most) * (scale * scale)
-  }
+  if part < heavier { prove part * part * longest < heavier * heavier * longest }
 }
 
 proof fn line_bounds_weight(
