@@ -4,7 +4,7 @@ import ./examples {
   any_plan, hoop_on_one_hook, on_pole, on_rectangle, tight_plan, with_hooks, with_limits,
 }
 import ./frame { Shape }
-import ./geometry { Point, encloses }
+import ./geometry { Place, Point, encloses }
 import ./load { Load }
 import ./plan { Plan }
 import ./rig { Cable }
@@ -241,4 +241,16 @@ test "one step can have all three warnings" {
     tippy,
     "If the cables or the watering are uneven, hook B could be overloaded, with up to 18.3 kg on B.",
   ]
+}
+
+// The hook is 42.4 m from the middle of the frame, and only 10 cm above it.
+test "305 tonnes on the most slanted cables that a file can have don't overflow" {
+  shape = Shape.rectangle(20_000, 20_000)
+  hook = Place { x: 30_000, y: 30_000 }
+  cables = shape.spaced_points(12).map(at => Cable { at, limit: 5_000_000, hook })
+  rig = Rig { shape, frame_grams: 5_000_000, cables, drop: 100 }
+  pieces = List.filled(60, Piece { ..Piece(:roses, Point(0, 0)), dry: 1, soaked: 5_000_000 })
+  expect rig.loads(pieces, :soaked) is some([load]) and load / 1_000_000 == 129_400
+  expect worst_loads(rig, pieces) is some([most]) and most / 1_000_000 == 172_534
+  expect cautions_for(rig, pieces, :imperial).size == 2
 }

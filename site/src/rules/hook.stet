@@ -14,7 +14,7 @@ pub spec fn is_choice(chosen: [Int], count: Int) -> Bool {
   }
 }
 
-// Whether this hook holds just the cables that go to it, of the first `count`, with their lowest
+// Whether this hook holds only cables that go to it, of the first `count`, and has their lowest
 // limit.
 spec fn is_hook_for(hook: Hook, cables: [Cable], count: Int) -> Bool {
   count <= cables.size

@@ -1,5 +1,5 @@
-// The figures that the page shows for a frame. Every load on the screen or on paper comes from
-// here.
+// The figures that the page shows for a frame. Every hook's load on the screen or on paper comes
+// from here.
 import ./piece { Foam, Piece }
 import ./rig { Rig, is_within_limits }
 import ./units { Units, tenths_text }
