@@ -19,13 +19,13 @@ It's written in Stet, whose pages are experimental, and it has been tried only i
 
 The plan is kept in the browser, and Save and Open move it as a file. A browser that crashes can lose the last minute's changes. New and Open ask first if the plan has changes that aren't in a file, even after a reload: save it and go on, replace it, or cancel, as Escape does. They don't ask about an untouched sample, or a plan that's just as it was when it was last saved or opened. The page counts a plan as saved once it hands the file to the browser, and can't tell if that download is canceled. A file that isn't a plan is refused before any asking. Undo brings back the earlier plan, until the page is reloaded.
 
-A typed place that's off the frame goes to the nearest place on it, and a message gives both of the new measurements. One that's negative, or over 20 m, is turned down. Weights are in kilograms or pounds, and `?` lists the keys. Enter on a piece, a cable or a corner goes to its fields. What's still being typed is entered when the page is printed, reloaded or closed. A plan can have up to 12 cables and 60 pieces, on a frame of up to 20 m. The weights and limits that it starts with are guesses, so enter your own. A piece whose name is taken gets a number after it, whether it's new, renamed or read from a file. Capitals and extra spaces don't make a name different.
+A piece's or a cable's typed place that's off the frame goes to the nearest place on it, and a message gives both of the new measurements. One that's negative, or over 20 m, is turned down. Weights are in kilograms or pounds, and `?` lists the keys. Enter on a piece, a cable, a hook or a corner goes to its fields. What's still being typed is entered when the page is printed, reloaded or closed. A plan can have up to 12 cables and 60 pieces, on a frame of up to 20 m. The weights and limits that it starts with are guesses, so enter your own. A piece whose name is taken gets a number after it, whether it's new, renamed or read from a file. Capitals and extra spaces don't make a name different.
 
 ### Hooks
 
 A plan has one *drop* from the hooks down to the frame. It's 200 cm at first, and can be from 10 cm to 20 m.
 
-A hook follows its cable, straight above it, until it's placed. Select a cable, and then drag the ring beside it, move that with the arrow keys, or choose Place hook and type its distances from the frame's left and top. Each can be from −20 m to 20 m. A placed hook stays put in the room when cables move or the frame changes, until it's sent back above its cable. A frame is resized about its middle, so a hook's distances from its left and top then change.
+A hook follows its cable, straight above it, until it's placed. Select a cable, and then drag the ring beside it, Tab to that and use the arrow keys, or choose Place hook and type its distances from the frame's left and top. Each can be from −20 m to 20 m, and the plan zooms out to show it. A placed hook stays put in the room when cables move or the frame changes, until it's sent back above its cable, by its button or by Delete. A frame is resized about its middle, and a new grid, hoop or pole goes in the middle of the room, so a hook's distances from its left and top then change.
 
 Putting a hook within 5 cm of another joins it to that one, with the lower of their limits, and a message says so. Each typed distance counts at once, so a hook can be joined on its way to another place. Nothing else joins hooks: not moving a cable, and not sending a hook back. A shared hook counts as placed, has one letter and one limit, and goes when its last cable does. Its cables are numbered, as in A1 and A2, and each can have its own hook back, with the limit that they shared. Hooks are lettered in the order of their first cables, so joining or parting them can change the later letters.
 
@@ -43,7 +43,7 @@ Putting a hook within 5 cm of another joins it to that one, with the lower of th
 
 On more than three cables, a rigid frame's real loads depend on how the cables are adjusted. And water in one piece can lift a far hook, so some pieces soaked and others dry can be worse than all soaked. The sheet's "If uneven" covers the two together. It's at least the most that a hook could take with any cable lengths, and each piece anywhere from dry to soaked, while the frame hangs. A figure that's over its hook's limit is marked. That goes by the gram, and not by the rounded figure.
 
-Where every piece lies between the cables, a hook could really take that much. **The figure can be too high when a piece that takes water hangs outside the cables.** It takes each edge of the area between the cables with the watering that's worst for that edge, and no one watering need be the worst for them all. So a hook that could take 14.4 kg may read 16.0, and get a warning that it doesn't need.
+Where every piece lies between the cables, a hook with one cable could really take that much. **The figure can be too high when a piece that takes water hangs outside the cables.** It takes each edge of the area between the cables with the watering that's worst for that edge, and no one watering need be the worst for them all. So a hook that could take 14.4 kg may read 16.0, and get a warning that it doesn't need.
 
 **It can be too high for a shared hook too,** since it takes all that the hook could carry to hang on its most slanted cable. It's never above the tension that the whole soaked weight would give that cable.
 
@@ -72,11 +72,18 @@ These are proved for every plan, whenever the calculation gives an answer. They'
 
 **The loads**
 
-- **The cable loads add up to the total weight,** to the gram, dry and soaked. Each is within a gram of what equal springs would pull under a frame at rest.
-- **The rounded figures add up too,** in kilograms and in pounds, and each is within 0.1 of its hook's load. So two equal loads can read 0.1 apart.
-- **No cable pushes.** No load or rounded figure is negative.
-- **The frame is said to tip only when no pulls on its cables could hold it.**
+- **The weights that the cables carry add up to the total,** to the gram, dry and soaked, and so do those that the hooks carry. Each cable's is within a gram of what equal upright springs would pull under a frame at rest.
+- **A hook's load is within a gram of the force that its cables put on it,** when they carry those whole grams. It's never less than the weight that the hook carries. Measuring how far each cable goes sideways is only tested.
+- **With no hook placed, each hook's load is just the weight that its cable carries.**
+- **The hooks' rounded carried weights add up too,** in kilograms and in pounds, and so do their loads if no hook is placed. Each of those figures is within 0.1 of what it stands for, so two equal ones can read 0.1 apart. A load never reads as less than its carried weight.
+- **No cable pushes.** No carried weight or load is negative, even as rounded.
+- **The frame is said to tip only when no upward pulls on its cables could hold it.**
 - **A hook is marked as over its limit just when its load is,** and as slack just when it has none. That goes by the gram, and not by the rounded figure.
+
+**The hooks**
+
+- **Cables share a hook only if it's placed, and it has the lowest of their limits.** Placing or joining a hook never raises a limit, or moves a cable.
+- **Moving or adding a cable, a piece or a corner, spacing the cables out and changing the frame's shape or size move no placed hook.** The 5 cm for joining, removing things and sending a hook back are only tested.
 
 **The verdict**
 
@@ -92,8 +99,10 @@ These are proved for every plan, whenever the calculation gives an answer. They'
 
 **The sheet**
 
-- **At a step with no warning, no cable lengths and no watering can tip the frame, or put a hook a gram over its limit.** The same goes for a finished frame that's within its limits and has no warning. That a warning is only given when it's called for is only tested.
-- **No cable lengths and no watering could give a hook a gram more than its "If uneven" load.** The sheet then rounds that load to 0.1. That a hook could really take that much, where the water is all between the cables, is only tested.
+- **At a step with no warning, no cable lengths and no watering can tip the frame, or put a hook a gram over its limit.** The same goes for a finished frame that's within its limits and has no warning. That those warnings are only given when they're called for is only tested.
+- **A step or a finished frame with no warning has no more than a twentieth of its weight left over sideways,** dry or soaked, and the warning of swinging is only given past that. The one about slant is worded just when a cable is past 45°. Their figures, directions and names are only tested.
+- **No cable lengths and no watering could give a hook a gram more than its "If uneven" load.** The sheet then rounds that load to 0.1. That a hook could really take that much, where it has one cable and the water is all between the cables, is only tested.
+- **"If uneven" is never above the tension that the whole soaked weight would give the hook's most slanted cable,** before it's rounded.
 - **The words for beside the verdict are left out just when there are no warnings,** about a step or the finished frame. Drawing them is only tested.
 - **Adding, moving, removing or renaming a piece leaves no two with one name,** and nor does reading a file. That the page changes names in no other way is only tested, after every event of every page test.
 
@@ -110,18 +119,18 @@ Two searches aren't proved to succeed. What they find goes through a proved chec
 - **Which hooks a verdict names, and how far over it says they are.** That's the worse of dry and soaked.
 - **That a plan of more than ten pieces usually gets an order.** If the search gives up, the page tries taking the finished frame apart, and that order may not keep lanterns for last. All of 200 plans that were built around an order get one, and all of 100 that were built around a steady order get a steady one.
 - **Where the bare frame balances.** The proofs take that point as given. The same goes for the conversion of what's typed, and for keeping things on the frame.
-- **Each piece's shift.**
-- **All that the page draws and prints from those figures.** The sheet's tables of hooks and steps are read back figure by figure, with slack cables and in both units. The browser's own Print is tested from every screen, and test/print.mjs has Chromium print a real PDF. That script also checks that no row is cut by a page break.
-- **Dragging, the keys, Undo and saving,** asking before New and Open, and the messages about a typed place and Rebalance.
+- **Each piece's shift,** and the sheet's lengths, angles, tensions and sideways pulls. Forces are compared with a slow model that adds up tensions.
+- **All that the page draws and prints from those figures.** The sheet's tables of hooks, forces, cables and steps are read back figure by figure, with slack cables and in both units. The browser's own Print is tested from every screen, and test/print.mjs has Chromium print a real PDF. That script also checks that no row is cut by a page break. The width of A4 is tested under print styles, with 12 hooks, 60 pieces and loads of tonnes.
+- **Dragging, the keys, Undo and saving,** asking before New and Open, and the messages about a typed place, joined hooks and Rebalance.
 
 ## The code
 
 | In site/src | |
 |-|-|
-| rules/ | The calculations and their claims, with no vars or views. Begin with balance.stet, rig.stet and order.stet. hinge.stet has the law of the lever, watering.stet and cautions.stet the warnings, and search_proofs.stet why no order is missed |
+| rules/ | The calculations and their claims, with no vars or views. Begin with balance.stet, rig.stet and order.stet. hook.stet says which cables share a hook, force.stet adds up their tensions, hinge.stet has the law of the lever, watering.stet, slant.stet and cautions.stet the warnings, and search_proofs.stet why no order is missed |
 | state/ | The open plan and its history, New, Open and Save, the drag, the frame that's being drawn, what's still being typed, the keys and Print |
 | pictures/ | The flowers, the plan from above and the room |
 | views/ | The three screens and their controls |
 | *.tests | The page tests |
 
-The page uses Stet's look, icons, tabs, menus, dialog, toasts, tooltips, shortcuts, file button, data table and undo, and the dragging of extra/sortable. It leaves out three parts that might have fit. A sortable list would let someone rearrange an order that has been checked. Zoomable takes the drags and arrow keys that move pieces here, and the plan already fits itself to the frame. Panes keep their arrangement on a narrow screen, where these columns have to restack.
+The page uses Stet's look, icons, tabs, menus, dialog, toasts, tooltips, shortcuts, file button, data table and undo, and the dragging of extra/sortable. It leaves out three parts that might have fit. A sortable list would let someone rearrange an order that has been checked. Zoomable takes the drags and arrow keys that move pieces here, and the plan already fits itself to the frame and its hooks. Panes keep their arrangement on a narrow screen, where these columns have to restack.
