@@ -29,6 +29,14 @@ A hook follows its cable, straight above it, until it's placed. Select a cable, 
 
 Putting a hook within 5 cm of another joins it to that one, with the lower of their limits, and a message says so. Each typed distance counts at once, so a hook can be joined on its way to another place. Nothing else joins hooks: not moving a cable, and not sending a hook back. A shared hook counts as placed, has one letter and one limit, and goes when its last cable does. Its cables are numbered, as in A1 and A2, and each can have its own hook back, with the limit that they shared. Hooks are lettered in the order of their first cables, so joining or parting them can change the later letters.
 
+### Keeping a piece for last
+
+Tick "Goes on last" on any number of pieces, and the order puts them after all the others, lanterns too. Within each of the two groups, it's chosen in the usual way. A ticked piece has a badge on the Design screen's plan, and the word "last" in the Hanging order screen's list and the sheet's table of steps. It's off for a new piece, in the samples and in old files, and a duplicate gets its original's setting. Ticking changes nothing about the finished frame.
+
+**Safety comes before a tick.** A ticked piece goes on early if keeping them all for last would tip the frame or overload a hook, or would lose a steady order (see Warnings). The page then starts from the order that it would give with nothing ticked, and moves to the end each ticked piece that can wait. The Hanging order screen and the sheet say which ones couldn't. A tick does come before keeping every cable taut.
+
+Open question for the owner: should a tick win over a steady order, when keeping it is within the limits? The ticket doesn't say, so the promise of a steady order stands.
+
 ## How the loads are estimated
 
 - The frame is rigid, and its weight is spread evenly along its border. It's taken to be held level, just where it's drawn.
@@ -60,7 +68,7 @@ The sheet and the Hanging order screen mark those steps. The screen gives each s
 
 The finished frame has its warnings on the Design screen and under the sheet's table of hooks. It has the second and third unless its verdict is red, which says more. Whatever the verdict, it has the fourth, and one that names each cable that's **more than 45° from upright.** If the sheet has any warning, it says so beside the verdict, whose color and words don't change. Every mark shows in black and white.
 
-A step is *steady* if it has neither of the first two warnings. An order that's steady at every step between the bare frame and the finished one is preferred. After that comes keeping every cable taut, and then greenery first and lanterns last. With more than ten pieces, the page may settle for an order that isn't steady. A warning never rules an order out, and swinging and slant don't change which is proposed.
+A step is *steady* if it has neither of the first two warnings. An order that's steady at every step between the bare frame and the finished one is preferred. After that comes keeping the ticked pieces for last, then keeping every cable taut, and then greenery first and lanterns last. With more than ten pieces, the page may settle for an order that isn't steady. A warning never rules an order out, and swinging and slant don't change which is proposed.
 
 ### The sheet, once a hook is placed
 
