@@ -102,6 +102,13 @@ dialog h2 { margin-bottom: 0.7rem; font-size: 1.4rem }
 .inspector .fields { display: flex; flex-wrap: wrap; align-items: end; gap: 0.4rem 0.5rem }
 .inspector label { flex: 1 1 5.2rem; gap: 0.15rem; min-width: 0; max-width: 9rem; margin: 0; font-size: 0.78rem; white-space: nowrap }
 .inspector label.name { flex-grow: 4; max-width: 16rem }
+.inspector label.tick { flex: none; gap: 0.35rem; padding-block: 0.45rem }
+
+/* Here the stage is too narrow for one row of a piece's fields, so its place gets a second. */
+@media screen and (70rem <= width < 76rem) {
+  .inspector { min-height: 13.25rem }
+  .inspector label.name { flex-basis: calc(100% - 20rem) }
+}
 
 .toolbar { display: flex; flex-wrap: wrap; align-items: center; justify-content: space-between; gap: 0.4rem 1rem; padding: 0.45rem 0.9rem }
 

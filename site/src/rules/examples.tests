@@ -58,13 +58,25 @@ pub fn with_limits(take plan: Plan, limit: Grams) -> Plan {
   plan
 }
 
-// The same pole with cables at 60 and 300 cm, which spread out to its hooks, and roses in the
-// middle.
-pub fn splayed_pole() -> Plan {
-  var plan = on_pole([(:roses, 180)])
-  for index, left in [60, 300] { plan.rig.cables[index].at = place(plan.rig.shape, left, 0) }
-  with_hooks(plan, [(-90, 0), (450, 0)])
+// Ticks "Goes on last" for the pieces at these places in the list.
+pub fn with_ticks(take plan: Plan, places: [Int]) -> Plan {
+  for index in places { plan.pieces[index].goes_last = true }
+  plan
 }
+
+// The same pole with cables at 60 and 300 cm.
+fn on_wide_pole(layout: [(Kind, Int)]) -> Plan {
+  var plan = on_pole(layout)
+  for index, left in [60, 300] { plan.rig.cables[index].at = place(plan.rig.shape, left, 0) }
+  plan
+}
+
+pub fn fern_roses_and_lantern() -> Plan {
+  on_wide_pole([(:fern, 120), (:roses, 180), (:lantern, 240)])
+}
+
+// Its cables spread out to its hooks, and it has roses in the middle.
+pub fn splayed_pole() -> Plan { with_hooks(on_wide_pole([(:roses, 180)]), [(-90, 0), (450, 0)]) }
 
 // A hoop of 200 cm and 7 kg with roses on it, whose four cables are 100 cm below their hooks.
 pub fn upright_hoop(roses_left: Int) -> Plan {

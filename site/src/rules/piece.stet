@@ -31,7 +31,14 @@ pub table Kind | label: Str      | layer: Layer | dry: Grams | soaked: Grams {
   globe        | "Glass globe"   | :lights      | 500        | 500
 }
 
-pub data Piece { kind: Kind, name: Text, at: Point, dry: Grams, soaked: Grams } where dry <= soaked
+pub data Piece {
+  kind: Kind,
+  name: Text,
+  at: Point,
+  dry: Grams,
+  soaked: Grams,
+  goes_last: Bool = false,
+} where dry <= soaked
 Piece is Json
 
 pub fn Piece.new(kind: Kind, at: Point) -> Piece {

@@ -52,3 +52,10 @@ test "a shared hook that a file gives two limits keeps the lower, even once that
   var plan = parse(write(edited)) else panic("it's a plan")
   expect plan.remove(:cable(2)) and plan.rig.hooks().map(it => it.limit) == [15_000]
 }
+
+test "a tick reads back, and no sample has one" (sample: Sample) {
+  var plan = sample.plan()
+  expect plan.pieces.all(it => not it.goes_last)
+  for index in 0..plan.pieces.size by 2 { plan.pieces[index].goes_last = true }
+  expect parse(write(plan)) == plan
+}

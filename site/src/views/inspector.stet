@@ -94,6 +94,14 @@ view PieceFields(index: Size, piece: Piece) {
     </label>
     <WeightField label="Dry weight" grams={piece.dry} on.enter={weigh_dry(value)}/>
     <WeightField label="Soaked weight" grams={piece.soaked} on.enter={weigh_soaked(value)}/>
+    <label class="tick">
+      <input
+        type="checkbox"
+        checked={piece.goes_last}
+        on.change={studio.change(it => it.pieces[index].goes_last = checked)}
+      />
+      "Goes on last"
+    </label>
     <PlaceFields part={:piece(index)} at={piece.at}/>
   </div>
   <ShiftHint index={index}/>
