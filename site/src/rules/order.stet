@@ -1,7 +1,7 @@
 // The order in which to tie the pieces on, one at a time, while the frame hangs.
 import ./piece { Foam, Piece }
 import ./rig { Rig, is_safe, is_safe_throughout, is_within_limits }
-import ./search { has_no_order, has_no_steady_order }
+import ./search { Group, has_no_order, has_no_steady_order, has_none }
 import ./steadiness { is_steady_partway }
 import ./unhanging
 
@@ -40,27 +40,36 @@ pub fn propose(rig: Rig, pieces: [Piece]) -> Proposal {
     return :blocked(:bare_frame)
   }
 
-  first = match search.find_order(rig, pieces, search.trials_for(rig)) {
+  arrange(rig, Group { loose: pieces })
+}
+
+// Returns the steps from the bare frame to the end of the group.
+fn arrange(rig: Rig, group: Group) -> Proposal {
+  first = match search.find_order(rig, group, search.trials_for(rig)) {
     :found(steps) => steps
     :impossible => return :blocked(:every_order_fails)
-    :gave_up => unhanging.find_order(rig, pieces) else return :blocked(:search_gave_up)
+    :gave_up => unhanging.find_order(rig, group) else return :blocked(:search_gave_up)
   }
 
-  found = steadiest(rig, pieces, first)
-  if not has_same_pieces(found, pieces) { panic("the search lost or repeated a piece") }
+  found = steadiest(rig, group, first)
+  if not has_same_pieces(found, group.pieces()) { panic("the search lost or repeated a piece") }
+  if found[..group.before.size] != group.before { panic("the search changed an earlier step") }
   if not holds_throughout(rig, found) { panic("the search found an unsafe order") }
   :order(found)
 }
 
 // Looks for a steady order, unless `first` is one already, and settles for `first` if it finds
 // none.
-fn steadiest(rig: Rig, pieces: [Piece], take first: List<Piece>) -> List<Piece> {
-  claim is_steady_partway(rig, result) or has_no_steady_order(rig, pieces) or pieces.size > 10
+fn steadiest(rig: Rig, group: Group, take first: List<Piece>) -> List<Piece> {
+  claim is_steady_partway(rig, result, after: group.before.size)
+    or has_none(rig, group, true)
+    or group.pieces().size > 10
 
-  if is_steady_partway(rig, first) { return first }
+  done = group.before.size
+  if is_steady_partway(rig, first, after: done) { return first }
   :found(steps) =
-    search.find_order(rig, pieces, search.trials_for(rig), needs_steady: true) else return first
-  if not is_steady_partway(rig, steps) { panic("the search found an unsteady order") }
+    search.find_order(rig, group, search.trials_for(rig), needs_steady: true) else return first
+  if not is_steady_partway(rig, steps, after: done) { panic("the search found an unsteady order") }
   steps
 }
 

@@ -54,6 +54,16 @@ test "the steps between are kept steady, though the bare frame and the finished 
   expect proposed(plan) == [plan.pieces[1], plan.pieces[0], plan.pieces[2]]
 }
 
+test "a group goes on after the pieces before it, which count as ballast and keep their order" {
+  (fern, roses) = (Piece(:fern, Point(2000, 0)), Piece(:roses, Point(0, 0)))
+  (rig, before) = (pole(1000, 20_000), [Piece(:globe, Point(0, 0)), weight(4000, -500)])
+  expect arrange(rig, Group { loose: [roses, fern] }) == :order([roses, fern])
+
+  group = Group { before, loose: [roses, fern] }
+  expect arrange(rig, group) == :order(before + [fern, roses])
+  expect unhanging.find_order(rig, group) == before[..] + [fern, roses]
+}
+
 test "identical pieces each get a step" {
   twin = weight(1000, 0)
   expect propose(pole(2000, 2000), [twin, twin]) == :order([twin, twin])
@@ -64,7 +74,7 @@ test "it says why there's no order" {
 
   seesaw = [weight(5000, -3000), weight(5000, 3000)]
   expect propose(pole(2000, 20_000), seesaw) == :blocked(:every_order_fails)
-  expect search.find_order(pole(2000, 20_000), seesaw, 1) == :gave_up
+  expect search.find_order(pole(2000, 20_000), Group { loose: seesaw }, 1) == :gave_up
 
   var lopsided = pole(2000, 20_000)
   lopsided.cables[0].at = Point(500, 0)

@@ -12,6 +12,13 @@ part search_proofs
 // `gave_up` means that the search ran out of trials, so there may still be an order.
 pub type Outcome = found(List<Piece>) | impossible | gave_up
 
+// Pieces to put in order among themselves. They go on after those `before`, which keep their order,
+// and leave those `after` for later.
+pub data Group { before: List<Piece> = [], loose: List<Piece>, after: List<Piece> = [] }
+
+// What's on the frame once the group is.
+pub fn Group.pieces(self) -> List<Piece> { @before + @loose }
+
 // The frame's load partway through the work.
 type Stage { dry: Load, soaked: Load }
 
@@ -48,53 +55,55 @@ pub spec fn has_no_steady_order(rig: Rig, pieces: [Piece]) -> Bool {
 pub fn trials_for(rig: Rig) -> Int { max(100_000 / max(rig.cables.size, 3).pow(2), 1024) }
 
 // An order that keeps every cable taut is preferred, since the frame then stays level.
-pub fn find_order(rig: Rig, pieces: [Piece], trials: Int, needs_steady: Bool = false) -> Outcome {
-  claim if result is :impossible { has_none(rig, pieces, needs_steady) }
-  claim if result is :gave_up { pieces.size > 10 or trials < 1024 }
+pub fn find_order(rig: Rig, group: Group, trials: Int, needs_steady: Bool = false) -> Outcome {
+  claim if result is :impossible { has_none(rig, group, needs_steady) }
+  claim if result is :gave_up { group.pieces().size > 10 or trials < 1024 }
 
-  level = run(rig, pieces, trials, needs_steady, allows_slack: false)
+  level = run(rig, group, trials, needs_steady, allows_slack: false)
   if level is :found(_) {
     level
   } else {
-    run(rig, pieces, trials, needs_steady, allows_slack: true)
+    run(rig, group, trials, needs_steady, allows_slack: true)
   }
 }
 
 fn run(
   rig: Rig,
-  pieces: [Piece],
+  group: Group,
   trials: Int,
   needs_steady: Bool,
   allows_slack: Bool = false,
 ) -> Outcome {
-  claim if result is :impossible and allows_slack { has_none(rig, pieces, needs_steady) }
-  claim if result is :gave_up { pieces.size > 10 or trials < 1024 }
+  claim if result is :impossible and allows_slack { has_none(rig, group, needs_steady) }
+  claim if result is :gave_up { group.pieces().size > 10 or trials < 1024 }
 
-  (bare, finished) = (Stage(rig, []), Stage(rig, pieces))
+  pieces = group.pieces()
+  (start, end) = (Stage(rig, group.before), Stage(rig, pieces))
   var search = Search {
     rig,
     pieces,
-    finished: finished.soaked,
+    finished: rig.load(pieces + group.after, :soaked),
     allows_slack,
     needs_steady,
     trials,
-    is_tied: List.filled(pieces.size, false),
+    is_tied: List.filled_by(pieces.size, index => index < group.before.size),
+    order: group.before,
   }
 
-  if not search.allows(finished) {
-    proof if allows_slack { unsafe_finish_leaves_no_order(rig, pieces, finished) }
+  if not search.allows(end) {
+    proof if allows_slack { unsafe_finish_leaves_no_order(rig, search.pieces, end) }
     return :impossible
   }
 
-  proof nothing_is_tied(pieces, search.is_tied)
-  if search.finish_from(bare) { return :found(search.order) }
+  proof only_the_first_are_tied(search.pieces, search.is_tied, group.before.size)
+  if search.finish_from(start) { return :found(search.order) }
   if search.has_given_up() {
-    proof ten_pieces_have_1024_sets(search.dead_ends.keys(), pieces.size)
+    proof ten_pieces_have_1024_sets(search.dead_ends.keys(), search.pieces.size)
     return :gave_up
   }
 
   proof if allows_slack {
-    dead_start_leaves_no_order(rig, pieces, needs_steady, search.is_tied)
+    dead_start_leaves_no_order(rig, group, needs_steady, search.is_tied)
   }
 
   :impossible

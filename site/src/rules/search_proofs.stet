@@ -1,8 +1,15 @@
 // Why the search misses no order, and why it can't give up on ten pieces.
 part of search
 
-spec fn has_none(rig: Rig, pieces: [Piece], needs_steady: Bool) -> Bool {
-  if needs_steady { has_no_steady_order(rig, pieces) } else { has_no_order(rig, pieces) }
+// No order that begins with the pieces before the group, taken in any order, and goes on with the
+// group's own, is within the limits, and steady if that's needed.
+pub spec fn has_none(rig: Rig, group: Group, needs_steady: Bool) -> Bool {
+  every steps: List<Piece> {
+    not (is_permutation(steps, group.before + group.loose)
+      and is_permutation(steps[..group.before.size], group.before)
+      and is_safe_throughout(rig, steps)
+      and (not needs_steady or is_steady_partway(rig, steps)))
+  }
 }
 
 // The pieces that are tied on.
@@ -75,9 +82,14 @@ spec fn Search.knows_dead_ends(self) -> Bool {
   every is_tied in @dead_ends { is_tied.size == @pieces.size and @is_dead_end(is_tied) }
 }
 
-proof fn nothing_is_tied(pieces: [Piece], is_tied: [Bool]) {
-  require not is_tied.has(true)
-  claim tied(pieces, is_tied).size == 0
+proof fn only_the_first_are_tied(pieces: [Piece], is_tied: [Bool], count: Int) {
+  require is_tied.size == pieces.size and 0 <= count <= pieces.size
+  require every index, is_on in is_tied { is_on == (index < count) }
+  claim identical(tied(pieces, is_tied), pieces[..count])
+
+  if pieces.is_empty() { return }
+  last = pieces.size - 1
+  only_the_first_are_tied(pieces[..last], is_tied[..last], min(count, last))
 }
 
 proof fn tying_adds_one(pieces: [Piece], is_tied: [Bool], index: Int) {
@@ -196,23 +208,24 @@ proof fn unsafe_finish_leaves_no_order(rig: Rig, pieces: [Piece], finished: Stag
 
 proof fn dead_start_leaves_no_order(
   rig: Rig,
-  pieces: [Piece],
+  group: Group,
   needs_steady: Bool,
   is_tied: [Bool],
 ) {
-  require is_tied.size == pieces.size and not is_tied.has(true)
+  spec pieces = group.before + group.loose
+  require is_tied.size == pieces.size and identical(tied(pieces, is_tied), group.before)
   require not can_finish(rig, pieces, needs_steady, is_tied)
-  claim has_none(rig, pieces, needs_steady)
+  claim has_none(rig, group, needs_steady)
 
-  nothing_is_tied(pieces, is_tied)
   prove every steps: List<Piece> {
     if is_permutation(steps, pieces)
+        and is_permutation(steps[..group.before.size], group.before)
         and is_safe_throughout(rig, steps)
         and (not needs_steady or is_steady_partway(rig, steps)) {
       false
     }
   } by {
-    safe_order_can_be_followed(rig, pieces, needs_steady, is_tied, steps, 0)
+    safe_order_can_be_followed(rig, pieces, needs_steady, is_tied, steps, group.before.size)
   }
 }
 

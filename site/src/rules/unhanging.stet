@@ -6,31 +6,33 @@ import ./balance { pulls_under }
 import ./load { Load }
 import ./piece { Piece }
 import ./rig { Rig }
+import ./search { Group }
 
 const shuffles = 10
 
 // Returns none if none of its tries works, though there may still be an order.
-pub fn find_order(rig: Rig, pieces: [Piece]) -> List<Piece>? {
-  var queue = pieces.sorted_by(it => (-Int(it.kind.layer), -it.soaked))
-  if take_apart(rig, queue) is some(steps) { return steps }
+pub fn find_order(rig: Rig, group: Group) -> List<Piece>? {
+  var queue = group.loose.sorted_by(it => (-Int(it.kind.layer), -it.soaked))
+  if take_apart(rig, group.before, queue) is some(steps) { return steps }
 
   queue.sort_by(it => -it.soaked)
-  if take_apart(rig, queue) is some(steps) { return steps }
+  if take_apart(rig, group.before, queue) is some(steps) { return steps }
 
   // The seed is fixed, so that a plan has the same order on the screen and on every sheet.
   var rng = random.new(0)
   for _ in 0..shuffles {
     rng.shuffle(edit queue)
-    if take_apart(rig, copy queue) is some(steps) { return steps }
+    if take_apart(rig, group.before, copy queue) is some(steps) { return steps }
   }
 
   none
 }
 
 // Keeps taking off the first piece in the queue that the frame can do without. Returns the pieces
-// in the order to tie them on, or none if some are left that can't come off.
-fn take_apart(rig: Rig, take queue: List<Piece>) -> List<Piece>? {
-  var dry = rig.load(queue, :dry), soaked = rig.load(queue, :soaked), taken = List<Piece>()
+// in the order to tie them on, after those that stay, or none if some are left that can't come off.
+fn take_apart(rig: Rig, staying: [Piece], take queue: List<Piece>) -> List<Piece>? {
+  pieces = staying + queue
+  var dry = rig.load(pieces, :dry), soaked = rig.load(pieces, :soaked), taken = List<Piece>()
   while not queue.is_empty() {
     next = try queue.find_where(it => {
       carries(rig, soaked.plus(-it.soaked, it.at)) and carries(rig, dry.plus(-it.dry, it.at))
@@ -41,7 +43,7 @@ fn take_apart(rig: Rig, take queue: List<Piece>) -> List<Piece>? {
     taken.push(piece)
   }
 
-  taken.reversed()
+  staying + taken.reversed()
 }
 
 fn carries(rig: Rig, load: Load) -> Bool {
