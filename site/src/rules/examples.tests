@@ -76,7 +76,9 @@ pub fn fern_roses_and_lantern() -> Plan {
 }
 
 // Its cables spread out to its hooks, and it has roses in the middle.
-pub fn splayed_pole() -> Plan { with_hooks(on_wide_pole([(:roses, 180)]), [(-90, 0), (450, 0)]) }
+pub fn splayed_pole() -> Plan {
+  with_hooks(on_wide_pole([(:roses, 180)]), [(-90, 0), (450, 0)])
+}
 
 // A hoop of 200 cm and 7 kg with roses on it, whose four cables are 100 cm below their hooks.
 pub fn upright_hoop(roses_left: Int) -> Plan {

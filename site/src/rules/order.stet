@@ -3,6 +3,7 @@ import ./piece { Foam, Piece }
 import ./rig { Rig, is_safe, is_safe_throughout, is_within_limits }
 import ./search { Group, has_no_order, has_no_steady_order, has_none }
 import ./steadiness { is_steady_partway }
+import ./ticks { keeps_ticked_last }
 import ./unhanging
 
 pub table Obstacle  | explanation: Str {
@@ -13,6 +14,17 @@ pub table Obstacle  | explanation: Str {
 }
 
 pub type Proposal = order(List<Piece>) | blocked(Obstacle)
+
+// Every order that keeps the ticked pieces for last tips the frame or overloads a hook, or else
+// isn't steady though that's needed.
+spec fn cannot_keep_ticks(rig: Rig, pieces: [Piece], needs_steady: Bool) -> Bool {
+  every steps: List<Piece> {
+    not (is_permutation(steps, pieces)
+      and keeps_ticked_last(steps)
+      and is_safe_throughout(rig, steps)
+      and (not needs_steady or is_steady_partway(rig, steps)))
+  }
+}
 
 // An order has to hold both dry and soaked, so that it serves for a dry rehearsal as well as for
 // the day itself.
@@ -33,6 +45,11 @@ pub fn propose(rig: Rig, pieces: [Piece]) -> Proposal {
     is_steady_partway(rig, steps) or has_no_steady_order(rig, pieces)
   }
 
+  // The ticked ones among up to ten pieces go last, unless no order that's as safe has them there.
+  claim if result is :order(steps) and pieces.size <= 10 {
+    keeps_ticked_last(steps) or cannot_keep_ticks(rig, pieces, is_steady_partway(rig, steps))
+  }
+
   if not holds(rig, pieces) { return :blocked(:finished_frame) }
   if not holds(rig, []) {
     // Every order begins with the bare frame.
@@ -40,7 +57,25 @@ pub fn propose(rig: Rig, pieces: [Piece]) -> Proposal {
     return :blocked(:bare_frame)
   }
 
-  arrange(rig, Group { loose: pieces })
+  is_mixed = pieces.any(it => it.goes_last) and pieces.any(it => not it.goes_last)
+  if not is_mixed { return arrange(rig, Group { loose: pieces }) }
+
+  as_ticked = in_two_groups(rig, pieces)
+  if as_ticked is some(steps) and is_steady_partway(rig, steps) { return :order(steps) }
+
+  // A tick mustn't cost the plan its order, or its steady one.
+  usual = arrange(rig, Group { loose: pieces })
+  is_usual_steady = usual is :order(steps) and is_steady_partway(rig, steps)
+  if as_ticked is some(steps) and not is_usual_steady { return :order(steps) }
+  usual
+}
+
+// Puts the ticked pieces after the others. Returns none if it finds no order for one of the groups.
+fn in_two_groups(rig: Rig, pieces: [Piece]) -> List<Piece>? {
+  (early, late) = (pieces.filter(it => not it.goes_last), pieces.filter(it => it.goes_last))
+  :order(before) = arrange(rig, Group { loose: early, after: late }) else return none
+  :order(steps) = arrange(rig, Group { before, loose: late }) else return none
+  steps
 }
 
 // Returns the steps from the bare frame to the end of the group.

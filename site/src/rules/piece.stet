@@ -39,6 +39,7 @@ pub data Piece {
   soaked: Grams,
   goes_last: Bool = false,
 } where dry <= soaked
+
 Piece is Json
 
 pub fn Piece.new(kind: Kind, at: Point) -> Piece {

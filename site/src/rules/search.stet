@@ -60,11 +60,7 @@ pub fn find_order(rig: Rig, group: Group, trials: Int, needs_steady: Bool = fals
   claim if result is :gave_up { group.pieces().size > 10 or trials < 1024 }
 
   level = run(rig, group, trials, needs_steady, allows_slack: false)
-  if level is :found(_) {
-    level
-  } else {
-    run(rig, group, trials, needs_steady, allows_slack: true)
-  }
+  if level is :found(_) { level } else { run(rig, group, trials, needs_steady, allows_slack: true) }
 }
 
 fn run(

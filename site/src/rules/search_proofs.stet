@@ -206,15 +206,12 @@ proof fn unsafe_finish_leaves_no_order(rig: Rig, pieces: [Piece], finished: Stag
   }
 }
 
-proof fn dead_start_leaves_no_order(
-  rig: Rig,
-  group: Group,
-  needs_steady: Bool,
-  is_tied: [Bool],
-) {
+proof fn dead_start_leaves_no_order(rig: Rig, group: Group, needs_steady: Bool, is_tied: [Bool]) {
   spec pieces = group.before + group.loose
+
   require is_tied.size == pieces.size and identical(tied(pieces, is_tied), group.before)
   require not can_finish(rig, pieces, needs_steady, is_tied)
+
   claim has_none(rig, group, needs_steady)
 
   prove every steps: List<Piece> {

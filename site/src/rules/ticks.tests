@@ -1,0 +1,139 @@
+import random { Rng }
+import ./cautions { cautions_for }
+import ./examples {
+  any_plan, fern_roses_and_lantern, on_pole, scatter_hooks, slanted_plan, tight_plan, with_limits,
+  with_ticks,
+}
+import ./order { holds, propose }
+
+import ./plan { Plan }
+import ./rig { Rig }
+import ./schedules { hook_schedule }
+import ./steadiness { is_steady, is_steady_partway }
+import ./units { Units }
+import ./verdict { Verdict }
+
+fn proposed(plan: Plan) -> List<Piece>? {
+  :order(steps) = propose(plan.rig, plan.pieces) else return none
+  steps
+}
+
+// The order, by each piece's place in the plan's list.
+fn places(plan: Plan) -> List<Int> {
+  steps = proposed(plan) else return []
+  steps.map(it => plan.pieces.find(it) else panic("it's one of the plan's"))
+}
+
+fn with_random_ticks(take plan: Plan, edit rng: Rng) -> Plan {
+  share = 1 + rng.below(4)
+  for edit piece in plan.pieces { piece.goes_last = rng.below(6) < share }
+  plan
+}
+
+fn has_ticked_last(steps: [Piece]) -> Bool {
+  ticks = steps.map(it => it.goes_last)
+  ticks == ticks.sorted()
+}
+
+test "ticked pieces follow the others, and each group has greenery first and lanterns last" {
+  plan = fern_roses_and_lantern()
+  expect places(plan) == [0, 1, 2]
+  expect places(with_ticks(plan, [0])) == [1, 2, 0]
+  expect places(with_ticks(plan, [0, 1])) == [2, 0, 1]
+  expect places(with_ticks(plan, [0, 1, 2])) == [0, 1, 2]
+}
+
+// The digest comes from the page as it was before pieces could be ticked.
+test "200 plans with nothing ticked, or everything, keep the order that they had" {
+  is_ticked = each(false, true)
+  var rng = random.new(3), digest = 0
+  for _ in 0..200 {
+    var plan = tight_plan(edit rng, 2 + rng.below(11), rng.below(30), 3000)
+    for edit piece in plan.pieces { piece.goes_last = is_ticked }
+    for place in places(plan) { digest = (digest * 61 + place) % 1_000_000_007 }
+  }
+
+  expect digest == 996_327_190
+}
+
+test "ticking changes no load, warning or verdict of the finished frame" (seed: u32, units: Units) {
+  var rng = random.new(seed)
+  var plan = any_plan(edit rng, 1 + rng.below(12), rng.below(12))
+  for edit cable in plan.rig.cables { cable.limit = 1 + rng.below(40_000) }
+  if seed % 2 == 0 { scatter_hooks(edit plan, edit rng) }
+  (rig, plain, ticked) = (plan.rig, plan.pieces, with_random_ticks(plan, edit rng))
+
+  // The sheet takes the pieces in their order.
+  for pieces in [ticked.pieces, proposed(ticked) else ticked.pieces] {
+    expect hook_schedule(rig, pieces, units) == hook_schedule(rig, plain, units)
+    expect cautions_for(rig, pieces, units) == cautions_for(rig, plain, units)
+    expect Verdict(rig, pieces, units) == Verdict(rig, plain, units)
+  }
+}
+
+test "a ticked piece goes on early if the frame would tip without it" {
+  expect places(with_ticks(on_pole([(:roses, 330), (:roses, 130)]), [1])) == [1, 0]
+}
+
+// By themselves the roses put 11.75 kg on B, and the lantern lifts 1.875 kg of that.
+test "a ticked piece goes on early if a hook would be overloaded without it" {
+  plan = with_ticks(on_pole([(:roses, 250), (:lantern, 30)]), [1])
+  expect places(plan) == [0, 1]
+  expect places(with_limits(plan, 11_000)) == [1, 0]
+}
+
+test "a ticked piece goes on early if only that keeps the order steady" {
+  plan = with_ticks(on_pole([(:lantern, 330), (:lantern, 180)]), [1])
+  expect holds(plan.rig, plan.pieces[..1]) and not is_steady(plan.rig, plan.pieces[..1])
+  expect places(plan) == [1, 0]
+}
+
+test "a ticked piece waits if no order is steady anyway" {
+  plan = on_pole([(:lantern, 330), (:lantern, 30)])
+  expect places(with_ticks(plan, [0])) == [1, 0] and places(with_ticks(plan, [1])) == [0, 1]
+}
+
+// A slow model, which goes through the sets of pieces from the smallest up. A ticked piece can only
+// be in a set that has all of the others.
+fn can_keep_ticks(rig: Rig, pieces: [Piece], needs_steady: Bool) -> Bool {
+  (whole, all) = ((1 << pieces.size) - 1, List.filled_by(pieces.size, i => i))
+  var is_reached: List<Bool> = [holds(rig, [])]
+  for chosen in 1..=whole {
+    tied = all.filter(i => (chosen >> i) % 2 == 1)
+    so_far = tied.map(i => pieces[i])
+    is_in_turn = so_far.all(it => not it.goes_last)
+      or so_far.count(it => not it.goes_last) == pieces.count(it => not it.goes_last)
+    is_reached.push(
+      is_in_turn
+        and tied.any(i => is_reached[chosen - (1 << i)])
+        and holds(rig, so_far)
+        and (not needs_steady or chosen == whole or is_steady(rig, so_far))
+    )
+  }
+
+  is_reached[whole]
+}
+
+test "among up to ten pieces, the ticked ones go last whenever that's as safe" (seed: u32) {
+  var rng = random.new(seed)
+  (cable_count, piece_count, spare) = (2 + rng.below(11), rng.below(11), each(300, 8000))
+  plain = if seed % 3 == 0 {
+    slanted_plan(edit rng, cable_count, piece_count, spare) else return
+  } else {
+    tight_plan(edit rng, cable_count, piece_count, spare)
+  }
+
+  plan = with_random_ticks(plain, edit rng)
+  steps = proposed(plan) else return
+  expect has_ticked_last(steps)
+    == can_keep_ticks(plan.rig, plan.pieces, is_steady_partway(plan.rig, steps))
+}
+
+test "ticking costs no plan its order, or its steady one, however large it is" (seed: u32) {
+  set_time_limit(120s)
+  var rng = random.new(seed)
+  plan = tight_plan(edit rng, 2 + rng.below(11), rng.below(each(11, 61)), 5000)
+  usual = proposed(plan) else return
+  expect proposed(with_random_ticks(plan, edit rng)) is some(steps)
+    and (is_steady_partway(plan.rig, steps) or not is_steady_partway(plan.rig, usual))
+}
