@@ -3,7 +3,7 @@ import ./piece { Foam, Piece }
 import ./rig { Rig, is_safe, is_safe_throughout, is_within_limits }
 import ./search { Group, has_no_order, has_no_steady_order, has_none }
 import ./steadiness { is_steady_partway }
-import ./ticks { keeps_ticked_last }
+import ./ticks { keeps_ticked_last, postponed }
 import ./unhanging
 
 pub table Obstacle  | explanation: Str {
@@ -67,7 +67,16 @@ pub fn propose(rig: Rig, pieces: [Piece]) -> Proposal {
   usual = arrange(rig, Group { loose: pieces })
   is_usual_steady = usual is :order(steps) and is_steady_partway(rig, steps)
   if as_ticked is some(steps) and not is_usual_steady { return :order(steps) }
-  usual
+  :order(steps) = usual else return usual
+  :order(with_ticks_late(rig, steps, is_usual_steady))
+}
+
+// The next best thing, when the ticked pieces can't all wait.
+fn with_ticks_late(rig: Rig, steps: [Piece], needs_steady: Bool) -> List<Piece> {
+  found = postponed(rig, steps, needs_steady)
+  check_order(rig, found, steps)
+  if needs_steady and not is_steady_partway(rig, found) { panic("waiting made the order unsteady") }
+  found
 }
 
 // Puts the ticked pieces after the others. Returns none if it finds no order for one of the groups.
@@ -87,10 +96,16 @@ fn arrange(rig: Rig, group: Group) -> Proposal {
   }
 
   found = steadiest(rig, group, first)
-  if not has_same_pieces(found, group.pieces()) { panic("the search lost or repeated a piece") }
+  check_order(rig, found, group.pieces())
   if found[..group.before.size] != group.before { panic("the search changed an earlier step") }
-  if not holds_throughout(rig, found) { panic("the search found an unsafe order") }
   :order(found)
+}
+
+fn check_order(rig: Rig, steps: [Piece], pieces: [Piece]) {
+  claim is_permutation(steps, pieces) and is_safe_throughout(rig, steps)
+
+  if not has_same_pieces(steps, pieces) { panic("the search lost or repeated a piece") }
+  if not holds_throughout(rig, steps) { panic("the search found an unsafe order") }
 }
 
 // Looks for a steady order, unless `first` is one already, and settles for `first` if it finds

@@ -137,3 +137,29 @@ test "ticking costs no plan its order, or its steady one, however large it is" (
   expect proposed(with_random_ticks(plan, edit rng)) is some(steps)
     and (is_steady_partway(plan.rig, steps) or not is_steady_partway(plan.rig, usual))
 }
+
+// The heavy lantern at the end needs the eucalyptus to balance it, and nothing needs the fern.
+test "a piece that's needed early waits as long as it can, and the other ticked ones go last" {
+  var plan = on_pole([(:fern, 180), (:eucalyptus, 100), (:wisteria, 180), (:lantern, 360)])
+  plan.pieces[3] = Piece { ..plan.pieces[3], dry: 3000, soaked: 3000 }
+  expect places(plan) == [0, 1, 2, 3]
+  expect places(with_ticks(plan, [0, 1])) == [2, 1, 3, 0]
+}
+
+test "no ticked piece that goes on early could be left for last by itself" (seed: u32) {
+  set_time_limit(120s)
+  var rng = random.new(seed)
+  plan = tight_plan(edit rng, 2 + rng.below(11), rng.below(30), each(300, 5000))
+  steps = proposed(with_random_ticks(plan, edit rng)) else return
+  last_unticked = steps.find_last_where(it => not it.goes_last) else return
+  for early in 0..last_unticked {
+    if not steps[early].goes_last { continue }
+    moved = steps[..early]
+      + steps[early + 1..=last_unticked]
+      + [steps[early]]
+      + steps[last_unticked + 1..]
+    is_safe = List.filled_by(moved.size, done => holds(plan.rig, moved[..done])).all(it => it)
+    expect not is_safe
+      or (is_steady_partway(plan.rig, steps) and not is_steady_partway(plan.rig, moved))
+  }
+}
