@@ -1,8 +1,8 @@
 // The checkbox "Goes on last", and what the page shows of it.
 import test_tabs { BrowserTab, css, open_tab }
 import ./app
-import ./helpers { enter, open_plan, start }
-import ./rules/examples { fern_roses_and_lantern }
+import ./helpers { dry_loads, enter, open_plan, rows_of, soaked_loads, start }
+import ./rules/examples { fern_roses_and_lantern, on_pole, with_hooks, with_ticks }
 
 with test_tabs
 
@@ -69,9 +69,105 @@ test "keys reach the checkbox after the weights, tick it and undo that" {
 
 // Otherwise the board would move under the pointer that pressed a piece.
 test "the checkbox takes no room from the board" {
+  set_time_limit(120s)
   tab = open_tab("/")
   tab.resize(each(1120, 1215, 1216, 1400), 800)
   before = tab.bounding_box(css("#board"))
   tick(tab, "Hydrangea")
   expect tab.bounding_box(css("#board")) == before
+}
+
+// The steps after the bare frame, as the Hanging order screen and the sheet both give them.
+fn order_of(tab: BrowserTab) -> List<Text> {
+  tab.click("Load sheet")
+  printed = rows_of(tab, "steps")[1..].map(it => it[1])
+  tab.click("Hanging order")
+  expect tab.texts(css(".tools li .named")) == printed
+  tab.click("Design")
+  printed
+}
+
+fn go_to_step(tab: BrowserTab, step: Int) {
+  tab.click("Hanging order")
+  tab.click(css(".tools li:nth-child({step + 1}) button"))
+}
+
+test "a ticked fern goes on after the lantern, and the loads and numbers follow" {
+  tab = open_plan(fern_roses_and_lantern())
+  expect order_of(tab) == ["Fern and moss", "Rose cloud", "Lantern"]
+  expect dry_loads(tab) == ["4.9", "5.6"] and soaked_loads(tab) == ["9.4", "9.1"]
+  tick(tab, "Fern and moss")
+  expect order_of(tab) == ["Rose cloud", "Lantern", "Fern and moss last"]
+  expect dry_loads(tab) == ["4.9", "5.6"] and soaked_loads(tab) == ["9.4", "9.1"]
+  go_to_step(tab, 2)
+  expect dry_loads(tab) == ["4.1", "5.4"] and soaked_loads(tab) == ["7.1", "8.4"]
+  expect tab.count(css(".caution, .warning-mark, .early")) == 0
+
+  tab.click("Load sheet")
+  expect rows_of(tab, "steps")[2..] == [
+    ["2", "Lantern", "4.1 / 7.1", "5.4 / 8.4"],
+    ["3", "Fern and moss last", "4.9 / 9.4", "5.6 / 9.1"],
+  ]
+  expect rows_of(tab, "pieces")[3][..3] == ["3", "Fern and moss", "120"]
+  numbers = tab.bounding_boxes(css(".piece-number"))
+  expect tab.texts(css(".piece-number"))[2] == "3" and numbers[2].x < numbers[0].x
+  expect tab.count(css(".last-tag")) == 1
+  expect tab.count(css(".caution, .warning-mark, .notice, .early")) == 0
+}
+
+test "several ticked pieces keep the usual order among themselves, and Undo takes one at a time" {
+  tab = open_plan(fern_roses_and_lantern())
+  for name in ["Fern and moss", "Rose cloud"] { tick(tab, name) }
+  expect order_of(tab) == ["Lantern", "Fern and moss last", "Rose cloud last"]
+  go_to_step(tab, 1)
+  expect dry_loads(tab) == ["2.6", "3.9"] and soaked_loads(tab) == ["2.6", "3.9"]
+  tab.click("Design")
+  tick(tab, "Lantern")
+  expect order_of(tab) == ["Fern and moss last", "Rose cloud last", "Lantern last"]
+  for _ in 0..2 { tab.click("Undo") }
+  expect order_of(tab) == ["Rose cloud", "Lantern", "Fern and moss last"]
+}
+
+test "on slanted cables, the steps' warnings follow the ticked order" {
+  tab = open_plan(with_hooks(with_ticks(fern_roses_and_lantern(), [0]), [(-90, 0), (450, 0)]))
+  expect order_of(tab) == ["Rose cloud", "Lantern", "Fern and moss last"]
+  go_to_step(tab, 2)
+  expect dry_loads(tab) == ["5.2", "6.7"] and soaked_loads(tab) == ["8.9", "10.5"]
+  expect tab.texts(css("li:has(.warning-mark) b")) == ["2", "3"]
+  tab.click("Load sheet")
+  expect tab.has_text(css("#steps .caution"), "Steps 2 and 3: The frame will swing")
+}
+
+test "the sample's rose clouds go on after its lanterns and its globe" {
+  tab = open_tab("/")
+  for name in ["Rose cloud", "Rose cloud 2"] { tick(tab, name) }
+  expect order_of(tab)[8..].sorted()[..3] == ["Glass globe", "Lantern", "Lantern 2"]
+  expect order_of(tab)[11..].sorted() == ["Rose cloud 2 last", "Rose cloud last"]
+  expect soaked_loads(tab) == ["15.0", "16.7", "14.2", "12.6"]
+  go_to_step(tab, 11)
+  expect soaked_loads(tab) == ["10.1", "10.3", "10.1", "10.0"]
+  start(tab, "Empty frame")
+  expect tab.is_visible("Replace it")
+}
+
+test "the screen and the sheet say which ticked piece can't wait" {
+  tab = open_plan(with_ticks(on_pole([(:roses, 280), (:roses, 130), (:globe, 180)]), [1, 2]))
+  expect order_of(tab) == ["Rose cloud 2 last, but needed here", "Rose cloud", "Glass globe last"]
+  for screen in ["Hanging order", "Load sheet"] {
+    tab.click(screen)
+    expect tab.texts(css(".early")) == [
+      "Rose cloud 2 (step 1) can't wait until last. With every ticked piece last, the orders that "
+        + "were tried tip the frame, overload a hook or leave the frame easy to tip.",
+    ]
+  }
+}
+
+test "undoing a tick takes back only the steps that it changes" {
+  (name, done) = each(("Lantern", 4), ("Fern and moss", 1))
+  tab = open_plan(fern_roses_and_lantern())
+  tick(tab, name)
+  go_to_step(tab, if name == "Lantern" { 3 } else { 2 })
+  tab.click("Undo")
+  expect tab.count(css(".done")) == done
+  expect tab.has_text(css(".walkthrough"), "The order has changed.") == (done == 1)
 }

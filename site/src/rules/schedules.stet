@@ -7,13 +7,19 @@ import ./hook { cable_name, hook_name }
 import ./piece { Foam, Piece }
 import ./reading { HookLoad, Reading, Strain }
 import ./rig { Cable, Drop, Rig }
+import ./ticks { tag_at }
 import ./units { Units, tenths_text }
 import ./verdict { in_words }
 import ./warning { Trouble, Warning }
 
 // The first two columns are words, and the rest are figures. `marks` has the row and the column of
-// each cell that gets a warning sign.
-pub data Schedule { headings: List<Text>, rows: List<List<Text>>, marks: List<(Int, Int)> = [] }
+// each cell that gets a warning sign, and `tags` has the words that follow a cell's own.
+pub data Schedule {
+  headings: List<Text>,
+  rows: List<List<Text>>,
+  marks: List<(Int, Int)> = [],
+  tags: Map<(Int, Int), Text> = Map(),
+}
 
 pub fn hook_schedule(rig: Rig, pieces: [Piece], units: Units) -> Schedule {
   (dry, soaked) = (Reading(rig, pieces, :dry, units), Reading(rig, pieces, :soaked, units))
@@ -155,11 +161,17 @@ pub fn step_schedule(
     words + List.filled_by(hook_count, hook => "{dry.figure(hook)} / {soaked.figure(hook)}")
   })
 
+  var tags = Map<(Int, Int), Text>()
+  for index in 0..order.size {
+    if tag_at(order, index) is some(tag) { tags[(index + 1, 1)] = tag }
+  }
+
   headings: List<Text> = ["Step", "Piece"]
   Schedule {
     headings: headings + List.filled_by(hook_count, hook_name),
     rows,
     marks: warned_steps(warnings).map(step => (step, 0)),
+    tags,
   }
 }
 

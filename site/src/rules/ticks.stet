@@ -3,6 +3,7 @@ import ./order { holds }
 import ./piece { Piece }
 import ./rig { Rig }
 import ./steadiness { is_steady }
+import ./verdict { in_words }
 
 // No ticked piece comes before one that isn't.
 pub spec fn keeps_ticked_last(steps: [Piece]) -> Bool {
@@ -40,4 +41,33 @@ fn latest_place(rig: Rig, steps: [Piece], from: Size, needs_steady: Bool) -> Int
   }
 
   latest
+}
+
+// Whether the piece at this place in an order is ticked, and yet comes before one that isn't.
+fn is_early(steps: [Piece], index: Size) -> Bool {
+  steps[index].goes_last and steps[index + 1..].any(it => not it.goes_last)
+}
+
+// What's said beside a piece's name in an order. A bare "last" on one that's needed early would
+// invite the crew to skip it.
+pub fn tag_at(steps: [Piece], index: Size) -> Text? {
+  require index < steps.size
+  claim (result is none) == not steps[index].goes_last
+
+  if not steps[index].goes_last { return none }
+  if is_early(steps, index) { "last, but needed here" } else { "last" }
+}
+
+// Names the ticked pieces that the order doesn't keep for last.
+pub fn early_notice(steps: [Piece]) -> Text? {
+  claim (result is none) == keeps_ticked_last(steps)
+
+  var names = List<Text>()
+  for index, piece in steps {
+    if is_early(steps, index) { names.push("{piece.name} (step {index + 1})") }
+  }
+
+  if names.is_empty() { return none }
+  "{in_words(names)} can't wait until last. With every ticked piece last, the orders that were "
+    + "tried tip the frame, overload a hook or leave the frame easy to tip."
 }

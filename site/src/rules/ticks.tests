@@ -88,6 +88,12 @@ test "a ticked piece goes on early if only that keeps the order steady" {
   expect places(plan) == [1, 0]
 }
 
+// Once both rose clouds are on, uneven watering can tip the pole, with the globe or without it.
+test "a ticked piece isn't left to be tied onto a frame that's no longer steady" {
+  plan = with_ticks(on_pole([(:roses, 330), (:roses, 130), (:globe, 180)]), [2])
+  expect places(plan) == [1, 2, 0]
+}
+
 test "a ticked piece waits if no order is steady anyway" {
   plan = on_pole([(:lantern, 330), (:lantern, 30)])
   expect places(with_ticks(plan, [0])) == [1, 0] and places(with_ticks(plan, [1])) == [0, 1]

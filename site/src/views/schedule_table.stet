@@ -2,6 +2,7 @@ import fields
 import extra/data_table { Query }
 import ../rules/schedules { Schedule }
 import ./caution_list { Mark }
+import ./tick_notes { Tag }
 
 data Line { number: Int }
 pub Line is fields.Fields
@@ -23,6 +24,7 @@ pub view ScheduleTable(label: Str, schedule: Schedule) {
       column = schedule.headings.find(heading) else return
       if schedule.marks.has((line.number, column)) { <Mark/> }
       {row[column]}
+      if schedule.tags.get((line.number, column)) is some(tag) { <Tag words={tag}/> }
     }
   </data_table.Table>
 }

@@ -16,6 +16,7 @@ import ../state/studio
 import ./banner { Banner }
 import ./caution_list { CautionList, Mark, StepLegend }
 import ./schedule_table { ScheduleTable }
+import ./tick_notes { EarlyNotice }
 
 pub view Sheet() {
   live proposal = propose(studio.plan.rig, studio.plan.pieces)
@@ -157,6 +158,7 @@ view Order(proposal: Proposal, warnings: [List<Warning>]) {
     match proposal {
       :order(pieces) => {
         <p>"Each hook's load after each step, dry / soaked."<StepLegend warnings={warnings}/></p>
+        <EarlyNotice steps={pieces}/>
         <ScheduleTable
           label="Steps"
           schedule={step_schedule(studio.plan.rig, pieces, studio.units, warnings: warnings)}

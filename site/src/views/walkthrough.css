@@ -14,6 +14,8 @@ p { margin: 0 }
 ol { --thumbnail: 2.1rem; margin: 0; padding: 0; list-style: none }
 li { margin: 0 }
 li span { flex: 1; overflow: hidden; text-align: start; text-overflow: ellipsis; white-space: nowrap }
+.named { display: flex; flex: 1; flex-wrap: wrap; align-items: center; column-gap: 0.35rem; min-width: 0 }
+.named span { flex: 0 1 auto }
 
 li button {
   display: flex;

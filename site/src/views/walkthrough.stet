@@ -8,6 +8,7 @@ import ../rules/cautions { step_warnings }
 import ../rules/order { Obstacle, propose }
 import ../rules/piece { Piece }
 import ../rules/plan { Plan }
+import ../rules/ticks { tag_at }
 import ../rules/verdict { Verdict }
 import ../rules/warning { Warning }
 import ../state/studio
@@ -15,6 +16,7 @@ import ./banner { Banner }
 import ./caution_list { CautionList, Mark, StepLegend }
 import ./gauges { Gauges }
 import ./switches { FoamSwitch }
+import ./tick_notes { EarlyNotice, Tag }
 
 pub view Walkthrough(on.leave) {
   live proposal = propose(studio.plan.rig, studio.plan.pieces)
@@ -46,8 +48,10 @@ view Steps(pieces: [Piece]) {
   var is_playing = false
 
   // A new limit or an Undo can change the order while it's open. The steps that are done then end
-  // at the first piece that hasn't been tied on.
-  live step = pieces.find_where(it => not @tied.has(it)) else pieces.size
+  // at the first piece that hasn't been tied on. One that has is still there, ticked or not.
+  live step = pieces.find_where(it => {
+    not @tied.has(it) and not @tied.has(Piece { ..it, goes_last: not it.goes_last })
+  }) else pieces.size
   live so_far = Plan { ..studio.plan, pieces: pieces[..@step] }
   live warnings = step_warnings(studio.plan.rig, pieces)
 
@@ -115,6 +119,7 @@ view StepList(pieces: [Piece], warnings: [List<Warning>], step: Int, on.choose: 
     "After each step, every hook is within its limit, with the foam all dry or all soaked."
     <StepLegend warnings={warnings}/>
   </p>
+  <EarlyNotice steps={pieces}/>
   <ol>
     for number in 0..=pieces.size {
       <li>
@@ -124,7 +129,11 @@ view StepList(pieces: [Piece], warnings: [List<Warning>], step: Int, on.choose: 
           if number == 0 {
             <span>"The bare frame"</span>
           } else {
-            <span>{pieces[number - 1].name}</span><Thumbnail kind={pieces[number - 1].kind}/>
+            <div class="named">
+              <span>{pieces[number - 1].name}</span>
+              if tag_at(pieces, number - 1) is some(tag) { <Tag words={tag}/> }
+            </div>
+            <Thumbnail kind={pieces[number - 1].kind}/>
           }
         </button>
       </li>
