@@ -1,5 +1,5 @@
 // The checkbox "Goes on last", and what the page shows of it.
-import test_tabs { BrowserTab, css, open_tab }
+import test_tabs { BrowserTab, css, open_tab, role }
 import ./app
 import ./helpers { dry_loads, enter, open_plan, rows_of, soaked_loads, start }
 import ./rules/examples { fern_roses_and_lantern, on_pole, with_hooks, with_ticks }
@@ -170,4 +170,68 @@ test "undoing a tick takes back only the steps that it changes" {
   tab.click("Undo")
   expect tab.count(css(".done")) == done
   expect tab.has_text(css(".walkthrough"), "The order has changed.") == (done == 1)
+}
+
+test "a ticked piece has a badge on the plan, which a screen reader hears of from its handle" {
+  tab = open_plan(fern_roses_and_lantern())
+  expect tab.count(css(".last-badge")) == 0
+  tick(tab, "Rose cloud")
+  id = tab.attribute("Rose cloud on the frame", "aria-describedby") else panic("it's described")
+  expect tab.attribute(css("#board #{id}"), "aria-label") == "Rose cloud goes on last"
+  expect tab.attribute("Lantern on the frame", "aria-describedby") is none
+  expect tab.texts(css(".last-badge")) == ["last"]
+
+  (badge, piece) =
+    (tab.bounding_box(css(".last-badge")), tab.bounding_box("Rose cloud on the frame"))
+  expect piece.x < badge.x and badge.x + badge.width < piece.x + piece.width
+  expect piece.y < badge.y and badge.y + badge.height < piece.y + piece.height
+}
+
+fn open_file(tab: BrowserTab, body: [u8]) {
+  tab.add_file("plan.json", "application/json", body)
+  tab.type(css("input[type=file]"), "plan.json")
+}
+
+fn expect_two_mosses(tab: BrowserTab) {
+  for name in ["Moss", "Moss 2"] {
+    expect is_ticked(tab, name) and tab.is_visible(role(:img, "{name} goes on last"))
+  }
+
+  expect not is_ticked(tab, "Fern and moss") and tab.count(css(".last-badge")) == 2
+  steps = order_of(tab)
+  expect steps[..3] == ["Fern and moss", "Rose cloud", "Lantern"]
+  expect steps[3..].sorted() == ["Moss 2 last", "Moss last"]
+}
+
+test "a duplicate is ticked and a new piece isn't, also after a reload, and Save and Open" {
+  tab = open_plan(with_ticks(fern_roses_and_lantern(), [0]))
+  tab.focus("Fern and moss on the frame")
+  enter(tab, "Name", "Moss")
+  tab.click("Duplicate")
+  expect order_of(tab)[2..].sorted() == ["Moss 2 last", "Moss last"]
+  tab.click("Add Fern and moss")
+  expect_two_mosses(tab)
+  tab.reload()
+  expect_two_mosses(tab)
+  tab.click("Save")
+  start(tab, "Empty frame")
+  open_file(tab, tab.downloads()[0].body)
+  expect_two_mosses(tab)
+}
+
+// The page saved this before pieces could be ticked.
+const old_file = `{"title":"Head table branch","notes":"","rig":{"shape":{"pole":3600},`
+  + `"frame_grams":4000,"cables":[{"at":{"x":-1200,"y":0},"limit":22000},`
+  + `{"at":{"x":1200,"y":0},"limit":22000}],"drop":2000},"pieces":[`
+  + `{"kind":"eucalyptus","name":"Eucalyptus","at":{"x":-600,"y":0},"dry":2000,"soaked":2500},`
+  + `{"kind":"fern","name":"Fern and moss","at":{"x":600,"y":0},"dry":1000,"soaked":3000},`
+  + `{"kind":"roses","name":"Rose cloud","at":{"x":-1700,"y":0},"dry":3000,"soaked":9000},`
+  + `{"kind":"roses","name":"Rose cloud 2","at":{"x":1700,"y":0},"dry":3000,"soaked":9000},`
+  + `{"kind":"lantern","name":"Lantern","at":{"x":0,"y":0},"dry":2500,"soaked":2500}]}`
+
+test "an old file opens with nothing ticked, in the order that it had" {
+  tab = open_tab("/")
+  open_file(tab, old_file.bytes)
+  expect tab.count(css(".last-badge")) == 0
+  expect order_of(tab) == ["Eucalyptus", "Fern and moss", "Rose cloud", "Rose cloud 2", "Lantern"]
 }

@@ -1,4 +1,5 @@
 // The drawing of the plan, with a handle over each thing that can be moved.
+import ../pictures/badges { Badges, badge_id }
 import ../pictures/camera { drawing_height, drawing_width }
 import ../pictures/drawing { Drawing }
 import ../pictures/shifts { Shifts }
@@ -42,6 +43,7 @@ view Dressed() {
           units={studio.units}
         />
       }
+      <Badges pieces={@plan.pieces} camera={hand.board_camera}/>
     </Drawing>
   </g>
   <rect
@@ -94,6 +96,7 @@ view Handles(plan: Plan) {
         name="{piece.name} on the frame"
         at={piece.at.place()}
         radius={radius}
+        described_by={if piece.goes_last { badge_id(index) } else { none }}
       />
     }
   }
@@ -141,7 +144,7 @@ view HookHandle(rig: Rig, hooks: [Hook], cable: Size) {
   />
 }
 
-view Handle(part: Part, name: Str, at: Place, radius: F64, is_aside: Bool = false) {
+view Handle(part: Part, name: Str, at: Place, radius: F64, is_aside: Bool = false, described_by: HtmlName? = none) {
   fn nudge(event: KeyEvent) {
     (right, down) = direction_of(event.key) else return
     event.prevent_default()
@@ -173,6 +176,7 @@ view Handle(part: Part, name: Str, at: Place, radius: F64, is_aside: Bool = fals
       tabindex="0"
       role="button"
       aria-label={name}
+      aria-describedby={described_by}
       aria-pressed={hand.preview.selected == part}
       on.pointerdown={hand.press(:existing(part), event)}
       on.focus={studio.select(part)}

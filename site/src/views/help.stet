@@ -11,7 +11,7 @@ pub view Help() {
         "Attach the cables, and enter the drop and each hook's limit. Select a cable to drag its hook to where it really is, or onto another to share that one."
       </li>
       <li>
-        "Drag on flowers, greenery and lanterns, and enter what each weighs dry and soaked. The arrow keys move them too, and Enter goes to their weights."
+        "Drag on flowers, greenery and lanterns, and enter what each weighs dry and soaked. The arrow keys move them too, and Enter goes to their weights. Tick “Goes on last” for those that wilt."
       </li>
       <li>"Go through the hanging order, and print the load sheet."</li>
     </ol>
