@@ -97,6 +97,7 @@ dialog h2 { margin-bottom: 0.7rem; font-size: 1.4rem }
 
 .inspector header { display: flex; flex-wrap: wrap; align-items: center; gap: 0.3rem; min-height: 2rem }
 .inspector h2 { flex: 1 1 5rem; overflow: hidden; text-overflow: ellipsis; white-space: nowrap }
+.inspector h2.whole { flex-basis: auto; white-space: normal }
 .inspector p { max-width: none; margin: 0; color: var(--muted-foreground); font-size: 0.78rem; line-height: 1.3 }
 .inspector footer { display: flex; flex-wrap: wrap; align-items: center; gap: 0.3rem 0.5rem }
 .inspector .fields { display: flex; flex-wrap: wrap; align-items: end; gap: 0.4rem 0.5rem }

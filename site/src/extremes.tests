@@ -2,10 +2,12 @@
 import test_tabs { BrowserTab, css, open_blank_tab, open_tab, wait }
 import ./app
 import ./helpers { open_plan, rows_of, soaked_loads }
+import ./rules/examples { hoop_on_one_hook }
 import ./rules/geometry { Place, Point }
 import ./rules/order { propose }
 import ./rules/piece { Kind, Piece }
 import ./rules/plan { Plan }
+import ./rules/plan_file
 import ./rules/samples { Sample }
 import ./rules/schedules { cable_schedule, force_schedule, hook_schedule, step_schedule }
 
@@ -104,6 +106,20 @@ test "every screen fits a phone" {
   tab = open_on_phone()
   for screen in ["Hanging order", "Load sheet", "Design"] {
     tab.tap(screen)
+    expect not tab.overflows_horizontally(css("html"))
+  }
+}
+
+// The buttons beside it are larger on a touch screen, so they wrap at other widths there.
+test "on a phone, a cable's heading shows its hook" {
+  set_time_limit(120s)
+  tab = if each(false, true) { open_on_phone() } else { open_tab("/") }
+  tab.store(:local, "plan", plan_file.write(hoop_on_one_hook(100)))
+  tab.focus("Cable A2")
+  for width in [390, 430, 360] {
+    tab.resize(width, 800)
+    expect tab.texts(css(".inspector h2")) == ["Cable A2 to hook A"]
+    expect not tab.overflows_horizontally(css(".inspector h2"))
     expect not tab.overflows_horizontally(css("html"))
   }
 }

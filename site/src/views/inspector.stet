@@ -141,7 +141,7 @@ view CableFields(index: Size, rig: Rig) {
   is_shared = hooks[hook].cables.size > 1
 
   <header>
-    <h2>
+    <h2 class="whole">
       "Cable " if is_shared { "{cable_name(index, hooks)} " } "to hook {hook_name(hook)}"
     </h2>
     <button class="ghost small" on.click={studio.change(it => it.space_cables())}>
