@@ -93,6 +93,29 @@ test "the most slanted plan gets the rules' own figures, and they fit the width 
   }
 }
 
+test "the largest plan has its ticked pieces last, and still fits the width of A4" {
+  set_time_limit(120s)
+  var plan = largest_plan()
+  plan.rig.drop = 100
+  plan.rename(0, "W".repeat(40))
+  for index in 0..60 by 2 { plan.pieces[index].goes_last = true }
+  for edit cable in plan.rig.cables {
+    cable.hook = Place { x: cable.at.x * 5, y: cable.at.y * 6 }
+    cable.limit = 5_000_000
+  }
+
+  tab = open_plan(plan)
+  expect tab.count(css(".last-badge")) == 30
+  tab.click("lb")
+  tab.click("Load sheet")
+  expect rows_of(tab, "steps").map(it => it[1].ends_with(" last"))
+    == List.filled_by(61, step => step > 30)
+  tab.resize(700, 1000)
+  tab.set_printing(true)
+  table = tab.bounding_box(css("#steps table"))
+  expect table.x + table.width <= 700.0 and not tab.overflows_horizontally(css("html"))
+}
+
 fn open_on_phone() -> BrowserTab {
   tab = open_blank_tab()
   tab.add_touch_screen()
@@ -122,6 +145,19 @@ test "on a phone, a cable's heading shows its hook" {
     expect not tab.overflows_horizontally(css(".inspector h2"))
     expect not tab.overflows_horizontally(css("html"))
   }
+}
+
+test "on a phone, a tap ticks a piece, and a long name doesn't push out its tag" {
+  set_time_limit(120s)
+  tab = open_on_phone()
+  tab.tap("Hydrangea on the frame")
+  tab.type("Name", "W".repeat(40))
+  tab.tap("Goes on last")
+  expect tab.count(css(".last-badge")) == 1 and not tab.overflows_horizontally(css("html"))
+  tab.tap("Hanging order")
+  expect tab.texts(css(".tools li .named")).last() == "{"W".repeat(40)} last"
+  tag = tab.bounding_box(css(".last-tag"))
+  expect tag.x + tag.width <= 390.0 and not tab.overflows_horizontally(css("html"))
 }
 
 test "a tap selects without moving, and a touch that's canceled changes nothing" {
