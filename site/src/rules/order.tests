@@ -213,6 +213,27 @@ test "200 large plans that have an order all get one" {
   expect misses == 0
 }
 
+test "100 large plans that were built around an order with some pieces last all keep their ticks" {
+  set_time_limit(120s)
+  var rng = random.new(4), plans = 0, misses = 0
+  while plans < 100 {
+    var plan = tight_plan(edit rng, 2 + rng.below(11), 11 + rng.below(50), 300)
+    middle = plan.rig.load(plan.pieces, :soaked).balance_point()
+    plan.pieces[plan.pieces.size / 4..].sort_by(it => -it.at.distance_to(middle))
+    if not (is_steady_partway(plan.rig, plan.pieces) and make_room_for_order(edit plan)) {
+      continue
+    }
+
+    first_ticked = 1 + rng.below(plan.pieces.size - 1)
+    for edit piece in plan.pieces[first_ticked..] { piece.goes_last = true }
+    rng.shuffle(edit plan.pieces)
+    plans += 1
+    if proposed(plan)[..first_ticked].any(it => it.goes_last) { misses += 1 }
+  }
+
+  expect misses == 0
+}
+
 // Returns false if the frame would tip while its pieces are tied on as they're listed.
 fn make_room_for_order(edit plan: Plan) -> Bool {
   for done in 0..plan.pieces.size {
