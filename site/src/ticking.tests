@@ -156,8 +156,8 @@ test "the screen and the sheet say which ticked piece can't wait" {
   for screen in ["Hanging order", "Load sheet"] {
     tab.click(screen)
     expect tab.texts(css(".early")) == [
-      "Rose cloud 2 (step 1) can't wait until last. With every ticked piece last, the orders that "
-        + "were tried tip the frame, overload a hook or leave the frame easy to tip.",
+      "Rose cloud 2 (step 1) can't wait until last. Each order that was tried with all the “last” "
+        + "pieces at the end overloads a hook, tips the frame or leaves it easy to tip.",
     ]
   }
 }

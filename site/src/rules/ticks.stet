@@ -68,6 +68,6 @@ pub fn early_notice(steps: [Piece]) -> Text? {
   }
 
   if names.is_empty() { return none }
-  "{in_words(names)} can't wait until last. With every ticked piece last, the orders that were "
-    + "tried tip the frame, overload a hook or leave the frame easy to tip."
+  "{in_words(names)} can't wait until last. Each order that was tried with all the “last” pieces "
+    + "at the end overloads a hook, tips the frame or leaves it easy to tip."
 }
