@@ -2,9 +2,12 @@
 import ./piece { Foam, Piece }
 import ./rig { Rig, is_safe, is_safe_throughout, is_within_limits }
 import ./search { Group, has_no_order, has_no_steady_order, has_none }
-import ./steadiness { is_steady_partway }
+import ./steadiness { is_steady, is_steady_between, is_steady_partway }
 import ./ticks { keeps_ticked_last, postponed }
 import ./unhanging
+import ./watering { order_keeps_tipping }
+
+part order_proofs
 
 pub table Obstacle  | explanation: Str {
   finished_frame    | "The finished frame doesn't hang within its limits, so no order could."
@@ -22,7 +25,7 @@ spec fn cannot_keep_ticks(rig: Rig, pieces: [Piece], needs_steady: Bool) -> Bool
     not (is_permutation(steps, pieces)
       and keeps_ticked_last(steps)
       and is_safe_throughout(rig, steps)
-      and (not needs_steady or is_steady_partway(rig, steps)))
+      and (not needs_steady or is_steady_between(rig, steps)))
   }
 }
 
@@ -61,34 +64,79 @@ pub fn propose(rig: Rig, pieces: [Piece]) -> Proposal {
   if not is_mixed { return arrange(rig, Group { loose: pieces }) }
 
   as_ticked = in_two_groups(rig, pieces)
-  if as_ticked is some(steps) and is_steady_partway(rig, steps) { return :order(steps) }
+  if as_ticked is some((steps, true)) { return :order(steps) }
 
   // A tick mustn't cost the plan its order, or its steady one.
   usual = arrange(rig, Group { loose: pieces })
   is_usual_steady = usual is :order(steps) and is_steady_partway(rig, steps)
-  if as_ticked is some(steps) and not is_usual_steady { return :order(steps) }
+  if as_ticked is some((steps, _)) and not is_usual_steady { return :order(steps) }
   :order(steps) = usual else return usual
   :order(with_ticks_late(rig, steps, is_usual_steady))
 }
 
 // The next best thing, when the ticked pieces can't all wait.
 fn with_ticks_late(rig: Rig, steps: [Piece], needs_steady: Bool) -> List<Piece> {
+  claim is_permutation(result, steps) and is_safe_throughout(rig, result)
+  claim if needs_steady { is_steady_partway(rig, result) }
+
   found = postponed(rig, steps, needs_steady)
   check_order(rig, found, steps)
   if needs_steady and not is_steady_partway(rig, found) { panic("waiting made the order unsteady") }
   found
 }
 
-// Puts the ticked pieces after the others. Returns none if it finds no order for one of the groups.
-fn in_two_groups(rig: Rig, pieces: [Piece]) -> List<Piece>? {
-  (early, late) = (pieces.filter(it => not it.goes_last), pieces.filter(it => it.goes_last))
-  :order(before) = arrange(rig, Group { loose: early, after: late }) else return none
-  :order(steps) = arrange(rig, Group { before, loose: late }) else return none
-  steps
+// Puts the ticked pieces after the others, and says whether that order is steady. Returns none if
+// it finds no order for one of the groups.
+fn in_two_groups(rig: Rig, pieces: [Piece]) -> (List<Piece>, Bool)? {
+  claim if result is some((steps, is_so)) { is_so == is_steady_partway(rig, steps) }
+  claim if result is some((steps, _)) {
+    is_permutation(steps, pieces) and is_safe_throughout(rig, steps) and keeps_ticked_last(steps)
+  }
+
+  claim if result is none and pieces.size <= 10 { cannot_keep_ticks(rig, pieces, false) }
+  claim if result is some((_, false)) and pieces.size <= 10 { cannot_keep_ticks(rig, pieces, true) }
+
+  late = pieces.filter(it => it.goes_last)
+  first = Group { loose: pieces.filter(it => not it.goes_last), after: late }
+  proof groups_make_the_whole(pieces)
+  proof first_group_is_needed(rig, pieces, first, false)
+  proof first_group_is_needed(rig, pieces, first, true)
+  :order(before) = arrange(rig, first) else return none
+
+  second = Group { before, loose: late }
+  proof second_group_is_needed(rig, pieces, second, false)
+  proof second_group_is_needed(rig, pieces, second, true)
+  :order(steps) = arrange(rig, second) else return none
+  proof groups_keep_ticks(pieces, second, steps)
+  is_steady_throughout = is_steady_partway(rig, steps)
+  proof if pieces.size <= 10
+      and not is_steady_throughout
+      and not has_none(rig, first, true)
+      and not has_none(rig, second, true) {
+    unsteady_halfway_is_in_every_order(rig, pieces, second.before, steps)
+  }
+
+  (steps, is_steady_throughout)
 }
 
 // Returns the steps from the bare frame to the end of the group.
 fn arrange(rig: Rig, group: Group) -> Proposal {
+  spec pieces = group.before + group.loose
+  claim if result is :order(steps) {
+    is_permutation(steps, pieces)
+      and is_safe_throughout(rig, steps)
+      and identical(steps[..group.before.size], group.before)
+  }
+
+  claim if result is :blocked(obstacle) {
+    (obstacle is :every_order_fails and has_none(rig, group, false))
+      or (obstacle is :search_gave_up and pieces.size > 10)
+  }
+
+  claim if result is :order(steps) and pieces.size <= 10 {
+    is_steady_partway(rig, steps, after: group.before.size) or has_none(rig, group, true)
+  }
+
   first = match search.find_order(rig, group, search.trials_for(rig)) {
     :found(steps) => steps
     :impossible => return :blocked(:every_order_fails)

@@ -4,7 +4,9 @@ import ./load { Load }
 import ./balance { pulls_under }
 import ./piece { Foam, Piece }
 import ./rig { Rig, bears, is_load_of, is_safe, is_safe_throughout }
-import ./steadiness { is_steady, is_steady_partway, is_steady_under, is_steady_with }
+import ./steadiness {
+  is_steady, is_steady_between, is_steady_partway, is_steady_under, is_steady_with,
+}
 import ./watering { order_keeps_tipping }
 
 part search_proofs

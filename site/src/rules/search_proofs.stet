@@ -8,7 +8,7 @@ pub spec fn has_none(rig: Rig, group: Group, needs_steady: Bool) -> Bool {
     not (is_permutation(steps, group.before + group.loose)
       and is_permutation(steps[..group.before.size], group.before)
       and is_safe_throughout(rig, steps)
-      and (not needs_steady or is_steady_partway(rig, steps)))
+      and (not needs_steady or is_steady_between(rig, steps)))
   }
 }
 
@@ -218,7 +218,7 @@ proof fn dead_start_leaves_no_order(rig: Rig, group: Group, needs_steady: Bool, 
     if is_permutation(steps, pieces)
         and is_permutation(steps[..group.before.size], group.before)
         and is_safe_throughout(rig, steps)
-        and (not needs_steady or is_steady_partway(rig, steps)) {
+        and (not needs_steady or is_steady_between(rig, steps)) {
       false
     }
   } by {
@@ -237,7 +237,7 @@ proof fn safe_order_can_be_followed(
 ) {
   require steps.size <= Size.max_items()
   require is_permutation(steps, pieces) and is_safe_throughout(rig, steps)
-  require not needs_steady or is_steady_partway(rig, steps)
+  require not needs_steady or is_steady_between(rig, steps)
   require is_tied.size == pieces.size and 0 <= done <= steps.size
   require is_permutation(tied(pieces, is_tied), steps[..done])
   claim can_finish(rig, pieces, needs_steady, is_tied)

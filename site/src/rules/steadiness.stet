@@ -32,10 +32,17 @@ pub spec fn is_steady_with(rig: Rig, dry: Load, soaked: Load, pieces: [Piece]) -
     and not crosses_a_line(dry, pieces, rig.points())
 }
 
+pub spec fn is_steady_between(rig: Rig, steps: [Piece]) -> Bool {
+  every done in 1..steps.size { is_steady(rig, steps[..done]) }
+}
+
 // Every order has the same bare frame and the same finished one, so those two don't count. Nor do
 // the steps up to `after`.
 pub fn is_steady_partway(rig: Rig, steps: [Piece], after: Size = 0) -> Bool {
   claim result == every done in after + 1..steps.size { is_steady(rig, steps[..done]) }
+  claim result or any done in after + 1..steps.size {
+    is_steady(rig, steps[..done]) returns _ and not is_steady(rig, steps[..done])
+  }
 
   for done in after + 1..steps.size {
     if not is_steady(rig, steps[..done]) { return false }

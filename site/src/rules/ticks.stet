@@ -1,6 +1,6 @@
 // The pieces that are ticked to go on last.
 import ./order { holds }
-import ./piece { Piece }
+import ./piece { Foam, Piece }
 import ./rig { Rig }
 import ./steadiness { is_steady }
 import ./verdict { in_words }
@@ -9,6 +9,26 @@ import ./verdict { in_words }
 pub spec fn keeps_ticked_last(steps: [Piece]) -> Bool {
   every later in 0..steps.size {
     every earlier in 0..later { steps[later].goes_last or not steps[earlier].goes_last }
+  }
+}
+
+// Ticking a piece, or unticking it, changes no hook's load.
+pub proof fn ticking_changes_no_load(
+  rig: Rig,
+  pieces: [Piece],
+  index: Size,
+  ticked: [Piece],
+  foam: Foam,
+) {
+  require index < pieces.size
+  require identical(ticked, pieces.with_item_at(index, Piece {
+    ..pieces[index],
+    goes_last: not pieces[index].goes_last,
+  }))
+
+  claim rig.load(ticked, foam) == rig.load(pieces, foam)
+  claim if rig.loads(pieces, foam) returns before {
+    if rig.loads(ticked, foam) returns after { after == before }
   }
 }
 

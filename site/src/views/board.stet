@@ -144,7 +144,14 @@ view HookHandle(rig: Rig, hooks: [Hook], cable: Size) {
   />
 }
 
-view Handle(part: Part, name: Str, at: Place, radius: F64, is_aside: Bool = false, described_by: HtmlName? = none) {
+view Handle(
+  part: Part,
+  name: Str,
+  at: Place,
+  radius: F64,
+  is_aside: Bool = false,
+  described_by: HtmlName? = none,
+) {
   fn nudge(event: KeyEvent) {
     (right, down) = direction_of(event.key) else return
     event.prevent_default()

@@ -52,6 +52,7 @@ view Steps(pieces: [Piece]) {
   live step = pieces.find_where(it => {
     not @tied.has(it) and not @tied.has(Piece { ..it, goes_last: not it.goes_last })
   }) else pieces.size
+
   live so_far = Plan { ..studio.plan, pieces: pieces[..@step] }
   live warnings = step_warnings(studio.plan.rig, pieces)
 

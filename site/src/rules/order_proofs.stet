@@ -1,0 +1,135 @@
+// Why ordering the two groups apart misses no order that has the ticked pieces last.
+part of order
+
+spec fn unticked(pieces: [Piece]) -> [Piece] { pieces.filter(it => not it.goes_last) }
+
+spec fn ticked(pieces: [Piece]) -> [Piece] { pieces.filter(it => it.goes_last) }
+
+proof fn groups_make_the_whole(pieces: [Piece]) {
+  claim is_permutation(unticked(pieces) + ticked(pieces), pieces)
+
+  if not pieces.is_empty() { groups_make_the_whole(pieces[..pieces.size - 1]) }
+}
+
+proof fn unticked_come_first(steps: [Piece]) {
+  require keeps_ticked_last(steps)
+  claim identical(steps[..unticked(steps).size], unticked(steps))
+
+  if steps.is_empty() { return }
+  last = steps.size - 1
+  if steps[last].goes_last {
+    unticked_come_first(steps[..last])
+  } else {
+    filter_all(steps, it => not it.goes_last)
+  }
+}
+
+// Every order with the ticked pieces last has a step at which just the others are on.
+proof fn passes_halfway(steps: [Piece], pieces: [Piece]) {
+  require is_permutation(steps, pieces) and keeps_ticked_last(steps)
+  claim is_permutation(steps[..unticked(pieces).size], unticked(pieces))
+
+  unticked_come_first(steps)
+  permutation_filter(steps, pieces, it => not it.goes_last)
+}
+
+proof fn first_group_is_needed(rig: Rig, pieces: [Piece], group: Group, needs_steady: Bool) {
+  require group.before.is_empty() and identical(group.loose, unticked(pieces))
+  claim if has_none(rig, group, needs_steady) { cannot_keep_ticks(rig, pieces, needs_steady) }
+
+  if not has_none(rig, group, needs_steady) { return }
+  prove every steps: List<Piece> {
+    if is_permutation(steps, pieces)
+        and keeps_ticked_last(steps)
+        and is_safe_throughout(rig, steps)
+        and (not needs_steady or is_steady_between(rig, steps)) {
+      false
+    }
+  } by {
+    passes_halfway(steps, pieces)
+    spec half = steps[..group.loose.size]
+    prove every done in 0..=half.size { identical(half[..done], steps[..done]) }
+    prove is_safe_throughout(rig, half)
+    prove not needs_steady or is_steady_between(rig, half)
+    prove is_permutation(half, group.before + group.loose)
+    prove is_permutation(half[..group.before.size], group.before)
+  }
+}
+
+proof fn second_group_is_needed(rig: Rig, pieces: [Piece], group: Group, needs_steady: Bool) {
+  require is_permutation(group.before, unticked(pieces)) and identical(group.loose, ticked(pieces))
+  claim is_permutation(group.before + group.loose, pieces)
+  claim if has_none(rig, group, needs_steady) { cannot_keep_ticks(rig, pieces, needs_steady) }
+
+  groups_make_the_whole(pieces)
+  prove every steps: List<Piece> {
+    if is_permutation(steps, pieces) and keeps_ticked_last(steps) {
+      is_permutation(steps, group.before + group.loose)
+        and is_permutation(steps[..group.before.size], group.before)
+    }
+  } by {
+    passes_halfway(steps, pieces)
+  }
+}
+
+proof fn groups_keep_ticks(pieces: [Piece], group: Group, steps: [Piece]) {
+  require is_permutation(group.before, unticked(pieces)) and identical(group.loose, ticked(pieces))
+  require is_permutation(steps, group.before + group.loose)
+  require identical(steps[..group.before.size], group.before)
+  claim keeps_ticked_last(steps)
+
+  spec rest = steps[group.before.size..]
+  prove identical(steps, group.before + rest)
+  prove is_permutation(rest, group.loose)
+  permutation_all(group.before, unticked(pieces), it => not it.goes_last)
+  permutation_all(rest, group.loose, it => it.goes_last)
+  prove every index, piece in steps { piece.goes_last == (index >= group.before.size) }
+}
+
+proof fn order_keeps_steadiness(rig: Rig, first: [Piece], second: [Piece]) {
+  require is_permutation(first, second) and is_steady(rig, first)
+  claim is_steady(rig, second)
+
+  prove rig.load(first, :dry) == rig.load(second, :dry)
+  prove rig.load(first, :soaked) == rig.load(second, :soaked)
+
+  order_keeps_tipping(rig.load(first, :dry), first, second, rig.points())
+}
+
+// If each group's own steps are steady, the one at fault is between the groups. Every order that
+// has the ticked pieces last goes through that.
+proof fn unsteady_halfway_is_in_every_order(
+  rig: Rig,
+  pieces: [Piece],
+  before: [Piece],
+  found: [Piece],
+) {
+  require is_permutation(before, unticked(pieces)) and found.size == pieces.size
+  require identical(found[..before.size], before)
+  require is_steady_partway(rig, before) and is_steady_partway(rig, found, after: before.size)
+  require not is_steady_partway(rig, found)
+  claim cannot_keep_ticks(rig, pieces, true)
+
+  prove every done in 0..=before.size { identical(found[..done], before[..done]) }
+  prove 0 < before.size < found.size
+  prove not is_steady(rig, found[..before.size])
+  prove every steps: List<Piece> {
+    if is_permutation(steps, pieces)
+        and keeps_ticked_last(steps)
+        and is_steady_between(rig, steps) {
+      false
+    }
+  } by {
+    halfway_is_steady(rig, pieces, found[..before.size], steps)
+  }
+}
+
+proof fn halfway_is_steady(rig: Rig, pieces: [Piece], half: [Piece], steps: [Piece]) {
+  require is_permutation(half, unticked(pieces)) and 0 < half.size < pieces.size
+  require is_permutation(steps, pieces) and keeps_ticked_last(steps)
+  require is_steady_between(rig, steps)
+  claim is_steady(rig, half)
+
+  passes_halfway(steps, pieces)
+  order_keeps_steadiness(rig, steps[..half.size], half)
+}
