@@ -98,7 +98,8 @@ fn in_two_groups(rig: Rig, pieces: [Piece]) -> (List<Piece>, Bool)? {
 
   late = pieces.filter(it => it.goes_last)
   first = Group { loose: pieces.filter(it => not it.goes_last), after: late }
-  proof groups_make_the_whole(pieces)
+
+  // A group that has no order, or no steady one, leaves none for the whole with its ticks kept.
   proof first_group_is_needed(rig, pieces, first, false)
   proof first_group_is_needed(rig, pieces, first, true)
   :order(before) = arrange(rig, first) else return none

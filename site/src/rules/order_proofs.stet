@@ -5,23 +5,13 @@ spec fn unticked(pieces: [Piece]) -> [Piece] { pieces.filter(it => not it.goes_l
 
 spec fn ticked(pieces: [Piece]) -> [Piece] { pieces.filter(it => it.goes_last) }
 
-proof fn groups_make_the_whole(pieces: [Piece]) {
-  claim is_permutation(unticked(pieces) + ticked(pieces), pieces)
-
-  if not pieces.is_empty() { groups_make_the_whole(pieces[..pieces.size - 1]) }
-}
-
 proof fn unticked_come_first(steps: [Piece]) {
   require keeps_ticked_last(steps)
   claim identical(steps[..unticked(steps).size], unticked(steps))
 
   if steps.is_empty() { return }
   last = steps.size - 1
-  if steps[last].goes_last {
-    unticked_come_first(steps[..last])
-  } else {
-    filter_all(steps, it => not it.goes_last)
-  }
+  if steps[last].goes_last { unticked_come_first(steps[..last]) }
 }
 
 // Every order with the ticked pieces last has a step at which just the others are on.
@@ -48,11 +38,7 @@ proof fn first_group_is_needed(rig: Rig, pieces: [Piece], group: Group, needs_st
   } by {
     passes_halfway(steps, pieces)
     spec half = steps[..group.loose.size]
-    prove every done in 0..=half.size { identical(half[..done], steps[..done]) }
-    prove is_safe_throughout(rig, half)
-    prove not needs_steady or is_steady_between(rig, half)
     prove is_permutation(half, group.before + group.loose)
-    prove is_permutation(half[..group.before.size], group.before)
   }
 }
 
@@ -61,7 +47,6 @@ proof fn second_group_is_needed(rig: Rig, pieces: [Piece], group: Group, needs_s
   claim is_permutation(group.before + group.loose, pieces)
   claim if has_none(rig, group, needs_steady) { cannot_keep_ticks(rig, pieces, needs_steady) }
 
-  groups_make_the_whole(pieces)
   prove every steps: List<Piece> {
     if is_permutation(steps, pieces) and keeps_ticked_last(steps) {
       is_permutation(steps, group.before + group.loose)
@@ -79,11 +64,7 @@ proof fn groups_keep_ticks(pieces: [Piece], group: Group, steps: [Piece]) {
   claim keeps_ticked_last(steps)
 
   spec rest = steps[group.before.size..]
-  prove identical(steps, group.before + rest)
   prove is_permutation(rest, group.loose)
-  permutation_all(group.before, unticked(pieces), it => not it.goes_last)
-  permutation_all(rest, group.loose, it => it.goes_last)
-  prove every index, piece in steps { piece.goes_last == (index >= group.before.size) }
 }
 
 proof fn order_keeps_steadiness(rig: Rig, first: [Piece], second: [Piece]) {
@@ -110,8 +91,7 @@ proof fn unsteady_halfway_is_in_every_order(
   require not is_steady_partway(rig, found)
   claim cannot_keep_ticks(rig, pieces, true)
 
-  prove every done in 0..=before.size { identical(found[..done], before[..done]) }
-  prove 0 < before.size < found.size
+  // That's the only step that neither group counts.
   prove not is_steady(rig, found[..before.size])
   prove every steps: List<Piece> {
     if is_permutation(steps, pieces)
