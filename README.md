@@ -13,7 +13,7 @@ It's written in Stet, whose pages are experimental, and it has been tried only i
 
 ## Using it
 
-1. **Design.** Choose or draw a frame, attach its cables, put each hook where it is in the room, and enter the venue's limits. Drag on arrangements, greenery and lanterns. Select one to enter its dry and soaked weights, and to see what it adds to each hook. If the frame tips or a hook is overloaded, Rebalance looks for one move that mends it, among the six heaviest pieces. If it finds none and there are more pieces, it says that it tried only those.
+1. **Design.** Choose or draw a frame, attach its cables, put each hook where it is in the room, and enter the venue's limits. Drag on arrangements, greenery and lanterns. Select one to enter its dry and soaked weights, to keep it for last, and to see what it adds to each hook. If the frame tips or a hook is overloaded, Rebalance looks for one move that mends it, among the six heaviest pieces. If it finds none and there are more pieces, it says that it tried only those.
 2. **Hanging order.** Step through a proposed order for tying things on, with the loads and the warnings after each step. If a new limit changes the order, the screen goes back to the last step that's still done, and says so.
 3. **Load sheet.** Print the plan, the loads and the order for the rigger. The browser's own Print gives the sheet too, from any screen.
 
@@ -33,7 +33,7 @@ Putting a hook within 5 cm of another joins it to that one, with the lower of th
 
 Tick "Goes on last" on any number of pieces, and the order puts them after all the others, lanterns too. Within each of the two groups, it's chosen in the usual way. A ticked piece has a badge on the Design screen's plan, and the word "last" in the Hanging order screen's list and the sheet's table of steps. It's off for a new piece, in the samples and in old files, and a duplicate gets its original's setting. Ticking changes nothing about the finished frame.
 
-**Safety comes before a tick.** A ticked piece goes on early if keeping them all for last would tip the frame or overload a hook, or would lose a steady order (see Warnings). The page then starts from the order that it would give with nothing ticked, and moves to the end each ticked piece that can wait. The Hanging order screen and the sheet say which ones couldn't. A tick does come before keeping every cable taut.
+**Safety comes before a tick.** A ticked piece goes on early if keeping them all for last would tip the frame or overload a hook, or would lose a steady order (see Warnings). With more than ten pieces, it also does if the search gives up. The page then starts from the order that it would give with nothing ticked, and moves each ticked piece as late as it can go by itself, so it may not find the fewest that have to go early. The Hanging order screen and the sheet name those pieces, and say "last, but needed here" beside them. A tick does come before keeping every cable taut.
 
 Open question for the owner: should a tick win over a steady order, when keeping it is within the limits? The ticket doesn't say, so the promise of a steady order stands.
 
@@ -104,6 +104,9 @@ These are proved for every plan, whenever the calculation gives an answer. They'
 - **A proposed order has each piece exactly once, and keeps every hook within its limit at every step,** without tipping. That holds from the bare frame on, with the foam all dry and with it all soaked.
 - **If there's such an order of up to ten pieces, one is proposed,** on any number of cables. With more pieces the search can give up, even where there is one, and says so. It never says that there's no order when there is one.
 - **If an order of up to ten pieces is within the limits and steady at every step between the bare frame and the finished one, the proposed order is too.** Measuring the 5 cm is only tested.
+- **With up to ten pieces, the ticked ones go last,** unless no order that has them last is within the limits, or the proposed order is steady and none of those is. The three promises above hold whatever is ticked.
+- **A piece gets words beside its name in an order just when it's ticked, and there's a note just when a ticked piece comes before one that isn't.** What they say, and drawing them, are only tested.
+- **Ticking a piece changes no hook's load on the finished frame.** That it changes neither the verdict nor that frame's warnings is only tested.
 
 **The sheet**
 
@@ -119,23 +122,24 @@ These are proved for every plan, whenever the calculation gives an answer. They'
 Two searches aren't proved to succeed. What they find goes through a proved check on every call, and if they ever failed, that part of the page would stop with an error and show no answer.
 
 - The solver guesses which cables are taut, and each guess is checked in exact arithmetic. That some guess passes, on a frame that doesn't tip, is tested on up to twelve cables. That includes loads right on an edge between them, and a millimeter to either side.
-- An order that the search finds is checked step by step, and so is its steadiness if that was sought. That it passes is tested on up to twelve cables and 60 pieces.
+- An order that the search finds is checked step by step, and so is its steadiness if that was sought. That goes for an order whose ticked pieces were moved later too, and ordering the ticked ones is checked to leave the earlier steps alone. That it passes is tested on up to twelve cables and 60 pieces.
 
 ### Only tested
 
 - **What the warnings say, and what's marked.** The warning that watering can tip the frame is compared with trying every mix of soaked and dry, on up to ten pieces and twelve cables. The hooks and loads that are named, and the marks on the sheet and the screen, are read back.
 - **Which hooks a verdict names, and how far over it says they are.** That's the worse of dry and soaked.
 - **That a plan of more than ten pieces usually gets an order.** If the search gives up, the page tries taking the finished frame apart, and that order may not keep lanterns for last. All of 200 plans that were built around an order get one, and all of 100 that were built around a steady order get a steady one.
+- **The rest about ticks.** With nothing ticked, 200 plans get the order that the page gave them before. Ticking costs no plan of up to 60 pieces its order, or its steady one, and 100 large plans that were built around a steady order with some pieces last all keep their ticks. No piece that goes on early could have been left for last by itself.
 - **Where the bare frame balances.** The proofs take that point as given. The same goes for the conversion of what's typed, and for keeping things on the frame.
 - **Each piece's shift,** and the sheet's lengths, angles, tensions and sideways pulls. Forces are compared with a slow model that adds up tensions.
 - **All that the page draws and prints from those figures.** The sheet's tables of hooks, forces, cables and steps are read back figure by figure, with slack cables and in both units. The browser's own Print is tested from every screen, and test/print.mjs has Chromium print a real PDF. That script also checks that no row is cut by a page break. The width of A4 is tested under print styles, with 12 hooks, 60 pieces and loads of tonnes.
-- **Dragging, the keys, Undo and saving,** asking before New and Open, and the messages about a typed place, joined hooks and Rebalance.
+- **Dragging, the keys, Undo and saving,** the checkbox and its badge, asking before New and Open, and the messages about a typed place, joined hooks and Rebalance.
 
 ## The code
 
 | In site/src | |
 |-|-|
-| rules/ | The calculations and their claims, with no vars or views. Begin with balance.stet, rig.stet and order.stet. hook.stet says which cables share a hook, force.stet adds up their tensions, hinge.stet has the law of the lever, watering.stet, slant.stet and cautions.stet the warnings, and search_proofs.stet why no order is missed |
+| rules/ | The calculations and their claims, with no vars or views. Begin with balance.stet, rig.stet and order.stet. hook.stet says which cables share a hook, force.stet adds up their tensions, hinge.stet has the law of the lever, watering.stet, slant.stet and cautions.stet the warnings, ticks.stet the pieces that go on last, and search_proofs.stet and order_proofs.stet why no order is missed |
 | state/ | The open plan and its history, New, Open and Save, the drag, the frame that's being drawn, what's still being typed, the keys and Print |
 | pictures/ | The flowers, the plan from above and the room |
 | views/ | The three screens and their controls |
