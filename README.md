@@ -76,12 +76,14 @@ It also gives the drop, each hook's place, and each cable's place, length and an
 
 ## The rules, and what's proved
 
-These are proved for every plan, whenever the calculation gives an answer. They're about the estimates above, in whole grams.
+These are proved for every plan, unless a search stops with an error (see "Checked on every call"). They're about the estimates above, in whole grams, for a frame that's held level and doesn't twist. Unless a rule says otherwise, the cables are evenly adjusted, and the foam is all dry or all soaked. So a green verdict or a proposed order can still come with a warning that a hook could be overloaded.
+
+The proofs take some measurements as given, and those are only tested: where the bare frame balances, how far each cable goes sideways, and the 5 cm for joining hooks and for only just balancing. What the page then draws and prints is only tested too.
 
 **The loads**
 
 - **The weights that the cables carry add up to the total,** to the gram, dry and soaked, and so do those that the hooks carry. Each cable's is within a gram of what equal upright springs would pull under a frame at rest.
-- **A hook's load is within a gram of the force that its cables put on it,** when they carry those whole grams. It's never less than the weight that the hook carries. Measuring how far each cable goes sideways is only tested.
+- **A hook's load is within a gram of the force that its cables put on it,** when they carry those whole grams. It's never less than the weight that the hook carries.
 - **With no hook placed, each hook's load is just the weight that its cable carries.**
 - **The hooks' rounded carried weights add up too,** in kilograms and in pounds, and so do their loads if no hook is placed. Each of those figures is within 0.1 of what it stands for, so two equal ones can read 0.1 apart. A load never reads as less than its carried weight.
 - **No cable pushes.** No carried weight or load is negative, even as rounded.
@@ -91,30 +93,31 @@ These are proved for every plan, whenever the calculation gives an answer. They'
 **The hooks**
 
 - **Cables share a hook only if it's placed, and it has the lowest of their limits.** Placing or joining a hook never raises a limit, or moves a cable.
-- **Moving or adding a cable, a piece or a corner, spacing the cables out and changing the frame's shape or size move no placed hook.** The 5 cm for joining, removing things and sending a hook back are only tested.
+- **Moving or adding a cable, a piece or a corner, spacing the cables out and changing the frame's shape or size move no placed hook.** Removing things and sending a hook back are only tested.
 
 **The verdict**
 
 - **It's red just when the frame tips or a hook is over its limit,** dry or soaked.
-- **The green "Every hook is within its limit, dry and soaked" is true.** Every cable is then taut, and under 90% of its limit. Such a frame gets either that or "The frame only just balances". Which of the two, and the wording of the other verdicts, are only tested.
-- **A move by Rebalance leaves every hook within its limit,** dry and soaked, without tipping. It changes one piece's place, and nothing else. That it finds a move, and that the move stays on the frame, are only tested. It doesn't try every move.
+- **The green "Every hook is within its limit, dry and soaked" is true.** Every cable is then taut, and every hook is under 90% of its limit. Such a frame gets either that or "The frame only just balances". Which of the two, and the wording of the other verdicts, are only tested.
+- **A move by Rebalance leaves the finished frame within every hook's limit,** dry and soaked, without tipping. There may still be no order for hanging it. The move changes one piece's place, and nothing else. That it finds a move, and that the move stays on the frame, are only tested. It doesn't try every move.
 
 **The order**
 
-- **A proposed order has each piece exactly once, and keeps every hook within its limit at every step,** without tipping. That holds from the bare frame on, with the foam all dry and with it all soaked.
+- **A proposed order has each piece exactly once, and keeps every hook within its limit at every step,** without tipping. That holds from the bare frame on, with the foam all dry and with it all soaked, whatever is ticked. Each order is checked for this before it's shown.
 - **If there's such an order of up to ten pieces, one is proposed,** on any number of cables. With more pieces the search can give up, even where there is one, and says so. It never says that there's no order when there is one.
-- **If an order of up to ten pieces is within the limits and steady at every step between the bare frame and the finished one, the proposed order is too.** Measuring the 5 cm is only tested.
-- **With up to ten pieces, the ticked ones go last,** unless no order that has them last is within the limits, or the proposed order is steady and none of those is. The three promises above hold whatever is ticked.
-- **A piece gets words beside its name in an order just when it's ticked, and there's a note just when a ticked piece comes before one that isn't.** What they say, and drawing them, are only tested.
+- **With up to ten pieces, the proposed order is steady if any order within the limits is.** That means steady at every step between the bare frame and the finished one.
+- **With up to ten pieces, the ticked ones go last,** unless that can't be done within the limits, or would lose a steady order. When they can't all go last, nothing is proved about which go early. A piece that's marked "last, but needed here" might have been able to wait in another order.
+- **Every ticked piece is labeled in the order, and no other is.** The order has a note just when a ticked piece comes before an unticked one. What the labels and the note say is only tested.
 - **Ticking a piece changes no hook's load on the finished frame.** That it changes neither the verdict nor that frame's warnings is only tested.
 
 **The sheet**
 
 - **At a step with no warning, no cable lengths and no watering can tip the frame, or put a hook a gram over its limit.** The same goes for a finished frame that's within its limits and has no warning. That those warnings are only given when they're called for is only tested.
-- **A step or a finished frame with no warning has no more than a twentieth of its weight left over sideways,** dry or soaked, and the warning of swinging is only given past that. The one about slant is worded just when a cable is past 45°. Their figures, directions and names are only tested.
+- **A step or a finished frame with no warning has no more than a twentieth of its weight left over sideways,** dry or soaked, and the warning of swinging is only given past that. Its figure and direction are only tested.
+- **The check for slant finds fault just when a cable is more than 45° from upright.** That the warning is then listed, and names the right cables, is only tested.
 - **No cable lengths and no watering could give a hook a gram more than its "If uneven" load.** The sheet then rounds that load to 0.1. That a hook could really take that much, where it has one cable and the water is all between the cables, is only tested.
 - **"If uneven" is never above the tension that the whole soaked weight would give the hook's most slanted cable,** before it's rounded.
-- **The words for beside the verdict are left out just when there are no warnings,** about a step or the finished frame. Drawing them is only tested.
+- **There's a notice beside the verdict just when a step or the finished frame has a warning.** Having no order doesn't count as a warning, so such a plan can be green with no notice.
 - **Adding, moving, removing or renaming a piece leaves no two with one name,** and nor does reading a file. That the page changes names in no other way is only tested, after every event of every page test.
 
 ### Checked on every call
@@ -129,8 +132,8 @@ Two searches aren't proved to succeed. What they find goes through a proved chec
 - **What the warnings say, and what's marked.** The warning that watering can tip the frame is compared with trying every mix of soaked and dry, on up to ten pieces and twelve cables. The hooks and loads that are named, and the marks on the sheet and the screen, are read back.
 - **Which hooks a verdict names, and how far over it says they are.** That's the worse of dry and soaked.
 - **That a plan of more than ten pieces usually gets an order.** If the search gives up, the page tries taking the finished frame apart, and that order may not keep lanterns for last. All of 200 plans that were built around an order get one, and all of 100 that were built around a steady order get a steady one.
-- **The rest about ticks.** With nothing ticked, 200 plans get the order that the page gave them before. Ticking costs no plan of up to 60 pieces its order, or its steady one, and 100 large plans that were built around a steady order with some pieces last all keep their ticks. No piece that goes on early could have been left for last by itself.
-- **Where the bare frame balances.** The proofs take that point as given. The same goes for the conversion of what's typed, and for keeping things on the frame.
+- **The rest about ticks.** With nothing ticked, 200 plans get the order that the page gave them before. Ticking costs no plan of up to 60 pieces its order, or its steady one, and 100 large plans that were built around a steady order with some pieces last all keep their ticks. No piece that goes on early could be moved to the end without changing the order of the others.
+- **Converting what's typed, and keeping things on the frame.**
 - **Each piece's shift,** and the sheet's lengths, angles, tensions and sideways pulls. Forces are compared with a slow model that adds up tensions.
 - **All that the page draws and prints from those figures.** The sheet's tables of hooks, forces, cables and steps are read back figure by figure, with slack cables and in both units. The browser's own Print is tested from every screen, and test/print.mjs has Chromium print a real PDF. That script also checks that no row is cut by a page break. The width of A4 is tested under print styles, with 12 hooks, 60 pieces and loads of tonnes.
 - **Dragging, the keys, Undo and saving,** the checkbox and its badge, asking before New and Open, and the messages about a typed place, joined hooks and Rebalance.
