@@ -47,7 +47,7 @@ Four more bugs were found, and none is in the loads or the proposed order. The c
 
 ### What was tried
 
-- 652 random plans on hoops, grids and drawn frames, some of which cross themselves. They were from 10 cm to 20 m across, with pieces from a gram to tonnes, in both units, and many had cables nearly in a line, bunched or at one spot. None stopped with an error. The weights added up, and none of the 256 orders had a step that read over a limit. These were checks of the sheet's own figures, and not against a separate model. The slowest sheet took 1.6 s, and the slowest Rebalance 0.3 s.
+- 652 random plans on hoops, grids and drawn frames, some of which cross themselves. They were from 10 cm to 20 m across, with pieces from a gram to tonnes, in both units, and many had cables nearly in a line, bunched or at one spot. None stopped with an error. The weights added up, and none of the 256 orders had a step that read over a limit by more than rounding. These were checks of the sheet's own figures, and not against a separate model. The slowest sheet took 1.6 s, and the slowest Rebalance 0.3 s.
 - 1,050 random clicks, drags, entries and keys, some in the middle of a drag. After each 70, undoing and redoing them all gave the same plan, and a reload gave the same sheet.
 - Real PDFs, looked at as pages: the first sample in dark mode, and the first four pages for 12 cables and 60 pieces.
 - Changing a limit partway through the hanging order, drawing a frame, the keys after Duplicate and Delete, and the depth of Undo.
@@ -87,4 +87,4 @@ README.md names the first three as gaps or choices.
 2. **The order can swing the frame when another wouldn't.** On that same hook, put ferns at 150 and 210 and a rose cloud at 180. Step 1 is a fern, with the warning to tie the frame back. Rose cloud first has no warning at any step, as ticking both ferns shows.
 3. **"Save it and go on" replaces the plan even if the download fails.** With a title of 80 Chinese characters, the most that the field takes, Chromium on Linux wrote no file, and the plan was replaced. With 79 it wrote one. A canceled download would do the same, and only Undo has the plan then.
 4. **A piece that's under something can't be selected by a finger.** On a phone, put a lantern on the pole at 60, at the foot of a cable. Taps select only the cable, so the lantern can't be weighed, ticked or removed until that's moved. A fern under a rose cloud is out of reach too. On a pole, every piece after the ninth that's added by a click lands right on the middle one.
-5. **Trying Pole flattens the layout for good.** In the first sample, click Pole and then Grid. All 13 pieces are now in one line, and a grid that was resized is back at 300 by 200. The message speaks only of the cables and the weight. Undo mends it.
+5. **Trying Pole flattens the layout, and going back to Grid leaves it flat.** In the first sample, click Pole and then Grid. All 13 pieces are now in one line, and a grid that was resized is back at 300 by 200. The message speaks only of the cables and the weight. Undo mends it.
