@@ -104,6 +104,37 @@ test "a piece isn't marked as tied on just because the order has changed" {
   expect not tab.has_text(css(".walkthrough"), "The order has changed.")
 }
 
+const notice = "The order has changed. Check the steps so far against what's on the frame."
+
+fn open_branch_at_step_3() -> BrowserTab {
+  tab = open_plan(Sample.branch.plan())
+  tab.click("Hanging order")
+  for _ in 0..3 { tab.click("Next") }
+  tab
+}
+
+// The step that's showing, and the notice if there is one.
+fn showing(tab: BrowserTab) -> List<Text> { tab.texts(css(".instruction h2, .changed")) }
+
+test "a click on Next that enters a limit stops at the last step that's still done" {
+  tab = open_branch_at_step_3()
+  tab.type("Limit of hook A", "15")
+  tab.click("Next")
+  expect showing(tab) == ["2. Tie on Fern and moss", notice]
+  wait(5s)
+  expect showing(tab) == ["2. Tie on Fern and moss", notice]
+  tab.click("Next")
+  expect showing(tab) == ["3. Tie on Rose cloud 2"]
+}
+
+test "a click on Next goes on as usual if the limit that it enters takes back no step" {
+  tab = open_branch_at_step_3()
+  tab.type("Limit of hook A", "25")
+  tab.click("Next")
+  expect showing(tab) == ["4. Tie on Rose cloud 2"] and tab.value("Limit of hook A") == "25"
+  expect tab.is_focused("Next")
+}
+
 fn names_done(tab: BrowserTab) -> List<Text> {
   tab.texts(css(".tools li span"))[..tab.count(css(".done"))].list()
 }
