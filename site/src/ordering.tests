@@ -1,4 +1,4 @@
-import test_tabs { BrowserTab, css, open_tab, wait }
+import test_tabs { BrowserTab, css, open_blank_tab, open_tab, wait }
 import ./app
 import ./helpers { dry_loads, enter, open_plan, soaked_loads, start }
 import ./rules/examples { on_pole }
@@ -133,6 +133,75 @@ test "a click on Next goes on as usual if the limit that it enters takes back no
   tab.click("Next")
   expect showing(tab) == ["4. Tie on Rose cloud 2"] and tab.value("Limit of hook A") == "25"
   expect tab.is_focused("Next")
+}
+
+// The width of a window, and whether it's worked by a finger.
+const devices: List<(Int, Bool)> = [
+  (1440, false), (1440, true), (820, false), (820, true), (390, false), (390, true),
+]
+
+fn listed_step(step: Int) -> Text { css(".tools li:nth-child({step + 1}) button") }
+
+fn click_or_tap(tab: BrowserTab, target: Str, is_finger: Bool) {
+  if is_finger { tab.tap(target) } else { tab.click(target) }
+}
+
+// At step 3, A takes 15.5 kg. So a limit of 15 takes that step back, 16 only turns the verdict
+// amber, which can move the buttons, and 25 changes nothing.
+test "a press that enters a limit stops if that takes a step back, and otherwise works as usual" {
+  set_time_limit(240s)
+  (width, is_finger) = devices[each(0..6)]
+  tab = open_blank_tab()
+  if is_finger { tab.add_touch_screen() }
+  tab.resize(width, 800)
+  tab.visit("/")
+  tab.click("Hanging order")
+
+  // Each control, and the step that it has led to after a second, from step 3 and from step 2.
+  for (control, from_3, from_2) in [
+    ("Next", 4, 3),
+    ("Back", 2, 1),
+    ("Play", 4, 3),
+    (listed_step(4)[..], 4, 4),
+  ] {
+    for limit in ["15", "16", "25"] {
+      tab.store(:local, "plan", plan_file.write(Sample.branch.plan()))
+      tab.click(listed_step(3))
+      tab.type("Limit of hook A", limit)
+      click_or_tap(tab, control, is_finger)
+      if limit == "15" {
+        wait(2s)
+        expect (control, showing(tab)) == (control, ["2. Tie on Fern and moss", notice])
+        box = tab.bounding_box(css(".changed"))
+        expect box.y > -1.0 and box.y + box.height < 801.0
+        click_or_tap(tab, control, is_finger)
+      }
+
+      if control == "Play" { wait(1s) }
+      step = tab.count(css(".done")) - 1
+      expect (control, limit, step) == (control, limit, if limit == "15" { from_2 } else { from_3 })
+      expect tab.count(css(".changed")) == 0 and tab.value("Limit of hook A") == limit
+    }
+  }
+}
+
+test "Play stops at a step that's taken back, however the limit is entered" {
+  tab = open_branch_at_step_3()
+  tab.click("Play")
+  tab.type("Limit of hook A", "15")
+  way = each("enter", "tab", "Pause", "Dry")
+  if way is "enter" | "tab" { tab.press(way) } else { tab.click(way) }
+  wait(5s)
+  expect showing(tab) == ["2. Tie on Fern and moss", notice] and tab.is_visible("Play")
+}
+
+test "a click on Pause that enters a harmless limit pauses" {
+  tab = open_branch_at_step_3()
+  tab.click("Play")
+  tab.type("Limit of hook A", "25")
+  tab.click("Pause")
+  wait(5s)
+  expect showing(tab) == ["3. Tie on Rose cloud"]
 }
 
 fn names_done(tab: BrowserTab) -> List<Text> {
