@@ -14,7 +14,7 @@ It's written in Stet, whose pages are experimental, and it has been tried only i
 ## Using it
 
 1. **Design.** Choose or draw a frame, attach its cables, put each hook where it is in the room, and enter the venue's limits. Drag on arrangements, greenery and lanterns. Select one to enter its dry and soaked weights, to keep it for last, and to see what it adds to each hook. If the frame tips or a hook is overloaded, Rebalance looks for one move that mends it, among the six heaviest pieces. If it finds none and there are more pieces, it says that it tried only those.
-2. **Hanging order.** Step through a proposed order for tying things on, with the loads and the warnings after each step. If a new limit changes the order, the screen goes back to the last step that's still done, and says so.
+2. **Hanging order.** Step through a proposed order for tying things on, with the loads and the warnings after each step. If a new limit changes the order, the screen goes back to the last step that's still done, and says so. Play stops there. So does a click on Next, Back, Play or a step that was what entered the limit, and it takes another to move on.
 3. **Load sheet.** Print the plan, the loads and the order for the rigger. The browser's own Print gives the sheet too, from any screen.
 
 The plan is kept in the browser, and Save and Open move it as a file. A browser that crashes can lose the last minute's changes. New and Open ask first if the plan has changes that aren't in a file, even after a reload: save it and go on, replace it, or cancel, as Escape does. They don't ask about an untouched sample, or a plan that's just as it was when it was last saved or opened. The page counts a plan as saved once it hands the file to the browser, and can't tell if that download is canceled. A file that isn't a plan is refused before any asking. Undo brings back the earlier plan, until the page is reloaded.

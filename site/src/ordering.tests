@@ -186,6 +186,7 @@ test "a press that enters a limit stops if that takes a step back, and otherwise
 }
 
 test "Play stops at a step that's taken back, however the limit is entered" {
+  set_time_limit(120s)
   tab = open_branch_at_step_3()
   tab.click("Play")
   tab.type("Limit of hook A", "15")

@@ -12,6 +12,7 @@ import ../rules/ticks { tag_at }
 import ../rules/verdict { Verdict }
 import ../rules/warning { Warning }
 import ../state/studio
+import ../state/typing
 import ./banner { Banner }
 import ./caution_list { CautionList, Mark, StepLegend }
 import ./gauges { Gauges }
@@ -53,15 +54,29 @@ view Steps(pieces: [Piece]) {
     not @tied.has(it) and not @tied.has(Piece { ..it, goes_last: not it.goes_last })
   }) else pieces.size
 
+  live has_lost_steps = @step < @tied.size
   live so_far = Plan { ..studio.plan, pieces: pieces[..@step] }
   live warnings = step_warnings(studio.plan.rig, pieces)
 
   fn go_to(wanted: Int) { (@tied, @is_playing) = (pieces[..wanted], false) }
 
+  fn play_or_pause() {
+    if not @is_playing {
+      @tied = if @step == pieces.size { [] } else { pieces[..@step] }
+    }
+
+    @is_playing = not @is_playing
+  }
+
+  task stop_at_lost_steps {
+    run while @has_lost_steps
+
+    @is_playing = false
+  }
+
   task play {
     run while @is_playing
 
-    if @step == pieces.size { @tied = [] }
     while @step < pieces.size {
       await sleep(900ms)
       @tied = pieces[..min(@step + 1, pieces.size)]
@@ -78,29 +93,39 @@ view Steps(pieces: [Piece]) {
       <div class="warnings" aria-live="polite">
         <CautionList cautions={@warnings[@step].map(it => it.sentence(studio.units))}/>
       </div>
-      if @step < @tied.size {
-        <p class="changed" role="alert">
+      if @has_lost_steps {
+        <p id="changed" class="changed" role="alert">
           "The order has changed. Check the steps so far against what's on the frame."
         </p>
       }
       <div class="toolbar">
         <FoamSwitch/>
         <div class="row">
-          <button
+          <StepButton
+            id="play"
             class="ghost"
+            step={@step}
             disabled={pieces.is_empty()}
-            on.click={@is_playing = not @is_playing}
+            on.press={play_or_pause()}
           >
             if @is_playing {
               <Icon name={icons.pause}/>"Pause"
             } else {
               <Icon name={icons.play}/>"Play"
             }
-          </button>
-          <button disabled={@step == 0} on.click={go_to(@step - 1)}>"Back"</button>
-          <button class="primary" disabled={@step == pieces.size} on.click={go_to(@step + 1)}>
+          </StepButton>
+          <StepButton id="back" step={@step} disabled={@step == 0} on.press={go_to(@step - 1)}>
+            "Back"
+          </StepButton>
+          <StepButton
+            id="next"
+            class="primary"
+            step={@step}
+            disabled={@step == pieces.size}
+            on.press={go_to(@step + 1)}
+          >
             "Next"
-          </button>
+          </StepButton>
         </div>
       </div>
     </section>
@@ -114,6 +139,34 @@ view Steps(pieces: [Piece]) {
   </div>
 }
 
+// A button that moves on from `step`, unless its click enters a limit that takes that step back.
+view StepButton(id: HtmlName, step: Int, on.press, children: view(), ...button) {
+  var enters_limit = false
+  var step_before = 0
+
+  // The limit is entered as the button comes up. Any sooner, it could move that from under the
+  // pointer.
+  fn hold(event: PointerEvent) {
+    @enters_limit = typing.is_under_way()
+    if @enters_limit { event.prevent_default() }
+  }
+
+  fn release() {
+    @step_before = step
+    if @enters_limit { Window.focus(id) }
+  }
+
+  // A click that's made by a key has no count, and enters nothing.
+  fn press(click: PointerEvent) {
+    is_taken_back = click.click_count > 0 and step < @step_before
+    if is_taken_back { Window.scroll_into_view("changed") } else { on.press() }
+  }
+
+  <button id={id} on.mousedown={hold(event)} on.mouseup={release()} on.click={press(event)} ...>
+    children()
+  </button>
+}
+
 view StepList(pieces: [Piece], warnings: [List<Warning>], step: Int, on.choose: Int) {
   <h2>"Proposed order"</h2>
   <p class="muted">
@@ -124,7 +177,13 @@ view StepList(pieces: [Piece], warnings: [List<Warning>], step: Int, on.choose: 
   <ol>
     for number in 0..=pieces.size {
       <li>
-        <button class="plain" aria-pressed={number == step} on.click={on.choose(number)}>
+        <StepButton
+          id="step-{number}"
+          class="plain"
+          step={step}
+          aria-pressed={number == step}
+          on.press={on.choose(number)}
+        >
           <b class.done={number <= step}>{number}</b>
           if not warnings[number].is_empty() { <Mark/> }
           if number == 0 {
@@ -136,7 +195,7 @@ view StepList(pieces: [Piece], warnings: [List<Warning>], step: Int, on.choose: 
             </div>
             <Thumbnail kind={pieces[number - 1].kind}/>
           }
-        </button>
+        </StepButton>
       </li>
     }
   </ol>
