@@ -27,6 +27,22 @@ test "the browser's Print counts a limit that's still being typed" {
   tab.click(each("Design", "Hanging order"))
   tab.type("Limit of hook B", "15")
   expect print_hook_b(tab) == "B Over limit 300 0 15 8.6 16.7 30.9"
+  expect tab.is_visible("Hook B is over its limit once the foam is soaked") and refusals(tab) == []
+}
+
+fn refusals(tab: BrowserTab) -> List<Text> { tab.texts(css(".sheet .banner .refusal")) }
+
+const limit_refused = "The entry for hook B's limit wasn't taken, and 20 kg was used instead."
+
+test "the sheet says beside its verdict that the browser's Print turned down a limit" {
+  tab = open_tab("/")
+  tab.type("Limit of hook B", each("15 kg", "0"))
+  expect print_hook_b(tab) == "B Within limit 300 0 20 8.6 16.7 30.9"
+  expect refusals(tab) == [limit_refused]
+  tab.set_printing(false)
+  expect refusals(tab) == [limit_refused]
+  for screen in ["Design", "Load sheet"] { tab.click(screen) }
+  expect refusals(tab) == []
 }
 
 test "the browser's Print leaves out a piece that hasn't been dropped" {
