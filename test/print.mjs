@@ -97,6 +97,17 @@ try {
   sessionId = (await call("Target.attachToTarget", { targetId, flatten: true })).sessionId
   await call("Emulation.setFocusEmulationEnabled", { enabled: true })
 
+  // Only the headings can be read from the paper, so this keeps the verdict as it goes to be printed.
+  const keepVerdict = `printedVerdict = document.querySelector(".banner").innerText`
+  for (const text of ["15 kg", "0"]) {
+    await click("[aria-label='Limit of hook B']")
+    await evaluate(`addEventListener("beforeprint", () => ${keepVerdict}, { once: true })`)
+    await call("Input.insertText", { text })
+    await expectSheet("Dance floor cloud")
+    assert.match(await evaluate("printedVerdict"), /hook B's limit wasn't taken, and 20 kg was used/)
+    await click("[role=tab]")
+  }
+
   await click("[aria-label='Limit of hook B']")
   await call("Input.insertText", { text: "15" })
   await expectSheet("Dance floor cloud")

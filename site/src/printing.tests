@@ -50,6 +50,7 @@ type Subject = frame | piece | cable | hook | corner | steps
 fn show_fields(tab: BrowserTab, subject: Subject) {
   tab.store(:local, "plan", none)
   tab.click(if subject is :steps { "Hanging order" } else { "Design" })
+  tab.press("escape")
   match subject {
     :piece => tab.focus("Rose cloud on the frame")
     :cable | :hook => tab.focus("Cable C")
@@ -142,7 +143,7 @@ test "a corner that would flatten the frame is reported" {
   tab = open_tab("/")
   show_fields(tab, :corner)
   tab.press("delete")
-  tab.focus("Move corner 3")
+  tab.click("Move corner 3")
   tab.type("From top", "0")
   expect printed_refusals(tab)
     == ["The entry for corner 3's distance from the top wasn't taken, and 200 cm was used instead."]

@@ -53,7 +53,7 @@ task show_sheet_for_printing {
     await Window.wait_for(["beforeprint"])
     close_help()
     files.cancel()
-    typing.finish()
+    typing.finish_for_printing()
     await next_draw()
     screens.show(:sheet)
   }

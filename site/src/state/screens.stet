@@ -1,6 +1,7 @@
 import ./hand
 import ./sketch
 import ./studio
+import ./typing
 
 pub table Screen | label: Str {
   design         | "Design"
@@ -12,6 +13,7 @@ pub var current = Screen.design
 
 pub fn show(screen: Screen) {
   let_go()
+  if screen is not :sheet { typing.leave_sheet() }
   @current = screen
 }
 

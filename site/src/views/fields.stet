@@ -1,12 +1,26 @@
 // Fields for weights and lengths, in the florist's units. An entry that's turned down goes back to
 // what it was, and a toast says why.
+import page
 import widgets/toasts
+import ../rules/field { Field }
 import ../rules/geometry { reach }
 import ../rules/piece { Grams, max_grams }
 import ../rules/rig { max_drop, min_drop }
 import ../state/studio
+import ../state/typing
 
-pub view WeightField(label: Str, grams: Int, on.enter: Grams, hides_label: Bool = false) {
+pub fn refuse(field: Field, reason: Str) {
+  toasts.show(reason, kind: :warning)
+  typing.turn_down(field)
+}
+
+pub view WeightField(
+  field: Field,
+  label: Str,
+  grams: Int,
+  on.enter: Grams,
+  hides_label: Bool = false,
+) {
   fn enter(amount: F64) {
     units = studio.units
     if amount >= 0.01 and units.to_grams(amount) is some(typed) and Grams.of(typed) is some(valid) {
@@ -14,10 +28,11 @@ pub view WeightField(label: Str, grams: Int, on.enter: Grams, hides_label: Bool 
     }
 
     most = units.from_grams(max_grams).floor()
-    toasts.show("{label} has to be from 0.01 to {most} {units.weight}.", kind: :warning)
+    refuse(field, "{label} has to be from 0.01 to {most} {units.weight}.")
   }
 
   <AmountField
+    field={field}
     label={label}
     hides_label={hides_label}
     unit={studio.units.weight}
@@ -27,6 +42,7 @@ pub view WeightField(label: Str, grams: Int, on.enter: Grams, hides_label: Bool 
 }
 
 view AmountField(
+  field: Field,
   label: Str,
   unit: Str,
   amount: F64,
@@ -34,7 +50,16 @@ view AmountField(
   hides_label: Bool = false,
   is_signed: Bool = false,
 ) {
-  <label>
+  // Text that isn't a number never reaches the input's own handler. Stet marks it as invalid, and
+  // drops it when the field is left.
+  var is_unreadable = false
+
+  fn leave() {
+    if @is_unreadable { typing.turn_down(field) }
+    @is_unreadable = false
+  }
+
+  <label on.change={@is_unreadable = page.exists("input:invalid")}>
     <span class.sr-only={hides_label}>{label}</span>
     <span class="input">
       // A phone's keypad for decimals may have no minus.
@@ -44,26 +69,25 @@ view AmountField(
         aria-label={label}
         value={amount}
         on.change={on.enter(value)}
+        on.blur={leave()}
       />
       <span class="muted">{unit}</span>
     </span>
   </label>
 }
 
-pub view LengthField(label: Str, millimeters: Int, on.enter: Int) {
+pub view LengthField(field: Field, label: Str, millimeters: Int, on.enter: Int) {
   fn enter(amount: F64) {
     units = studio.units
     if units.to_millimeters(amount) is some(typed) and 0 <= typed <= 2 * reach {
       return on.enter(typed)
     }
 
-    toasts.show(
-      "{label} can't be negative, or over {units.length_text(2 * reach)}.",
-      kind: :warning,
-    )
+    refuse(field, "{label} can't be negative, or over {units.length_text(2 * reach)}.")
   }
 
   <AmountField
+    field={field}
     label={label}
     unit={studio.units.length}
     amount={studio.units.from_millimeters(millimeters)}
@@ -72,7 +96,14 @@ pub view LengthField(label: Str, millimeters: Int, on.enter: Int) {
 }
 
 // A length from `least` to `most`.
-pub view RangeField(label: Str, millimeters: Int, least: Int, most: Int, on.enter: Int) {
+pub view RangeField(
+  field: Field,
+  label: Str,
+  millimeters: Int,
+  least: Int,
+  most: Int,
+  on.enter: Int,
+) {
   fn enter(amount: F64) {
     units = studio.units
     if units.to_millimeters(amount) is some(typed) {
@@ -82,10 +113,11 @@ pub view RangeField(label: Str, millimeters: Int, least: Int, most: Int, on.ente
     }
 
     range = "from {units.from_millimeters(least)} to {units.length_text(most)}"
-    toasts.show("{label} has to be {range}.", kind: :warning)
+    refuse(field, "{label} has to be {range}.")
   }
 
   <AmountField
+    field={field}
     label={label}
     is_signed={least < 0}
     unit={studio.units.length}
@@ -96,6 +128,7 @@ pub view RangeField(label: Str, millimeters: Int, least: Int, most: Int, on.ente
 
 pub view DropField() {
   <RangeField
+    field={:drop}
     label="Drop"
     millimeters={studio.plan.rig.drop}
     least={min_drop}

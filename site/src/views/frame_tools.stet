@@ -1,11 +1,11 @@
 // Choosing a frame's shape, size and weight.
 import icons { Icon }
-import widgets/toasts
+import ../rules/field { Field }
 import ../rules/frame { Shape, min_span }
 import ../rules/rig { Rig }
 import ../state/sketch
 import ../state/studio
-import ./fields { DropField, LengthField, WeightField }
+import ./fields { DropField, LengthField, WeightField, refuse }
 
 pub view ShapeButtons() {
   <div class="shapes">
@@ -23,10 +23,10 @@ pub view ShapeButtons() {
 }
 
 pub view FrameFields(rig: Rig) {
-  fn resize(width: Int, depth: Int) {
+  fn resize(field: Field, width: Int, depth: Int) {
     shape = rig.shape.resized(width, depth, stays_in_place: rig.has_placed_hook()) else {
       least = studio.units.length_text(min_span)
-      return toasts.show("A frame has to be at least {least} across.", kind: :warning)
+      return refuse(field, "A frame has to be at least {least} across.")
     }
 
     studio.change(it => it.stretch_onto(shape))
@@ -43,11 +43,22 @@ pub view FrameFields(rig: Rig) {
     }
   </header>
   <div class="fields">
-    <LengthField label="Width" millimeters={bounds.width} on.enter={resize(value, bounds.depth)}/>
+    <LengthField
+      field={:width}
+      label="Width"
+      millimeters={bounds.width}
+      on.enter={resize(:width, value, bounds.depth)}
+    />
     if rig.shape is not :pole(_) {
-      <LengthField label="Depth" millimeters={bounds.depth} on.enter={resize(bounds.width, value)}/>
+      <LengthField
+        field={:depth}
+        label="Depth"
+        millimeters={bounds.depth}
+        on.enter={resize(:depth, bounds.width, value)}
+      />
     }
     <WeightField
+      field={:frame_weight}
       label="Frame weight"
       grams={rig.frame_grams}
       on.enter={studio.change(it => it.rig.frame_grams = value)}

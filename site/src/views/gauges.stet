@@ -29,6 +29,7 @@ pub view Gauges(plan: Plan) {
             <Bar foam={:soaked} reading={@soaked} hook={index} limit={hook.limit}/>
           </div>
           <WeightField
+            field={:limit(hook.cables[0])}
             label="Limit of hook {hook_name(index)}"
             hides_label
             grams={hook.limit}

@@ -3,6 +3,7 @@ import icons { Icon }
 import unicode
 import widgets/toasts
 import ../pictures/flowers { Thumbnail }
+import ../rules/field { Field }
 import ../rules/geometry { Place, Point, hook_reach }
 import ../rules/hook { cable_name, hook_name, hook_of }
 import ../rules/piece { Grams, Piece }
@@ -12,7 +13,8 @@ import ../rules/units { Units }
 import ../state/hand
 import ../state/sketch
 import ../state/studio
-import ./fields { DropField, LengthField, RangeField, WeightField }
+import ../state/typing
+import ./fields { DropField, LengthField, RangeField, WeightField, refuse }
 import ./frame_tools { FrameFields }
 import ./sketch_pad { SketchButtons }
 
@@ -50,7 +52,7 @@ pub view Inspector() {
 view PieceFields(index: Size, piece: Piece) {
   fn rename(typed: Str) {
     wanted = unicode.trim(typed)
-    if wanted.is_empty() { return }
+    if wanted.is_empty() { return typing.turn_down(:name(index)) }
     studio.change(it => it.rename(index, wanted))
     given = studio.plan.pieces[index].name
     if given != wanted {
@@ -74,7 +76,7 @@ view PieceFields(index: Size, piece: Piece) {
   fn weigh_soaked(typed: Grams) {
     soaked = as_meant(typed, piece.dry)
     if soaked < piece.dry {
-      return toasts.show("A piece can't weigh less soaked than dry.", kind: :warning)
+      return refuse(:soaked_weight(index), "A piece can't weigh less soaked than dry.")
     }
 
     studio.change(it => it.pieces[index] = Piece { ..piece, soaked })
@@ -92,8 +94,18 @@ view PieceFields(index: Size, piece: Piece) {
     <label class="name">
       "Name" <input maxlength="40" value={piece.name} on.change={rename(value)}/>
     </label>
-    <WeightField label="Dry weight" grams={piece.dry} on.enter={weigh_dry(value)}/>
-    <WeightField label="Soaked weight" grams={piece.soaked} on.enter={weigh_soaked(value)}/>
+    <WeightField
+      field={:dry_weight(index)}
+      label="Dry weight"
+      grams={piece.dry}
+      on.enter={weigh_dry(value)}
+    />
+    <WeightField
+      field={:soaked_weight(index)}
+      label="Soaked weight"
+      grams={piece.soaked}
+      on.enter={weigh_soaked(value)}
+    />
     <label class="tick">
       <input
         type="checkbox"
@@ -168,6 +180,7 @@ view CableFields(index: Size, rig: Rig) {
 
 view LimitField(cable: Size, limit: Grams) {
   <WeightField
+    field={:limit(cable)}
     label="Hook's limit"
     grams={limit}
     on.enter={studio.change(it => it.set_limit(cable, value))}
@@ -210,11 +223,13 @@ view HookFields(cable: Size, rig: Rig) {
   </header>
   <div class="fields">
     <HookDistance
+      field={:from_left(:hook(cable))}
       label="From left"
       millimeters={hook.at.x - bounds.left}
       on.enter={put(bounds.left + value, hook.at.y)}
     />
     <HookDistance
+      field={:from_top(:hook(cable))}
       label="From top"
       millimeters={hook.at.y - bounds.top}
       on.enter={put(hook.at.x, bounds.top + value)}
@@ -227,8 +242,9 @@ view HookFields(cable: Size, rig: Rig) {
   </p>
 }
 
-view HookDistance(label: Str, millimeters: Int, on.enter: Int) {
+view HookDistance(field: Field, label: Str, millimeters: Int, on.enter: Int) {
   <RangeField
+    field={field}
     label={label}
     millimeters={millimeters}
     least={-hook_reach}
@@ -260,22 +276,35 @@ view PlaceFields(part: Part, at: Point) {
   bounds = hand.preview.plan.rig.shape.bounds()
   (x, y) = (at.x - bounds.left, at.y - bounds.top)
 
-  <LengthField label="From left" millimeters={x} on.enter={move_to(part, value, y)}/>
+  <LengthField
+    field={:from_left(part)}
+    label="From left"
+    millimeters={x}
+    on.enter={move_to(:from_left(part), part, value, y)}
+  />
   if bounds.depth > 0 {
-    <LengthField label="From top" millimeters={y} on.enter={move_to(part, x, value)}/>
+    <LengthField
+      field={:from_top(part)}
+      label="From top"
+      millimeters={y}
+      on.enter={move_to(:from_top(part), part, x, value)}
+    />
   }
 }
 
-fn move_to(part: Part, left: Int, top: Int) {
+fn move_to(field: Field, part: Part, left: Int, top: Int) {
   (units, bounds) = (studio.units, studio.plan.rig.shape.bounds())
   studio.put(:existing(part), Place.near(F64(bounds.left + left), F64(bounds.top + top)))
 
-  // A corner takes the frame with it, so it's never off the frame.
-  if part is :corner(_) { return }
-
   // An edge's own place is rounded in its field, and typing that figure isn't a mistake.
   at = studio.plan.position(part) else return
-  given = place_text(units, at.x - bounds.left, at.y - bounds.top)
+  (x, y) = (at.x - bounds.left, at.y - bounds.top)
+  (typed, used) = if field is :from_left(_) { (left, x) } else { (top, y) }
+  if units.length_text(used) != units.length_text(typed) { typing.turn_down(field) }
+
+  // A corner takes the frame with it, so it's never off the frame.
+  if part is :corner(_) { return }
+  given = place_text(units, x, y)
   if given != place_text(units, left, top) {
     toasts.show("That place is off the frame. The nearest on it was used: {given}.", kind: :warning)
   }

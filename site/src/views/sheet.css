@@ -13,7 +13,8 @@ p, li { max-width: none; margin: 0; font-size: inherit }
 ul { margin-bottom: 0 }
 .kicker { color: var(--blush); font-weight: 700 }
 .notes { margin-top: 0.5rem; color: var(--foreground); white-space: pre-line }
-.notice { display: flex; flex: 0 1 17rem; align-items: center; gap: 0.3rem; padding: 0.35rem 0.5rem; border: 2px solid; border-radius: var(--radius); background: white; color: var(--near); font-weight: 700; line-height: 1.25 }
+.notice, .refusal { display: flex; flex: 0 1 17rem; align-items: center; gap: 0.3rem; padding: 0.35rem 0.5rem; border: 2px solid; border-radius: var(--radius); background: white; color: var(--near); font-weight: 700; line-height: 1.25 }
+.refusal { flex-basis: 100%; scroll-margin-top: 16rem; color: var(--over); overflow-wrap: anywhere }
 .sheet :global(.banner) { flex-wrap: wrap }
 .sheet :global(.banner [role=status]) { flex-basis: 12rem }
 .no-order { color: var(--over); font-weight: 700 }

@@ -13,6 +13,7 @@ import ../rules/schedules {
 import ../rules/verdict { Verdict }
 import ../rules/warning { Warning }
 import ../state/studio
+import ../state/typing
 import ./banner { Banner }
 import ./caution_list { CautionList, Mark, StepLegend }
 import ./schedule_table { ScheduleTable }
@@ -33,6 +34,12 @@ pub view Sheet() {
       <Banner verdict={Verdict(@plan.rig, @plan.pieces, studio.units)}>
         if warning_notice(@cautions, @warnings) is some(notice) {
           <p class="notice"><Mark/>{notice}</p>
+        }
+        if typing.refusal is some(refusal) {
+          // On a narrow screen, the field may have been far down the page.
+          <p id="refusal" class="refusal" on.mount={Window.scroll_into_view("refusal")}>
+            <Mark/>{refusal}
+          </p>
         }
       </Banner>
       <NumberedPlan plan={@plan}/>
