@@ -1,5 +1,7 @@
 import test_tabs { BrowserTab, css, open_tab, role }
 import ./app
+import ./rules/plan { Plan }
+import ./rules/plan_file
 import ./rules/samples { Sample }
 
 with test_tabs
@@ -15,6 +17,42 @@ test "keys duplicate, remove and bring back the selected piece" {
   expect tab.texts(css(total)) == ["58.5 kg"]
   tab.press("ctrl+z")
   expect tab.texts(css(total)) == ["64.5 kg"]
+}
+
+fn plan_in(tab: BrowserTab) -> Plan {
+  text = tab.stored(:local, "plan") else return Sample.cloud.plan()
+  plan_file.parse(text) else panic("the page wrote it")
+}
+
+fn place_of(tab: BrowserTab, handle: Str) -> (Text, Text) {
+  tab.focus(handle)
+  (tab.value("From left"), tab.value("From top"))
+}
+
+test "the arrow keys and Enter go to the copy that d has selected" {
+  tab = open_tab("/")
+  tab.click("Rose cloud on the frame")
+  tab.press("d")
+  expect tab.value("From left") == "30"
+  for _ in 0..4 { tab.press("right") }
+  tab.press("enter")
+  expect tab.is_focused("Name") and tab.value("Name") == "Rose cloud 3"
+  expect place_of(tab, "Rose cloud 3 on the frame") == ("50", "175")
+  expect place_of(tab, "Rose cloud on the frame") == ("125", "85")
+}
+
+test "after Delete, the arrow keys move no other piece or cable" {
+  tab = open_tab("/")
+  tab.click("Rose cloud on the frame")
+  for key in ["delete", "right"] { tab.press(key) }
+  expect place_of(tab, "Rose cloud 2 on the frame") == ("225", "65")
+  tab.click("Undo")
+  expect plan_in(tab) == Sample.cloud.plan() and tab.is_disabled("Undo")
+
+  tab.click("Cable A")
+  for key in ["delete", "left"] { tab.press(key) }
+  expect ["A", "B", "C"].map(it => place_of(tab, "Cable {it}"))
+    == [("300", "0"), ("300", "200"), ("0", "200")]
 }
 
 test "Backspace removes nothing from a field, or from another screen" {
