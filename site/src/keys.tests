@@ -1,6 +1,8 @@
 import test_tabs { BrowserTab, css, open_tab, role }
 import ./app
-import ./rules/plan { Plan }
+import ./helpers { carry }
+import ./rules/geometry { Place }
+import ./rules/plan { Part, Plan }
 import ./rules/plan_file
 import ./rules/samples { Sample }
 
@@ -53,6 +55,105 @@ test "after Delete, the arrow keys move no other piece or cable" {
   for key in ["delete", "left"] { tab.press(key) }
   expect ["A", "B", "C"].map(it => place_of(tab, "Cable {it}"))
     == [("300", "0"), ("300", "200"), ("0", "200")]
+}
+
+// What's drawn with a solid ring, and the heading of its fields. No hook is shared here.
+fn shown_as_selected(tab: BrowserTab) -> (Part, Text)? {
+  ring = css(".handle[aria-pressed=true]")
+  if tab.count(ring) == 0 { return none }
+  label = tab.name_of(ring)
+  if label.strip_suffix(" on the frame") is some(name) {
+    return (:piece(try plan_in(tab).pieces.find_where(it => it.name == name)), name)
+  }
+
+  last = label[label.size - 1]
+  if label.starts_with("Move corner") { return (:corner(last - '1'), "Corner {Char(last)}") }
+  if label.starts_with("Hook") { return (:hook(last - 'A'), label) }
+  (:cable(last - 'A'), "Cable to hook {Char(last)}")
+}
+
+// The things that can change the selection, or the focus, or one without the other.
+type Move = Int where 0 <= it < 15
+
+fn make(tab: BrowserTab, move: Move) {
+  match move {
+    0 => tab.press("d")
+    1 => tab.press("delete")
+    2 => tab.press("escape")
+    3 => tab.press("ctrl+z")
+    4 => for key in ["delete", "ctrl+z", "ctrl+y"] { tab.press(key) }
+    5 => for key in ["d", "?", "escape"] { tab.press(key) }
+    6 => tab.press("tab")
+    7 => tab.press("shift+tab")
+    8 => if tab.is_visible("Duplicate") { tab.click("Duplicate") }
+    9 => if tab.is_visible("Remove") { tab.click("Remove") }
+    10 => tab.click("Add Lantern")
+    11 => tab.click("Dry")
+    12 => {
+      carry(tab, "Add Glass globe", -100.0, 70.0)
+      tab.pointer_up()
+    }
+    13 => {
+      // A finger selects what it drags, and leaves the focus alone.
+      tab.finger_down(css("#board"), 465.0, 336.0)
+      for x in [440.0, 420.0] { tab.finger_move(css("#board"), x, 380.0) }
+      tab.finger_up()
+    }
+    else => tab.store(:local, "plan", plan_file.write(Sample.chandelier.plan()))
+  }
+}
+
+test "whatever has happened, the arrow keys and Enter act on just what's shown as selected" {
+  set_time_limit(240s)
+  handle = each("Rose cloud on the frame", "Cable B", "Hook B", "Move corner 3")
+  tab = open_tab("/")
+  for move in 0..15 {
+    tab.store(:local, "plan", none)
+    tab.reload()
+    if handle == "Hook B" { tab.click("Cable B") }
+    if handle == "Move corner 3" { tab.click("Edit corners") }
+    tab.click(handle)
+    tab.press("down")
+    make(tab, move)
+
+    var expected = plan_in(tab)
+    shown = shown_as_selected(tab)
+    if shown is some((part, _)) and expected.position(part) is some(at) {
+      _ = expected.put_in_room(:existing(part), Place { x: at.x - 50, y: at.y })
+    }
+
+    tab.press("left")
+    expect (move, plan_in(tab)) == (move, expected) and shown_as_selected(tab) == shown
+
+    // On a button, Enter is that button's own.
+    if tab.count(css("button:focus, .midpoint:focus")) > 0 { continue }
+    tab.press("enter")
+    expect (move, tab.texts(css(".inspector h2"))) == (move, [shown?.1 else "The frame"])
+    expect tab.count(css(".inspector input:focus")) == if shown is none { 0 } else { 1 }
+  }
+}
+
+test "the arrow keys are left to a field, the room's slider and the tabs" {
+  tab = open_tab("/")
+  tab.click("Rose cloud on the frame")
+  for target in ["Soaked weight", "Limit of hook A", "Turn", role(:tab, "Design")] {
+    tab.press_in(target, "right")
+  }
+
+  expect tab.is_disabled("Undo")
+}
+
+test "after Delete, Tab still reaches and selects everything on the plan" {
+  tab = open_tab("/")
+  tab.click("Rose cloud on the frame")
+  tab.press("delete")
+  var reached = Set<Part>()
+  for _ in 0..12 + 2 * 4 {
+    tab.press("tab")
+    if shown_as_selected(tab) is some((part, _)) { reached.add(part) }
+  }
+
+  expect reached.size == 12 + 2 * 4
 }
 
 test "Backspace removes nothing from a field, or from another screen" {
