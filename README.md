@@ -19,7 +19,7 @@ It's written in Stet, whose pages are experimental, and it has been tried only i
 
 The plan is kept in the browser, and Save and Open move it as a file. A browser that crashes can lose the last minute's changes. New and Open ask first if the plan has changes that aren't in a file, even after a reload: save it and go on, replace it, or cancel, as Escape does. They don't ask about an untouched sample, or a plan that's just as it was when it was last saved or opened. The page counts a plan as saved once it hands the file to the browser, and can't tell if that download is canceled. A file that isn't a plan is refused before any asking. Undo brings back the earlier plan, until the page is reloaded.
 
-A piece's or a cable's typed place that's off the frame goes to the nearest place on it, and a message gives both of the new measurements. One that's negative, or over 20 m, is turned down. Weights are in kilograms or pounds, and `?` lists the keys. Enter on a piece, a cable, a hook or a corner goes to its fields. What's still being typed is entered when the page is printed, reloaded or closed. If printing turns it down, or has to use the nearest place on the frame, a line beside the sheet's verdict names the field and the figure that was used. That line stays until the sheet is left or the plan changes. A plan can have up to 12 cables and 60 pieces, on a frame of up to 20 m. The weights and limits that it starts with are guesses, so enter your own. A piece whose name is taken gets a number after it, whether it's new, renamed or read from a file. Capitals and extra spaces don't make a name different.
+A piece's or a cable's typed place that's off the frame goes to the nearest place on it, and a message gives both of the new measurements. One that's negative, or over 20 m, is turned down. Weights are in kilograms or pounds, and `?` lists the keys. The arrow keys move the piece, cable, hook or corner that's selected, and Enter goes to its fields. With nothing selected, they do nothing. What's still being typed is entered when the page is printed, reloaded or closed. If printing turns it down, or has to use the nearest place on the frame, a line beside the sheet's verdict names the field and the figure that was used. That line stays until the sheet is left or the plan changes. A plan can have up to 12 cables and 60 pieces, on a frame of up to 20 m. The weights and limits that it starts with are guesses, so enter your own. A piece whose name is taken gets a number after it, whether it's new, renamed or read from a file. Capitals and extra spaces don't make a name different.
 
 ### Hooks
 

@@ -129,7 +129,7 @@ test "whatever has happened, the arrow keys and Enter act on just what's shown a
     if tab.count(css("button:focus, .midpoint:focus")) > 0 { continue }
     tab.press("enter")
     expect (move, tab.texts(css(".inspector h2"))) == (move, [shown?.1 else "The frame"])
-    expect tab.count(css(".inspector input:focus")) == if shown is none { 0 } else { 1 }
+    expect (move, tab.count(css(".inspector input:focus")) == 1) == (move, shown is not none)
   }
 }
 

@@ -4,6 +4,7 @@ import ./files
 import ./hand
 import ./screens
 import ./sketch
+import ./steering
 import ./studio
 import ./typing
 
@@ -35,7 +36,10 @@ pub fn run(chosen: Action) {
   match chosen {
     :undo => if sketch.is_drawing { sketch.take_back_corner() } else { studio.step_back() }
     :redo => if not sketch.is_drawing { studio.step_forward() }
-    :remove => if studio.selected is some(part) { studio.remove(part) }
+    :remove => if studio.selected is some(part) {
+      studio.remove(part)
+      steering.leave_handle()
+    }
     :duplicate => if studio.selected is some(:piece(index)) {
       studio.duplicate(studio.plan.pieces[index])
     }

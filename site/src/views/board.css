@@ -1,5 +1,5 @@
 .board { position: relative; flex-grow: 1; aspect-ratio: 10 / 7; user-select: none }
-svg { position: absolute; inset: 0; width: 100%; height: 100% }
+svg { position: absolute; inset: 0; width: 100%; height: 100%; outline: none }
 .picture { pointer-events: none }
 .backdrop { fill: transparent }
 

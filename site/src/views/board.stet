@@ -10,6 +10,7 @@ import ../rules/piece { Layer }
 import ../rules/rig { Rig }
 import ../state/hand
 import ../state/sketch
+import ../state/steering
 import ../state/studio
 import ./sketch_pad { SketchPad }
 
@@ -20,6 +21,7 @@ pub view Board() {
     <svg
       id="board"
       viewBox="0 0 {drawing_width} {drawing_height}"
+      tabindex="-1"
       role="group"
       aria-label="The frame from above"
       on.touchmove={if hand.drag.is_pressed { event.prevent_default() }}
@@ -152,19 +154,6 @@ view Handle(
   is_aside: Bool = false,
   described_by: HtmlName? = none,
 ) {
-  fn nudge(event: KeyEvent) {
-    (right, down) = direction_of(event.key) else return
-    event.prevent_default()
-    step = studio.units.snap * (if event.shift { 5.0 } else { 1.0 })
-    studio.put(:existing(part), Place.near(F64(at.x) + right * step, F64(at.y) + down * step))
-  }
-
-  // Tab can't get there, since it selects each handle that it passes on the way.
-  fn go_to_fields() {
-    studio.select(part)
-    Window.focus_match(".inspector input", 0)
-  }
-
   spot = hand.board_camera.spot_of(at)
 
   <g
@@ -188,17 +177,8 @@ view Handle(
       on.pointerdown={hand.press(:existing(part), event)}
       on.focus={studio.select(part)}
       on.click={studio.select(part)}
-      on.keydown={nudge(event)}
-      on.keydown.enter.prevent={go_to_fields()}
-      on.keydown.space.prevent={go_to_fields()}
+      on.keydown.enter.prevent={steering.go_to_fields()}
+      on.keydown.space.prevent={steering.go_to_fields()}
     />
   </g>
-}
-
-table direction_of(key: Str) -> (F64, F64)? {
-  "ArrowLeft"  => (-1.0, 0.0)
-  "ArrowRight" => (1.0, 0.0)
-  "ArrowUp"    => (0.0, -1.0)
-  "ArrowDown"  => (0.0, 1.0)
-  else         => none
 }

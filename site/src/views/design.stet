@@ -7,6 +7,7 @@ import ../rules/rescue
 import ../rules/verdict { Verdict }
 import ../state/hand
 import ../state/sketch
+import ../state/steering
 import ../state/studio
 import ./banner { Banner }
 import ./board { Board }
@@ -24,7 +25,7 @@ pub view Design() {
   live cautions = cautions_for(studio.plan.rig, studio.plan.pieces, studio.units)
 
   <div class="workspace">
-    <section class="panel stage" aria-label="Plan">
+    <section class="panel stage" aria-label="Plan" on.keydown={steering.hear(event)}>
       <Banner verdict={@verdict} keeps_height={hand.held is not none}>
         if @verdict.tone is :danger and not @plan.pieces.is_empty() and not sketch.is_drawing {
           <button class="small" on.click={rebalance()}>"Rebalance"</button>
@@ -34,7 +35,14 @@ pub view Design() {
       <Board/>
       <Inspector/>
     </section>
-    <aside class="panel tools" aria-label="Things to add" inert={sketch.is_drawing}><Tray/></aside>
+    <aside
+      class="panel tools"
+      aria-label="Things to add"
+      inert={sketch.is_drawing}
+      on.keydown={steering.hear(event)}
+    >
+      <Tray/>
+    </aside>
     <aside class="panel readout" aria-label="Loads">
       <Room plan={@plan} foam={studio.foam}/>
       <Gauges plan={@plan}/>
