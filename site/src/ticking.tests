@@ -2,7 +2,9 @@
 import test_tabs { BrowserTab, css, open_tab, role }
 import ./app
 import ./helpers { dry_loads, enter, open_plan, rows_of, soaked_loads, start }
-import ./rules/examples { fern_roses_and_lantern, on_pole, with_hooks, with_ticks }
+import ./rules/examples {
+  fern_roses_and_lantern, on_pole, on_wide_pole, with_hooks, with_limits, with_ticks,
+}
 
 with test_tabs
 
@@ -160,6 +162,46 @@ test "the screen and the sheet say which ticked piece can't wait" {
         + "pieces at the end overloads a hook, tips the frame or leaves it easy to tip.",
     ]
   }
+}
+
+fn expect_note(tab: BrowserTab, early: Str) {
+  for screen in ["Hanging order", "Load sheet"] {
+    tab.click(screen)
+    expect tab.texts(css(".early")) == [
+      "{early} goes on early in this order. Each order that was tried with all the “last” "
+        + "pieces at the end overloads a hook, tips the frame or leaves it easy to tip.",
+    ]
+  }
+}
+
+test "a ticked fern waits until last, when a ticked rose cloud is ballast enough" {
+  plan = on_wide_pole([(:hydrangea, 330), (:roses, 360), (:fern, 120), (:roses, 180)])
+  tab = open_plan(with_ticks(plan, [2, 3]))
+  steps = order_of(tab)
+  expect steps[3] == "Fern and moss last"
+  early = steps[..2].find("Rose cloud 2 last, but needed here") else panic("it's step 1 or 2")
+  expect_note(tab, "Rose cloud 2 (step {early + 1})")
+  expect tab.count(css("#steps .warning-mark")) == 0
+}
+
+test "with no steady order, one of two ticked pieces waits, and the other isn't said to be unable" {
+  var plan = on_pole([
+    (:lantern, 120), (:peonies, 80), (:roses, 320), (:roses, 120), (:hydrangea, 70),
+    (:hydrangea, 290),
+  ])
+
+  for index, x in [-500, 500] { plan.rig.cables[index].at.x = x }
+  tab = open_plan(with_ticks(with_limits(plan, 50_000), [3, 5]))
+  steps = order_of(tab)
+  expect steps[5] is "Rose cloud 2 last" | "Hydrangea 2 last"
+  other = if steps[5] == "Rose cloud 2 last" { "Hydrangea 2" } else { "Rose cloud 2" }
+  early = steps.find("{other} last, but needed here") else panic("it's marked")
+  expect_note(tab, "{other} (step {early + 1})")
+}
+
+test "a steady order still wins over a tick" {
+  tab = open_plan(with_ticks(on_wide_pole([(:roses, 350), (:hydrangea, 180)]), [1]))
+  expect order_of(tab) == ["Hydrangea last, but needed here", "Rose cloud"]
 }
 
 test "undoing a tick takes back only the steps that it changes" {

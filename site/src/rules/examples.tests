@@ -65,7 +65,7 @@ pub fn with_ticks(take plan: Plan, places: [Int]) -> Plan {
 }
 
 // The same pole with cables at 60 and 300 cm.
-fn on_wide_pole(layout: [(Kind, Int)]) -> Plan {
+pub fn on_wide_pole(layout: [(Kind, Int)]) -> Plan {
   var plan = on_pole(layout)
   for index, left in [60, 300] { plan.rig.cables[index].at = place(plan.rig.shape, left, 0) }
   plan
