@@ -3,7 +3,7 @@ import ./piece { Foam, Piece }
 import ./rig { Rig, is_safe, is_safe_throughout, is_within_limits }
 import ./search { Group, has_no_order, has_no_steady_order, has_none }
 import ./steadiness { is_steady, is_steady_between, is_steady_partway }
-import ./ticks { keeps_ticked_last, postponed }
+import ./ticks { early_count, keeps_ticked_last, postponed }
 import ./unhanging
 import ./watering { order_keeps_tipping }
 
@@ -24,6 +24,17 @@ spec fn cannot_keep_ticks(rig: Rig, pieces: [Piece], needs_steady: Bool) -> Bool
   every steps: List<Piece> {
     not (is_permutation(steps, pieces)
       and keeps_ticked_last(steps)
+      and is_safe_throughout(rig, steps)
+      and (not needs_steady or is_steady_between(rig, steps)))
+  }
+}
+
+// Every order that sends fewer ticked pieces early tips the frame or overloads a hook, or else
+// isn't steady though that's needed.
+spec fn needs_early(rig: Rig, pieces: [Piece], needs_steady: Bool, count: Int) -> Bool {
+  every steps: List<Piece> {
+    not (is_permutation(steps, pieces)
+      and early_count(steps) < count
       and is_safe_throughout(rig, steps)
       and (not needs_steady or is_steady_between(rig, steps)))
   }
@@ -51,6 +62,11 @@ pub fn propose(rig: Rig, pieces: [Piece]) -> Proposal {
   // The ticked ones among up to ten pieces go last, unless no order that's as safe has them there.
   claim if result is :order(steps) and pieces.size <= 10 {
     keeps_ticked_last(steps) or cannot_keep_ticks(rig, pieces, is_steady_partway(rig, steps))
+  }
+
+  // And no order that's as safe sends fewer of them early.
+  claim if result is :order(steps) and pieces.size <= 10 {
+    needs_early(rig, pieces, is_steady_partway(rig, steps), early_count(steps))
   }
 
   if not holds(rig, pieces) { return :blocked(:finished_frame) }

@@ -12,6 +12,13 @@ pub spec fn keeps_ticked_last(steps: [Piece]) -> Bool {
   }
 }
 
+// How many ticked pieces come before one that isn't.
+pub spec fn early_count(steps: [Piece]) -> Int {
+  first = steps.first() else return 0
+  goes_early = first.goes_last and steps[1..].any(it => not it.goes_last)
+  early_count(steps[1..]) + if goes_early { 1 } else { 0 }
+}
+
 // Ticking a piece, or unticking it, changes no hook's load.
 pub proof fn ticking_changes_no_load(
   rig: Rig,

@@ -135,6 +135,58 @@ test "among up to ten pieces, the ticked ones go last whenever that's as safe" (
     == can_keep_ticks(plan.rig, plan.pieces, is_steady_partway(plan.rig, steps))
 }
 
+// A slow model, which gives each set of pieces the fewest ticked ones that must go early to reach
+// it. A ticked piece is early if it goes on while an unticked one is still to come.
+fn fewest_early(rig: Rig, pieces: [Piece], needs_steady: Bool) -> Int? {
+  (whole, all) = ((1 << pieces.size) - 1, List.filled_by(pieces.size, i => i))
+  var fewest: List<Int?> = [if holds(rig, []) { some(0) } else { none }]
+  for chosen in 1..=whole {
+    tied = all.filter(i => (chosen >> i) % 2 == 1)
+    so_far = tied.map(i => pieces[i])
+    has_unticked_left = all.any(i => not tied.has(i) and not pieces[i].goes_last)
+    best = tied
+      .filter_map(i => {
+        (try fewest[chosen - (1 << i)])
+          + if pieces[i].goes_last and has_unticked_left { 1 } else { 0 }
+      })
+      .min()
+
+    is_allowed = best is not none
+      and holds(rig, so_far)
+      and (not needs_steady or chosen == whole or is_steady(rig, so_far))
+    fewest.push(if is_allowed { best } else { none })
+  }
+
+  fewest[whole]
+}
+
+// Few random plans send a piece early, so this goes on until it has had 150 that do.
+test "among up to ten pieces, as few ticked ones go early as in any order that's as safe" {
+  set_time_limit(120s)
+  var rng = random.new(5), plans = 0, misses = 0
+  while plans < 150 {
+    (cable_count, piece_count) = (2 + rng.below(11), 3 + rng.below(8))
+    spare = [300, 8000][rng.below(2)]
+    plain = if rng.below(3) == 0 {
+      slanted_plan(edit rng, cable_count, piece_count, spare) else continue
+    } else {
+      tight_plan(edit rng, cable_count, piece_count, spare)
+    }
+
+    plan = with_random_ticks(plain, edit rng)
+    steps = proposed(plan) else continue
+    early =
+      List.filled_by(steps.size, i => tag_at(steps, i)).count(it => it == "last, but needed here")
+    if early == 0 { continue }
+    plans += 1
+    fewest =
+      fewest_early(plan.rig, plan.pieces, true) else fewest_early(plan.rig, plan.pieces, false)
+    if early != fewest { misses += 1 }
+  }
+
+  expect misses == 0
+}
+
 test "ticking costs no plan its order, or its steady one, however large it is" (seed: u32) {
   set_time_limit(120s)
   var rng = random.new(seed)
