@@ -33,9 +33,11 @@ Putting a hook within 5 cm of another joins it to that one, with the lower of th
 
 Tick "Goes on last" on any number of pieces, and the order puts them after all the others, lanterns too. Within each of the two groups, it's chosen in the usual way. A ticked piece has a badge on the Design screen's plan, and the word "last" in the Hanging order screen's list and the sheet's table of steps. It's off for a new piece, in the samples and in old files, and a duplicate gets its original's setting. Ticking changes nothing about the finished frame.
 
-**Safety comes before a tick.** A ticked piece goes on early if keeping them all for last would tip the frame or overload a hook, or would lose a steady order (see Warnings). With more than ten pieces, it also does if the search gives up. The page then starts from the order that it would give with nothing ticked, and moves each ticked piece as late as it can go by itself, so it may not find the fewest that have to go early. The Hanging order screen and the sheet name those pieces, and say "last, but needed here" beside them. A tick does come before keeping every cable taut.
+**Safety comes before a tick.** A ticked piece goes on early if keeping them all for last would tip the frame or overload a hook, or would lose a steady order (see Warnings). Early means before an unticked piece. With up to ten pieces, as few as possible go early, counting among the steady orders if there are any, and else among those within the limits. A plan always gets the same order, but another may send different ones early.
 
-Open question for the owner: should a tick win over a steady order, when keeping it is within the limits? The ticket doesn't say, so the promise of a steady order stands.
+With more than ten pieces, a ticked one also goes early if the search gives up. The page starts from the order that it would give with nothing ticked, and moves each ticked piece as late as it can go by itself, so it may not find the fewest.
+
+The Hanging order screen and the sheet name the pieces that go early in the proposed order, and say "last, but needed here" beside them. A tick does come before keeping every cable taut.
 
 ## How the loads are estimated
 
@@ -106,7 +108,8 @@ The proofs take some measurements as given, and those are only tested: where the
 - **A proposed order has each piece exactly once, and keeps every hook within its limit at every step,** without tipping. That holds from the bare frame on, with the foam all dry and with it all soaked, whatever is ticked. Each order is checked for this before it's shown.
 - **If there's such an order of up to ten pieces, one is proposed,** on any number of cables. With more pieces the search can give up, even where there is one, and says so. It never says that there's no order when there is one.
 - **With up to ten pieces, the proposed order is steady if any order within the limits is.** That means steady at every step between the bare frame and the finished one.
-- **With up to ten pieces, the ticked ones go last,** unless that can't be done within the limits, or would lose a steady order. When they can't all go last, nothing is proved about which go early. A piece that's marked "last, but needed here" might have been able to wait in another order.
+- **With up to ten pieces, the ticked ones go last,** unless that can't be done within the limits, or would lose a steady order.
+- **With up to ten pieces, no order that's as safe sends fewer ticked pieces early.** As safe means within the limits at every step, and steady if the proposed order is. A piece that's marked "last, but needed here" might still have been able to wait, with another going early in its place.
 - **Every ticked piece is labeled in the order, and no other is.** The order has a note just when a ticked piece comes before an unticked one. What the labels and the note say is only tested.
 - **Ticking a piece changes no hook's load on the finished frame.** That it changes neither the verdict nor that frame's warnings is only tested.
 
@@ -125,7 +128,7 @@ The proofs take some measurements as given, and those are only tested: where the
 Two searches aren't proved to succeed. What they find goes through a proved check on every call, and if they ever failed, that part of the page would stop with an error and show no answer.
 
 - The solver guesses which cables are taut, and each guess is checked in exact arithmetic. That some guess passes, on a frame that doesn't tip, is tested on up to twelve cables. That includes loads right on an edge between them, and a millimeter to either side.
-- An order that the search finds is checked step by step, and so is its steadiness if that was sought. That goes for an order whose ticked pieces were moved later too, and ordering the ticked ones is checked to leave the earlier steps alone. That it passes is tested on up to twelve cables and 60 pieces.
+- An order that the search finds is checked step by step, and so is its steadiness if that was sought. That goes for an order whose ticked pieces were moved later too, and ordering the ticked ones is checked to leave the earlier steps alone. One that was sought for sending fewer of them early is checked for that. That it passes is tested on up to twelve cables and 60 pieces.
 
 ### Only tested
 

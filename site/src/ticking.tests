@@ -152,16 +152,10 @@ test "the sample's rose clouds go on after its lanterns and its globe" {
   expect tab.is_visible("Replace it")
 }
 
-test "the screen and the sheet say which ticked piece can't wait" {
+test "the screen and the sheet say which ticked piece goes on early" {
   tab = open_plan(with_ticks(on_pole([(:roses, 280), (:roses, 130), (:globe, 180)]), [1, 2]))
   expect order_of(tab) == ["Rose cloud 2 last, but needed here", "Rose cloud", "Glass globe last"]
-  for screen in ["Hanging order", "Load sheet"] {
-    tab.click(screen)
-    expect tab.texts(css(".early")) == [
-      "Rose cloud 2 (step 1) can't wait until last. Each order that was tried with all the “last” "
-        + "pieces at the end overloads a hook, tips the frame or leaves it easy to tip.",
-    ]
-  }
+  expect_note(tab, "Rose cloud 2 (step 1)")
 }
 
 fn expect_note(tab: BrowserTab, early: Str) {

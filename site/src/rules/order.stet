@@ -3,7 +3,7 @@ import ./piece { Foam, Piece }
 import ./rig { Rig, is_safe, is_safe_throughout, is_within_limits }
 import ./search { Group, has_no_order, has_no_steady_order, has_none }
 import ./steadiness { is_steady, is_steady_between, is_steady_partway }
-import ./ticks { early_count, keeps_ticked_last, postponed }
+import ./ticks { count_early, early_count, keeps_ticked_last, postponed }
 import ./unhanging
 import ./watering { order_keeps_tipping }
 
@@ -87,16 +87,35 @@ pub fn propose(rig: Rig, pieces: [Piece]) -> Proposal {
   is_usual_steady = usual is :order(steps) and is_steady_partway(rig, steps)
   if as_ticked is some((steps, _)) and not is_usual_steady { return :order(steps) }
   :order(steps) = usual else return usual
-  :order(with_ticks_late(rig, steps, is_usual_steady))
+  :order(with_fewest_early(rig, pieces, steps, is_usual_steady))
 }
 
-// The next best thing, when the ticked pieces can't all wait.
-fn with_ticks_late(rig: Rig, steps: [Piece], needs_steady: Bool) -> List<Piece> {
-  claim is_permutation(result, steps) and is_safe_throughout(rig, result)
+// The next best thing, when the ticked pieces can't all wait. It starts from the `usual` order, and
+// with up to ten pieces it keeps asking for one that sends fewer early, until there's none.
+fn with_fewest_early(rig: Rig, pieces: [Piece], usual: [Piece], needs_steady: Bool) -> List<Piece> {
+  claim is_permutation(result, pieces) and is_safe_throughout(rig, result)
+  claim if needs_steady { is_steady_partway(rig, result) }
+  claim if pieces.size <= 10 { needs_early(rig, pieces, needs_steady, early_count(result)) }
+
+  var best = with_ticks_late(rig, pieces, usual, needs_steady)
+  while pieces.size <= 10 and count_early(best) > 0 {
+    max_early = count_early(best) - 1
+    group = Group { loose: copy pieces, max_early }
+    :found(steps) =
+      search.find_order(rig, group, search.trials_for(rig), needs_steady: needs_steady) else break
+    best = with_ticks_late(rig, pieces, steps, needs_steady)
+    if count_early(best) > max_early { panic("the search sent too many pieces early") }
+  }
+
+  best
+}
+
+fn with_ticks_late(rig: Rig, pieces: [Piece], steps: [Piece], needs_steady: Bool) -> List<Piece> {
+  claim is_permutation(result, pieces) and is_safe_throughout(rig, result)
   claim if needs_steady { is_steady_partway(rig, result) }
 
   found = postponed(rig, steps, needs_steady)
-  check_order(rig, found, steps)
+  check_order(rig, found, pieces)
   if needs_steady and not is_steady_partway(rig, found) { panic("waiting made the order unsteady") }
   found
 }

@@ -24,6 +24,7 @@ proof fn passes_halfway(steps: [Piece], pieces: [Piece]) {
 }
 
 proof fn first_group_is_needed(rig: Rig, pieces: [Piece], group: Group, needs_steady: Bool) {
+  require group.max_early is none
   require group.before.is_empty() and identical(group.loose, unticked(pieces))
   claim if has_none(rig, group, needs_steady) { cannot_keep_ticks(rig, pieces, needs_steady) }
 
@@ -44,6 +45,7 @@ proof fn first_group_is_needed(rig: Rig, pieces: [Piece], group: Group, needs_st
 
 proof fn second_group_is_needed(rig: Rig, pieces: [Piece], group: Group, needs_steady: Bool) {
   require is_permutation(group.before, unticked(pieces)) and identical(group.loose, ticked(pieces))
+  require group.max_early is none
   claim is_permutation(group.before + group.loose, pieces)
   claim if has_none(rig, group, needs_steady) { cannot_keep_ticks(rig, pieces, needs_steady) }
 

@@ -7,6 +7,7 @@ import ./rig { Rig, bears, is_load_of, is_safe, is_safe_throughout }
 import ./steadiness {
   is_steady, is_steady_between, is_steady_partway, is_steady_under, is_steady_with,
 }
+import ./ticks { early_count }
 import ./watering { order_keeps_tipping }
 
 part search_proofs
@@ -15,8 +16,14 @@ part search_proofs
 pub type Outcome = found(List<Piece>) | impossible | gave_up
 
 // Pieces to put in order among themselves. They go on after those `before`, which keep their order,
-// and leave those `after` for later.
-pub data Group { before: List<Piece> = [], loose: List<Piece>, after: List<Piece> = [] }
+// and leave those `after` for later. No more than `max_early` ticked ones may precede an unticked
+// one.
+pub data Group {
+  before: List<Piece> = [],
+  loose: List<Piece>,
+  after: List<Piece> = [],
+  max_early: Int? = none,
+}
 
 // What's on the frame once the group is.
 pub fn Group.pieces(self) -> List<Piece> { @before + @loose }
@@ -30,6 +37,7 @@ type Search {
   finished: Load,
   allows_slack: Bool,
   needs_steady: Bool,
+  max_early: Int?,
   trials: Int,
   is_tied: List<Bool>,
   order: List<Piece> = [],
@@ -83,6 +91,7 @@ fn run(
     finished: rig.load(pieces + group.after, :soaked),
     allows_slack,
     needs_steady,
+    max_early: group.max_early,
     trials,
     is_tied: List.filled_by(pieces.size, index => index < group.before.size),
     order: group.before,
@@ -142,8 +151,13 @@ fn Search.finish_from(edit self, stage: Stage) -> Bool {
     if not @dead_ends.has(@is_tied) {
       next = stage.plus(@pieces[index])
       proof tying_adds_its_weight(@rig, @pieces, before.is_tied, index, next)
-      proof unfit_step_is_a_dead_end(@rig, @pieces, @needs_steady, @is_tied, @order, next)
-      if @is_steady_enough(next) and @allows(next) and @finish_from(next) { return true }
+      proof unfit_step_is_a_dead_end(
+        @rig, @pieces, @needs_steady, @max_early, @is_tied, @order, next,
+      )
+      if @is_in_turn() and @is_steady_enough(next) and @allows(next) and @finish_from(next) {
+        return true
+      }
+
       prove @is_dead_end(@is_tied)
       @dead_ends.add(@is_tied)
     }
@@ -154,7 +168,7 @@ fn Search.finish_from(edit self, stage: Stage) -> Bool {
   }
 
   proof if @allows_slack and not @has_given_up() {
-    no_step_is_left(@rig, @pieces, @needs_steady, @is_tied)
+    no_step_is_left(@rig, @pieces, @needs_steady, @max_early, @is_tied)
   }
 
   false
@@ -173,6 +187,15 @@ fn Search.candidates(self, stage: Stage) -> List<Int> {
     drift = stage.plus(piece).soaked.balance_point().distance_to(@finished.balance_point())
     (Int(piece.kind.layer), drift)
   })
+}
+
+// Until every unticked piece is on, each ticked one that's on is early.
+fn Search.is_in_turn(self) -> Bool {
+  claim result == is_in_turn(@pieces, @order, @max_early)
+
+  most = @max_early else return true
+  @order.count(it => it.goes_last) <= most
+    or @order.count(it => not it.goes_last) == @pieces.count(it => not it.goes_last)
 }
 
 fn Search.is_steady_enough(self, stage: Stage) -> Bool {

@@ -2,14 +2,27 @@
 part of search
 
 // No order that begins with the pieces before the group, taken in any order, and goes on with the
-// group's own, is within the limits, and steady if that's needed.
+// group's own, is within the limits, sends few enough ticked pieces early, and is steady if that's
+// needed.
 pub spec fn has_none(rig: Rig, group: Group, needs_steady: Bool) -> Bool {
   every steps: List<Piece> {
     not (is_permutation(steps, group.before + group.loose)
       and is_permutation(steps[..group.before.size], group.before)
+      and has_few_early(steps, group.max_early)
       and is_safe_throughout(rig, steps)
       and (not needs_steady or is_steady_between(rig, steps)))
   }
+}
+
+spec fn has_few_early(steps: [Piece], max_early: Int?) -> Bool {
+  if max_early is some(most) { early_count(steps) <= most } else { true }
+}
+
+// What that asks of the pieces that are on at any one step, whatever their order.
+spec fn is_in_turn(pieces: [Piece], so_far: [Piece], max_early: Int?) -> Bool {
+  most = max_early else return true
+  so_far.count(it => it.goes_last) <= most
+    or so_far.count(it => not it.goes_last) == pieces.count(it => not it.goes_last)
 }
 
 // The pieces that are tied on.
@@ -23,19 +36,26 @@ spec fn tied(pieces: [Piece], is_tied: [Bool]) -> [Piece] {
 }
 
 // The frame is safe as it is, and the loose pieces can be tied on so that it stays safe, and
-// steady partway if that's needed.
-spec fn can_finish(rig: Rig, pieces: [Piece], needs_steady: Bool, is_tied: [Bool]) -> Bool {
+// steady partway if that's needed, with each piece in its turn.
+spec fn can_finish(
+  rig: Rig,
+  pieces: [Piece],
+  needs_steady: Bool,
+  max_early: Int?,
+  is_tied: [Bool],
+) -> Bool {
   decreases is_tied.count_of(false)
 
   spec so_far = tied(pieces, is_tied)
   is_bearable(rig, so_far)
+    and is_in_turn(pieces, so_far, max_early)
     and (not needs_steady
       or so_far.size == 0
       or so_far.size == pieces.size
       or stays_steady(rig, so_far))
     and (not is_tied.has(false) or any index in 0..is_tied.size {
       not is_tied[index]
-        and can_finish(rig, pieces, needs_steady, is_tied.with_item_at(index, true))
+        and can_finish(rig, pieces, needs_steady, max_early, is_tied.with_item_at(index, true))
     })
 }
 
@@ -75,7 +95,7 @@ spec fn Search.is_at(self, stage: Stage) -> Bool {
 spec fn Search.is_dead_end(self, is_tied: [Bool]) -> Bool {
   not @allows_slack
     or @dead_ends.size > @trials
-    or not can_finish(@rig, @pieces, @needs_steady, is_tied)
+    or not can_finish(@rig, @pieces, @needs_steady, @max_early, is_tied)
 }
 
 spec fn Search.knows_dead_ends(self) -> Bool {
@@ -167,6 +187,7 @@ proof fn unfit_step_is_a_dead_end(
   rig: Rig,
   pieces: [Piece],
   needs_steady: Bool,
+  max_early: Int?,
   is_tied: [Bool],
   order: [Piece],
   stage: Stage,
@@ -174,9 +195,10 @@ proof fn unfit_step_is_a_dead_end(
   require order.size > 0 and is_permutation(order, tied(pieces, is_tied))
   require is_stage_of(stage, rig, tied(pieces, is_tied))
 
-  claim if can_finish(rig, pieces, needs_steady, is_tied) {
+  claim if can_finish(rig, pieces, needs_steady, max_early, is_tied) {
     can_carry(rig, stage.dry)
       and can_carry(rig, stage.soaked)
+      and is_in_turn(pieces, order, max_early)
       and (not needs_steady
         or order.size == pieces.size
         or is_steady_with(rig, stage.dry, stage.soaked, order))
@@ -185,13 +207,20 @@ proof fn unfit_step_is_a_dead_end(
   order_keeps_tipping(stage.dry, order, tied(pieces, is_tied), rig.points())
 }
 
-proof fn no_step_is_left(rig: Rig, pieces: [Piece], needs_steady: Bool, is_tied: [Bool]) {
+proof fn no_step_is_left(
+  rig: Rig,
+  pieces: [Piece],
+  needs_steady: Bool,
+  max_early: Int?,
+  is_tied: [Bool],
+) {
   require is_tied.has(false)
   require every index in 0..is_tied.size {
-    is_tied[index] or not can_finish(rig, pieces, needs_steady, is_tied.with_item_at(index, true))
+    is_tied[index]
+      or not can_finish(rig, pieces, needs_steady, max_early, is_tied.with_item_at(index, true))
   }
 
-  claim not can_finish(rig, pieces, needs_steady, is_tied)
+  claim not can_finish(rig, pieces, needs_steady, max_early, is_tied)
 }
 
 proof fn unsafe_finish_leaves_no_order(rig: Rig, pieces: [Piece], finished: Stage) {
@@ -210,20 +239,45 @@ proof fn dead_start_leaves_no_order(rig: Rig, group: Group, needs_steady: Bool, 
   spec pieces = group.before + group.loose
 
   require is_tied.size == pieces.size and identical(tied(pieces, is_tied), group.before)
-  require not can_finish(rig, pieces, needs_steady, is_tied)
+  require not can_finish(rig, pieces, needs_steady, group.max_early, is_tied)
 
   claim has_none(rig, group, needs_steady)
 
   prove every steps: List<Piece> {
     if is_permutation(steps, pieces)
         and is_permutation(steps[..group.before.size], group.before)
+        and has_few_early(steps, group.max_early)
         and is_safe_throughout(rig, steps)
         and (not needs_steady or is_steady_between(rig, steps)) {
       false
     }
   } by {
-    safe_order_can_be_followed(rig, pieces, needs_steady, is_tied, steps, group.before.size)
+    safe_order_can_be_followed(
+      rig, pieces, needs_steady, group.max_early, is_tied, steps, group.before.size,
+    )
   }
+}
+
+// While an unticked piece is still to come, every ticked one so far is early.
+proof fn ticked_so_far_are_early(steps: [Piece], done: Int) {
+  require 0 <= done <= steps.size and steps[done..].any(it => not it.goes_last)
+  claim steps[..done].count(it => it.goes_last) <= early_count(steps)
+
+  if done > 0 { ticked_so_far_are_early(steps[1..], done - 1) }
+}
+
+proof fn each_step_is_in_turn(
+  pieces: [Piece],
+  so_far: [Piece],
+  steps: [Piece],
+  done: Int,
+  max_early: Int?,
+) {
+  require is_permutation(steps, pieces) and has_few_early(steps, max_early)
+  require 0 <= done <= steps.size and is_permutation(so_far, steps[..done])
+  claim is_in_turn(pieces, so_far, max_early)
+
+  if steps[done..].any(it => not it.goes_last) { ticked_so_far_are_early(steps, done) }
 }
 
 // From any step of a safe order, its next piece is among the loose ones.
@@ -231,6 +285,7 @@ proof fn safe_order_can_be_followed(
   rig: Rig,
   pieces: [Piece],
   needs_steady: Bool,
+  max_early: Int?,
   is_tied: [Bool],
   steps: [Piece],
   done: Int,
@@ -238,12 +293,14 @@ proof fn safe_order_can_be_followed(
   require steps.size <= Size.max_items()
   require is_permutation(steps, pieces) and is_safe_throughout(rig, steps)
   require not needs_steady or is_steady_between(rig, steps)
+  require has_few_early(steps, max_early)
   require is_tied.size == pieces.size and 0 <= done <= steps.size
   require is_permutation(tied(pieces, is_tied), steps[..done])
-  claim can_finish(rig, pieces, needs_steady, is_tied)
+  claim can_finish(rig, pieces, needs_steady, max_early, is_tied)
   decreases steps.size - done
 
   safe_in_any_order(rig, tied(pieces, is_tied), steps[..done])
+  each_step_is_in_turn(pieces, tied(pieces, is_tied), steps, done, max_early)
   if done == steps.size { return }
   if needs_steady and done > 0 {
     steady_in_any_order(rig, tied(pieces, is_tied), steps[..done])
@@ -261,6 +318,7 @@ proof fn safe_order_can_be_followed(
     rig,
     pieces,
     needs_steady,
+    max_early,
     is_tied.with_item_at(index, true),
     steps,
     done + 1,

@@ -14,9 +14,24 @@ pub spec fn keeps_ticked_last(steps: [Piece]) -> Bool {
 
 // How many ticked pieces come before one that isn't.
 pub spec fn early_count(steps: [Piece]) -> Int {
+  claim result >= 0
+
   first = steps.first() else return 0
   goes_early = first.goes_last and steps[1..].any(it => not it.goes_last)
   early_count(steps[1..]) + if goes_early { 1 } else { 0 }
+}
+
+pub fn count_early(steps: [Piece]) -> Int {
+  claim result == early_count(steps)
+
+  var count = 0
+  for index in 0..steps.size {
+    invariant count + early_count(steps[index..]) == early_count(steps)
+
+    if is_early(steps, index) { count += 1 }
+  }
+
+  count
 }
 
 // Ticking a piece, or unticking it, changes no hook's load.
@@ -95,6 +110,7 @@ pub fn early_notice(steps: [Piece]) -> Text? {
   }
 
   if names.is_empty() { return none }
-  "{in_words(names)} can't wait until last. Each order that was tried with all the “last” pieces "
-    + "at the end overloads a hook, tips the frame or leaves it easy to tip."
+  verb = if names.size == 1 { "goes" } else { "go" }
+  "{in_words(names)} {verb} on early in this order. Each order that was tried with all the “last” "
+    + "pieces at the end overloads a hook, tips the frame or leaves it easy to tip."
 }

@@ -204,6 +204,15 @@ test "a piece that's needed early waits as long as it can, and the other ticked 
   expect places(with_ticks(plan, [0, 1])) == [2, 1, 3, 0]
 }
 
+test "the note names every piece that goes early, and doesn't say that it has to" {
+  plan =
+    with_ticks(on_pole([(:fern, 180), (:roses, 180), (:globe, 180), (:lantern, 180)]), [0, 1, 3])
+  expect early_notice(plan.pieces) is some(note)
+    and note.starts_with(
+      "Fern and moss (step 1) and Rose cloud (step 2) go on early in this order. Each order that was"
+    )
+}
+
 test "no ticked piece that goes on early could be left for last by itself" (seed: u32) {
   set_time_limit(120s)
   var rng = random.new(seed)
