@@ -1,8 +1,14 @@
 // The pieces' numbers on the sheet's plan.
+import random
 import test_tabs { BrowserTab, css }
 import ./app
 import ./helpers { open_plan }
-import ./rules/examples { on_wide_pole }
+import ./pictures/camera { Camera, Spot }
+import ./rules/examples { crowded_plan, hoop_on_one_hook, on_wide_pole }
+import ./rules/order { propose }
+import ./rules/piece { Kind, Piece }
+import ./rules/plan { Plan }
+import ./rules/plan_file
 import ./rules/samples { Sample }
 
 with test_tabs
@@ -36,4 +42,55 @@ test "no number is hidden by the center of gravity, a hook or another number" {
     expect tab.texts(css("figure .letter")) == ["A", "B"] and tab.is_visible(css("figure .balance"))
     expect tab.texts(css("figure .tag")).join(", ") == loads
   }
+}
+
+fn spot_in(tab: BrowserTab, target: Str, x: Str, y: Str) -> Spot {
+  coordinates = [x, y].map(it => tab.attribute(target, it)?.to_float() else panic("it's a number"))
+  Spot { x: coordinates[0], y: coordinates[1] }
+}
+
+// Each number is clear, and is either right on its piece and no other, or has a line from its piece
+// that ends beside it.
+fn expect_plain_numbers(tab: BrowserTab, plan: Plan) {
+  tab.store(:local, "plan", plan_file.write(plan))
+  steps = if propose(plan.rig, plan.pieces) is :order(pieces) { pieces } else { plan.pieces }
+  names = List.filled_by(steps.size, it => "{it + 1}")
+  expect clear_numbers(tab) == names
+
+  pieces = steps.map(it => Camera.on(plan.rig).spot(it.at))
+  var leaders = 0
+  for index, piece in pieces {
+    number = spot_in(tab, css(".piece-number", text: names[index]), "x", "y")
+    if number.distance_to(piece) < 0.1 {
+      expect pieces.count(it => it.distance_to(number) < 12.0) == 1
+    } else {
+      leaders += 1
+      line = css(".leader:nth-child({leaders}) line")
+      expect spot_in(tab, line, "x1", "y1").distance_to(piece) < 0.1
+      expect spot_in(tab, line, "x2", "y2").distance_to(number) < 26.0
+    }
+  }
+
+  expect tab.count(css(".leader")) == leaders
+}
+
+test "each of up to 20 numbers is clear, and plainly its own piece's, however they're heaped" {
+  set_time_limit(240s)
+  tab = open_plan(Sample.blank.plan())
+  tab.click("Load sheet")
+  is_printing = each(false, true)
+  tab.set_printing(is_printing)
+  for sample in [Sample.cloud, Sample.chandelier] { expect_plain_numbers(tab, sample.plan()) }
+
+  // They're all under one hook, and at the center of gravity too.
+  var chandelier = hoop_on_one_hook(100)
+  for _ in 1..20 {
+    _ = chandelier.add_piece(Piece(:globe, chandelier.pieces[0].at))
+  }
+
+  expect_plain_numbers(tab, chandelier)
+  expect_plain_numbers(tab, on_wide_pole(List.filled_by(20, it => (Kind.globe, it * 18))))
+
+  var rng = random.new(if is_printing { 1 } else { 2 })
+  for _ in 0..12 { expect_plain_numbers(tab, crowded_plan(edit rng, 20)) }
 }

@@ -138,6 +138,21 @@ pub fn scatter_hooks(edit plan: Plan, edit rng: Rng) {
   }
 }
 
+// Its pieces are heaped on each other and on its cables, and half of the plans have placed hooks.
+pub fn crowded_plan(edit rng: Rng, piece_count: Size) -> Plan {
+  var plan = any_plan(edit rng, 1 + rng.below(12), piece_count)
+  if rng.below(2) == 0 { scatter_hooks(edit plan, edit rng) }
+  (places, spread) = (plan.rig.points() + plan.pieces.map(it => it.at), [0, 50, 400][rng.below(3)])
+  heaps = List.filled_by(1 + rng.below(8), _ => places[rng.below(places.size)])
+  for edit piece in plan.pieces {
+    if rng.below(4) == 0 { continue }
+    (right, down) = (rng.below(2 * spread + 1) - spread, rng.below(2 * spread + 1) - spread)
+    piece.at = plan.rig.shape.closest_to(heaps[rng.below(heaps.size)].shifted(right, down))
+  }
+
+  plan
+}
+
 // It doesn't tip when it's finished, and each hook has up to `spare` grams to spare then.
 pub fn tight_plan(edit rng: Rng, cable_count: Size, piece_count: Size, spare: Size) -> Plan {
   require cable_count >= 2
