@@ -72,6 +72,10 @@ The finished frame has its warnings on the Design screen and under the sheet's t
 
 A step is *steady* if it has neither of the first two warnings. An order that's steady at every step between the bare frame and the finished one is preferred. After that comes keeping the ticked pieces for last, then keeping every cable taut, and then greenery first and lanterns last. With more than ten pieces, the page may settle for an order that isn't steady. A warning never rules an order out, and swinging and slant don't change which is proposed.
 
+### The numbers on the sheet's plan
+
+A piece's number is right on it, unless it would meet a hook, a load, a cable's name, a dimension, the center of gravity, another number or another piece's place. It's then moved aside, with a line to its piece, and nothing else moves. In a tight heap, a line may have to pass behind another number. **With more than 20 pieces, the numbers stay on their pieces, and may overlap or be hidden.**
+
 ### The sheet, once a hook is placed
 
 It also gives the drop, each hook's place, and each cable's place, length and angle from upright. Dry and soaked, it gives each cable's tension, and each hook's carried weight and sideways pull. The total is then under the carried weights, since the loads can add up to more. It fits the width of upright A4.
@@ -139,15 +143,17 @@ Two searches aren't proved to succeed. What they find goes through a proved chec
 - **Converting what's typed, and keeping things on the frame.**
 - **Each piece's shift,** and the sheet's lengths, angles, tensions and sideways pulls. Forces are compared with a slow model that adds up tensions.
 - **All that the page draws and prints from those figures.** The sheet's tables of hooks, forces, cables and steps are read back figure by figure, with slack cables and in both units. The browser's own Print is tested from every screen, and test/print.mjs has Chromium print a real PDF. That script also checks that no row is cut by a page break. The width of A4 is tested under print styles, with 12 hooks, 60 pieces and loads of tonnes.
+- **That the numbers on the sheet's plan are clear.** That's measured in Chromium, on screen and under print styles, and worked out for 2,000 heaps of up to 20 pieces.
+- **That the sheet reports an entry that printing turned down,** for every field, and that a click which takes back a step stops there, at three widths, by mouse and by finger.
 - **Dragging, the keys, Undo and saving,** the checkbox and its badge, asking before New and Open, and the messages about a typed place, joined hooks and Rebalance.
 
 ## The code
 
 | In site/src | |
 |-|-|
-| rules/ | The calculations and their claims, with no vars or views. Begin with balance.stet, rig.stet and order.stet. hook.stet says which cables share a hook, force.stet adds up their tensions, hinge.stet has the law of the lever, watering.stet, slant.stet and cautions.stet the warnings, ticks.stet the pieces that go on last, and search_proofs.stet and order_proofs.stet why no order is missed |
+| rules/ | The calculations and their claims, with no vars or views. Begin with balance.stet, rig.stet and order.stet. hook.stet says which cables share a hook, force.stet adds up their tensions, hinge.stet has the law of the lever, watering.stet, slant.stet and cautions.stet the warnings, ticks.stet the pieces that go on last, field.stet the sheet's line about a refused entry, and search_proofs.stet and order_proofs.stet why no order is missed |
 | state/ | The open plan and its history, New, Open and Save, the drag, the frame that's being drawn, what's still being typed, the keys and Print |
-| pictures/ | The flowers, the plan from above and the room |
+| pictures/ | The flowers, the plan from above, where its numbers go, and the room |
 | views/ | The three screens and their controls |
 | *.tests | The page tests |
 

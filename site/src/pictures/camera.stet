@@ -14,6 +14,8 @@ pub data Spot { x: F64, y: F64 }
 
 pub fn Spot.distance_to(self, other: Spot) -> F64 { (other.x - @x).hypot(other.y - @y) }
 
+pub fn Spot.shifted(self, right: F64, down: F64) -> Spot { Spot { x: @x + right, y: @y + down } }
+
 // `scale` is in the drawing's units to the millimeter.
 pub data Camera { middle: Place, scale: F64 }
 

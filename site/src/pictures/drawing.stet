@@ -10,16 +10,22 @@ import ../rules/support { area_between }
 import ../rules/units { Units, tenths_text }
 import ./camera { Camera, Spot, drawing_height }
 import ./flowers { Flower }
+import ./patch { Patch }
 
-// The children are drawn over the flowers, and under the hooks.
-pub view Drawing(plan: Plan, camera: Camera, foam: Foam, units: Units, children: view()) {
+// Both `children` and `below` are drawn over the flowers and under the hooks. The slanted cables go
+// between them.
+pub view Drawing(
+  plan: Plan,
+  camera: Camera,
+  foam: Foam,
+  units: Units,
+  children: view(),
+  below: view(),
+) {
   live reading = Reading(plan.rig, plan.pieces, foam, units)
   live hooks = plan.rig.hooks()
   live balance = camera.spot(plan.rig.load(plan.pieces, foam).balance_point())
-
-  // A chandelier balances right under its hook, so there the mark goes around the hook's letter.
-  live is_under_hook =
-    @hooks.any(it => it.is_placed and camera.spot_of(it.at).distance_to(@balance) < 16.0)
+  live is_under_hook = is_under_a_hook(@balance, plan.rig, camera)
 
   <Frame shape={plan.rig.shape} camera={camera}/>
   <Dimensions rig={plan.rig} camera={camera} units={units}/>
@@ -34,6 +40,7 @@ pub view Drawing(plan: Plan, camera: Camera, foam: Foam, units: Units, children:
       <Flower kind={piece.kind} x={spot.x} y={spot.y} scale={camera.piece_scale()}/>
     }
   </g>
+  below()
   for index, hook in @hooks key index {
     if not hook.is_placed { continue }
     for cable in hook.cables {
@@ -63,6 +70,39 @@ pub view Drawing(plan: Plan, camera: Camera, foam: Foam, units: Units, children:
   }
 }
 
+// A chandelier balances right under its hook, so there the mark goes around the hook's letter.
+fn is_under_a_hook(balance: Spot, rig: Rig, camera: Camera) -> Bool {
+  rig.hooks().any(it => it.is_placed and camera.spot_of(it.at).distance_to(balance) < 16.0)
+}
+
+// Where a Drawing has something to be read, while its labels aren't enlarged.
+pub fn marks_on(plan: Plan, camera: Camera, foam: Foam, units: Units) -> List<Patch> {
+  balance = camera.spot(plan.rig.load(plan.pieces, foam).balance_point())
+  size = if is_under_a_hook(balance, plan.rig, camera) { 48.0 } else { 22.0 }
+  (across, down) = dimension_spots(plan.rig, camera)
+  var marks: List<Patch> = [
+    Patch(balance, size, size),
+    Patch(across.shifted(0.0, -10.0), 72.0, 18.0),
+  ]
+  if plan.rig.shape.bounds().depth > 0 { marks.push(Patch(down.shifted(-10.0, 0.0), 18.0, 72.0)) }
+
+  reading = Reading(plan.rig, plan.pieces, foam, units)
+  for index, hook in plan.rig.hooks() {
+    at = camera.spot_of(hook.at)
+    marks.push(Patch(at, 32.0, 32.0))
+    if reading.hook(index) is some(load) {
+      width = max(78.0, 10.0 * F64(tag_text(load, units).size))
+      marks.push(Patch(at.shifted(0.0, tag_offset(at)), width, 26.0))
+    }
+  }
+
+  for cable in plan.rig.cables {
+    if cable.hook is not none { marks.push(Patch(camera.spot(cable.at), 30.0, 22.0)) }
+  }
+
+  marks
+}
+
 view Frame(shape: Shape, camera: Camera) {
   <pattern id="mesh" width="16" height="16" patternUnits="userSpaceOnUse">
     <path class="wire" d="M0 0L16 16M16 0L0 16"/>
@@ -72,18 +112,25 @@ view Frame(shape: Shape, camera: Camera) {
 
 // They're drawn outside the hooks, which would hide them.
 view Dimensions(rig: Rig, camera: Camera, units: Units) {
-  (bounds, outer) = (rig.shape.bounds(), Bounds.around(rig.extent()))
-  corner = camera.spot_of(Place.near(F64(outer.left), F64(outer.top + outer.depth)))
+  bounds = rig.shape.bounds()
   (start, end) = (camera.spot(bounds.at(0.0, 0.0)), camera.spot(bounds.at(1.0, 1.0)))
+  (across, down) = dimension_spots(rig, camera)
 
-  <g transform="translate({(start.x + end.x) / 2.0} {corner.y + 72.0})">
+  <g transform="translate({across.x} {across.y})">
     <Dimension half={(end.x - start.x) / 2.0} label={units.length_text(bounds.width)}/>
   </g>
   if bounds.depth > 0 {
-    <g transform="translate({corner.x - 72.0} {(start.y + end.y) / 2.0}) rotate(-90)">
+    <g transform="translate({down.x} {down.y}) rotate(-90)">
       <Dimension half={(end.y - start.y) / 2.0} label={units.length_text(bounds.depth)}/>
     </g>
   }
+}
+
+// The middles of the lines that give the width and the depth.
+fn dimension_spots(rig: Rig, camera: Camera) -> (Spot, Spot) {
+  (middle, outer) = (camera.spot_of(rig.shape.bounds().middle()), Bounds.around(rig.extent()))
+  corner = camera.spot_of(Place.near(F64(outer.left), F64(outer.top + outer.depth)))
+  (Spot { x: middle.x, y: corner.y + 72.0 }, Spot { x: corner.x - 72.0, y: middle.y })
 }
 
 view Dimension(half: F64, label: Str) {
@@ -103,29 +150,28 @@ view Slant(name: Str, from: Spot, to: Spot, strain: Strain?) {
   </g>
 }
 
-// A hook's label goes on the side that's away from the middle of the frame.
 view Hook(index: Int, at: Spot, load: HookLoad?, units: Units) {
   <g class="hook strain-{load?.strain.name else "unknown"}" transform="translate({at.x} {at.y})">
     <g class="marker">
       <circle r="14"/>
       <text class="letter">{hook_name(index)}</text>
       if load is some(known) {
-        <g
-          class="tag"
-          transform="translate(0 {if at.y > drawing_height / 2.0 { 31 } else { -31 }})"
-        >
+        <g class="tag" transform="translate(0 {tag_offset(at)})">
           <rect x="-38" y="-12" width="76" height="24" rx="12"/>
-          <text>
-            if known.strain is :slack {
-              "slack"
-            } else {
-              "{tenths_text(known.tenths)} {units.weight}"
-            }
-          </text>
+          <text>{tag_text(known, units)}</text>
         </g>
       }
     </g>
   </g>
+}
+
+// A hook's label goes on the side that's away from the middle of the frame.
+fn tag_offset(hook: Spot) -> F64 {
+  if hook.y > drawing_height / 2.0 { 31.0 } else { -31.0 }
+}
+
+fn tag_text(load: HookLoad, units: Units) -> Text {
+  if load.strain is :slack { "slack" } else { "{tenths_text(load.tenths)} {units.weight}" }
 }
 
 view BalanceMark(at: Spot, is_tipping: Bool = false, is_wide: Bool = false) {

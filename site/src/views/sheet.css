@@ -22,6 +22,8 @@ ul { margin-bottom: 0 }
 figure { max-width: 34rem; margin-inline: auto; text-align: center }
 figure svg { width: 100%; overflow: visible }
 .piece-number { fill: #2d2a32; stroke: white; stroke-width: 6; stroke-linejoin: round; paint-order: stroke; font-size: 22px; font-weight: 700 }
+.leader line { stroke: #2d2a32; stroke-width: 2 }
+.leader circle { fill: #2d2a32; stroke: white }
 
 .sheet :global(.schedule :is(th, td)) { height: auto; min-width: 0; padding: 0.2rem 0.4rem; font-size: 0.78rem }
 .sheet :global(.schedule tr) { break-inside: avoid }

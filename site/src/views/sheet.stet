@@ -2,7 +2,8 @@
 import icons { Icon }
 import locale
 import ../pictures/camera { Camera, drawing_height, drawing_width }
-import ../pictures/drawing { Drawing }
+import ../pictures/drawing { Drawing, marks_on }
+import ../pictures/numbering { Label, labels_for }
 import ../rules/cautions { cautions_for, step_warnings }
 import ../rules/order { Proposal, propose }
 import ../rules/plan { Plan }
@@ -103,6 +104,8 @@ view Heading() {
 
 view NumberedPlan(plan: Plan) {
   camera = Camera.on(plan.rig)
+  marks = marks_on(plan, camera, :soaked, studio.units)
+  labels = labels_for(plan.pieces.map(it => camera.spot(it.at)), marks)
 
   <figure>
     <svg
@@ -111,19 +114,32 @@ view NumberedPlan(plan: Plan) {
       aria-label="The frame from above"
     >
       <Drawing plan={plan} camera={camera} foam={:soaked} units={studio.units}>
-        for index, piece in plan.pieces key index {
-          spot = camera.spot(piece.at)
+        view below() { <Leaders labels={labels.filter(it => it.is_aside())}/> }
+        for index, label in labels key index {
+          spot = label.number.middle
           <text class="piece-number" x={spot.x} y={spot.y}>{index + 1}</text>
         }
       </Drawing>
     </svg>
     <figcaption>
       "Seen from above, with the foam soaked. The quartered circle is the center of gravity."
+      if labels.any(it => it.is_aside()) { " A number that's moved aside has a line to its piece." }
       if plan.rig.has_placed_hook() {
         " Round marks are hooks, and square ones are where their cables meet the frame."
       }
     </figcaption>
   </figure>
+}
+
+view Leaders(labels: [Label]) {
+  <g>
+    for index, label in labels key index {
+      (from, to) = (label.piece, label.number.edge_toward(label.piece))
+      <g class="leader">
+        <line x1={from.x} y1={from.y} x2={to.x} y2={to.y}/><circle cx={from.x} cy={from.y} r="4"/>
+      </g>
+    }
+  </g>
 }
 
 view Hooks(plan: Plan, cautions: [Text]) {
