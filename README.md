@@ -124,7 +124,7 @@ The proofs take some measurements as given, and those are only tested: where the
 - **The check for slant finds fault just when a cable is more than 45° from upright.** That the warning is then listed, and names the right cables, is only tested.
 - **No cable lengths and no watering could give a hook a gram more than its "If uneven" load.** The sheet then rounds that load to 0.1. That a hook could really take that much, where it has one cable and the water is all between the cables, is only tested.
 - **"If uneven" is never above the tension that the whole soaked weight would give the hook's most slanted cable,** before it's rounded.
-- **There's a notice beside the verdict just when a step or the finished frame has a warning.** Having no order doesn't count as a warning, so such a plan can be green with no notice.
+- **A notice beside the verdict points to the warnings just when a step or the finished frame has one.** Having no order doesn't count as a warning, so such a plan can be green with no notice.
 - **Adding, moving, removing or renaming a piece leaves no two with one name,** and nor does reading a file. That the page changes names in no other way is only tested, after every event of every page test.
 
 ### Checked on every call
