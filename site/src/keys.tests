@@ -34,6 +34,9 @@ fn place_of(tab: BrowserTab, handle: Str) -> (Text, Text) {
 test "the arrow keys and Enter go to the copy that d has selected" {
   tab = open_tab("/")
   tab.click("Rose cloud on the frame")
+
+  // The shortcut works wherever the focus has gone since.
+  if each(false, true) { tab.click("kg") }
   tab.press("d")
   expect tab.value("From left") == "30"
   for _ in 0..4 { tab.press("right") }

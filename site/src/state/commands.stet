@@ -42,6 +42,7 @@ pub fn run(chosen: Action) {
     }
     :duplicate => if studio.selected is some(:piece(index)) {
       studio.duplicate(studio.plan.pieces[index])
+      steering.focus_selection()
     }
     :soak => studio.show_foam(if studio.foam is :dry { :soaked } else { :dry })
     :let_go => screens.let_go()

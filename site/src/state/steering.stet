@@ -32,11 +32,13 @@ table direction_of(key: Str) -> (F64, F64)? {
   else         => none
 }
 
+pub fn focus_selection() { Window.focus_match(".handle[aria-pressed=true]", 0) }
+
 // A handle that kept the focus would select itself again when a dialog closed.
 task move_focus_with_selection {
   restart on studio.selected
 
-  if page.exists(".handle:focus") { Window.focus_match(".handle[aria-pressed=true]", 0) }
+  if page.exists(".handle:focus") { focus_selection() }
 }
 
 // A removed part's handle passes to the next in its list, which shouldn't get the focus with it.
