@@ -17,9 +17,9 @@ It's written in Stet, whose pages are experimental, and it has been tried only i
 2. **Hanging order.** Step through a proposed order for tying things on, with the loads and the warnings after each step. If a new limit changes the order, the screen goes back to the last step that's still done, and says so. Play stops there. So does a click on Next, Back, Play or a step that was what entered the limit, and it takes another to move on.
 3. **Load sheet.** Print the plan, the loads and the order for the rigger. The browser's own Print gives the sheet too, from any screen.
 
-The plan is kept in the browser, and Save and Open move it as a file. A browser that crashes can lose the last minute's changes. New and Open ask first if the plan has changes that aren't in a file, even after a reload: save it and go on, replace it, or cancel, as Escape does. They don't ask about an untouched sample, or a plan that's just as it was when it was last saved or opened. The page counts a plan as saved once it hands the file to the browser, and can't tell if that download is canceled. A file that isn't a plan is refused before any asking. Undo brings back the earlier plan, until the page is reloaded.
+The plan is kept in the browser, and Save and Open move it as a file. A browser that crashes can lose the last minute's changes. New and Open ask first if the plan has changes that aren't in a file, even after a reload: save it and go on, replace it, or cancel, as Escape does. They don't ask about an untouched sample, or a plan that's just as it was when it was last saved or opened. The page counts a plan as saved once it hands the file to the browser, and can't tell if that download is canceled. A file that isn't a plan is refused before any asking. Undo brings back the earlier plan, until the page is reloaded, another tab changes the plan or 200 more changes are made.
 
-A piece's or a cable's typed place that's off the frame goes to the nearest place on it, and a message gives both of the new measurements. One that's negative, or over 20 m, is turned down. Weights are in kilograms or pounds, and `?` lists the keys. The arrow keys move the piece, cable, hook or corner that's selected, and Enter goes to its fields. With nothing selected, they do nothing. What's still being typed is entered when the page is printed, reloaded or closed. If printing turns it down, or has to use the nearest place on the frame, a line beside the sheet's verdict names the field and the figure that was used. That line stays until the sheet is left or the plan changes. A plan can have up to 12 cables and 60 pieces, on a frame of up to 20 m. The weights and limits that it starts with are guesses, so enter your own. A piece whose name is taken gets a number after it, whether it's new, renamed or read from a file. Capitals and extra spaces don't make a name different.
+A piece's or a cable's typed place that's off the frame goes to the nearest place on it, and a message gives both of the new measurements. One that's negative, or over 20 m, is turned down. Weights are in kilograms or pounds, and `?` lists the keys. The arrow keys move the piece, cable, hook or corner that's selected, and Enter goes to its fields. With nothing selected, they do nothing. What's still being typed is entered when the page is printed, reloaded or closed. If printing turns it down, or has to use the nearest place on the frame, a line beside the sheet's verdict names the field and the figure that was used. That line stays until the sheet is left or the plan changes. A name that gets a number, and a hook that's joined to another, count as taken. A plan can have up to 12 cables and 60 pieces, on a frame of up to 20 m. The weights and limits that it starts with are guesses, so enter your own. A piece whose name is taken gets a number after it, whether it's new, renamed or read from a file. Capitals and extra spaces don't make a name different.
 
 ### Hooks
 
@@ -152,7 +152,7 @@ Two searches aren't proved to succeed. What they find goes through a proved chec
 | In site/src | |
 |-|-|
 | rules/ | The calculations and their claims, with no vars or views. Begin with balance.stet, rig.stet and order.stet. hook.stet says which cables share a hook, force.stet adds up their tensions, hinge.stet has the law of the lever, watering.stet, slant.stet and cautions.stet the warnings, ticks.stet the pieces that go on last, field.stet the sheet's line about a refused entry, and search_proofs.stet and order_proofs.stet why no order is missed |
-| state/ | The open plan and its history, New, Open and Save, the drag, the frame that's being drawn, what's still being typed, the keys and Print |
+| state/ | The open plan and its history, New, Open and Save, the drag, the frame that's being drawn, what's still being typed, the keys, what they steer, and Print |
 | pictures/ | The flowers, the plan from above, where its numbers go, and the room |
 | views/ | The three screens and their controls |
 | *.tests | The page tests |
