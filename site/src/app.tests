@@ -1,5 +1,5 @@
 import test_tabs { css, open_tab }
-import ./helpers { enter, open_plan, soaked_loads, start }
+import ./helpers { enter, open_plan, rows_of, soaked_loads, start }
 import ./rules/samples { Sample }
 
 with test_tabs
@@ -82,6 +82,29 @@ test "Rebalance moves a piece to relieve a hook, or says that it can't" {
   for _ in 0..2 { tab.click("Undo") }
   expect tab.is_visible("Hook B is over its limit once the foam is soaked")
   expect tab.value("Limit of hook A") == "14"
+}
+
+test "the chandelier goes from an overloaded hook to a load sheet, as in README.md" {
+  tab = open_tab("/")
+  start(tab, "Wisteria chandelier")
+  expect tab.texts(css("#board .tag")) == ["10.0 kg", "15.7 kg", "12.3 kg"]
+  expect tab.is_visible("B is over by 1.7 kg.")
+
+  tab.click("Rebalance")
+  expect tab.is_visible("Rose cloud was moved, and every hook is now within its limit.")
+  expect tab.value("From left") == "125" and tab.value("From top") == "110"
+  expect tab.texts(css("#board .tag")) == ["11.3 kg", "13.9 kg", "12.8 kg"]
+  verdict = "Hooks B and C are near their limits once the foam is soaked"
+  expect tab.is_visible(verdict)
+
+  tab.click("Hanging order")
+  expect tab.is_visible("Hang the bare frame")
+  for _ in 0..9 { tab.click("Next") }
+  expect soaked_loads(tab) == ["11.3", "13.9", "12.8"] and tab.is_disabled("Next")
+
+  tab.click("Load sheet")
+  expect tab.is_visible(verdict) and tab.is_visible("Print the sheet")
+  expect rows_of(tab, "hooks").map(it => it[6]) == ["11.3", "13.9", "12.8", "38.0"]
 }
 
 test "Rebalance says that it tried only the six heaviest pieces, if there are more" {

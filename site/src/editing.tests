@@ -33,6 +33,21 @@ test "a piece never weighs less soaked than dry" {
   expect tab.texts(css(".totals dd")) == ["36.0 kg", "23.0 kg", "59.0 kg"]
 }
 
+test "a dry weight takes the soaked one along only if it has to, or the piece takes no water" {
+  tab = open_tab("/")
+  tab.focus("Lantern on the frame")
+  enter(tab, "Dry weight", "4")
+  expect tab.value("Soaked weight") == "4"
+  enter(tab, "Soaked weight", "5")
+  enter(tab, "Dry weight", "2")
+  expect tab.value("Dry weight") == "2" and tab.value("Soaked weight") == "5"
+  expect tab.texts(css(".toasts")).all(it => it.is_blank())
+
+  tab.focus("Hydrangea on the frame")
+  enter(tab, "Dry weight", "7.5")
+  expect tab.is_visible("The soaked weight was raised to match. Add the water to it.")
+}
+
 test "a weight that's left half entered goes to its own piece" {
   tab = open_tab("/")
   tab.click("Hydrangea on the frame")
@@ -142,4 +157,15 @@ test "two weights that read the same are the same, whichever was typed" {
       expect tab.texts(css(".toasts")).all(it => it.is_blank())
     }
   }
+}
+
+// 787.44 inches is a millimeter more than 20 m, and both read as 787.4.
+test "a drop that reads as the longest is taken, and such a width isn't" {
+  tab = open_tab("/")
+  tab.click("lb")
+  enter(tab, "Drop", "787.44")
+  expect tab.value("Drop") == "787.4" and tab.texts(css(".toasts")).all(it => it.is_blank())
+  enter(tab, "Width", "787.44")
+  expect tab.is_visible("Width can't be negative, or over 787.4 in.")
+  expect tab.value("Width") == "118.1"
 }

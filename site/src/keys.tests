@@ -21,6 +21,14 @@ test "keys duplicate, remove and bring back the selected piece" {
   expect tab.texts(css(total)) == ["64.5 kg"]
 }
 
+test "s shows the foam dry, and then soaked again" {
+  tab = open_tab("/")
+  tab.press("s")
+  expect tab.texts(css("#board .tag")) == ["8.0 kg", "8.6 kg", "7.8 kg", "7.1 kg"]
+  tab.press("s")
+  expect tab.texts(css("#board .tag")) == ["15.0 kg", "16.7 kg", "14.2 kg", "12.6 kg"]
+}
+
 fn plan_in(tab: BrowserTab) -> Plan {
   text = tab.stored(:local, "plan") else return Sample.cloud.plan()
   plan_file.parse(text) else panic("the page wrote it")

@@ -44,6 +44,15 @@ test "no number is hidden by the center of gravity, a hook or another number" {
   }
 }
 
+test "20 heaped pieces each get a line, which the caption explains, and 21 get none" {
+  (count, lines) = each((20, 20), (21, 0))
+  tab = open_plan(on_wide_pole(List.filled(count, (Kind.globe, 180))))
+  tab.click("Load sheet")
+  expect tab.count(css(".piece-number")) == count and tab.count(css(".leader line")) == lines
+  expect tab.has_text(css("figcaption"), "A number that's moved aside has a line to its piece.")
+    == (lines > 0)
+}
+
 fn spot_in(tab: BrowserTab, target: Str, x: Str, y: Str) -> Spot {
   coordinates = [x, y].map(it => tab.attribute(target, it)?.to_float() else panic("it's a number"))
   Spot { x: coordinates[0], y: coordinates[1] }

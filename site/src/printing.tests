@@ -1,7 +1,8 @@
 // The browser's own Print. test/print.mjs checks that the sheet is drawn in time for the paper.
 import test_tabs { BrowserTab, css, open_tab, role }
 import ./app
-import ./helpers { carry, enter }
+import ./helpers { carry, enter, open_plan }
+import ./rules/examples { on_wide_pole, with_hooks, with_limits }
 
 with test_tabs
 
@@ -137,6 +138,20 @@ test "a place that's off the frame is reported with the one that was used" {
   expect printed_refusals(tab) == [
     "The entry for Rose cloud's distance from the left wasn't taken, and 300 cm was used instead.",
   ]
+}
+
+test "a shared hook's cable is reported by its number, and its limit by the hook's letter" {
+  (label, entry, name, figure) = each(
+    ("From left", "x", "cable A2's distance from the left", "118.1 in"),
+    ("Hook's limit", "0", "hook A's limit", "88.18 lb"),
+  )
+
+  tab = open_plan(with_limits(with_hooks(on_wide_pole([]), [(180, 0), (180, 0)]), 40_000))
+  tab.click("lb")
+  tab.focus("Cable A2")
+  tab.type(label, entry)
+  expect printed_refusals(tab)
+    == ["The entry for {name} wasn't taken, and {figure} was used instead."]
 }
 
 test "a corner that would flatten the frame is reported" {

@@ -48,6 +48,15 @@ test "a saved file opens again, and a wrong one changes nothing" {
   expect soaked_loads(tab) == ["2.0", "2.0", "2.0", "2.0"]
 }
 
+test "a plan with no title still has a name for its file, and a heading on its sheet" {
+  tab = open_tab("/")
+  start(tab, "Empty frame")
+  tab.click("Save")
+  expect tab.downloads().map(it => it.name) == ["Flower frame.json"]
+  tab.click("Load sheet")
+  expect tab.texts(css(".sheet h2")) == ["Hanging flower frame"]
+}
+
 test "a plan that was stored with a name twice still opens" {
   tab = open_blank_tab()
   tab.store(:local, "plan", plan_file.write(Sample.branch.plan()).replace("Eucalyptus", "Lantern"))

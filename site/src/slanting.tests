@@ -86,6 +86,40 @@ test "one slanted cable swings the frame under a green verdict, and each step ha
     == ["See the warnings below, about the finished frame and steps 0 and 1."]
 }
 
+test "each screen gives its warnings in its own order, and only the finished frame's have advice" {
+  var plan = with_hooks(on_pole([(:fern, 60), (:hydrangea, 180), (:roses, 360)]), [(-120, 0)])
+  plan.set_limit(1, 21_600)
+  touch = "The frame only just balances, so a touch could tip it."
+  watering = "Water the pieces evenly. If some are soaked while others are dry, the frame can tip."
+  overload = "If the cables or the watering are uneven, hook B could be overloaded, with up to "
+    + "22.0 kg on B."
+  swing = swing_with("1.8 kg to the left of the plan")
+  finished: List<Text> = [
+    watering,
+    "{overload} Have the rigger even out the cables, and water the pieces evenly.",
+    swing,
+    "Cable A is more than 45° from upright. Use a longer drop, or a nearer hook.",
+  ]
+
+  tab = open_plan(plan)
+  expect tab.texts(css(".banner strong")) == ["The frame only just balances"]
+  expect tab.texts(css(".caution")) == finished
+
+  tab.click("Hanging order")
+  for _ in 0..3 { tab.click("Next") }
+  expect tab.texts(css(".instruction h2")) == ["3. Tie on Rose cloud"]
+  expect tab.texts(css(".caution")) == [touch, watering, overload, swing]
+
+  tab.click("Load sheet")
+  expect tab.texts(css("#hooks .caution")) == finished
+  expect tab.texts(css("#steps .caution")) == [
+    "Steps 0 to 3: {swing_with("11.4 kg to the left of the plan at step 2")}",
+    "Step 3: {touch}",
+    "Step 3: {watering}",
+    "Step 3: {overload}",
+  ]
+}
+
 test "the lantern goes first on slanted cables, and a lower limit leaves no order" {
   upright = with_limits(on_pole([(:fern, 300), (:lantern, 60)]), 7500)
   tab = open_plan(with_hooks(upright, [(-30, 0), (390, 0)]))

@@ -5,6 +5,7 @@ import ./helpers { dry_loads, enter, open_plan, rows_of, soaked_loads, start }
 import ./rules/examples {
   fern_roses_and_lantern, on_pole, on_wide_pole, with_hooks, with_limits, with_ticks,
 }
+import ./rules/piece { Kind }
 
 with test_tabs
 
@@ -176,6 +177,23 @@ test "a ticked fern waits until last, when a ticked rose cloud is ballast enough
   early = steps[..2].find("Rose cloud 2 last, but needed here") else panic("it's step 1 or 2")
   expect_note(tab, "Rose cloud 2 (step {early + 1})")
   expect tab.count(css("#steps .warning-mark")) == 0
+}
+
+test "the fewest ticked pieces go early among ten, but not among eleven" {
+  (globes, fern, roses) = each(
+    (6, (10, "last"), (2, "last, but needed here")),
+    (7, (1, "last, but needed here"), (3, "last, but needed here")),
+  )
+
+  plan = on_wide_pole(
+    [(:hydrangea, 330), (:roses, 360), (:fern, 120), (:roses, 180)]
+      + List.filled(globes, (Kind.globe, 300))
+  )
+
+  steps = order_of(open_plan(with_ticks(plan, [2, 3])))
+  expect steps[fern.0 - 1] == "Fern and moss {fern.1}"
+  expect steps[roses.0 - 1] == "Rose cloud 2 {roses.1}"
+  expect steps.count(it => it.contains("last")) == 2
 }
 
 test "with no steady order, one of two ticked pieces waits, and the other isn't said to be unable" {
