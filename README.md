@@ -147,6 +147,16 @@ Two searches aren't proved to succeed. What they find goes through a proved chec
 - **That the sheet reports an entry that printing turned down,** for every field, and that a click which takes back a step stops there, at three widths, by mouse and by finger.
 - **Dragging, the keys, Undo and saving,** the checkbox and its badge, asking before New and Open, and the messages about a typed place, joined hooks and Rebalance.
 
+## Known limits
+
+- Spacing the cables out goes by corners, so it bunches them at a drawn frame's rounded end.
+- The Hanging order screen goes back to step 0 after printing, or after a limit that leaves no order.
+- A finger can't select a piece that's under a cable or another piece.
+- Choosing Pole puts the pieces in one line, and going back to Grid leaves them so.
+- A duplicate of "Table 12" is named "Table 2".
+- Hooks that are very close can cover each other's loads on the plan.
+- An entry that's turned down before printing starts gets no line on the sheet.
+
 ## The code
 
 | In site/src | |
