@@ -1,7 +1,8 @@
 // The order in which to tie the pieces on, one at a time, while the frame hangs.
+import ./demands { Demands, has_no_order, meets }
 import ./piece { Foam, Piece }
 import ./rig { Rig, is_safe, is_safe_throughout, is_within_limits }
-import ./search { Group, has_no_order, has_no_steady_order, has_none }
+import ./search { Group }
 import ./steadiness { is_steady, is_steady_between, is_steady_partway }
 import ./ticks { count_early, early_count, keeps_ticked_last, postponed }
 import ./unhanging
@@ -18,27 +19,8 @@ pub table Obstacle  | explanation: Str {
 
 pub type Proposal = order(List<Piece>) | blocked(Obstacle)
 
-// Every order that keeps the ticked pieces for last tips the frame or overloads a hook, or else
-// isn't steady though that's needed.
-spec fn cannot_keep_ticks(rig: Rig, pieces: [Piece], needs_steady: Bool) -> Bool {
-  every steps: List<Piece> {
-    not (is_permutation(steps, pieces)
-      and keeps_ticked_last(steps)
-      and is_safe_throughout(rig, steps)
-      and (not needs_steady or is_steady_between(rig, steps)))
-  }
-}
-
-// Every order that sends fewer ticked pieces early tips the frame or overloads a hook, or else
-// isn't steady though that's needed.
-spec fn needs_early(rig: Rig, pieces: [Piece], needs_steady: Bool, count: Int) -> Bool {
-  every steps: List<Piece> {
-    not (is_permutation(steps, pieces)
-      and early_count(steps) < count
-      and is_safe_throughout(rig, steps)
-      and (not needs_steady or is_steady_between(rig, steps)))
-  }
-}
+const safe = Demands {}
+const steady = Demands { needs_steady: true }
 
 // An order has to hold both dry and soaked, so that it serves for a dry rehearsal as well as for
 // the day itself.
@@ -51,25 +33,31 @@ pub fn propose(rig: Rig, pieces: [Piece]) -> Proposal {
   // If there's a safe order of up to ten pieces, one is proposed. With more it may give up, but it
   // never wrongly says that there's none.
   claim if result is :blocked(obstacle) {
-    has_no_order(rig, pieces) or (obstacle is :search_gave_up and pieces.size > 10)
+    has_no_order(rig, pieces, safe) or (obstacle is :search_gave_up and pieces.size > 10)
   }
 
   // If there's a steady one of up to ten pieces, the one that's proposed is steady.
   claim if result is :order(steps) and pieces.size <= 10 {
-    is_steady_partway(rig, steps) or has_no_steady_order(rig, pieces)
+    is_steady_partway(rig, steps) or has_no_order(rig, pieces, steady)
   }
 
-  // The ticked ones among up to ten pieces go last, unless no order that's as safe has them there.
+  // And no order that's as safe sends fewer ticked pieces early. So they all go last if they can.
   claim if result is :order(steps) and pieces.size <= 10 {
-    keeps_ticked_last(steps) or cannot_keep_ticks(rig, pieces, is_steady_partway(rig, steps))
+    has_no_order(rig, pieces, Demands {
+      needs_steady: is_steady_partway(rig, steps),
+      max_early: early_count(steps) - 1,
+    })
   }
 
-  // And no order that's as safe sends fewer of them early.
-  claim if result is :order(steps) and pieces.size <= 10 {
-    needs_early(rig, pieces, is_steady_partway(rig, steps), early_count(steps))
+  if not holds(rig, pieces) {
+    // Every order ends with the finished frame.
+    prove every steps: List<Piece> {
+      if is_permutation(steps, pieces) { not is_safe_throughout(rig, steps) }
+    }
+
+    return :blocked(:finished_frame)
   }
 
-  if not holds(rig, pieces) { return :blocked(:finished_frame) }
   if not holds(rig, []) {
     // Every order begins with the bare frame.
     prove every steps: List<Piece> { not is_safe(rig, steps[..0]) }
@@ -95,14 +83,15 @@ pub fn propose(rig: Rig, pieces: [Piece]) -> Proposal {
 fn with_fewest_early(rig: Rig, pieces: [Piece], usual: [Piece], needs_steady: Bool) -> List<Piece> {
   claim is_permutation(result, pieces) and is_safe_throughout(rig, result)
   claim if needs_steady { is_steady_partway(rig, result) }
-  claim if pieces.size <= 10 { needs_early(rig, pieces, needs_steady, early_count(result)) }
+  claim if pieces.size <= 10 {
+    has_no_order(rig, pieces, Demands { needs_steady, max_early: early_count(result) - 1 })
+  }
 
   var best = with_ticks_late(rig, pieces, usual, needs_steady)
   while pieces.size <= 10 and count_early(best) > 0 {
     max_early = count_early(best) - 1
-    group = Group { loose: copy pieces, max_early }
-    :found(steps) =
-      search.find_order(rig, group, search.trials_for(rig), needs_steady: needs_steady) else break
+    (group, demands) = (Group { loose: copy pieces }, Demands { needs_steady, max_early })
+    :found(steps) = search.find_order(rig, group, demands, search.trials_for(rig)) else break
     best = with_ticks_late(rig, pieces, steps, needs_steady)
     if count_early(best) > max_early { panic("the search sent too many pieces early") }
   }
@@ -128,27 +117,29 @@ fn in_two_groups(rig: Rig, pieces: [Piece]) -> (List<Piece>, Bool)? {
     is_permutation(steps, pieces) and is_safe_throughout(rig, steps) and keeps_ticked_last(steps)
   }
 
-  claim if result is none and pieces.size <= 10 { cannot_keep_ticks(rig, pieces, false) }
-  claim if result is some((_, false)) and pieces.size <= 10 { cannot_keep_ticks(rig, pieces, true) }
+  claim if result is none and pieces.size <= 10 { has_no_order(rig, pieces, ticks_kept(safe)) }
+  claim if result is some((_, false)) and pieces.size <= 10 {
+    has_no_order(rig, pieces, ticks_kept(steady))
+  }
 
   late = pieces.filter(it => it.goes_last)
   first = Group { loose: pieces.filter(it => not it.goes_last), after: late }
 
   // A group that has no order, or no steady one, leaves none for the whole with its ticks kept.
-  proof first_group_is_needed(rig, pieces, first, false)
-  proof first_group_is_needed(rig, pieces, first, true)
+  proof first_group_is_needed(rig, pieces, first, safe)
+  proof first_group_is_needed(rig, pieces, first, steady)
   :order(before) = arrange(rig, first) else return none
 
   second = Group { before, loose: late }
-  proof second_group_is_needed(rig, pieces, second, false)
-  proof second_group_is_needed(rig, pieces, second, true)
+  proof second_group_is_needed(rig, pieces, second, safe)
+  proof second_group_is_needed(rig, pieces, second, steady)
   :order(steps) = arrange(rig, second) else return none
   proof groups_keep_ticks(pieces, second, steps)
   is_steady_throughout = is_steady_partway(rig, steps)
   proof if pieces.size <= 10
       and not is_steady_throughout
-      and not has_none(rig, first, true)
-      and not has_none(rig, second, true) {
+      and not first.is_impossible(rig, steady)
+      and not second.is_impossible(rig, steady) {
     unsteady_halfway_is_in_every_order(rig, pieces, second.before, steps)
   }
 
@@ -165,15 +156,15 @@ fn arrange(rig: Rig, group: Group) -> Proposal {
   }
 
   claim if result is :blocked(obstacle) {
-    (obstacle is :every_order_fails and has_none(rig, group, false))
+    (obstacle is :every_order_fails and group.is_impossible(rig, safe))
       or (obstacle is :search_gave_up and pieces.size > 10)
   }
 
   claim if result is :order(steps) and pieces.size <= 10 {
-    is_steady_partway(rig, steps, after: group.before.size) or has_none(rig, group, true)
+    is_steady_partway(rig, steps, after: group.before.size) or group.is_impossible(rig, steady)
   }
 
-  first = match search.find_order(rig, group, search.trials_for(rig)) {
+  first = match search.find_order(rig, group, safe, search.trials_for(rig)) {
     :found(steps) => steps
     :impossible => return :blocked(:every_order_fails)
     :gave_up => unhanging.find_order(rig, group) else return :blocked(:search_gave_up)
@@ -196,13 +187,12 @@ fn check_order(rig: Rig, steps: [Piece], pieces: [Piece]) {
 // none.
 fn steadiest(rig: Rig, group: Group, take first: List<Piece>) -> List<Piece> {
   claim is_steady_partway(rig, result, after: group.before.size)
-    or has_none(rig, group, true)
+    or group.is_impossible(rig, steady)
     or group.pieces().size > 10
 
   done = group.before.size
   if is_steady_partway(rig, first, after: done) { return first }
-  :found(steps) =
-    search.find_order(rig, group, search.trials_for(rig), needs_steady: true) else return first
+  :found(steps) = search.find_order(rig, group, steady, search.trials_for(rig)) else return first
   if not is_steady_partway(rig, steps, after: done) { panic("the search found an unsteady order") }
   steps
 }

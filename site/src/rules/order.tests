@@ -74,7 +74,7 @@ test "it says why there's no order" {
 
   seesaw = [weight(5000, -3000), weight(5000, 3000)]
   expect propose(pole(2000, 20_000), seesaw) == :blocked(:every_order_fails)
-  expect search.find_order(pole(2000, 20_000), Group { loose: seesaw }, 1) == :gave_up
+  expect search.find_order(pole(2000, 20_000), Group { loose: seesaw }, safe, 1) == :gave_up
 
   var lopsided = pole(2000, 20_000)
   lopsided.cables[0].at = Point(500, 0)

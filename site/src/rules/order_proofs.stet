@@ -1,6 +1,9 @@
 // Why ordering the two groups apart misses no order that has the ticked pieces last.
 part of order
 
+// The same demands, and that every ticked piece goes last.
+spec fn ticks_kept(demands: Demands) -> Demands { Demands { ..demands, max_early: 0 } }
+
 spec fn unticked(pieces: [Piece]) -> [Piece] { pieces.filter(it => not it.goes_last) }
 
 spec fn ticked(pieces: [Piece]) -> [Piece] { pieces.filter(it => it.goes_last) }
@@ -23,19 +26,14 @@ proof fn passes_halfway(steps: [Piece], pieces: [Piece]) {
   permutation_filter(steps, pieces, it => not it.goes_last)
 }
 
-proof fn first_group_is_needed(rig: Rig, pieces: [Piece], group: Group, needs_steady: Bool) {
-  require group.max_early is none
+proof fn first_group_is_needed(rig: Rig, pieces: [Piece], group: Group, demands: Demands) {
+  require demands.max_early is none
   require group.before.is_empty() and identical(group.loose, unticked(pieces))
-  claim if has_none(rig, group, needs_steady) { cannot_keep_ticks(rig, pieces, needs_steady) }
+  claim if group.is_impossible(rig, demands) { has_no_order(rig, pieces, ticks_kept(demands)) }
 
-  if not has_none(rig, group, needs_steady) { return }
+  if not group.is_impossible(rig, demands) { return }
   prove every steps: List<Piece> {
-    if is_permutation(steps, pieces)
-        and keeps_ticked_last(steps)
-        and is_safe_throughout(rig, steps)
-        and (not needs_steady or is_steady_between(rig, steps)) {
-      false
-    }
+    if is_permutation(steps, pieces) and meets(rig, steps, ticks_kept(demands)) { false }
   } by {
     passes_halfway(steps, pieces)
     spec half = steps[..group.loose.size]
@@ -43,11 +41,11 @@ proof fn first_group_is_needed(rig: Rig, pieces: [Piece], group: Group, needs_st
   }
 }
 
-proof fn second_group_is_needed(rig: Rig, pieces: [Piece], group: Group, needs_steady: Bool) {
+proof fn second_group_is_needed(rig: Rig, pieces: [Piece], group: Group, demands: Demands) {
   require is_permutation(group.before, unticked(pieces)) and identical(group.loose, ticked(pieces))
-  require group.max_early is none
+  require demands.max_early is none
   claim is_permutation(group.before + group.loose, pieces)
-  claim if has_none(rig, group, needs_steady) { cannot_keep_ticks(rig, pieces, needs_steady) }
+  claim if group.is_impossible(rig, demands) { has_no_order(rig, pieces, ticks_kept(demands)) }
 
   prove every steps: List<Piece> {
     if is_permutation(steps, pieces) and keeps_ticked_last(steps) {
@@ -91,7 +89,7 @@ proof fn unsteady_halfway_is_in_every_order(
   require identical(found[..before.size], before)
   require is_steady_partway(rig, before) and is_steady_partway(rig, found, after: before.size)
   require not is_steady_partway(rig, found)
-  claim cannot_keep_ticks(rig, pieces, true)
+  claim has_no_order(rig, pieces, ticks_kept(steady))
 
   // That's the only step that neither group counts.
   prove not is_steady(rig, found[..before.size])

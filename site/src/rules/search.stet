@@ -2,6 +2,7 @@
 // it's safe. If it says that there's none, that's proved here.
 import ./load { Load }
 import ./balance { pulls_under }
+import ./demands { Demands, has_no_order, has_no_order_from, meets }
 import ./piece { Foam, Piece }
 import ./rig { Rig, bears, is_load_of, is_safe, is_safe_throughout }
 import ./steadiness {
@@ -16,17 +17,15 @@ part search_proofs
 pub type Outcome = found(List<Piece>) | impossible | gave_up
 
 // Pieces to put in order among themselves. They go on after those `before`, which keep their order,
-// and leave those `after` for later. No more than `max_early` ticked ones may precede an unticked
-// one.
-pub data Group {
-  before: List<Piece> = [],
-  loose: List<Piece>,
-  after: List<Piece> = [],
-  max_early: Int? = none,
-}
+// and leave those `after` for later.
+pub data Group { before: List<Piece> = [], loose: List<Piece>, after: List<Piece> = [] }
 
 // What's on the frame once the group is.
 pub fn Group.pieces(self) -> List<Piece> { @before + @loose }
+
+pub spec fn Group.is_impossible(self, rig: Rig, demands: Demands) -> Bool {
+  has_no_order_from(@before, rig, @before + @loose, demands)
+}
 
 // The frame's load partway through the work.
 type Stage { dry: Load, soaked: Load }
@@ -36,8 +35,7 @@ type Search {
   pieces: List<Piece>,
   finished: Load,
   allows_slack: Bool,
-  needs_steady: Bool,
-  max_early: Int?,
+  demands: Demands,
   trials: Int,
   is_tied: List<Bool>,
   order: List<Piece> = [],
@@ -45,42 +43,26 @@ type Search {
   dead_ends: Set<List<Bool>> = Set(),
 }
 
-// Every order of these pieces tips the frame or overloads a hook at some step.
-pub spec fn has_no_order(rig: Rig, pieces: [Piece]) -> Bool {
-  every steps: List<Piece> {
-    not (is_permutation(steps, pieces) and is_safe_throughout(rig, steps))
-  }
-}
-
-// Every order that's within the limits has a step partway that isn't steady.
-pub spec fn has_no_steady_order(rig: Rig, pieces: [Piece]) -> Bool {
-  every steps: List<Piece> {
-    not (is_permutation(steps, pieces)
-      and is_safe_throughout(rig, steps)
-      and is_steady_partway(rig, steps))
-  }
-}
-
 // A trial takes longer with more cables. Even with the most, this covers every set of ten pieces.
 pub fn trials_for(rig: Rig) -> Int { max(100_000 / max(rig.cables.size, 3).pow(2), 1024) }
 
 // An order that keeps every cable taut is preferred, since the frame then stays level.
-pub fn find_order(rig: Rig, group: Group, trials: Int, needs_steady: Bool = false) -> Outcome {
-  claim if result is :impossible { has_none(rig, group, needs_steady) }
+pub fn find_order(rig: Rig, group: Group, demands: Demands, trials: Int) -> Outcome {
+  claim if result is :impossible { group.is_impossible(rig, demands) }
   claim if result is :gave_up { group.pieces().size > 10 or trials < 1024 }
 
-  level = run(rig, group, trials, needs_steady, allows_slack: false)
-  if level is :found(_) { level } else { run(rig, group, trials, needs_steady, allows_slack: true) }
+  level = run(rig, group, demands, trials, allows_slack: false)
+  if level is :found(_) { level } else { run(rig, group, demands, trials, allows_slack: true) }
 }
 
 fn run(
   rig: Rig,
   group: Group,
+  demands: Demands,
   trials: Int,
-  needs_steady: Bool,
   allows_slack: Bool = false,
 ) -> Outcome {
-  claim if result is :impossible and allows_slack { has_none(rig, group, needs_steady) }
+  claim if result is :impossible and allows_slack { group.is_impossible(rig, demands) }
   claim if result is :gave_up { group.pieces().size > 10 or trials < 1024 }
 
   pieces = group.pieces()
@@ -90,8 +72,7 @@ fn run(
     pieces,
     finished: rig.load(pieces + group.after, :soaked),
     allows_slack,
-    needs_steady,
-    max_early: group.max_early,
+    demands,
     trials,
     is_tied: List.filled_by(pieces.size, index => index < group.before.size),
     order: group.before,
@@ -110,7 +91,7 @@ fn run(
   }
 
   proof if allows_slack {
-    dead_start_leaves_no_order(rig, group, needs_steady, search.is_tied)
+    dead_start_leaves_no_order(rig, group, demands, search.is_tied)
   }
 
   :impossible
@@ -151,9 +132,7 @@ fn Search.finish_from(edit self, stage: Stage) -> Bool {
     if not @dead_ends.has(@is_tied) {
       next = stage.plus(@pieces[index])
       proof tying_adds_its_weight(@rig, @pieces, before.is_tied, index, next)
-      proof unfit_step_is_a_dead_end(
-        @rig, @pieces, @needs_steady, @max_early, @is_tied, @order, next,
-      )
+      proof unfit_step_is_a_dead_end(@rig, @pieces, @demands, @is_tied, @order, next)
       if @is_in_turn() and @is_steady_enough(next) and @allows(next) and @finish_from(next) {
         return true
       }
@@ -168,7 +147,7 @@ fn Search.finish_from(edit self, stage: Stage) -> Bool {
   }
 
   proof if @allows_slack and not @has_given_up() {
-    no_step_is_left(@rig, @pieces, @needs_steady, @max_early, @is_tied)
+    no_step_is_left(@rig, @pieces, @demands, @is_tied)
   }
 
   false
@@ -191,20 +170,20 @@ fn Search.candidates(self, stage: Stage) -> List<Int> {
 
 // Until every unticked piece is on, each ticked one that's on is early.
 fn Search.is_in_turn(self) -> Bool {
-  claim result == is_in_turn(@pieces, @order, @max_early)
+  claim result == is_in_turn(@pieces, @order, @demands)
 
-  most = @max_early else return true
+  most = @demands.max_early else return true
   @order.count(it => it.goes_last) <= most
     or @order.count(it => not it.goes_last) == @pieces.count(it => not it.goes_last)
 }
 
 fn Search.is_steady_enough(self, stage: Stage) -> Bool {
   claim result
-    == (not @needs_steady
+    == (not @demands.needs_steady
       or @order.size == @pieces.size
       or is_steady_with(@rig, stage.dry, stage.soaked, @order))
 
-  not @needs_steady
+  not @demands.needs_steady
     or @order.size == @pieces.size
     or is_steady_under(@rig, stage.dry, stage.soaked, @order)
 }

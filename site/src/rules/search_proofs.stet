@@ -1,26 +1,9 @@
 // Why the search misses no order, and why it can't give up on ten pieces.
 part of search
 
-// No order that begins with the pieces before the group, taken in any order, and goes on with the
-// group's own, is within the limits, sends few enough ticked pieces early, and is steady if that's
-// needed.
-pub spec fn has_none(rig: Rig, group: Group, needs_steady: Bool) -> Bool {
-  every steps: List<Piece> {
-    not (is_permutation(steps, group.before + group.loose)
-      and is_permutation(steps[..group.before.size], group.before)
-      and has_few_early(steps, group.max_early)
-      and is_safe_throughout(rig, steps)
-      and (not needs_steady or is_steady_between(rig, steps)))
-  }
-}
-
-spec fn has_few_early(steps: [Piece], max_early: Int?) -> Bool {
-  if max_early is some(most) { early_count(steps) <= most } else { true }
-}
-
-// What that asks of the pieces that are on at any one step, whatever their order.
-spec fn is_in_turn(pieces: [Piece], so_far: [Piece], max_early: Int?) -> Bool {
-  most = max_early else return true
+// What `max_early` asks of the pieces that are on at any one step, whatever their order.
+spec fn is_in_turn(pieces: [Piece], so_far: [Piece], demands: Demands) -> Bool {
+  most = demands.max_early else return true
   so_far.count(it => it.goes_last) <= most
     or so_far.count(it => not it.goes_last) == pieces.count(it => not it.goes_last)
 }
@@ -37,25 +20,18 @@ spec fn tied(pieces: [Piece], is_tied: [Bool]) -> [Piece] {
 
 // The frame is safe as it is, and the loose pieces can be tied on so that it stays safe, and
 // steady partway if that's needed, with each piece in its turn.
-spec fn can_finish(
-  rig: Rig,
-  pieces: [Piece],
-  needs_steady: Bool,
-  max_early: Int?,
-  is_tied: [Bool],
-) -> Bool {
+spec fn can_finish(rig: Rig, pieces: [Piece], demands: Demands, is_tied: [Bool]) -> Bool {
   decreases is_tied.count_of(false)
 
   spec so_far = tied(pieces, is_tied)
   is_bearable(rig, so_far)
-    and is_in_turn(pieces, so_far, max_early)
-    and (not needs_steady
+    and is_in_turn(pieces, so_far, demands)
+    and (not demands.needs_steady
       or so_far.size == 0
       or so_far.size == pieces.size
       or stays_steady(rig, so_far))
     and (not is_tied.has(false) or any index in 0..is_tied.size {
-      not is_tied[index]
-        and can_finish(rig, pieces, needs_steady, max_early, is_tied.with_item_at(index, true))
+      not is_tied[index] and can_finish(rig, pieces, demands, is_tied.with_item_at(index, true))
     })
 }
 
@@ -93,9 +69,7 @@ spec fn Search.is_at(self, stage: Stage) -> Bool {
 // A search that keeps every cable taut, or has given up, shows nothing about the sets that it
 // drops.
 spec fn Search.is_dead_end(self, is_tied: [Bool]) -> Bool {
-  not @allows_slack
-    or @dead_ends.size > @trials
-    or not can_finish(@rig, @pieces, @needs_steady, @max_early, is_tied)
+  not @allows_slack or @dead_ends.size > @trials or not can_finish(@rig, @pieces, @demands, is_tied)
 }
 
 spec fn Search.knows_dead_ends(self) -> Bool {
@@ -186,8 +160,7 @@ proof fn steady_in_any_order(rig: Rig, shuffled: [Piece], pieces: [Piece]) {
 proof fn unfit_step_is_a_dead_end(
   rig: Rig,
   pieces: [Piece],
-  needs_steady: Bool,
-  max_early: Int?,
+  demands: Demands,
   is_tied: [Bool],
   order: [Piece],
   stage: Stage,
@@ -195,11 +168,11 @@ proof fn unfit_step_is_a_dead_end(
   require order.size > 0 and is_permutation(order, tied(pieces, is_tied))
   require is_stage_of(stage, rig, tied(pieces, is_tied))
 
-  claim if can_finish(rig, pieces, needs_steady, max_early, is_tied) {
+  claim if can_finish(rig, pieces, demands, is_tied) {
     can_carry(rig, stage.dry)
       and can_carry(rig, stage.soaked)
-      and is_in_turn(pieces, order, max_early)
-      and (not needs_steady
+      and is_in_turn(pieces, order, demands)
+      and (not demands.needs_steady
         or order.size == pieces.size
         or is_steady_with(rig, stage.dry, stage.soaked, order))
   }
@@ -207,26 +180,19 @@ proof fn unfit_step_is_a_dead_end(
   order_keeps_tipping(stage.dry, order, tied(pieces, is_tied), rig.points())
 }
 
-proof fn no_step_is_left(
-  rig: Rig,
-  pieces: [Piece],
-  needs_steady: Bool,
-  max_early: Int?,
-  is_tied: [Bool],
-) {
+proof fn no_step_is_left(rig: Rig, pieces: [Piece], demands: Demands, is_tied: [Bool]) {
   require is_tied.has(false)
   require every index in 0..is_tied.size {
-    is_tied[index]
-      or not can_finish(rig, pieces, needs_steady, max_early, is_tied.with_item_at(index, true))
+    is_tied[index] or not can_finish(rig, pieces, demands, is_tied.with_item_at(index, true))
   }
 
-  claim not can_finish(rig, pieces, needs_steady, max_early, is_tied)
+  claim not can_finish(rig, pieces, demands, is_tied)
 }
 
 proof fn unsafe_finish_leaves_no_order(rig: Rig, pieces: [Piece], finished: Stage) {
   require is_stage_of(finished, rig, pieces)
   require not (can_carry(rig, finished.soaked) and can_carry(rig, finished.dry))
-  claim has_no_order(rig, pieces)
+  claim has_no_order(rig, pieces, Demands {})
 
   prove every steps: List<Piece> {
     if is_permutation(steps, pieces) and is_safe_throughout(rig, steps) { false }
@@ -235,26 +201,22 @@ proof fn unsafe_finish_leaves_no_order(rig: Rig, pieces: [Piece], finished: Stag
   }
 }
 
-proof fn dead_start_leaves_no_order(rig: Rig, group: Group, needs_steady: Bool, is_tied: [Bool]) {
+proof fn dead_start_leaves_no_order(rig: Rig, group: Group, demands: Demands, is_tied: [Bool]) {
   spec pieces = group.before + group.loose
 
   require is_tied.size == pieces.size and identical(tied(pieces, is_tied), group.before)
-  require not can_finish(rig, pieces, needs_steady, group.max_early, is_tied)
+  require not can_finish(rig, pieces, demands, is_tied)
 
-  claim has_none(rig, group, needs_steady)
+  claim group.is_impossible(rig, demands)
 
   prove every steps: List<Piece> {
     if is_permutation(steps, pieces)
         and is_permutation(steps[..group.before.size], group.before)
-        and has_few_early(steps, group.max_early)
-        and is_safe_throughout(rig, steps)
-        and (not needs_steady or is_steady_between(rig, steps)) {
+        and meets(rig, steps, demands) {
       false
     }
   } by {
-    safe_order_can_be_followed(
-      rig, pieces, needs_steady, group.max_early, is_tied, steps, group.before.size,
-    )
+    safe_order_can_be_followed(rig, pieces, demands, is_tied, steps, group.before.size)
   }
 }
 
@@ -271,11 +233,12 @@ proof fn each_step_is_in_turn(
   so_far: [Piece],
   steps: [Piece],
   done: Int,
-  max_early: Int?,
+  demands: Demands,
 ) {
-  require is_permutation(steps, pieces) and has_few_early(steps, max_early)
+  require is_permutation(steps, pieces)
+  require if demands.max_early is some(most) { early_count(steps) <= most }
   require 0 <= done <= steps.size and is_permutation(so_far, steps[..done])
-  claim is_in_turn(pieces, so_far, max_early)
+  claim is_in_turn(pieces, so_far, demands)
 
   if steps[done..].any(it => not it.goes_last) { ticked_so_far_are_early(steps, done) }
 }
@@ -284,25 +247,22 @@ proof fn each_step_is_in_turn(
 proof fn safe_order_can_be_followed(
   rig: Rig,
   pieces: [Piece],
-  needs_steady: Bool,
-  max_early: Int?,
+  demands: Demands,
   is_tied: [Bool],
   steps: [Piece],
   done: Int,
 ) {
   require steps.size <= Size.max_items()
-  require is_permutation(steps, pieces) and is_safe_throughout(rig, steps)
-  require not needs_steady or is_steady_between(rig, steps)
-  require has_few_early(steps, max_early)
+  require is_permutation(steps, pieces) and meets(rig, steps, demands)
   require is_tied.size == pieces.size and 0 <= done <= steps.size
   require is_permutation(tied(pieces, is_tied), steps[..done])
-  claim can_finish(rig, pieces, needs_steady, max_early, is_tied)
+  claim can_finish(rig, pieces, demands, is_tied)
   decreases steps.size - done
 
   safe_in_any_order(rig, tied(pieces, is_tied), steps[..done])
-  each_step_is_in_turn(pieces, tied(pieces, is_tied), steps, done, max_early)
+  each_step_is_in_turn(pieces, tied(pieces, is_tied), steps, done, demands)
   if done == steps.size { return }
-  if needs_steady and done > 0 {
+  if demands.needs_steady and done > 0 {
     steady_in_any_order(rig, tied(pieces, is_tied), steps[..done])
   }
 
@@ -317,8 +277,7 @@ proof fn safe_order_can_be_followed(
   safe_order_can_be_followed(
     rig,
     pieces,
-    needs_steady,
-    max_early,
+    demands,
     is_tied.with_item_at(index, true),
     steps,
     done + 1,

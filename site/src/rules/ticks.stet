@@ -14,7 +14,8 @@ pub spec fn keeps_ticked_last(steps: [Piece]) -> Bool {
 
 // How many ticked pieces come before one that isn't.
 pub spec fn early_count(steps: [Piece]) -> Int {
-  claim result >= 0
+  claim 0 <= result <= steps.size
+  claim (result == 0) == keeps_ticked_last(steps)
 
   first = steps.first() else return 0
   goes_early = first.goes_last and steps[1..].any(it => not it.goes_last)
