@@ -2,7 +2,7 @@
 import ./demands { Demands, has_no_order, meets }
 import ./piece { Foam, Piece }
 import ./rig { Rig, is_safe, is_safe_throughout, is_within_limits }
-import ./search { Group }
+import ./search { Group, max_exhaustive }
 import ./steadiness { is_steady, is_steady_between, is_steady_partway }
 import ./ticks { count_early, early_count, keeps_ticked_last, postponed }
 import ./unhanging
@@ -19,6 +19,7 @@ pub table Obstacle  | explanation: Str {
 
 pub type Proposal = order(List<Piece>) | blocked(Obstacle)
 
+// A safe order stays within the limits, and a steady one is safe too.
 const safe = Demands {}
 const steady = Demands { needs_steady: true }
 
@@ -30,19 +31,19 @@ pub fn propose(rig: Rig, pieces: [Piece]) -> Proposal {
   claim (result == :blocked(:finished_frame)) == not is_safe(rig, pieces)
   claim if result is :blocked(:bare_frame) { not is_safe(rig, []) }
 
-  // If there's a safe order of up to ten pieces, one is proposed. With more it may give up, but it
-  // never wrongly says that there's none.
+  // It never wrongly says that there's no order, and only gives up on too many pieces to try.
   claim if result is :blocked(obstacle) {
-    has_no_order(rig, pieces, safe) or (obstacle is :search_gave_up and pieces.size > 10)
+    has_no_order(rig, pieces, safe)
+      or (obstacle is :search_gave_up and pieces.size > max_exhaustive)
   }
 
-  // If there's a steady one of up to ten pieces, the one that's proposed is steady.
-  claim if result is :order(steps) and pieces.size <= 10 {
+  // With few enough pieces, the order is steady if any is.
+  claim if result is :order(steps) and pieces.size <= max_exhaustive {
     is_steady_partway(rig, steps) or has_no_order(rig, pieces, steady)
   }
 
   // And no order that's as safe sends fewer ticked pieces early. So they all go last if they can.
-  claim if result is :order(steps) and pieces.size <= 10 {
+  claim if result is :order(steps) and pieces.size <= max_exhaustive {
     has_no_order(rig, pieces, Demands {
       needs_steady: is_steady_partway(rig, steps),
       max_early: early_count(steps) - 1,
@@ -68,27 +69,27 @@ pub fn propose(rig: Rig, pieces: [Piece]) -> Proposal {
   if not is_mixed { return arrange(rig, Group { loose: pieces }) }
 
   as_ticked = in_two_groups(rig, pieces)
-  if as_ticked is some((steps, true)) { return :order(steps) }
+  if as_ticked is some(kept) and kept.is_steady { return :order(kept.steps) }
 
   // A tick mustn't cost the plan its order, or its steady one.
   usual = arrange(rig, Group { loose: pieces })
   is_usual_steady = usual is :order(steps) and is_steady_partway(rig, steps)
-  if as_ticked is some((steps, _)) and not is_usual_steady { return :order(steps) }
+  if as_ticked is some(kept) and not is_usual_steady { return :order(kept.steps) }
   :order(steps) = usual else return usual
   :order(with_fewest_early(rig, pieces, steps, is_usual_steady))
 }
 
 // The next best thing, when the ticked pieces can't all wait. It starts from the `usual` order, and
-// with up to ten pieces it keeps asking for one that sends fewer early, until there's none.
+// with few enough pieces it keeps asking for one that sends fewer early, until there's none.
 fn with_fewest_early(rig: Rig, pieces: [Piece], usual: [Piece], needs_steady: Bool) -> List<Piece> {
   claim is_permutation(result, pieces) and is_safe_throughout(rig, result)
   claim if needs_steady { is_steady_partway(rig, result) }
-  claim if pieces.size <= 10 {
+  claim if pieces.size <= max_exhaustive {
     has_no_order(rig, pieces, Demands { needs_steady, max_early: early_count(result) - 1 })
   }
 
   var best = with_ticks_late(rig, pieces, usual, needs_steady)
-  while pieces.size <= 10 and count_early(best) > 0 {
+  while pieces.size <= max_exhaustive and count_early(best) > 0 {
     max_early = count_early(best) - 1
     (group, demands) = (Group { loose: copy pieces }, Demands { needs_steady, max_early })
     :found(steps) = search.find_order(rig, group, demands, search.trials_for(rig)) else break
@@ -109,17 +110,24 @@ fn with_ticks_late(rig: Rig, pieces: [Piece], steps: [Piece], needs_steady: Bool
   found
 }
 
-// Puts the ticked pieces after the others, and says whether that order is steady. Returns none if
-// it finds no order for one of the groups.
-fn in_two_groups(rig: Rig, pieces: [Piece]) -> (List<Piece>, Bool)? {
-  claim if result is some((steps, is_so)) { is_so == is_steady_partway(rig, steps) }
-  claim if result is some((steps, _)) {
-    is_permutation(steps, pieces) and is_safe_throughout(rig, steps) and keeps_ticked_last(steps)
+// An order that has every ticked piece last.
+data TickedOrder { steps: List<Piece>, is_steady: Bool }
+
+// Puts the ticked pieces after the others. Returns none if it finds no order for one of the groups.
+fn in_two_groups(rig: Rig, pieces: [Piece]) -> TickedOrder? {
+  claim if result is some(kept) {
+    is_permutation(kept.steps, pieces)
+      and is_safe_throughout(rig, kept.steps)
+      and keeps_ticked_last(kept.steps)
+      and kept.is_steady == is_steady_partway(rig, kept.steps)
   }
 
-  claim if result is none and pieces.size <= 10 { has_no_order(rig, pieces, ticks_kept(safe)) }
-  claim if result is some((_, false)) and pieces.size <= 10 {
-    has_no_order(rig, pieces, ticks_kept(steady))
+  claim if result is none and pieces.size <= max_exhaustive {
+    has_no_order(rig, pieces, ticks_kept(safe))
+  }
+
+  claim if result is some(kept) and pieces.size <= max_exhaustive {
+    kept.is_steady or has_no_order(rig, pieces, ticks_kept(steady))
   }
 
   late = pieces.filter(it => it.goes_last)
@@ -135,15 +143,15 @@ fn in_two_groups(rig: Rig, pieces: [Piece]) -> (List<Piece>, Bool)? {
   proof second_group_is_needed(rig, pieces, second, steady)
   :order(steps) = arrange(rig, second) else return none
   proof groups_keep_ticks(pieces, second, steps)
-  is_steady_throughout = is_steady_partway(rig, steps)
-  proof if pieces.size <= 10
-      and not is_steady_throughout
+  kept = TickedOrder { steps, is_steady: is_steady_partway(rig, steps) }
+  proof if pieces.size <= max_exhaustive
+      and not kept.is_steady
       and not first.is_impossible(rig, steady)
       and not second.is_impossible(rig, steady) {
-    unsteady_halfway_is_in_every_order(rig, pieces, second.before, steps)
+    unsteady_halfway_is_in_every_order(rig, pieces, second.before, kept.steps)
   }
 
-  (steps, is_steady_throughout)
+  kept
 }
 
 // Returns the steps from the bare frame to the end of the group.
@@ -157,10 +165,10 @@ fn arrange(rig: Rig, group: Group) -> Proposal {
 
   claim if result is :blocked(obstacle) {
     (obstacle is :every_order_fails and group.is_impossible(rig, safe))
-      or (obstacle is :search_gave_up and pieces.size > 10)
+      or (obstacle is :search_gave_up and pieces.size > max_exhaustive)
   }
 
-  claim if result is :order(steps) and pieces.size <= 10 {
+  claim if result is :order(steps) and pieces.size <= max_exhaustive {
     is_steady_partway(rig, steps, after: group.before.size) or group.is_impossible(rig, steady)
   }
 
@@ -188,7 +196,7 @@ fn check_order(rig: Rig, steps: [Piece], pieces: [Piece]) {
 fn steadiest(rig: Rig, group: Group, take first: List<Piece>) -> List<Piece> {
   claim is_steady_partway(rig, result, after: group.before.size)
     or group.is_impossible(rig, steady)
-    or group.pieces().size > 10
+    or group.pieces().size > max_exhaustive
 
   done = group.before.size
   if is_steady_partway(rig, first, after: done) { return first }

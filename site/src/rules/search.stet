@@ -13,6 +13,13 @@ import ./watering { order_keeps_tipping }
 
 part search_proofs
 
+// With up to this many pieces, the search can try every set of them, so it never gives up.
+pub const max_exhaustive = 10
+const exhaustive_trials = 1 << max_exhaustive
+
+// The claims about orders go by that bound, and README.md promises them for ten pieces.
+claim max_exhaustive >= 10
+
 // `gave_up` means that the search ran out of trials, so there may still be an order.
 pub type Outcome = found(List<Piece>) | impossible | gave_up
 
@@ -43,13 +50,17 @@ type Search {
   dead_ends: Set<List<Bool>> = Set(),
 }
 
-// A trial takes longer with more cables. Even with the most, this covers every set of ten pieces.
-pub fn trials_for(rig: Rig) -> Int { max(100_000 / max(rig.cables.size, 3).pow(2), 1024) }
+// A trial takes longer with more cables. Even with the most, there are enough to be exhaustive.
+pub fn trials_for(rig: Rig) -> Int {
+  max(100_000 / max(rig.cables.size, 3).pow(2), exhaustive_trials)
+}
 
 // An order that keeps every cable taut is preferred, since the frame then stays level.
 pub fn find_order(rig: Rig, group: Group, demands: Demands, trials: Int) -> Outcome {
   claim if result is :impossible { group.is_impossible(rig, demands) }
-  claim if result is :gave_up { group.pieces().size > 10 or trials < 1024 }
+  claim if result is :gave_up {
+    group.pieces().size > max_exhaustive or trials < exhaustive_trials
+  }
 
   level = run(rig, group, demands, trials, allows_slack: false)
   if level is :found(_) { level } else { run(rig, group, demands, trials, allows_slack: true) }
@@ -63,7 +74,9 @@ fn run(
   allows_slack: Bool = false,
 ) -> Outcome {
   claim if result is :impossible and allows_slack { group.is_impossible(rig, demands) }
-  claim if result is :gave_up { group.pieces().size > 10 or trials < 1024 }
+  claim if result is :gave_up {
+    group.pieces().size > max_exhaustive or trials < exhaustive_trials
+  }
 
   pieces = group.pieces()
   (start, end) = (Stage(rig, group.before), Stage(rig, pieces))
@@ -86,7 +99,7 @@ fn run(
   proof only_the_first_are_tied(search.pieces, search.is_tied, group.before.size)
   if search.finish_from(start) { return :found(search.order) }
   if search.has_given_up() {
-    proof ten_pieces_have_1024_sets(search.dead_ends.keys(), search.pieces.size)
+    proof few_pieces_have_few_sets(search.dead_ends.keys(), search.pieces.size)
     return :gave_up
   }
 

@@ -1,4 +1,4 @@
-// Why the search misses no order, and why it can't give up on ten pieces.
+// Why the search misses no order, and why it can't give up on a few pieces.
 part of search
 
 // What `max_early` asks of the pieces that are on at any one step, whatever their order.
@@ -313,11 +313,11 @@ proof fn binary_tells_sets_apart(first: [Bool], second: [Bool]) {
   binary_tells_sets_apart(first[..first.size - 1], second[..first.size - 1])
 }
 
-proof fn ten_pieces_have_1024_sets(sets: [List<Bool>], count: Int) {
+proof fn few_pieces_have_few_sets(sets: [List<Bool>], count: Int) {
   require sets.all_distinct(it => it) and every bits in sets { bits.size == count }
-  claim count > 10 or sets.size <= 1024
+  claim count > max_exhaustive or sets.size <= exhaustive_trials
 
-  if count > 10 { return }
+  if count > max_exhaustive { return }
   prove every i in 0..sets.size {
     every j in 0..sets.size {
       if in_binary(sets[i]) == in_binary(sets[j]) { sets[i] == sets[j] }
@@ -326,5 +326,5 @@ proof fn ten_pieces_have_1024_sets(sets: [List<Bool>], count: Int) {
     binary_tells_sets_apart(sets[i], sets[j])
   }
 
-  pigeonhole_in_range(sets, it => in_binary(it), 0, 1024)
+  pigeonhole_in_range(sets, it => in_binary(it), 0, exhaustive_trials)
 }
