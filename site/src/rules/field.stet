@@ -56,8 +56,8 @@ fn Field.figure(self, plan: Plan, units: Units) -> Text {
     :dry_weight(piece) => as_entered(plan.pieces[piece].dry, units)
     :soaked_weight(piece) => as_entered(plan.pieces[piece].soaked, units)
     :from_left(part) | :from_top(part) => {
-      at = plan.position(part) else panic("a field's part is in its plan")
-      units.length_text(if self is :from_left(_) { at.x - bounds.left } else { at.y - bounds.top })
+      at = bounds.distances_to(plan.position(part) else panic("a field's part is in its plan"))
+      units.length_text(if self is :from_left(_) { at.left } else { at.top })
     }
   }
 }

@@ -121,6 +121,18 @@ pub fn Bounds.middle(self) -> Place {
   Place.near(F64(@left) + F64(@width) / 2.0, F64(@top) + F64(@depth) / 2.0)
 }
 
+// The page gives every place by its distances from the frame's leftmost and topmost points, as
+// someone with a tape would. A hook that's past those has a negative one.
+pub data Distances { left: Int, top: Int }
+
+pub fn Bounds.distances_to(self, place: Place) -> Distances {
+  Distances { left: place.x - @left, top: place.y - @top }
+}
+
+pub fn Bounds.place_at(self, distances: Distances) -> Place {
+  Place.near(F64(@left + distances.left), F64(@top + distances.top))
+}
+
 // Where a point goes when these bounds are stretched onto others.
 pub fn Bounds.carry(self, point: Point, onto: Bounds) -> Point {
   onto.at(fraction_of(point.x - @left, @width), fraction_of(point.y - @top, @depth))
@@ -128,4 +140,11 @@ pub fn Bounds.carry(self, point: Point, onto: Bounds) -> Point {
 
 fn fraction_of(part: Int, whole: Int) -> F64 {
   if whole == 0 { 0.5 } else { F64(part) / F64(whole) }
+}
+
+test "a place is measured from the left and the top, and found again from there" {
+  (bounds, place) =
+    (Bounds { left: -1500, top: -1000, width: 3000, depth: 2000 }, Place { x: -1600, y: 250 })
+  expect bounds.distances_to(place) == Distances { left: -100, top: 1250 }
+  expect bounds.place_at(Distances { left: -100, top: 1250 }) == place
 }

@@ -2,7 +2,7 @@
 import math
 import ./cautions { worst_loads }
 import ./force { Force }
-import ./geometry { Place }
+import ./geometry { Distances, Place }
 import ./hook { cable_name, hook_name }
 import ./piece { Foam, Piece }
 import ./reading { HookLoad, Reading, Strain }
@@ -231,9 +231,6 @@ expect steps_in_words("Step", [0, 1, 3, 4, 5, 7]) == "Steps 0, 1, 3 to 5 and 7"
 fn weight_of(grams: Int, units: Units) -> Text { units.from_grams(grams).to_fixed(2) }
 
 fn place_of(place: Place, rig: Rig, units: Units) -> (Text, Text) {
-  bounds = rig.shape.bounds()
-  (
-    "{units.from_millimeters(place.x - bounds.left)}",
-    "{units.from_millimeters(place.y - bounds.top)}",
-  )
+  Distances { left, top } = rig.shape.bounds().distances_to(place)
+  ("{units.from_millimeters(left)}", "{units.from_millimeters(top)}")
 }

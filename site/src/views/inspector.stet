@@ -4,12 +4,11 @@ import unicode
 import widgets/toasts
 import ../pictures/flowers { Thumbnail }
 import ../rules/field { Field }
-import ../rules/geometry { Place, Point, hook_reach }
+import ../rules/geometry { Distances, Place, Point, hook_reach }
 import ../rules/hook { cable_name, hook_name, hook_of }
 import ../rules/piece { Grams, Piece }
 import ../rules/plan { Part }
 import ../rules/rig { Rig }
-import ../rules/units { Units }
 import ../state/hand
 import ../state/sketch
 import ../state/studio
@@ -189,15 +188,14 @@ view LimitField(cable: Size, limit: Grams) {
 
 // These are for the hook that a cable hangs from.
 view HookFields(cable: Size, rig: Rig) {
-  fn put(x: Int, y: Int) {
-    studio.put(:existing(:hook(cable)), Place.near(F64(x), F64(y)))
-  }
+  fn put(place: Place) { studio.put(:existing(:hook(cable)), place) }
 
   if cable >= rig.cables.size { return }
 
   (hooks, bounds) = (rig.hooks(), rig.shape.bounds())
   index = hook_of(cable, hooks)
   hook = hooks[index]
+  at = bounds.distances_to(hook.at)
 
   <header>
     <h2>"Hook {hook_name(index)}"</h2>
@@ -205,11 +203,7 @@ view HookFields(cable: Size, rig: Rig) {
     <button
       class="ghost small"
       on.click={
-        if hook.is_placed {
-          studio.change(it => _ = it.remove(:hook(cable)))
-        } else {
-          put(hook.at.x, hook.at.y)
-        }
+        if hook.is_placed { studio.change(it => _ = it.remove(:hook(cable))) } else { put(hook.at) }
       }
     >
       if not hook.is_placed {
@@ -225,14 +219,14 @@ view HookFields(cable: Size, rig: Rig) {
     <HookDistance
       field={:from_left(:hook(cable))}
       label="From left"
-      millimeters={hook.at.x - bounds.left}
-      on.enter={put(bounds.left + value, hook.at.y)}
+      millimeters={at.left}
+      on.enter={put(bounds.place_at(Distances { ..at, left: value }))}
     />
     <HookDistance
       field={:from_top(:hook(cable))}
       label="From top"
-      millimeters={hook.at.y - bounds.top}
-      on.enter={put(hook.at.x, bounds.top + value)}
+      millimeters={at.top}
+      on.enter={put(bounds.place_at(Distances { ..at, top: value }))}
     />
     <DropField/>
     <LimitField cable={cable} limit={hook.limit}/>
@@ -271,45 +265,43 @@ view RemoveButton(part: Part) {
   </button>
 }
 
-// Places are measured from the frame's leftmost and topmost points, as someone with a tape would.
 view PlaceFields(part: Part, at: Point) {
   bounds = hand.preview.plan.rig.shape.bounds()
-  (x, y) = (at.x - bounds.left, at.y - bounds.top)
+  now = bounds.distances_to(at.place())
 
   <LengthField
     field={:from_left(part)}
     label="From left"
-    millimeters={x}
-    on.enter={move_to(:from_left(part), part, value, y)}
+    millimeters={now.left}
+    on.enter={move_to(:from_left(part), part, Distances { ..now, left: value })}
   />
   if bounds.depth > 0 {
     <LengthField
       field={:from_top(part)}
       label="From top"
-      millimeters={y}
-      on.enter={move_to(:from_top(part), part, x, value)}
+      millimeters={now.top}
+      on.enter={move_to(:from_top(part), part, Distances { ..now, top: value })}
     />
   }
 }
 
-fn move_to(field: Field, part: Part, left: Int, top: Int) {
+fn move_to(field: Field, part: Part, typed: Distances) {
   (units, bounds) = (studio.units, studio.plan.rig.shape.bounds())
-  studio.put(:existing(part), Place.near(F64(bounds.left + left), F64(bounds.top + top)))
+  studio.put(:existing(part), bounds.place_at(typed))
+  used = bounds.distances_to(studio.plan.position(part) else return)
 
   // An edge's own place is rounded in its field, and typing that figure isn't a mistake.
-  at = studio.plan.position(part) else return
-  (x, y) = (at.x - bounds.left, at.y - bounds.top)
-  (typed, used) = if field is :from_left(_) { (left, x) } else { (top, y) }
-  if units.length_text(used) != units.length_text(typed) { typing.turn_down(field) }
+  (left, top) = (units.length_text(used.left), units.length_text(used.top))
+  (is_left_off, is_top_off) =
+    (left != units.length_text(typed.left), top != units.length_text(typed.top))
+
+  // The sheet's line is only about the field that was typed in.
+  is_turned_down = if field is :from_left(_) { is_left_off } else { is_top_off }
+  if is_turned_down { typing.turn_down(field) }
 
   // A corner takes the frame with it, so it's never off the frame.
-  if part is :corner(_) { return }
-  given = place_text(units, x, y)
-  if given != place_text(units, left, top) {
+  if (is_left_off or is_top_off) and part is not :corner(_) {
+    given = "{left} from the left and {top} from the top"
     toasts.show("That place is off the frame. The nearest on it was used: {given}.", kind: :warning)
   }
-}
-
-fn place_text(units: Units, left: Int, top: Int) -> Text {
-  "{units.length_text(left)} from the left and {units.length_text(top)} from the top"
 }

@@ -206,12 +206,11 @@ view Instruction(plan: Plan) {
 
   <hgroup class="instruction" aria-live="polite">
     if plan.pieces.last() is some(piece) {
+      at = bounds.distances_to(piece.at.place())
       <h2>"{plan.pieces.size}. Tie on {piece.name}"</h2>
       <p>
-        "{units.length_text(piece.at.x - bounds.left)} from the left"
-        if bounds.depth > 0 {
-          " and {units.length_text(piece.at.y - bounds.top)} from the top"
-        }
+        "{units.length_text(at.left)} from the left"
+        if bounds.depth > 0 { " and {units.length_text(at.top)} from the top" }
         " of the plan"
       </p>
     } else {
