@@ -9,6 +9,7 @@ import ../rules/hook { cable_name, hook_name, hook_of }
 import ../rules/piece { Grams, Piece }
 import ../rules/plan { Part }
 import ../rules/rig { Rig }
+import ../rules/weighing { takes_water, with_dry_weight, with_soaked_weight }
 import ../state/hand
 import ../state/sketch
 import ../state/studio
@@ -60,25 +61,19 @@ view PieceFields(index: Size, piece: Piece) {
   }
 
   fn weigh_dry(typed: Grams) {
-    dry = as_meant(typed, piece.soaked)
-
-    // What takes up no water, such as a lantern, goes on weighing the same both ways.
-    takes_water = piece.soaked > piece.dry or piece.kind.soaked > piece.kind.dry
-    soaked = if takes_water { max(dry, piece.soaked) } else { dry }
-    if takes_water and dry > piece.soaked {
+    weighed = with_dry_weight(piece, typed, studio.units)
+    if takes_water(piece) and weighed.soaked > piece.soaked {
       toasts.show("The soaked weight was raised to match. Add the water to it.", kind: :warning)
     }
 
-    studio.change(it => it.pieces[index] = Piece { ..piece, dry, soaked })
+    studio.change(it => it.pieces[index] = weighed)
   }
 
   fn weigh_soaked(typed: Grams) {
-    soaked = as_meant(typed, piece.dry)
-    if soaked < piece.dry {
-      return refuse(:soaked_weight(index), "A piece can't weigh less soaked than dry.")
-    }
+    weighed = with_soaked_weight(piece, typed, studio.units)
+      else return refuse(:soaked_weight(index), "A piece can't weigh less soaked than dry.")
 
-    studio.change(it => it.pieces[index] = Piece { ..piece, soaked })
+    studio.change(it => it.pieces[index] = weighed)
   }
 
   <header>
@@ -116,11 +111,6 @@ view PieceFields(index: Size, piece: Piece) {
     <PlaceFields part={:piece(index)} at={piece.at}/>
   </div>
   <ShiftHint index={index}/>
-}
-
-// A weight is rounded in its field, so one that's typed to match it can be a few grams off.
-fn as_meant(typed: Grams, other: Grams) -> Grams {
-  if studio.units.from_grams(typed) == studio.units.from_grams(other) { other } else { typed }
 }
 
 view ShiftHint(index: Size) {
