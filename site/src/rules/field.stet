@@ -1,37 +1,66 @@
-// The fields that can turn an entry down, and how the load sheet says that one did.
+// Describes each field once, for the screen and for the load sheet's line about an entry that
+// wasn't taken.
+import ./geometry { hook_reach }
 import ./hook { cable_name, hook_name, hook_of }
+import ./measure { Measure }
 import ./plan { Part, Plan }
+import ./rig { max_drop, min_drop }
 import ./units { Units }
 
+// The fields for weights and lengths.
 pub type Field =
   | width
   | depth
   | frame_weight
   | drop
   | limit(cable: Size)
-  | name(piece: Size)
   | dry_weight(piece: Size)
   | soaked_weight(piece: Size)
   | from_left(Part)
   | from_top(Part)
 
-pub fn Field.refusal(self, plan: Plan, units: Units) -> Text {
-  "The entry for {@title(plan)} wasn't taken, and {@figure(plan, units)} was used instead."
+// `label` goes beside the field, and `title` is what the sheet calls it.
+pub data Description { label: Text, title: Text, measure: Measure, amount: Int }
+
+// Returns none if the plan doesn't have the part that the field is about.
+pub fn Field.describe(self, plan: Plan) -> Description? {
+  match self {
+    :width => Description("Width", "the frame's width", :length, plan.rig.shape.bounds().width)
+    :depth => Description("Depth", "the frame's depth", :length, plan.rig.shape.bounds().depth)
+    :frame_weight =>
+      Description("Frame weight", "the frame's weight", :weight, plan.rig.frame_grams)
+    :drop => Description("Drop", "the drop", :length_between(min_drop, max_drop), plan.rig.drop)
+    :limit(cable) => {
+      if cable >= plan.rig.cables.size { return none }
+      hooks = plan.rig.hooks()
+      hook = hook_of(cable, hooks)
+      Description("Hook's limit", "hook {hook_name(hook)}'s limit", :weight, hooks[hook].limit)
+    }
+    :dry_weight(index) => {
+      piece = try plan.pieces.get(index)
+      Description("Dry weight", "{piece.name}'s dry weight", :weight, piece.dry)
+    }
+    :soaked_weight(index) => {
+      piece = try plan.pieces.get(index)
+      Description("Soaked weight", "{piece.name}'s soaked weight", :weight, piece.soaked)
+    }
+    :from_left(part) => distance_from("left", part, plan, (try plan.distances_to(part)).left)
+    :from_top(part) => distance_from("top", part, plan, (try plan.distances_to(part)).top)
+  }
 }
 
-fn Field.title(self, plan: Plan) -> Text {
-  match self {
-    :width => "the frame's width"
-    :depth => "the frame's depth"
-    :frame_weight => "the frame's weight"
-    :drop => "the drop"
-    :limit(cable) => "{name_of(:hook(cable), plan)}'s limit"
-    :name(_) => "a piece's name"
-    :dry_weight(piece) => "{plan.pieces[piece].name}'s dry weight"
-    :soaked_weight(piece) => "{plan.pieces[piece].name}'s soaked weight"
-    :from_left(part) => "{name_of(part, plan)}'s distance from the left"
-    :from_top(part) => "{name_of(part, plan)}'s distance from the top"
+fn Description.new(label: Str, title: Str, measure: Measure, amount: Int) -> Description {
+  Description { label, title, measure, amount }
+}
+
+fn distance_from(side: Str, part: Part, plan: Plan, amount: Int) -> Description {
+  measure: Measure = if part is :hook(_) {
+    :length_between(-hook_reach, hook_reach)
+  } else {
+    :length
   }
+
+  Description("From {side}", "{name_of(part, plan)}'s distance from the {side}", measure, amount)
 }
 
 fn name_of(part: Part, plan: Plan) -> Text {
@@ -43,23 +72,18 @@ fn name_of(part: Part, plan: Plan) -> Text {
   }
 }
 
-// What the field holds in this plan.
-fn Field.figure(self, plan: Plan, units: Units) -> Text {
-  (bounds, hooks) = (plan.rig.shape.bounds(), plan.rig.hooks())
-  match self {
-    :width => units.length_text(bounds.width)
-    :depth => units.length_text(bounds.depth)
-    :frame_weight => as_entered(plan.rig.frame_grams, units)
-    :drop => units.length_text(plan.rig.drop)
-    :limit(cable) => as_entered(hooks[hook_of(cable, hooks)].limit, units)
-    :name(piece) => "“{plan.pieces[piece].name}”"
-    :dry_weight(piece) => as_entered(plan.pieces[piece].dry, units)
-    :soaked_weight(piece) => as_entered(plan.pieces[piece].soaked, units)
-    :from_left(part) | :from_top(part) => {
-      at = bounds.distances_to(plan.position(part) else panic("a field's part is in its plan"))
-      units.length_text(if self is :from_left(_) { at.left } else { at.top })
+// Something that's typed, and can be turned down.
+pub type Entry = amount(Field) | name(piece: Size)
+
+// The sheet's line about it. `plan` is as the entry left it.
+pub fn Entry.refusal(self, plan: Plan, units: Units) -> Text {
+  (title, used): (Text, Text) = match self {
+    :name(piece) => ("a piece's name", "“{plan.pieces[piece].name}”")
+    :amount(field) => {
+      about = field.describe(plan) else panic("a field's part is in its plan")
+      (about.title, "{about.measure.figure(about.amount, units)} {about.measure.unit(units)}")
     }
   }
-}
 
-fn as_entered(grams: Int, units: Units) -> Text { "{units.from_grams(grams)} {units.weight}" }
+  "The entry for {title} wasn't taken, and {used} was used instead."
+}

@@ -2,7 +2,7 @@
 // and piece on the frame.
 import json { Json }
 import ./frame { Shape }
-import ./geometry { Place, Point, hook_reach }
+import ./geometry { Distances, Place, Point, hook_reach }
 import ./hook { hook_of }
 import ./names { are_distinct, name_key, unused_name }
 import ./piece { Grams, Kind, Piece }
@@ -33,6 +33,11 @@ pub fn Plan.position(self, part: Part) -> Place? {
     :hook(cable) => @rig.cables.get(cable).map(it => it.top())
     :piece(index) => @pieces.get(index).map(it => it.at.place())
   }
+}
+
+// The same, from the frame's left and top.
+pub fn Plan.distances_to(self, part: Part) -> Distances? {
+  @rig.shape.bounds().distances_to(try @position(part))
 }
 
 pub fn Plan.movable_corners(self) -> List<Point> {

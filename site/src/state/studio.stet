@@ -120,10 +120,11 @@ pub fn duplicate(piece: Piece) {
 fn place(item: Item, make_change: fn(edit Plan) -> Part?) {
   var placed: Part? = none
   change(it => placed = make_change(edit it))
-  if placed is none { toasts.show(refusal(item), kind: :warning) } else { @selected = placed }
+  if placed is none { toasts.show(why_not(item), kind: :warning) } else { @selected = placed }
 }
 
-fn refusal(item: Item) -> Text {
+// Why an item can't be placed, or a corner removed.
+fn why_not(item: Item) -> Text {
   match item {
     :new_piece(_) => "A plan can have up to {max_pieces} pieces."
     :new_cable => "A frame can have up to {max_cables} cables."
@@ -134,7 +135,7 @@ fn refusal(item: Item) -> Text {
 pub fn remove(part: Part) {
   var is_gone = false
   change(it => is_gone = it.remove(part))
-  if not is_gone { return toasts.show(refusal(:existing(part)), kind: :warning) }
+  if not is_gone { return toasts.show(why_not(:existing(part)), kind: :warning) }
 
   // Corners can only be edited while one of them is selected.
   @selected = if part is :corner(_) { :corner(0) } else { none }

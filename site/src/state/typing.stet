@@ -1,16 +1,16 @@
 // A field is entered when it loses the focus. So whatever takes a field away without moving the
 // focus has to call `finish` first, or what's typed there is lost.
-import ../rules/field { Field }
+import ../rules/field { Entry }
 import ../rules/plan { Plan }
 import ./studio
 
-// A field that turned down its entry, and the plan that this left.
-data Refusal { field: Field, plan: Plan }
+// An entry that was turned down, and the plan that this left.
+data Refusal { entry: Entry, plan: Plan }
 
 // The paper has no toasts. So from Print until the sheet is left, a refusal is kept for the sheet.
 var is_printed = false
 var refused: Refusal? = none
-pub live refusal = @refused.map(it => it.field.refusal(it.plan, studio.units))
+pub live refusal = @refused.map(it => it.entry.refusal(it.plan, studio.units))
 
 pub fn is_under_way() -> Bool {
   not Window.find("input:focus, textarea:focus", "id").is_empty()
@@ -26,8 +26,8 @@ pub fn finish_for_printing() {
 }
 
 // Whatever doesn't take an entry as it was typed has to call this, after any change to the plan.
-pub fn turn_down(field: Field) {
-  if @is_printed { @refused = Refusal { field, plan: studio.plan } }
+pub fn turn_down(entry: Entry) {
+  if @is_printed { @refused = Refusal { entry, plan: studio.plan } }
 }
 
 pub fn leave_sheet() { (@is_printed, @refused) = (false, none) }

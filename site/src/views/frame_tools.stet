@@ -5,7 +5,7 @@ import ../rules/frame { Shape, min_span }
 import ../rules/rig { Rig }
 import ../state/sketch
 import ../state/studio
-import ./fields { DropField, LengthField, WeightField, refuse }
+import ./fields { AmountField, DropField, refuse }
 
 pub view ShapeButtons() {
   <div class="shapes">
@@ -43,26 +43,11 @@ pub view FrameFields(rig: Rig) {
     }
   </header>
   <div class="fields">
-    <LengthField
-      field={:width}
-      label="Width"
-      millimeters={bounds.width}
-      on.enter={resize(:width, value, bounds.depth)}
-    />
+    <AmountField field={:width} on.enter={resize(:width, value, bounds.depth)}/>
     if rig.shape is not :pole(_) {
-      <LengthField
-        field={:depth}
-        label="Depth"
-        millimeters={bounds.depth}
-        on.enter={resize(:depth, bounds.width, value)}
-      />
+      <AmountField field={:depth} on.enter={resize(:depth, bounds.width, value)}/>
     }
-    <WeightField
-      field={:frame_weight}
-      label="Frame weight"
-      grams={rig.frame_grams}
-      on.enter={studio.change(it => it.rig.frame_grams = value)}
-    />
+    <AmountField field={:frame_weight} on.enter={studio.change(it => it.rig.frame_grams = value)}/>
     <DropField/>
   </div>
   <p>

@@ -5,7 +5,7 @@ import ../rules/plan { Plan }
 import ../rules/reading { Reading }
 import ../rules/units { tenths_text }
 import ../state/studio
-import ./fields { WeightField }
+import ./fields { LimitField }
 
 // The limit is marked this far along a bar, which leaves room to show an overload.
 const limit_percent = 80
@@ -28,13 +28,7 @@ pub view Gauges(plan: Plan) {
             <Bar foam={:dry} reading={@dry} hook={index} limit={hook.limit}/>
             <Bar foam={:soaked} reading={@soaked} hook={index} limit={hook.limit}/>
           </div>
-          <WeightField
-            field={:limit(hook.cables[0])}
-            label="Limit of hook {hook_name(index)}"
-            hides_label
-            grams={hook.limit}
-            on.enter={studio.change(it => it.set_limit(hook.cables[0], value))}
-          />
+          <LimitField cable={hook.cables[0]} hidden_label="Limit of hook {hook_name(index)}"/>
         </li>
       }
     </ul>

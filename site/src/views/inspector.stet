@@ -4,7 +4,7 @@ import unicode
 import widgets/toasts
 import ../pictures/flowers { Thumbnail }
 import ../rules/field { Field }
-import ../rules/geometry { Distances, Place, Point, hook_reach }
+import ../rules/geometry { Distances, Place, Point }
 import ../rules/hook { cable_name, hook_name, hook_of }
 import ../rules/piece { Grams, Piece }
 import ../rules/plan { Part }
@@ -14,7 +14,7 @@ import ../state/hand
 import ../state/sketch
 import ../state/studio
 import ../state/typing
-import ./fields { DropField, LengthField, RangeField, WeightField, refuse }
+import ./fields { AmountField, DropField, LimitField, refuse }
 import ./frame_tools { FrameFields }
 import ./sketch_pad { SketchButtons }
 
@@ -88,18 +88,8 @@ view PieceFields(index: Size, piece: Piece) {
     <label class="name">
       "Name" <input maxlength="40" value={piece.name} on.change={rename(value)}/>
     </label>
-    <WeightField
-      field={:dry_weight(index)}
-      label="Dry weight"
-      grams={piece.dry}
-      on.enter={weigh_dry(value)}
-    />
-    <WeightField
-      field={:soaked_weight(index)}
-      label="Soaked weight"
-      grams={piece.soaked}
-      on.enter={weigh_soaked(value)}
-    />
+    <AmountField field={:dry_weight(index)} on.enter={weigh_dry(value)}/>
+    <AmountField field={:soaked_weight(index)} on.enter={weigh_soaked(value)}/>
     <label class="tick">
       <input
         type="checkbox"
@@ -151,7 +141,7 @@ view CableFields(index: Size, rig: Rig) {
     <RemoveButton part={:cable(index)}/>
   </header>
   <div class="fields">
-    <LimitField cable={index} limit={cable.limit}/>
+    <LimitField cable={index}/>
     <PlaceFields part={:cable(index)} at={cable.at}/>
     <button on.click={share_limit()}>"Use this limit for all"</button>
   </div>
@@ -165,15 +155,6 @@ view CableFields(index: Size, rig: Rig) {
       </button>
     }
   </footer>
-}
-
-view LimitField(cable: Size, limit: Grams) {
-  <WeightField
-    field={:limit(cable)}
-    label="Hook's limit"
-    grams={limit}
-    on.enter={studio.change(it => it.set_limit(cable, value))}
-  />
 }
 
 // These are for the hook that a cable hangs from.
@@ -206,35 +187,20 @@ view HookFields(cable: Size, rig: Rig) {
     </button>
   </header>
   <div class="fields">
-    <HookDistance
+    <AmountField
       field={:from_left(:hook(cable))}
-      label="From left"
-      millimeters={at.left}
       on.enter={put(bounds.place_at(Distances { ..at, left: value }))}
     />
-    <HookDistance
+    <AmountField
       field={:from_top(:hook(cable))}
-      label="From top"
-      millimeters={at.top}
       on.enter={put(bounds.place_at(Distances { ..at, top: value }))}
     />
     <DropField/>
-    <LimitField cable={cable} limit={hook.limit}/>
+    <LimitField cable={cable}/>
   </div>
   <p>
     "Measure from the frame's left and top, with a minus if it's past them. Put it on another hook to join the two. All hooks have the same drop."
   </p>
-}
-
-view HookDistance(field: Field, label: Str, millimeters: Int, on.enter: Int) {
-  <RangeField
-    field={field}
-    label={label}
-    millimeters={millimeters}
-    least={-hook_reach}
-    most={hook_reach}
-    on.enter={on.enter(value)}
-  />
 }
 
 view CornerFields(index: Size, at: Point) {
@@ -259,17 +225,13 @@ view PlaceFields(part: Part, at: Point) {
   bounds = hand.preview.plan.rig.shape.bounds()
   now = bounds.distances_to(at.place())
 
-  <LengthField
+  <AmountField
     field={:from_left(part)}
-    label="From left"
-    millimeters={now.left}
     on.enter={move_to(:from_left(part), part, Distances { ..now, left: value })}
   />
   if bounds.depth > 0 {
-    <LengthField
+    <AmountField
       field={:from_top(part)}
-      label="From top"
-      millimeters={now.top}
       on.enter={move_to(:from_top(part), part, Distances { ..now, top: value })}
     />
   }
@@ -278,6 +240,8 @@ view PlaceFields(part: Part, at: Point) {
 fn move_to(field: Field, part: Part, typed: Distances) {
   (units, bounds) = (studio.units, studio.plan.rig.shape.bounds())
   studio.put(:existing(part), bounds.place_at(typed))
+
+  // A corner can move the frame's left and top, so this measures from where those were.
   used = bounds.distances_to(studio.plan.position(part) else return)
 
   // An edge's own place is rounded in its field, and typing that figure isn't a mistake.
@@ -287,7 +251,7 @@ fn move_to(field: Field, part: Part, typed: Distances) {
 
   // The sheet's line is only about the field that was typed in.
   is_turned_down = if field is :from_left(_) { is_left_off } else { is_top_off }
-  if is_turned_down { typing.turn_down(field) }
+  if is_turned_down { typing.turn_down(:amount(field)) }
 
   // A corner takes the frame with it, so it's never off the frame.
   if (is_left_off or is_top_off) and part is not :corner(_) {
