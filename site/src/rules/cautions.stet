@@ -2,13 +2,11 @@
 // This file asks what could happen when they aren't.
 import ./force { pull_less_than }
 import ./hinge { holds_exactly, tips }
-import ./hook { hook_name }
 import ./piece { Foam, Piece }
 import ./rig { Rig, is_safe }
 import ./slant { steepness, swing, swings }
 import ./steadiness { only_just_balances }
 import ./stretch { Shares }
-import ./units { Units }
 import ./warning { Warning }
 import ./watering {
   always_hangs, bounds_load, can_tip, higher_bounds_load, is_watered, is_watering, most_loads,
@@ -21,32 +19,25 @@ spec fn forgives_unevenness(rig: Rig, pieces: [Piece]) -> Bool {
 }
 
 // The warnings about the finished frame.
-pub fn cautions_for(rig: Rig, pieces: [Piece], units: Units) -> List<Text> {
+pub fn finished_warnings(rig: Rig, pieces: [Piece]) -> List<Warning> {
   claim if result.is_empty() and is_safe(rig, pieces) { forgives_unevenness(rig, pieces) }
   claim if result.is_empty() {
     not swings(rig, pieces, :dry) and not swings(rig, pieces, :soaked)
   }
 
-  var cautions = unevenness(rig, pieces, units)
-  if swing(rig, pieces) is some(warning) { cautions.push(warning.sentence(units)) }
-  if steepness(rig) is some(warning) { cautions.push(warning) }
-  cautions
+  unevenness(rig, pieces) + [swing(rig, pieces), steepness(rig)].filter_map(it => it)
 }
 
 // There are no such warnings for a frame that tips or is overloaded as it is, since its verdict
 // says more.
-fn unevenness(rig: Rig, pieces: [Piece], units: Units) -> List<Text> {
+fn unevenness(rig: Rig, pieces: [Piece]) -> List<Warning> {
   claim if result.is_empty() and is_safe(rig, pieces) { forgives_unevenness(rig, pieces) }
 
   for foam in Foam.all {
     if not rig.can_bear(rig.pulls(pieces, foam) else return []) { return [] }
   }
 
-  advice = "Have the rigger even out the cables, and water the pieces evenly."
-  var cautions = List<Text>()
-  if tipping(rig, pieces) is some(warning) { cautions.push(warning.sentence(units)) }
-  if overload(rig, pieces) is some(warning) { cautions.push("{warning.sentence(units)} {advice}") }
-  cautions
+  [tipping(rig, pieces), overload(rig, pieces)].filter_map(it => it)
 }
 
 // The warnings at each step of an order, from the bare frame to the last piece.
@@ -142,10 +133,5 @@ fn overload(rig: Rig, pieces: [Piece]) -> Warning? {
   }
 
   heaviest = try hooks.min_by(hook => -worst[hook])
-  Warning {
-    trouble: :overload,
-    hooks,
-    grams: worst[heaviest],
-    whereabouts: "on {hook_name(heaviest)}",
-  }
+  Warning.of_overload(hooks, heaviest, worst[heaviest])
 }

@@ -1,10 +1,12 @@
 import random { Rng }
+import ./answers { notes_for }
 import ./balance { pulls_under }
 import ./examples {
   any_plan, hoop_on_one_hook, on_pole, on_rectangle, tight_plan, with_hooks, with_limits,
 }
 import ./frame { Shape }
 import ./geometry { Place, Point, encloses }
+import ./hook { hook_name }
 import ./load { Load }
 import ./plan { Plan }
 import ./rig { Cable }
@@ -14,8 +16,8 @@ import ./support { area_between }
 test "on four cables, a diagonal pair could be left with everything" {
   rig = Sample.blank.plan().rig
   expect worst_loads(rig, []) == List.filled(4, 4000)
-  expect cautions_for(rig, [], :metric) == []
-  expect cautions_for(Rig { ..rig, frame_grams: 50_000 }, [], :metric)[0]
+  expect notes_for(rig, [], :metric) == []
+  expect notes_for(Rig { ..rig, frame_grams: 50_000 }, [], :metric)[0]
     .contains("up to 25.0 kg on A")
 }
 
@@ -70,7 +72,7 @@ test "uneven cables and uneven watering together can overload a hook, where neit
   Plan { rig, pieces, .. } = on_rectangle(15_000, [(:hydrangea, 300, 200), (:hydrangea, 0, 100)])
   worst = worst_loads(rig, pieces) else panic("it hangs")
   expect worst[2] == 16_000 and worst[3] >= 14_400
-  expect cautions_for(rig, pieces, :metric) == [
+  expect notes_for(rig, pieces, :metric) == [
     "If the cables or the watering are uneven, hooks C and D could be overloaded, with up to "
       + "16.0 kg on C. Have the rigger even out the cables, and water the pieces evenly.",
   ]
@@ -79,10 +81,10 @@ test "uneven cables and uneven watering together can overload a hook, where neit
 test "of twelve cables around a hoop, one could take half, and one in the middle all" {
   var rig = Rig { ..Sample.blank.plan().rig, shape: :hoop(2000, 2000) }
   rig.cables = rig.shape.spaced_points(12).map(at => Cable { at, limit: 4000 })
-  expect worst_loads(rig, []) == List.filled(12, 4000) and cautions_for(rig, [], :metric) == []
+  expect worst_loads(rig, []) == List.filled(12, 4000) and notes_for(rig, [], :metric) == []
 
   rig.cables[4].at = Point(0, 0)
-  expect cautions_for(rig, [], :metric)[0]
+  expect notes_for(rig, [], :metric)[0]
     .contains("hook E could be overloaded, with up to 8.0 kg on E.")
 }
 
@@ -91,18 +93,18 @@ test "slanted cables raise the worst load, which can then be over a limit" {
   var upright = with_limits(Sample.blank.plan(), 9000)
   upright.rig.frame_grams = 16_000
   expect worst_loads(upright.rig, []) == List.filled(4, 8000)
-  expect cautions_for(upright.rig, [], :metric) == []
+  expect notes_for(upright.rig, [], :metric) == []
 
   slanted = with_hooks(upright, [(-90, -120), (390, -120), (390, 320), (-90, 320)])
   expect worst_loads(slanted.rig, []) == List.filled(4, 10_000)
-  expect cautions_for(slanted.rig, [], :metric)[0]
+  expect notes_for(slanted.rig, [], :metric)[0]
     .contains("hooks A, B, C and D could be overloaded, with up to 10.0 kg on A.")
-  expect cautions_for(with_limits(slanted, 10_000).rig, [], :metric) == []
+  expect notes_for(with_limits(slanted, 10_000).rig, [], :metric) == []
 }
 
 test "a shared hook's worst load has all that it could carry on its most slanted cable" {
   Plan { rig, pieces, .. } = hoop_on_one_hook(100)
-  expect worst_loads(rig, pieces) == some([22_627]) and cautions_for(rig, pieces, :metric) == []
+  expect worst_loads(rig, pieces) == some([22_627]) and notes_for(rig, pieces, :metric) == []
 
   // Each end of the rectangle holds half of its 8 kg, on cables that are 223.6 cm long.
   ends = with_hooks(Sample.blank.plan(), [(0, 100), (300, 100), (300, 100), (0, 100)])
@@ -110,17 +112,17 @@ test "a shared hook's worst load has all that it could carry on its most slanted
 }
 
 // Roses hang past each cable. If that is by a meter, and just one is soaked, its hook takes 13 kg.
-fn seesaw_cautions(overhang: Int, limit: Int) -> List<Text> {
+fn seesaw_notes(overhang: Int, limit: Int) -> List<Text> {
   cables = [-1000, 1000].map(x => Cable { at: Point(x, 0), limit })
   roses = [-1, 1].map(sign => Piece(:roses, Point(sign * (1000 + overhang), 0)))
-  cautions_for(Rig { shape: :pole(6000), frame_grams: 2000, cables }, roses, :metric)
+  notes_for(Rig { shape: :pole(6000), frame_grams: 2000, cables }, roses, :metric)
 }
 
 test "watering one end of a seesaw can overload a hook, or tip it" {
-  expect seesaw_cautions(1000, 13_000) == []
-  expect seesaw_cautions(1000, 12_999)[0]
+  expect seesaw_notes(1000, 13_000) == []
+  expect seesaw_notes(1000, 12_999)[0]
     .contains("hooks A and B could be overloaded, with up to 13.0 kg")
-  expect seesaw_cautions(2000, 99_000)[0].ends_with("the frame can tip.")
+  expect seesaw_notes(2000, 99_000)[0].ends_with("the frame can tip.")
 }
 
 // Roses at B lift D until it's slack, even if one of them is dry. A weight at a corner puts 3/4 on
@@ -136,10 +138,10 @@ test "a hook that's slack once all is soaked can be overloaded by watering besid
 
   // About the edge from A to B, only the fern and half of the frame could hang on D.
   rig.cables[3].limit = each(9500 - 250 * count - 1, 9500 - 250 * count, 13_999)
-  expect cautions_for(rig, pieces, :metric)[0]
+  expect notes_for(rig, pieces, :metric)[0]
     .contains("hook D could be overloaded, with up to 14.0 kg on D.")
   rig.cables[3].limit = 14_000
-  expect cautions_for(rig, pieces, :metric) == []
+  expect notes_for(rig, pieces, :metric) == []
 }
 
 test "watering can tip a hoop that hangs from two cables, or from one" {
@@ -147,7 +149,7 @@ test "watering can tip a hoop that hangs from two cables, or from one" {
   cables = Set.of([-apart, apart]).keys().map(x => Cable { at: Point(x, 0), limit: 900_000 })
   pair = [-900, 900].map(y => Piece(:roses, Point(0, y)))
   rig = Rig { shape: :hoop(2000, 2000), frame_grams: 2000, cables }
-  expect cautions_for(rig, pair.repeat(each(1, 5)), :metric)[0].ends_with("the frame can tip.")
+  expect notes_for(rig, pair.repeat(each(1, 5)), :metric)[0].ends_with("the frame can tip.")
 }
 
 // A holds 33.1 kg once all is soaked, and 39.75 kg if only the first five pieces are.
@@ -164,7 +166,7 @@ test "a mix of nine pieces that overloads a hook gets a warning" {
   rest = List.filled(3, Piece(:roses, Point(500, 0))) + [Piece(:roses, Point(1500, 1000))]
   expect rig.pulls(watered + rest.map(it => Piece { ..it, soaked: it.dry }), :soaked)?.first()
     == 39_750
-  expect cautions_for(rig, watered + rest, :metric).any(it => it.contains("hook A"))
+  expect notes_for(rig, watered + rest, :metric).any(it => it.contains("hook A"))
 }
 
 // The most that a hook is seen to take, as one piece at a time is given more or less water.
@@ -200,7 +202,7 @@ test "if any amounts of water would overload a hook or tip the frame, there's a 
   expect if most is none {
     tipping(plan.rig, plan.pieces) is not none
   } else {
-    overload(plan.rig, plan.pieces) is some(it) and it.hooks == [hook]
+    overload(plan.rig, plan.pieces) is some(it) and it.names == [hook_name(hook)]
   }
 }
 
@@ -252,5 +254,5 @@ test "305 tonnes on the most slanted cables that a file can have don't overflow"
   pieces = List.filled(60, Piece { ..Piece(:roses, Point(0, 0)), dry: 1, soaked: 5_000_000 })
   expect rig.loads(pieces, :soaked) is some([load]) and load / 1_000_000 == 129_400
   expect worst_loads(rig, pieces) is some([most]) and most / 1_000_000 == 172_534
-  expect cautions_for(rig, pieces, :imperial).size == 2
+  expect notes_for(rig, pieces, :imperial).size == 2
 }

@@ -9,8 +9,7 @@ import ./reading { HookLoad, Reading, Strain }
 import ./rig { Cable, Drop, Rig }
 import ./ticks { tag_at }
 import ./units { Units, tenths_text }
-import ./verdict { in_words }
-import ./warning { Trouble, Warning }
+import ./warning { Warning, warned_steps }
 
 // The first two columns are words, and the rest are figures. `marks` has the row and the column of
 // each cell that gets a warning sign, and `tags` has the words that follow a cell's own.
@@ -174,59 +173,6 @@ pub fn step_schedule(
     tags,
   }
 }
-
-fn warned_steps(warnings: [List<Warning>]) -> List<Int> {
-  List.filled_by(warnings.size, step => step).filter(step => not warnings[step].is_empty())
-}
-
-// What's wrong with the marked steps, in one sentence for each kind of trouble.
-pub fn step_notes(warnings: [List<Warning>], units: Units) -> List<Text> {
-  var found = Map<Trouble, List<(Int, Warning)>>()
-  for step, at_step in warnings {
-    for warning in at_step {
-      found.get_or_insert(warning.trouble, []).push((step, warning))
-    }
-  }
-
-  found.map((_, alike) => step_note(alike, units))
-}
-
-fn step_note(alike: [(Int, Warning)], units: Units) -> Text {
-  (step, worst) = alike.min_by(it => -it.1.grams) else panic("a trouble that was found has a step")
-  hooks = Set.of(alike.flat_map(it => it.1.hooks)).keys().sorted()
-  sentence =
-    Warning { ..worst, hooks }.sentence(units, step: if alike.size > 1 { step } else { none })
-  "{steps_in_words("Step", alike.map(it => it.0))}: {sentence}"
-}
-
-// What's said beside the verdict. Returns none if the sheet has no warnings.
-pub fn warning_notice(cautions: [Text], warnings: [List<Warning>]) -> Text? {
-  claim (result is none) == (cautions.is_empty() and every step in warnings { step.is_empty() })
-
-  steps = warned_steps(warnings)
-  var subjects = List<Text>()
-  if not cautions.is_empty() { subjects.push("the finished frame") }
-  if not steps.is_empty() { subjects.push(steps_in_words("step", steps)) }
-  if subjects.is_empty() { return none }
-  "See the warnings below, about {subjects.join(" and ")}."
-}
-
-fn steps_in_words(noun: Str, steps: [Int]) -> Text {
-  var runs = List<List<Int>>()
-  for step in steps {
-    if runs.last()?.last() == step - 1 { runs[runs.size - 1].push(step) } else { runs.push([step]) }
-  }
-
-  names = runs.flat_map(run => match run {
-    [first, _, .., last] => ["{first} to {last}"]
-    else => run.map(step => "{step}")
-  })
-
-  "{noun}{if steps.size == 1 { "" } else { "s" }} {in_words(names)}"
-}
-
-expect steps_in_words("step", [0]) == "step 0"
-expect steps_in_words("Step", [0, 1, 3, 4, 5, 7]) == "Steps 0, 1, 3 to 5 and 7"
 
 fn weight_of(grams: Int, units: Units) -> Text { units.from_grams(grams).to_fixed(2) }
 

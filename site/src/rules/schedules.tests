@@ -122,28 +122,3 @@ table expected_status(is_over: Bool, is_slack: Bool, is_near_limit: Bool) -> Str
   _    | _    | true => "Near limit"
   _    | _    | _    => "Within limit"
 }
-
-fn overload_of(hooks: List<Int>, grams: Int, hook: Str) -> Warning {
-  Warning { trouble: :overload, hooks, grams, whereabouts: "on {hook}" }
-}
-
-test "steps with one kind of trouble share a note, and the notice names every step that has one" {
-  touch = Warning { trouble: :touch }
-  warnings: List<List<Warning>> = [
-    [touch, overload_of([3], 9000, "D")],
-    [],
-    [touch, overload_of([1, 3], 12_000, "B")],
-    [Warning { trouble: :watering }, overload_of([0], 11_000, "A")],
-  ]
-
-  expect step_notes(warnings, :metric) == [
-    "Steps 0 and 2: The frame only just balances, so a touch could tip it.",
-    "Steps 0, 2 and 3: If the cables or the watering are uneven, hooks A, B and D could be "
-      + "overloaded, with up to 12.0 kg on B at step 2.",
-    "Step 3: Water the pieces evenly. If some are soaked while others are dry, the frame can tip.",
-  ]
-
-  expect warning_notice([], warnings) == "See the warnings below, about steps 0, 2 and 3."
-  expect warning_notice(["Wet."], []) == "See the warnings below, about the finished frame."
-  expect warning_notice([], [[], []]) is none
-}

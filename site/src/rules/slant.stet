@@ -3,7 +3,6 @@ import ./force { Force, squared }
 import ./hook { cable_name, hook_of }
 import ./piece { Foam, Piece }
 import ./rig { Rig }
-import ./verdict { in_words }
 import ./warning { Warning }
 
 // Whether all the sideways pulls together leave more than a twentieth of the weight.
@@ -27,11 +26,7 @@ pub fn swing(rig: Rig, pieces: [Piece]) -> Warning? {
   (dry, soaked) = (Leftover(rig, pieces, :dry), Leftover(rig, pieces, :soaked))
   if not (dry.is_too_much or soaked.is_too_much) { return none }
   larger = if dry.force.sideways() > soaked.force.sideways() { dry.force } else { soaked.force }
-  Warning {
-    trouble: :swing,
-    grams: larger.sideways(),
-    whereabouts: "to the {direction_of(larger)} of the plan",
-  }
+  Warning.of_swing(larger.sideways(), direction_of(larger))
 }
 
 // All the cables' pulls together, and whether those swing the frame.
@@ -79,7 +74,7 @@ fn direction_of(force: Force) -> Text {
 }
 
 // Names the cables that are more than 45° from upright. Returns none if there aren't any.
-pub fn steepness(rig: Rig) -> Text? {
+pub fn steepness(rig: Rig) -> Warning? {
   claim (result is none) == every cable in rig.cables {
     cable.right() * cable.right() + cable.down() * cable.down() <= rig.drop * rig.drop
   }
@@ -90,7 +85,6 @@ pub fn steepness(rig: Rig) -> Text? {
   if steep.is_empty() { return none }
 
   hooks = rig.hooks()
-  names = in_words(steep.sorted_by(it => hook_of(it, hooks)).map(it => cable_name(it, hooks)))
-  subject = if steep.size == 1 { "Cable {names} is" } else { "Cables {names} are" }
-  "{subject} more than 45° from upright. Use a longer drop, or a nearer hook."
+  names = steep.sorted_by(it => hook_of(it, hooks)).map(it => cable_name(it, hooks))
+  Warning { trouble: :steepness, names }
 }

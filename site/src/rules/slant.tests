@@ -1,5 +1,6 @@
+import ./answers { notes_for }
 import ./examples { hoop_on_one_hook, on_pole, splayed_pole, with_hooks, with_limits }
-import ./cautions { cautions_for, step_warnings }
+import ./cautions { step_warnings }
 import ./geometry { Point }
 import ./plan { Plan }
 import ./samples { Sample }
@@ -53,26 +54,26 @@ test "each step of an order has its own swing" {
 }
 
 test "a hoop that's loaded off center swings under its one hook, and a short drop is too steep" {
-  expect cautions_for(hoop_on_one_hook(100).rig, hoop_on_one_hook(100).pieces, :metric) == []
+  expect notes_for(hoop_on_one_hook(100).rig, hoop_on_one_hook(100).pieces, :metric) == []
   var plan = hoop_on_one_hook(140)
   expect plan.rig.loads(plan.pieces, :dry) == some([10_071])
-  expect cautions_for(plan.rig, plan.pieces, :metric) == [
+  expect notes_for(plan.rig, plan.pieces, :metric) == [
     "The frame will swing and tilt unless it's tied back, with a leftover pull of up to 3.6 kg to "
       + "the left of the plan.",
   ]
 
   plan.rig.drop = 990
-  expect cautions_for(plan.rig, plan.pieces, :metric)[1]
+  expect notes_for(plan.rig, plan.pieces, :metric)[1]
     .starts_with("Cables A1, A2, A3 and A4 are more than 45° from upright.")
 }
 
 test "a red verdict doesn't hide a swing or a steep cable" {
   var plan = with_limits(with_hooks(splayed_pole(), [(-141, 0)]), 1000)
-  cautions = cautions_for(plan.rig, plan.pieces, :metric)
-  expect cautions.size == 2 and cautions[0].contains("will swing")
-  expect cautions[1].starts_with("Cable A is more than 45°")
+  notes = notes_for(plan.rig, plan.pieces, :metric)
+  expect notes.size == 2 and notes[0].contains("will swing")
+  expect notes[1].starts_with("Cable A is more than 45°")
 
   // A frame that tips has no pulls to leave over.
   plan.rig.cables[1].at = Point(-100, 0)
-  expect cautions_for(plan.rig, plan.pieces, :metric).all(it => it.contains("45°"))
+  expect notes_for(plan.rig, plan.pieces, :metric).all(it => it.contains("45°"))
 }

@@ -3,7 +3,7 @@ import ./order { holds }
 import ./piece { Foam, Piece }
 import ./rig { Rig }
 import ./steadiness { is_steady }
-import ./verdict { in_words }
+import ./words { in_words }
 
 // No ticked piece comes before one that isn't.
 pub spec fn keeps_ticked_last(steps: [Piece]) -> Bool {

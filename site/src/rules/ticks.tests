@@ -1,5 +1,5 @@
 import random { Rng }
-import ./cautions { cautions_for }
+import ./cautions { finished_warnings }
 import ./examples {
   any_plan, fern_roses_and_lantern, on_pole, scatter_hooks, slanted_plan, tight_plan, with_limits,
   with_ticks,
@@ -66,7 +66,7 @@ test "ticking changes no load, warning or verdict of the finished frame" (seed: 
   // The sheet takes the pieces in their order.
   for pieces in [ticked.pieces, proposed(ticked) else ticked.pieces] {
     expect hook_schedule(rig, pieces, units) == hook_schedule(rig, plain, units)
-    expect cautions_for(rig, pieces, units) == cautions_for(rig, plain, units)
+    expect finished_warnings(rig, pieces) == finished_warnings(rig, plain)
     expect Verdict(rig, pieces, units) == Verdict(rig, plain, units)
   }
 }

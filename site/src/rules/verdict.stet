@@ -5,6 +5,7 @@ import ./reading { Reading, Strain }
 import ./rig { Rig, is_safe }
 import ./steadiness { only_just_balances }
 import ./units { Units }
+import ./words { in_words }
 
 pub type Tone = success | warning | danger
 pub data Verdict { tone: Tone, headline: Text, detail: Text }
@@ -121,12 +122,6 @@ fn Finding.sentence(
   names = in_words(@places.map(name_of))
   if @places.size == 1 { return "{noun} {names} {for_one} {@when}" }
   "{noun}s {names} {for_several} {@when}"
-}
-
-// Writes a list as "A, B and C".
-pub fn in_words(names: [Text]) -> Text {
-  if names.size < 2 { return names.join("") }
-  "{names[..names.size - 1].join(", ")} and {names[names.size - 1]}"
 }
 
 fn excess(rig: Rig, dry: Reading, soaked: Reading, hook: Int, units: Units) -> Text {

@@ -2,9 +2,10 @@
 import widgets/toasts
 import ../pictures/drawing { Legend }
 import ../pictures/room { Room }
-import ../rules/cautions { cautions_for }
+import ../rules/cautions { finished_warnings }
 import ../rules/rescue
 import ../rules/verdict { Verdict }
+import ../rules/warning { finished_notes }
 import ../state/hand
 import ../state/sketch
 import ../state/steering
@@ -22,7 +23,7 @@ pub view Design() {
   live verdict = Verdict(@plan.rig, @plan.pieces, studio.units)
 
   // These follow the plan and not a drag's preview of it, to keep dragging quick.
-  live cautions = cautions_for(studio.plan.rig, studio.plan.pieces, studio.units)
+  live warnings = finished_warnings(studio.plan.rig, studio.plan.pieces)
 
   <div class="workspace">
     <section class="panel stage" aria-label="Plan" on.keydown={steering.hear(event)}>
@@ -46,7 +47,7 @@ pub view Design() {
     <aside class="panel readout" aria-label="Loads">
       <Room plan={@plan} foam={studio.foam}/>
       <Gauges plan={@plan}/>
-      <CautionList cautions={@cautions}/>
+      <CautionList cautions={finished_notes(@warnings, studio.units)}/>
     </aside>
   </div>
 }

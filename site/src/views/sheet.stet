@@ -4,15 +4,14 @@ import locale
 import ../pictures/camera { Camera, drawing_height, drawing_width }
 import ../pictures/drawing { Drawing, marks_on }
 import ../pictures/numbering { Label, labels_for }
-import ../rules/cautions { cautions_for, step_warnings }
+import ../rules/cautions { finished_warnings, step_warnings }
 import ../rules/order { Proposal, propose }
 import ../rules/plan { Plan }
 import ../rules/schedules {
-  cable_schedule, force_schedule, hook_schedule, piece_schedule, step_notes, step_schedule,
-  warning_notice,
+  cable_schedule, force_schedule, hook_schedule, piece_schedule, step_schedule,
 }
 import ../rules/verdict { Verdict }
-import ../rules/warning { Warning }
+import ../rules/warning { Warning, finished_notes, step_notes, warning_notice }
 import ../state/studio
 import ../state/typing
 import ./banner { Banner }
@@ -25,15 +24,15 @@ pub view Sheet() {
 
   // If there's an order, the pieces are numbered by it.
   live plan = if @proposal is :order(pieces) { Plan { ..studio.plan, pieces } } else { studio.plan }
-  live cautions = cautions_for(@plan.rig, @plan.pieces, studio.units)
-  live warnings = if @proposal is :order(pieces) { step_warnings(@plan.rig, pieces) } else { [] }
+  live when_finished = finished_warnings(@plan.rig, @plan.pieces)
+  live at_steps = if @proposal is :order(pieces) { step_warnings(@plan.rig, pieces) } else { [] }
 
   <div class="desk">
     <Particulars/>
     <article class="sheet light">
       <Heading/>
       <Banner verdict={Verdict(@plan.rig, @plan.pieces, studio.units)}>
-        if warning_notice(@cautions, @warnings) is some(notice) {
+        if warning_notice(@when_finished, @at_steps) is some(notice) {
           <p class="notice"><Mark/>{notice}</p>
         }
         if typing.refusal is some(refusal) {
@@ -44,7 +43,7 @@ pub view Sheet() {
         }
       </Banner>
       <NumberedPlan plan={@plan}/>
-      <Hooks plan={@plan} cautions={@cautions}/>
+      <Hooks plan={@plan} warnings={@when_finished}/>
       if @plan.rig.has_placed_hook() { <Slants plan={@plan}/> }
       <section id="pieces">
         <h3>"What hangs from the hooks"</h3>
@@ -53,7 +52,7 @@ pub view Sheet() {
           schedule={piece_schedule(@plan.rig, @plan.pieces, studio.units)}
         />
       </section>
-      <Order proposal={@proposal} warnings={@warnings}/>
+      <Order proposal={@proposal} warnings={@at_steps}/>
       <Review/>
     </article>
   </div>
@@ -142,7 +141,7 @@ view Leaders(labels: [Label]) {
   </g>
 }
 
-view Hooks(plan: Plan, cautions: [Text]) {
+view Hooks(plan: Plan, warnings: [Warning]) {
   schedule = hook_schedule(plan.rig, plan.pieces, studio.units)
 
   <section id="hooks" class.totaled={not plan.rig.has_placed_hook()}>
@@ -157,7 +156,7 @@ view Hooks(plan: Plan, cautions: [Text]) {
         " A figure that's over its hook's limit is marked"<Mark/>"."
       }
     </p>
-    <CautionList cautions={cautions}/>
+    <CautionList cautions={finished_notes(warnings, studio.units)}/>
   </section>
 }
 

@@ -1,0 +1,7 @@
+// Writes a list as "A, B and C".
+pub fn in_words(names: [Text]) -> Text {
+  if names.size < 2 { return names.join("") }
+  "{names[..names.size - 1].join(", ")} and {names[names.size - 1]}"
+}
+
+expect in_words(["A"]) == "A" and in_words(["A", "B", "C"]) == "A, B and C"
