@@ -161,7 +161,7 @@ Two searches aren't proved to succeed. What they find goes through a proved chec
 
 | In site/src | |
 |-|-|
-| rules/ | The calculations and their claims, with no vars or views. Begin with balance.stet, rig.stet and order.stet. hook.stet says which cables share a hook, force.stet adds up their tensions, hinge.stet has the law of the lever, watering.stet, slant.stet and cautions.stet the warnings, ticks.stet the pieces that go on last, field.stet the sheet's line about a refused entry, and search_proofs.stet and order_proofs.stet why no order is missed |
+| rules/ | The calculations and their claims, with no vars or views. Begin with balance.stet, rig.stet and order.stet. hook.stet says which cables share a hook, force.stet adds up their tensions, hinge.stet has the law of the lever, watering.stet, slant.stet and warning_checks.stet the warnings, ticks.stet the pieces that go on last, field.stet the sheet's line about a refused entry, and search_proofs.stet and order_proofs.stet why no order is missed |
 | state/ | The open plan and its history, New, Open and Save, the drag, the frame that's being drawn, what's still being typed, the keys, what they steer, and Print |
 | pictures/ | The flowers, the plan from above, where its numbers go, and the room |
 | views/ | The three screens and their controls |

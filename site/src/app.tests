@@ -49,7 +49,7 @@ test "a limit that makes no sense is turned down" {
 // If C were too long, B alone would hold up the right side, with 58.5 / 2 + 497.5 / 300.
 test "the page warns of what uneven cables could do" {
   expect open_tab("/")
-    .has_text(css(".caution"), "A, B, C and D could be overloaded, with up to 30.9 kg on B")
+    .has_text(css(".warning-note"), "A, B, C and D could be overloaded, with up to 30.9 kg on B")
 }
 
 // The roses hang 50 cm past cables that are 240 cm apart, so one's 6 kg of water lifts the far hook
@@ -57,14 +57,14 @@ test "the page warns of what uneven cables could do" {
 test "the page and the sheet warn of what uneven watering could do" {
   tab = open_tab("/")
   start(tab, "Head table branch")
-  expect tab.count(css(".caution")) == 0
+  expect tab.count(css(".warning-note")) == 0
   enter(tab, "Limit of hook A", "16")
   warning = "If the cables or the watering are uneven, hook A could be overloaded, with up to "
     + "16.1 kg on A."
-  caution = "{warning} Have the rigger even out the cables, and water the pieces evenly."
-  expect tab.texts(css(".caution")) == [caution]
+  with_advice = "{warning} Have the rigger even out the cables, and water the pieces evenly."
+  expect tab.texts(css(".warning-note")) == [with_advice]
   tab.click("Load sheet")
-  expect tab.texts(css(".caution")) == [caution, "Step 5: {warning}"]
+  expect tab.texts(css(".warning-note")) == [with_advice, "Step 5: {warning}"]
 }
 
 test "Rebalance moves a piece to relieve a hook, or says that it can't" {

@@ -78,7 +78,7 @@ test "the most slanted plan gets the rules' own figures, and they fit the width 
   expect rows_of(tab, "hooks") == hook_schedule(plan.rig, steps, :imperial).rows
   expect rows_of(tab, "forces") == force_schedule(plan.rig, steps, :imperial).rows
   expect rows_of(tab, "cables") == cable_schedule(plan.rig, steps, :imperial).rows
-  expect tab.count(css("#steps .caution")) <= 4
+  expect tab.count(css("#steps .warning-note")) <= 4
 
   tab.resize(390, 800)
   expect not tab.overflows_horizontally(css("html"))

@@ -240,27 +240,28 @@ test "a step that only just balances is marked, and says so while it's showing" 
   for edit piece in plan.pieces { piece = Piece { ..piece, dry: 2000, soaked: 2000 } }
   tab = open_plan(plan)
   tab.click("Hanging order")
-  expect marked_steps(tab) == ["1"] and tab.count(css(".caution")) == 0
+  expect marked_steps(tab) == ["1"] and tab.count(css(".warning-note")) == 0
   tab.click("Next")
   expect soaked_loads(tab) == ["6.0", "slack"]
   expect tab.is_visible("Cable B goes slack both dry and soaked")
-  expect tab.texts(css(".caution")) == ["The frame only just balances, so a touch could tip it."]
+  expect tab.texts(css(".warning-note"))
+    == ["The frame only just balances, so a touch could tip it."]
   tab.click("Next")
-  expect tab.count(css(".caution")) == 0
+  expect tab.count(css(".warning-note")) == 0
 }
 
 test "the showing step's warnings follow a new limit, in either unit" {
   tab = open_plan(on_pole([(:hydrangea, 30), (:peonies, 230), (:roses, 310)]))
   tab.click("Hanging order")
   for _ in 0..2 { tab.click("Next") }
-  expect marked_steps(tab) == ["2"] and tab.has_text(css(".caution"), "the frame can tip.")
+  expect marked_steps(tab) == ["2"] and tab.has_text(css(".warning-note"), "the frame can tip.")
 
   // With only the hydrangea dry, the load turns about A by 2210 kg·cm, and B is 120 cm away.
   enter(tab, "Limit of hook B", "18")
   tab.click("Next")
   tab.click("lb")
   expect marked_steps(tab) == ["2", "3"]
-  expect tab.texts(css(".caution")) == [
+  expect tab.texts(css(".warning-note")) == [
     "If the cables or the watering are uneven, hook B could be overloaded, with up to 40.6 lb on B.",
   ]
 }

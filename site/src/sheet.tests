@@ -129,7 +129,10 @@ test "a figure for uneven cables and watering is marked once it's over its limit
   expect rows_of(tab, "hooks")[..4].map(it => it[7]) == ["8.0", "8.0", "16.0", "16.0"]
   expect marked_cells(tab, "hooks") == ["16.0"]
   expect tab.count(css("#hooks tr:nth-child(3) .warning-mark")) == 1
-  expect tab.has_text(css("#hooks .caution"), "hook C could be overloaded, with up to 16.0 kg on C")
+  expect tab.has_text(
+    css("#hooks .warning-note"),
+    "hook C could be overloaded, with up to 16.0 kg on C",
+  )
   expect tab.has_text(css("#hooks"), "with uneven cables and uneven watering together")
   expect tab.has_text(css("#hooks"), "A figure that's over its hook's limit is marked")
 }
@@ -154,7 +157,7 @@ test "a steady order has no warnings, and nothing is said beside the verdict" {
   tab.click("Load sheet")
   expect rows_of(tab, "steps")[1..].map(it => it[1]).join(", ") == names
   expect rows_of(tab, "hooks")[..2].map(it => it[7]).join(", ") == uneven
-  expect tab.count(css(".caution, .warning-mark")) == 0
+  expect tab.count(css(".warning-note, .warning-mark")) == 0
   expect_all_clear(tab, [])
 }
 
@@ -165,7 +168,7 @@ test "a step that only just balances is marked and explained, though a cable is 
   tab.click("Load sheet")
   expect row(tab, "steps", 2) == "1 | Lantern | 6.0 / 6.0 | slack / slack"
   expect marked_cells(tab, "steps") == ["1"]
-  expect tab.texts(css(".caution"))
+  expect tab.texts(css(".warning-note"))
     == ["Step 1: The frame only just balances, so a touch could tip it."]
   expect tab.has_text(css("#steps"), "A step that has a warning is marked")
   expect_all_clear(tab, ["See the warnings below, about step 1."])
@@ -178,7 +181,7 @@ test "the only order is proposed, though uneven watering can tip one of its step
   tab.click("Load sheet")
   expect rows_of(tab, "steps")[1..].map(it => it[1]) == ["Peony ball", "Hydrangea", "Rose cloud"]
   expect marked_cells(tab, "steps") == ["2"]
-  expect tab.texts(css(".caution")) == [
+  expect tab.texts(css(".warning-note")) == [
     "Step 2: Water the pieces evenly. If some are soaked while others are dry, the frame can tip.",
   ]
 }
@@ -189,7 +192,7 @@ test "a step can overload a hook on uneven cables, though the finished frame can
   tab = open_plan(plan)
   tab.click("Load sheet")
   expect rows_of(tab, "steps")[1][1] == "Lantern" and marked_cells(tab, "steps") == ["1"]
-  expect tab.texts(css(".caution")) == [
+  expect tab.texts(css(".warning-note")) == [
     "Step 1: If the cables or the watering are uneven, hook A could be overloaded, with up to "
       + "10.5 kg on A.",
   ]
@@ -211,7 +214,7 @@ test "the sample's steps are warned of just when its table of pieces says that t
   }
 
   expect marked_cells(tab, "steps") == expected.map(it => it.0)
-  expect tab.texts(css("#steps .caution")) == [
+  expect tab.texts(css("#steps .warning-note")) == [
     "Steps 8 to 13: If the cables or the watering are uneven, hooks A, B, C and D could be "
       + "overloaded, with up to 30.9 kg on B at step 13.",
   ]
@@ -220,7 +223,7 @@ test "the sample's steps are warned of just when its table of pieces says that t
   tab.click("Hanging order")
   for (step, most) in expected {
     tab.click(css(".tools li b", text: step))
-    expect tab.has_text(css(".caution"), "up to {most.to_fixed(1)} kg")
+    expect tab.has_text(css(".warning-note"), "up to {most.to_fixed(1)} kg")
   }
 }
 
@@ -232,5 +235,5 @@ test "word of the sample's warnings is beside its verdict, until its limits are 
   for hook in ["A", "B", "C", "D"] { enter(tab, "Limit of hook {hook}", "31") }
   tab.click("Load sheet")
   expect_all_clear(tab, [])
-  expect tab.count(css(".caution, .warning-mark")) == 0
+  expect tab.count(css(".warning-note, .warning-mark")) == 0
 }

@@ -12,7 +12,7 @@ test "the gauges, the plan and a piece's shifts give the loads of slanted cables
   expect dry_loads(tab) == ["4.4", "4.4"] and soaked_loads(tab) == ["8.1", "8.1"]
   expect tab.texts(css("#board .tag")) == ["8.1 kg", "8.1 kg"]
   expect tab.texts(css(".totals dd")) == ["7.0 kg", "6.0 kg", "13.0 kg"]
-  expect tab.count(css(".caution")) == 0
+  expect tab.count(css(".warning-note")) == 0
   tab.focus("Rose cloud on the frame")
   expect tab.texts(css(".shift")) == ["+5.6", "+5.6"]
   tab.click("lb")
@@ -74,13 +74,13 @@ test "one slanted cable swings the frame under a green verdict, and each step ha
   plan.send_hook_back(1)
   tab = open_plan(plan)
   finished = swing_with("4.9 kg to the left of the plan")
-  expect tab.count(css(".tone-success")) == 1 and tab.texts(css(".caution")) == [finished]
+  expect tab.count(css(".tone-success")) == 1 and tab.texts(css(".warning-note")) == [finished]
   tab.click("Hanging order")
-  expect tab.texts(css(".caution")) == [swing_with("1.5 kg to the left of the plan")]
+  expect tab.texts(css(".warning-note")) == [swing_with("1.5 kg to the left of the plan")]
   tab.click("Next")
-  expect tab.texts(css(".caution")) == [finished]
+  expect tab.texts(css(".warning-note")) == [finished]
   tab.click("Load sheet")
-  expect tab.texts(css(".caution"))
+  expect tab.texts(css(".warning-note"))
     == [finished, "Steps 0 and 1: {swing_with("4.9 kg to the left of the plan at step 1")}"]
   expect tab.texts(css(".notice"))
     == ["See the warnings below, about the finished frame and steps 0 and 1."]
@@ -103,16 +103,16 @@ test "each screen gives its warnings in its own order, and only the finished fra
 
   tab = open_plan(plan)
   expect tab.texts(css(".banner strong")) == ["The frame only just balances"]
-  expect tab.texts(css(".caution")) == finished
+  expect tab.texts(css(".warning-note")) == finished
 
   tab.click("Hanging order")
   for _ in 0..3 { tab.click("Next") }
   expect tab.texts(css(".instruction h2")) == ["3. Tie on Rose cloud"]
-  expect tab.texts(css(".caution")) == [touch, watering, overload, swing]
+  expect tab.texts(css(".warning-note")) == [touch, watering, overload, swing]
 
   tab.click("Load sheet")
-  expect tab.texts(css("#hooks .caution")) == finished
-  expect tab.texts(css("#steps .caution")) == [
+  expect tab.texts(css("#hooks .warning-note")) == finished
+  expect tab.texts(css("#steps .warning-note")) == [
     "Steps 0 to 3: {swing_with("11.4 kg to the left of the plan at step 2")}",
     "Step 3: {touch}",
     "Step 3: {watering}",
@@ -152,7 +152,8 @@ test "the sheet gives the drop, each hook's place and forces, and each cable's l
 
   expect lines_of(tab, "cables")
     == ["A | A | 60 | 0 | 250 | 37° | 4.4 | 8.1", "B | B | 300 | 0 | 250 | 37° | 4.4 | 8.1"]
-  expect tab.texts(css("figure .slant")) == ["A", "B"] and tab.count(css(".caution, .notice")) == 0
+  expect tab.texts(css("figure .slant")) == ["A", "B"]
+    and tab.count(css(".warning-note, .notice")) == 0
   expect tab.has_text(css(".sheet"), "Twisting isn't checked.")
 
   tab.click("lb")
@@ -178,7 +179,7 @@ test "the sheet has one row for a shared hook, and one for each of its cables" {
     )
   expect lines_of(tab, "steps")
     == ["0 | The bare frame | 7.0 / 7.0", "1 | Rose cloud | 10.0 / 16.0"]
-  expect tab.count(css(".caution, .warning-mark")) == 0
+  expect tab.count(css(".warning-note, .warning-mark")) == 0
 }
 
 test "slanted cables can put an uneven load over its limit, under a green verdict" {
@@ -194,6 +195,6 @@ test "slanted cables can put an uneven load over its limit, under a green verdic
   expect lines_of(slanted, "hooks")[2] == "C | Within limit | 390 | 320 | 9 | 5.0 | 5.0 | 10.0"
   expect lines_of(slanted, "forces")[2] == "C | C | 4.0 | 4.0 | 3.0 | 3.0"
   expect slanted.texts(css("#hooks td:has(.warning-mark)")) == List.filled(4, Text("10.0"))
-  expect slanted.has_text(css("#hooks .caution"), "with up to 10.0 kg on A.")
+  expect slanted.has_text(css("#hooks .warning-note"), "with up to 10.0 kg on A.")
   expect slanted.count(css(".tone-success")) == 1
 }

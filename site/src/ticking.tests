@@ -104,7 +104,7 @@ test "a ticked fern goes on after the lantern, and the loads and numbers follow"
   expect dry_loads(tab) == ["4.9", "5.6"] and soaked_loads(tab) == ["9.4", "9.1"]
   go_to_step(tab, 2)
   expect dry_loads(tab) == ["4.1", "5.4"] and soaked_loads(tab) == ["7.1", "8.4"]
-  expect tab.count(css(".caution, .warning-mark, .early")) == 0
+  expect tab.count(css(".warning-note, .warning-mark, .early")) == 0
 
   tab.click("Load sheet")
   expect rows_of(tab, "steps")[2..] == [
@@ -115,7 +115,7 @@ test "a ticked fern goes on after the lantern, and the loads and numbers follow"
   numbers = tab.bounding_boxes(css(".piece-number"))
   expect tab.texts(css(".piece-number"))[2] == "3" and numbers[2].x < numbers[0].x
   expect tab.count(css(".last-tag")) == 1
-  expect tab.count(css(".caution, .warning-mark, .notice, .early")) == 0
+  expect tab.count(css(".warning-note, .warning-mark, .notice, .early")) == 0
 }
 
 test "several ticked pieces keep the usual order among themselves, and Undo takes one at a time" {
@@ -138,7 +138,7 @@ test "on slanted cables, the steps' warnings follow the ticked order" {
   expect dry_loads(tab) == ["5.2", "6.7"] and soaked_loads(tab) == ["8.9", "10.5"]
   expect tab.texts(css("li:has(.warning-mark) b")) == ["2", "3"]
   tab.click("Load sheet")
-  expect tab.has_text(css("#steps .caution"), "Steps 2 and 3: The frame will swing")
+  expect tab.has_text(css("#steps .warning-note"), "Steps 2 and 3: The frame will swing")
 }
 
 test "the sample's rose clouds go on after its lanterns and its globe" {

@@ -1,9 +1,9 @@
 // Reads the rules' answers, for several files of tests.
-import ./cautions { finished_warnings }
 import ./piece { Piece }
 import ./rig { Rig }
 import ./units { Units }
 import ./warning { finished_notes }
+import ./warning_checks { finished_warnings }
 
 // The finished frame's warnings, as they're worded.
 pub fn notes_for(rig: Rig, pieces: [Piece], units: Units) -> List<Text> {

@@ -1,6 +1,5 @@
 // The tables of the load sheet, as text.
 import math
-import ./cautions { worst_loads }
 import ./force { Force }
 import ./geometry { Distances, Place }
 import ./hook { cable_name, hook_name }
@@ -10,6 +9,7 @@ import ./rig { Cable, Drop, Rig }
 import ./ticks { tag_at }
 import ./units { Units, tenths_text }
 import ./warning { Warning, warned_steps }
+import ./warning_checks { worst_loads }
 
 // The first two columns are words, and the rest are figures. `marks` has the row and the column of
 // each cell that gets a warning sign, and `tags` has the words that follow a cell's own.

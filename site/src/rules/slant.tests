@@ -1,9 +1,9 @@
 import ./answers { notes_for }
 import ./examples { hoop_on_one_hook, on_pole, splayed_pole, with_hooks, with_limits }
-import ./cautions { step_warnings }
 import ./geometry { Point }
 import ./plan { Plan }
 import ./samples { Sample }
+import ./warning_checks { step_warnings }
 
 fn swing_of(plan: Plan) -> (Int, Text)? {
   swing(plan.rig, plan.pieces).map(it => (it.grams, it.whereabouts))

@@ -1,5 +1,4 @@
 import random { Rng }
-import ./cautions { finished_warnings }
 import ./examples {
   any_plan, fern_roses_and_lantern, on_pole, scatter_hooks, slanted_plan, tight_plan, with_limits,
   with_ticks,
@@ -12,6 +11,7 @@ import ./schedules { hook_schedule }
 import ./steadiness { is_steady, is_steady_partway }
 import ./units { Units }
 import ./verdict { Verdict }
+import ./warning_checks { finished_warnings }
 
 fn proposed(plan: Plan) -> List<Piece>? {
   :order(steps) = propose(plan.rig, plan.pieces) else return none

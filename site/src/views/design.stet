@@ -2,21 +2,21 @@
 import widgets/toasts
 import ../pictures/drawing { Legend }
 import ../pictures/room { Room }
-import ../rules/cautions { finished_warnings }
 import ../rules/rescue
 import ../rules/verdict { Verdict }
 import ../rules/warning { finished_notes }
+import ../rules/warning_checks { finished_warnings }
 import ../state/hand
 import ../state/sketch
 import ../state/steering
 import ../state/studio
 import ./banner { Banner }
 import ./board { Board }
-import ./caution_list { CautionList }
 import ./gauges { Gauges }
 import ./inspector { Inspector }
 import ./switches { FoamSwitch }
 import ./tray { Tray }
+import ./warning_list { WarningList }
 
 pub view Design() {
   live plan = hand.preview.plan
@@ -47,7 +47,7 @@ pub view Design() {
     <aside class="panel readout" aria-label="Loads">
       <Room plan={@plan} foam={studio.foam}/>
       <Gauges plan={@plan}/>
-      <CautionList cautions={finished_notes(@warnings, studio.units)}/>
+      <WarningList notes={finished_notes(@warnings, studio.units)}/>
     </aside>
   </div>
 }

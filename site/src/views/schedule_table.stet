@@ -1,8 +1,8 @@
 import fields
 import extra/data_table { Query }
 import ../rules/schedules { Schedule }
-import ./caution_list { Mark }
 import ./tick_notes { Tag }
+import ./warning_list { Mark }
 
 data Line { number: Int }
 pub Line is fields.Fields

@@ -4,7 +4,6 @@ import locale
 import ../pictures/camera { Camera, drawing_height, drawing_width }
 import ../pictures/drawing { Drawing, marks_on }
 import ../pictures/numbering { Label, labels_for }
-import ../rules/cautions { finished_warnings, step_warnings }
 import ../rules/order { Proposal, propose }
 import ../rules/plan { Plan }
 import ../rules/schedules {
@@ -12,12 +11,13 @@ import ../rules/schedules {
 }
 import ../rules/verdict { Verdict }
 import ../rules/warning { Warning, finished_notes, step_notes, warning_notice }
+import ../rules/warning_checks { finished_warnings, step_warnings }
 import ../state/studio
 import ../state/typing
 import ./banner { Banner }
-import ./caution_list { CautionList, Mark, StepLegend }
 import ./schedule_table { ScheduleTable }
 import ./tick_notes { EarlyNotice }
+import ./warning_list { Mark, StepLegend, WarningList }
 
 pub view Sheet() {
   live proposal = propose(studio.plan.rig, studio.plan.pieces)
@@ -156,7 +156,7 @@ view Hooks(plan: Plan, warnings: [Warning]) {
         " A figure that's over its hook's limit is marked"<Mark/>"."
       }
     </p>
-    <CautionList cautions={finished_notes(warnings, studio.units)}/>
+    <WarningList notes={finished_notes(warnings, studio.units)}/>
   </section>
 }
 
@@ -185,7 +185,7 @@ view Order(proposal: Proposal, warnings: [List<Warning>]) {
           label="Steps"
           schedule={step_schedule(studio.plan.rig, pieces, studio.units, warnings: warnings)}
         />
-        <CautionList cautions={step_notes(warnings, studio.units)}/>
+        <WarningList notes={step_notes(warnings, studio.units)}/>
       }
       :blocked(obstacle) => <p class="no-order">
         "No order can be proposed. {obstacle.explanation}"

@@ -4,20 +4,20 @@ import ../pictures/camera { Camera, drawing_height, drawing_width }
 import ../pictures/drawing { Drawing }
 import ../pictures/flowers { Thumbnail }
 import ../pictures/room { Room }
-import ../rules/cautions { step_warnings }
 import ../rules/order { Obstacle, propose }
 import ../rules/piece { Piece }
 import ../rules/plan { Plan }
 import ../rules/ticks { tag_at }
 import ../rules/verdict { Verdict }
 import ../rules/warning { Warning }
+import ../rules/warning_checks { step_warnings }
 import ../state/studio
 import ../state/typing
 import ./banner { Banner }
-import ./caution_list { CautionList, Mark, StepLegend }
 import ./gauges { Gauges }
 import ./switches { FoamSwitch }
 import ./tick_notes { EarlyNotice, Tag }
+import ./warning_list { Mark, StepLegend, WarningList }
 
 pub view Walkthrough(on.leave) {
   live proposal = propose(studio.plan.rig, studio.plan.pieces)
@@ -91,7 +91,7 @@ view Steps(pieces: [Piece]) {
       <Room plan={@so_far} foam={studio.foam}/>
       <Instruction plan={@so_far}/>
       <div class="warnings" aria-live="polite">
-        <CautionList cautions={@warnings[@step].map(it => it.sentence(studio.units))}/>
+        <WarningList notes={@warnings[@step].map(it => it.sentence(studio.units))}/>
       </div>
       if @has_lost_steps {
         <p id="changed" class="changed" role="alert">

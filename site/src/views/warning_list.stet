@@ -1,9 +1,9 @@
 import icons { Icon }
 import ../rules/warning { Warning }
 
-pub view CautionList(cautions: [Text]) {
-  for caution in cautions {
-    <p class="caution"><Icon name={icons.info}/>{caution}</p>
+pub view WarningList(notes: [Text]) {
+  for note in notes {
+    <p class="warning-note"><Icon name={icons.info}/>{note}</p>
   }
 }
 

@@ -1,5 +1,6 @@
-// The estimates take the cables to be evenly adjusted, and the foam to be all dry or all soaked.
-// This file asks what could happen when they aren't.
+// Which warnings a step or the finished frame gets. The estimates take the cables to be evenly
+// adjusted, and the foam to be all dry or all soaked, so this asks what could happen when they
+// aren't.
 import ./force { pull_less_than }
 import ./hinge { holds_exactly, tips }
 import ./piece { Foam, Piece }

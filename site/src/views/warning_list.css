@@ -1,4 +1,4 @@
-.caution {
+.warning-note {
   display: flex;
   gap: 0.5rem;
   max-width: none;
@@ -11,7 +11,7 @@
   break-inside: avoid;
 }
 
-.caution :global(svg) { flex: none; margin-top: 0.1rem; color: var(--near) }
+.warning-note :global(svg) { flex: none; margin-top: 0.1rem; color: var(--near) }
 
 .warning-mark { display: inline-flex; flex: none; margin-inline: 0.2em; vertical-align: -0.2em }
 .warning-mark :global(svg) { width: 1.15em; height: 1.15em; stroke-width: 2.5 }
