@@ -3,7 +3,8 @@ import random
 import test_tabs { BrowserTab, css }
 import ./app
 import ./helpers { open_plan }
-import ./pictures/camera { Camera, Spot }
+import ./pictures/camera { Camera, Spot, drawing_height, drawing_width }
+import ./pictures/drawing { marks_on }
 import ./rules/examples { crowded_plan, hoop_on_one_hook, on_wide_pole }
 import ./rules/order { propose }
 import ./rules/piece { Kind, Piece }
@@ -13,14 +14,15 @@ import ./rules/samples { Sample }
 
 with test_tabs
 
+const marks = "figure :is(.marker > circle, .tag, .end, .dimension text, .balance)"
+
 // The numbers that no other number, hook, load, cable's name, dimension or center of gravity meets.
 fn clear_numbers(tab: BrowserTab) -> List<Text> {
   numbers = tab.bounding_boxes(css(".piece-number"))
-  marks =
-    tab.bounding_boxes(css("figure :is(.marker > circle, .tag, .end, .dimension text, .balance)"))
+  others = tab.bounding_boxes(css(marks))
   var clear = List<Text>()
   for index, text in tab.texts(css(".piece-number")) {
-    if (numbers + marks).count(it => it.overlaps(numbers[index])) == 1 { clear.push(text) }
+    if (numbers + others).count(it => it.overlaps(numbers[index])) == 1 { clear.push(text) }
   }
 
   clear
@@ -41,6 +43,27 @@ test "no number is hidden by the center of gravity, a hook or another number" {
     expect clear_numbers(tab).join(" ") == numbers
     expect tab.texts(css("figure .letter")) == ["A", "B"] and tab.is_visible(css("figure .balance"))
     expect tab.texts(css("figure .tag")).join(", ") == loads
+  }
+}
+
+test "each mark on the plan is drawn within the patch that the numbers keep clear of" {
+  set_time_limit(120s)
+  plan = each(Sample.cloud.plan(), hoop_on_one_hook(100))
+  tab = open_plan(plan)
+  tab.click("Load sheet")
+  picture = tab.bounding_box(css("figure > svg"))
+  zoom = min(picture.width / drawing_width, picture.height / drawing_height)
+  patches = marks_on(plan, Camera.on(plan.rig), :soaked, :metric)
+  boxes = tab.bounding_boxes(css(marks))
+  expect boxes.size == patches.size
+  for box in boxes {
+    (width, height) = (box.width / zoom, box.height / zoom)
+    x = (box.x - picture.x - picture.width / 2.0) / zoom + (drawing_width + width) / 2.0
+    y = (box.y - picture.y - picture.height / 2.0) / zoom + (drawing_height + height) / 2.0
+    expect patches.any(it => {
+      2.0 * (x - it.middle.x).abs() + width < it.width + 1.0
+        and 2.0 * (y - it.middle.y).abs() + height < it.height + 1.0
+    })
   }
 }
 

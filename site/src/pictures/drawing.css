@@ -12,6 +12,7 @@
 
 .pieces { opacity: var(--piece-opacity, 1) }
 
+/* The patches in drawing.stet leave room for the fonts and strokes from here to the legend. */
 .dimension path { fill: none; stroke: var(--muted-foreground); stroke-opacity: 0.45 }
 .dimension text { fill: var(--muted-foreground); font-size: calc(13px * var(--label-scale)) }
 
@@ -32,7 +33,7 @@
 
 .balance { color: #2d2a32; transition: translate 0.25s ease-out }
 .balance.tipping { color: #c42b3c }
-.balance.wide { scale: calc(2.2 * var(--label-scale)) }
+.balance.wide { scale: calc(var(--wide-scale) * var(--label-scale)) }
 .balance.wide circle { stroke-width: 1 }
 .balance circle { fill: white; stroke: currentColor; stroke-width: 2 }
 .balance path { fill: currentColor }

@@ -72,36 +72,35 @@ pub view Drawing(
 
 // A chandelier balances right under its hook, so there the mark goes around the hook's letter.
 fn is_under_a_hook(balance: Spot, rig: Rig, camera: Camera) -> Bool {
-  rig.hooks().any(it => it.is_placed and camera.spot_of(it.at).distance_to(balance) < 16.0)
+  rig.hooks().any(
+    it => it.is_placed and camera.spot_of(it.at).distance_to(balance) < hook_radius + thick_edge
+  )
 }
 
-// Where a Drawing has something to be read, while its labels aren't enlarged.
+// Where a Drawing has something to be read, while its labels aren't enlarged. The sheet keeps the
+// pieces' numbers clear of these. So each view below that draws such a mark has a function for its
+// patch beside it, and the two share their sizes.
 pub fn marks_on(plan: Plan, camera: Camera, foam: Foam, units: Units) -> List<Patch> {
   balance = camera.spot(plan.rig.load(plan.pieces, foam).balance_point())
-  size = if is_under_a_hook(balance, plan.rig, camera) { 48.0 } else { 22.0 }
-  (across, down) = dimension_spots(plan.rig, camera)
-  var marks: List<Patch> = [
-    Patch(balance, size, size),
-    Patch(across.shifted(0.0, -10.0), 72.0, 18.0),
-  ]
-  if plan.rig.shape.bounds().depth > 0 { marks.push(Patch(down.shifted(-10.0, 0.0), 18.0, 72.0)) }
+  var marks: List<Patch> = [balance_patch(balance, is_under_a_hook(balance, plan.rig, camera))]
+  marks.extend(dimension_patches(plan.rig, camera))
 
   reading = Reading(plan.rig, plan.pieces, foam, units)
   for index, hook in plan.rig.hooks() {
-    at = camera.spot_of(hook.at)
-    marks.push(Patch(at, 32.0, 32.0))
-    if reading.hook(index) is some(load) {
-      width = max(78.0, 10.0 * F64(tag_text(load, units).size))
-      marks.push(Patch(at.shifted(0.0, tag_offset(at)), width, 26.0))
-    }
+    marks.extend(hook_patches(camera.spot_of(hook.at), reading.hook(index), units))
   }
 
   for cable in plan.rig.cables {
-    if cable.hook is not none { marks.push(Patch(camera.spot(cable.at), 30.0, 22.0)) }
+    if cable.hook is not none { marks.push(slant_patch(camera.spot(cable.at))) }
   }
 
   marks
 }
+
+// A patch has this much room on each side for a stroke, which drawing.css makes up to twice as
+// wide.
+const thin_edge = 1.0
+const thick_edge = 2.0
 
 view Frame(shape: Shape, camera: Camera) {
   <pattern id="mesh" width="16" height="16" patternUnits="userSpaceOnUse">
@@ -133,36 +132,76 @@ fn dimension_spots(rig: Rig, camera: Camera) -> (Spot, Spot) {
   (Spot { x: middle.x, y: corner.y + 72.0 }, Spot { x: corner.x - 72.0, y: middle.y })
 }
 
+// How far a dimension's label is from its line, and the room that the longest takes.
+const dimension_gap = 10.0
+const dimension_length = 72.0
+const dimension_height = 18.0
+
 view Dimension(half: F64, label: Str) {
   <g class="dimension">
     <path d="M{-half} -5v10m0-5H{half}m0-5v10"/>
-    <text y="-10">{label}</text>
+    <text y={-dimension_gap}>{label}</text>
   </g>
 }
+
+fn dimension_patches(rig: Rig, camera: Camera) -> List<Patch> {
+  (across, down) = dimension_spots(rig, camera)
+  width = Patch(across.shifted(0.0, -dimension_gap), dimension_length, dimension_height)
+  depth = Patch(down.shifted(-dimension_gap, 0.0), dimension_height, dimension_length)
+  if rig.shape.bounds().depth > 0 { [width, depth] } else { [width] }
+}
+
+const name_width = 28.0
+const name_height = 20.0
 
 // A cable whose hook is placed. Its name is where it meets the frame.
 view Slant(name: Str, from: Spot, to: Spot, strain: Strain?) {
   <g class="slant strain-{strain?.name else "unknown"}">
     <line x1={from.x} y1={from.y} x2={to.x} y2={to.y}/>
     <g transform="translate({from.x} {from.y})">
-      <g class="end"><rect x="-14" y="-10" width="28" height="20" rx="5"/><text>{name}</text></g>
+      <g class="end">
+        <Plate width={name_width} height={name_height} rounding={5.0}/><text>{name}</text>
+      </g>
     </g>
   </g>
 }
 
+fn slant_patch(from: Spot) -> Patch { Patch(from, name_width, name_height).grown(thin_edge) }
+
+view Plate(width: F64, height: F64, rounding: F64) {
+  <rect x={-width / 2.0} y={-height / 2.0} width={width} height={height} rx={rounding}/>
+}
+
+const hook_radius = 14.0
+const tag_width = 76.0
+const tag_height = 24.0
+
+// A load of tonnes runs past its tag, and takes up to this much for each character.
+const character_width = 10.0
+
 view Hook(index: Int, at: Spot, load: HookLoad?, units: Units) {
   <g class="hook strain-{load?.strain.name else "unknown"}" transform="translate({at.x} {at.y})">
     <g class="marker">
-      <circle r="14"/>
+      <circle r={hook_radius}/>
       <text class="letter">{hook_name(index)}</text>
       if load is some(known) {
         <g class="tag" transform="translate(0 {tag_offset(at)})">
-          <rect x="-38" y="-12" width="76" height="24" rx="12"/>
+          <Plate width={tag_width} height={tag_height} rounding={tag_height / 2.0}/>
           <text>{tag_text(known, units)}</text>
         </g>
       }
     </g>
   </g>
+}
+
+fn hook_patches(at: Spot, load: HookLoad?, units: Units) -> List<Patch> {
+  letter = Patch.around(at, hook_radius).grown(thick_edge)
+  known = load else return [letter]
+  tag = Patch(at.shifted(0.0, tag_offset(at)), tag_width, tag_height).grown(thin_edge)
+  [
+    letter,
+    Patch { ..tag, width: max(tag.width, character_width * F64(tag_text(known, units).size)) },
+  ]
 }
 
 // A hook's label goes on the side that's away from the middle of the frame.
@@ -174,16 +213,32 @@ fn tag_text(load: HookLoad, units: Units) -> Text {
   if load.strain is :slack { "slack" } else { "{tenths_text(load.tenths)} {units.weight}" }
 }
 
+const balance_radius = 10.0
+
+// How much larger the mark is when it goes around a hook.
+const wide_scale = 2.2
+
 view BalanceMark(at: Spot, is_tipping: Bool = false, is_wide: Bool = false) {
+  r = balance_radius
+
   <g
     class="balance"
     class.wide={is_wide}
     class.tipping={is_tipping}
     style.translate="{at.x}px {at.y}px"
+    style.--wide-scale={wide_scale}
   >
-    <circle r="10"/>
-    <path d="M0 0V-10A10 10 0 0 1 10 0H-10A10 10 0 0 0 0 10Z"/>
+    <circle r={r}/>
+    <path d="M0 0V{-r}A{r} {r} 0 0 1 {r} 0H{-r}A{r} {r} 0 0 0 0 {r}Z"/>
   </g>
+}
+
+fn balance_patch(at: Spot, is_wide: Bool) -> Patch {
+  if is_wide {
+    return Patch.around(at, balance_radius * wide_scale).grown(thick_edge)
+  }
+
+  Patch.around(at, balance_radius).grown(thin_edge)
 }
 
 pub view Legend() {

@@ -93,15 +93,29 @@ fn moved_aside(label: Label, pieces: [Spot], marks: [Patch], settled: [Label]) -
   best
 }
 
-// How much longer a line is worth making, to avoid what this one runs into.
+// Each of these is how much longer a line is worth making, to avoid one thing.
+
+// A line behind another number seems to end there. This is more than the longest line, so that's
+// only done when there's no other way.
+const tangle_cost = 2000.0
+
+// A line over a mark or another piece can still be followed, so that's worth just a few rings.
+const crossing_cost = 60.0
+
+// A number that's nearer to another piece could be taken for that one's, but its line says whose it
+// is. So this matters least.
+const misleading_cost = 40.0
+
+// The cost of all that this label's line runs into.
 fn Label.confusion(self, pieces: [Spot], marks: [Patch], settled: [Label]) -> F64 {
   numbers_crossed = settled.count(it => @is_tangled_with(it))
   marks_crossed = marks.count(it => @crosses(it))
   pieces_crossed = pieces.count(it => @crosses(dot_at(it)))
   length = @piece.distance_to(@number.middle)
   is_nearer_another = pieces.any(it => it.distance_to(@number.middle) < length - 1.0)
-  F64(2000 * numbers_crossed + 60 * marks_crossed + 60 * pieces_crossed)
-    + if is_nearer_another { 40.0 } else { 0.0 }
+  tangle_cost * F64(numbers_crossed)
+    + crossing_cost * F64(marks_crossed + pieces_crossed)
+    + if is_nearer_another { misleading_cost } else { 0.0 }
 }
 
 fn Label.is_tangled_with(self, other: Label) -> Bool {

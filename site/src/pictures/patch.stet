@@ -5,6 +5,15 @@ pub data Patch { middle: Spot, width: F64, height: F64 }
 
 pub fn Patch.new(middle: Spot, width: F64, height: F64) -> Patch { Patch { middle, width, height } }
 
+// The square around a circle.
+pub fn Patch.around(middle: Spot, radius: F64) -> Patch {
+  Patch(middle, 2.0 * radius, 2.0 * radius)
+}
+
+pub fn Patch.grown(self, margin: F64) -> Patch {
+  Patch(@middle, @width + 2.0 * margin, @height + 2.0 * margin)
+}
+
 pub fn Patch.overlaps(self, other: Patch, gap: F64 = 0.0) -> Bool {
   (other.middle.x - @middle.x).abs() < (@width + other.width) / 2.0 + gap
     and (other.middle.y - @middle.y).abs() < (@height + other.height) / 2.0 + gap
