@@ -130,7 +130,7 @@ test "whatever has happened, the arrow keys and Enter act on just what's shown a
     var expected = plan_in(tab)
     shown = shown_as_selected(tab)
     if shown is some((part, _)) and expected.position(part) is some(at) {
-      _ = expected.put_in_room(:existing(part), Place { x: at.x - 50, y: at.y })
+      _ = expected.put(:existing(part), Place { x: at.x - 50, y: at.y })
     }
 
     tab.press("left")

@@ -2,7 +2,7 @@ import test_tabs { BrowserTab, css, open_blank_tab, open_tab, wait }
 import ./app
 import ./helpers { dry_loads, enter, open_plan, soaked_loads, start }
 import ./rules/examples { on_pole }
-import ./rules/geometry { Point }
+import ./rules/geometry { Place, Point }
 import ./rules/piece { Piece }
 import ./rules/plan_file
 import ./rules/samples { Sample }
@@ -78,7 +78,7 @@ test "the page and the sheet tell having no order from giving up the search" {
     _ = plan.add_piece(Piece { ..Piece(:roses, Point(x, 0)), soaked: 50_000 })
   }
 
-  for _ in 0..globes { _ = plan.put(:new_piece(:globe), Point(0, 0)) }
+  for _ in 0..globes { _ = plan.put(:new_piece(:globe), Place { x: 0, y: 0 }) }
   for edit cable in plan.rig.cables { cable.limit = 90_000 }
 
   tab = open_plan(plan)
@@ -221,7 +221,7 @@ test "whatever changes the plan, only what was tied on stays ticked off, and a l
 
     var changed = copy plan
     _ = if index % 2 == 0 {
-      changed.put(:existing(:piece(index)), Point(0, 0)) is not none
+      changed.put(:existing(:piece(index)), Place { x: 0, y: 0 }) is not none
     } else {
       changed.remove(:piece(index))
     }

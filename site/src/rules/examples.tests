@@ -19,8 +19,9 @@ const shapes: List<Shape> = [
 ]
 
 // Where a place that's measured in centimeters from a frame's left and top is.
-fn place(shape: Shape, left: Int, top: Int) -> Point {
-  shape.bounds().at(0.0, 0.0).shifted(left * 10, top * 10)
+fn place(shape: Shape, left: Int, top: Int) -> Place {
+  bounds = shape.bounds()
+  Place { x: bounds.left + left * 10, y: bounds.top + top * 10 }
 }
 
 fn dressed(rig: Rig, layout: [(Kind, Int, Int)]) -> Plan {
@@ -32,7 +33,7 @@ fn dressed(rig: Rig, layout: [(Kind, Int, Int)]) -> Plan {
 // A pole of 360 cm and 4 kg, with cables at 120 and 240 cm and limits of 30 kg.
 pub fn on_pole(layout: [(Kind, Int)]) -> Plan {
   shape = Shape.pole(3600)
-  cables = [120, 240].map(left => Cable { at: place(shape, left, 0), limit: 30_000 })
+  cables = [120, 240].map(left => Cable { at: place(shape, left, 0).point(), limit: 30_000 })
   dressed(Rig { shape, frame_grams: 4000, cables }, layout.map(((kind, left)) => (kind, left, 0)))
 }
 
@@ -45,9 +46,8 @@ pub fn on_rectangle(limit: Grams, layout: [(Kind, Int, Int)]) -> Plan {
 
 // Puts each cable's hook at a place that's measured in centimeters from the frame's left and top.
 pub fn with_hooks(take plan: Plan, places: [(Int, Int)]) -> Plan {
-  bounds = plan.rig.shape.bounds()
   for index, (left, top) in places {
-    plan.rig.cables[index].hook = Place { x: bounds.left + left * 10, y: bounds.top + top * 10 }
+    plan.rig.cables[index].hook = place(plan.rig.shape, left, top)
   }
 
   plan
@@ -67,7 +67,10 @@ pub fn with_ticks(take plan: Plan, places: [Int]) -> Plan {
 // The same pole with cables at 60 and 300 cm.
 pub fn on_wide_pole(layout: [(Kind, Int)]) -> Plan {
   var plan = on_pole(layout)
-  for index, left in [60, 300] { plan.rig.cables[index].at = place(plan.rig.shape, left, 0) }
+  for index, left in [60, 300] {
+    plan.rig.cables[index].at = place(plan.rig.shape, left, 0).point()
+  }
+
   plan
 }
 
@@ -84,7 +87,7 @@ pub fn splayed_pole() -> Plan {
 pub fn upright_hoop(roses_left: Int) -> Plan {
   shape = Shape.hoop(2000, 2000)
   cables = [(100, 0), (200, 100), (100, 200), (0, 100)].map(((left, top)) => Cable {
-    at: place(shape, left, top),
+    at: place(shape, left, top).point(),
     limit: 30_000,
   })
 

@@ -44,28 +44,18 @@ pub fn Plan.movable_corners(self) -> List<Point> {
   if @rig.shape is :outline(corners) { corners } else { [] }
 }
 
-// Puts an item as close to a point as it can go. Returns none if that can't be done.
-pub fn Plan.put(edit self, item: Item, point: Point) -> Part? {
+// Puts an item as close to a place as it can go. Only a hook can go past the edges of the plan.
+// Returns none if that can't be done.
+pub fn Plan.put(edit self, item: Item, place: Place) -> Part? {
   claim if are_distinct(old @pieces) { are_distinct(@pieces) }
   claim item is :existing(:hook(_)) or hooks_stay(old @rig, @rig)
 
-  at = @rig.shape.closest_to(point)
   match item {
-    :existing(part) => @move(part, point)
-    :new_piece(kind) => @add_piece(Piece(kind, at))
-    :new_cable => @add_cable(at)
-    :new_corner(index) => @add_corner(index, point)
+    :existing(part) => @move(part, place)
+    :new_piece(kind) => @add_piece(Piece(kind, @rig.shape.closest_to(place.point())))
+    :new_cable => @add_cable(@rig.shape.closest_to(place.point()))
+    :new_corner(index) => @add_corner(index, place.point())
   }
-}
-
-// The same for any place in the room. Only a hook can go past the edges of the plan.
-pub fn Plan.put_in_room(edit self, item: Item, place: Place) -> Part? {
-  if item is :existing(:hook(cable)) and cable < @rig.cables.size {
-    @put_hook(cable, place)
-    return :hook(cable)
-  }
-
-  @put(item, place.point())
 }
 
 // Each placed hook is where it was, each other one still follows its cable, and no limit has
@@ -136,11 +126,11 @@ fn Plan.cables_with(self, cable: Int) -> List<Int> {
   hooks[hook_of(cable, hooks)].cables
 }
 
-fn Plan.move(edit self, part: Part, to: Point) -> Part? {
-  from = (try @position(part)).point()
+fn Plan.move(edit self, part: Part, place: Place) -> Part? {
+  (from, to) = ((try @position(part)).point(), place.point())
   match part {
     :cable(index) => @rig.cables[index].at = @rig.shape.closest_to(to)
-    :hook(cable) => @put_hook(cable, to.place())
+    :hook(cable) => @put_hook(cable, place)
     :piece(index) => @pieces[index].at = @rig.shape.closest_to(to)
     :corner(index) => {
       var corners = @movable_corners()
@@ -234,7 +224,7 @@ pub fn Plan.space_cables(edit self) {
 
 // Where to put a new cable or piece when it's added without being dragged: as far as can be from
 // the others of its sort.
-pub fn Plan.free_spot(self, item: Item) -> Point {
+pub fn Plan.free_spot(self, item: Item) -> Place {
   bounds = @rig.shape.bounds()
   (spots, taken) = if item is :new_cable {
     (@rig.shape.spaced_points(max_cables), @rig.points())
@@ -244,6 +234,6 @@ pub fn Plan.free_spot(self, item: Item) -> Point {
   }
 
   on_frame = spots.map(spot => @rig.shape.closest_to(spot))
-  on_frame.min_by(spot => -(taken.map(it => it.distance_to(spot)).min() else 0.0))
-    else panic("there's always a spot")
+  best = on_frame.min_by(spot => -(taken.map(it => it.distance_to(spot)).min() else 0.0))
+  (best else panic("there's always a spot")).place()
 }

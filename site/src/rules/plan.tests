@@ -3,7 +3,7 @@ import ./samples { Sample }
 
 test "pieces get names of their own, and land on the frame" {
   var plan = Sample.blank.plan()
-  expect plan.put(:new_piece(:roses), Point(9000, 300)) == :piece(0)
+  expect plan.put(:new_piece(:roses), Place { x: 9000, y: 300 }) == :piece(0)
   expect plan.pieces[0].at == Point(1500, 300)
   _ = plan.add_piece(copy plan.pieces[0])
   _ = plan.add_piece(copy plan.pieces[1])
@@ -23,7 +23,7 @@ test "a piece can keep its name, but can't take one that reads like another's" {
 
 test "a corner takes its cable along" {
   var plan = Sample.blank.plan()
-  _ = plan.put(:existing(:corner(0)), Point(-2000, -1400))
+  _ = plan.put(:existing(:corner(0)), Place { x: -2000, y: -1400 })
   expect plan.rig.points() == plan.movable_corners()
   expect plan.rig.cables[0].at == Point(-2000, -1400)
 }
@@ -32,7 +32,7 @@ test "a frame keeps three corners" {
   var plan = Sample.blank.plan()
   expect plan.remove(:corner(0))
   expect not plan.remove(:corner(0))
-  expect plan.put(:existing(:corner(1)), Point(0, 0)) is none
+  expect plan.put(:existing(:corner(1)), Place { x: 0, y: 0 }) is none
   expect plan.movable_corners() == [Point(1500, -1000), Point(1500, 1000), Point(-1500, 1000)]
 }
 
@@ -44,13 +44,13 @@ test "new cables copy the lowest limit and find free spots, until there are twel
   expect plan.rig.cables[11].limit == 7000
 }
 
-type Change = put(Item, Point) | remove(Part) | stretch(Sample)
+type Change = put(Item, Place) | remove(Part) | stretch(Sample)
 
 test "everything stays on the frame" (sample: Sample, changes: List<Change>) {
   var plan = sample.plan()
   for change in changes {
     match change {
-      :put(item, point) => _ = plan.put(item, point)
+      :put(item, place) => _ = plan.put(item, place)
       :remove(part) => _ = plan.remove(part)
       :stretch(other) => plan.stretch_onto(other.plan().rig.shape)
     }
@@ -62,7 +62,7 @@ test "everything stays on the frame" (sample: Sample, changes: List<Change>) {
 }
 
 fn put_hook_at(edit plan: Plan, cable: Size, x: Int, y: Int) {
-  expect plan.put_in_room(:existing(:hook(cable)), Place { x, y }) == :hook(cable)
+  expect plan.put(:existing(:hook(cable)), Place { x, y }) == :hook(cable)
 }
 
 fn hooks_in(plan: Plan) -> List<(Int, Int, List<Int>)> {
@@ -72,7 +72,7 @@ fn hooks_in(plan: Plan) -> List<(Int, Int, List<Int>)> {
 test "a placed hook stays put in the room, and one that's sent back follows its cable" {
   var plan = splayed_pole()
   plan.send_hook_back(1)
-  for index, x in [-1100, 1300] { _ = plan.put(:existing(:cable(index)), Point(x, 0)) }
+  for index, x in [-1100, 1300] { _ = plan.put(:existing(:cable(index)), Place { x, y: 0 }) }
   expect hooks_in(plan) == [(-2700, 0, [0]), (1300, 0, [1])]
   plan.stretch_onto(:pole(7200))
   expect hooks_in(plan) == [(-2700, 0, [0]), (2600, 0, [1])]
@@ -111,7 +111,7 @@ test "one cable can have its own hook back, or they all can" {
 test "a cable that's moved under a hook doesn't join it, and a third hook joins only one of them" {
   var plan = upright_hoop(100)
   put_hook_at(edit plan, 1, 0, 0)
-  _ = plan.put(:existing(:cable(0)), Point(0, 0))
+  _ = plan.put(:existing(:cable(0)), Place { x: 0, y: 0 })
   put_hook_at(edit plan, 2, 10, 0)
   expect hooks_in(plan) == [(0, 0, [0]), (0, 0, [1, 2]), (-1000, 0, [3])]
 }

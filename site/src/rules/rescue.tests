@@ -23,7 +23,7 @@ test "a piece that was knocked aside can be moved to somewhere on the frame" (se
   var rng = random.new(seed)
   var plan = tight_plan(edit rng, 3 + rng.below(4), 1 + rng.below(6), 100)
   from = plan.pieces[0].at
-  _ = plan.put(:existing(:piece(0)), from.shifted(600, 0))
+  _ = plan.put(:existing(:piece(0)), from.shifted(600, 0).place())
   if plan.pieces[0].at != from.shifted(600, 0) { return }
 
   moved = plan.pieces[rebalance(edit plan) else panic("moving it back would do")]

@@ -1,6 +1,6 @@
 // Plans to start from.
 import ./frame { Shape }
-import ./geometry { Point }
+import ./geometry { Place }
 import ./piece { Grams, Kind }
 import ./plan { Plan }
 import ./rig { Cable, Rig }
@@ -52,6 +52,9 @@ fn hung(shape: Shape, frame_grams: Grams, cable_count: Size, limit: Grams) -> Ri
 
 fn build(title: Str, rig: Rig, layout: Layout) -> Plan {
   var plan = Plan { title, rig, pieces: [] }
-  for (kind, x, y) in layout { _ = plan.put(:new_piece(kind), Point(x * 10, y * 10)) }
+  for (kind, x, y) in layout {
+    _ = plan.put(:new_piece(kind), Place { x: x * 10, y: y * 10 })
+  }
+
   plan
 }

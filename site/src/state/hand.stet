@@ -33,7 +33,7 @@ pub live preview = preview_of(studio.plan, studio.selected, @held, @target)
 
 fn preview_of(take plan: Plan, selected: Part?, item: Item?, at: Place?) -> Preview {
   (some(moved), some(place)) = (item, at) else return Preview { plan, selected }
-  placed = plan.put_in_room(moved, place)
+  placed = plan.put(moved, place)
   Preview { plan, selected: if placed is none { selected } else { placed } }
 }
 

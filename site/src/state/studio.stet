@@ -97,7 +97,7 @@ pub fn select(part: Part?) { @selected = part }
 
 pub fn put(item: Item, at: Place) {
   hook_count = @plan.rig.hooks().size
-  place(item, it => it.put_in_room(item, at))
+  place(item, it => it.put(item, at))
 
   hooks = @plan.rig.hooks()
   if item is :existing(:hook(cable)) and hooks.size < hook_count {
@@ -109,11 +109,11 @@ pub fn put(item: Item, at: Place) {
   }
 }
 
-pub fn add(item: Item) { put(item, @plan.free_spot(item).place()) }
+pub fn add(item: Item) { put(item, @plan.free_spot(item)) }
 
 pub fn duplicate(piece: Piece) {
   item = Item.new_piece(piece.kind)
-  place(item, it => it.add_piece(Piece { ..piece, at: it.free_spot(item) }))
+  place(item, it => it.add_piece(Piece { ..piece, at: it.free_spot(item).point() }))
 }
 
 // Selects the item once it's placed, or says why it can't be.
