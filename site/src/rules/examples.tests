@@ -164,8 +164,8 @@ pub fn tight_plan(edit rng: Rng, cable_count: Size, piece_count: Size, spare: Si
     var plan = any_plan(edit rng, cable_count, piece_count)
     dry = plan.rig.pulls(plan.pieces, :dry) else continue
     soaked = plan.rig.pulls(plan.pieces, :soaked) else continue
-    for hook in 0..cable_count {
-      plan.rig.cables[hook].limit = max(max(dry[hook], soaked[hook]) + rng.below(spare + 1), 1)
+    for cable in 0..cable_count {
+      plan.rig.cables[cable].limit = max(max(dry[cable], soaked[cable]) + rng.below(spare + 1), 1)
     }
 
     return plan

@@ -238,8 +238,8 @@ test "100 large plans that were built around an order with some pieces last all 
 fn make_room_for_order(edit plan: Plan) -> Bool {
   for done in 0..plan.pieces.size {
     for foam in Foam.all {
-      for hook, pull in plan.rig.pulls(plan.pieces[..done], foam) else return false {
-        plan.rig.cables[hook].limit = max(plan.rig.cables[hook].limit, pull)
+      for cable, pull in plan.rig.pulls(plan.pieces[..done], foam) else return false {
+        plan.rig.cables[cable].limit = max(plan.rig.cables[cable].limit, pull)
       }
     }
   }

@@ -47,7 +47,7 @@ pub fn Rig.extent(self) -> List<Place> {
 }
 
 pub fn Rig.points(self) -> List<Point> {
-  claim result.size == @cables.size and every hook, cable in @cables { result[hook] == cable.at }
+  claim result.size == @cables.size and every index, cable in @cables { result[index] == cable.at }
 
   @cables.map(cable => cable.at)
 }

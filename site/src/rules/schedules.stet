@@ -47,7 +47,7 @@ pub fn hook_schedule(rig: Rig, pieces: [Piece], units: Units) -> Schedule {
   headings: List<Text> = [
     "Hook", "Status", "From left", "From top", "Limit", "Dry", "Soaked", "If uneven",
   ]
-  over = if worst is some(pulls) { rig.overloaded(pulls) } else { [] }
+  over = if worst is some(loads) { rig.overloaded(loads) } else { [] }
   Schedule { headings, rows, marks: over.map(hook => (hook, headings.size - 1)) }
 }
 

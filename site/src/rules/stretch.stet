@@ -1,6 +1,10 @@
-// The cables are taken to be vertical, and equally springy. A rigid frame can only sink and lean,
-// so how far each cable stretches is a linear function of its place. This file fits that function
-// in exact fractions. It only proposes answers, and balance.stet decides whether one is right.
+// How much of the weight each cable carries. That's worked out as if the cables were upright,
+// wherever their hooks are. Slant comes in afterward, when force.stet turns these shares into
+// tensions and hooks' loads.
+//
+// The cables are equally springy, and a rigid frame can only sink and lean, so how far each one
+// stretches is a linear function of its place. This file fits that function in exact fractions. It
+// only proposes answers, and balance.stet decides whether one is right.
 import ./geometry { Point }
 import ./load { Load }
 

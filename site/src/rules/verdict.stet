@@ -147,9 +147,9 @@ fn busiest(rig: Rig, dry: Reading, soaked: Reading) -> Text {
 
 // Water in a piece that hangs past the cables lifts the far hooks, so a hook can hold more dry.
 fn most_on(hook: Int, dry: Reading, soaked: Reading) -> Int {
-  max(pull_on(dry, hook), pull_on(soaked, hook))
+  max(load_on(dry, hook), load_on(soaked, hook))
 }
 
-fn pull_on(reading: Reading, hook: Int) -> Int {
+fn load_on(reading: Reading, hook: Int) -> Int {
   reading.hook(hook)?.grams else panic("a frame that hangs has a load on each hook")
 }
