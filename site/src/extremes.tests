@@ -1,10 +1,10 @@
 // The largest plan, a phone, and someone who clicks at random.
-import test_tabs { BrowserTab, css, open_blank_tab, open_tab, wait }
+import test_tabs { css, open_tab, wait }
 import ./app
-import ./helpers { open_plan, rows_of, soaked_loads }
+import ./helpers { open_on_phone, open_plan, rows_of, soaked_loads }
+import ./rules/answers { expect_order }
 import ./rules/examples { hoop_on_one_hook }
 import ./rules/geometry { Place, Point }
-import ./rules/order { propose }
 import ./rules/piece { Kind, Piece }
 import ./rules/plan { Plan }
 import ./rules/plan_file
@@ -52,7 +52,7 @@ test "the page gets the rules' own figures for the largest frame and the heavies
     plan.pieces[index] = Piece { ..piece, at, dry: 100_001, soaked: 250_003 }
   }
 
-  :order(steps) = propose(plan.rig, plan.pieces) else panic("it has an order")
+  steps = expect_order(plan)
   tab = open_plan(plan)
   tab.click("Load sheet")
   expect rows_of(tab, "hooks") == hook_schedule(plan.rig, plan.pieces, :metric).rows
@@ -71,7 +71,7 @@ test "the most slanted plan gets the rules' own figures, and they fit the width 
     cable.limit = 5_000_000
   }
 
-  :order(steps) = propose(plan.rig, plan.pieces) else panic("it has an order")
+  steps = expect_order(plan)
   tab = open_plan(plan)
   tab.click("lb")
   tab.click("Load sheet")
@@ -114,14 +114,6 @@ test "the largest plan has its ticked pieces last, and still fits the width of A
   tab.set_printing(true)
   table = tab.bounding_box(css("#steps table"))
   expect table.x + table.width <= 700.0 and not tab.overflows_horizontally(css("html"))
-}
-
-fn open_on_phone() -> BrowserTab {
-  tab = open_blank_tab()
-  tab.add_touch_screen()
-  tab.resize(390, 800)
-  tab.visit("/")
-  tab
 }
 
 test "every screen fits a phone" {

@@ -1,5 +1,5 @@
 // Steps that several of the page's tests take.
-import test_tabs { BrowserTab, css, open_tab, role }
+import test_tabs { BrowserTab, css, open_blank_tab, open_tab, role }
 import ./rules/plan { Plan }
 import ./rules/plan_file
 
@@ -17,6 +17,24 @@ pub fn open_plan(plan: Plan) -> BrowserTab {
   tab = open_tab("/")
   tab.store(:local, "plan", plan_file.write(plan))
   tab
+}
+
+// With no width, the window keeps its usual size.
+pub fn open_on_device(width: Int?, has_touch: Bool = false) -> BrowserTab {
+  tab = open_blank_tab()
+  if has_touch { tab.add_touch_screen() }
+  if width is some(pixels) { tab.resize(pixels, 800) }
+  tab.visit("/")
+  tab
+}
+
+pub fn open_on_phone() -> BrowserTab { open_on_device(390, has_touch: true) }
+
+pub fn open_on_tablet() -> BrowserTab { open_on_device(none, has_touch: true) }
+
+pub fn open_file(tab: BrowserTab, body: [u8]) {
+  tab.add_file("plan.json", "application/json", body)
+  tab.type(css("input[type=file]"), "plan.json")
 }
 
 // The cells of one of the load sheet's tables, row by row.

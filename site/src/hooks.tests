@@ -1,7 +1,7 @@
 // Placing hooks, joining them and sending them back.
-import test_tabs { BrowserTab, css, open_blank_tab }
+import test_tabs { BrowserTab, css }
 import ./app
-import ./helpers { carry, dry_loads, enter, open_plan, soaked_loads, start }
+import ./helpers { carry, dry_loads, enter, open_on_phone, open_plan, soaked_loads, start }
 import ./rules/examples { hoop_on_one_hook, splayed_pole, upright_hoop, with_limits }
 import ./rules/samples { Sample }
 
@@ -152,10 +152,7 @@ test "keys reach a hook from its cable, move it onto another and on, and send it
 // The middle of the frame is at the middle of the drawing, and its corner C at (680, 466.7).
 test "on a phone, a finger drags a hook across another and on to its place" {
   set_time_limit(120s)
-  tab = open_blank_tab()
-  tab.add_touch_screen()
-  tab.resize(390, 800)
-  tab.visit("/")
+  tab = open_on_phone()
   tab.tap("Cable D")
   tab.finger_down(css("#board"), 53.0, 467.0)
   for (x, y) in [(300.0, 467.0), (680.0, 467.0), (400.0, 280.0)] {

@@ -5,8 +5,8 @@ import ./app
 import ./helpers { open_plan }
 import ./pictures/camera { Camera, Spot, drawing_height, drawing_width }
 import ./pictures/drawing { marks_on }
+import ./rules/answers { proposed }
 import ./rules/examples { crowded_plan, hoop_on_one_hook, on_wide_pole }
-import ./rules/order { propose }
 import ./rules/piece { Kind, Piece }
 import ./rules/plan { Plan }
 import ./rules/plan_file
@@ -85,7 +85,7 @@ fn spot_in(tab: BrowserTab, target: Str, x: Str, y: Str) -> Spot {
 // that ends beside it.
 fn expect_plain_numbers(tab: BrowserTab, plan: Plan) {
   tab.store(:local, "plan", plan_file.write(plan))
-  steps = if propose(plan.rig, plan.pieces) is :order(pieces) { pieces } else { plan.pieces }
+  steps = proposed(plan) else plan.pieces
   names = List.filled_by(steps.size, it => "{it + 1}")
   expect clear_numbers(tab) == names
 

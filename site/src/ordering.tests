@@ -1,6 +1,6 @@
-import test_tabs { BrowserTab, css, open_blank_tab, open_tab, wait }
+import test_tabs { BrowserTab, css, open_tab, wait }
 import ./app
-import ./helpers { dry_loads, enter, open_plan, soaked_loads, start }
+import ./helpers { dry_loads, enter, open_on_device, open_plan, soaked_loads, start }
 import ./rules/examples { on_pole }
 import ./rules/geometry { Place, Point }
 import ./rules/piece { Piece }
@@ -151,10 +151,7 @@ fn click_or_tap(tab: BrowserTab, target: Str, is_finger: Bool) {
 test "a press that enters a limit stops if that takes a step back, and otherwise works as usual" {
   set_time_limit(240s)
   (width, is_finger) = devices[each(0..6)]
-  tab = open_blank_tab()
-  if is_finger { tab.add_touch_screen() }
-  tab.resize(width, 800)
-  tab.visit("/")
+  tab = open_on_device(width, has_touch: is_finger)
   tab.click("Hanging order")
 
   // Each control, and the step that it has led to after a second, from step 3 and from step 2.

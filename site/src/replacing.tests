@@ -1,7 +1,7 @@
 // New and Open, which ask before they replace changes that aren't in a file.
 import test_tabs { BrowserTab, css, open_blank_tab, open_tab }
 import ./app
-import ./helpers { enter, soaked_loads, start }
+import ./helpers { enter, open_file, soaked_loads, start }
 import ./rules/plan_file
 import ./rules/samples { Sample }
 
@@ -15,11 +15,6 @@ fn open_changed() -> BrowserTab {
   tab = open_tab("/")
   enter(tab, "Limit of hook A", "25")
   tab
-}
-
-fn open_file(tab: BrowserTab, text: Str) {
-  tab.add_file("plan.json", "application/json", text.bytes)
-  tab.type(css("input[type=file]"), "plan.json")
 }
 
 // An empty frame that isn't one of the samples.

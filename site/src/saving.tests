@@ -1,6 +1,6 @@
 import test_tabs { css, open_blank_tab, open_tab }
 import ./app
-import ./helpers { enter, soaked_loads, start }
+import ./helpers { enter, open_file, soaked_loads, start }
 import ./rules/plan_file
 import ./rules/samples { Sample }
 
@@ -36,13 +36,11 @@ test "a saved file opens again, and a wrong one changes nothing" {
   expect saved.name == "Dance floor cloud.json"
   start(tab, "Empty frame")
 
-  tab.add_file("menu.json", "application/json", `{"title":"Dinner"}`)
-  tab.type(css("input[type=file]"), "menu.json")
+  open_file(tab, `{"title":"Dinner"}`)
   expect tab.is_visible("That file isn't a plan that was saved from this page.")
   expect soaked_loads(tab) == ["2.0", "2.0", "2.0", "2.0"]
 
-  tab.add_file("cloud.json", "application/json", saved.body)
-  tab.type(css("input[type=file]"), "cloud.json")
+  open_file(tab, saved.body)
   expect soaked_loads(tab) == ["15.0", "16.7", "14.2", "12.6"]
   tab.click("Undo")
   expect soaked_loads(tab) == ["2.0", "2.0", "2.0", "2.0"]

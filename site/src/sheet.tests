@@ -1,6 +1,7 @@
 import test_tabs { BrowserTab, css, open_tab, role }
 import ./app
 import ./helpers { enter, open_plan, rows_of }
+import ./rules/answers { number }
 import ./rules/examples { on_pole, on_rectangle }
 import ./rules/geometry { Point }
 import ./rules/piece { Piece }
@@ -26,8 +27,6 @@ test "the sheet lists the hooks, the pieces and the loads after each step" {
   tab.click("lb")
   expect row(tab, "hooks", 2) == "B | Within limit | 118.1 | 0 | 44.09 | 19.0 | 36.8 | 68.1"
 }
-
-fn number(cell: Str) -> F64 { cell.to_float() else panic("not a number") }
 
 // On a frame of 300 by 200 cm, a corner takes a quarter of a weight that's in the middle, and up to
 // a quarter more or less for each way that it's off center.

@@ -1,7 +1,7 @@
 // The checkbox "Goes on last", and what the page shows of it.
 import test_tabs { BrowserTab, css, open_tab, role }
 import ./app
-import ./helpers { dry_loads, enter, open_plan, rows_of, soaked_loads, start }
+import ./helpers { dry_loads, enter, open_file, open_plan, rows_of, soaked_loads, start }
 import ./rules/examples {
   fern_roses_and_lantern, on_pole, on_wide_pole, with_hooks, with_limits, with_ticks,
 }
@@ -239,11 +239,6 @@ test "a ticked piece has a badge on the plan, which a screen reader hears of fro
     (tab.bounding_box(css(".last-badge")), tab.bounding_box("Rose cloud on the frame"))
   expect piece.x < badge.x and badge.x + badge.width < piece.x + piece.width
   expect piece.y < badge.y and badge.y + badge.height < piece.y + piece.height
-}
-
-fn open_file(tab: BrowserTab, body: [u8]) {
-  tab.add_file("plan.json", "application/json", body)
-  tab.type(css("input[type=file]"), "plan.json")
 }
 
 fn expect_two_mosses(tab: BrowserTab) {

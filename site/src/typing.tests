@@ -1,6 +1,7 @@
 // What's still being typed in a field when something else happens.
-import test_tabs { BrowserTab, css, open_blank_tab, open_tab, wait }
+import test_tabs { BrowserTab, css, open_tab, wait }
 import ./app
+import ./helpers { open_on_tablet }
 
 with test_tabs
 
@@ -11,13 +12,6 @@ test "notes that are still being typed outlast a reload" {
   tab.reload()
   tab.click("Load sheet")
   expect tab.value("Notes for the rigger") == "Hook B is on the old beam."
-}
-
-fn open_on_tablet() -> BrowserTab {
-  tab = open_blank_tab()
-  tab.add_touch_screen()
-  tab.visit("/")
-  tab
 }
 
 fn drag_hydrangea_by_finger(tab: BrowserTab) {

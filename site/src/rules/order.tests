@@ -1,4 +1,5 @@
 import random
+import ./answers { expect_order }
 import ./examples { on_pole, slanted_plan, tight_plan, with_hooks, with_limits }
 import ./frame { Shape }
 import ./geometry { Point }
@@ -32,26 +33,21 @@ test "a lantern goes on first if it's needed as ballast" {
   expect propose(pole(3000, 20_000), [fern, lantern]) == :order([lantern, fern])
 }
 
-fn proposed(plan: Plan) -> List<Piece> {
-  :order(steps) = propose(plan.rig, plan.pieces) else panic("it has an order")
-  steps
-}
-
 test "a lantern goes on before flowers that uneven watering could tip without it" {
   plan = on_pole([(:roses, 180), (:hydrangea, 330), (:lantern, 130)])
-  expect proposed(plan).map(it => it.kind) == [:roses, :lantern, :hydrangea]
+  expect expect_order(plan).map(it => it.kind) == [:roses, :lantern, :hydrangea]
 }
 
 test "a lantern isn't left to only just balance the frame by itself" {
   plan = on_pole([(:lantern, 330), (:lantern, 180)])
-  expect proposed(plan) == plan.pieces.reversed()
+  expect expect_order(plan) == plan.pieces.reversed()
 }
 
 test "the steps between are kept steady, though the bare frame and the finished one aren't" {
   var plan = on_pole([(:fern, 180), (:lantern, 240), (:lantern, 120)])
   plan.rig.cables[0].at = Point(-40, 0)
   expect not is_steady(plan.rig, []) and not is_steady(plan.rig, plan.pieces)
-  expect proposed(plan) == [plan.pieces[1], plan.pieces[0], plan.pieces[2]]
+  expect expect_order(plan) == [plan.pieces[1], plan.pieces[0], plan.pieces[2]]
 }
 
 test "a group goes on after the pieces before it, which count as ballast and keep their order" {
@@ -152,11 +148,11 @@ test "up to ten pieces get a steady order whenever there is one" (seed: u32) {
 // By itself, the soaked fern puts 6.5 kg on B. That cable is then a quarter longer than the drop.
 test "the order goes by the loads of slanted cables" {
   upright = with_limits(on_pole([(:fern, 300), (:lantern, 60)]), 7500)
-  expect proposed(upright).map(it => it.kind) == [:fern, :lantern]
+  expect expect_order(upright).map(it => it.kind) == [:fern, :lantern]
 
   slanted = with_hooks(upright, [(-30, 0), (390, 0)])
-  expect proposed(slanted).map(it => it.kind) == [:lantern, :fern]
-  expect slanted.rig.loads(proposed(slanted)[..1], :soaked)?.first() == 7187
+  expect expect_order(slanted).map(it => it.kind) == [:lantern, :fern]
+  expect slanted.rig.loads(expect_order(slanted)[..1], :soaked)?.first() == 7187
   expect propose(with_limits(slanted, 7000).rig, slanted.pieces) == :blocked(:every_order_fails)
 }
 
@@ -170,7 +166,7 @@ test "on slanted cables and shared hooks, an order is found whenever there is on
 test "a large plan gets a steady order too, when one is near at hand" {
   var plan = on_pole([(:hydrangea, 330)] + List.filled(59, (Kind.globe, 180)))
   plan.pieces[0] = Piece { ..plan.pieces[0], soaked: 2500 }
-  expect proposed(plan).find(plan.pieces[0]) == 1
+  expect expect_order(plan).find(plan.pieces[0]) == 1
 }
 
 // Either end of the seesaw tips the frame by itself, and the search only learns that by trying it
@@ -228,7 +224,7 @@ test "100 large plans that were built around an order with some pieces last all 
     for edit piece in plan.pieces[first_ticked..] { piece.goes_last = true }
     rng.shuffle(edit plan.pieces)
     plans += 1
-    if proposed(plan)[..first_ticked].any(it => it.goes_last) { misses += 1 }
+    if expect_order(plan)[..first_ticked].any(it => it.goes_last) { misses += 1 }
   }
 
   expect misses == 0
@@ -261,7 +257,7 @@ test "100 large plans that have a steady order all get one" {
 
     rng.shuffle(edit plan.pieces)
     plans += 1
-    if not is_steady_partway(plan.rig, proposed(plan)) { misses += 1 }
+    if not is_steady_partway(plan.rig, expect_order(plan)) { misses += 1 }
   }
 
   expect misses == 0

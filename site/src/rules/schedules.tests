@@ -1,5 +1,6 @@
 // Reads the sheet's tables back as a rigger would, from their text.
 import random
+import ./answers { number }
 import ./examples { any_plan, scatter_hooks }
 import ./piece { Foam }
 import ./plan { Plan }
@@ -8,8 +9,6 @@ table grams_in_one(units: Units) -> F64 {
   :metric   => 1000.0
   :imperial => 453.59237
 }
-
-fn number(cell: Str) -> F64 { cell.to_float() else panic("not a number") }
 
 fn is_near(cell: Str, grams: Int, units: Units, within: F64 = 0.1) -> Bool {
   (number(cell) - F64(grams) / grams_in_one(units)).abs() <= within + 1e-9

@@ -1,10 +1,10 @@
 import random { Rng }
+import ./answers { proposed }
 import ./examples {
   any_plan, fern_roses_and_lantern, on_pole, scatter_hooks, slanted_plan, tight_plan, with_limits,
   with_ticks,
 }
-import ./order { holds, propose }
-
+import ./order { holds }
 import ./plan { Plan }
 import ./rig { Rig }
 import ./schedules { hook_schedule }
@@ -12,11 +12,6 @@ import ./steadiness { is_steady, is_steady_partway }
 import ./units { Units }
 import ./verdict { Verdict }
 import ./warning_checks { finished_warnings }
-
-fn proposed(plan: Plan) -> List<Piece>? {
-  :order(steps) = propose(plan.rig, plan.pieces) else return none
-  steps
-}
 
 // The order, by each piece's place in the plan's list.
 fn places(plan: Plan) -> List<Int> {
