@@ -84,33 +84,48 @@ fn shown_as_selected(tab: BrowserTab) -> (Part, Text)? {
 }
 
 // The things that can change the selection, or the focus, or one without the other.
-type Move = Int where 0 <= it < 15
+type Move =
+  | duplicate_by_key
+  | delete
+  | escape
+  | undo
+  | delete_undo_and_redo
+  | duplicate_and_see_help
+  | tab_forward
+  | tab_back
+  | click_duplicate
+  | click_remove
+  | add_by_click
+  | show_dry
+  | add_by_drag
+  | drag_by_finger
+  | change_in_another_tab
 
 fn make(tab: BrowserTab, move: Move) {
   match move {
-    0 => tab.press("d")
-    1 => tab.press("delete")
-    2 => tab.press("escape")
-    3 => tab.press("ctrl+z")
-    4 => for key in ["delete", "ctrl+z", "ctrl+y"] { tab.press(key) }
-    5 => for key in ["d", "?", "escape"] { tab.press(key) }
-    6 => tab.press("tab")
-    7 => tab.press("shift+tab")
-    8 => if tab.is_visible("Duplicate") { tab.click("Duplicate") }
-    9 => if tab.is_visible("Remove") { tab.click("Remove") }
-    10 => tab.click("Add Lantern")
-    11 => tab.click("Dry")
-    12 => {
+    :duplicate_by_key => tab.press("d")
+    :delete => tab.press("delete")
+    :escape => tab.press("escape")
+    :undo => tab.press("ctrl+z")
+    :delete_undo_and_redo => for key in ["delete", "ctrl+z", "ctrl+y"] { tab.press(key) }
+    :duplicate_and_see_help => for key in ["d", "?", "escape"] { tab.press(key) }
+    :tab_forward => tab.press("tab")
+    :tab_back => tab.press("shift+tab")
+    :click_duplicate => if tab.is_visible("Duplicate") { tab.click("Duplicate") }
+    :click_remove => if tab.is_visible("Remove") { tab.click("Remove") }
+    :add_by_click => tab.click("Add Lantern")
+    :show_dry => tab.click("Dry")
+    :add_by_drag => {
       carry(tab, "Add Glass globe", -100.0, 70.0)
       tab.pointer_up()
     }
-    13 => {
+    :drag_by_finger => {
       // A finger selects what it drags, and leaves the focus alone.
       tab.finger_down(css("#board"), 465.0, 336.0)
       for x in [440.0, 420.0] { tab.finger_move(css("#board"), x, 380.0) }
       tab.finger_up()
     }
-    else => tab.store(:local, "plan", plan_file.write(Sample.chandelier.plan()))
+    :change_in_another_tab => tab.store(:local, "plan", plan_file.write(Sample.chandelier.plan()))
   }
 }
 
@@ -118,7 +133,7 @@ test "whatever has happened, the arrow keys and Enter act on just what's shown a
   set_time_limit(240s)
   handle = each("Rose cloud on the frame", "Cable B", "Hook B", "Move corner 3")
   tab = open_tab("/")
-  for move in 0..15 {
+  for move in Move.all {
     tab.store(:local, "plan", none)
     tab.reload()
     if handle == "Hook B" { tab.click("Cable B") }

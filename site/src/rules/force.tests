@@ -9,7 +9,7 @@ test "a root is exact on each side of a whole number, past what a float can tell
   expect [-1, 0, 1].map(it => root_over(square + it, divisor)) == [root - 1, root, root]
 }
 
-// A slow model in the ticket's words, which points each cable's tension along that cable.
+// A slow model, which points each cable's tension along that cable.
 fn added_as_forces(rig: Rig, pulls: [Int], chosen: [Int]) -> (F64, F64) {
   var x = 0.0, y = 0.0, z = 0.0
   for index in chosen {

@@ -1,4 +1,4 @@
-import random
+import random { Rng }
 import ./answers { expect_order }
 import ./examples { on_pole, slanted_plan, tight_plan, with_hooks, with_limits }
 import ./frame { Shape }
@@ -191,43 +191,16 @@ test "forty small pieces don't hide the order for two that hang far out" {
   expect propose(rig, posies + roses) is :order(_)
 }
 
-// Each plan is built around an order: some ballast, and then the rest from the outside in. Its
-// limits are raised until that holds. No quick search finds every order, so the seed is fixed.
-test "200 large plans that have an order all get one" {
-  set_time_limit(120s)
-  var rng = random.new(1), plans = 0, misses = 0
-  while plans < 200 {
+// A plan of 11 to 60 pieces, which are listed in an order that holds: some ballast, and then the
+// rest from the outside in. Its limits are raised to make room for that.
+fn built_around_order(edit rng: Rng, is_steady_too: Bool = false) -> Plan {
+  loop {
     var plan = tight_plan(edit rng, 2 + rng.below(11), 11 + rng.below(50), 300)
     middle = plan.rig.load(plan.pieces, :soaked).balance_point()
     plan.pieces[plan.pieces.size / 4..].sort_by(it => -it.at.distance_to(middle))
-    if not make_room_for_order(edit plan) { continue }
-    rng.shuffle(edit plan.pieces)
-    plans += 1
-    if propose(plan.rig, plan.pieces) is not :order(_) { misses += 1 }
+    if is_steady_too and not is_steady_partway(plan.rig, plan.pieces) { continue }
+    if make_room_for_order(edit plan) { return plan }
   }
-
-  expect misses == 0
-}
-
-test "100 large plans that were built around an order with some pieces last all keep their ticks" {
-  set_time_limit(120s)
-  var rng = random.new(4), plans = 0, misses = 0
-  while plans < 100 {
-    var plan = tight_plan(edit rng, 2 + rng.below(11), 11 + rng.below(50), 300)
-    middle = plan.rig.load(plan.pieces, :soaked).balance_point()
-    plan.pieces[plan.pieces.size / 4..].sort_by(it => -it.at.distance_to(middle))
-    if not (is_steady_partway(plan.rig, plan.pieces) and make_room_for_order(edit plan)) {
-      continue
-    }
-
-    first_ticked = 1 + rng.below(plan.pieces.size - 1)
-    for edit piece in plan.pieces[first_ticked..] { piece.goes_last = true }
-    rng.shuffle(edit plan.pieces)
-    plans += 1
-    if expect_order(plan)[..first_ticked].any(it => it.goes_last) { misses += 1 }
-  }
-
-  expect misses == 0
 }
 
 // Returns false if the frame would tip while its pieces are tied on as they're listed.
@@ -243,21 +216,40 @@ fn make_room_for_order(edit plan: Plan) -> Bool {
   true
 }
 
-// These are built in the same way, around an order that's steady too.
+// No quick search finds every order, so these three tests have fixed seeds.
+test "200 large plans that have an order all get one" {
+  set_time_limit(120s)
+  var rng = random.new(1), misses = 0
+  for _ in 0..200 {
+    var plan = built_around_order(edit rng)
+    rng.shuffle(edit plan.pieces)
+    if propose(plan.rig, plan.pieces) is not :order(_) { misses += 1 }
+  }
+
+  expect misses == 0
+}
+
 test "100 large plans that have a steady order all get one" {
   set_time_limit(120s)
-  var rng = random.new(2), plans = 0, misses = 0
-  while plans < 100 {
-    var plan = tight_plan(edit rng, 2 + rng.below(11), 11 + rng.below(50), 300)
-    middle = plan.rig.load(plan.pieces, :soaked).balance_point()
-    plan.pieces[plan.pieces.size / 4..].sort_by(it => -it.at.distance_to(middle))
-    if not (is_steady_partway(plan.rig, plan.pieces) and make_room_for_order(edit plan)) {
-      continue
-    }
-
+  var rng = random.new(2), misses = 0
+  for _ in 0..100 {
+    var plan = built_around_order(edit rng, is_steady_too: true)
     rng.shuffle(edit plan.pieces)
-    plans += 1
     if not is_steady_partway(plan.rig, expect_order(plan)) { misses += 1 }
+  }
+
+  expect misses == 0
+}
+
+test "100 large plans that were built around an order with some pieces last all keep their ticks" {
+  set_time_limit(120s)
+  var rng = random.new(4), misses = 0
+  for _ in 0..100 {
+    var plan = built_around_order(edit rng, is_steady_too: true)
+    first_ticked = 1 + rng.below(plan.pieces.size - 1)
+    for edit piece in plan.pieces[first_ticked..] { piece.goes_last = true }
+    rng.shuffle(edit plan.pieces)
+    if expect_order(plan)[..first_ticked].any(it => it.goes_last) { misses += 1 }
   }
 
   expect misses == 0

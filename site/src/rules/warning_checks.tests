@@ -234,7 +234,7 @@ test "a step's watering counts only the pieces that are tied on so far" {
 }
 
 // About A, the frame and the soaked pieces turn it by 2190 kg·cm, and B is 120 cm away.
-test "one step can have all three warnings" {
+test "one step can be warned of a touch, of watering and of an overload together" {
   var plan = on_pole([(:peonies, 180), (:hydrangea, 360)])
   plan.pieces[0] = Piece { ..plan.pieces[0], soaked: 8500 }
   plan.rig.cables[1].limit = 18_000
